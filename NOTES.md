@@ -1,0 +1,44 @@
+# Notes
+
+## Open questions
+The brief is silent on these. Each says what the app does today.
+
+- **May a director also plan routes?** Yes. So a director can give a route to themselves and then
+  mark it ready, which is the way past a planner who is away. The release records who marked it.
+- **Does a route have an afternoon run?** A sheet has one run, with one pickup time for each stop.
+  An afternoon run that differs has to be a route of its own.
+- **Which days are school days?** The app has no calendar, so a group may start on any day.
+- **May a release be undone?** No. Its date can move until it starts, and after that it takes new
+  changes to put things back.
+
+## Rules that must always hold
+1. Pending changes that share a route, directly or through other changes, are one group. A group is
+   released whole, with one starting date, or not at all.
+2. A group is released only by a director, and only when every route in it is marked ready.
+3. Only a route's planner can mark it ready.
+4. Any new change to a route clears its mark. So does withdrawing one, or editing the route.
+5. A moved stop is never left unserved: it's on its old route until the starting date, and on its
+   new route from that date.
+6. A stop on a route's sheet changes only by a release.
+7. A release never starts in the past, or before an earlier release of one of its routes.
+8. What has been released is never rewritten, and nor is the date of a release that has started.
+9. Nobody marks a sheet ready, or releases a group, that has changed since they saw it.
+10. Only people whom a director has invited can see where children wait for a bus.
+
+## Other rules
+Who may do what:
+- A **visitor** can only sign in, or ask for a link to choose a password.
+- A **planner** sees every route, group and release. They record, amend or withdraw a change only
+  if it touches a route of theirs, so either planner can propose a move, and either can refuse it.
+- A **director** also adds and edits routes, chooses their planners, withdraws any change, releases
+  groups, and invites and disables people. Only directors see email addresses.
+
+Changes and sheets:
+- A change adds a stop, closes one, moves one to another route, or adjusts its name, time or riders.
+- A stop has at most one pending change. Amending it replaces it, and counts as a new change.
+- A sheet lists its stops in order of pickup time.
+- More riders than seats is a warning, and stops nothing.
+- A planner can take back their mark until the group is released.
+
+Dates:
+- A starting date is from tomorrow to a year ahead. Days follow the server's time zone.
