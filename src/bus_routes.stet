@@ -1,0 +1,49 @@
+// The list of bus routes, which directors keep.
+import calls
+import unicode
+import server/backend { Staff, Tx, User }
+import ./district { District, PlaceName, Route, RouteNumber, Seats }
+import ./labels { PersonLabel, RouteLabel }
+import ./state { State }
+
+pub data RouteDetails { number: RouteNumber, name: PlaceName, seats: Seats, planner_id: Text }
+
+pub data ListedRoute { route: RouteLabel, planner: PersonLabel, seats: Int }
+
+export query list(user: User, db: State) -> List<ListedRoute> {
+  district = db.seen_by(user)
+  listed = district.routes.all().to_list().map(((id, route)) => ListedRoute {
+    route: labels.route(district, id),
+    planner: labels.person(district, route.planner_id),
+    seats: route.seats,
+  })
+
+  listed.sorted_by(it => it.route.order())
+}
+
+// Everyone whom a route could be given to.
+export query planners(director: Staff, db: State) -> List<PersonLabel> {
+  district = db.seen_by_director(director)
+  everyone = district.people.all().keys().map(id => labels.person(district, id))
+  everyone.filter(it => it.is_active).sorted_by(it => unicode.name_key(it.name))
+}
+
+export mutation add(director: Staff, edit db: State, edit tx: Tx, details: RouteDetails) -> Text {
+  edit district = db.managed_by(director)
+  id = tx.new_id()
+  district.routes.insert(id, checked_route(district, id, details))
+  id
+}
+
+fn checked_route(district: District, id: Str, details: RouteDetails) -> Route {
+  RouteDetails { number, name, seats, planner_id } = details
+  if district.route_numbered(number) is some(other_id) and other_id != id {
+    fail calls.invalid("There's already a Route {number}.", field: "number")
+  }
+
+  if district.people.get(planner_id)?.is_active != true {
+    fail calls.invalid("Choose a planner who can sign in.", field: "planner_id")
+  }
+
+  Route { number, name, seats, planner_id }
+}

@@ -1,0 +1,49 @@
+// What's saved about the district and its buses. rules.stet says how it may change.
+import calls
+import unicode
+import server/store
+
+// A form shows the message that follows each `where`.
+pub type PersonName = Text
+  where not it.is_blank() and it.char_count() <= 100, "Enter a name of up to 100 characters."
+
+pub type RouteNumber = Text
+  where not it.is_blank() and it.char_count() <= 4, "Enter up to 4 characters, such as 12 or 7A."
+
+pub type PlaceName = Text
+  where not it.is_blank() and it.char_count() <= 80, "Enter a name of up to 80 characters."
+
+pub type Seats = Int where 1 <= it <= 200, "Enter from 1 to 200 seats."
+
+// Someone who has been disabled stays here, since routes and releases may still name them.
+pub data Person { name: PersonName, is_active: Bool = true }
+
+pub data Route { number: RouteNumber, name: PlaceName, seats: Seats, planner_id: Text }
+
+pub data RouteIndexes { number: store.Index<Text> }
+
+pub RouteIndexes is store.Indexes<Text, Route> {
+  fn add_keys(edit self, _id: Text, route: Route) {
+    @number.add_unique(unicode.name_key(route.number))
+  }
+}
+
+pub data District {
+  people: store.Table<Text, Person> = store.Table(),  // by account id
+  routes: store.Table<Text, Route, store.InMemory, RouteIndexes> = store.Table(),
+}
+
+pub District is store.Tables
+
+pub fn District.person(self, id: Str) -> Person {
+  @people.get(id) else panic("every account has a person")
+}
+
+pub fn District.route(self, id: Str) -> Route {
+  @routes.get(id) else fail calls.not_found("There's no such route.")
+}
+
+// The id of the route that has this number, however it's capitalized.
+pub fn District.route_numbered(self, number: Str) -> Text? {
+  @routes.find(it => it.number, unicode.name_key(number))?.0
+}

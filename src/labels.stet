@@ -1,0 +1,21 @@
+// How the page is told about a person or a route, wherever one is named.
+import ./district { District }
+
+pub data PersonLabel { key id: Text, name: Text, is_active: Bool }
+pub data RouteLabel { key id: Text, number: Text, name: Text }
+
+pub fn person(district: District, id: Str) -> PersonLabel {
+  saved = district.person(id)
+  PersonLabel { id, name: saved.name, is_active: saved.is_active }
+}
+
+pub fn route(district: District, id: Str) -> RouteLabel {
+  saved = district.routes.get(id) else panic("a route is never removed")
+  RouteLabel { id, number: saved.number, name: saved.name }
+}
+
+// A key to sort by, which puts Route 9 before Route 10.
+pub fn RouteLabel.order(self) -> (Int, Text) {
+  digits = @number.bytes.find_where(c => not c.is_digit()) else @number.size
+  (@number[..digits].to_int() else Int.max_value(), @number)
+}
