@@ -24,3 +24,14 @@
 .fields { display: grid; grid-template-columns: 1fr 1fr; gap: 1rem; align-items: start }
 .fields.short-first { grid-template-columns: 7rem 1fr }
 .fields input, .fields select { width: 100%; min-width: 0 }
+a.route-name { color: inherit; font-weight: 550; text-decoration: none }
+a.route-name:hover { text-decoration: underline }
+.load { display: inline-flex; align-items: center; gap: 0.6em; color: var(--muted-foreground); font-variant-numeric: tabular-nums; white-space: nowrap }
+.gauge { width: 4rem; height: 0.4rem; overflow: hidden; border-radius: 1rem; background: var(--border) }
+.gauge > span { display: block; height: 100%; background: var(--primary) }
+.load.over .gauge > span { background: var(--destructive) }
+
+/* A route's sheet */
+.planned-by { display: flex; align-items: center; gap: 0.5em }
+.sheet { padding: 0 0 0.5rem }
+.sheet > header { display: flex; flex-wrap: wrap; align-items: center; justify-content: space-between; gap: 0.5rem 1rem; margin-bottom: 0.5rem; padding: 0.9rem 1.25rem; border-bottom: 1px solid var(--border) }

@@ -4,18 +4,30 @@ import unicode
 import server/backend { Staff, Tx, User }
 import ./district { District, PlaceName, Route, RouteNumber, Seats }
 import ./labels { PersonLabel, RouteLabel }
+import ./pasted_stops
 import ./state { State }
 
 pub data RouteDetails { number: RouteNumber, name: PlaceName, seats: Seats, planner_id: Text }
 
-pub data ListedRoute { route: RouteLabel, planner: PersonLabel, seats: Int }
+pub data ListedRoute {
+  route: RouteLabel,
+  planner: PersonLabel,
+  stops: Int,
+  riders: Int,
+  seats: Int,
+}
 
 export query list(user: User, db: State) -> List<ListedRoute> {
   district = db.seen_by(user)
-  listed = district.routes.all().to_list().map(((id, route)) => ListedRoute {
-    route: labels.route(district, id),
-    planner: labels.person(district, route.planner_id),
-    seats: route.seats,
+  listed = district.routes.all().to_list().map(((id, route)) => {
+    stops = district.stops_of(id).values()
+    ListedRoute {
+      route: labels.route(district, id),
+      planner: labels.person(district, route.planner_id),
+      stops: stops.size,
+      riders: stops.sum(stop => stop.riders),
+      seats: route.seats,
+    }
   })
 
   listed.sorted_by(it => it.route.order())
@@ -28,10 +40,25 @@ export query planners(director: Staff, db: State) -> List<PersonLabel> {
   everyone.filter(it => it.is_active).sorted_by(it => unicode.name_key(it.name))
 }
 
-export mutation add(director: Staff, edit db: State, edit tx: Tx, details: RouteDetails) -> Text {
+// `stops` lists the route's stops as it runs today. From then on, only a release changes them.
+export mutation add(
+  director: Staff,
+  edit db: State,
+  edit tx: Tx,
+  details: RouteDetails,
+  stops: Text,
+) -> Text {
   edit district = db.managed_by(director)
   id = tx.new_id()
   district.routes.insert(id, checked_route(district, id, details))
+  first_stops = pasted_stops.read_stops(stops, id) catch line {
+    fail calls.invalid(
+      "Line {line.number} needs a time, a name and a number of riders, as in “7:05, Elm St, 4”.",
+      field: "stops",
+    )
+  }
+
+  for stop in first_stops { district.stops.insert(tx.new_id(), stop) }
   id
 }
 

@@ -23,19 +23,20 @@ test "a director adds routes, which are listed by number" with scenarios, test_t
     anns_tab = ann.open_tab("/", browser: "ann")
     expect anns_tab.texts(css("tbody .route-number")) == ["9A", "9B", "10"]
     expect not anns_tab.is_visible("Add a route")
-    expect ann.send(Server.bus_routes.add(route_for(ann_id, "1"))) fails e and e.kind is :forbidden
+    expect ann.send(Server.bus_routes.add(route_for(ann_id, "1"), "")) fails e
+      and e.kind is :forbidden
   })
 }
 
 test "a route needs a number of its own, and a planner who can sign in" with scenarios {
   play(() => {
     ((_, ann_id), director) = (invited("Ann"), signed_in("director"))
-    _ = director.send(Server.bus_routes.add(route_for(ann_id, "7a")))
-    expect director.send(Server.bus_routes.add(route_for(ann_id, "7A"))) fails e
+    _ = director.send(Server.bus_routes.add(route_for(ann_id, "7a"), ""))
+    expect director.send(Server.bus_routes.add(route_for(ann_id, "7A"), "")) fails e
       and e.message == "There's already a Route 7A."
 
     director.send(Server.people.set_disabled(ann_id, true))
-    expect director.send(Server.bus_routes.add(route_for(each(ann_id, "nobody"), "8"))) fails e
+    expect director.send(Server.bus_routes.add(route_for(each(ann_id, "nobody"), "8"), "")) fails e
       and e.message == "Choose a planner who can sign in."
   })
 }

@@ -1,5 +1,6 @@
 // What's saved about the district and its buses. rules.stet says how it may change.
 import calls
+import time { TimeOfDay }
 import unicode
 import server/store
 
@@ -14,6 +15,7 @@ pub type PlaceName = Text
   where not it.is_blank() and it.char_count() <= 80, "Enter a name of up to 80 characters."
 
 pub type Seats = Int where 1 <= it <= 200, "Enter from 1 to 200 seats."
+pub type Riders = Int where 0 <= it <= 200, "Enter from 0 to 200 riders."
 
 // Someone who has been disabled stays here, since routes and releases may still name them.
 pub data Person { name: PersonName, is_active: Bool = true }
@@ -28,9 +30,19 @@ pub RouteIndexes is store.Indexes<Text, Route> {
   }
 }
 
+// A stop names its route, so it can't be on two sheets, or on none.
+pub data Stop { route_id: Text, name: PlaceName, time: TimeOfDay, riders: Riders }
+
+pub data StopIndexes { route: store.Index<Text> }
+
+pub StopIndexes is store.Indexes<Text, Stop> {
+  fn add_keys(edit self, _id: Text, stop: Stop) { @route.add(stop.route_id) }
+}
+
 pub data District {
   people: store.Table<Text, Person> = store.Table(),  // by account id
   routes: store.Table<Text, Route, store.InMemory, RouteIndexes> = store.Table(),
+  stops: store.Table<Text, Stop, store.InMemory, StopIndexes> = store.Table(),
 }
 
 pub District is store.Tables
@@ -46,4 +58,8 @@ pub fn District.route(self, id: Str) -> Route {
 // The id of the route that has this number, however it's capitalized.
 pub fn District.route_numbered(self, number: Str) -> Text? {
   @routes.find(it => it.number, unicode.name_key(number))?.0
+}
+
+pub fn District.stops_of(self, route_id: Str) -> Map<Text, Stop> {
+  @stops.all_with_key(it => it.route, route_id).to_map()
 }

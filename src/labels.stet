@@ -1,8 +1,10 @@
-// How the page is told about a person or a route, wherever one is named.
-import ./district { District }
+// How the page is told about a person, a route or a stop, wherever one is named.
+import time { TimeOfDay }
+import ./district { District, Stop }
 
 pub data PersonLabel { key id: Text, name: Text, is_active: Bool }
 pub data RouteLabel { key id: Text, number: Text, name: Text }
+pub data StopLabel { route: RouteLabel, name: Text, time: TimeOfDay, riders: Int }
 
 pub fn person(district: District, id: Str) -> PersonLabel {
   saved = district.person(id)
@@ -12,6 +14,11 @@ pub fn person(district: District, id: Str) -> PersonLabel {
 pub fn route(district: District, id: Str) -> RouteLabel {
   saved = district.routes.get(id) else panic("a route is never removed")
   RouteLabel { id, number: saved.number, name: saved.name }
+}
+
+pub fn stop(district: District, saved: Stop) -> StopLabel {
+  Stop { route_id, name, time, riders } = saved
+  StopLabel { route: route(district, route_id), name, time, riders }
 }
 
 // A key to sort by, which puts Route 9 before Route 10.

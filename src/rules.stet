@@ -12,3 +12,14 @@ pub fn only_renames(was: District, now: District, user_id: Str) -> Bool {
 pub fn leaves_routes_alone(was: District, now: District) -> Bool {
   now.routes.all_changes(was.routes, (_, _, _) => false)
 }
+
+pub fn changes_stops_by_release(was: District, now: District) -> Bool {
+  now.stops.all_changes(was.stops, (_, old_stop, new_stop) => {
+    old_stop is none and new_stop is some(first) and is_new_route(was, now, first.route_id)
+  })
+}
+
+// A route comes with the stops that it already serves.
+fn is_new_route(was: District, now: District, route_id: Str) -> Bool {
+  now.routes.has(route_id) and not was.routes.has(route_id)
+}

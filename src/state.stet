@@ -48,6 +48,12 @@ pub State is saved_state.Stored {
       is_director or rules.leaves_routes_alone(was, now),
     )
     proved require kept_routes
+
+    kept_stops = tx.keeps_rule(
+      "a stop on a route's sheet changes only by a release",
+      rules.changes_stops_by_release(was, now),
+    )
+    proved require kept_stops
   }
 }
 

@@ -1,12 +1,20 @@
 // These tests break each rule in `State.rules` on purpose. The mutations never do, so nothing else
 // would notice if a rule were weakened or removed.
+import time { TimeOfDay }
+import ./district { Stop }
 
-// Ann plans Route a, and Bo plans Routes b and c. Di is the director.
+fn stop_on(route_id: Str) -> Stop {
+  Stop { route_id, name: "Corner", time: TimeOfDay.from_ms_since_midnight(0), riders: 1 }
+}
+
+// Ann plans Route a, and Bo plans Routes b and c. Di is the director. Each route has one stop,
+// whose id is the same as the route's.
 fn sample() -> District {
   var district = District {}
   for id in ["ann", "bo", "di"] { district.people.insert(id, Person { name: "Someone" }) }
   for (id, planner_id) in [("a", "ann"), ("b", "bo"), ("c", "bo")] {
     district.routes.insert(id, Route { number: id, name: "Somewhere", seats: 50, planner_id })
+    district.stops.insert(id, stop_on(id))
   }
 
   district
@@ -35,4 +43,11 @@ test "only a director adds or edits a route" {
   (id, route) = (each("b", "new"), Route { number: "9", name: "Hill", seats: 9, planner_id: "ann" })
   expect broken_rule(sample(), "di", it => it.routes.put(id, route)) is none
   expect broken_rule(sample(), "ann", it => it.routes.put(id, route)) == rule
+}
+
+test "a stop on a route's sheet changes only by a release" {
+  rule = "a stop on a route's sheet changes only by a release"
+  expect broken_rule(sample(), "di", it => it.stops.put(each("a", "new"), stop_on("b"))) == rule
+  expect broken_rule(sample(), "di", it => it.stops.put("new", stop_on("nowhere"))) == rule
+  expect broken_rule(sample(), "di", it => it.stops.remove("a")) == rule
 }

@@ -6,6 +6,7 @@ import ./layout { Lobby }
 import ./people_screen
 import ./reset_screens
 import ./routes_screen
+import ./sheet_screen
 import ./sign_in { SignInForm }
 
 const config = site.Config {}

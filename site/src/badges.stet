@@ -12,3 +12,16 @@ pub view PersonName(person: PersonLabel) {
     if not person.is_active { <span class="badge danger">"No longer signs in"</span> }
   </span>
 }
+
+pub view RouteLink(route: RouteLabel) {
+  <a class="route-name" href="/routes/{route.id}"><RouteNumber route={route}/>{route.name}</a>
+}
+
+// How full a bus is.
+pub view Load(riders: Int, seats: Int) {
+  <span class="load" class.over={riders > seats}>
+    <span class="gauge"><span style.width="{min(100, riders * 100 / max(1, seats))}%"></span></span>
+    <span>"{riders.with_noun("rider", "riders")}, {seats.with_noun("seat", "seats")}"</span>
+    if riders > seats { <span class="badge danger">"{riders - seats} over"</span> }
+  </span>
+}

@@ -1,5 +1,6 @@
 // The director's forms for a route.
 import editing { Draft }
+import router
 import widgets/dialog
 import ../../src/bus_routes { RouteDetails }
 import ./layout { Field }
@@ -14,12 +15,19 @@ pub view NewRouteDialog(on.close) {
       edits={edit @draft}
       key={1}
       on.submit={
-        _ = await Server.bus_routes.add(form)
-        on.close()
+        id = await Server.bus_routes.add(form)
+        router.push("/routes/{id}")
       }
     >
       <h2>"New route"</h2>
       <RouteFields details={edit @draft}/>
+      <div>
+        <label>
+          "Stops that it serves today"
+          <textarea name="stops" rows="5" placeholder="7:05, Elm St & 3rd Ave, 4"></textarea>
+          <small>"One to a line: time, name, riders. You can paste from a spreadsheet."</small>
+        </label>
+      </div>
       <footer>
         <button type="button" on.click={on.close()}>"Cancel"</button>
         <button class="primary">"Add route"</button>

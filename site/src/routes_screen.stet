@@ -4,7 +4,7 @@ import icons { Icon }
 import extra/data_table { DataTable }
 import ../../src/account
 import ../../src/bus_routes { ListedRoute }
-import ./badges { PersonName, RouteNumber }
+import ./badges { Load, PersonName, RouteLink }
 import ./layout { Shell }
 import ./route_forms { NewRouteDialog }
 
@@ -28,7 +28,7 @@ view RoutesScreen() at "/" in Shell {
 }
 
 // What the table sorts, searches and filters by. `position` keeps the server's order of numbers.
-data Row { position: Int, number: Text, name: Text, planner: Text, seats: Int }
+data Row { position: Int, number: Text, name: Text, planner: Text, stops: Int, riders: Int }
 
 Row is fields.Fields
 
@@ -37,16 +37,18 @@ view RouteTable(listed: List<ListedRoute>) {
   live columns = [
     data_table.column("position", "Route", searchable: false, also_shows: ["number", "name"]),
     data_table.column("planner", "Planner", filter: true),
-    data_table.column("seats", "Seats", numeric: true, searchable: false),
+    data_table.column("stops", "Stops", searchable: false),
+    data_table.column("riders", "Riders", searchable: false),
   ]
   live table = data_table.table(@rows, row => row.number, @columns, default_sort: "position")
 
   <DataTable table={@table} label="Routes" empty="There are no routes yet.">
     view cell(row, field) {
-      ListedRoute { route, planner, .. } = listed.get(row.position) else return
+      ListedRoute { route, planner, riders, seats, .. } = listed.get(row.position) else return
       match field {
-        "position" => <span class="route-name"><RouteNumber route={route}/>{route.name}</span>
+        "position" => <RouteLink route={route}/>
         "planner" => <PersonName person={planner}/>
+        "riders" => <Load riders={riders} seats={seats}/>
         else => "{@table.cell_text(row, field)}"
       }
     }
@@ -59,6 +61,7 @@ fn row_for(position: Int, listed: ListedRoute) -> Row {
     number: listed.route.number,
     name: listed.route.name,
     planner: listed.planner.name,
-    seats: listed.seats,
+    stops: listed.stops,
+    riders: listed.riders,
   }
 }

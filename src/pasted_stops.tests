@@ -1,0 +1,32 @@
+fn read_back(text: Str) -> List<Text> {
+  read_stops(text, "a").map(it => "{it.time.hour}h{it.time.minute} {it.name} ({it.riders})")
+}
+
+test "stops are read with commas or tabs, and blank lines are skipped" {
+  expect read_back("") == []
+  expect read_back("7:05, Elm & 3rd, 4\r\n\n07:10\tOak, north side\t0\t\n7:15,Mill, at the gate,12")
+    == ["7h5 Elm & 3rd (4)", "7h10 Oak, north side (0)", "7h15 Mill, at the gate (12)"]
+}
+
+test "a time may say AM or PM" {
+  expect read_back("12:05 AM, A, 1\n7:05am, B, 1\n12:05 PM, C, 1\n2:45 pm, D, 1")
+    == ["0h5 A (1)", "7h5 B (1)", "12h5 C (1)", "14h45 D (1)"]
+}
+
+test "a line that can't be read is named" {
+  line = each(
+    "7:05, Elm",
+    "7:05, , 4",
+    "7:5, Elm, 4",
+    "24:00, Elm, 4",
+    "13:00 PM, Elm, 4",
+    "7:05, Elm, -1",
+    "7:05, Elm, 201",
+    "Time, Stop, Riders",
+  )
+  expect read_stops("7:00, Oak, 1\n\n{line}", "a") fails UnreadableLine { number: 3 }
+}
+
+test "any text is either read or refused" (text: Text) {
+  _ = read_stops(text, "a") catch _ { return }
+}
