@@ -58,7 +58,7 @@ export mutation add(
     )
   }
 
-  for stop in first_stops { district.stops.insert(tx.new_id(), stop) }
+  district.add_stops(edit tx, id, first_stops)
   id
 }
 

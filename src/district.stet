@@ -2,6 +2,7 @@
 import calls
 import time { TimeOfDay }
 import unicode
+import server/backend { Tx }
 import server/store
 
 // A form shows the message that follows each `where`.
@@ -14,6 +15,7 @@ pub type RouteNumber = Text
 pub type PlaceName = Text
   where not it.is_blank() and it.char_count() <= 80, "Enter a name of up to 80 characters."
 
+pub type Reason = Text where it.char_count() <= 300, "Keep it to 300 characters."
 pub type Seats = Int where 1 <= it <= 200, "Enter from 1 to 200 seats."
 pub type Riders = Int where 0 <= it <= 200, "Enter from 0 to 200 riders."
 
@@ -39,10 +41,45 @@ pub StopIndexes is store.Indexes<Text, Stop> {
   fn add_keys(edit self, _id: Text, stop: Stop) { @route.add(stop.route_id) }
 }
 
+// What a change does to its stop. A move is one `alter`, from one route to another, so its two
+// halves can't come apart.
+pub type Effect = add(Stop) | alter(before: Stop, after: Stop) | close(Stop)
+
+pub fn Effect.before(self) -> Stop? {
+  match self {
+    :add(_) => none
+    :alter(stop, _) | :close(stop) => stop
+  }
+}
+
+pub fn Effect.after(self) -> Stop? {
+  match self {
+    :add(stop) | :alter(_, stop) => stop
+    :close(_) => none
+  }
+}
+
+// The routes whose sheets it changes. Both are the same unless it's a move.
+pub fn Effect.route_ids(self) -> (Str, Str) {
+  match self {
+    :add(stop) | :close(stop) => (stop.route_id, stop.route_id)
+    :alter(before, after) => (before.route_id, after.route_id)
+  }
+}
+
+pub fn Effect.touches(self, route_id: Str) -> Bool {
+  (from, to) = @route_ids()
+  route_id == from or route_id == to
+}
+
+// A change is never edited. An amended one gets a new id.
+pub data Change { id: Text, effect: Effect, reason: Reason, author_id: Text, recorded_at: Moment }
+
 pub data District {
   people: store.Table<Text, Person> = store.Table(),  // by account id
   routes: store.Table<Text, Route, store.InMemory, RouteIndexes> = store.Table(),
   stops: store.Table<Text, Stop, store.InMemory, StopIndexes> = store.Table(),
+  pending: store.Table<Text, Change> = store.Table(),  // by stop id, so a stop has at most one
 }
 
 pub District is store.Tables
@@ -62,4 +99,33 @@ pub fn District.route_numbered(self, number: Str) -> Text? {
 
 pub fn District.stops_of(self, route_id: Str) -> Map<Text, Stop> {
   @stops.all_with_key(it => it.route, route_id).to_map()
+}
+
+// A route's pending changes, by stop id.
+pub fn District.pending_on(self, route_id: Str) -> Map<Text, Change> {
+  @pending.all().to_map().filter((_, change) => change.effect.touches(route_id))
+}
+
+pub fn District.plans(self, person_id: Str, route_id: Str) -> Bool {
+  @routes.get(route_id) is some(route) and route.planner_id == person_id
+}
+
+pub fn District.plans_part_of(self, person_id: Str, effect: Effect) -> Bool {
+  (from, to) = effect.route_ids()
+  @plans(person_id, from) or @plans(person_id, to)
+}
+
+// ## Edits
+
+pub fn District.add_stops(edit self, edit tx: Tx, route_id: Str, stops: [Stop]) {
+  proved require every stop in stops { stop.route_id == route_id }
+
+  for stop in stops {
+    invariant every id: Text {
+      @stops.row(id) == old @stops.row(id)
+        or (old @stops.row(id) is none and @stops.row(id)?.route_id == route_id)
+    }
+
+    @stops.insert(tx.new_id(), stop)
+  }
 }

@@ -1,10 +1,14 @@
 // The district that most scenes start from, and the calls that they make in it.
+import calls { Seen }
 import test_tabs { BrowserTab }
+import time { TimeOfDay }
 import server/scenarios { TestClient }
 import ./account { signed_in }
 import ./bus_routes { RouteDetails }
-import ./district { RouteNumber }
+import ./district { PlaceName, RouteNumber }
 import ./people { invited }
+import ./sheets { Line, Sheet }
+import ./changes { StopDetails }
 
 pub data Office { director: TestClient, ann: TestClient, bo: TestClient, cy: TestClient }
 
@@ -37,4 +41,55 @@ pub fn open_sheet(client: TestClient, number: Str) -> BrowserTab {
 
 pub fn open(client: TestClient, address: Str) -> BrowserTab {
   client.open_tab(address, browser: client.send(Server.account.me()).name)
+}
+
+pub fn sheet_of(client: TestClient, number: Str) -> Sheet {
+  client.send(Server.sheets.sheet(route_id(client, number)))
+}
+
+pub fn line_of(client: TestClient, number: Str, name: Str) -> Line {
+  lines = sheet_of(client, number).lines
+  lines.first_where(line => line.stop.name == name) else panic("it isn't on that sheet")
+}
+
+// A sheet in a few words, such as "Alder, Birch to 2: 3 riders".
+pub fn summary(client: TestClient, number: Str) -> Text {
+  sheet = sheet_of(client, number)
+  "{sheet.lines.map(describe).join(", ")}: {sheet.riders} riders"
+}
+
+fn describe(line: Line) -> Text {
+  match line.difference {
+    :same => line.stop.name
+    :added => "{line.stop.name} added"
+    :closed => "{line.stop.name} closed"
+    :adjusted(_) => "{line.stop.name} adjusted"
+    :arrived(from) => "{line.stop.name} from {from.route.number}"
+    :left(to) => "{line.stop.name} to {to.route.number}"
+  }
+}
+
+// A stop that has two riders.
+pub fn stop_at(client: TestClient, number: Str, name: PlaceName, hour: Int = 8) -> StopDetails {
+  pickup = TimeOfDay.of(hour, 0, 0) else panic("that isn't an hour")
+  StopDetails { route_id: route_id(client, number), name, time: pickup, riders: 2 }
+}
+
+pub fn add_stop(client: TestClient, number: Str, name: PlaceName) {
+  client.send(Server.changes.add_stop(stop_at(client, number, name), ""))
+}
+
+// The stop keeps its time and its riders.
+pub fn move_stop(client: TestClient, name: Str, from: Str, to: Str) {
+  move_stop_to_id(client, line_of(client, from, name), route_id(client, to))
+}
+
+pub fn move_stop_to_id(client: TestClient, line: Line, to_id: Str) {
+  stop = line.version.released else line.stop
+  details = StopDetails { route_id: to_id, name: stop.name, time: stop.time, riders: stop.riders }
+  client.send(Server.changes.alter_stop(Seen.of(line.version), details, ""))
+}
+
+pub fn withdraw(client: TestClient, number: Str, name: Str) {
+  client.send(Server.changes.withdraw(Seen.of(line_of(client, number, name).version)))
 }

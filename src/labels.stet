@@ -1,10 +1,23 @@
-// How the page is told about a person, a route or a stop, wherever one is named.
+// How the page is told about a person, a route, a stop or a change, wherever one is named.
 import time { TimeOfDay }
-import ./district { District, Stop }
+import ./district { Change, District, Stop }
 
 pub data PersonLabel { key id: Text, name: Text, is_active: Bool }
 pub data RouteLabel { key id: Text, number: Text, name: Text }
 pub data StopLabel { route: RouteLabel, name: Text, time: TimeOfDay, riders: Int }
+
+pub type EffectLabel =
+  | add(StopLabel)
+  | alter(before: StopLabel, after: StopLabel)
+  | close(StopLabel)
+
+pub data ChangeLabel {
+  key id: Text,
+  effect: EffectLabel,
+  reason: Text,
+  author: Text,
+  recorded_at: Moment,
+}
 
 pub fn person(district: District, id: Str) -> PersonLabel {
   saved = district.person(id)
@@ -19,6 +32,20 @@ pub fn route(district: District, id: Str) -> RouteLabel {
 pub fn stop(district: District, saved: Stop) -> StopLabel {
   Stop { route_id, name, time, riders } = saved
   StopLabel { route: route(district, route_id), name, time, riders }
+}
+
+pub fn change(district: District, saved: Change) -> ChangeLabel {
+  ChangeLabel {
+    id: saved.id,
+    effect: match saved.effect {
+      :add(added) => :add(stop(district, added))
+      :alter(before, after) => :alter(stop(district, before), stop(district, after))
+      :close(closed) => :close(stop(district, closed))
+    },
+    reason: saved.reason,
+    author: district.person(saved.author_id).name,
+    recorded_at: saved.recorded_at,
+  }
 }
 
 // A key to sort by, which puts Route 9 before Route 10.

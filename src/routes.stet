@@ -4,6 +4,7 @@ import server/http
 import ./account
 import ./account_mail
 import ./bus_routes
+import ./changes
 import ./people
 import ./reset
 import ./sheets
@@ -20,6 +21,7 @@ pub fn config() -> http.Config {
 pub fn add(edit router: backend.Router) {
   account.add_routes(edit router)
   bus_routes.add_routes(edit router)
+  changes.add_routes(edit router)
   people.add_routes(edit router)
   reset.add_routes(edit router)
   sheets.add_routes(edit router)

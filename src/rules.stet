@@ -23,3 +23,22 @@ pub fn changes_stops_by_release(was: District, now: District) -> Bool {
 fn is_new_route(was: District, now: District, route_id: Str) -> Bool {
   now.routes.has(route_id) and not was.routes.has(route_id)
 }
+
+pub fn records_own_changes(was: District, now: District, user_id: Str) -> Bool {
+  now.pending.all_changes(was.pending, (_, _, new_change) => {
+    change = new_change else return true
+    change.author_id == user_id and was.plans_part_of(user_id, change.effect)
+  })
+}
+
+pub fn removes_own_changes(was: District, now: District, user_id: Str) -> Bool {
+  now.pending.all_old_rows(was.pending, change => was.plans_part_of(user_id, change.effect))
+}
+
+pub fn records_possible_changes(was: District, now: District) -> Bool {
+  now.pending.all_changes(was.pending, (stop_id, _, new_change) => {
+    effect = new_change?.effect else return true
+    if effect.after() is some(stop) and not now.routes.has(stop.route_id) { return false }
+    effect.before() == now.stops.get(stop_id)
+  })
+}

@@ -2,11 +2,12 @@
 // the reply is sent.
 part access
 
+import calls
 import server/backend { User }
 import server/members
 import server/saved_state
 import server/store
-import ./district { District, Person, PersonName, Route }
+import ./district { District, Effect, Person }
 import ./roles { Role }
 import ./rules
 
@@ -54,6 +55,24 @@ pub State is saved_state.Stored {
       rules.changes_stops_by_release(was, now),
     )
     proved require kept_stops
+
+    kept_authors = tx.keeps_rule(
+      "a change is recorded by a planner of one of its routes",
+      rules.records_own_changes(was, now, tx.user_id),
+    )
+    proved require kept_authors
+
+    kept_withdrawals = tx.keeps_rule(
+      "only its planners or a director can take a change away",
+      is_director or rules.removes_own_changes(was, now, tx.user_id),
+    )
+    proved require kept_withdrawals
+
+    kept_ends = tx.keeps_rule(
+      "a change leads from where its stop is to a route that exists",
+      rules.records_possible_changes(was, now),
+    )
+    proved require kept_ends
   }
 }
 

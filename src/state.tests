@@ -1,10 +1,15 @@
 // These tests break each rule in `State.rules` on purpose. The mutations never do, so nothing else
 // would notice if a rule were weakened or removed.
 import time { TimeOfDay }
-import ./district { Stop }
+import ./district { Change, Route, Stop }
 
 fn stop_on(route_id: Str) -> Stop {
   Stop { route_id, name: "Corner", time: TimeOfDay.from_ms_since_midnight(0), riders: 1 }
+}
+
+fn move(from: Str, to: Str, author_id: Str) -> Change {
+  effect = Effect.alter(stop_on(from), stop_on(to))
+  Change { id: "{from}{to}", effect, reason: "", author_id, recorded_at: Moment.epoch() }
 }
 
 // Ann plans Route a, and Bo plans Routes b and c. Di is the director. Each route has one stop,
@@ -50,4 +55,27 @@ test "a stop on a route's sheet changes only by a release" {
   expect broken_rule(sample(), "di", it => it.stops.put(each("a", "new"), stop_on("b"))) == rule
   expect broken_rule(sample(), "di", it => it.stops.put("new", stop_on("nowhere"))) == rule
   expect broken_rule(sample(), "di", it => it.stops.remove("a")) == rule
+}
+
+test "a change is recorded by a planner of one of its routes" {
+  rule = "a change is recorded by a planner of one of its routes"
+  planner = each("ann", "bo")
+  expect broken_rule(sample(), planner, it => it.pending.put("a", move("a", "b", planner))) is none
+  expect broken_rule(sample(), "ann", it => it.pending.put("b", move("b", "c", "ann"))) == rule
+  expect broken_rule(sample(), "ann", it => it.pending.put("a", move("a", "b", "bo"))) == rule
+}
+
+test "only its planners or a director can take a change away" {
+  rule = "only its planners or a director can take a change away"
+  var start = sample()
+  start.pending.put("b", move("b", "c", "bo"))
+  expect broken_rule(start, each("bo", "di"), it => it.pending.remove("b")) is none
+  expect broken_rule(start, "ann", it => it.pending.remove("b")) == rule
+  expect broken_rule(start, "ann", it => it.pending.put("b", move("b", "a", "ann"))) == rule
+}
+
+test "a change leads from where its stop is to a route that exists" {
+  rule = "a change leads from where its stop is to a route that exists"
+  expect broken_rule(sample(), "ann", it => it.pending.put("a", move("a", "z", "ann"))) == rule
+  expect broken_rule(sample(), "ann", it => it.pending.put("c", move("a", "b", "ann"))) == rule
 }

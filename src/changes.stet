@@ -1,0 +1,115 @@
+// Recording, amending and withdrawing the changes that wait for a release.
+import calls { Seen }
+import time { TimeOfDay }
+import server/backend { Tx, User }
+import ./district { Change, District, Effect, PlaceName, Reason, Riders, Stop }
+import ./labels { StopLabel }
+import ./state { State, check_may_record, check_may_withdraw }
+
+pub data StopDetails { route_id: Text, name: PlaceName, time: TimeOfDay, riders: Riders }
+
+fn StopDetails.to_stop(self) -> Stop {
+  Stop { route_id: @route_id, name: @name, time: @time, riders: @riders }
+}
+
+// A stop as someone saw it when they chose to change it. Their screen may be out of date, so the
+// page passes this back in place of an id.
+pub data StopVersion { key stop_id: Text, released: StopLabel?, change_id: Text? }
+
+pub fn version_of(district: District, stop_id: Str) -> StopVersion {
+  StopVersion {
+    stop_id,
+    released: district.stops.get(stop_id).map(stop => labels.stop(district, stop)),
+    change_id: district.pending.get(stop_id)?.id,
+  }
+}
+
+export mutation add_stop(
+  user: User,
+  edit db: State,
+  edit tx: Tx,
+  details: StopDetails,
+  reason: Reason,
+) {
+  stop_id = tx.new_id()
+  record(edit db.edited_by(user), user, edit tx, stop_id, details.to_stop(), reason)
+}
+
+// Moves a stop, or adjusts it on its route. If it has a pending change, this takes its place.
+export mutation alter_stop(
+  user: User,
+  edit db: State,
+  edit tx: Tx,
+  seen: Seen<StopVersion>,
+  details: StopDetails,
+  reason: Reason,
+) {
+  edit district = db.edited_by(user)
+  stop_id = unchanged_stop(district, seen)
+  record(edit district, user, edit tx, stop_id, details.to_stop(), reason)
+}
+
+export mutation close_stop(
+  user: User,
+  edit db: State,
+  edit tx: Tx,
+  seen: Seen<StopVersion>,
+  reason: Reason,
+) {
+  edit district = db.edited_by(user)
+  stop_id = unchanged_stop(district, seen)
+  record(edit district, user, edit tx, stop_id, none, reason)
+}
+
+export mutation withdraw(user: User, edit db: State, seen: Seen<StopVersion>) {
+  edit district = db.edited_by(user)
+  stop_id = unchanged_stop(district, seen)
+  change = district.pending.get(stop_id) else fail calls.invalid("That stop has no pending change.")
+  check_may_withdraw(district, user, change.effect)
+  district.pending.remove(stop_id)
+}
+
+fn unchanged_stop(district: District, seen: Seen<StopVersion>) -> Text {
+  stop_id = seen.value.stop_id
+  if not district.stops.has(stop_id) and not district.pending.has(stop_id) {
+    fail calls.not_found("That stop has been closed or withdrawn.")
+  }
+
+  seen.check_unchanged(version_of(district, stop_id))
+  stop_id
+}
+
+// `wanted` is how the stop should be once it's released, or none to close it.
+fn record(
+  edit district: District,
+  user: User,
+  edit tx: Tx,
+  stop_id: Str,
+  wanted: Stop?,
+  reason: Reason,
+) {
+  effect = effect_to_reach(district, stop_id, wanted)
+  check_may_record(district, user, effect)
+  if district.pending.get(stop_id) is some(replaced) {
+    check_may_withdraw(district, user, replaced.effect)
+  }
+
+  change = Change { id: tx.new_id(), effect, reason, author_id: user.id, recorded_at: tx.now }
+  district.pending.put(stop_id, change)
+}
+
+fn effect_to_reach(district: District, stop_id: Str, wanted: Stop?) -> Effect {
+  if wanted is some(stop) and not district.routes.has(stop.route_id) {
+    fail calls.invalid("Choose a route.", field: "route_id")
+  }
+
+  match (district.stops.get(stop_id), wanted) {
+    (some(before), some(after)) if before == after => {
+      fail calls.invalid("That's how the stop already is.")
+    }
+    (some(before), some(after)) => :alter(before, after)
+    (none, some(after)) => :add(after)
+    (some(before), none) => :close(before)
+    (none, none) => fail calls.invalid("That stop hasn't been released yet. Withdraw it instead.")
+  }
+}
