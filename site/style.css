@@ -30,8 +30,10 @@ a.route-name:hover { text-decoration: underline }
 .gauge { width: 4rem; height: 0.4rem; overflow: hidden; border-radius: 1rem; background: var(--border) }
 .gauge > span { display: block; height: 100%; background: var(--primary) }
 .load.over .gauge > span { background: var(--destructive) }
+.attribution { display: flex; flex-wrap: wrap; column-gap: 0.6em; color: var(--muted-foreground); overflow-wrap: anywhere }
+.attribution q { color: var(--foreground) }
 
 /* A route's sheet */
 .planned-by { display: flex; align-items: center; gap: 0.5em }
 .sheet { padding: 0 0 0.5rem }
-.sheet > header { display: flex; flex-wrap: wrap; align-items: center; justify-content: space-between; gap: 0.5rem 1rem; margin-bottom: 0.5rem; padding: 0.9rem 1.25rem; border-bottom: 1px solid var(--border) }
+.sheet > header { display: flex; flex-wrap: wrap; align-items: center; gap: 0.5rem 1.25rem; margin-bottom: 0.5rem; padding: 0.9rem 1.25rem; border-bottom: 1px solid var(--border) }

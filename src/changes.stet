@@ -3,7 +3,7 @@ import calls { Seen }
 import time { TimeOfDay }
 import server/backend { Tx, User }
 import ./district { Change, District, Effect, PlaceName, Reason, Riders, Stop }
-import ./labels { StopLabel }
+import ./labels { RouteLabel, StopLabel }
 import ./state { State, check_may_record, check_may_withdraw }
 
 pub data StopDetails { route_id: Text, name: PlaceName, time: TimeOfDay, riders: Riders }
@@ -22,6 +22,13 @@ pub fn version_of(district: District, stop_id: Str) -> StopVersion {
     released: district.stops.get(stop_id).map(stop => labels.stop(district, stop)),
     change_id: district.pending.get(stop_id)?.id,
   }
+}
+
+// The routes that the user could put this stop on.
+export query destinations(user: User, db: State, stop_id: Text) -> List<RouteLabel> {
+  district = db.seen_by(user)
+  allowed = district.routes.all().keys().filter(id => state.may_send(district, user, stop_id, id))
+  labels.routes(district, allowed)
 }
 
 export mutation add_stop(

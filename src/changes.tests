@@ -1,5 +1,6 @@
+import test_tabs { css, wait }
 import server/scenarios { TestClient, kill, start }
-import ./helpers { line_of, move_stop, open_office, stop_at, summary }
+import ./helpers { line_of, move_stop, open_office, open_sheet, route_id, stop_at, summary }
 import ./main { play }
 
 const not_yours = "A change has to touch one of your own routes."
@@ -92,5 +93,77 @@ test "a stop is added once, even if it's sent again after the server is killed" 
     start([])
     ann.with_header("idempotency-key", "k1").send(adding)
     expect summary(ann, "4") == "Gum, Aspen added: 8 riders"
+  })
+}
+
+// ## Through the page
+
+test "a planner moves a stop, and the other planner amends its time" with scenarios, test_tabs {
+  play(() => {
+    office = open_office()
+    (anns, bos) = (open_sheet(office.ann, "1"), open_sheet(office.bo, "2"))
+    anns.click("Change Birch")
+    anns.click("Move to another route…")
+    anns.type("To route", route_id(office.ann, "2"))
+    anns.type("Reason (optional)", "Bridge works")
+    anns.click("Record change")
+    expect anns.texts(css(".lost .badge")) == ["Moves to Route 2"]
+    expect anns.is_visible("2 stops") and anns.is_visible("4 riders, 20 seats")
+
+    wait(2s)
+    expect bos.texts(css(".gained .badge")) == ["From Route 1"] and bos.is_visible("2 over")
+    bos.click("Change Birch")
+    bos.click("Amend this change…")
+    bos.type("Pickup time", "07:45")
+    bos.click("Record change")
+    expect bos.texts(css(".stops strong")) == ["Cedar", "Dogwood", "Birch"]
+    expect bos.texts(css(".stops .time")) == ["7:05 AM", "7:25 AM", "7:45 AM"]
+    wait(2s)
+    expect anns.texts(css(".stops q")) == ["Bridge works"]
+  })
+}
+
+test "a planner adds, adjusts, closes and withdraws on the page" with scenarios, test_tabs {
+  play(() => {
+    tab = open_sheet(open_office().ann, "1")
+    tab.click("Add a stop")
+    tab.type("Stop name", "Aspen")
+    tab.type("Pickup time", "07:10")
+    tab.type("Riders", "-1")
+    tab.click("Record change")
+    expect tab.is_visible("Enter from 0 to 200 riders.")
+    tab.type("Riders", "4")
+    tab.click("Record change")
+
+    tab.click("Change Birch")
+    tab.click("Adjust time, name or riders…")
+    tab.type("Pickup time", "07:22")
+    tab.type("Riders", "6")
+    tab.click("Record change")
+
+    tab.click("Change Beech")
+    tab.click("Close this stop…")
+    tab.click("Record change")
+    expect tab.texts(css(".stops .badge"))
+      == ["New stop", "7:20 AM → 7:22 AM, 5 → 6 riders", "Closes"]
+    expect tab.is_visible("13 riders, 20 seats")
+
+    tab.click("Change Aspen")
+    tab.click("Withdraw this change…")
+    tab.click("Withdraw")
+    expect tab.texts(css(".stops strong")) == ["Alder", "Birch", "Beech"]
+  })
+}
+
+test "on someone else's sheet, a planner can only take a stop over" with scenarios, test_tabs {
+  play(() => {
+    office = open_office()
+    tab = open_sheet(office.cy, "1")
+    tab.click("Change Birch")
+    expect tab.texts(css("[role=menuitem]")) == ["Move to one of my routes…"]
+    tab.click("Move to one of my routes…")
+    expect tab.texts(css("option")) == ["Choose a route", "3 · Hillside", "5 · Hillside"]
+    expect not tab.is_visible("Add a stop")
+    expect not open_sheet(office.director, "1").is_visible("Change Birch")
   })
 }

@@ -24,11 +24,12 @@ pub data Person { name: PersonName, is_active: Bool = true }
 
 pub data Route { number: RouteNumber, name: PlaceName, seats: Seats, planner_id: Text }
 
-pub data RouteIndexes { number: store.Index<Text> }
+pub data RouteIndexes { number: store.Index<Text>, planner: store.Index<Text> }
 
 pub RouteIndexes is store.Indexes<Text, Route> {
   fn add_keys(edit self, _id: Text, route: Route) {
     @number.add_unique(unicode.name_key(route.number))
+    @planner.add(route.planner_id)
   }
 }
 
@@ -108,6 +109,10 @@ pub fn District.pending_on(self, route_id: Str) -> Map<Text, Change> {
 
 pub fn District.plans(self, person_id: Str, route_id: Str) -> Bool {
   @routes.get(route_id) is some(route) and route.planner_id == person_id
+}
+
+pub fn District.has_routes(self, person_id: Str) -> Bool {
+  @routes.count_by(it => it.planner, person_id) > 0
 }
 
 pub fn District.plans_part_of(self, person_id: Str, effect: Effect) -> Bool {

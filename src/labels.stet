@@ -29,6 +29,11 @@ pub fn route(district: District, id: Str) -> RouteLabel {
   RouteLabel { id, number: saved.number, name: saved.name }
 }
 
+// They're in the order of their numbers.
+pub fn routes(district: District, ids: [Text]) -> List<RouteLabel> {
+  ids.map(id => route(district, id)).sorted_by(it => it.order())
+}
+
 pub fn stop(district: District, saved: Stop) -> StopLabel {
   Stop { route_id, name, time, riders } = saved
   StopLabel { route: route(district, route_id), name, time, riders }

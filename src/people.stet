@@ -72,7 +72,7 @@ Invitation is backend.Change {
 // Removes someone who hasn't accepted, which ends their link and frees their address.
 export mutation withdraw(director: Staff, edit db: State, edit tx: Tx, id: Text) {
   edit district = db.managed_by(director)
-  if district.routes.all().values().any(route => route.planner_id == id) {
+  if district.has_routes(id) {
     fail calls.invalid("Give their routes to another planner first.")
   }
 

@@ -3,7 +3,7 @@ import server/backend { User }
 import ./changes { StopVersion }
 import ./district { District, Effect, Stop }
 import ./labels { ChangeLabel, PersonLabel, RouteLabel, StopLabel }
-import ./state { State }
+import ./state { Offer, State }
 
 // How a line differs from the sheet that came before it.
 pub type Difference =
@@ -20,12 +20,15 @@ pub data Line {
   difference: Difference,
   pending: ChangeLabel?,
   version: StopVersion,
+  offers: List<Offer>,
 }
 
 pub data Sheet {
   route: RouteLabel,
   planner: PersonLabel,
+  is_mine: Bool,
   seats: Int,
+  stops: Int,
   riders: Int,
   lines: List<Line>,
 }
@@ -45,13 +48,16 @@ export query sheet(user: User, db: State, route_id: Text) -> Sheet {
       difference,
       pending: pending.get(stop_id).map(change => labels.change(district, change)),
       version: changes.version_of(district, stop_id),
+      offers: state.offers(district, user, stop_id),
     })
   }
 
   Sheet {
     route: labels.route(district, route_id),
     planner: labels.person(district, route.planner_id),
+    is_mine: state.may_plan(district, user, route_id),
     seats: route.seats,
+    stops: lines.count(is_served),
     riders: lines.filter(is_served).sum(line => line.stop.riders),
     lines: lines.sorted_by(line => line.stop.time),
   }

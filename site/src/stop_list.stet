@@ -1,17 +1,46 @@
-// A sheet's stops, drawn along the line that the bus follows.
+// A sheet's stops, drawn along the line that the bus follows, with what's different marked.
 import locale
-import ../../src/sheets { Line }
+import ../../src/labels { StopLabel }
+import ../../src/sheets { Difference, Line }
+import ./change_text { Attribution, adjustments }
 
-pub view StopList(lines: List<Line>) {
+pub view StopList(lines: List<Line>, actions: view(Line)) {
   if lines.is_empty() { <p class="empty">"There are no stops on this sheet."</p> }
   <ol class="stops">
     for line in lines {
-      <li>
+      <li class={tone(line.difference)}>
         <span class="time">{locale.time(line.stop.time)}</span>
         <span class="track"></span>
-        <div class="place"><strong>{line.stop.name}</strong></div>
+        <div class="place">
+          <strong>{line.stop.name}</strong>
+          <DifferenceNote stop={line.stop} difference={line.difference}/>
+          if line.pending is some(change) { <Attribution change={change}/> }
+        </div>
         <span class="riders">{line.stop.riders.with_noun("rider", "riders")}</span>
+        <span class="actions">actions(line)</span>
       </li>
     }
   </ol>
+}
+
+table tone(difference: Difference) -> Literal {
+  :same                 => "same"
+  :added or :arrived(_) => "gained"
+  :closed or :left(_)   => "lost"
+  :adjusted(_)          => "adjusted"
+}
+
+view DifferenceNote(stop: StopLabel, difference: Difference) {
+  match difference {
+    :same => {}
+    :added => <span class="badge success">"New stop"</span>
+    :closed => <span class="badge danger">"Closes"</span>
+    :adjusted(was) => <span class="badge warning">{adjustments(was, stop).join(", ")}</span>
+    :arrived(from) => {
+      <a class="badge success" href="/routes/{from.route.id}">"From Route {from.route.number}"</a>
+    }
+    :left(to) => {
+      <a class="badge danger" href="/routes/{to.route.id}">"Moves to Route {to.route.number}"</a>
+    }
+  }
 }
