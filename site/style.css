@@ -33,7 +33,21 @@ a.route-name:hover { text-decoration: underline }
 .attribution { display: flex; flex-wrap: wrap; column-gap: 0.6em; color: var(--muted-foreground); overflow-wrap: anywhere }
 .attribution q { color: var(--foreground) }
 
+/* A main column with a narrow one beside it, which goes on top on a small screen. */
+.with-aside { display: grid; grid-template-columns: minmax(0, 1fr) 20rem; gap: 1.5rem; align-items: start }
+@media (width < 60rem) {
+  .with-aside { grid-template-columns: minmax(0, 1fr) }
+  .with-aside > aside { order: -1 }
+}
+
 /* A route's sheet */
 .planned-by { display: flex; align-items: center; gap: 0.5em }
 .sheet { padding: 0 0 0.5rem }
 .sheet > header { display: flex; flex-wrap: wrap; align-items: center; gap: 0.5rem 1.25rem; margin-bottom: 0.5rem; padding: 0.9rem 1.25rem; border-bottom: 1px solid var(--border) }
+.review { --gap: 0.75rem }
+.review h2 { display: flex; align-items: center; gap: 0.5rem }
+.review p { color: var(--muted-foreground) }
+.review.is-waiting { background: var(--warning-soft); border-color: color-mix(in oklab, var(--warning-mark) 40%, transparent) }
+.review.is-waiting h2 { color: var(--warning) }
+.review.is-ready { background: var(--success-soft); border-color: color-mix(in oklab, var(--success-mark) 40%, transparent) }
+.review.is-ready h2 { color: var(--success) }

@@ -17,6 +17,15 @@ pub fn may_plan(district: District, user: User, route_id: Str) -> Bool {
   district.plans(user.id, route_id)
 }
 
+// Not even a director can mark someone else's route ready.
+pub fn check_may_review(district: District, user: User, route_id: Str) {
+  route = district.route(route_id)
+  if route.planner_id != user.id {
+    planner = district.person(route.planner_id)
+    fail calls.forbidden("Only {planner.name} can do that for Route {route.number}.")
+  }
+}
+
 // ## Changes
 
 // Either planner can propose a move, whether they're giving the stop away or taking it on.

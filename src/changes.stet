@@ -73,7 +73,7 @@ export mutation withdraw(user: User, edit db: State, seen: Seen<StopVersion>) {
   stop_id = unchanged_stop(district, seen)
   change = district.pending.get(stop_id) else fail calls.invalid("That stop has no pending change.")
   check_may_withdraw(district, user, change.effect)
-  district.pending.remove(stop_id)
+  district.remove_change(stop_id)
 }
 
 fn unchanged_stop(district: District, seen: Seen<StopVersion>) -> Text {
@@ -102,7 +102,7 @@ fn record(
   }
 
   change = Change { id: tx.new_id(), effect, reason, author_id: user.id, recorded_at: tx.now }
-  district.pending.put(stop_id, change)
+  district.put_change(stop_id, change)
 }
 
 fn effect_to_reach(district: District, stop_id: Str, wanted: Stop?) -> Effect {

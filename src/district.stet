@@ -76,11 +76,15 @@ pub fn Effect.touches(self, route_id: Str) -> Bool {
 // A change is never edited. An amended one gets a new id.
 pub data Change { id: Text, effect: Effect, reason: Reason, author_id: Text, recorded_at: Moment }
 
+// A planner's word that their route's revised sheet is ready.
+pub data Mark { planner_id: Text, at: Moment }
+
 pub data District {
   people: store.Table<Text, Person> = store.Table(),  // by account id
   routes: store.Table<Text, Route, store.InMemory, RouteIndexes> = store.Table(),
   stops: store.Table<Text, Stop, store.InMemory, StopIndexes> = store.Table(),
   pending: store.Table<Text, Change> = store.Table(),  // by stop id, so a stop has at most one
+  marks: store.Table<Text, Mark> = store.Table(),      // by route id
 }
 
 pub District is store.Tables
@@ -133,4 +137,22 @@ pub fn District.add_stops(edit self, edit tx: Tx, route_id: Str, stops: [Stop]) 
 
     @stops.insert(tx.new_id(), stop)
   }
+}
+
+pub fn District.put_change(edit self, stop_id: Str, take change: Change) {
+  @remove_change(stop_id)
+  @clear_marks(change.effect)
+  @pending.put(stop_id, change)
+}
+
+pub fn District.remove_change(edit self, stop_id: Str) {
+  change = @pending.get(stop_id) else return
+  @clear_marks(change.effect)
+  @pending.remove(stop_id)
+}
+
+fn District.clear_marks(edit self, effect: Effect) {
+  (from, to) = effect.route_ids()
+  @marks.remove(from)
+  @marks.remove(to)
 }

@@ -9,6 +9,7 @@ import ./district { PlaceName, RouteNumber }
 import ./people { invited }
 import ./sheets { Line, Sheet }
 import ./changes { StopDetails }
+import ./reviews
 
 pub data Office { director: TestClient, ann: TestClient, bo: TestClient, cy: TestClient }
 
@@ -92,4 +93,12 @@ pub fn move_stop_to_id(client: TestClient, line: Line, to_id: Str) {
 
 pub fn withdraw(client: TestClient, number: Str, name: Str) {
   client.send(Server.changes.withdraw(Seen.of(line_of(client, number, name).version)))
+}
+
+pub fn mark_ready(client: TestClient, number: Str) {
+  client.send(Server.reviews.mark_ready(Seen.of(sheet_of(client, number).version)))
+}
+
+pub fn is_ready(client: TestClient, number: Str) -> Bool {
+  sheet_of(client, number).status is :ready(_)
 }

@@ -1,6 +1,6 @@
 // The conditions behind `State.rules`. Each compares the district as it `was` before a mutation
 // with how it is `now`.
-import ./district { District }
+import ./district { Change, District }
 
 // A person may be added, since the first director is added when nobody is signed in.
 pub fn only_renames(was: District, now: District, user_id: Str) -> Bool {
@@ -41,4 +41,22 @@ pub fn records_possible_changes(was: District, now: District) -> Bool {
     if effect.after() is some(stop) and not now.routes.has(stop.route_id) { return false }
     effect.before() == now.stops.get(stop_id)
   })
+}
+
+pub fn marks_own_routes(was: District, now: District, user_id: Str) -> Bool {
+  now.marks.all_changes(was.marks, (route_id, _, new_mark) => {
+    mark = new_mark else return true
+    mark.planner_id == user_id and was.routes.get(route_id)?.planner_id == user_id
+  })
+}
+
+pub fn clears_changed_routes(was: District, now: District) -> Bool {
+  now.pending.all_changes(was.pending, (_, old_change, new_change) => {
+    has_no_marks(now, old_change) and has_no_marks(now, new_change)
+  })
+}
+
+fn has_no_marks(district: District, change: Change?) -> Bool {
+  (from, to) = (change else return true).effect.route_ids()
+  not district.marks.has(from) and not district.marks.has(to)
 }

@@ -3,6 +3,7 @@ import server/backend { User }
 import ./changes { StopVersion }
 import ./district { District, Effect, Stop }
 import ./labels { ChangeLabel, PersonLabel, RouteLabel, StopLabel }
+import ./reviews { SheetVersion, Status }
 import ./state { Offer, State }
 
 // How a line differs from the sheet that came before it.
@@ -31,6 +32,8 @@ pub data Sheet {
   stops: Int,
   riders: Int,
   lines: List<Line>,
+  status: Status,
+  version: SheetVersion,
 }
 
 export query sheet(user: User, db: State, route_id: Text) -> Sheet {
@@ -60,6 +63,8 @@ export query sheet(user: User, db: State, route_id: Text) -> Sheet {
     stops: lines.count(is_served),
     riders: lines.filter(is_served).sum(line => line.stop.riders),
     lines: lines.sorted_by(line => line.stop.time),
+    status: reviews.status_of(district, route_id),
+    version: reviews.version_of(district, route_id),
   }
 }
 

@@ -73,6 +73,16 @@ pub State is saved_state.Stored {
       rules.records_possible_changes(was, now),
     )
     proved require kept_ends
+
+    kept_marks = tx.keeps_rule(
+      "only a route's planner can mark it ready",
+      rules.marks_own_routes(was, now, tx.user_id),
+    )
+    proved require kept_marks
+
+    kept_clearing =
+      tx.keeps_rule("any change to a route clears its mark", rules.clears_changed_routes(was, now))
+    proved require kept_clearing
   }
 }
 

@@ -1,7 +1,7 @@
 // These tests break each rule in `State.rules` on purpose. The mutations never do, so nothing else
 // would notice if a rule were weakened or removed.
 import time { TimeOfDay }
-import ./district { Change, Route, Stop }
+import ./district { Change, Mark, Route, Stop }
 
 fn stop_on(route_id: Str) -> Stop {
   Stop { route_id, name: "Corner", time: TimeOfDay.from_ms_since_midnight(0), riders: 1 }
@@ -78,4 +78,23 @@ test "a change leads from where its stop is to a route that exists" {
   rule = "a change leads from where its stop is to a route that exists"
   expect broken_rule(sample(), "ann", it => it.pending.put("a", move("a", "z", "ann"))) == rule
   expect broken_rule(sample(), "ann", it => it.pending.put("c", move("a", "b", "ann"))) == rule
+}
+
+fn mark_by(planner_id: Str) -> Mark { Mark { planner_id, at: Moment.epoch() } }
+
+test "only a route's planner can mark it ready" {
+  rule = "only a route's planner can mark it ready"
+  expect broken_rule(sample(), "ann", it => it.marks.put("a", mark_by("ann"))) is none
+  (user, signature) = (each("bo", "di"), each("ann", "bo", "di"))
+  expect broken_rule(sample(), user, it => it.marks.put("a", mark_by(signature))) == rule
+}
+
+test "any change to a route clears its mark" {
+  rule = "any change to a route clears its mark"
+  var start = sample()
+  start.marks.put(each("a", "b"), mark_by("someone"))
+  expect broken_rule(start, "ann", it => it.pending.put("a", move("a", "b", "ann"))) == rule
+  expect broken_rule(start, "ann", it => it.put_change("a", move("a", "b", "ann"))) is none
+  start.pending.put("a", move("a", "b", "ann"))
+  expect broken_rule(start, "ann", it => it.pending.remove("a")) == rule
 }

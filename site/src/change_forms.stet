@@ -16,6 +16,7 @@ pub table Intent | verb: Str {
 
 pub view NewStopDialog(route: RouteLabel, on.close) {
   <Dialog aria-label="New stop" on.close={on.close()}>
+    // allow(unchecked-edit): This only adds a stop, and its hidden field names the route.
     <form
       on.submit={
         await Server.changes.add_stop(form)

@@ -4,6 +4,7 @@ import ../../src/sheets { Sheet }
 import ./badges { Load, PersonName, RouteNumber }
 import ./change_forms { ChangeDialog, Intent, NewStopDialog }
 import ./layout { Shell }
+import ./review_panel { ReviewPanel }
 import ./stop_list { StopList }
 import ./stop_menu { StopMenu }
 
@@ -17,7 +18,10 @@ view SheetScreen(id: Text) at "/routes/{id}" in Shell {
       <p class="planned-by">"Planned by" <PersonName person={@sheet.planner}/></p>
     </hgroup>
   </header>
-  <SheetCard sheet={@sheet}/>
+  <div class="with-aside">
+    <div><SheetCard sheet={@sheet}/></div>
+    <aside class="stack"><ReviewPanel sheet={@sheet}/></aside>
+  </div>
 }
 
 type OpenDialog = new_stop | change(stop_id: Text, intent: Intent)

@@ -1,0 +1,47 @@
+// A planner's review of their revised sheet, which ends when they mark it ready.
+import calls { Seen }
+import server/backend { Tx, User }
+import ./district { District, Mark }
+import ./labels { RouteLabel }
+import ./state { State, check_may_review }
+
+pub type Status = unchanged | waiting(since: Moment) | ready(since: Moment)
+
+// A route has been waiting since its newest change, since that cleared any mark.
+pub fn status_of(district: District, route_id: Str) -> Status {
+  changes = district.pending_on(route_id).values()
+  newest = changes.map(change => change.recorded_at).max() else return :unchanged
+  if district.marks.get(route_id) is some(mark) { :ready(mark.at) } else { :waiting(newest) }
+}
+
+// A revised sheet as its planner saw it. A change is never edited, so its id stands for it.
+pub data SheetVersion { route: RouteLabel, seats: Int, change_ids: List<Text> }
+
+pub fn version_of(district: District, route_id: Str) -> SheetVersion {
+  SheetVersion {
+    seats: district.route(route_id).seats,
+    route: labels.route(district, route_id),
+    change_ids: district.pending_on(route_id).map((_, change) => change.id),
+  }
+}
+
+export mutation mark_ready(user: User, edit db: State, edit tx: Tx, seen: Seen<SheetVersion>) {
+  edit district = db.edited_by(user)
+  route_id = seen.value.route.id
+  check_may_review(district, user, route_id)
+  current = version_of(district, route_id)
+  if current.change_ids.is_empty() { fail calls.invalid(nothing_pending) }
+  seen.check_unchanged(current)
+  district.marks.put(route_id, Mark { planner_id: user.id, at: tx.now })
+}
+
+export mutation take_back(user: User, edit db: State, route_id: Text) {
+  edit district = db.edited_by(user)
+  check_may_review(district, user, route_id)
+
+  // Its planner mustn't be left thinking that they've stopped a release that has already happened.
+  if district.pending_on(route_id).is_empty() { fail calls.invalid(nothing_pending) }
+  district.marks.remove(route_id)
+}
+
+const nothing_pending = "This sheet's changes have been released or withdrawn."

@@ -1,0 +1,120 @@
+import test_tabs { css, wait }
+import server/scenarios { TestClient }
+import ./helpers {
+  Office, add_stop, is_ready, move_stop, open_office, open_sheet, route_id, sheet_of, withdraw,
+}
+import ./main { play }
+
+test "only a route's planner can mark it ready, or take the mark back" with scenarios {
+  play(() => {
+    office = open_office()
+    move_stop(office.bo, "Birch", from: "1", to: "2")
+    other = each(office.bo, office.director)
+    expect helpers.mark_ready(other, "1") fails e
+      and e.message == "Only Ann can do that for Route 1."
+    helpers.mark_ready(office.ann, "1")
+    expect other.send(Server.reviews.take_back(route_id(other, "1"))) fails e
+      and e.kind is :forbidden
+    expect is_ready(other, "1") and not is_ready(other, "2")
+  })
+}
+
+test "a sheet with no pending changes can't be marked ready" with scenarios {
+  play(() => {
+    expect helpers.mark_ready(open_office().ann, "1") fails e and e.message == nothing_pending
+  })
+}
+
+fn ready_routes(client: TestClient) -> List<Text> {
+  numbers: List<Text> = ["1", "2", "3", "4", "5"]
+  numbers.filter(number => is_ready(client, number))
+}
+
+// Routes 1 and 2 share a move, Routes 3 and 4 each have a new stop, and all four are ready.
+fn office_with_marks() -> Office {
+  office = open_office()
+  move_stop(office.ann, "Birch", from: "1", to: "2")
+  add_stop(office.cy, "3", "Ivy")
+  add_stop(office.ann, "4", "Juniper")
+  for (planner, number) in [
+    (office.ann, "1"),
+    (office.bo, "2"),
+    (office.cy, "3"),
+    (office.ann, "4"),
+  ] {
+    helpers.mark_ready(planner, number)
+  }
+
+  office
+}
+
+test "a new change clears the marks of the routes that it touches, and no others" with scenarios {
+  play(() => {
+    office = office_with_marks()
+    move_stop(office.cy, "Cedar", from: "2", to: "3")
+    expect ready_routes(office.ann) == ["1", "4"]
+  })
+}
+
+test "withdrawing a change clears its routes' marks" with scenarios {
+  play(() => {
+    office = office_with_marks()
+    withdraw(office.bo, "2", "Birch")
+    expect ready_routes(office.ann) == ["3", "4"]
+  })
+}
+
+test "amending a move clears the marks of its old route and its new one" with scenarios {
+  play(() => {
+    office = office_with_marks()
+    add_stop(office.bo, "2", "Larch")
+    helpers.mark_ready(office.bo, "2")
+    move_stop(office.ann, "Birch", from: "1", to: "3")
+    expect ready_routes(office.ann) == ["4"]
+  })
+}
+
+test "a sheet isn't marked ready if it has changed since its planner saw it" with scenarios {
+  play(() => {
+    office = open_office()
+    add_stop(office.ann, "1", "Aspen")
+    seen = Seen.of(sheet_of(office.ann, "1").version)
+    move_stop(office.bo, "Cedar", from: "2", to: "1")
+    expect office.ann.send(Server.reviews.mark_ready(seen)) fails e
+      and e.message.contains("changed since you saw it")
+    expect not is_ready(office.ann, "1")
+  })
+}
+
+// ## Through the page
+
+test "a planner marks their sheet ready, and takes that back" with scenarios, test_tabs {
+  play(() => {
+    office = open_office()
+    tab = open_sheet(office.ann, "1")
+    expect tab.texts(css(".review h2")) == ["No pending changes"]
+    move_stop(office.bo, "Birch", from: "1", to: "2")
+    bos = open_sheet(office.bo, "1")
+    expect bos.texts(css(".review h2")) == ["Waiting for Ann"] and not bos.is_visible("Mark ready")
+
+    wait(2s)
+    tab.click("Mark ready")
+    expect tab.texts(css(".review h2")) == ["Marked ready"] and is_ready(office.bo, "1")
+    tab.click("Take back my mark")
+    expect tab.texts(css(".review h2")) == ["Waiting for you"] and not is_ready(office.bo, "1")
+  })
+}
+
+test "Mark ready is refused once if a change has just appeared" with scenarios, test_tabs {
+  play(() => {
+    office = open_office()
+    add_stop(office.ann, "1", "Aspen")
+    tab = open_sheet(office.ann, "1")
+    move_stop(office.bo, "Cedar", from: "2", to: "1")
+    wait(2s)
+    tab.click("Mark ready")
+    expect tab.has_text(css("body"), "has changed since") and not is_ready(office.ann, "1")
+    tab.click("Mark ready")
+    expect is_ready(office.ann, "1")
+  })
+}
