@@ -30,6 +30,10 @@ a.route-name:hover { text-decoration: underline }
 .gauge { width: 4rem; height: 0.4rem; overflow: hidden; border-radius: 1rem; background: var(--border) }
 .gauge > span { display: block; height: 100%; background: var(--primary) }
 .load.over .gauge > span { background: var(--destructive) }
+.route-chip { text-decoration: none }
+.chips { display: inline-flex; flex-wrap: wrap; gap: 0.25rem }
+.sentence strong { font-weight: 600 }
+.sentence .badge { margin-inline-start: 0.5em; white-space: normal }
 .attribution { display: flex; flex-wrap: wrap; column-gap: 0.6em; color: var(--muted-foreground); overflow-wrap: anywhere }
 .attribution q { color: var(--foreground) }
 
@@ -39,6 +43,16 @@ a.route-name:hover { text-decoration: underline }
   .with-aside { grid-template-columns: minmax(0, 1fr) }
   .with-aside > aside { order: -1 }
 }
+
+/* The board */
+.holdups ul { margin: 0.5rem 0 0; padding: 0; list-style: none }
+.holdups li { display: flex; flex-wrap: wrap; align-items: center; justify-content: space-between; gap: 0.3rem 0.5rem; padding-block: 0.7rem }
+.holdups li:last-child { padding-bottom: 0 }
+.holdups li + li { border-top: 1px solid var(--border) }
+.holdups .person { flex-wrap: wrap; font-weight: 550 }
+.holdups .chips { font-size: 0.875rem }
+.holdups small { flex-basis: 100%; color: var(--muted-foreground) }
+.holdups .is-me .person-name::after { content: " (you)"; color: var(--muted-foreground); font-weight: 400 }
 
 /* A route's sheet */
 .planned-by { display: flex; align-items: center; gap: 0.5em }

@@ -10,17 +10,17 @@ fn route_for(planner_id: Str, number: RouteNumber) -> RouteDetails {
 
 test "a director adds routes, which are listed by number" with scenarios, test_tabs {
   play(() => {
-    ((ann, ann_id), tab) = (invited("Ann"), signed_in("director").open_tab("/"))
+    ((ann, ann_id), tab) = (invited("Ann"), signed_in("director").open_tab("/routes"))
     for number in ["10", "9B", "9A"] {
       tab.click("Add a route")
       tab.type("Number", number)
       tab.type("Name", "Hillside")
       tab.type("Planner", ann_id)
       tab.click("Add route")
-      tab.visit("/")
+      tab.visit("/routes")
     }
 
-    anns_tab = ann.open_tab("/", browser: "ann")
+    anns_tab = ann.open_tab("/routes", browser: "ann")
     expect anns_tab.texts(css("tbody .route-number")) == ["9A", "9B", "10"]
     expect not anns_tab.is_visible("Add a route")
     expect ann.send(Server.bus_routes.add(route_for(ann_id, "1"), "")) fails e

@@ -24,6 +24,10 @@ pub fn person(district: District, id: Str) -> PersonLabel {
   PersonLabel { id, name: saved.name, is_active: saved.is_active }
 }
 
+pub fn planner_of(district: District, route_id: Str) -> PersonLabel {
+  person(district, district.route(route_id).planner_id)
+}
+
 pub fn route(district: District, id: Str) -> RouteLabel {
   saved = district.routes.get(id) else panic("a route is never removed")
   RouteLabel { id, number: saved.number, name: saved.name }

@@ -1,16 +1,20 @@
 // A planner's review of their revised sheet, which ends when they mark it ready.
 import calls { Seen }
 import server/backend { Tx, User }
-import ./district { District, Mark }
+import ./district { Change, District, Mark }
 import ./labels { RouteLabel }
 import ./state { State, check_may_review }
 
 pub type Status = unchanged | waiting(since: Moment) | ready(since: Moment)
 
-// A route has been waiting since its newest change, since that cleared any mark.
 pub fn status_of(district: District, route_id: Str) -> Status {
-  changes = district.pending_on(route_id).values()
-  newest = changes.map(change => change.recorded_at).max() else return :unchanged
+  status_among(district, district.pending.all().values(), route_id)
+}
+
+// A route has been waiting since its newest change, since that cleared any mark.
+pub fn status_among(district: District, changes: [Change], route_id: Str) -> Status {
+  on_route = changes.filter(change => change.effect.touches(route_id))
+  newest = on_route.map(change => change.recorded_at).max() else return :unchanged
   if district.marks.get(route_id) is some(mark) { :ready(mark.at) } else { :waiting(newest) }
 }
 

@@ -17,7 +17,7 @@ test "a sheet lists its stops by time, and adds up their riders" with scenarios,
 test "a pasted line that can't be read is named, and then mended" with scenarios, test_tabs {
   play(() => {
     office = open_office()
-    tab = open(office.director, "/")
+    tab = open(office.director, "/routes")
     tab.click("Add a route")
     tab.type("Number", "6")
     tab.type("Name", "Lakeside")

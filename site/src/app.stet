@@ -2,6 +2,7 @@
 import calls { CallError }
 import site
 import ./account_screen
+import ./board_screen
 import ./layout { Lobby }
 import ./people_screen
 import ./reset_screens

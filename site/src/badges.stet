@@ -13,6 +13,17 @@ pub view PersonName(person: PersonLabel) {
   </span>
 }
 
+pub view RouteChip(route: RouteLabel) {
+  <a
+    class="route-chip"
+    href="/routes/{route.id}"
+    aria-label="Route {route.number}"
+    data-tip={route.name}
+  >
+    <RouteNumber route={route}/>
+  </a>
+}
+
 pub view RouteLink(route: RouteLabel) {
   <a class="route-name" href="/routes/{route.id}"><RouteNumber route={route}/>{route.name}</a>
 }

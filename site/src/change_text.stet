@@ -1,7 +1,31 @@
 // A change, in words.
 import locale
 import widgets/relative_time { RelativeTime }
-import ../../src/labels { ChangeLabel, StopLabel }
+import ../../src/labels { ChangeLabel, EffectLabel, StopLabel }
+
+pub view ChangeSentence(effect: EffectLabel) {
+  <p class="sentence">
+    match effect {
+      :add(stop) => {
+        <strong>{stop.name}</strong>
+        " is added to Route {stop.route.number} at {locale.time(stop.time)}"
+      }
+      :close(stop) => {
+        <strong>{stop.name}</strong>
+        " closes on Route {stop.route.number}"
+      }
+      :alter(before, after) => {
+        <strong>{after.name}</strong>
+        if before.route.id == after.route.id {
+          " is adjusted on Route {after.route.number}"
+        } else {
+          " moves from Route {before.route.number} to Route {after.route.number}"
+        }
+        for adjustment in adjustments(before, after) { <span class="badge">{adjustment}</span> }
+      }
+    }
+  </p>
+}
 
 // What differs between two versions of a stop, apart from its route.
 pub fn adjustments(was: StopLabel, now: StopLabel) -> List<Text> {

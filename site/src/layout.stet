@@ -5,6 +5,7 @@ import router
 import widgets/dialog
 import widgets/menus
 import widgets/toasts
+import widgets/tooltips
 import ../../share/words { app_name }
 import ../../src/account
 import ./sign_in { SignInAgain }
@@ -46,7 +47,8 @@ pub view Shell(children: view()) in Layout {
         <span class="logo"><Icon name={icons.bus_front}/></span>{app_name}
       </a>
       <nav>
-        <a href="/" aria-current={current_if("")}><Icon name={icons.route}/>"Routes"</a>
+        <a href="/" aria-current={current_if("")}><Icon name={icons.waypoints}/>"Board"</a>
+        <a href="/routes" aria-current={current_if("routes")}><Icon name={icons.route}/>"Routes"</a>
         if @me.is_director {
           <a href="/people" aria-current={current_if("people")}>
             <Icon name={icons.users}/>"People"
@@ -59,6 +61,7 @@ pub view Shell(children: view()) in Layout {
   </div>
   <dialog.ConfirmDialog/>
   <toasts.ToastList/>
+  <tooltips.Tooltips/>
 }
 
 fn current_if(section: Str) -> Literal? {

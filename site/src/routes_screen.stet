@@ -8,7 +8,7 @@ import ./badges { Load, PersonName, RouteLink }
 import ./layout { Shell }
 import ./route_forms { NewRouteDialog }
 
-view RoutesScreen() at "/" in Shell {
+view RoutesScreen() at "/routes" in Shell {
   live me = await Server.account.me()
   live listed = await Server.bus_routes.list()
   var is_adding = false

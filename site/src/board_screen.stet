@@ -1,0 +1,72 @@
+// The first screen, which has every group that's waiting to be released.
+import icons { Icon }
+import widgets/relative_time { RelativeTime }
+import ../../src/account
+import ../../src/board { Board, Holdup }
+import ./badges { PersonName, RouteChip }
+import ./group_card { GroupCard }
+import ./layout { Shell }
+
+view BoardScreen() at "/" in Shell {
+  live me = await Server.account.me()
+  live board = await Server.board.board()
+
+  <title>"Board"</title>
+  <header>
+    <hgroup>
+      <h1>"Board"</h1>
+      <p>{overview(@board)}</p>
+    </hgroup>
+  </header>
+  <div class="with-aside">
+    <div class="stack">
+      if @board.groups.is_empty() { <NothingPending is_director={@me.is_director}/> }
+      for group in @board.groups { <GroupCard group={group}/> }
+    </div>
+    <aside class="stack">
+      if not @board.holdups.is_empty() { <Holdups holdups={@board.holdups} my_id={@me.id}/> }
+    </aside>
+  </div>
+}
+
+fn overview(board: Board) -> Text {
+  if board.groups.is_empty() { return "Changes that share a route are released together." }
+  changes = board.groups.sum(group => group.changes.size).with_noun("change", "changes")
+  ready = board.groups.count(group => group.is_ready)
+  "{changes} in {board.groups.size.with_noun("group", "groups")}, {ready} ready to release"
+}
+
+view NothingPending(is_director: Bool) {
+  <div class="empty">
+    <Icon name={icons.bus_front}/>
+    <h2>"Nothing is waiting to be released"</h2>
+    if is_director {
+      <p>
+        "Invite your planners and add their routes. The changes that they record will gather here."
+      </p>
+    } else {
+      <p>"To move, add or close a stop, open its route's sheet."</p>
+    }
+    <a class="button" href="/routes">"Go to the routes"</a>
+  </div>
+}
+
+view Holdups(holdups: List<Holdup>, my_id: Str) {
+  <section class="card holdups" aria-label="Waiting on">
+    <h2>"Waiting on"</h2>
+    <ul>
+      for holdup in holdups key holdup.planner.id {
+        <li class.is-me={holdup.planner.id == my_id}>
+          <PersonName person={holdup.planner}/>
+          <span class="chips">
+            for route in holdup.routes { <RouteChip route={route}/> }
+          </span>
+          <small>
+            "Holds up {holdup.groups.with_noun("group", "groups")} · asked "
+            <RelativeTime at={holdup.since} is_past={true}/>
+          </small>
+        </li>
+      }
+    </ul>
+  </section>
+}

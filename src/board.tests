@@ -1,0 +1,95 @@
+import test_tabs { css, wait }
+import server/scenarios
+import ./helpers { Office, add_stop, mark_ready, move_stop, open, open_office, withdraw }
+import ./main { play }
+
+test "the board starts empty" with scenarios, test_tabs {
+  play(() => {
+    tab = open(open_office().director, "/")
+    expect tab.is_visible("Nothing is waiting to be released") and not tab.is_visible("Waiting on")
+  })
+}
+
+test "a change joins two groups, and withdrawing it parts them" with scenarios, test_tabs {
+  play(() => {
+    Office { director, ann, bo, cy } = open_office()
+    move_stop(ann, "Birch", from: "1", to: "2")
+    move_stop(cy, "Gum", from: "4", to: "3")
+    add_stop(cy, "5", "Ivy")
+    tab = open(director, "/")
+    expect tab.texts(css(".group h2")) == ["Routes 1 and 2", "Routes 3 and 4", "Route 5"]
+
+    move_stop(bo, "Cedar", from: "2", to: "4")
+    wait(2s)
+    expect tab.texts(css(".group h2")) == ["Routes 1, 2, 3, and 4", "Route 5"]
+    expect tab.is_visible("4 changes in 2 groups, 0 ready to release")
+
+    withdraw(ann, "4", "Cedar")
+    wait(2s)
+    expect tab.texts(css(".group h2")) == ["Routes 1 and 2", "Routes 3 and 4", "Route 5"]
+  })
+}
+
+test "the board says who is holding up each group, and since when" with scenarios, test_tabs {
+  play(() => {
+    Office { director, ann, bo, cy } = open_office()
+    move_stop(cy, "Elm", from: "3", to: "5")
+    wait(2h)
+    move_stop(ann, "Birch", from: "1", to: "2")
+    wait(1h)
+    add_stop(ann, "4", "Ivy")
+    mark_ready(bo, "2")
+    tab = open(director, "/")
+    expect tab.texts(css(".verdict")) == [
+      "1 of 2 ready · waiting on Ann",
+      "0 of 2 ready · waiting on Cy",
+      "0 of 1 ready · waiting on Ann",
+    ]
+    expect tab.texts(css(".tile.is-ready .route-number")) == ["2"]
+    expect tab.texts(css(".holdups .person-name")) == ["Cy", "Ann"]
+    expect tab.texts(css(".holdups .route-number")) == ["3", "5", "1", "4"]
+    expect tab.texts(css(".holdups small"))
+      == ["Holds up 1 group · asked 3 hours ago", "Holds up 2 groups · asked 1 hour ago"]
+  })
+}
+
+test "groups that wait for you come first, and then ready ones" with scenarios, test_tabs {
+  play(() => {
+    Office { ann, bo, cy, .. } = open_office()
+    add_stop(ann, "1", "Ivy")
+    add_stop(bo, "2", "Juniper")
+    add_stop(cy, "3", "Larch")
+    mark_ready(bo, "2")
+    tab = open(cy, "/")
+    expect tab.texts(css(".group h2")) == ["Route 3", "Route 2", "Route 1"]
+    expect tab.texts(css(".verdict"))[..2] == ["0 of 1 ready · waiting on you", "Ready to release"]
+    expect tab.is_visible("3 changes in 3 groups, 1 ready to release")
+  })
+}
+
+test "each change is put in words, and drawn between its routes" with scenarios, test_tabs {
+  play(() => {
+    Office { director, ann, bo, .. } = open_office()
+    move_stop(ann, "Birch", from: "1", to: "3")
+    move_stop(bo, "Fir", from: "3", to: "2")
+    add_stop(bo, "2", "Ivy")
+    tab = open(director, "/")
+    expect tab.texts(css(".sentence")) == [
+      "Birch moves from Route 1 to Route 3",
+      "Fir moves from Route 3 to Route 2",
+      "Ivy is added to Route 2 at 8:00 AM",
+    ]
+
+    drawn: List<List<Text>> = [
+      ["leaves-right", "crosses", "arrives-right"],
+      ["clear", "arrives-left", "leaves-left"],
+      ["clear", "adds", "clear"],
+    ]
+    for row, shapes in drawn {
+      for lane, shape in shapes {
+        cell = css(".change-map li:nth-child({row + 1}) .lane:nth-child({lane + 1})")
+        expect (tab.attribute(cell, "class") else "").contains(shape)
+      }
+    }
+  })
+}
