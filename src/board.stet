@@ -3,6 +3,7 @@ import server/backend { User }
 import ./district { Change, District }
 import ./groups
 import ./labels { ChangeLabel, PersonLabel, RouteLabel }
+import ./releases { GroupVersion }
 import ./reviews { Status }
 import ./state { State }
 
@@ -14,6 +15,7 @@ pub data Group {
   routes: List<GroupRoute>,
   changes: List<ChangeLabel>,
   is_ready: Bool,
+  version: GroupVersion,
 }
 
 // A planner who has sheets to mark ready. `since` is for the one that has waited longest.
@@ -35,7 +37,8 @@ fn describe(
   pending: Map<Text, Change>,
   route_ids: Set<Text>,
 ) -> Group {
-  changes = groups.changes_on(pending, route_ids).values().sorted_by(it => it.recorded_at)
+  by_stop = groups.changes_on(pending, route_ids)
+  changes = by_stop.values().sorted_by(it => it.recorded_at)
   routes = labels.routes(district, route_ids.keys()).map(route => GroupRoute {
     route,
     planner: labels.planner_of(district, route.id),
@@ -47,6 +50,7 @@ fn describe(
     id: routes[0].route.id,
     changes: changes.map(change => labels.change(district, change)),
     is_ready: routes.all(it => it.status is :ready(_)),
+    version: releases.version_of(routes[0].route.id, by_stop),
     routes,
   }
 }

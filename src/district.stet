@@ -1,6 +1,6 @@
 // What's saved about the district and its buses. rules.stet says how it may change.
 import calls
-import time { TimeOfDay }
+import time { Date, TimeOfDay }
 import unicode
 import server/backend { Tx }
 import server/store
@@ -79,12 +79,34 @@ pub data Change { id: Text, effect: Effect, reason: Reason, author_id: Text, rec
 // A planner's word that their route's revised sheet is ready.
 pub data Mark { planner_id: Text, at: Moment }
 
+// A group that has been released. It keeps the mark that each of its routes had.
+pub data Release {
+  starts: Date,
+  changes: Map<Text, Change>,  // by stop id
+  marks: Map<Text, Mark>,      // by route id
+  director_id: Text,
+  at: Moment,
+}
+
+pub fn Release.touches(self, route_ids: Set<Text>) -> Bool {
+  @marks.any((route_id, _) => route_ids.has(route_id))
+}
+
+pub data ReleaseIndexes { starts: store.Index<Date> }
+
+pub ReleaseIndexes is store.Indexes<Int, Release> {
+  fn add_keys(edit self, _number: Int, release: Release) { @starts.add(release.starts) }
+}
+
 pub data District {
   people: store.Table<Text, Person> = store.Table(),  // by account id
   routes: store.Table<Text, Route, store.InMemory, RouteIndexes> = store.Table(),
+
+  // Each stop as it will be once every release has started.
   stops: store.Table<Text, Stop, store.InMemory, StopIndexes> = store.Table(),
   pending: store.Table<Text, Change> = store.Table(),  // by stop id, so a stop has at most one
-  marks: store.Table<Text, Mark> = store.Table(),      // by route id
+  marks: store.Table<Text, Mark> = store.Table(),  // by route id
+  releases: store.Table<Int, Release, store.InMemory, ReleaseIndexes> = store.Table(),  // from 1
 }
 
 pub District is store.Tables
@@ -124,6 +146,13 @@ pub fn District.plans_part_of(self, person_id: Str, effect: Effect) -> Bool {
   @plans(person_id, from) or @plans(person_id, to)
 }
 
+// The releases that start after this day, by number.
+pub fn District.releases_after(self, day: Date) -> Map<Int, Release> {
+  @releases.all_by(it => it.starts).after(day).to_map()
+}
+
+pub fn District.next_release_number(self) -> Int { @releases.size() + 1 }
+
 // ## Edits
 
 pub fn District.add_stops(edit self, edit tx: Tx, route_id: Str, stops: [Stop]) {
@@ -149,6 +178,20 @@ pub fn District.remove_change(edit self, stop_id: Str) {
   change = @pending.get(stop_id) else return
   @clear_marks(change.effect)
   @pending.remove(stop_id)
+}
+
+pub fn District.add_release(edit self, take release: Release) {
+  for stop_id, change in release.changes {
+    if change.effect.after() is some(stop) {
+      @stops.put(stop_id, stop)
+    } else {
+      @stops.remove(stop_id)
+    }
+
+    @remove_change(stop_id)
+  }
+
+  @releases.insert(@next_release_number(), release)
 }
 
 fn District.clear_marks(edit self, effect: Effect) {

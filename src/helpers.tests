@@ -1,15 +1,17 @@
 // The district that most scenes start from, and the calls that they make in it.
 import calls { Seen }
 import test_tabs { BrowserTab }
-import time { TimeOfDay }
+import time { Date, TimeOfDay }
 import server/scenarios { TestClient }
 import ./account { signed_in }
+import ./board { Group }
 import ./bus_routes { RouteDetails }
 import ./district { PlaceName, RouteNumber }
 import ./people { invited }
 import ./sheets { Line, Sheet }
 import ./changes { StopDetails }
 import ./reviews
+import ./releases
 
 pub data Office { director: TestClient, ann: TestClient, bo: TestClient, cy: TestClient }
 
@@ -101,4 +103,28 @@ pub fn mark_ready(client: TestClient, number: Str) {
 
 pub fn is_ready(client: TestClient, number: Str) -> Bool {
   sheet_of(client, number).status is :ready(_)
+}
+
+pub fn mark_all_ready(office: Office) {
+  for planner in [office.ann, office.bo, office.cy] {
+    for group in planner.send(Server.board.board()).groups {
+      for own in group.routes.filter(it => it.is_mine) { mark_ready(planner, own.route.number) }
+    }
+  }
+}
+
+// The group that has this route in it.
+pub fn group_of(client: TestClient, number: Str) -> Group {
+  groups = client.send(Server.board.board()).groups
+  groups.first_where(group => group.routes.any(it => it.route.number == number))
+    else panic("that route has no pending changes")
+}
+
+pub fn release(client: TestClient, number: Str, starts: Date) {
+  _ = client.send(Server.releases.release(Seen.of(group_of(client, number).version), starts))
+}
+
+// A scene starts on Monday, March 1, 2027. Days past the 31st run on into later months.
+pub fn march(day: Int) -> Date {
+  Date.of(2027, 3, 1)?.plus_days(day - 1) else panic("that's a date")
 }

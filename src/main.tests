@@ -3,8 +3,11 @@ import server/scenarios
 import ./account { signed_in }  // so that stet eval has it
 
 // Starts the server and runs a scene.
-pub fn play(scene: fn()) {
+pub fn play(scene: fn()) { play_in("UTC0", scene) }
+
+pub fn play_in(time_zone: Str, scene: fn()) {
   settings: [Str] = [
+    "TZ={time_zone}",
     "ADMIN_EMAIL=director@example.com",
     "ADMIN_PASSWORD=a-password",
     "SMTP={scenarios.mail_relay_address("smtp")}",

@@ -7,6 +7,7 @@ import ./board
 import ./bus_routes
 import ./changes
 import ./people
+import ./releases
 import ./reset
 import ./reviews
 import ./sheets
@@ -26,6 +27,7 @@ pub fn add(edit router: backend.Router) {
   bus_routes.add_routes(edit router)
   changes.add_routes(edit router)
   people.add_routes(edit router)
+  releases.add_routes(edit router)
   reset.add_routes(edit router)
   reviews.add_routes(edit router)
   sheets.add_routes(edit router)

@@ -1,6 +1,7 @@
 // The conditions behind `State.rules`. Each compares the district as it `was` before a mutation
 // with how it is `now`.
-import ./district { Change, District }
+import time { Date }
+import ./district { Change, District, Release }
 
 // A person may be added, since the first director is added when nobody is signed in.
 pub fn only_renames(was: District, now: District, user_id: Str) -> Bool {
@@ -14,9 +15,15 @@ pub fn leaves_routes_alone(was: District, now: District) -> Bool {
 }
 
 pub fn changes_stops_by_release(was: District, now: District) -> Bool {
-  now.stops.all_changes(was.stops, (_, old_stop, new_stop) => {
-    old_stop is none and new_stop is some(first) and is_new_route(was, now, first.route_id)
+  now.stops.all_changes(was.stops, (stop_id, old_stop, new_stop) => {
+    is_being_released(was, now, stop_id)
+      or (old_stop is none and new_stop is some(first) and is_new_route(was, now, first.route_id))
   })
+}
+
+fn is_being_released(was: District, now: District, stop_id: Str) -> Bool {
+  number = was.next_release_number()
+  not was.releases.has(number) and now.releases.get(number)?.changes.has(stop_id) == true
 }
 
 // A route comes with the stops that it already serves.
@@ -59,4 +66,78 @@ pub fn clears_changed_routes(was: District, now: District) -> Bool {
 fn has_no_marks(district: District, change: Change?) -> Bool {
   (from, to) = (change else return true).effect.route_ids()
   not district.marks.has(from) and not district.marks.has(to)
+}
+
+// ## Releases
+
+fn all_new_releases(was: District, now: District, rule: fn(Release) -> Bool) -> Bool {
+  now.releases.all_changes(was.releases, (_, old_release, new_release) => {
+    if old_release is none and new_release is some(release) { rule(release) } else { true }
+  })
+}
+
+// This doesn't use groups.stet, so that a mistake there can't get past it. A release that leaves no
+// pending change on any route of any of its changes has taken the whole group.
+pub fn releases_whole_groups(was: District, now: District) -> Bool {
+  all_new_releases(was, now, release => {
+    was.pending.all().to_map().all((stop_id, change) => {
+      (from, to) = change.effect.route_ids()
+      release.changes.has(stop_id) == (release.marks.has(from) or release.marks.has(to))
+    })
+  })
+}
+
+pub fn releases_ready_routes(was: District, now: District) -> Bool {
+  all_new_releases(was, now, release => {
+    release.marks.all((route_id, mark) => was.marks.get(route_id) == mark)
+      and release.changes.all((_, change) => {
+        (from, to) = change.effect.route_ids()
+        release.marks.has(from) and release.marks.has(to)
+      })
+  })
+}
+
+pub fn carries_out_releases(was: District, now: District) -> Bool {
+  all_new_releases(was, now, release => {
+    release.changes.all((stop_id, change) => {
+      was.pending.get(stop_id) == change
+        and not now.pending.has(stop_id)
+        and now.stops.get(stop_id) == change.effect.after()
+    })
+  })
+}
+
+pub fn loses_only_closed_stops(was: District, now: District) -> Bool {
+  now.stops.all_changes(was.stops, (stop_id, _, new_stop) => {
+    new_stop is not none or was.pending.get(stop_id)?.effect is some(:close(_))
+  })
+}
+
+pub fn leaves_releases_alone(was: District, now: District) -> Bool {
+  now.releases.all_changes(was.releases, (_, _, _) => false)
+}
+
+// Only a release's date can be changed.
+pub fn keeps_history(was: District, now: District) -> Bool {
+  now.releases.all_changes(was.releases, (_, old_release, new_release) => {
+    earlier = old_release else return true
+    new_release is some(release) and release == Release { ..earlier, starts: release.starts }
+  })
+}
+
+pub fn starts_releases_in_order(was: District, now: District) -> Bool {
+  now.releases.all_changes(was.releases, (number, _, new_release) => {
+    release = new_release else return true
+    was.releases.all().to_map().all((other_number, other) => {
+      if not other.marks.any((route_id, _) => release.marks.has(route_id)) { return true }
+      if other_number < number { return other.starts <= release.starts }
+      other_number == number or release.starts <= other.starts
+    })
+  })
+}
+
+// Rules don't know the district's time zone, but its tomorrow is never before today in UTC.
+pub fn leaves_the_past_alone(was: District, now: District, utc_today: Date) -> Bool {
+  now.releases.all_old_rows(was.releases, release => release.starts >= utc_today)
+    and now.releases.all_new_values(was.releases, it => it.starts, starts => starts >= utc_today)
 }

@@ -3,6 +3,7 @@
 part access
 
 import calls
+import time
 import server/backend { User }
 import server/members
 import server/saved_state
@@ -83,6 +84,49 @@ pub State is saved_state.Stored {
     kept_clearing =
       tx.keeps_rule("any change to a route clears its mark", rules.clears_changed_routes(was, now))
     proved require kept_clearing
+
+    kept_releasers = tx.keeps_rule(
+      "only a director releases a group, or moves its date",
+      is_director or rules.leaves_releases_alone(was, now),
+    )
+    proved require kept_releasers
+
+    kept_groups = tx.keeps_rule(
+      "a group is released whole or not at all",
+      rules.releases_whole_groups(was, now),
+    )
+    proved require kept_groups
+
+    kept_readiness = tx.keeps_rule(
+      "a group is released only when every route in it is ready",
+      rules.releases_ready_routes(was, now),
+    )
+    proved require kept_readiness
+
+    kept_effects = tx.keeps_rule(
+      "a release carries out each of its changes as it was recorded",
+      rules.carries_out_releases(was, now),
+    )
+    proved require kept_effects
+
+    kept_service = tx.keeps_rule(
+      "a stop loses its bus only by a change that closes it",
+      rules.loses_only_closed_stops(was, now),
+    )
+    proved require kept_service
+
+    kept_history =
+      tx.keeps_rule("what has been released is never rewritten", rules.keeps_history(was, now))
+    proved require kept_history
+
+    kept_order =
+      tx.keeps_rule("a route's releases start in order", rules.starts_releases_in_order(was, now))
+    proved require kept_order
+
+    tx.guard_rule(
+      "no starting date is set or moved in the past",
+      rules.leaves_the_past_alone(was, now, time.date(tx.now)),
+    )
   }
 }
 

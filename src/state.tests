@@ -1,7 +1,7 @@
 // These tests break each rule in `State.rules` on purpose. The mutations never do, so nothing else
 // would notice if a rule were weakened or removed.
-import time { TimeOfDay }
-import ./district { Change, Mark, Route, Stop }
+import time { Date, TimeOfDay }
+import ./district { Change, Mark, Release, Route, Stop }
 
 fn stop_on(route_id: Str) -> Stop {
   Stop { route_id, name: "Corner", time: TimeOfDay.from_ms_since_midnight(0), riders: 1 }
@@ -97,4 +97,102 @@ test "any change to a route clears its mark" {
   expect broken_rule(start, "ann", it => it.put_change("a", move("a", "b", "ann"))) is none
   start.pending.put("a", move("a", "b", "ann"))
   expect broken_rule(start, "ann", it => it.pending.remove("a")) == rule
+}
+
+// ## Releases
+
+// Routes a, b and c are chained by two moves, and all three are ready.
+fn ready_chain() -> District {
+  var district = sample()
+  district.pending.put("a", move("a", "b", "ann"))
+  district.pending.put("b", move("b", "c", "bo"))
+  for id in ["a", "b", "c"] {
+    district.marks.put(id, mark_by(district.route(id).planner_id))
+  }
+
+  district
+}
+
+// Days are counted from that of the rules' clock.
+fn day(number: Int) -> Date {
+  time.date(Moment.epoch()).plus_days(number) else panic("it's near")
+}
+
+fn release_of(district: District, stop_ids: [Str], route_ids: [Str], starts: Int = 5) -> Release {
+  Release {
+    starts: day(starts),
+    changes: district.pending.all().to_map().filter((id, _) => stop_ids.has(id)),
+    marks: district.marks.all().to_map().filter((id, _) => route_ids.has(id)),
+    director_id: "di",
+    at: Moment.epoch(),
+  }
+}
+
+fn whole_chain(starts: Int = 5) -> Release {
+  release_of(ready_chain(), ["a", "b"], ["a", "b", "c"], starts: starts)
+}
+
+test "only a director releases a group" {
+  expect broken_rule(ready_chain(), "di", it => it.add_release(whole_chain())) is none
+  expect broken_rule(ready_chain(), "bo", it => it.add_release(whole_chain()))
+    == "only a director releases a group, or moves its date"
+}
+
+test "a group is released whole or not at all" {
+  half = release_of(ready_chain(), ["a"], ["a", "b"])
+  expect broken_rule(ready_chain(), "di", it => it.add_release(half))
+    == "a group is released whole or not at all"
+}
+
+test "a group is released only when every route in it is ready" {
+  var start = ready_chain()
+  start.marks.remove("c")
+  unsigned_or_forged = each(release_of(start, ["a", "b"], ["a", "b"]), whole_chain())
+  expect broken_rule(start, "di", it => it.add_release(unsigned_or_forged))
+    == "a group is released only when every route in it is ready"
+}
+
+test "a release carries out each of its changes as it was recorded" {
+  broken = broken_rule(ready_chain(), "di", it => {
+    it.add_release(whole_chain())
+    if each(true, false) { it.stops.remove("a") } else { it.stops.put("a", stop_on("c")) }
+  })
+
+  expect broken == "a release carries out each of its changes as it was recorded"
+}
+
+// The rules before this one already refuse a lost stop, so it's tried by itself.
+test "a stop loses its bus only by a change that closes it" {
+  var was = ready_chain(), now = ready_chain()
+  now.stops.remove("a")
+  expect not rules.loses_only_closed_stops(was, now)
+  was.pending.put("a", Change { ..move("a", "b", "ann"), effect: :close(stop_on("a")) })
+  expect rules.loses_only_closed_stops(was, now)
+}
+
+fn with_releases(days: [Int]) -> District {
+  var district = sample()
+  for i, starts in days { district.releases.insert(i + 1, whole_chain(starts: starts)) }
+  district
+}
+
+fn broken_by_moving(days: [Int], number: Int, to: Int) -> Text? {
+  broken_rule(with_releases(days), "di", it => it.releases.put(number, whole_chain(starts: to)))
+}
+
+test "what has been released is never rewritten" {
+  rule = "what has been released is never rewritten"
+  emptied = Release { ..whole_chain(), changes: Map() }
+  expect broken_rule(with_releases([5]), "di", it => it.releases.put(1, emptied)) == rule
+  expect broken_rule(with_releases([5]), "di", it => it.releases.remove(1)) == rule
+}
+
+test "a route's releases start in order" {
+  expect broken_by_moving([3, 5, 7], 2, to: each(3, 7)) is none
+  expect broken_by_moving([3, 5, 7], 2, to: each(2, 8)) == "a route's releases start in order"
+}
+
+test "no starting date is set or moved in the past" {
+  rule = "no starting date is set or moved in the past"
+  expect broken_by_moving([5], 1, to: -1) == rule and broken_by_moving([-1], 1, to: 5) == rule
 }

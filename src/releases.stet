@@ -1,0 +1,80 @@
+// Releasing a group, which gives all of its changes one starting date.
+import calls { Seen }
+import time { Date }
+import zone
+import server/backend { ServerZone, Staff, Tx }
+import ./district { Change, District, Mark, Release }
+import ./groups
+import ./state { State }
+import ./timetable { Window }
+
+// A group as the director saw it. `route_id` is any one of its routes.
+pub data GroupVersion { route_id: Text, change_ids: List<Text> }
+
+pub fn version_of(route_id: Str, changes: Map<Text, Change>) -> GroupVersion {
+  GroupVersion { route_id, change_ids: changes.map((_, change) => change.id) }
+}
+
+// The page says which group it means, but the server works out what's in it.
+export mutation release(
+  director: Staff,
+  edit db: State,
+  edit tx: Tx,
+  local: ServerZone,
+  seen: Seen<GroupVersion>,
+  starts: Date,
+) -> Int {
+  edit district = db.managed_by(director)
+  pending = district.pending.all().to_map()
+  route_ids = groups.linked_routes(pending, seen.value.route_id)
+  changes = groups.changes_on(pending, route_ids)
+  if changes.is_empty() {
+    fail calls.invalid("That group has already been released or withdrawn.")
+  }
+
+  seen.check_unchanged(version_of(seen.value.route_id, changes))
+
+  marks = marks_of(district, route_ids)
+  number = district.next_release_number()
+  today = local.to_local(tx.now).date
+  check_start(
+    timetable.start_window(district.releases.all().to_map(), number, route_ids, today),
+    starts,
+    today,
+  )
+  district.add_release(Release { starts, changes, marks, director_id: director.id, at: tx.now })
+  number
+}
+
+// Fails unless every one of these routes is marked ready.
+fn marks_of(district: District, route_ids: Set<Text>) -> Map<Text, Mark> {
+  var marks = Map<Text, Mark>()
+  for route_id in route_ids {
+    marks[route_id] = district.marks.get(route_id) else {
+      route = district.route(route_id)
+      planner = district.person(route.planner_id)
+      fail calls.invalid(
+        "Route {route.number} is still waiting for {planner.name} to mark it ready."
+      )
+    }
+  }
+
+  marks
+}
+
+fn check_start(window: Window, starts: Date, today: Date) {
+  claim succeeds == window.has(starts)
+
+  if window.has(starts) { return }
+  reason = if starts <= today {
+    "Choose a day after today, so that drivers and families can be told."
+  } else if starts < window.first {
+    "Choose {in_words(window.first)} or later. An earlier release of these routes starts then."
+  } else {
+    "Choose {in_words(window.last)} or earlier."
+  }
+
+  fail calls.invalid(reason, field: "starts")
+}
+
+fn in_words(day: Date) -> Text { zone.format("%B %-d, %Y", day.start_of_day()) }

@@ -1,0 +1,123 @@
+import test_tabs { wait }
+import server/scenarios { TestClient, kill, start }
+import ./helpers {
+  Office, add_stop, group_of, march, mark_all_ready, mark_ready, move_stop, open_office, summary,
+}
+import ./main { play, play_in }
+import ./board
+import ./reviews
+
+// Routes 1, 2 and 3 are chained by two moves, and Route 5 is a group of its own.
+fn office_with_chain() -> Office {
+  office = open_office()
+  move_stop(office.ann, "Birch", from: "1", to: "2")
+  move_stop(office.bo, "Cedar", from: "2", to: "3")
+  add_stop(office.cy, "5", "Ivy")
+  office
+}
+
+fn pending_groups(client: TestClient) -> List<Text> {
+  client.send(Server.board.board()).groups
+    .map(group => group.routes.map(it => it.route.number).join(""))
+}
+
+test "a release takes the whole group, and nothing else, and survives a restart" with scenarios {
+  play(() => {
+    office = office_with_chain()
+    mark_all_ready(office)
+    helpers.release(office.director, "2", march(8))
+    kill()
+    start([])
+    expect pending_groups(office.director) == ["5"]
+    expect summary(office.ann, "1") == "Alder, Beech: 4 riders"
+    expect summary(office.ann, "2") == "Birch, Dogwood: 14 riders"
+    expect summary(office.ann, "3") == "Cedar, Elm, Fir: 14 riders"
+  })
+}
+
+test "a route that's two changes away still holds up the group" with scenarios {
+  play(() => {
+    office = office_with_chain()
+    mark_ready(office.ann, "1")
+    mark_ready(office.bo, "2")
+    expect helpers.release(office.director, "1", march(8)) fails e
+      and e.message == "Route 3 is still waiting for Cy to mark it ready."
+    expect pending_groups(office.director) == ["123", "5"]
+  })
+}
+
+test "a planner can't release a group" with scenarios {
+  play(() => {
+    office = office_with_chain()
+    mark_all_ready(office)
+    expect helpers.release(office.cy, "5", march(8)) fails e and e.kind is :forbidden
+  })
+}
+
+test "a group isn't released if it has grown since the director saw it" with scenarios {
+  play(() => {
+    office = office_with_chain()
+    mark_all_ready(office)
+    seen = Seen.of(group_of(office.director, "1").version)
+    move_stop(office.cy, "Elm", from: "3", to: "5")
+    mark_all_ready(office)
+    expect office.director.send(Server.releases.release(seen, march(8))) fails e
+      and e.message.contains("changed since you saw it")
+  })
+}
+
+test "a group is released only once, and its marks are then used up" with scenarios {
+  play(() => {
+    office = office_with_chain()
+    mark_all_ready(office)
+    seen = Seen.of(group_of(office.director, "1").version)
+    expect office.director.send(Server.releases.release(seen, march(8))) == 1
+    expect office.director.send(Server.releases.release(seen, march(9))) fails e
+      and e.message == "That group has already been released or withdrawn."
+
+    route_id = helpers.route_id(office.ann, "1")
+    expect office.ann.send(Server.reviews.take_back(route_id)) fails e
+      and e.message == "This sheet's changes have been released or withdrawn."
+    add_stop(office.ann, "1", "Juniper")
+    expect not group_of(office.director, "1").is_ready
+  })
+}
+
+// A scene starts on March 1, 2027.
+test "a starting date is from tomorrow to a year ahead" with scenarios {
+  play(() => {
+    office = office_with_chain()
+    mark_all_ready(office)
+    expect helpers.release(office.director, "5", march(each(0, 1))) fails e
+      and e.message.starts_with("Choose a day after today")
+    expect helpers.release(office.director, "5", march(367)) fails e
+      and e.message == "Choose February 29, 2028 or earlier."
+    helpers.release(office.director, "5", march(2))
+    helpers.release(office.director, "1", march(366))
+  })
+}
+
+test "days follow the server's time zone" with test_tabs, scenarios {
+  play_in("PST8", () => {
+    office = office_with_chain()
+    mark_all_ready(office)
+    wait(20h)  // It's March 2 in UTC, and still the evening of March 1 in the district.
+    helpers.release(office.director, "5", march(2))
+    wait(4h)
+    expect helpers.release(office.director, "1", march(2)) fails _
+  })
+}
+
+test "a stop can't leave a route before it has arrived there" with scenarios {
+  play(() => {
+    office = office_with_chain()
+    mark_all_ready(office)
+    helpers.release(office.director, "1", march(15))
+    move_stop(office.bo, "Birch", from: "2", to: "4")
+    mark_all_ready(office)
+    expect helpers.release(office.director, "4", march(14)) fails e
+      and e.message.starts_with("Choose March 15, 2027 or later.")
+    helpers.release(office.director, "4", march(15))
+    helpers.release(office.director, "5", march(2))  // Route 5 shares nothing with those.
+  })
+}
