@@ -57,7 +57,13 @@ a.route-name:hover { text-decoration: underline }
 /* A route's sheet */
 .planned-by { display: flex; align-items: center; gap: 0.5em }
 .sheet { padding: 0 0 0.5rem }
-.sheet > header { display: flex; flex-wrap: wrap; align-items: center; gap: 0.5rem 1.25rem; margin-bottom: 0.5rem; padding: 0.9rem 1.25rem; border-bottom: 1px solid var(--border) }
+.sheet [role=tablist] { padding: 0.25rem 1rem 0; overflow-x: auto }
+.sheet header { display: flex; flex-wrap: wrap; align-items: center; justify-content: space-between; gap: 0.5rem 1rem; padding: 0.25rem 1.25rem 0.9rem }
+.sheet .totals { display: flex; flex-wrap: wrap; gap: 0 1rem; margin-top: 0.2rem; color: var(--muted-foreground) }
+@media print {
+  .with-aside { display: block }
+  .with-aside > aside, .sheet [role=tablist], main button { display: none }
+}
 .review { --gap: 0.75rem }
 .review h2 { display: flex; align-items: center; gap: 0.5rem }
 .review p { color: var(--muted-foreground) }

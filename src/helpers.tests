@@ -8,7 +8,8 @@ import ./board { Group }
 import ./bus_routes { RouteDetails }
 import ./district { PlaceName, RouteNumber }
 import ./people { invited }
-import ./sheets { Line, Sheet }
+import ./editions { Line }
+import ./sheets { Sheet, WorkingLine }
 import ./changes { StopDetails }
 import ./reviews
 import ./releases
@@ -50,15 +51,19 @@ pub fn sheet_of(client: TestClient, number: Str) -> Sheet {
   client.send(Server.sheets.sheet(route_id(client, number)))
 }
 
-pub fn line_of(client: TestClient, number: Str, name: Str) -> Line {
-  lines = sheet_of(client, number).lines
-  lines.first_where(line => line.stop.name == name) else panic("it isn't on that sheet")
+pub fn line_of(client: TestClient, number: Str, name: Str) -> WorkingLine {
+  lines = sheet_of(client, number).working_lines
+  lines.first_where(it => it.line.stop.name == name) else panic("it isn't on that sheet")
 }
 
-// A sheet in a few words, such as "Alder, Birch to 2: 3 riders".
+// Each edition of a sheet in a few words, such as "Alder, Birch to 2: 3 riders".
+pub fn summaries(client: TestClient, number: Str) -> List<Text> {
+  sheet_of(client, number).editions
+    .map(it => "{it.lines.map(describe).join(", ")}: {it.riders} riders")
+}
+
 pub fn summary(client: TestClient, number: Str) -> Text {
-  sheet = sheet_of(client, number)
-  "{sheet.lines.map(describe).join(", ")}: {sheet.riders} riders"
+  summaries(client, number).last() else panic("there's always today's")
 }
 
 fn describe(line: Line) -> Text {
@@ -87,10 +92,10 @@ pub fn move_stop(client: TestClient, name: Str, from: Str, to: Str) {
   move_stop_to_id(client, line_of(client, from, name), route_id(client, to))
 }
 
-pub fn move_stop_to_id(client: TestClient, line: Line, to_id: Str) {
-  stop = line.version.released else line.stop
+pub fn move_stop_to_id(client: TestClient, working: WorkingLine, to_id: Str) {
+  stop = working.version.released else working.line.stop
   details = StopDetails { route_id: to_id, name: stop.name, time: stop.time, riders: stop.riders }
-  client.send(Server.changes.alter_stop(Seen.of(line.version), details, ""))
+  client.send(Server.changes.alter_stop(Seen.of(working.version), details, ""))
 }
 
 pub fn withdraw(client: TestClient, number: Str, name: Str) {

@@ -29,9 +29,9 @@ test "a release takes the whole group, and nothing else, and survives a restart"
     kill()
     start([])
     expect pending_groups(office.director) == ["5"]
-    expect summary(office.ann, "1") == "Alder, Beech: 4 riders"
-    expect summary(office.ann, "2") == "Birch, Dogwood: 14 riders"
-    expect summary(office.ann, "3") == "Cedar, Elm, Fir: 14 riders"
+    expect summary(office.ann, "1") == "Alder, Birch to 2, Beech: 4 riders"
+    expect summary(office.ann, "2") == "Cedar to 3, Birch from 1, Dogwood: 14 riders"
+    expect summary(office.ann, "3") == "Cedar from 2, Elm, Fir: 14 riders"
   })
 }
 

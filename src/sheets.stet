@@ -1,24 +1,15 @@
 // A route's sheet, which lists its stops in the order that the bus reaches them.
-import server/backend { User }
+import server/backend { Now, ServerZone, User }
 import ./changes { StopVersion }
-import ./district { District, Effect, Stop }
-import ./labels { ChangeLabel, PersonLabel, RouteLabel, StopLabel }
+import ./district { District }
+import ./editions { Edition, Line }
+import ./labels { ChangeLabel, PersonLabel, RouteLabel }
 import ./reviews { SheetVersion, Status }
 import ./state { Offer, State }
 
-// How a line differs from the sheet that came before it.
-pub type Difference =
-  | same
-  | added
-  | closed
-  | adjusted(was: StopLabel)
-  | arrived(from: StopLabel)
-  | left(to: StopLabel)
-
-pub data Line {
-  key stop_id: Text,
-  stop: StopLabel,
-  difference: Difference,
+// A line of the last edition, which is the one that planners work on.
+pub data WorkingLine {
+  line: Line,
   pending: ChangeLabel?,
   version: StopVersion,
   offers: List<Offer>,
@@ -29,58 +20,37 @@ pub data Sheet {
   planner: PersonLabel,
   is_mine: Bool,
   seats: Int,
-  stops: Int,
-  riders: Int,
-  lines: List<Line>,
+  editions: List<Edition>,
+  working_lines: List<WorkingLine>,
   status: Status,
   version: SheetVersion,
 }
 
-export query sheet(user: User, db: State, route_id: Text) -> Sheet {
+export query sheet(user: User, db: State, now: Now, local: ServerZone, route_id: Text) -> Sheet {
   district = db.seen_by(user)
   route = district.route(route_id)
-  (released, pending) = (district.stops_of(route_id), district.pending_on(route_id))
-  var lines = List<Line>()
-  for stop_id in Set.of(released.keys() + pending.keys()) {
-    before = district.stops.get(stop_id)
-    after = if pending.get(stop_id) is some(change) { change.effect.after() } else { before }
-    (stop, difference) = compare(district, route_id, before, after) else continue
-    lines.push(Line {
-      stop_id,
-      stop: labels.stop(district, stop),
-      difference,
-      pending: pending.get(stop_id).map(change => labels.change(district, change)),
-      version: changes.version_of(district, stop_id),
-      offers: state.offers(district, user, stop_id),
-    })
-  }
+  all_editions = editions.editions_of(district, route_id, local.to_local(now).date)
+  last = all_editions[all_editions.size - 1]
 
+  // A stop that a release is taking off this route can only be changed from its new one.
+  workable = last.lines.filter(line => line.is_served() or last.period is :revised)
   Sheet {
     route: labels.route(district, route_id),
     planner: labels.person(district, route.planner_id),
     is_mine: state.may_plan(district, user, route_id),
     seats: route.seats,
-    stops: lines.count(is_served),
-    riders: lines.filter(is_served).sum(line => line.stop.riders),
-    lines: lines.sorted_by(line => line.stop.time),
+    editions: all_editions,
+    working_lines: workable.map(line => working_line(district, user, line)),
     status: reviews.status_of(district, route_id),
     version: reviews.version_of(district, route_id),
   }
 }
 
-fn is_served(line: Line) -> Bool { line.difference is not :closed | :left(_) }
-
-// The stop as this route's sheet lists it, and what's different about it. That's none if it isn't
-// on this route either before or after.
-fn compare(district: District, route_id: Str, before: Stop?, after: Stop?) -> (Stop, Difference)? {
-  if after is some(stop) and stop.route_id == route_id {
-    was = before else return (stop, :added)
-    if was == stop { return (stop, :same) }
-    label = labels.stop(district, was)
-    return (stop, if was.route_id == route_id { :adjusted(label) } else { :arrived(label) })
+fn working_line(district: District, user: User, line: Line) -> WorkingLine {
+  WorkingLine {
+    line,
+    pending: district.pending.get(line.stop_id).map(change => labels.change(district, change)),
+    version: changes.version_of(district, line.stop_id),
+    offers: state.offers(district, user, line.stop_id),
   }
-
-  was = try before
-  if was.route_id != route_id { return none }
-  (was, if after is some(moved) { :left(labels.stop(district, moved)) } else { :closed })
 }

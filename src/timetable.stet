@@ -1,6 +1,6 @@
-// When a release may start.
+// When a release may start, and where each stop is on a given day.
 import time { Date }
-import ./district { Release }
+import ./district { District, Release, Stop }
 
 pub data Window { first: Date, last: Date }
 
@@ -38,4 +38,58 @@ pub fn start_window(
 
 fn days_after(day: Date, count: Int) -> Date {
   day.plus_days(count) else panic("the calendar goes on for thousands of years")
+}
+
+// A stop as it is on `day`, or none if no bus serves it then. `latest` is how it ends up, and
+// `releases` has to include every one that starts after `day`. Each stop has one answer for a day,
+// so no move can leave it on two routes or on neither.
+pub fn stop_on(releases: Map<Int, Release>, stop_id: Str, latest: Stop?, day: Date) -> Stop? {
+  // Until its next change starts, a stop is as that change found it.
+  claim every number, release in releases {
+    if changes_later(release, stop_id, day)
+        and (every earlier, other in releases {
+          if earlier < number { not changes_later(other, stop_id, day) }
+        }) {
+      result == release.changes.get(stop_id)?.effect.before()
+    }
+  }
+
+  claim if (every _, release in releases { not changes_later(release, stop_id, day) }) {
+    result == latest
+  }
+
+  // A stop goes without a bus only if it has closed, or has yet to open.
+  claim if result is none {
+    latest is none or any _, release in releases {
+      release.starts > day and release.changes.get(stop_id)?.effect is some(:add(_))
+    }
+  }
+
+  var next: Int? = none, stop = latest
+  for number, release in releases {
+    if release.starts <= day or (next is some(found) and found < number) { continue }
+    change = release.changes.get(stop_id) else continue
+    (next, stop) = (number, change.effect.before())
+  }
+
+  stop
+}
+
+spec fn changes_later(release: Release, stop_id: Str, day: Date) -> Bool {
+  release.starts > day and release.changes.has(stop_id)
+}
+
+// Those of these stops that are served on `day`, by id.
+pub fn stops_on(
+  district: District,
+  releases: Map<Int, Release>,
+  stop_ids: Set<Text>,
+  day: Date,
+) -> Map<Text, Stop> {
+  var served = Map<Text, Stop>()
+  for id in stop_ids {
+    if stop_on(releases, id, district.stops.get(id), day) is some(stop) { served[id] = stop }
+  }
+
+  served
 }

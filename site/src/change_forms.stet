@@ -4,7 +4,8 @@ import locale
 import widgets/dialog { Dialog }
 import ../../src/changes
 import ../../src/labels { RouteLabel, StopLabel }
-import ../../src/sheets { Line }
+import ../../src/editions { Line }
+import ../../src/sheets { WorkingLine }
 import ./layout { Field }
 
 pub table Intent | verb: Str {
@@ -31,9 +32,10 @@ pub view NewStopDialog(route: RouteLabel, on.close) {
   </Dialog>
 }
 
-pub view ChangeDialog(line: Line, intent: Intent, on.close) {
-  live decision = calls.deciding_on(line.version)
-  live proposed = if line.difference is :left(to) { to } else { line.stop }
+pub view ChangeDialog(working: WorkingLine, intent: Intent, on.close) {
+  live line = working.line
+  live decision = calls.deciding_on(working.version)
+  live proposed = if @line.difference is :left(to) { to } else { @line.stop }
 
   <Dialog aria-label="{intent.verb} a stop" on.close={on.close()}>
     <form
@@ -48,17 +50,17 @@ pub view ChangeDialog(line: Line, intent: Intent, on.close) {
       }
     >
       <hgroup>
-        <h2>"{intent.verb} {line.stop.name}"</h2>
-        if line.version.released is some(stop) { <p>{whereabouts(stop)}</p> }
+        <h2>"{intent.verb} {@line.stop.name}"</h2>
+        if working.version.released is some(stop) { <p>{whereabouts(stop)}</p> }
       </hgroup>
       match intent {
-        :move => <RouteChoice line={line} chosen="" may_stay={false}/>
-        :amend => <RouteChoice line={line} chosen={@proposed.route.id} may_stay={true}/>
-        :adjust => <input type="hidden" name="route_id" value={line.stop.route.id}/>
+        :move => <RouteChoice line={@line} chosen="" may_stay={false}/>
+        :amend => <RouteChoice line={@line} chosen={@proposed.route.id} may_stay={true}/>
+        :adjust => <input type="hidden" name="route_id" value={@line.stop.route.id}/>
         :close => <p class="alert warning">"No bus will stop here once this takes effect."</p>
       }
       if intent is not :close { <StopFields stop={@proposed}/> }
-      <ReasonAndButtons reason={line.pending?.reason else ""} on.cancel={on.close()}/>
+      <ReasonAndButtons reason={working.pending?.reason else ""} on.cancel={on.close()}/>
     </form>
   </Dialog>
 }

@@ -1,10 +1,10 @@
 // A sheet's stops, drawn along the line that the bus follows, with what's different marked.
 import locale
 import ../../src/labels { StopLabel }
-import ../../src/sheets { Difference, Line }
-import ./change_text { Attribution, adjustments }
+import ../../src/editions { Difference, Line }
+import ./change_text { adjustments }
 
-pub view StopList(lines: List<Line>, actions: view(Line)) {
+pub view StopList(lines: List<Line>, note: view(Line), actions: view(Line)) {
   if lines.is_empty() { <p class="empty">"There are no stops on this sheet."</p> }
   <ol class="stops">
     for line in lines {
@@ -14,7 +14,7 @@ pub view StopList(lines: List<Line>, actions: view(Line)) {
         <div class="place">
           <strong>{line.stop.name}</strong>
           <DifferenceNote stop={line.stop} difference={line.difference}/>
-          if line.pending is some(change) { <Attribution change={change}/> }
+          note(line)
         </div>
         <span class="riders">{line.stop.riders.with_noun("rider", "riders")}</span>
         <span class="actions">actions(line)</span>

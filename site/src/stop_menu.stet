@@ -4,16 +4,17 @@ import icons { Icon }
 import widgets/dialog
 import widgets/menus { Menu, MenuItem }
 import ../../src/changes
-import ../../src/sheets { Line }
+import ../../src/sheets { WorkingLine }
 import ./change_forms { Intent }
 
-pub view StopMenu(line: Line, on.choose: Intent) {
-  live decision = calls.deciding_on(line.version)
+pub view StopMenu(working: WorkingLine, on.choose: Intent) {
+  live name = working.line.stop.name
+  live decision = calls.deciding_on(working.version)
 
-  if line.offers.is_empty() { return }
-  <Menu class="ghost icon small" aria-label="Change {line.stop.name}">
+  if working.offers.is_empty() { return }
+  <Menu class="ghost icon small" aria-label="Change {@name}">
     view label() { <Icon name={icons.ellipsis}/> }
-    for offer in line.offers key offer {
+    for offer in working.offers key offer {
       match offer {
         :move => <MenuItem on.click={on.choose(:move)}>"Move to another route…"</MenuItem>
         :take_over => <MenuItem on.click={on.choose(:move)}>"Move to one of my routes…"</MenuItem>
@@ -23,9 +24,7 @@ pub view StopMenu(line: Line, on.choose: Intent) {
         :withdraw => {
           <MenuItem
             on.click={
-              if await confirm_withdrawal(line.stop.name) {
-                await Server.changes.withdraw(@decision.seen)
-              }
+              if await confirm_withdrawal(@name) { await Server.changes.withdraw(@decision.seen) }
             }
           >
             "Withdraw this change…"

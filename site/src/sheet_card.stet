@@ -1,0 +1,84 @@
+// The editions of a route's sheet, each under a tab.
+import icons { Icon }
+import widgets/tabs
+import ../../src/editions { Edition, Period }
+import ../../src/sheets { Sheet, WorkingLine }
+import ./badges { Load }
+import ./change_forms { ChangeDialog, Intent, NewStopDialog }
+import ./change_text { Attribution }
+import ./dates { long_day, short_day }
+import ./stop_list { StopList }
+import ./stop_menu { StopMenu }
+
+type OpenDialog = new_stop | change(stop_id: Text, intent: Intent)
+
+pub view SheetCard(sheet: Sheet) {
+  // With no choice, the card shows the last edition, and so follows each change as it's recorded.
+  var chosen: Period? = none
+  var open: OpenDialog? = none
+  live last = sheet.editions[sheet.editions.size - 1]
+  live shown = sheet.editions.first_where(it => it.period == @chosen) else @last
+  live is_last = @shown.period == @last.period
+  live working = Map.of(sheet.working_lines.filter(_ => @is_last), it => (it.line.stop_id, it))
+
+  <article class="card sheet">
+    <tabs.Tabs
+      id="editions"
+      aria-label="Editions"
+      items={sheet.editions.map(it => it.period)}
+      selected={@shown.period}
+      on.select={@chosen = if value == @last.period { none } else { value }}
+    >
+      view label(period) { {tab_label(period)} }
+    </tabs.Tabs>
+    <tabs.Panel id="editions">
+      <header>
+        <div>
+          <h2>{heading(@shown.period)}</h2>
+          <p class="totals">
+            <span>{@shown.stops.with_noun("stop", "stops")}</span>
+            <Load riders={@shown.riders} seats={sheet.seats}/>
+          </p>
+        </div>
+        if sheet.is_mine and @is_last {
+          <button on.click={@open = :new_stop}><Icon name={icons.plus}/>"Add a stop"</button>
+        }
+      </header>
+      <StopList lines={@shown.lines}>
+        view note(line) {
+          if @working.get(line.stop_id)?.pending is some(change) { <Attribution change={change}/> }
+        }
+        view actions(line) {
+          if @working.get(line.stop_id) is some(found) {
+            <StopMenu working={found} on.choose={@open = :change(line.stop_id, value)}/>
+          }
+        }
+      </StopList>
+    </tabs.Panel>
+  </article>
+  match @open {
+    some(:new_stop) => <NewStopDialog route={sheet.route} on.close={@open = none}/>
+    some(:change(stop_id, intent)) => {
+      found = @working.get(stop_id) else return
+      <ChangeDialog key={stop_id} working={found} intent={intent} on.close={@open = none}/>
+    }
+    none => {}
+  }
+}
+
+fn tab_label(period: Period) -> Text {
+  match period {
+    :today => "Today"
+    :from(day) => "From {short_day(day)}"
+    :revised => "Revised"
+  }
+}
+
+// A printed sheet has no tabs, so this has to say which edition it is.
+fn heading(period: Period) -> Text {
+  match period {
+    :today => "Running today"
+    :from(day) => "Starts {long_day(day)}"
+    :revised => "Revised sheet, not yet released"
+  }
+}
