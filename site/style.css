@@ -44,14 +44,21 @@ a.route-name:hover { text-decoration: underline }
   .with-aside > aside { order: -1 }
 }
 
-/* The board */
-.holdups ul { margin: 0.5rem 0 0; padding: 0; list-style: none }
-.holdups li { display: flex; flex-wrap: wrap; align-items: center; justify-content: space-between; gap: 0.3rem 0.5rem; padding-block: 0.7rem }
-.holdups li:last-child { padding-bottom: 0 }
-.holdups li + li { border-top: 1px solid var(--border) }
+/* The board, and the releases */
+.group { padding: 0; overflow: hidden }
+.group > header { display: flex; flex-wrap: wrap; align-items: center; justify-content: space-between; gap: 0.5rem 1rem; padding: 1rem 1.25rem 0.75rem }
+.group > header > hgroup h2 { font-size: 1.15rem }
+.group.is-ready { border-color: var(--success-mark) }
+.group.is-ready .verdict { color: var(--success); font-weight: 600 }
+.group > footer { padding: 0.7rem 1.25rem; border-top: 1px solid var(--border); background: var(--muted); color: var(--muted-foreground); font-size: 0.875rem }
+.recap { display: grid; gap: 0.5rem; margin: 0; padding: 0.75rem 1rem; border-radius: var(--radius); background: var(--muted); list-style: none }
+.side-list ul { margin: 0.5rem 0 0; padding: 0; list-style: none }
+.side-list li { display: flex; flex-wrap: wrap; align-items: center; justify-content: space-between; gap: 0.3rem 0.5rem; padding-block: 0.7rem }
+.side-list li:last-child { padding-bottom: 0 }
+.side-list li + li { border-top: 1px solid var(--border) }
 .holdups .person { flex-wrap: wrap; font-weight: 550 }
-.holdups .chips { font-size: 0.875rem }
-.holdups small { flex-basis: 100%; color: var(--muted-foreground) }
+.side-list .chips { font-size: 0.875rem }
+.side-list small { flex-basis: 100%; color: var(--muted-foreground) }
 .holdups .is-me .person-name::after { content: " (you)"; color: var(--muted-foreground); font-weight: 400 }
 
 /* A route's sheet */

@@ -1,11 +1,13 @@
 // The board, which shows each group of pending changes and who is holding it up.
-import server/backend { User }
-import ./district { Change, District }
+import time { Date }
+import server/backend { Now, ServerZone, User }
+import ./district { Change, District, Release }
 import ./groups
 import ./labels { ChangeLabel, PersonLabel, RouteLabel }
 import ./releases { GroupVersion }
 import ./reviews { Status }
 import ./state { State }
+import ./timetable { Window }
 
 pub data GroupRoute { route: RouteLabel, planner: PersonLabel, status: Status, is_mine: Bool }
 
@@ -16,6 +18,7 @@ pub data Group {
   changes: List<ChangeLabel>,
   is_ready: Bool,
   version: GroupVersion,
+  may_start_within: Window?,  // Only a director, who can release it, is sent this.
 }
 
 // A planner who has sheets to mark ready. `since` is for the one that has waited longest.
@@ -23,22 +26,28 @@ pub data Holdup { planner: PersonLabel, routes: List<RouteLabel>, groups: Int, s
 
 pub data Board { groups: List<Group>, holdups: List<Holdup> }
 
-export query board(user: User, db: State) -> Board {
+export query board(user: User, db: State, now: Now, local: ServerZone) -> Board {
   district = db.seen_by(user)
-  pending = district.pending.all().to_map()
-  var shown = groups.all_groups(pending).map(ids => describe(district, user, pending, ids))
+  outlook = outlook_on(district, local.to_local(now).date)
+  var shown = groups.all_groups(outlook.pending).map(ids => describe(district, user, outlook, ids))
   shown.sort_by(group => (urgency(group), group.routes[0].route.order()))
   Board { holdups: holdups(shown), groups: shown }
 }
 
-fn describe(
-  district: District,
-  user: User,
-  pending: Map<Text, Change>,
-  route_ids: Set<Text>,
-) -> Group {
-  by_stop = groups.changes_on(pending, route_ids)
-  changes = by_stop.values().sorted_by(it => it.recorded_at)
+// What every group's description needs, so that it's only fetched once.
+data Outlook { today: Date, pending: Map<Text, Change>, upcoming: Map<Int, Release> }
+
+fn outlook_on(district: District, today: Date) -> Outlook {
+  Outlook {
+    today,
+    pending: district.pending.all().to_map(),
+    upcoming: district.releases_after(today),
+  }
+}
+
+fn describe(district: District, user: User, outlook: Outlook, route_ids: Set<Text>) -> Group {
+  by_stop = groups.changes_on(outlook.pending, route_ids)
+  changes = by_stop.values()
   routes = labels.routes(district, route_ids.keys()).map(route => GroupRoute {
     route,
     planner: labels.planner_of(district, route.id),
@@ -46,11 +55,18 @@ fn describe(
     is_mine: state.may_plan(district, user, route.id),
   })
 
+  window = timetable.start_window(
+    outlook.upcoming,
+    district.next_release_number(),
+    route_ids,
+    outlook.today,
+  )
   Group {
     id: routes[0].route.id,
-    changes: changes.map(change => labels.change(district, change)),
+    changes: labels.changes(district, changes),
     is_ready: routes.all(it => it.status is :ready(_)),
     version: releases.version_of(routes[0].route.id, by_stop),
+    may_start_within: if state.is_director(user) { window } else { none },
     routes,
   }
 }

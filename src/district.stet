@@ -88,6 +88,8 @@ pub data Release {
   at: Moment,
 }
 
+pub fn Release.route_ids(self) -> Set<Text> { Set.of(@marks.keys()) }
+
 pub fn Release.touches(self, route_ids: Set<Text>) -> Bool {
   @marks.any((route_id, _) => route_ids.has(route_id))
 }
@@ -146,7 +148,7 @@ pub fn District.plans_part_of(self, person_id: Str, effect: Effect) -> Bool {
   @plans(person_id, from) or @plans(person_id, to)
 }
 
-// The releases that start after this day, by number.
+// The releases that start after this day, by number. The soonest comes first.
 pub fn District.releases_after(self, day: Date) -> Map<Int, Release> {
   @releases.all_by(it => it.starts).after(day).to_map()
 }

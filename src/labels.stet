@@ -43,6 +43,11 @@ pub fn stop(district: District, saved: Stop) -> StopLabel {
   StopLabel { route: route(district, route_id), name, time, riders }
 }
 
+// The oldest comes first.
+pub fn changes(district: District, saved: [Change]) -> List<ChangeLabel> {
+  saved.map(it => change(district, it)).sorted_by(it => it.recorded_at)
+}
+
 pub fn change(district: District, saved: Change) -> ChangeLabel {
   ChangeLabel {
     id: saved.id,

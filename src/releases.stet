@@ -1,8 +1,8 @@
 // Releasing a group, which gives all of its changes one starting date.
-import calls { Seen }
+import calls { Edit, Seen }
 import time { Date }
 import zone
-import server/backend { ServerZone, Staff, Tx }
+import server/backend { Now, ServerZone, Staff, Tx }
 import ./district { Change, District, Mark, Release }
 import ./groups
 import ./state { State }
@@ -37,13 +37,30 @@ export mutation release(
   marks = marks_of(district, route_ids)
   number = district.next_release_number()
   today = local.to_local(tx.now).date
-  check_start(
-    timetable.start_window(district.releases.all().to_map(), number, route_ids, today),
-    starts,
-    today,
-  )
+  check_start(district, number, route_ids, starts, today)
   district.add_release(Release { starts, changes, marks, director_id: director.id, at: tx.now })
   number
+}
+
+export mutation move_date(
+  director: Staff,
+  edit db: State,
+  now: Now,
+  local: ServerZone,
+  number: Int,
+  change: Edit<Date>,
+) -> Date {
+  edit district = db.managed_by(director)
+  saved = district.releases.get(number) else fail calls.not_found("There's no such release.")
+  today = local.to_local(now).date
+  if saved.starts <= today {
+    fail calls.invalid("That release has already started, so its date can't be moved.")
+  }
+
+  starts = change.over(saved.starts)
+  check_start(district, number, saved.route_ids(), starts, today)
+  district.releases.put(number, Release { ..saved, starts })
+  starts
 }
 
 // Fails unless every one of these routes is marked ready.
@@ -62,19 +79,21 @@ fn marks_of(district: District, route_ids: Set<Text>) -> Map<Text, Mark> {
   marks
 }
 
-fn check_start(window: Window, starts: Date, today: Date) {
-  claim succeeds == window.has(starts)
+fn check_start(district: District, number: Int, route_ids: Set<Text>, starts: Date, today: Date) {
+  window = timetable.start_window(district.releases.all().to_map(), number, route_ids, today)
+  if not window.has(starts) { fail calls.invalid(why_not(window, starts, today)) }
+}
 
-  if window.has(starts) { return }
-  reason = if starts <= today {
+fn why_not(window: Window, starts: Date, today: Date) -> Text {
+  if starts <= today {
     "Choose a day after today, so that drivers and families can be told."
   } else if starts < window.first {
     "Choose {in_words(window.first)} or later. An earlier release of these routes starts then."
-  } else {
+  } else if window.last == timetable.furthest_start(today) {
     "Choose {in_words(window.last)} or earlier."
+  } else {
+    "Choose {in_words(window.last)} or earlier. A later release of these routes starts then."
   }
-
-  fail calls.invalid(reason, field: "starts")
 }
 
 fn in_words(day: Date) -> Text { zone.format("%B %-d, %Y", day.start_of_day()) }

@@ -1,7 +1,8 @@
-import test_tabs { wait }
+import test_tabs { css, wait }
 import server/scenarios { TestClient, kill, start }
 import ./helpers {
-  Office, add_stop, group_of, march, mark_all_ready, mark_ready, move_stop, open_office, summary,
+  Office, add_stop, group_of, march, mark_all_ready, mark_ready, move_stop, open, open_office,
+  summary,
 }
 import ./main { play, play_in }
 import ./board
@@ -119,5 +120,44 @@ test "a stop can't leave a route before it has arrived there" with scenarios {
       and e.message.starts_with("Choose March 15, 2027 or later.")
     helpers.release(office.director, "4", march(15))
     helpers.release(office.director, "5", march(2))  // Route 5 shares nothing with those.
+  })
+}
+
+// ## Through the page
+
+test "the director releases a group once it's ready, starting on a Monday"
+    with scenarios, test_tabs {
+  play(() => {
+    office = office_with_chain()
+    tab = open(office.director, "/")
+    expect not tab.is_visible("Release Routes 1, 2, and 3")
+    mark_all_ready(office)
+    expect not open(office.ann, "/").is_visible("Release Routes 1, 2, and 3")
+
+    wait(2s)
+    tab.click("Release Routes 1, 2, and 3")
+    expect tab.texts(css(".recap li"))
+      == ["Birch moves from Route 1 to Route 2", "Cedar moves from Route 2 to Route 3"]
+    expect tab.value("Starting date") == "2027-03-08"
+    tab.set_network(each(:ok, :lost_reply(1)))
+    tab.click("Release group")
+    wait(3s)
+    expect tab.is_visible("Routes 1, 2, and 3 will change on Monday, March 8, 2027.")
+    expect tab.texts(css(".group h2")) == ["Route 5"]
+    expect tab.texts(css(".upcoming .route-number")) == ["1", "2", "3"]
+    expect tab.texts(css(".upcoming small")) == ["2 changes take effect"]
+  })
+}
+
+test "a mark that's taken back stops a release whose dialog is open" with scenarios, test_tabs {
+  play(() => {
+    office = office_with_chain()
+    mark_all_ready(office)
+    tab = open(office.director, "/")
+    tab.click("Release Routes 1, 2, and 3")
+    office.bo.send(Server.reviews.take_back(helpers.route_id(office.bo, "2")))
+    tab.click("Release group")
+    expect tab.has_text(css("dialog"), "Route 2 is still waiting for Bo to mark it ready.")
+    expect pending_groups(office.ann).size == 2
   })
 }

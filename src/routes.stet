@@ -6,6 +6,7 @@ import ./account_mail
 import ./board
 import ./bus_routes
 import ./changes
+import ./history
 import ./people
 import ./releases
 import ./reset
@@ -26,6 +27,7 @@ pub fn add(edit router: backend.Router) {
   board.add_routes(edit router)
   bus_routes.add_routes(edit router)
   changes.add_routes(edit router)
+  history.add_routes(edit router)
   people.add_routes(edit router)
   releases.add_routes(edit router)
   reset.add_routes(edit router)

@@ -7,7 +7,7 @@ pub data Window { first: Date, last: Date }
 pub fn Window.has(self, day: Date) -> Bool { @first <= day <= @last }
 
 // A mistyped year would hold up every later release of the same routes.
-const max_days_ahead = 365
+pub fn furthest_start(today: Date) -> Date { days_after(today, 365) }
 
 // The days on which the release that has this number and these routes may start. Each sheet builds
 // on the one that was released before it, so a route's releases have to start in order. Otherwise
@@ -26,7 +26,7 @@ pub fn start_window(
     }
   }
 
-  var first = days_after(today, 1), last = days_after(today, max_days_ahead)
+  var first = days_after(today, 1), last = furthest_start(today)
   for other_number, other in releases {
     if not other.touches(route_ids) { continue }
     if other_number < number and other.starts > first { first = other.starts }

@@ -5,6 +5,7 @@ import ./account_screen
 import ./board_screen
 import ./layout { Lobby }
 import ./people_screen
+import ./releases_screen
 import ./reset_screens
 import ./routes_screen
 import ./sheet_screen

@@ -3,13 +3,16 @@ import icons { Icon }
 import widgets/relative_time { RelativeTime }
 import ../../src/account
 import ../../src/board { Board, Holdup }
+import ../../src/history { Upcoming }
 import ./badges { PersonName, RouteChip }
+import ./dates { short_day }
 import ./group_card { GroupCard }
 import ./layout { Shell }
 
 view BoardScreen() at "/" in Shell {
   live me = await Server.account.me()
   live board = await Server.board.board()
+  live upcoming = await Server.history.upcoming()
 
   <title>"Board"</title>
   <header>
@@ -25,6 +28,7 @@ view BoardScreen() at "/" in Shell {
     </div>
     <aside class="stack">
       if not @board.holdups.is_empty() { <Holdups holdups={@board.holdups} my_id={@me.id}/> }
+      <ComingUp releases={@upcoming}/>
     </aside>
   </div>
 }
@@ -52,7 +56,7 @@ view NothingPending(is_director: Bool) {
 }
 
 view Holdups(holdups: List<Holdup>, my_id: Str) {
-  <section class="card holdups" aria-label="Waiting on">
+  <section class="card side-list holdups" aria-label="Waiting on">
     <h2>"Waiting on"</h2>
     <ul>
       for holdup in holdups key holdup.planner.id {
@@ -66,6 +70,26 @@ view Holdups(holdups: List<Holdup>, my_id: Str) {
             <RelativeTime at={holdup.since} is_past={true}/>
           </small>
         </li>
+      }
+    </ul>
+  </section>
+}
+
+view ComingUp(releases: List<Upcoming>) {
+  <section class="card side-list upcoming" aria-label="Coming up">
+    <h2>"Coming up"</h2>
+    <ul>
+      for release in releases {
+        <li>
+          <strong>{short_day(release.starts)}</strong>
+          <span class="chips">
+            for route in release.routes { <RouteChip route={route}/> }
+          </span>
+          <small>{release.changes.with_noun("change takes effect", "changes take effect")}</small>
+        </li>
+      }
+      if releases.is_empty() {
+        <li class="muted">"No released changes are waiting to start."</li>
       }
     </ul>
   </section>

@@ -1,7 +1,7 @@
 // A change, in words.
 import locale
 import widgets/relative_time { RelativeTime }
-import ../../src/labels { ChangeLabel, EffectLabel, StopLabel }
+import ../../src/labels { ChangeLabel, EffectLabel, RouteLabel, StopLabel }
 
 pub view ChangeSentence(effect: EffectLabel) {
   <p class="sentence">
@@ -48,4 +48,10 @@ pub view Attribution(change: ChangeLabel) {
     if not change.reason.is_blank() { <q>{change.reason}</q> }
     <span>"{change.author}, " <RelativeTime at={change.recorded_at} is_past={true}/></span>
   </small>
+}
+
+// A group goes by its routes, as in "Routes 4, 7, and 12".
+pub fn route_list(routes: [RouteLabel]) -> Text {
+  numbers = routes.map(route => route.number)
+  "{if numbers.size == 1 { "Route" } else { "Routes" }} {locale.list(numbers)}"
 }

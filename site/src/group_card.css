@@ -1,9 +1,3 @@
-.group { padding: 0; overflow: hidden }
-.group > header { display: flex; flex-wrap: wrap; align-items: center; justify-content: space-between; gap: 0.5rem 1rem; padding: 1rem 1.25rem 0.75rem }
-.group h2 { font-size: 1.15rem }
-.group.is-ready { border-color: var(--success-mark) }
-.group.is-ready .verdict { color: var(--success); font-weight: 600 }
-
 .tiles { display: grid; grid-template-columns: repeat(auto-fill, minmax(13rem, 1fr)); gap: 0.5rem; margin: 0; padding: 0 1.25rem 1rem; list-style: none }
 .tile { display: grid; grid-template-columns: auto 1fr; align-content: start; align-items: baseline; gap: 0.3rem 0.5rem; height: 100%; padding: 0.6rem 0.75rem; border: 1px solid transparent; border-radius: var(--radius); background: var(--warning-soft); color: inherit; text-decoration: none }
 .tile:hover { border-color: var(--input) }

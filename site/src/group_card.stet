@@ -4,27 +4,25 @@ import locale
 import ../../src/board { Group, GroupRoute }
 import ./badges { RouteNumber }
 import ./change_map { ChangeMap }
+import ./change_text { route_list }
+import ./release_forms { ReleaseButton }
 
 pub view GroupCard(group: Group) {
   live routes = group.routes.map(it => it.route)
 
-  <article class="card group" class.is-ready={group.is_ready} aria-label={title_of(group)}>
+  <article class="card group" class.is-ready={group.is_ready} aria-label={route_list(@routes)}>
     <header>
       <hgroup>
-        <h2>{title_of(group)}</h2>
+        <h2>{route_list(@routes)}</h2>
         <p class="verdict">{verdict(group)}</p>
       </hgroup>
+      if group.may_start_within is some(window) { <ReleaseButton group={group} window={window}/> }
     </header>
     <ul class="tiles">
       for member in group.routes key member.route.id { <RouteTile member={member}/> }
     </ul>
     <ChangeMap routes={@routes} changes={group.changes}/>
   </article>
-}
-
-pub fn title_of(group: Group) -> Text {
-  numbers = group.routes.map(it => it.route.number)
-  "{if numbers.size == 1 { "Route" } else { "Routes" }} {locale.list(numbers)}"
 }
 
 fn verdict(group: Group) -> Text {

@@ -49,6 +49,9 @@ pub view Shell(children: view()) in Layout {
       <nav>
         <a href="/" aria-current={current_if("")}><Icon name={icons.waypoints}/>"Board"</a>
         <a href="/routes" aria-current={current_if("routes")}><Icon name={icons.route}/>"Routes"</a>
+        <a href="/releases" aria-current={current_if("releases")}>
+          <Icon name={icons.calendar_check}/>"Releases"
+        </a>
         if @me.is_director {
           <a href="/people" aria-current={current_if("people")}>
             <Icon name={icons.users}/>"People"

@@ -1,0 +1,105 @@
+// The director's dialogs, which release a group and move its starting date.
+import calls
+import editing { Draft }
+import icons { Icon }
+import time { Date }
+import widgets/dialog { Dialog }
+import widgets/toasts
+import ../../src/board { Group }
+import ../../src/history { ShownRelease }
+import ../../src/releases
+import ../../src/timetable { Window }
+import ./change_text { ChangeSentence, route_list }
+import ./dates { long_day }
+
+pub view ReleaseButton(group: Group, window: Window) {
+  live decision = calls.deciding_on(group.version)
+  live title = route_list(group.routes.map(it => it.route))
+  var is_open = false
+
+  // The group leaves the board as it's released, and this view goes with it.
+  fn release(starts: Date) {
+    released = copy @title
+    _ = await Server.releases.release(@decision.seen, starts)
+    toasts.show("{released} will change on {long_day(starts)}.", kind: :success)
+  }
+
+  if group.is_ready {
+    <button class="primary" aria-label="Release {@title}" on.click={@is_open = true}>
+      <Icon name={icons.send}/>
+      "Release…"
+    </button>
+  }
+  if @is_open {
+    <ReleaseDialog
+      group={group}
+      window={window}
+      on.release={await release(value)}
+      on.close={@is_open = false}
+    />
+  }
+}
+
+view ReleaseDialog(group: Group, window: Window, on.release: Date, on.close) {
+  var starts = Draft<Date>.blank().preset((edit day) => day.set(first_monday(window)))
+
+  <Dialog aria-label="Release a group" on.close={on.close()}>
+    <form edits={edit @starts} key={group.id} on.submit={await on.release(form)}>
+      <hgroup>
+        <h2>"Release {route_list(group.routes.map(it => it.route))}"</h2>
+        <p>"Everything below takes effect on the same day."</p>
+      </hgroup>
+      <StartField starts={edit @starts} window={window}/>
+      <ul class="recap">
+        for change in group.changes { <li><ChangeSentence effect={change.effect}/></li> }
+      </ul>
+      <footer>
+        <button type="button" on.click={on.close()}>"Cancel"</button>
+        <button class="primary">"Release group"</button>
+      </footer>
+    </form>
+  </Dialog>
+}
+
+// New sheets usually start with the week.
+fn first_monday(window: Window) -> Date { window.first.plus_days(6)?.monday() else window.first }
+
+pub view MoveDateDialog(release: ShownRelease, window: Window, on.close) {
+  var starts = Draft.of(release.starts)
+
+  <Dialog aria-label="Move a starting date" on.close={on.close()}>
+    <form
+      edits={edit @starts}
+      key={release.number}
+      on.submit={
+        await Server.releases.move_date(release.number, form)
+        on.close()
+      }
+    >
+      <hgroup>
+        <h2>"Move the starting date"</h2>
+        <p>"The new date applies to {route_list(release.sign_offs.map(it => it.route))}."</p>
+      </hgroup>
+      <StartField starts={edit @starts} window={window}/>
+      <footer>
+        <button type="button" on.click={on.close()}>"Cancel"</button>
+        <button class="primary">"Save date"</button>
+      </footer>
+    </form>
+  </Dialog>
+}
+
+view StartField(edit starts: Draft<Date>, window: Window) {
+  <div>
+    <label>
+      "Starting date"
+      <input type="date" value={edit @starts} min={window.first} max={window.last} required/>
+    </label>
+    if @starts.value() is some(day) {
+      <small class="muted">
+        {long_day(day)}
+        if day.weekday() > 5 { <span class="warning">", which is on a weekend"</span> }
+      </small>
+    }
+  </div>
+}

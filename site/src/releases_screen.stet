@@ -1,0 +1,63 @@
+// The groups that have been released, newest first.
+import icons { Icon }
+import locale
+import ../../src/history { ShownRelease }
+import ./change_map { ChangeMap }
+import ./change_text { route_list }
+import ./dates { long_day }
+import ./layout { Shell }
+import ./release_forms { MoveDateDialog }
+
+view ReleasesScreen(before: Text? = none) at "/releases" in Shell {
+  live page = await Server.history.list(before)
+
+  <title>"Releases"</title>
+  <header>
+    <hgroup>
+      <h1>"Releases"</h1>
+      <p>"Each group that has been released, newest first."</p>
+    </hgroup>
+  </header>
+  if @page.releases.is_empty() { <p class="empty">"Nothing has been released yet."</p> }
+  for release in @page.releases { <ReleaseCard release={release}/> }
+  <nav class="row">
+    if before is not none { <a href="/releases">"Newest releases"</a> }
+    if @page.next is some(next) {
+      <a href="/releases?before={next}" class="end">"Older releases"</a>
+    }
+  </nav>
+}
+
+view ReleaseCard(release: ShownRelease) {
+  live routes = release.sign_offs.map(it => it.route)
+  live planners = release.sign_offs.map(it => "{it.planner} ({it.route.number})")
+  var is_moving = false
+
+  <article class="card group">
+    <header>
+      <hgroup>
+        <h2>{route_list(@routes)}</h2>
+        <p>
+          if release.has_started {
+            <span class="status success">"In effect since {long_day(release.starts)}"</span>
+          } else {
+            <span class="status primary">"Starts {long_day(release.starts)}"</span>
+          }
+        </p>
+      </hgroup>
+      if release.may_move_within is some(window) {
+        <button aria-label="Move the date of release {release.number}" on.click={@is_moving = true}>
+          <Icon name={icons.calendar}/>
+          "Move date…"
+        </button>
+        if @is_moving {
+          <MoveDateDialog release={release} window={window} on.close={@is_moving = false}/>
+        }
+      }
+    </header>
+    <ChangeMap routes={@routes} changes={release.changes}/>
+    <footer>
+      "Marked ready by {locale.list(@planners)}. Released by {release.director} on {locale.moment_date(release.at)}."
+    </footer>
+  </article>
+}

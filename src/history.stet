@@ -1,0 +1,79 @@
+// The groups that have been released.
+import time { Date }
+import server/backend { Now, ServerZone, User }
+import ./district { District, Release }
+import ./labels { ChangeLabel, RouteLabel }
+import ./state { State }
+import ./timetable { Window }
+
+pub data SignOff { route: RouteLabel, planner: Text }
+
+pub data ShownRelease {
+  key number: Int,
+  starts: Date,
+  has_started: Bool,
+  sign_offs: List<SignOff>,
+  changes: List<ChangeLabel>,
+  director: Text,
+  at: Moment,
+  may_move_within: Window?,
+}
+
+// `next` is what to pass as `before` for the following page, if there is one.
+pub data ReleasePage { releases: List<ShownRelease>, next: Text? }
+
+const page_size = 20
+
+export query list(
+  user: User,
+  db: State,
+  now: Now,
+  local: ServerZone,
+  before: Text?,
+) -> ReleasePage {
+  district = db.seen_by(user)
+  today = local.to_local(now).date
+  upcoming = district.releases_after(today)
+  page = district.releases.all().reversed().page(before else "", page_size, (number, release) => {
+    may_move = state.is_director(user) and release.starts > today
+    ShownRelease {
+      number,
+      starts: release.starts,
+      has_started: release.starts <= today,
+      sign_offs: sign_offs(district, release),
+      changes: labels.changes(district, release.changes.values()),
+      director: district.person(release.director_id).name,
+      at: release.at,
+      may_move_within: if may_move {
+        timetable.start_window(upcoming, number, release.route_ids(), today)
+      } else {
+        none
+      },
+    }
+  })
+
+  ReleasePage { releases: page.items, next: page.next }
+}
+
+// These name whoever marked each route ready, who may no longer be its planner.
+fn sign_offs(district: District, release: Release) -> List<SignOff> {
+  unsorted = release.marks.map((route_id, mark) => SignOff {
+    route: labels.route(district, route_id),
+    planner: district.person(mark.planner_id).name,
+  })
+
+  unsorted.sorted_by(it => it.route.order())
+}
+
+pub data Upcoming { key number: Int, starts: Date, routes: List<RouteLabel>, changes: Int }
+
+// The releases that haven't started, soonest first.
+export query upcoming(user: User, db: State, now: Now, local: ServerZone) -> List<Upcoming> {
+  district = db.seen_by(user)
+  district.releases_after(local.to_local(now).date).map((number, release) => Upcoming {
+    number,
+    starts: release.starts,
+    routes: labels.routes(district, release.marks.keys()),
+    changes: release.changes.size,
+  })
+}

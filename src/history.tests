@@ -1,0 +1,84 @@
+import calls { Edit }
+import test_tabs { css, wait }
+import server/scenarios { TestClient }
+import ./helpers { Office, add_stop, march, mark_all_ready, move_stop, open, open_office, release }
+import ./main { play }
+import ./releases
+
+// Birch goes from Route 1 to Route 2 on March 8, and on to Route 3 on March 15.
+fn office_with_two_releases() -> Office {
+  office = open_office()
+  for (from, to, day) in [("1", "2", 8), ("2", "3", 15)] {
+    move_stop(office.bo, "Birch", from: from, to: to)
+    mark_all_ready(office)
+    release(office.director, to, march(day))
+  }
+
+  office
+}
+
+fn move_date(client: TestClient, number: Int, from: Int, to: Int) {
+  _ = client.send(Server.releases.move_date(number, Edit.of(march(from), march(to))))
+}
+
+test "a date can't be moved past another release of the same route" with scenarios {
+  play(() => {
+    director = office_with_two_releases().director
+    expect move_date(director, 1, from: 8, to: 16) fails e
+      and e.message
+        == "Choose March 15, 2027 or earlier. A later release of these routes starts then."
+    expect move_date(director, 2, from: 15, to: 7) fails e
+      and e.message.starts_with("Choose March 8, 2027 or later.")
+    move_date(director, 2, from: 15, to: 22)
+    move_date(director, 1, from: 8, to: 16)
+    expect director.send(Server.history.upcoming()).map(it => it.starts) == [march(16), march(22)]
+  })
+}
+
+test "only a director moves a date, and only until it has come" with scenarios, test_tabs {
+  play(() => {
+    office = office_with_two_releases()
+    expect move_date(office.bo, 1, from: 8, to: 9) fails e and e.kind is :forbidden
+    expect not open(office.bo, "/releases").is_visible("Move the date of release 1")
+    move_date(office.director, 1, from: 8, to: 2)
+    expect move_date(office.director, 1, from: 8, to: 9) fails _  // That screen is out of date.
+    wait(15h)
+    expect move_date(office.director, 1, from: 2, to: 9) fails e
+      and e.message == "That release has already started, so its date can't be moved."
+
+    tab = open(office.director, "/releases")
+    expect tab.texts(css(".status"))
+      == ["Starts Monday, March 15, 2027", "In effect since Tuesday, March 2, 2027"]
+    expect not tab.is_visible("Move the date of release 1")
+  })
+}
+
+test "the releases screen says who signed, and moves a date" with scenarios, test_tabs {
+  play(() => {
+    tab = open(office_with_two_releases().director, "/releases")
+    expect tab.texts(css(".group h2")) == ["Routes 2 and 3", "Routes 1 and 2"]
+    expect tab.is_visible("Marked ready by Bo (2) and Cy (3). Released by Director on Mar 1, 2027.")
+    tab.click("Move the date of release 2")
+    tab.type("Starting date", "2027-03-20")
+    expect tab.has_text(css("dialog"), "Saturday, March 20, 2027, which is on a weekend")
+    tab.click("Save date")
+    expect tab.is_visible("Starts Saturday, March 20, 2027")
+    tab.click("Board")
+    expect tab.texts(css(".upcoming strong")) == ["Mon, Mar 8", "Sat, Mar 20"]
+  })
+}
+
+test "the second page starts where the first one ends" with scenarios {
+  play(() => {
+    office = open_office()
+    for i in 0..=page_size {
+      add_stop(office.ann, "1", "Ivy")
+      helpers.mark_ready(office.ann, "1")
+      release(office.director, "1", march(2 + i))
+    }
+
+    first = office.bo.send(Server.history.list(none))
+    expect first.releases.size == 20 and first.releases[0].number == 21
+    expect office.bo.send(Server.history.list(first.next)).releases.map(it => it.number) == [1]
+  })
+}
