@@ -88,9 +88,15 @@ pub data Release {
   at: Moment,
 }
 
-pub fn Release.route_ids(self) -> Set<Text> { Set.of(@marks.keys()) }
+pub fn Release.route_ids(self) -> Set<Text> {
+  claim every id: Text { result.has(id) == @marks.has(id) }
+
+  Set.of(@marks.keys())
+}
 
 pub fn Release.touches(self, route_ids: Set<Text>) -> Bool {
+  claim result == (any id: Text { @marks.has(id) and route_ids.has(id) })
+
   @marks.any((route_id, _) => route_ids.has(route_id))
 }
 
@@ -183,7 +189,32 @@ pub fn District.remove_change(edit self, stop_id: Str) {
 }
 
 pub fn District.add_release(edit self, take release: Release) {
-  for stop_id, change in release.changes {
+  proved require every stop_id, change in release.changes { @pending.row(stop_id) == change }
+
+  @carry_out(release.changes)
+  @releases.insert(@next_release_number(), release)
+}
+
+// Puts these pending changes into effect, which uses up their routes' marks.
+fn District.carry_out(edit self, changes: Map<Text, Change>) {
+  proved require every stop_id, change in changes { @pending.row(stop_id) == change }
+
+  for stop_id, change in changes {
+    invariant every id: Text {
+      if changes.get(id) is some(done) and not _rest.has(id) {
+        @pending.row(id) is none
+          and @stops.row(id) == done.effect.after()
+          and @marks.row(done.effect.route_ids().0) is none
+          and @marks.row(done.effect.route_ids().1) is none
+      } else {
+        @pending.row(id) == old @pending.row(id) and @stops.row(id) == old @stops.row(id)
+      }
+    }
+
+    invariant every id: Text {
+      @marks.row(id) is none or @marks.row(id) == old @marks.row(id)
+    }
+
     if change.effect.after() is some(stop) {
       @stops.put(stop_id, stop)
     } else {
@@ -192,8 +223,6 @@ pub fn District.add_release(edit self, take release: Release) {
 
     @remove_change(stop_id)
   }
-
-  @releases.insert(@next_release_number(), release)
 }
 
 fn District.clear_marks(edit self, effect: Effect) {

@@ -48,6 +48,14 @@ fn next_linked(pending: Map<Text, Change>, linked: Set<Text>) -> Text? {
 
 // The changes that a group's routes carry, by stop id.
 pub fn changes_on(pending: Map<Text, Change>, route_ids: Set<Text>) -> Map<Text, Change> {
+  claim every id: Text {
+    if pending.get(id) is some(change) and route_ids.has(change.effect.route_ids().0) {
+      result.get(id) == change
+    } else {
+      not result.has(id)
+    }
+  }
+
   pending.filter((_, change) => route_ids.has(change.effect.route_ids().0))
 }
 

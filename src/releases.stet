@@ -35,10 +35,10 @@ export mutation release(
   seen.check_unchanged(version_of(seen.value.route_id, changes))
 
   marks = marks_of(district, route_ids)
+  released = Release { starts, changes, marks, director_id: director.id, at: tx.now }
   number = district.next_release_number()
-  today = local.to_local(tx.now).date
-  check_start(district, number, route_ids, starts, today)
-  district.add_release(Release { starts, changes, marks, director_id: director.id, at: tx.now })
+  check_start(district, number, released.route_ids(), starts, local.to_local(tx.now).date)
+  district.add_release(released)
   number
 }
 
@@ -65,6 +65,13 @@ export mutation move_date(
 
 // Fails unless every one of these routes is marked ready.
 fn marks_of(district: District, route_ids: Set<Text>) -> Map<Text, Mark> {
+  claim if succeeds {
+    every id: Text {
+      result.has(id) == route_ids.has(id)
+        and (if result.has(id) { result.get(id) == district.marks.row(id) })
+    }
+  }
+
   var marks = Map<Text, Mark>()
   for route_id in route_ids {
     marks[route_id] = district.marks.get(route_id) else {
@@ -80,6 +87,16 @@ fn marks_of(district: District, route_ids: Set<Text>) -> Map<Text, Mark> {
 }
 
 fn check_start(district: District, number: Int, route_ids: Set<Text>, starts: Date, today: Date) {
+  claim if succeeds { starts > today }
+  claim if succeeds {
+    every other_number: Int {
+      if district.releases.row(other_number) is some(other) and other.touches(route_ids) {
+        (if other_number < number { other.starts <= starts })
+          and (if other_number > number { starts <= other.starts })
+      }
+    }
+  }
+
   window = timetable.start_window(district.releases.all().to_map(), number, route_ids, today)
   if not window.has(starts) { fail calls.invalid(why_not(window, starts, today)) }
 }

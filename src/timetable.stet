@@ -67,6 +67,20 @@ pub fn stop_on(releases: Map<Int, Release>, stop_id: Str, latest: Stop?, day: Da
 
   var next: Int? = none, stop = latest
   for number, release in releases {
+    invariant if next is some(found) {
+      releases.get(found) is some(soonest)
+        and changes_later(soonest, stop_id, day)
+        and stop == soonest.changes.get(stop_id)?.effect.before()
+    } else {
+      stop == latest
+    }
+
+    invariant every done, other in releases {
+      if not _rest.has(done) and changes_later(other, stop_id, day) {
+        next is some(found) and found <= done
+      }
+    }
+
     if release.starts <= day or (next is some(found) and found < number) { continue }
     change = release.changes.get(stop_id) else continue
     (next, stop) = (number, change.effect.before())
