@@ -78,3 +78,6 @@ a.route-name:hover { text-decoration: underline }
 .review.is-waiting h2 { color: var(--warning) }
 .review.is-ready { background: var(--success-soft); border-color: color-mix(in oklab, var(--success-mark) 40%, transparent) }
 .review.is-ready h2 { color: var(--success) }
+.preview { display: grid; gap: 0.4rem; margin: 0; padding: 0.75rem 1rem; border-radius: var(--radius); background: var(--muted); list-style: none }
+.preview li { display: flex; gap: 0.6rem }
+.preview svg { flex: none; margin-top: 0.15em }

@@ -8,6 +8,7 @@ import ./bus_routes
 import ./changes
 import ./history
 import ./people
+import ./preview
 import ./releases
 import ./reset
 import ./reviews
@@ -29,6 +30,7 @@ pub fn add(edit router: backend.Router) {
   changes.add_routes(edit router)
   history.add_routes(edit router)
   people.add_routes(edit router)
+  preview.add_routes(edit router)
   releases.add_routes(edit router)
   reset.add_routes(edit router)
   reviews.add_routes(edit router)
