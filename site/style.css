@@ -24,6 +24,8 @@
 .fields { display: grid; grid-template-columns: 1fr 1fr; gap: 1rem; align-items: start }
 .fields.short-first { grid-template-columns: 7rem 1fr }
 .fields input, .fields select { width: 100%; min-width: 0 }
+.person .avatar { width: 1.6rem; height: 1.6rem; font-size: 0.65rem }
+h1 .route-number { min-width: 1.5em; padding-block: 0.1em }
 a.route-name { color: inherit; font-weight: 550; text-decoration: none }
 a.route-name:hover { text-decoration: underline }
 .load { display: inline-flex; align-items: center; gap: 0.6em; color: var(--muted-foreground); font-variant-numeric: tabular-nums; white-space: nowrap }
@@ -32,21 +34,20 @@ a.route-name:hover { text-decoration: underline }
 .load.over .gauge > span { background: var(--destructive) }
 .route-chip { text-decoration: none }
 .chips { display: inline-flex; flex-wrap: wrap; gap: 0.25rem }
+.sentence { margin: 0 }
 .sentence strong { font-weight: 600 }
 .sentence .badge { margin-inline-start: 0.5em; white-space: normal }
 .attribution { display: flex; flex-wrap: wrap; column-gap: 0.6em; color: var(--muted-foreground); overflow-wrap: anywhere }
 .attribution q { color: var(--foreground) }
 
-/* A main column with a narrow one beside it, which goes on top on a small screen. */
+/* A main column with a narrow one beside it, or below it on a small screen. */
 .with-aside { display: grid; grid-template-columns: minmax(0, 1fr) 20rem; gap: 1.5rem; align-items: start }
-@media (width < 60rem) {
-  .with-aside { grid-template-columns: minmax(0, 1fr) }
-  .with-aside > aside { order: -1 }
-}
+@media (width < 60rem) { .with-aside { grid-template-columns: minmax(0, 1fr) } }
 
 /* The board, and the releases */
 .group { padding: 0; overflow: hidden }
-.group > header { display: flex; flex-wrap: wrap; align-items: center; justify-content: space-between; gap: 0.5rem 1rem; padding: 1rem 1.25rem 0.75rem }
+.group > header { display: flex; flex-wrap: wrap; align-items: center; justify-content: space-between; gap: 0.5rem 1rem; margin: 0; padding: 1rem 1.25rem 0.85rem }
+.group > .tiles { margin: 0 1.25rem 1rem }
 .group > header > hgroup h2 { font-size: 1.15rem }
 .group.is-ready { border-color: var(--success-mark) }
 .group.is-ready .verdict { color: var(--success); font-weight: 600 }
@@ -62,7 +63,7 @@ a.route-name:hover { text-decoration: underline }
 .holdups .is-me .person-name::after { content: " (you)"; color: var(--muted-foreground); font-weight: 400 }
 
 /* A route's sheet */
-.planned-by { display: flex; align-items: center; gap: 0.5em }
+.planned-by { display: flex; align-items: center; gap: 0.5em; margin-top: 0.6rem }
 .sheet { padding: 0 0 0.5rem }
 .sheet [role=tablist] { padding: 0.25rem 1rem 0; overflow-x: auto }
 .sheet header { display: flex; flex-wrap: wrap; align-items: center; justify-content: space-between; gap: 0.5rem 1rem; padding: 0.25rem 1.25rem 0.9rem }

@@ -1,7 +1,7 @@
 // The board, which shows each group of pending changes and who is holding it up.
 import time { Date }
 import server/backend { Now, ServerZone, User }
-import ./district { Change, District, Release }
+import ./district { Change, District, Release, Stop }
 import ./groups
 import ./labels { ChangeLabel, PersonLabel, RouteLabel }
 import ./releases { GroupVersion }
@@ -9,7 +9,13 @@ import ./reviews { Status }
 import ./state { State }
 import ./timetable { Window }
 
-pub data GroupRoute { route: RouteLabel, planner: PersonLabel, status: Status, is_mine: Bool }
+pub data GroupRoute {
+  route: RouteLabel,
+  planner: PersonLabel,
+  status: Status,
+  is_mine: Bool,
+  seats_short: Int,
+}
 
 // A group isn't saved, so its id is just that of its first route.
 pub data Group {
@@ -34,6 +40,20 @@ export query board(user: User, db: State, now: Now, local: ServerZone) -> Board 
   Board { holdups: holdups(shown), groups: shown }
 }
 
+// The group that this route is in, if it has pending changes.
+export query group_with(
+  user: User,
+  db: State,
+  now: Now,
+  local: ServerZone,
+  route_id: Text,
+) -> Group? {
+  district = db.seen_by(user)
+  if district.pending_on(route_id).is_empty() { return none }
+  outlook = outlook_on(district, local.to_local(now).date)
+  describe(district, user, outlook, groups.linked_routes(outlook.pending, route_id))
+}
+
 // What every group's description needs, so that it's only fetched once.
 data Outlook { today: Date, pending: Map<Text, Change>, upcoming: Map<Int, Release> }
 
@@ -53,6 +73,7 @@ fn describe(district: District, user: User, outlook: Outlook, route_ids: Set<Tex
     planner: labels.planner_of(district, route.id),
     status: reviews.status_among(district, changes, route.id),
     is_mine: state.may_plan(district, user, route.id),
+    seats_short: seats_short(district, changes, route.id),
   })
 
   window = timetable.start_window(
@@ -69,6 +90,18 @@ fn describe(district: District, user: User, outlook: Outlook, route_ids: Set<Tex
     may_start_within: if state.is_director(user) { window } else { none },
     routes,
   }
+}
+
+// How many riders would have no seat on this route once these changes were made.
+fn seats_short(district: District, changes: [Change], route_id: Str) -> Int {
+  released = district.stops_of(route_id).values().sum(stop => stop.riders)
+  gained = changes.sum(it => riders_on(it.effect.after(), route_id))
+  lost = changes.sum(it => riders_on(it.effect.before(), route_id))
+  max(0, released + gained - lost - district.route(route_id).seats)
+}
+
+fn riders_on(stop: Stop?, route_id: Str) -> Int {
+  if stop is some(found) and found.route_id == route_id { found.riders } else { 0 }
 }
 
 // Groups that wait for the user come first, and then those that can be released.

@@ -1,6 +1,8 @@
 import test_tabs { css, wait }
 import server/scenarios
-import ./helpers { Office, add_stop, mark_ready, move_stop, open, open_office, withdraw }
+import ./helpers {
+  Office, add_stop, mark_ready, move_stop, open, open_office, open_sheet, withdraw,
+}
 import ./main { play }
 
 test "the board starts empty" with scenarios, test_tabs {
@@ -91,5 +93,22 @@ test "each change is put in words, and drawn between its routes" with scenarios,
         expect (tab.attribute(cell, "class") else "").contains(shape)
       }
     }
+  })
+}
+
+test "a sheet names the rest of its group, and any bus that would be overfull"
+    with scenarios, test_tabs {
+  play(() => {
+    Office { ann, bo, cy, .. } = open_office()
+    move_stop(ann, "Birch", from: "1", to: "2")
+    move_stop(cy, "Fir", from: "3", to: "2")
+    move_stop(cy, "Elm", from: "3", to: "2")
+    move_stop(ann, "Gum", from: "4", to: "2")
+    move_stop(bo, "Dogwood", from: "2", to: "4")
+    add_stop(cy, "5", "Ivy")
+    tab = open_sheet(ann, "1")
+    expect tab.texts(css(".tile .route-number")) == ["2", "3", "4"]
+    expect tab.texts(css(".overfull")) == ["5 riders without a seat"]  // 17 + 5 + 4 + 2 + 6 - 9
+    expect not open_sheet(cy, "5").is_visible("Changes together with")
   })
 }

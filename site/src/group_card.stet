@@ -1,11 +1,10 @@
 // One group on the board: its sheets, who is holding it up, and its changes.
-import icons { Icon }
 import locale
 import ../../src/board { Group, GroupRoute }
-import ./badges { RouteNumber }
 import ./change_map { ChangeMap }
 import ./change_text { route_list }
 import ./release_forms { ReleaseButton }
+import ./route_tiles { RouteTiles }
 
 pub view GroupCard(group: Group) {
   live routes = group.routes.map(it => it.route)
@@ -18,9 +17,7 @@ pub view GroupCard(group: Group) {
       </hgroup>
       if group.may_start_within is some(window) { <ReleaseButton group={group} window={window}/> }
     </header>
-    <ul class="tiles">
-      for member in group.routes key member.route.id { <RouteTile member={member}/> }
-    </ul>
+    <RouteTiles members={group.routes}/>
     <ChangeMap routes={@routes} changes={group.changes}/>
   </article>
 }
@@ -35,32 +32,4 @@ fn verdict(group: Group) -> Text {
 
 fn name_for(member: GroupRoute) -> Text {
   if member.is_mine { "you" } else { member.planner.name }
-}
-
-view RouteTile(member: GroupRoute) {
-  live is_ready = member.status is :ready(_)
-
-  <li>
-    <a
-      class="tile"
-      class.is-ready={@is_ready}
-      class.is-mine={member.is_mine}
-      href="/routes/{member.route.id}"
-    >
-      <RouteNumber route={member.route}/>
-      <strong>{member.route.name}</strong>
-      <small>
-        if @is_ready {
-          <Icon name={icons.circle_check}/>
-          "Ready · {member.planner.name}"
-        } else if member.is_mine {
-          <Icon name={icons.arrow_right}/>
-          "Review your sheet"
-        } else {
-          <Icon name={icons.hourglass}/>
-          "Waiting · {member.planner.name}"
-        }
-      </small>
-    </a>
-  </li>
 }

@@ -1,13 +1,16 @@
 // One route's sheet.
 import icons { Icon }
+import ../../src/board
 import ../../src/sheets
 import ./badges { PersonName, RouteNumber }
 import ./layout { Shell }
 import ./review_panel { ReviewPanel }
+import ./route_tiles { RouteTiles }
 import ./sheet_card { SheetCard }
 
 view SheetScreen(id: Text) at "/routes/{id}" in Shell {
   live sheet = await Server.sheets.sheet(id)
+  live group = await Server.board.group_with(id)
 
   <title>"Route {@sheet.route.number}"</title>
   <header>
@@ -19,6 +22,14 @@ view SheetScreen(id: Text) at "/routes/{id}" in Shell {
   </header>
   <div class="with-aside">
     <div><SheetCard sheet={@sheet}/></div>
-    <aside class="stack"><ReviewPanel sheet={@sheet}/></aside>
+    <aside class="stack">
+      <ReviewPanel sheet={@sheet}/>
+      if @group is some(group) and group.routes.size > 1 {
+        <section class="card stack" aria-label="Changes together with">
+          <h2>"Changes together with"</h2>
+          <RouteTiles members={group.routes.filter(it => it.route.id != id)}/>
+        </section>
+      }
+    </aside>
   </div>
 }

@@ -13,7 +13,7 @@ li:first-child > .track::before { top: 1.45rem }
 li:last-child > .track::before { bottom: calc(100% - 1.45rem) }
 .track::after { content: ""; position: absolute; top: 1rem; left: calc(50% - 0.45rem); width: 0.9rem; height: 0.9rem; box-sizing: border-box; border: 3px solid var(--dot); border-radius: 50%; background: var(--card) }
 
-.actions { display: flex; align-items: start; justify-content: end; min-width: 2rem; padding-top: 0.45rem }
+.actions { display: flex; align-items: start; justify-content: end; min-width: 2rem; padding-top: 0.6rem }
 .place > .badge { margin-inline-start: 0.6rem; text-decoration: none; white-space: normal }
 .stops > .gained { --dot: var(--success-mark); background: color-mix(in oklab, var(--success-soft) 60%, transparent) }
 .stops > .adjusted { --dot: var(--warning-mark); background: color-mix(in oklab, var(--warning-soft) 60%, transparent) }
