@@ -21,6 +21,7 @@
 .logo svg { width: 1.2em; height: 1.2em; color: inherit }
 .route-number { display: inline-block; flex: none; min-width: 2.1em; padding: 0.05em 0.4em; border-radius: 0.35em; background: var(--bus-yellow); color: var(--bus-ink); font-weight: 750; font-variant-numeric: tabular-nums; text-align: center; white-space: nowrap; print-color-adjust: exact }
 .route-name, .person { display: inline-flex; align-items: center; gap: 0.5em }
+form > footer > .start { margin-inline-end: auto }
 .fields { display: grid; grid-template-columns: 1fr 1fr; gap: 1rem; align-items: start }
 .fields.short-first { grid-template-columns: 7rem 1fr }
 .fields input, .fields select { width: 100%; min-width: 0 }

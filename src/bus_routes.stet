@@ -1,7 +1,7 @@
 // The list of bus routes, which directors keep.
-import calls
+import calls { Edit }
 import unicode
-import server/backend { Staff, Tx, User }
+import server/backend { Now, ServerZone, Staff, Tx, User }
 import ./district { District, PlaceName, Route, RouteNumber, Seats }
 import ./labels { PersonLabel, RouteLabel }
 import ./pasted_stops
@@ -19,7 +19,8 @@ pub data ListedRoute {
 
 export query list(user: User, db: State) -> List<ListedRoute> {
   district = db.seen_by(user)
-  listed = district.routes.all().to_list().map(((id, route)) => {
+  listed = district.running_route_ids().map(id => {
+    route = district.route(id)
     stops = district.stops_of(id).values()
     ListedRoute {
       route: labels.route(district, id),
@@ -62,8 +63,52 @@ export mutation add(
   id
 }
 
-fn checked_route(district: District, id: Str, details: RouteDetails) -> Route {
-  RouteDetails { number, name, seats, planner_id } = details
+export query to_edit(director: Staff, db: State, id: Text) -> RouteDetails {
+  details_of(db.seen_by_director(director).route(id))
+}
+
+export mutation update(
+  director: Staff,
+  edit db: State,
+  id: Text,
+  change: Edit<RouteDetails>,
+) -> RouteDetails {
+  edit district = db.managed_by(director)
+  saved = running_route(district, id)
+  edited = change.over(details_of(saved))
+  if edited != details_of(saved) { district.put_route(id, checked_route(district, id, edited)) }
+  edited
+}
+
+export mutation retire(director: Staff, edit db: State, now: Now, local: ServerZone, id: Text) {
+  edit district = db.managed_by(director)
+  saved = running_route(district, id)
+  if not district.is_empty_route(id) {
+    fail calls.invalid(
+      "Route {saved.number} still has stops or pending changes. Its stops have to be moved or closed first."
+    )
+  }
+
+  if district.releases_after(local.to_local(now).date).any((_, it) => it.marks.has(id)) {
+    fail calls.invalid("Route {saved.number} has to keep running until its last release starts.")
+  }
+
+  district.put_route(id, Route { ..saved, is_retired: true })
+}
+
+fn running_route(district: District, id: Str) -> Route {
+  route = district.route(id)
+  if route.is_retired { fail calls.invalid("Route {route.number} has been retired.") }
+  route
+}
+
+fn details_of(route: Route) -> RouteDetails {
+  Route { number, name, seats, planner_id, .. } = route
+  RouteDetails { number, name, seats, planner_id }
+}
+
+fn checked_route(district: District, id: Str, entered: RouteDetails) -> Route {
+  RouteDetails { number, name, seats, planner_id } = entered
   if district.route_numbered(number) is some(other_id) and other_id != id {
     fail calls.invalid("There's already a Route {number}.", field: "number")
   }

@@ -1,8 +1,12 @@
-import test_tabs { css }
+import test_tabs { css, wait }
 import server/scenarios
 import ./account { signed_in }
+import ./helpers {
+  add_stop, is_ready, march, mark_all_ready, mark_ready, move_stop, open_office, open_sheet,
+  route_id,
+}
 import ./main { play }
-import ./people { invited }
+import ./people { id_of, invited }
 
 fn route_for(planner_id: Str, number: RouteNumber) -> RouteDetails {
   RouteDetails { number, name: "Hillside", seats: 50, planner_id }
@@ -38,5 +42,48 @@ test "a route needs a number of its own, and a planner who can sign in" with sce
     director.send(Server.people.set_disabled(ann_id, true))
     expect director.send(Server.bus_routes.add(route_for(each(ann_id, "nobody"), "8"), "")) fails e
       and e.message == "Choose a planner who can sign in."
+  })
+}
+
+test "a route's new planner has to mark it ready themselves" with scenarios, test_tabs {
+  play(() => {
+    office = open_office()
+    add_stop(office.ann, "1", "Ivy")
+    mark_ready(office.ann, "1")
+    expect not open_sheet(office.ann, "1").is_visible("Edit route")
+    tab = open_sheet(office.director, "1")
+    tab.click("Edit route")
+    tab.click("Save")
+    expect is_ready(office.bo, "1")  // Nothing was changed.
+
+    tab.click("Edit route")
+    tab.type("Planner", id_of(office.bo))
+    tab.click("Save")
+    expect tab.texts(css(".review h2")) == ["Waiting for Bo"]
+    expect mark_ready(office.ann, "1") fails e and e.kind is :forbidden
+    mark_ready(office.bo, "1")
+  })
+}
+
+test "a route is retired only once its last stop has gone to another" with scenarios, test_tabs {
+  play(() => {
+    office = open_office()
+    id = route_id(office.ann, "4")
+    retiring = Server.bus_routes.retire(id)
+    move_stop(office.ann, "Gum", from: "4", to: "1")
+    expect office.director.send(retiring) fails e and e.message.contains("still has stops")
+    mark_all_ready(office)
+    helpers.release(office.director, "4", march(2))
+    expect office.director.send(retiring) fails e and e.message.contains("has to keep running")
+
+    wait(24h)
+    tab = open_sheet(office.director, "4")
+    tab.click("Edit route")
+    tab.click("Retire…")
+    tab.click("Retire")
+    expect tab.texts(css("tbody .route-number")) == ["1", "2", "3", "5"]
+    expect helpers.move_stop_to_id(office.ann, helpers.line_of(office.ann, "1", "Gum"), id) fails e
+      and e.message == "Choose a route that's still running."
+    office.add_route("4", id_of(office.bo), "")  // Its number is free again.
   })
 }

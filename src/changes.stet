@@ -27,7 +27,7 @@ pub fn version_of(district: District, stop_id: Str) -> StopVersion {
 // The routes that the user could put this stop on.
 export query destinations(user: User, db: State, stop_id: Text) -> List<RouteLabel> {
   district = db.seen_by(user)
-  allowed = district.routes.all().keys().filter(id => state.may_send(district, user, stop_id, id))
+  allowed = district.running_route_ids().filter(id => state.may_send(district, user, stop_id, id))
   labels.routes(district, allowed)
 }
 
@@ -106,8 +106,8 @@ fn record(
 }
 
 fn effect_to_reach(district: District, stop_id: Str, wanted: Stop?) -> Effect {
-  if wanted is some(stop) and not district.routes.has(stop.route_id) {
-    fail calls.invalid("Choose a route.", field: "route_id")
+  if wanted is some(stop) and not district.is_running(stop.route_id) {
+    fail calls.invalid("Choose a route that's still running.", field: "route_id")
   }
 
   match (district.stops.get(stop_id), wanted) {

@@ -70,7 +70,7 @@ test "a change that's empty, or that leads nowhere, is refused" with scenarios {
     expect move_stop(ann, "Birch", from: "1", to: "1") fails e
       and e.message == "That's how the stop already is."
     expect helpers.move_stop_to_id(ann, line_of(ann, "1", "Birch"), "nowhere") fails e
-      and e.message == "Choose a route."
+      and e.message == "Choose a route that's still running."
   })
 }
 

@@ -22,12 +22,20 @@ pub type Riders = Int where 0 <= it <= 200, "Enter from 0 to 200 riders."
 // Someone who has been disabled stays here, since routes and releases may still name them.
 pub data Person { name: PersonName, is_active: Bool = true }
 
-pub data Route { number: RouteNumber, name: PlaceName, seats: Seats, planner_id: Text }
+// A route that no longer runs is retired and not removed, since releases may still name it.
+pub data Route {
+  number: RouteNumber,
+  name: PlaceName,
+  seats: Seats,
+  planner_id: Text,
+  is_retired: Bool = false,
+}
 
 pub data RouteIndexes { number: store.Index<Text>, planner: store.Index<Text> }
 
 pub RouteIndexes is store.Indexes<Text, Route> {
   fn add_keys(edit self, _id: Text, route: Route) {
+    if route.is_retired { return }
     @number.add_unique(unicode.name_key(route.number))
     @planner.add(route.planner_id)
   }
@@ -127,6 +135,19 @@ pub fn District.route(self, id: Str) -> Route {
   @routes.get(id) else fail calls.not_found("There's no such route.")
 }
 
+pub fn District.is_running(self, route_id: Str) -> Bool {
+  @routes.get(route_id) is some(route) and not route.is_retired
+}
+
+pub fn District.running_route_ids(self) -> List<Text> {
+  @routes.all().keys().filter(id => @is_running(id))
+}
+
+// Whether the route has no stops once every release has started, and no pending changes.
+pub fn District.is_empty_route(self, route_id: Str) -> Bool {
+  @stops.count_by(it => it.route, route_id) == 0 and @pending_on(route_id).is_empty()
+}
+
 // The id of the route that has this number, however it's capitalized.
 pub fn District.route_numbered(self, number: Str) -> Text? {
   @routes.find(it => it.number, unicode.name_key(number))?.0
@@ -142,7 +163,7 @@ pub fn District.pending_on(self, route_id: Str) -> Map<Text, Change> {
 }
 
 pub fn District.plans(self, person_id: Str, route_id: Str) -> Bool {
-  @routes.get(route_id) is some(route) and route.planner_id == person_id
+  @routes.get(route_id) is some(route) and route.planner_id == person_id and not route.is_retired
 }
 
 pub fn District.has_routes(self, person_id: Str) -> Bool {
@@ -174,6 +195,12 @@ pub fn District.add_stops(edit self, edit tx: Tx, route_id: Str, stops: [Stop]) 
 
     @stops.insert(tx.new_id(), stop)
   }
+}
+
+// Its planner marked the sheet as it was, so this clears the mark.
+pub fn District.put_route(edit self, id: Str, take route: Route) {
+  @routes.put(id, route)
+  @marks.remove(id)
 }
 
 pub fn District.put_change(edit self, stop_id: Str, take change: Change) {

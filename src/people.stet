@@ -77,7 +77,7 @@ export mutation withdraw(director: Staff, edit db: State, edit tx: Tx, id: Text)
   }
 
   members.withdraw_invitation(edit tx, id, members.as_staff(director), database)
-  district.people.remove(id)
+  _ = district.people.update(id, person => { person.is_active = false })
 }
 
 export mutation set_role(director: Staff, edit _db: State, edit tx: Tx, id: Text, role: Role) {

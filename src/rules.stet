@@ -14,6 +14,12 @@ pub fn leaves_routes_alone(was: District, now: District) -> Bool {
   now.routes.all_changes(was.routes, (_, _, _) => false)
 }
 
+pub fn retires_only_empty_routes(was: District, now: District) -> Bool {
+  now.routes.all_changes(was.routes, (id, _, new_route) => {
+    new_route is some(route) and (not route.is_retired or now.is_empty_route(id))
+  })
+}
+
 pub fn changes_stops_by_release(was: District, now: District) -> Bool {
   now.stops.all_changes(was.stops, (stop_id, old_stop, new_stop) => {
     is_being_released(was, now, stop_id)
@@ -45,7 +51,7 @@ pub fn removes_own_changes(was: District, now: District, user_id: Str) -> Bool {
 pub fn records_possible_changes(was: District, now: District) -> Bool {
   now.pending.all_changes(was.pending, (stop_id, _, new_change) => {
     effect = new_change?.effect else return true
-    if effect.after() is some(stop) and not now.routes.has(stop.route_id) { return false }
+    if effect.after() is some(stop) and not now.is_running(stop.route_id) { return false }
     effect.before() == now.stops.get(stop_id)
   })
 }
@@ -61,6 +67,10 @@ pub fn clears_changed_routes(was: District, now: District) -> Bool {
   now.pending.all_changes(was.pending, (_, old_change, new_change) => {
     has_no_marks(now, old_change) and has_no_marks(now, new_change)
   })
+    and now.routes.all_changes(
+      was.routes,
+      (id, old_route, _) => old_route is none or not now.marks.has(id),
+    )
 }
 
 fn has_no_marks(district: District, change: Change?) -> Bool {

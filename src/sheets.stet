@@ -19,6 +19,8 @@ pub data Sheet {
   route: RouteLabel,
   planner: PersonLabel,
   is_mine: Bool,
+  is_retired: Bool,
+  may_edit: Bool,
   seats: Int,
   editions: List<Edition>,
   working_lines: List<WorkingLine>,
@@ -38,6 +40,8 @@ export query sheet(user: User, db: State, now: Now, local: ServerZone, route_id:
     route: labels.route(district, route_id),
     planner: labels.person(district, route.planner_id),
     is_mine: state.may_plan(district, user, route_id),
+    is_retired: route.is_retired,
+    may_edit: state.is_director(user) and not route.is_retired,
     seats: route.seats,
     editions: all_editions,
     working_lines: workable.map(line => working_line(district, user, line)),

@@ -51,6 +51,12 @@ pub State is saved_state.Stored {
     )
     proved require kept_routes
 
+    kept_retirements = tx.keeps_rule(
+      "a route is never removed, and is only retired once it's empty",
+      rules.retires_only_empty_routes(was, now),
+    )
+    proved require kept_retirements
+
     kept_stops = tx.keeps_rule(
       "a stop on a route's sheet changes only by a release",
       rules.changes_stops_by_release(was, now),
@@ -70,7 +76,7 @@ pub State is saved_state.Stored {
     proved require kept_withdrawals
 
     kept_ends = tx.keeps_rule(
-      "a change leads from where its stop is to a route that exists",
+      "a change leads from where its stop is to a route that runs",
       rules.records_possible_changes(was, now),
     )
     proved require kept_ends

@@ -50,6 +50,18 @@ test "only a director adds or edits a route" {
   expect broken_rule(sample(), "ann", it => it.routes.put(id, route)) == rule
 }
 
+test "a route is never removed, and is only retired once it's empty" {
+  rule = "a route is never removed, and is only retired once it's empty"
+  var start = sample()
+  retired = Route { ..start.route("a"), is_retired: true }
+  expect broken_rule(start, "di", it => it.routes.put("a", retired)) == rule
+  start.stops.remove("a")
+  expect broken_rule(start, "di", it => it.routes.put("a", retired)) is none
+  expect broken_rule(start, "di", it => it.routes.remove("a")) == rule
+  start.pending.put("b", move("b", "a", "bo"))
+  expect broken_rule(start, "di", it => it.routes.put("a", retired)) == rule
+}
+
 test "a stop on a route's sheet changes only by a release" {
   rule = "a stop on a route's sheet changes only by a release"
   expect broken_rule(sample(), "di", it => it.stops.put(each("a", "new"), stop_on("b"))) == rule
@@ -74,8 +86,8 @@ test "only its planners or a director can take a change away" {
   expect broken_rule(start, "ann", it => it.pending.put("b", move("b", "a", "ann"))) == rule
 }
 
-test "a change leads from where its stop is to a route that exists" {
-  rule = "a change leads from where its stop is to a route that exists"
+test "a change leads from where its stop is to a route that runs" {
+  rule = "a change leads from where its stop is to a route that runs"
   expect broken_rule(sample(), "ann", it => it.pending.put("a", move("a", "z", "ann"))) == rule
   expect broken_rule(sample(), "ann", it => it.pending.put("c", move("a", "b", "ann"))) == rule
 }
@@ -97,6 +109,14 @@ test "any change to a route clears its mark" {
   expect broken_rule(start, "ann", it => it.put_change("a", move("a", "b", "ann"))) is none
   start.pending.put("a", move("a", "b", "ann"))
   expect broken_rule(start, "ann", it => it.pending.remove("a")) == rule
+}
+
+test "editing a route clears its mark" {
+  var start = sample()
+  start.marks.put("a", mark_by("ann"))
+  handed_over = Route { ..start.route("a"), planner_id: "bo" }
+  expect broken_rule(start, "di", it => it.routes.put("a", handed_over))
+    == "any change to a route clears its mark"
 }
 
 // ## Releases

@@ -5,12 +5,14 @@ import ../../src/sheets
 import ./badges { PersonName, RouteNumber }
 import ./layout { Shell }
 import ./review_panel { ReviewPanel }
+import ./route_forms { EditRouteDialog }
 import ./route_tiles { RouteTiles }
 import ./sheet_card { SheetCard }
 
 view SheetScreen(id: Text) at "/routes/{id}" in Shell {
   live sheet = await Server.sheets.sheet(id)
   live group = await Server.board.group_with(id)
+  var is_editing = false
 
   <title>"Route {@sheet.route.number}"</title>
   <header>
@@ -18,8 +20,19 @@ view SheetScreen(id: Text) at "/routes/{id}" in Shell {
       <h1 class="route-name"><RouteNumber route={@sheet.route}/>{@sheet.route.name}</h1>
       <p class="planned-by">"Planned by" <PersonName person={@sheet.planner}/></p>
     </hgroup>
-    <button class="ghost" on.click={Window.print()}><Icon name={icons.printer}/>"Print"</button>
+    <div class="row">
+      if @sheet.may_edit {
+        <button class="ghost" on.click={@is_editing = true}>
+          <Icon name={icons.pencil}/>"Edit route"
+        </button>
+      }
+      <button class="ghost" on.click={Window.print()}><Icon name={icons.printer}/>"Print"</button>
+    </div>
   </header>
+  if @sheet.is_retired { <p class="alert">"This route has been retired."</p> }
+  if @is_editing {
+    <EditRouteDialog id={id} on.close={@is_editing = false}/>
+  }
   <div class="with-aside">
     <div><SheetCard sheet={@sheet}/></div>
     <aside class="stack">
