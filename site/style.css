@@ -83,3 +83,8 @@ a.route-name:hover { text-decoration: underline }
 .preview { display: grid; gap: 0.4rem; margin: 0; padding: 0.75rem 1rem; border-radius: var(--radius); background: var(--muted); list-style: none }
 .preview li { display: flex; gap: 0.6rem }
 .preview svg { flex: none; margin-top: 0.15em }
+
+/* The tables */
+td strong { font-weight: 550 }
+.coming { display: grid; gap: 0.25rem; margin: 0; padding: 0; list-style: none }
+.coming .badge { margin-inline-end: 0.5em }

@@ -32,7 +32,7 @@ test "only a director can tell what someone's email address is" with scenarios {
 const only_for_directors = """
   /_calls/* except /_calls/account/* /_calls/reset/* /_calls/session /_calls/sign_out
   /_calls/board/* /_calls/bus_routes/list /_calls/changes/* /_calls/reviews/* /_calls/sheets/*
-  /_calls/history/* /_calls/preview/*
+  /_calls/history/* /_calls/preview/* /_calls/stops/*
   """
 
 const only_for_the_signed_in =

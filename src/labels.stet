@@ -1,6 +1,6 @@
 // How the page is told about a person, a route, a stop or a change, wherever one is named.
 import time { TimeOfDay }
-import ./district { Change, District, Stop }
+import ./district { Change, District, Effect, Stop }
 
 pub data PersonLabel { key id: Text, name: Text, is_active: Bool }
 pub data RouteLabel { key id: Text, number: Text, name: Text }
@@ -43,6 +43,14 @@ pub fn stop(district: District, saved: Stop) -> StopLabel {
   StopLabel { route: route(district, route_id), name, time, riders }
 }
 
+pub fn effect(district: District, saved: Effect) -> EffectLabel {
+  match saved {
+    :add(added) => :add(stop(district, added))
+    :alter(before, after) => :alter(stop(district, before), stop(district, after))
+    :close(closed) => :close(stop(district, closed))
+  }
+}
+
 // The oldest comes first.
 pub fn changes(district: District, saved: [Change]) -> List<ChangeLabel> {
   saved.map(it => change(district, it)).sorted_by(it => it.recorded_at)
@@ -51,11 +59,7 @@ pub fn changes(district: District, saved: [Change]) -> List<ChangeLabel> {
 pub fn change(district: District, saved: Change) -> ChangeLabel {
   ChangeLabel {
     id: saved.id,
-    effect: match saved.effect {
-      :add(added) => :add(stop(district, added))
-      :alter(before, after) => :alter(stop(district, before), stop(district, after))
-      :close(closed) => :close(stop(district, closed))
-    },
+    effect: effect(district, saved.effect),
     reason: saved.reason,
     author: district.person(saved.author_id).name,
     recorded_at: saved.recorded_at,

@@ -107,3 +107,11 @@ pub fn stops_on(
 
   served
 }
+
+// Every stop that's served on `day`, by id.
+pub fn all_stops_on(district: District, day: Date) -> Map<Text, Stop> {
+  later = district.releases_after(day)
+  var stop_ids = Set.of(district.stops.all().keys())
+  for _, release in later { stop_ids.extend(release.changes.keys()) }
+  stops_on(district, later, stop_ids, day)
+}

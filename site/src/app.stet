@@ -10,6 +10,7 @@ import ./reset_screens
 import ./routes_screen
 import ./sheet_screen
 import ./sign_in { SignInForm }
+import ./stops_screen
 
 const config = site.Config {}
 

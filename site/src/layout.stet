@@ -47,15 +47,14 @@ pub view Shell(children: view()) in Layout {
         <span class="logo"><Icon name={icons.bus_front}/></span>{app_name}
       </a>
       <nav>
-        <a href="/" aria-current={current_if("")}><Icon name={icons.waypoints}/>"Board"</a>
-        <a href="/routes" aria-current={current_if("routes")}><Icon name={icons.route}/>"Routes"</a>
-        <a href="/releases" aria-current={current_if("releases")}>
+        <NavLink section="" href="/"><Icon name={icons.waypoints}/>"Board"</NavLink>
+        <NavLink section="routes" href="/routes"><Icon name={icons.route}/>"Routes"</NavLink>
+        <NavLink section="stops" href="/stops"><Icon name={icons.map_pin}/>"Stops"</NavLink>
+        <NavLink section="releases" href="/releases">
           <Icon name={icons.calendar_check}/>"Releases"
-        </a>
+        </NavLink>
         if @me.is_director {
-          <a href="/people" aria-current={current_if("people")}>
-            <Icon name={icons.users}/>"People"
-          </a>
+          <NavLink section="people" href="/people"><Icon name={icons.users}/>"People"</NavLink>
         }
       </nav>
       <AccountMenu name={@me.name}/>
@@ -67,8 +66,10 @@ pub view Shell(children: view()) in Layout {
   <tooltips.Tooltips/>
 }
 
-fn current_if(section: Str) -> Literal? {
-  if (router.segments().first() else "") == section { "page" } else { none }
+view NavLink(section: Str, children: view(), ...a) {
+  <a aria-current={if (router.segments().first() else "") == section { "page" }} ...>
+    children()
+  </a>
 }
 
 view AccountMenu(name: Str) {

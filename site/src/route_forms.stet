@@ -97,6 +97,7 @@ view PlannerChoice(edit planner_id: Draft<Text>) {
   live found = Server.bus_routes.planners()
 
   planners = @found else return
+
   <label>
     "Planner"
     <select value={edit @planner_id} required>

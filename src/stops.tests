@@ -1,0 +1,46 @@
+import calls { Seen }
+import test_tabs { css, wait }
+import server/scenarios
+import ./changes
+import ./helpers { add_stop, line_of, march, mark_all_ready, move_stop, open, open_office, release }
+import ./main { play }
+
+test "a stop is found with today's route, and each change to come" with scenarios, test_tabs {
+  play(() => {
+    office = open_office()
+    for (from, to) in [("1", "2"), ("2", "3")] {
+      move_stop(office.bo, "Birch", from: from, to: to)
+      mark_all_ready(office)
+      release(office.director, to, march(2))
+    }
+
+    move_stop(office.cy, "Birch", from: "3", to: "5")
+    tab = open(office.ann, "/stops")
+    expect tab.count(css("tbody tr")) == 9
+    tab.type(css("input[type=search]"), "birch")
+    wait(1s)
+    expect tab.texts(css("tbody .route-number")) == ["1"] and tab.has_text(css("tbody"), "7:20 AM")
+    expect tab.texts(css(".coming .badge")) == ["Tue, Mar 2", "Tue, Mar 2", "Pending"]
+    expect tab.texts(css(".coming a"))
+      == ["Moves to Route 2", "Moves to Route 3", "Moves to Route 5"]
+  })
+}
+
+test "a stop is listed before it opens, and until it closes" with scenarios, test_tabs {
+  play(() => {
+    office = open_office()
+    add_stop(office.ann, "4", "Ivy")
+    office.ann.send(Server.changes.close_stop(Seen.of(line_of(office.ann, "4", "Gum").version), ""))
+    mark_all_ready(office)
+    release(office.director, "4", march(2))
+    tab = open(office.ann, "/stops")
+    expect tab.texts(css(".coming a")) == ["Closes", "Opens on Route 4"]
+    expect tab.is_visible("Not open yet")
+
+    wait(24h)
+    tab.reload()
+    expect tab.texts(css("tbody strong"))
+      == ["Alder", "Beech", "Birch", "Cedar", "Dogwood", "Elm", "Fir", "Hazel", "Ivy"]
+    expect tab.count(css(".coming li")) == 0 and not tab.is_visible("Not open yet")
+  })
+}
