@@ -5,33 +5,37 @@ import server/backend { Now, ServerZone, Staff, Tx, User }
 import ./district { District, PlaceName, Route, RouteNumber, Seats }
 import ./labels { PersonLabel, RouteLabel }
 import ./pasted_stops
+import ./reviews { Status }
 import ./state { State }
+import ./timetable
 
 pub data RouteDetails { number: RouteNumber, name: PlaceName, seats: Seats, planner_id: Text }
 
 pub data ListedRoute {
   route: RouteLabel,
   planner: PersonLabel,
+  status: Status,
   stops: Int,
   riders: Int,
   seats: Int,
 }
 
-export query list(user: User, db: State) -> List<ListedRoute> {
+// The figures are for today's sheets.
+export query list(user: User, db: State, now: Now, local: ServerZone) -> List<ListedRoute> {
   district = db.seen_by(user)
-  listed = district.running_route_ids().map(id => {
-    route = district.route(id)
-    stops = district.stops_of(id).values()
+  served = timetable.all_stops_on(district, local.to_local(now).date).values()
+  pending = district.pending.all().values()
+  labels.routes(district, district.running_route_ids()).map(route => {
+    stops = served.filter(stop => stop.route_id == route.id)
     ListedRoute {
-      route: labels.route(district, id),
-      planner: labels.person(district, route.planner_id),
+      route,
+      planner: labels.planner_of(district, route.id),
+      status: reviews.status_among(district, pending, route.id),
       stops: stops.size,
       riders: stops.sum(stop => stop.riders),
-      seats: route.seats,
+      seats: district.route(route.id).seats,
     }
   })
-
-  listed.sorted_by(it => it.route.order())
 }
 
 // Everyone whom a route could be given to.

@@ -2,7 +2,7 @@ import test_tabs { css, wait }
 import server/scenarios
 import ./account { signed_in }
 import ./helpers {
-  add_stop, is_ready, march, mark_all_ready, mark_ready, move_stop, open_office, open_sheet,
+  add_stop, is_ready, march, mark_all_ready, mark_ready, move_stop, open, open_office, open_sheet,
   route_id,
 }
 import ./main { play }
@@ -85,5 +85,22 @@ test "a route is retired only once its last stop has gone to another" with scena
     expect helpers.move_stop_to_id(office.ann, helpers.line_of(office.ann, "1", "Gum"), id) fails e
       and e.message == "Choose a route that's still running."
     office.add_route("4", id_of(office.bo), "")  // Its number is free again.
+  })
+}
+
+test "the list has today's figures, and where each revised sheet stands" with scenarios, test_tabs {
+  play(() => {
+    office = open_office()
+    move_stop(office.ann, "Birch", from: "1", to: "2")
+    mark_all_ready(office)
+    helpers.release(office.director, "1", march(8))
+    move_stop(office.ann, "Gum", from: "4", to: "5")
+    mark_ready(office.ann, "4")
+    tab = open(office.ann, "/routes")
+    expect tab.texts(css("tbody .status")) == ["Ready", "Waiting"]
+    tab.click("Only mine")
+    expect tab.texts(css("tbody .route-number")) == ["1", "4"]
+    expect tab.texts(css("tbody .load")) == ["9 riders, 20 seats", "6 riders, 20 seats"]
+    expect office.ann.send(Server.bus_routes.list()).map(it => it.stops) == [3, 2, 2, 1, 1]
   })
 }
