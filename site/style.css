@@ -10,6 +10,7 @@
 .lobby > header { display: grid; justify-items: center; gap: 0.5rem; text-align: center }
 .lobby > header strong { font-size: 1.6rem; letter-spacing: -0.02em }
 .lobby .logo { font-size: 2rem }
+.account { max-width: 28rem }
 .signed-out { visibility: hidden }
 .sign-in-again { width: 26rem; border: 0; background: none; box-shadow: none }
 .sign-in-again[open] { display: grid; gap: 1rem }

@@ -37,3 +37,12 @@ test "signing in takes the right password, which its owner can change" with scen
     expect tab.is_visible("Your password has been changed.")
   })
 }
+
+test "the first director gives themselves a name" with scenarios, test_tabs {
+  play(() => {
+    tab = signed_in("director").open_tab("/account")
+    tab.type("Name", "Dana Cole")
+    tab.click("Change name")
+    expect signed_in("director").send(Server.account.me()).name == "Dana Cole"
+  })
+}

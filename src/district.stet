@@ -166,6 +166,10 @@ pub fn District.plans(self, person_id: Str, route_id: Str) -> Bool {
   @routes.get(route_id) is some(route) and route.planner_id == person_id and not route.is_retired
 }
 
+pub fn District.routes_of(self, person_id: Str) -> List<Text> {
+  @routes.all_with_key(it => it.planner, person_id).keys()
+}
+
 pub fn District.has_routes(self, person_id: Str) -> Bool {
   @routes.count_by(it => it.planner, person_id) > 0
 }

@@ -9,6 +9,7 @@ import server/members
 import server/password_reset
 import ./account_mail
 import ./district { Person, PersonName }
+import ./labels { RouteLabel }
 import ./roles { Role }
 import ./state { database, State }
 
@@ -29,17 +30,21 @@ pub data Account {
   name: Text,
   email: Text,
   role: Role,
+  routes: List<RouteLabel>,
   is_invited: Bool,
   is_disabled: Bool,
   may_change: Bool,
 }
 
 export query list(director: Staff) -> List<Account> {
+  db = database.state()
+  district = db.seen_by_director(director)
   database.members().list().items.map(member => Account {
     id: member.id,
-    name: database.state().seen_by_director(director).person(member.id).name,
+    name: district.person(member.id).name,
     email: member.name,
     role: roles.with_rank(member.role),
+    routes: labels.routes(district, district.routes_of(member.id)),
     is_invited: member.invited,
     is_disabled: member.disabled,
     may_change: member.id != director.id,

@@ -1,72 +1,129 @@
 // The directors' list of accounts. For anyone else the query is refused, and they get the error
 // page.
+import avatar { Avatar }
+import fields
+import icons { Icon }
+import extra/data_table
+import widgets/dialog { Dialog }
+import widgets/menus { Menu, MenuItem }
+import widgets/toasts
 import ../../src/people { Account }
 import ../../src/roles { Role }
+import ./badges { RouteChip }
 import ./layout { Field, Shell }
 
 view PeopleScreen() at "/people" in Shell {
   live everyone = await Server.people.list()
+  live columns = [
+    data_table.column("name", "Name"),
+    data_table.column("email", "Email"),
+    data_table.column("role", "Role"),
+    data_table.column("routes", "Routes", sortable: false, has_data: false),
+    data_table.actions_column("Actions"),
+  ]
+  live table = data_table.table(
+    @everyone.map(row_for),
+    row => row.id,
+    @columns,
+    default_sort: "name",
+    is_paged: false,
+  )
+  var is_inviting = false
 
   <title>"People"</title>
-  <h1>"People"</h1>
-  <ul class="list">
-    for person in @everyone { <PersonRow person={person}/> }
-  </ul>
-  <h2>"Invite someone"</h2>
-  <form
-    class="card"
-    on.submit={
-      await Server.people.invite(form)
-      form.reset()
-    }
-  >
-    <Field label="Their name" name="name" required autocomplete="off"/>
-    <Field label="Their email" name="email" type="email" required autocomplete="off"/>
-    <label>
-      "Their role"
-      <select name="role">
-        for role in Role.all key role {
-          <option value={role}>{role.name}</option>
+  <header>
+    <hgroup>
+      <h1>"People"</h1>
+      <p>"Planners look after routes. Directors release groups, and manage routes and people."</p>
+    </hgroup>
+    <button class="primary" on.click={@is_inviting = true}>
+      <Icon name={icons.plus}/>"Invite someone"
+    </button>
+  </header>
+  <data_table.Table table={@table} label="People">
+    view cell(row, field) {
+      account = @everyone.first_where(it => it.id == row.id) else return
+      match field {
+        "name" => <AccountName account={account}/>
+        "routes" => {
+          <span class="chips">
+            for route in account.routes { <RouteChip route={route}/> }
+          </span>
         }
-      </select>
-    </label>
-    <button class="primary">"Invite"</button>
-  </form>
+        "actions" => if account.may_change { <AccountMenu account={account}/> }
+        else => "{@table.cell_text(row, field)}"
+      }
+    }
+  </data_table.Table>
+  if @is_inviting { <InviteDialog on.close={@is_inviting = false}/> }
 }
 
-view PersonRow(person: Account) {
-  <li tabindex="-1">
-    <div>
-      "{person.name} ({person.email})"
-      <small>
-        {person.role.name}
-        if person.is_invited { ", invited" }
-      </small>
-    </div>
-    if person.may_change {
-      for role in Role.all.filter(it => it != person.role) key role {
-        <button
-          aria-label="Make {person.email} {role.name}"
-          on.click={await Server.people.set_role(person.id, role)}
-        >
-          "Make {role.name}"
-        </button>
-      }
-      verb = if person.is_disabled { "Enable" } else { "Disable" }
-      <button
-        aria-label="{verb} {person.email}"
-        on.click={await Server.people.set_disabled(person.id, not person.is_disabled)}
-      >
-        {verb}
-      </button>
-      if person.is_invited {
-        <button
-          aria-label="Delete {person.email}"
-          on.click={await Server.people.withdraw(person.id)}
-        >
-          "Delete"
-        </button>
-      }
+// What the table sorts by.
+data Row { id: Text, name: Text, email: Text, role: Text }
+
+Row is fields.Fields
+
+fn row_for(account: Account) -> Row {
+  Row { id: account.id, name: account.name, email: account.email, role: role_name(account.role) }
+}
+
+table role_name(role: Role) -> Str {
+  :planner  => "Planner"
+  :director => "Director"
+}
+
+view AccountName(account: Account) {
+  <span class="person">
+    <Avatar name={account.name}/>
+    <strong>{account.name}</strong>
+    if account.is_invited { <span class="badge">"Invited"</span> }
+    if account.is_disabled { <span class="badge danger">"Disabled"</span> }
+  </span>
+}
+
+view AccountMenu(account: Account) {
+  <Menu class="ghost icon small" aria-label="Manage {account.email}">
+    view label() { <Icon name={icons.ellipsis}/> }
+    for role in Role.all if role != account.role {
+      <MenuItem on.click={await Server.people.set_role(account.id, role)}>
+        "Make a {role.name}"
+      </MenuItem>
     }
-  </li>
+    <MenuItem on.click={await Server.people.set_disabled(account.id, not account.is_disabled)}>
+      if account.is_disabled { "Enable" } else { "Disable" }
+    </MenuItem>
+    if account.is_invited {
+      <MenuItem on.click={await Server.people.withdraw(account.id)}>"Withdraw invitation"</MenuItem>
+    }
+  </Menu>
+}
+
+view InviteDialog(on.close) {
+  <Dialog aria-label="Invitation" on.close={on.close()}>
+    <form
+      on.submit={
+        await Server.people.invite(form)
+        toasts.show("The invitation is on its way.", kind: :success)
+        on.close()
+      }
+    >
+      <hgroup>
+        <h2>"Invite someone"</h2>
+        <p>"They'll be mailed a link to choose a password."</p>
+      </hgroup>
+      <Field label="Their name" name="name" required autocomplete="off"/>
+      <Field label="Their email" name="email" type="email" required autocomplete="off"/>
+      <label>
+        "Their role"
+        <select name="role">
+          for role in Role.all { <option value={role}>{role_name(role)}</option> }
+        </select>
+      </label>
+      <p class="muted">"A director can demote or disable any other director, including you."</p>
+      <footer>
+        <button type="button" on.click={on.close()}>"Cancel"</button>
+        <button class="primary">"Invite"</button>
+      </footer>
+    </form>
+  </Dialog>
 }
