@@ -21,13 +21,8 @@ view PeopleScreen() at "/people" in Shell {
     data_table.column("routes", "Routes", sortable: false, has_data: false),
     data_table.actions_column("Actions"),
   ]
-  live table = data_table.table(
-    @everyone.map(row_for),
-    row => row.id,
-    @columns,
-    default_sort: "name",
-    is_paged: false,
-  )
+  live table =
+    data_table.table(@everyone.map(row_for), row => row.id, @columns, default_sort: "name")
   var is_inviting = false
 
   <title>"People"</title>
@@ -55,6 +50,7 @@ view PeopleScreen() at "/people" in Shell {
       }
     }
   </data_table.Table>
+  <data_table.Footer table={@table}/>
   if @is_inviting { <InviteDialog on.close={@is_inviting = false}/> }
 }
 
