@@ -77,6 +77,8 @@ a.route-name:hover { text-decoration: underline }
 .review { --gap: 0.75rem }
 .review h2 { display: flex; align-items: center; gap: 0.5rem }
 .review p { color: var(--muted-foreground) }
+.review form { gap: 0.5rem; margin-top: 0.25rem; padding-top: 0.9rem; border-top: 1px solid color-mix(in oklab, var(--warning-mark) 30%, transparent) }
+.review textarea { min-height: 3.5rem; background: var(--card) }
 .review.is-waiting { background: var(--warning-soft); border-color: color-mix(in oklab, var(--warning-mark) 40%, transparent) }
 .review.is-waiting h2 { color: var(--warning) }
 .review.is-ready { background: var(--success-soft); border-color: color-mix(in oklab, var(--success-mark) 40%, transparent) }

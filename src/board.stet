@@ -13,6 +13,7 @@ pub data GroupRoute {
   route: RouteLabel,
   planner: PersonLabel,
   status: Status,
+  note: Text,
   is_mine: Bool,
   seats_short: Int,
 }
@@ -72,6 +73,7 @@ fn describe(district: District, user: User, outlook: Outlook, route_ids: Set<Tex
     route,
     planner: labels.planner_of(district, route.id),
     status: reviews.status_among(district, changes, route.id),
+    note: reviews.note_on(district, route.id),
     is_mine: state.may_plan(district, user, route.id),
     seats_short: seats_short(district, changes, route.id),
   })

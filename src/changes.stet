@@ -74,6 +74,7 @@ export mutation withdraw(user: User, edit db: State, seen: Seen<StopVersion>) {
   change = district.pending.get(stop_id) else fail calls.invalid("That stop has no pending change.")
   check_may_withdraw(district, user, change.effect)
   district.remove_change(stop_id)
+  district.drop_needless_notes()
 }
 
 fn unchanged_stop(district: District, seen: Seen<StopVersion>) -> Text {
@@ -103,6 +104,7 @@ fn record(
 
   change = Change { id: tx.new_id(), effect, reason, author_id: user.id, recorded_at: tx.now }
   district.put_change(stop_id, change)
+  district.drop_needless_notes()
 }
 
 fn effect_to_reach(district: District, stop_id: Str, wanted: Stop?) -> Effect {

@@ -122,6 +122,7 @@ pub data District {
   stops: store.Table<Text, Stop, store.InMemory, StopIndexes> = store.Table(),
   pending: store.Table<Text, Change> = store.Table(),  // by stop id, so a stop has at most one
   marks: store.Table<Text, Mark> = store.Table(),  // by route id
+  notes: store.Table<Text, Reason> = store.Table(),  // why a sheet isn't ready yet, by route id
   releases: store.Table<Int, Release, store.InMemory, ReleaseIndexes> = store.Table(),  // from 1
 }
 
@@ -201,10 +202,11 @@ pub fn District.add_stops(edit self, edit tx: Tx, route_id: Str, stops: [Stop]) 
   }
 }
 
-// Its planner marked the sheet as it was, so this clears the mark.
+// What its planner said was about the route as it was, so this clears their mark and their note.
 pub fn District.put_route(edit self, id: Str, take route: Route) {
   @routes.put(id, route)
   @marks.remove(id)
+  @notes.remove(id)
 }
 
 pub fn District.put_change(edit self, stop_id: Str, take change: Change) {
@@ -217,6 +219,13 @@ pub fn District.remove_change(edit self, stop_id: Str) {
   change = @pending.get(stop_id) else return
   @clear_marks(change.effect)
   @pending.remove(stop_id)
+}
+
+// A note would otherwise come back with its route's next change, perhaps months later.
+pub fn District.drop_needless_notes(edit self) {
+  for route_id in @notes.all().keys() {
+    if @pending_on(route_id).is_empty() { @notes.remove(route_id) }
+  }
 }
 
 pub fn District.add_release(edit self, take release: Release) {

@@ -1,7 +1,7 @@
 // A planner's review of their revised sheet, which ends when they mark it ready.
-import calls { Seen }
+import calls { Edit, Seen }
 import server/backend { Tx, User }
-import ./district { Change, District, Mark }
+import ./district { Change, District, Mark, Reason }
 import ./labels { RouteLabel }
 import ./state { State, check_may_review }
 
@@ -37,6 +37,7 @@ export mutation mark_ready(user: User, edit db: State, edit tx: Tx, seen: Seen<S
   if current.change_ids.is_empty() { fail calls.invalid(nothing_pending) }
   seen.check_unchanged(current)
   district.marks.put(route_id, Mark { planner_id: user.id, at: tx.now })
+  district.notes.remove(route_id)
 }
 
 export mutation take_back(user: User, edit db: State, route_id: Text) {
@@ -47,5 +48,27 @@ export mutation take_back(user: User, edit db: State, route_id: Text) {
   if district.pending_on(route_id).is_empty() { fail calls.invalid(nothing_pending) }
   district.marks.remove(route_id)
 }
+
+// Tells the director, and the other planners, what a sheet is waiting for. A blank note is none.
+export mutation set_note(
+  user: User,
+  edit db: State,
+  route_id: Text,
+  change: Edit<Reason>,
+) -> Reason {
+  edit district = db.edited_by(user)
+  check_may_review(district, user, route_id)
+  match status_of(district, route_id) {
+    :unchanged => fail calls.invalid(nothing_pending)
+    :ready(_) => fail calls.invalid("This sheet has already been marked ready.")
+    :waiting(_) => {}
+  }
+
+  note = change.over(note_on(district, route_id))
+  if note.is_empty() { district.notes.remove(route_id) } else { district.notes.put(route_id, note) }
+  note
+}
+
+pub fn note_on(district: District, route_id: Str) -> Reason { district.notes.get(route_id) else "" }
 
 const nothing_pending = "This sheet's changes have been released or withdrawn."

@@ -1,7 +1,8 @@
 import test_tabs { css, wait }
 import server/scenarios { TestClient }
 import ./helpers {
-  Office, add_stop, is_ready, move_stop, open_office, open_sheet, route_id, sheet_of, withdraw,
+  Office, add_stop, is_ready, move_stop, open, open_office, open_sheet, route_id, sheet_of,
+  withdraw,
 }
 import ./main { play }
 
@@ -116,5 +117,44 @@ test "Mark ready is refused once if a change has just appeared" with scenarios, 
     expect tab.has_text(css("body"), "has changed since") and not is_ready(office.ann, "1")
     tab.click("Mark ready")
     expect is_ready(office.ann, "1")
+  })
+}
+
+fn leave_note(client: TestClient, number: Str) {
+  sheet = sheet_of(client, number)
+  _ = client.send(Server.reviews.set_note(sheet.route.id, Edit.of(sheet.note, "Timing the turn")))
+}
+
+test "a planner says what they're waiting for, until they mark it ready" with scenarios, test_tabs {
+  play(() => {
+    office = open_office()
+    move_stop(office.bo, "Birch", from: "1", to: "2")
+    tab = open_sheet(office.ann, "1")
+    tab.type(css("textarea"), "The school may move its bell")
+    tab.click("Save note")
+    expect leave_note(each(office.bo, office.director), "1") fails e and e.kind is :forbidden
+    add_stop(office.ann, "1", "Ivy")
+    expect open(office.director, "/").texts(css(".tile q")) == ["The school may move its bell"]
+    expect open_sheet(office.bo, "1").texts(css(".review q")) == ["The school may move its bell"]
+
+    helpers.mark_ready(office.ann, "1")
+    expect sheet_of(office.bo, "1").note == ""
+    expect leave_note(office.ann, "1") fails e and e.message.contains("already been marked ready")
+  })
+}
+
+test "a note goes with its route's last pending change" with scenarios {
+  play(() => {
+    office = open_office()
+    move_stop(office.ann, "Birch", from: "1", to: "2")
+    leave_note(office.bo, "2")
+    if each(true, false) {
+      withdraw(office.ann, "1", "Birch")
+    } else {
+      move_stop(office.ann, "Birch", from: "1", to: "3")
+    }
+
+    add_stop(office.bo, "2", "Ivy")
+    expect sheet_of(office.bo, "2").note == ""
   })
 }

@@ -1,7 +1,7 @@
 // A route's sheet, which lists its stops in the order that the bus reaches them.
 import server/backend { Now, ServerZone, User }
 import ./changes { StopVersion }
-import ./district { District }
+import ./district { District, Reason }
 import ./editions { Edition, Line }
 import ./labels { ChangeLabel, PersonLabel, RouteLabel }
 import ./reviews { SheetVersion, Status }
@@ -25,6 +25,7 @@ pub data Sheet {
   editions: List<Edition>,
   working_lines: List<WorkingLine>,
   status: Status,
+  note: Reason,
   version: SheetVersion,
 }
 
@@ -46,6 +47,7 @@ export query sheet(user: User, db: State, now: Now, local: ServerZone, route_id:
     editions: all_editions,
     working_lines: workable.map(line => working_line(district, user, line)),
     status: reviews.status_of(district, route_id),
+    note: reviews.note_on(district, route_id),
     version: reviews.version_of(district, route_id),
   }
 }

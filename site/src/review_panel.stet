@@ -1,7 +1,9 @@
 // Where a revised sheet stands, with its planner's button to mark it ready.
 import calls
+import editing { Draft }
 import icons { Icon }
 import widgets/relative_time { RelativeTime }
+import widgets/toasts
 import ../../src/reviews
 import ../../src/sheets { Sheet }
 
@@ -34,6 +36,9 @@ pub view ReviewPanel(sheet: Sheet) {
             <Icon name={icons.check}/>
             "Mark ready"
           </button>
+          <NoteForm sheet={sheet}/>
+        } else if not sheet.note.is_blank() {
+          <q>{sheet.note}</q>
         }
       }
       :ready(since) => {
@@ -51,4 +56,20 @@ pub view ReviewPanel(sheet: Sheet) {
       }
     }
   </section>
+}
+
+view NoteForm(sheet: Sheet) {
+  var note = Draft.of(sheet.note)
+
+  <form
+    edits={edit @note}
+    key={sheet.route.id}
+    on.submit={
+      await Server.reviews.set_note(sheet.route.id, form)
+      toasts.show("Your note has been saved.", kind: :success)
+    }
+  >
+    <label>"Not ready yet? Tell the others why" <textarea value={edit @note}></textarea></label>
+    <button class="small">"Save note"</button>
+  </form>
 }

@@ -8,3 +8,4 @@
 .tile.is-mine:not(.is-ready) { border-color: var(--warning-mark) }
 .tile.is-mine:not(.is-ready) small { font-weight: 650 }
 .tile.tile .overfull { color: var(--destructive) }
+.tile q { grid-column: 1 / -1; font-size: 0.8125rem; overflow-wrap: anywhere }

@@ -33,6 +33,7 @@ view RouteTile(member: GroupRoute) {
           "Waiting · {member.planner.name}"
         }
       </small>
+      if not member.note.is_blank() { <q>{member.note}</q> }
       if member.seats_short > 0 {
         <small class="overfull">
           <Icon name={icons.triangle_alert}/>
