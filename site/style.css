@@ -62,6 +62,7 @@ a.route-name:hover { text-decoration: underline }
 .holdups .person { flex-wrap: wrap; font-weight: 550 }
 .side-list .chips { font-size: 0.875rem }
 .side-list small { flex-basis: 100%; color: var(--muted-foreground) }
+.reminded { color: var(--muted-foreground); font-size: 0.8125rem }
 .holdups .is-me .person-name::after { content: " (you)"; color: var(--muted-foreground); font-weight: 400 }
 
 /* A route's sheet */

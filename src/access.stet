@@ -11,6 +11,9 @@ pub fn State.managed_by(edit self, _director: backend.Staff) -> edit District { 
 
 pub fn State.seen_by_director(self, _director: backend.Staff) -> read District { @district }
 
+// A job has no user. main.stet claims that only the job that mails a reminder calls this.
+pub fn State.seen_by_reminder(self) -> read District { @district }
+
 pub fn is_director(user: User) -> Bool { user.role >= Role.director.rank() }
 
 pub fn may_plan(district: District, user: User, route_id: Str) -> Bool {

@@ -29,7 +29,13 @@ pub data Group {
 }
 
 // A planner who has sheets to mark ready. `since` is for the one that has waited longest.
-pub data Holdup { planner: PersonLabel, routes: List<RouteLabel>, groups: Int, since: Moment }
+pub data Holdup {
+  planner: PersonLabel,
+  routes: List<RouteLabel>,
+  groups: Int,
+  since: Moment,
+  reminded: Moment? = none,
+}
 
 pub data Board { groups: List<Group>, holdups: List<Holdup> }
 
@@ -38,7 +44,7 @@ export query board(user: User, db: State, now: Now, local: ServerZone) -> Board 
   outlook = outlook_on(district, local.to_local(now).date)
   var shown = groups.all_groups(outlook.pending).map(ids => describe(district, user, outlook, ids))
   shown.sort_by(group => (urgency(group), group.routes[0].route.order()))
-  Board { holdups: holdups(shown), groups: shown }
+  Board { holdups: holdups(district, shown), groups: shown }
 }
 
 // The group that this route is in, if it has pending changes.
@@ -113,7 +119,7 @@ fn urgency(group: Group) -> Int {
 }
 
 // Whoever has kept a group waiting longest comes first.
-fn holdups(shown: [Group]) -> List<Holdup> {
+fn holdups(district: District, shown: [Group]) -> List<Holdup> {
   var by_planner = Map<Text, Holdup>()
   for group in shown {
     var counted = Set<Text>()
@@ -126,6 +132,11 @@ fn holdups(shown: [Group]) -> List<Holdup> {
       holdup.since = min(holdup.since, since)
       if counted.add(planner.id) { holdup.groups += 1 }
     }
+  }
+
+  // A reminder from before the wait began was about something else.
+  for id, edit holdup in by_planner {
+    if district.reminded.get(id) is some(at) and at >= holdup.since { holdup.reminded = at }
   }
 
   by_planner.values().sorted_by(holdup => holdup.since)

@@ -12,8 +12,12 @@ import server/earlier_pages
 import server/http
 import server/saved_state
 import ./people
+import ./reminders
 import ./routes
 import ./state { database }
+
+// Any other code needs a signed-in user to read the district.
+claim never uses state.State.seen_by_reminder except [reminders.send]
 
 fn main() {
   system.private_file_modes()  // so that this machine's other users can't read what it saves

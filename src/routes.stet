@@ -10,6 +10,7 @@ import ./history
 import ./people
 import ./preview
 import ./releases
+import ./reminders
 import ./reset
 import ./reviews
 import ./sheets
@@ -33,12 +34,14 @@ pub fn add(edit router: backend.Router) {
   people.add_routes(edit router)
   preview.add_routes(edit router)
   releases.add_routes(edit router)
+  reminders.add_routes(edit router)
   reset.add_routes(edit router)
   reviews.add_routes(edit router)
   sheets.add_routes(edit router)
   stops.add_routes(edit router)
   backend.add_sign_out(edit router, database)
   router.background(() => account_mail.send_links(database))
+  router.background(() => reminders.send_queued())
 }
 
 // Says who sent each request.

@@ -1,9 +1,10 @@
 // The first screen, which has every group that's waiting to be released.
 import icons { Icon }
 import widgets/relative_time { RelativeTime }
-import ../../src/account
+import ../../src/account { Me }
 import ../../src/board { Board, Holdup }
 import ../../src/history { Upcoming }
+import ../../src/reminders
 import ./badges { PersonName, RouteChip }
 import ./dates { short_day }
 import ./group_card { GroupCard }
@@ -27,7 +28,7 @@ view BoardScreen() at "/" in Shell {
       for group in @board.groups { <GroupCard group={group}/> }
     </div>
     <aside class="stack">
-      if not @board.holdups.is_empty() { <Holdups holdups={@board.holdups} my_id={@me.id}/> }
+      if not @board.holdups.is_empty() { <Holdups holdups={@board.holdups} me={@me}/> }
       <ComingUp releases={@upcoming}/>
     </aside>
   </div>
@@ -55,12 +56,12 @@ view NothingPending(is_director: Bool) {
   </div>
 }
 
-view Holdups(holdups: List<Holdup>, my_id: Str) {
+view Holdups(holdups: List<Holdup>, me: Me) {
   <section class="card side-list holdups" aria-label="Waiting on">
     <h2>"Waiting on"</h2>
     <ul>
       for holdup in holdups key holdup.planner.id {
-        <li class.is-me={holdup.planner.id == my_id}>
+        <li class.is-me={holdup.planner.id == me.id}>
           <PersonName person={holdup.planner}/>
           <span class="chips">
             for route in holdup.routes { <RouteChip route={route}/> }
@@ -69,10 +70,27 @@ view Holdups(holdups: List<Holdup>, my_id: Str) {
             "Holds up {holdup.groups.with_noun("group", "groups")} · asked "
             <RelativeTime at={holdup.since} is_past={true}/>
           </small>
+          <Reminding holdup={holdup} me={me}/>
         </li>
       }
     </ul>
   </section>
+}
+
+view Reminding(holdup: Holdup, me: Me) {
+  if me.is_director and holdup.planner.is_active and holdup.planner.id != me.id {
+    <button
+      class="small"
+      aria-label="Remind {holdup.planner.name}"
+      on.click={await Server.reminders.remind(holdup.planner.id)}
+    >
+      <Icon name={icons.mail}/>
+      "Remind"
+    </button>
+  }
+  if holdup.reminded is some(at) {
+    <span class="reminded">"Reminded " <RelativeTime at={at} is_past={true}/></span>
+  }
 }
 
 view ComingUp(releases: List<Upcoming>) {
