@@ -1,0 +1,95 @@
+#!/usr/bin/env python3
+"""Runs a large district through the built server: 150 routes of 20 stops, which 745 moves tie into
+one group. It's released, and then read back after a restart. Each call's slowest time is printed."""
+import datetime
+import http.client
+import json
+import os
+import subprocess
+import time
+import uuid
+
+ROUTES, STOPS, MOVES = 150, 20, 5
+EMAIL, PASSWORD = "director@example.com", "a-long-test-password"
+cookie, slowest = "", {}
+
+
+def request(method, path, body=None):
+    connection = http.client.HTTPConnection("127.0.0.1", int(os.environ["PORT"]), timeout=60)
+    headers = {"content-type": "application/json", "cookie": cookie, "idempotency-key": str(uuid.uuid4())}
+    connection.request(method, path, body, headers)
+    reply = connection.getresponse()
+    return reply, reply.read()
+
+
+def call(export, **arguments):
+    global cookie
+    began = time.monotonic()
+    reply, body = request("POST", f"/_calls/{export}", json.dumps(arguments))
+    slowest[export] = max(slowest.get(export, 0), time.monotonic() - began)
+    assert reply.status in (200, 204), (export, reply.status, body)
+    cookie = (reply.getheader("set-cookie") or cookie).split(";")[0]
+    return json.loads(body) if body else None
+
+
+def start():
+    settings = {"ADMIN_EMAIL": EMAIL, "ADMIN_PASSWORD": PASSWORD, "DATA": "data", "TZ": "UTC0"}
+    server = subprocess.Popen([os.environ["PROGRAM"]], env=os.environ | settings, stderr=subprocess.DEVNULL, stdout=subprocess.DEVNULL)
+    for _ in range(300):
+        try:
+            request("GET", "/healthz")
+            return server
+        except OSError:
+            time.sleep(0.1)
+    server.kill()
+    raise TimeoutError("the server didn't start")
+
+
+def add_route(number, planner_id):
+    stops = "\n".join(f"7:{i:02}, Stop {number}-{i}, 2" for i in range(STOPS))
+    details = {"number": str(number), "name": "Somewhere", "seats": 54, "planner_id": planner_id}
+    return call("bus_routes/add", details=details, stops=stops)
+
+
+def move_stops(from_id, to_id):
+    lines = call("sheets/sheet", route_id=from_id)["working_lines"]
+    for working in [it for it in lines if it["line"]["difference"] == "same"][:MOVES]:
+        stop = working["line"]["stop"]
+        details = {"route_id": to_id, "name": stop["name"], "time": stop["time"], "riders": 2}
+        call("changes/alter_stop", seen=working["version"], details=details, reason="")
+
+
+def plan_and_release():
+    call("account/sign_in", email=EMAIL, password=PASSWORD)
+    me = call("account/me")["id"]
+    route_ids = [add_route(number, me) for number in range(1, ROUTES + 1)]
+    for from_id, to_id in zip(route_ids, route_ids[1:]):
+        move_stops(from_id, to_id)
+    for route_id in route_ids:
+        call("reviews/mark_ready", seen=call("sheets/sheet", route_id=route_id)["version"])
+
+    call("preview/of_change", stop_id=None, route_id=route_ids[0])
+    [group] = call("board/board")["groups"]
+    assert len(group["routes"]) == ROUTES and len(group["changes"]) == (ROUTES - 1) * MOVES
+    starts = datetime.date.today() + datetime.timedelta(days=7)
+    call("releases/release", seen=group["version"], starts=starts.isoformat())
+
+
+def check_released():
+    assert call("board/board")["groups"] == []
+    assert [route["stops"] for route in call("bus_routes/list")] == [STOPS] * ROUTES
+    stops = call("stops/list")
+    assert len(stops) == ROUTES * STOPS
+    assert sum(len(stop["coming"]) for stop in stops) == (ROUTES - 1) * MOVES
+
+
+for step in (plan_and_release, check_released):
+    server = start()
+    try:
+        step()
+    finally:
+        server.kill()
+        server.wait()
+
+for export, seconds in slowest.items():
+    print(f"{export}: {seconds * 1000:.0f} ms")
