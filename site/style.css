@@ -9,6 +9,7 @@
 .lobby { display: grid; gap: 1.25rem; width: min(26rem, 100% - 2rem); margin: 10vh auto 2rem }
 .lobby > header { display: grid; justify-items: center; gap: 0.5rem; text-align: center }
 .lobby > header strong { font-size: 1.6rem; letter-spacing: -0.02em }
+.lobby h1 { font-size: 1.2rem }
 .lobby .logo { font-size: 2rem }
 .account { max-width: 28rem }
 .signed-out { visibility: hidden }
@@ -38,7 +39,7 @@ a.route-name:hover { text-decoration: underline }
 .chips { display: inline-flex; flex-wrap: wrap; gap: 0.25rem }
 .sentence { margin: 0 }
 .sentence strong { font-weight: 600 }
-.sentence .badge { margin-inline-start: 0.5em; white-space: normal }
+.sentence .badge { white-space: normal }
 .attribution { display: flex; flex-wrap: wrap; column-gap: 0.6em; color: var(--muted-foreground); overflow-wrap: anywhere }
 .attribution q { color: var(--foreground) }
 
@@ -53,7 +54,8 @@ a.route-name:hover { text-decoration: underline }
 .group > header > hgroup h2 { font-size: 1.15rem }
 .group.is-ready { border-color: var(--success-mark) }
 .group.is-ready .verdict { color: var(--success); font-weight: 600 }
-.group > footer { padding: 0.7rem 1.25rem; border-top: 1px solid var(--border); background: var(--muted); color: var(--muted-foreground); font-size: 0.875rem }
+.group > footer { display: block; margin: 0; padding: 0.7rem 1.25rem; border-top: 1px solid var(--border); background: var(--muted); color: var(--muted-foreground); font-size: 0.875rem }
+.stack > .empty { border: 1px dashed var(--border); border-radius: var(--radius) }
 .recap { display: grid; gap: 0.5rem; margin: 0; padding: 0.75rem 1rem; border-radius: var(--radius); background: var(--muted); list-style: none }
 .side-list ul { margin: 0.5rem 0 0; padding: 0; list-style: none }
 .side-list li { display: flex; flex-wrap: wrap; align-items: center; justify-content: space-between; gap: 0.3rem 0.5rem; padding-block: 0.7rem }

@@ -37,14 +37,14 @@ pub data Holdup {
   reminded: Moment? = none,
 }
 
-pub data Board { groups: List<Group>, holdups: List<Holdup> }
+pub data Board { groups: List<Group>, holdups: List<Holdup>, has_routes: Bool }
 
 export query board(user: User, db: State, now: Now, local: ServerZone) -> Board {
   district = db.seen_by(user)
   outlook = outlook_on(district, local.to_local(now).date)
   var shown = groups.all_groups(outlook.pending).map(ids => describe(district, user, outlook, ids))
   shown.sort_by(group => (urgency(group), group.routes[0].route.order()))
-  Board { holdups: holdups(district, shown), groups: shown }
+  Board { holdups: holdups(district, shown), groups: shown, has_routes: district.routes.size() > 0 }
 }
 
 // The group that this route is in, if it has pending changes.

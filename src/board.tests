@@ -1,5 +1,6 @@
 import test_tabs { css, wait }
 import server/scenarios
+import ./account { signed_in }
 import ./helpers {
   Office, add_stop, mark_ready, move_stop, open, open_office, open_sheet, withdraw,
 }
@@ -7,6 +8,7 @@ import ./main { play }
 
 test "the board starts empty" with scenarios, test_tabs {
   play(() => {
+    expect open(signed_in("director"), "/").is_visible("Invite planners")
     tab = open(open_office().director, "/")
     expect tab.is_visible("Nothing is waiting to be released") and not tab.is_visible("Waiting on")
   })
@@ -51,7 +53,7 @@ test "the board says who is holding up each group, and since when" with scenario
     expect tab.texts(css(".holdups .person-name")) == ["Cy", "Ann"]
     expect tab.texts(css(".holdups .route-number")) == ["3", "5", "1", "4"]
     expect tab.texts(css(".holdups small"))
-      == ["Holds up 1 group · asked 3 hours ago", "Holds up 2 groups · asked 1 hour ago"]
+      == ["Holds up 1 group · changed 3 hours ago", "Holds up 2 groups · changed 1 hour ago"]
   })
 }
 

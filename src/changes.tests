@@ -167,3 +167,18 @@ test "on someone else's sheet, a planner can only take a stop over" with scenari
     expect not open_sheet(office.director, "1").is_visible("Change Birch")
   })
 }
+
+test "an open dialog shows a change that has just been made to its stop" with scenarios, test_tabs {
+  play(() => {
+    office = open_office()
+    tab = open_sheet(office.ann, "1")
+    tab.click("Change Birch")
+    tab.click("Close this stop…")
+    move_stop(office.bo, "Birch", from: "1", to: "2")
+    wait(2s)
+    tab.click("Record change")
+    expect tab.texts(css("dialog .sentence")) == ["Birch moves from Route 1 to Route 2"]
+    expect tab.has_text(css("dialog"), "has changed since")
+    expect summary(office.ann, "1") == "Alder, Birch to 2, Beech: 4 riders"
+  })
+}

@@ -11,7 +11,7 @@ pub fn status_of(district: District, route_id: Str) -> Status {
   status_among(district, district.pending.all().values(), route_id)
 }
 
-// A route has been waiting since its newest change, since that cleared any mark.
+// A sheet that isn't ready counts as waiting from when its newest change was recorded.
 pub fn status_among(district: District, changes: [Change], route_id: Str) -> Status {
   on_route = changes.filter(change => change.effect.touches(route_id))
   newest = on_route.map(change => change.recorded_at).max() else return :unchanged

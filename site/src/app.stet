@@ -3,7 +3,7 @@ import calls { CallError }
 import site
 import ./account_screen
 import ./board_screen
-import ./layout { Lobby }
+import ./layout { Layout, Welcome }
 import ./people_screen
 import ./releases_screen
 import ./reset_screens
@@ -16,12 +16,16 @@ const config = site.Config {}
 
 // This takes a screen's place if there's no such address, or if a query that the screen awaits is
 // refused.
-view ErrorPage(error: CallError) at else in Lobby {
-  // If a session has just ended, the layout is already offering a sign-in.
-  if error.kind is :signed_out and not Server.session_ended {
-    <SignInForm/>
-  } else {
-    <h1>{error.message}</h1>
-    <a href="/">"Go to the board"</a>
-  }
+view ErrorPage(error: CallError) at else in Layout {
+  <Welcome>
+    // If a session has just ended, the layout is already offering a sign-in.
+    if error.kind is :signed_out and not Server.session_ended {
+      <SignInForm/>
+    } else {
+      <div class="card stack">
+        <h1>{error.message}</h1>
+        <a href="/">"Go to the board"</a>
+      </div>
+    }
+  </Welcome>
 }

@@ -24,7 +24,9 @@ view BoardScreen() at "/" in Shell {
   </header>
   <div class="with-aside">
     <div class="stack">
-      if @board.groups.is_empty() { <NothingPending is_director={@me.is_director}/> }
+      if @board.groups.is_empty() {
+        <NothingPending is_setting_up={@me.is_director and not @board.has_routes}/>
+      }
       for group in @board.groups { <GroupCard group={group}/> }
     </div>
     <aside class="stack">
@@ -41,18 +43,22 @@ fn overview(board: Board) -> Text {
   "{changes} in {board.groups.size.with_noun("group", "groups")}, {ready} ready to release"
 }
 
-view NothingPending(is_director: Bool) {
+view NothingPending(is_setting_up: Bool) {
   <div class="empty">
     <Icon name={icons.bus_front}/>
     <h2>"Nothing is waiting to be released"</h2>
-    if is_director {
-      <p>
-        "Invite your planners and add their routes. The changes that they record will gather here."
-      </p>
+    if is_setting_up {
+      <p>"To begin, invite your planners, and then add their routes."</p>
+      <div class="row">
+        <a class="button primary" href="/people">"Invite planners"</a>
+        <a class="button" href="/routes">"Add routes"</a>
+      </div>
     } else {
-      <p>"To move, add or close a stop, open its route's sheet."</p>
+      <p>
+        "Planners move, add and close stops on their routes' sheets. Those changes gather here."
+      </p>
+      <a class="button" href="/routes">"Go to the routes"</a>
     }
-    <a class="button" href="/routes">"Go to the routes"</a>
   </div>
 }
 
@@ -67,7 +73,7 @@ view Holdups(holdups: List<Holdup>, me: Me) {
             for route in holdup.routes { <RouteChip route={route}/> }
           </span>
           <small>
-            "Holds up {holdup.groups.with_noun("group", "groups")} · asked "
+            "Holds up {holdup.groups.with_noun("group", "groups")} · changed "
             <RelativeTime at={holdup.since} is_past={true}/>
           </small>
           <Reminding holdup={holdup} me={me}/>

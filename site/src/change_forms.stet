@@ -6,6 +6,7 @@ import ../../src/changes
 import ../../src/labels { RouteLabel, StopLabel }
 import ../../src/sheets { WorkingLine }
 import ./change_preview { ChangePreview }
+import ./change_text { ChangeSentence }
 import ./layout { Field }
 
 pub table Intent | verb: Str {
@@ -58,6 +59,13 @@ pub view ChangeDialog(working: WorkingLine, intent: Intent, on.close) {
         <h2>"{intent.verb} {@stop.name}"</h2>
         if working.version.released is some(released) { <p>{whereabouts(released)}</p> }
       </hgroup>
+      // This may have been recorded since the dialog opened.
+      if working.pending is some(replaced) {
+        <div class="recap">
+          <small class="muted">"This replaces {replaced.author}'s pending change:"</small>
+          <ChangeSentence effect={replaced.effect}/>
+        </div>
+      }
       match intent {
         :move | :amend => <RouteChoice working={working} route_id={edit @route_id}/>
         :adjust => <input type="hidden" name="route_id" value={@route_id}/>

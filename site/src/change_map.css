@@ -1,14 +1,14 @@
-.change-map { --lane: 2.75rem; --ink: var(--primary-text); overflow-x: auto; padding: 0.75rem 1.25rem 0.5rem; border-top: 1px solid var(--border); print-color-adjust: exact }
+.change-map { --lane: 2.75rem; --ink: var(--primary-text); padding: 0.75rem 1.25rem 0.5rem; border-top: 1px solid var(--border); print-color-adjust: exact }
 ol { margin: 0; padding: 0; list-style: none }
 li, .heading { display: flex; gap: 0.75rem }
 .heading { align-items: center; color: var(--muted-foreground) }
 .heading .lanes { font-size: 0.8rem }
-.words { flex: 1; min-width: 11rem; padding-block: 0.5rem; line-height: 1.5rem; overflow-wrap: anywhere }
+.words { flex: 1; min-width: 0; padding-block: 0.5rem; line-height: 1.5rem; overflow-wrap: anywhere }
 .lanes { display: flex; flex: none }
 .lanes > span { position: relative; width: var(--lane); text-align: center }
 
 /* Each lane draws its route's line as its background, its piece of an arrow as ::before, and its dot as ::after. */
-.lane { --middle: 1.25rem; background: linear-gradient(var(--bus-yellow) 0 0) center / 4px 100% no-repeat }
+.lane { --middle: 1.25rem; background: linear-gradient(var(--bus-yellow) 0 0) center / 4px 100% no-repeat; margin-bottom: -1px }
 .lane::before, .lane::after { position: absolute; top: var(--middle); box-sizing: border-box; translate: 0 -50% }
 .crosses::before, .leaves-right::before, .leaves-left::before { content: ""; height: 2px; background: var(--ink) }
 .crosses::before { inset-inline: 0 }
@@ -25,4 +25,7 @@ li, .heading { display: flex; gap: 0.75rem }
 .lane.lane.closes::after { content: "×"; background: var(--destructive) }
 .lane.lane.adjusts::after { content: "~"; background: var(--warning) }
 
-@media (width < 40rem) { .change-map { --lane: 2.1rem; padding-inline: 0.75rem } }
+@media (width < 40rem) {
+  .change-map { --lane: 2.1rem }
+  .many-lanes .lanes { display: none }
+}

@@ -4,18 +4,25 @@ import ../../src/labels { ChangeLabel, EffectLabel, RouteLabel }
 import ./badges { RouteChip }
 import ./change_text { Attribution, ChangeSentence }
 
+// With more routes than this, the diagram would leave no room for the words.
+const max_lanes = 10
+
 pub view ChangeMap(routes: List<RouteLabel>, changes: List<ChangeLabel>) {
-  <div class="change-map">
+  live has_lanes = routes.size <= max_lanes
+
+  <div class="change-map" class.many-lanes={routes.size > 4}>
     <div class="heading">
-      <div class="lanes">
-        for route in routes { <span><RouteChip route={route}/></span> }
-      </div>
+      if @has_lanes {
+        <div class="lanes">
+          for route in routes { <span><RouteChip route={route}/></span> }
+        </div>
+      }
       <small>{changes.size.with_noun("change", "changes")}</small>
     </div>
     <ol>
       for change in changes {
         <li>
-          <Lanes routes={routes} effect={change.effect}/>
+          if @has_lanes { <Lanes routes={routes} effect={change.effect}/> }
           <div class="words">
             <ChangeSentence effect={change.effect}/>
             <Attribution change={change}/>

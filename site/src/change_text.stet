@@ -21,7 +21,10 @@ pub view ChangeSentence(effect: EffectLabel) {
         } else {
           " moves from Route {before.route.number} to Route {after.route.number}"
         }
-        for adjustment in adjustments(before, after) { <span class="badge">{adjustment}</span> }
+        for adjustment in adjustments(before, after) {
+          " "
+          <span class="badge">{adjustment}</span>
+        }
       }
     }
   </p>

@@ -6,9 +6,10 @@ import widgets/dialog
 import widgets/menus
 import widgets/toasts
 import widgets/tooltips
-import ../../share/words { app_name }
 import ../../src/account
 import ./sign_in { SignInAgain }
+
+const app_name = "Routes Together"
 
 // Goes around every screen.
 pub view Layout(children: view()) {
@@ -23,7 +24,9 @@ pub view Layout(children: view()) {
 }
 
 // Goes around the screens that a visitor can see.
-pub view Lobby(children: view()) in Layout {
+pub view Lobby(children: view()) in Layout { <Welcome>children()</Welcome> }
+
+pub view Welcome(children: view()) {
   <main class="lobby">
     <header>
       <span class="logo"><Icon name={icons.bus_front}/></span>

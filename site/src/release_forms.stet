@@ -10,7 +10,7 @@ import ../../src/history { ShownRelease }
 import ../../src/releases
 import ../../src/timetable { Window }
 import ./change_text { ChangeSentence, route_list }
-import ./dates { long_day }
+import ./dates { long_day, short_day }
 
 pub view ReleaseButton(group: Group, window: Window) {
   live decision = calls.deciding_on(group.version)
@@ -21,6 +21,7 @@ pub view ReleaseButton(group: Group, window: Window) {
   fn release(starts: Date) {
     released = copy @title
     _ = await Server.releases.release(@decision.seen, starts)
+    @is_open = false
     toasts.show("{released} will change on {long_day(starts)}.", kind: :success)
   }
 
@@ -99,6 +100,7 @@ view StartField(edit starts: Draft<Date>, window: Window) {
       <small class="muted">
         {long_day(day)}
         if day.weekday() > 5 { <span class="warning">", which is on a weekend"</span> }
+        ". The earliest possible is {short_day(window.first)}."
       </small>
     }
   </div>

@@ -3,8 +3,8 @@ import ../../src/account
 import ./layout { Field }
 
 pub view SignInForm() {
-  <form class="card sign-in" on.submit={await Server.account.sign_in(form)}>
-    <h2>"Welcome back"</h2>
+  <form class="card" on.submit={await Server.account.sign_in(form)}>
+    <h2>"Welcome"</h2>
     <Field label="Email" name="email" type="email" required autocomplete="username"/>
     <Field
       label="Password"

@@ -22,6 +22,7 @@ li:last-child > .track::before { bottom: calc(100% - 1.45rem) }
 
 @media (width < 40rem) {
   .stops > li { grid-template-columns: 4.3rem 1rem 1fr auto; padding-inline: 0.4rem }
+  .time { grid-area: 1 / 1 / 3 }
   .track { grid-area: 1 / 2 / 3 }
   .place { padding-bottom: 0 }
   .riders { grid-area: 2 / 3; padding-top: 0; font-size: 0.875em }
