@@ -1,0 +1,84 @@
+// Edits that have to change several of the district's rows together.
+part of district
+
+pub fn District.add_stops(edit self, edit tx: Tx, route_id: Str, stops: [Stop]) {
+  proved require every stop in stops { stop.route_id == route_id }
+
+  for stop in stops {
+    invariant every id: Text {
+      @stops.row(id) == old @stops.row(id)
+        or (old @stops.row(id) is none and @stops.row(id)?.route_id == route_id)
+    }
+
+    @stops.insert(tx.new_id(), stop)
+  }
+}
+
+// What its planner said was about the route as it was, so this clears their mark and their note.
+pub fn District.put_route(edit self, id: Str, take route: Route) {
+  @routes.put(id, route)
+  @marks.remove(id)
+  @notes.remove(id)
+}
+
+pub fn District.put_change(edit self, stop_id: Str, take change: Change) {
+  @remove_change(stop_id)
+  @clear_marks(change.effect)
+  @pending.put(stop_id, change)
+}
+
+pub fn District.remove_change(edit self, stop_id: Str) {
+  change = @pending.get(stop_id) else return
+  @clear_marks(change.effect)
+  @pending.remove(stop_id)
+}
+
+// A note would otherwise come back with its route's next change, perhaps months later.
+pub fn District.drop_needless_notes(edit self) {
+  for route_id in @notes.all().keys() {
+    if @pending_on(route_id).is_empty() { @notes.remove(route_id) }
+  }
+}
+
+pub fn District.add_release(edit self, take release: Release) {
+  proved require every stop_id, change in release.changes { @pending.row(stop_id) == change }
+
+  @carry_out(release.changes)
+  @releases.insert(@next_release_number(), release)
+}
+
+// Puts these pending changes into effect, which uses up their routes' marks.
+fn District.carry_out(edit self, changes: Map<Text, Change>) {
+  proved require every stop_id, change in changes { @pending.row(stop_id) == change }
+
+  for stop_id, change in changes {
+    invariant every id: Text {
+      if changes.get(id) is some(done) and not _rest.has(id) {
+        @pending.row(id) is none
+          and @stops.row(id) == done.effect.after()
+          and @marks.row(done.effect.route_ids().0) is none
+          and @marks.row(done.effect.route_ids().1) is none
+      } else {
+        @pending.row(id) == old @pending.row(id) and @stops.row(id) == old @stops.row(id)
+      }
+    }
+
+    invariant every id: Text {
+      @marks.row(id) is none or @marks.row(id) == old @marks.row(id)
+    }
+
+    if change.effect.after() is some(stop) {
+      @stops.put(stop_id, stop)
+    } else {
+      @stops.remove(stop_id)
+    }
+
+    @remove_change(stop_id)
+  }
+}
+
+fn District.clear_marks(edit self, effect: Effect) {
+  (from, to) = effect.route_ids()
+  @marks.remove(from)
+  @marks.remove(to)
+}

@@ -1,0 +1,111 @@
+// The rows of the district's tables.
+part of district
+
+// A form shows the message that follows each `where`.
+pub type PersonName = Text
+  where not it.is_blank() and it.char_count() <= 100, "Enter a name of up to 100 characters."
+
+pub type RouteNumber = Text
+  where not it.is_blank() and it.char_count() <= 4, "Enter up to 4 characters, such as 12 or 7A."
+
+pub type PlaceName = Text
+  where not it.is_blank() and it.char_count() <= 80, "Enter a name of up to 80 characters."
+
+pub type Reason = Text where it.char_count() <= 300, "Keep it to 300 characters."
+pub type Seats = Int where 1 <= it <= 200, "Enter from 1 to 200 seats."
+pub type Riders = Int where 0 <= it <= 200, "Enter from 0 to 200 riders."
+
+// Someone who has been disabled stays here, since routes and releases may still name them.
+pub data Person { name: PersonName, is_active: Bool = true }
+
+// A route that no longer runs is retired and not removed, since releases may still name it.
+pub data Route {
+  number: RouteNumber,
+  name: PlaceName,
+  seats: Seats,
+  planner_id: Text,
+  is_retired: Bool = false,
+}
+
+pub data RouteIndexes { number: store.Index<Text>, planner: store.Index<Text> }
+
+pub RouteIndexes is store.Indexes<Text, Route> {
+  fn add_keys(edit self, _id: Text, route: Route) {
+    if route.is_retired { return }
+    @number.add_unique(unicode.name_key(route.number))
+    @planner.add(route.planner_id)
+  }
+}
+
+// A stop names its route, so it can't be on two sheets, or on none.
+pub data Stop { route_id: Text, name: PlaceName, time: TimeOfDay, riders: Riders }
+
+pub data StopIndexes { route: store.Index<Text> }
+
+pub StopIndexes is store.Indexes<Text, Stop> {
+  fn add_keys(edit self, _id: Text, stop: Stop) { @route.add(stop.route_id) }
+}
+
+// What a change does to its stop. A move is one `alter`, from one route to another, so its two
+// halves can't come apart.
+pub type Effect = add(Stop) | alter(before: Stop, after: Stop) | close(Stop)
+
+pub fn Effect.before(self) -> Stop? {
+  match self {
+    :add(_) => none
+    :alter(stop, _) | :close(stop) => stop
+  }
+}
+
+pub fn Effect.after(self) -> Stop? {
+  match self {
+    :add(stop) | :alter(_, stop) => stop
+    :close(_) => none
+  }
+}
+
+// The routes whose sheets it changes. Both are the same unless it's a move.
+pub fn Effect.route_ids(self) -> (Str, Str) {
+  match self {
+    :add(stop) | :close(stop) => (stop.route_id, stop.route_id)
+    :alter(before, after) => (before.route_id, after.route_id)
+  }
+}
+
+pub fn Effect.touches(self, route_id: Str) -> Bool {
+  (from, to) = @route_ids()
+  route_id == from or route_id == to
+}
+
+// A change is never edited. An amended one gets a new id.
+pub data Change { id: Text, effect: Effect, reason: Reason, author_id: Text, recorded_at: Moment }
+
+// A planner's word that their route's revised sheet is ready.
+pub data Mark { planner_id: Text, at: Moment }
+
+// A group that has been released. It keeps the mark that each of its routes had.
+pub data Release {
+  starts: Date,
+  changes: Map<Text, Change>,  // by stop id
+  marks: Map<Text, Mark>,      // by route id
+  director_id: Text,
+  at: Moment,
+}
+
+pub fn Release.route_ids(self) -> Set<Text> {
+  claim every id: Text { result.has(id) == @marks.has(id) }
+
+  Set.of(@marks.keys())
+}
+
+pub fn Release.touches(self, route_ids: Set<Text>) -> Bool {
+  claim result == (any id: Text { @marks.has(id) and route_ids.has(id) })
+
+  @marks.any((route_id, _) => route_ids.has(route_id))
+}
+
+pub data ReleaseIndexes { starts: store.Index<Date> }
+
+pub ReleaseIndexes is store.Indexes<Int, Release> {
+  fn add_keys(edit self, _number: Int, release: Release) { @starts.add(release.starts) }
+}
