@@ -2,6 +2,7 @@ import server/access_test { Customer }
 import server/scenarios { anonymous }
 import server/two_worlds
 import ./account { signed_in }
+import ./bus_routes { RouteDetails }
 import ./main { play }
 import ./people { invited }
 
@@ -24,6 +25,22 @@ test "only a director can tell what someone's email address is" with scenarios {
       outsiders: [bo, anonymous()],
       () => director.post_call(Server.people.invite("Ann", "ann@example.com", :planner)),
       () => director.post_call(Server.people.invite("Ann", "amy@example.com", :planner)),
+    )
+  })
+}
+
+test "neither a visitor nor someone who has left can tell where a stop is" with scenarios {
+  set_time_limit(5m)
+  two_worlds.run(play, worlds => {
+    (director, (ann, ann_id), (leaver, leaver_id)) =
+      (signed_in("director"), invited("ann"), invited("bo"))
+    director.send(Server.people.set_disabled(leaver_id, true))
+    route = RouteDetails { number: "1", name: "Hillside", seats: 20, planner_id: ann_id }
+    _ = worlds.secretly_either(
+      owner: ann,
+      outsiders: [leaver, anonymous()],
+      () => director.post_call(Server.bus_routes.add(route, "7:00, Alder, 3")),
+      () => director.post_call(Server.bus_routes.add(route, "7:10, Birch, 4")),
     )
   })
 }

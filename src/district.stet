@@ -59,6 +59,8 @@ pub fn District.pending_on(self, route_id: Str) -> Map<Text, Change> {
 }
 
 pub fn District.plans(self, person_id: Str, route_id: Str) -> Bool {
+  claim if result { @routes.row(route_id)?.planner_id == person_id }
+
   @routes.get(route_id) is some(route) and route.planner_id == person_id and not route.is_retired
 }
 

@@ -50,7 +50,11 @@ pub StopIndexes is store.Indexes<Text, Stop> {
 // halves can't come apart.
 pub type Effect = add(Stop) | alter(before: Stop, after: Stop) | close(Stop)
 
+// The rules and the code both call these methods, so only their claims would notice a mistake.
 pub fn Effect.before(self) -> Stop? {
+  claim (result is none) == (self is :add(_))
+  claim if self is :alter(before, _) | :close(before) { result == before }
+
   match self {
     :add(_) => none
     :alter(stop, _) | :close(stop) => stop
@@ -58,6 +62,9 @@ pub fn Effect.before(self) -> Stop? {
 }
 
 pub fn Effect.after(self) -> Stop? {
+  claim (result is none) == (self is :close(_))
+  claim if self is :add(after) | :alter(_, after) { result == after }
+
   match self {
     :add(stop) | :alter(_, stop) => stop
     :close(_) => none
@@ -66,6 +73,10 @@ pub fn Effect.after(self) -> Stop? {
 
 // The routes whose sheets it changes. Both are the same unless it's a move.
 pub fn Effect.route_ids(self) -> (Str, Str) {
+  claim every id: Text {
+    (id == result.0 or id == result.1) == (@before()?.route_id == id or @after()?.route_id == id)
+  }
+
   match self {
     :add(stop) | :close(stop) => (stop.route_id, stop.route_id)
     :alter(before, after) => (before.route_id, after.route_id)
