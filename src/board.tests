@@ -1,8 +1,11 @@
+import calls { Seen }
 import test_tabs { css, wait }
 import server/scenarios
 import ./account { signed_in }
+import ./changes
 import ./helpers {
-  Office, add_stop, mark_ready, move_stop, open, open_office, open_sheet, withdraw,
+  line_of, stop_at, Office, add_stop, mark_ready, move_stop, open, open_office, open_sheet,
+  withdraw,
 }
 import ./main { play }
 
@@ -77,17 +80,24 @@ test "each change is put in words, and drawn between its routes" with scenarios,
     move_stop(ann, "Birch", from: "1", to: "3")
     move_stop(bo, "Fir", from: "3", to: "2")
     add_stop(bo, "2", "Ivy")
+    bo.send(Server.changes.close_stop(Seen.of(line_of(bo, "2", "Cedar").version), ""))
+    renamed = stop_at(ann, "1", "Aspen")
+    ann.send(Server.changes.alter_stop(Seen.of(line_of(ann, "1", "Alder").version), renamed, ""))
     tab = open(director, "/")
     expect tab.texts(css(".sentence")) == [
       "Birch moves from Route 1 to Route 3",
       "Fir moves from Route 3 to Route 2",
       "Ivy is added to Route 2 at 8:00 AM",
+      "Cedar closes on Route 2",
+      "Aspen is adjusted on Route 1 7:00 AM → 8:00 AM 3 → 2 riders was “Alder”",
     ]
 
     drawn: List<List<Text>> = [
       ["leaves-right", "crosses", "arrives-right"],
       ["clear", "arrives-left", "leaves-left"],
       ["clear", "adds", "clear"],
+      ["clear", "closes", "clear"],
+      ["adjusts", "clear", "clear"],
     ]
     for row, shapes in drawn {
       for lane, shape in shapes {

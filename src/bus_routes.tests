@@ -102,5 +102,6 @@ test "the list has today's figures, and where each revised sheet stands" with sc
     expect tab.texts(css("tbody .route-number")) == ["1", "4"]
     expect tab.texts(css("tbody .load")) == ["9 riders, 20 seats", "6 riders, 20 seats"]
     expect office.ann.send(Server.bus_routes.list()).map(it => it.stops) == [3, 2, 2, 1, 1]
+    expect tab.texts(css("tbody td:nth-child(4)")) == ["3", "1"]
   })
 }

@@ -1,8 +1,10 @@
 import calls { Edit }
 import test_tabs { css, wait }
 import server/scenarios { TestClient }
+import ./bus_routes { RouteDetails }
 import ./helpers { Office, add_stop, march, mark_all_ready, move_stop, open, open_office, release }
 import ./main { play }
+import ./people { id_of }
 import ./releases
 
 // Birch goes from Route 1 to Route 2 on March 8, and on to Route 3 on March 15.
@@ -65,6 +67,31 @@ test "the releases screen says who signed, and moves a date" with scenarios, tes
     expect tab.is_visible("Starts Saturday, March 20, 2027")
     tab.click("Board")
     expect tab.texts(css(".upcoming strong")) == ["Mon, Mar 8", "Sat, Mar 20"]
+  })
+}
+
+test "a release still names whoever signed it, after a route changes hands" with scenarios {
+  play(() => {
+    office = office_with_two_releases()
+    id = helpers.route_id(office.ann, "3")
+    saved = office.director.send(Server.bus_routes.to_edit(id))
+    handed_over = RouteDetails { ..saved, planner_id: id_of(office.ann) }
+    _ = office.director.send(Server.bus_routes.update(id, Edit.of(saved, handed_over)))
+    newest = copy office.ann.send(Server.history.list(none)).releases[0]
+    expect newest.sign_offs.map(it => it.planner) == ["Bo", "Cy"]
+  })
+}
+
+test "the date that's suggested waits for an earlier release of the same route"
+    with scenarios, test_tabs {
+  play(() => {
+    office = office_with_two_releases()
+    add_stop(office.cy, "3", "Ivy")
+    mark_all_ready(office)
+    tab = open(office.director, "/")
+    tab.click("Release Route 3")
+    expect tab.value("Starting date") == "2027-03-15"
+    expect tab.has_text(css("dialog"), "The earliest possible is Mon, Mar 15.")
   })
 }
 

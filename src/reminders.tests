@@ -44,3 +44,16 @@ test "a planner is reminded at most once an hour, and only of something" with sc
     expect office.director.send(reminding) fails e and e.message.contains("no longer signs in")
   })
 }
+
+test "a reminder about earlier work isn't shown beside new work" with scenarios, test_tabs {
+  play(() => {
+    office = open_office()
+    add_stop(office.ann, "1", "Ivy")
+    office.director.send(Server.reminders.remind(id_of(office.ann)))
+    mark_ready(office.ann, "1")
+    wait(1m)
+    add_stop(office.ann, "4", "Juniper")
+    tab = open(office.director, "/")
+    expect tab.is_visible("Remind Ann") and tab.count(css(".reminded")) == 0
+  })
+}

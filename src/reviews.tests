@@ -158,3 +158,16 @@ test "a note goes with its route's last pending change" with scenarios {
     expect sheet_of(office.bo, "2").note == ""
   })
 }
+
+test "a sheet counts its pending changes, and dates the latest" with scenarios, test_tabs {
+  play(() => {
+    office = open_office()
+    add_stop(office.ann, "1", "Ivy")
+    add_stop(office.ann, "4", "Juniper")
+    wait(3h)
+    move_stop(office.bo, "Cedar", from: "2", to: "1")
+    wait(2h)
+    expect open_sheet(office.cy, "1").texts(css(".review p"))
+      == ["This sheet has 2 pending changes, the latest from 2 hours ago."]
+  })
+}

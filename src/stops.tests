@@ -19,7 +19,8 @@ test "a stop is found with today's route, and each change to come" with scenario
     expect tab.count(css("tbody tr")) == 9
     tab.type(css("input[type=search]"), "birch")
     wait(1s)
-    expect tab.texts(css("tbody .route-number")) == ["1"] and tab.has_text(css("tbody"), "7:20 AM")
+    expect tab.texts(css("tbody .route-number")) == ["1"]
+    expect tab.texts(css("tbody td"))[2..4] == ["7:20 AM", "5"]
     expect tab.texts(css(".coming .badge")) == ["Tue, Mar 2", "Tue, Mar 2", "Pending"]
     expect tab.texts(css(".coming a"))
       == ["Moves to Route 2", "Moves to Route 3", "Moves to Route 5"]
