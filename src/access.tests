@@ -1,10 +1,18 @@
+import calls { Edit, Seen }
+import time { TimeOfDay }
 import server/access_test { Customer }
-import server/scenarios { anonymous }
+import server/scenarios { TestClient, anonymous }
 import server/two_worlds
 import ./account { signed_in }
 import ./bus_routes { RouteDetails }
+import ./changes { StopDetails, StopVersion }
+import ./helpers { march }
+import ./labels { RouteLabel }
 import ./main { play }
 import ./people { invited }
+import ./releases { GroupVersion }
+import ./reminders
+import ./reviews { SheetVersion }
 
 // Everyone who is signed in shares the district, so this looks for an export that lets in a
 // visitor or someone who has left, or that lets a planner do a director's job. It finds each export
@@ -19,13 +27,16 @@ test "each export refuses those whom it isn't for" with scenarios {
 test "only a director can tell what someone's email address is" with scenarios {
   set_time_limit(5m)
   two_worlds.run(play, worlds => {
-    (director, (bo, _)) = (signed_in("director"), invited("bo"))
+    (director, (bo, bo_id)) = (signed_in("director"), invited("bo"))
+    route = RouteDetails { number: "1", name: "Hillside", seats: 20, planner_id: bo_id }
+    _ = director.send(Server.bus_routes.add(route, ""))
     _ = worlds.secretly_either(
       owner: director,
       outsiders: [bo, anonymous()],
       () => director.post_call(Server.people.invite("Ann", "ann@example.com", :planner)),
       () => director.post_call(Server.people.invite("Ann", "amy@example.com", :planner)),
     )
+    for outsider in [bo, anonymous()] { try_writes(outsider) }
   })
 }
 
@@ -42,7 +53,36 @@ test "neither a visitor nor someone who has left can tell where a stop is" with 
       () => director.post_call(Server.bus_routes.add(route, "7:00, Alder, 3")),
       () => director.post_call(Server.bus_routes.add(route, "7:10, Birch, 4")),
     )
+    for outsider in [leaver, anonymous()] { try_writes(outsider) }
   })
+}
+
+// `two_worlds` can't make up the arguments of these writes, so each outsider sends them itself.
+fn try_writes(outsider: TestClient) {
+  director = signed_in("director")
+  route_id = director.send(Server.bus_routes.list()).first()?.route.id else "none"
+  planner_id = director.send(Server.bus_routes.planners())[0].id
+  route = RouteDetails { number: "1", name: "Hillside", seats: 20, planner_id }
+  stop = StopDetails {
+    route_id,
+    name: "Alder",
+    time: TimeOfDay.from_ms_since_midnight(0),
+    riders: 3,
+  }
+
+  stop_version = StopVersion { stop_id: "none", released: none, change_id: none }
+  label = RouteLabel { id: route_id, number: "1", name: "Hillside" }
+  sheet_version = SheetVersion { route: label, seats: 20, change_ids: [] }
+  group_version = GroupVersion { route_id, change_ids: [] }
+
+  _ = outsider.post_call(Server.bus_routes.add(route, ""))
+  _ = outsider.post_call(Server.bus_routes.update(route_id, Edit.of(route, route)))
+  _ = outsider.post_call(Server.changes.add_stop(stop, ""))
+  _ = outsider.post_call(Server.changes.alter_stop(Seen.of(stop_version), stop, ""))
+  _ = outsider.post_call(Server.reviews.mark_ready(Seen.of(sheet_version)))
+  _ = outsider.post_call(Server.reviews.set_note(route_id, Edit.of("", "Soon")))
+  _ = outsider.post_call(Server.releases.release(Seen.of(group_version), march(8)))
+  _ = outsider.post_call(Server.reminders.remind(planner_id))
 }
 
 // What's open is listed after `except`, so that an export that's added later is refused too.

@@ -41,6 +41,13 @@ pub fn District.running_route_ids(self) -> List<Text> {
 
 // Whether the route has no stops once every release has started, and no pending changes.
 pub fn District.is_empty_route(self, route_id: Str) -> Bool {
+  claim if result {
+    every stop_id: Text {
+      @stops.row(stop_id)?.route_id != route_id
+        and @pending.row(stop_id)?.effect.after()?.route_id != route_id
+    }
+  }
+
   @stops.count_by(it => it.route, route_id) == 0 and @pending_on(route_id).is_empty()
 }
 
@@ -73,6 +80,10 @@ pub fn District.has_routes(self, person_id: Str) -> Bool {
 }
 
 pub fn District.plans_part_of(self, person_id: Str, effect: Effect) -> Bool {
+  claim result
+    == ((effect.before() is some(before) and @plans(person_id, before.route_id))
+      or (effect.after() is some(after) and @plans(person_id, after.route_id)))
+
   (from, to) = effect.route_ids()
   @plans(person_id, from) or @plans(person_id, to)
 }
