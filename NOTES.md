@@ -19,7 +19,8 @@ The brief is silent on these. Each says what the app does today.
 4. Any new change to a route clears its mark. So does withdrawing one, or editing the route.
 5. A moved stop is never left unserved: it's on its old route until the starting date, and on its
    new route from that date.
-6. A stop on a route's sheet changes only by a release.
+6. A stop on a route's sheet changes only by a release. A new route comes with the stops that it
+   already serves, which count from that moment.
 7. A release never starts in the past, or before an earlier release of one of its routes.
 8. What has been released is never rewritten, and nor is the date of a release that has started.
 9. Nobody marks a sheet ready, or releases a group, that has changed since they saw it.
@@ -30,15 +31,31 @@ Who may do what:
 - A **visitor** can only sign in, or ask for a link to choose a password.
 - A **planner** sees every route, group and release. They record, amend or withdraw a change only
   if it touches a route of theirs, so either planner can propose a move, and either can refuse it.
-- A **director** also adds and edits routes, chooses their planners, withdraws any change, releases
-  groups, and invites and disables people. Only directors see email addresses.
+- A **director** also adds, edits and retires routes, chooses their planners, withdraws any change,
+  releases groups, sends reminders, and invites and disables people. Only directors see email addresses.
 
 Changes and sheets:
 - A change adds a stop, closes one, moves one to another route, or adjusts its name, time or riders.
 - A stop has at most one pending change. Amending it replaces it, and counts as a new change.
 - A sheet lists its stops in order of pickup time.
 - More riders than seats is a warning, and stops nothing.
-- A planner can take back their mark until the group is released.
+- A planner can take back their mark until the group is released. Only a sheet that has pending
+  changes can be marked, and a release uses the mark up.
+- A planner can leave a note on a sheet that isn't ready. It goes when they mark the sheet ready,
+  when its last change is withdrawn, or when the route is edited.
+- A sheet has a tab for today, for each starting date to come, and for its pending changes. Past
+  sheets aren't shown, but the list of releases has every change.
+- The board puts groups that wait for you first, and then those that are ready. A group of more
+  than ten routes has no diagram.
+
+Routes and people:
+- No two running routes have the same number, whatever its case.
+- A route can be retired once it has no stops, no pending changes and no release yet to start. That
+  frees its number, and can't be undone.
+- A disabled planner keeps their routes and marks until a director hands the routes on. An
+  invitation can't be withdrawn while its planner has routes.
+- A planner can be reminded once an hour. The mail names their waiting routes, and no stops.
 
 Dates:
 - A starting date is from tomorrow to a year ahead. Days follow the server's time zone.
+- The date that's suggested is the first Monday that's allowed.
