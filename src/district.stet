@@ -62,7 +62,23 @@ pub fn District.stops_of(self, route_id: Str) -> Map<Text, Stop> {
 
 // A route's pending changes, by stop id.
 pub fn District.pending_on(self, route_id: Str) -> Map<Text, Change> {
+  claim every id: Text {
+    if @pending.row(id) is some(change) and change.effect.touches(route_id) {
+      result.get(id) == change
+    } else {
+      not result.has(id)
+    }
+  }
+
+  claim result.is_empty() == not @has_pending(route_id)
+
   @pending.all().to_map().filter((_, change) => change.effect.touches(route_id))
+}
+
+pub spec fn District.has_pending(self, route_id: Str) -> Bool {
+  any stop_id: Text {
+    @pending.row(stop_id) is some(change) and change.effect.touches(route_id)
+  }
 }
 
 pub fn District.plans(self, person_id: Str, route_id: Str) -> Bool {

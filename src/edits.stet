@@ -22,6 +22,7 @@ pub fn District.put_route(edit self, id: Str, take route: Route) {
 }
 
 pub fn District.put_change(edit self, stop_id: Str, take change: Change) {
+  if @pending.get(stop_id)?.id == change.id { panic("an amended change gets a new id") }
   @remove_change(stop_id)
   @clear_marks(change.effect)
   @pending.put(stop_id, change)
@@ -36,6 +37,10 @@ pub fn District.remove_change(edit self, stop_id: Str) {
 // A note would otherwise come back with its route's next change, perhaps months later.
 pub fn District.drop_needless_notes(edit self) {
   for route_id in @notes.all().keys() {
+    invariant every id: Text {
+      @notes.row(id) == old @notes.row(id) or (@notes.row(id) is none and not @has_pending(id))
+    }
+
     if @pending_on(route_id).is_empty() { @notes.remove(route_id) }
   }
 }
@@ -64,7 +69,8 @@ fn District.carry_out(edit self, changes: Map<Text, Change>) {
     }
 
     invariant every id: Text {
-      @marks.row(id) is none or @marks.row(id) == old @marks.row(id)
+      @marks.row(id) == old @marks.row(id)
+        or (@marks.row(id) is none and any _, done in changes { done.effect.touches(id) })
     }
 
     if change.effect.after() is some(stop) {

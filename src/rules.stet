@@ -22,14 +22,14 @@ pub fn retires_only_empty_routes(was: District, now: District) -> Bool {
 
 pub fn changes_stops_by_release(was: District, now: District) -> Bool {
   now.stops.all_changes(was.stops, (stop_id, old_stop, new_stop) => {
-    is_being_released(was, now, stop_id)
+    is_being_released(was, now, release => release.changes.has(stop_id))
       or (old_stop is none and new_stop is some(first) and is_new_route(was, now, first.route_id))
   })
 }
 
-fn is_being_released(was: District, now: District, stop_id: Str) -> Bool {
+fn is_being_released(was: District, now: District, is_in: fn(Release) -> Bool) -> Bool {
   number = was.next_release_number()
-  not was.releases.has(number) and now.releases.get(number)?.changes.has(stop_id) == true
+  not was.releases.has(number) and now.releases.read(number, is_in) == true
 }
 
 // A route comes with the stops that it already serves.
@@ -48,6 +48,13 @@ pub fn removes_own_changes(was: District, now: District, user_id: Str) -> Bool {
   now.pending.all_old_rows(was.pending, change => was.plans_part_of(user_id, change.effect))
 }
 
+// Screens know a change by its id, so they wouldn't notice one that was edited in place.
+pub fn never_edits_changes(was: District, now: District) -> Bool {
+  now.pending.all_changes(was.pending, (_, old_change, new_change) => {
+    old_change?.id != new_change?.id
+  })
+}
+
 pub fn records_possible_changes(was: District, now: District) -> Bool {
   now.pending.all_changes(was.pending, (stop_id, _, new_change) => {
     effect = new_change?.effect else return true
@@ -60,6 +67,33 @@ pub fn marks_own_routes(was: District, now: District, user_id: Str) -> Bool {
   now.marks.all_changes(was.marks, (route_id, _, new_mark) => {
     mark = new_mark else return true
     mark.planner_id == user_id and was.routes.get(route_id)?.planner_id == user_id
+  })
+}
+
+// A planner takes back their own mark. Anyone else's goes only as its sheet changes or is released.
+pub fn removes_own_marks(was: District, now: District, user_id: Str) -> Bool {
+  now.marks.all_changes(was.marks, (route_id, _, new_mark) => {
+    new_mark is not none
+      or was.routes.get(route_id)?.planner_id == user_id
+      or was.routes.get(route_id) != now.routes.get(route_id)
+      or is_being_released(was, now, release => release.marks.has(route_id))
+      or not leaves_changes_alone(was, now, route_id)
+  })
+}
+
+fn leaves_changes_alone(was: District, now: District, route_id: Str) -> Bool {
+  now.pending.all_changes(was.pending, (_, old_change, new_change) => {
+    old_change?.effect.touches(route_id) != true and new_change?.effect.touches(route_id) != true
+  })
+}
+
+// Someone else's note goes only when its route is edited, or has no pending change left.
+pub fn writes_own_notes(was: District, now: District, user_id: Str) -> Bool {
+  now.notes.all_changes(was.notes, (route_id, _, new_note) => {
+    if was.routes.get(route_id)?.planner_id == user_id { return true }
+    new_note is none
+      and (was.routes.get(route_id) != now.routes.get(route_id)
+        or now.pending_on(route_id).is_empty())
   })
 }
 

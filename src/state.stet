@@ -75,6 +75,9 @@ pub State is saved_state.Stored {
     )
     proved require kept_withdrawals
 
+    kept_ids = tx.keeps_rule("an amended change gets a new id", rules.never_edits_changes(was, now))
+    proved require kept_ids
+
     kept_ends = tx.keeps_rule(
       "a change leads from where its stop is to a route that runs",
       rules.records_possible_changes(was, now),
@@ -86,6 +89,18 @@ pub State is saved_state.Stored {
       rules.marks_own_routes(was, now, tx.user_id),
     )
     proved require kept_marks
+
+    kept_unmarking = tx.keeps_rule(
+      "only its planner or a change to its sheet removes a mark",
+      rules.removes_own_marks(was, now, tx.user_id),
+    )
+    proved require kept_unmarking
+
+    kept_notes = tx.keeps_rule(
+      "only a route's planner writes its note",
+      rules.writes_own_notes(was, now, tx.user_id),
+    )
+    proved require kept_notes
 
     kept_clearing =
       tx.keeps_rule("any change to a route clears its mark", rules.clears_changed_routes(was, now))

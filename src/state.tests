@@ -86,6 +86,15 @@ test "only its planners or a director can take a change away" {
   expect broken_rule(start, "ann", it => it.pending.put("b", move("b", "a", "ann"))) == rule
 }
 
+test "an amended change gets a new id" {
+  var start = sample()
+  start.pending.put("a", move("a", "b", "ann"))
+  amended = move("a", "c", "ann")
+  expect broken_rule(start, "ann", it => it.pending.put("a", amended)) is none
+  expect broken_rule(start, "ann", it => it.pending.put("a", Change { ..amended, id: "ab" }))
+    == "an amended change gets a new id"
+}
+
 test "a change leads from where its stop is to a route that runs" {
   rule = "a change leads from where its stop is to a route that runs"
   expect broken_rule(sample(), "ann", it => it.pending.put("a", move("a", "z", "ann"))) == rule
@@ -99,6 +108,45 @@ test "only a route's planner can mark it ready" {
   expect broken_rule(sample(), "ann", it => it.marks.put("a", mark_by("ann"))) is none
   (user, signature) = (each("bo", "di"), each("ann", "bo", "di"))
   expect broken_rule(sample(), user, it => it.marks.put("a", mark_by(signature))) == rule
+}
+
+test "only its planner or a change to its sheet removes a mark" {
+  rule = "only its planner or a change to its sheet removes a mark"
+  var start = sample()
+  start.pending.put("c", move("c", "b", "bo"))
+  start.marks.put("c", mark_by("bo"))
+  expect broken_rule(start, "bo", it => it.marks.remove("c")) is none
+  expect broken_rule(start, each("ann", "di"), it => it.marks.remove("c")) == rule
+  expect broken_rule(start, "ann", it => it.put_change("a", move("a", "c", "ann"))) is none
+  expect broken_rule(start, "di", it => it.remove_change("c")) is none
+  expect broken_rule(start, "di", it => it.put_route("c", Route { ..it.route("c"), seats: 9 }))
+    is none
+
+  // A change to other routes is no excuse.
+  broken = broken_rule(start, "ann", it => {
+    it.put_change("a", move("a", "b", "ann"))
+    it.marks.remove("c")
+  })
+
+  expect broken == rule
+}
+
+test "only a route's planner writes its note" {
+  rule = "only a route's planner writes its note"
+  var start = sample()
+  start.pending.put("c", move("c", "b", "bo"))
+  start.notes.put("c", "Soon")
+  (other, route_id) = (each("ann", "di"), each("b", "c"))
+  expect broken_rule(start, "bo", it => it.notes.put(route_id, "Later")) is none
+  expect broken_rule(start, other, it => it.notes.put(route_id, "Later")) == rule
+  expect broken_rule(start, "bo", it => it.notes.remove("c")) is none
+  expect broken_rule(start, other, it => it.notes.remove("c")) == rule
+  expect broken_rule(start, "di", it => it.put_route("c", Route { ..it.route("c"), seats: 9 }))
+    is none
+
+  start.pending.remove("c")
+  expect broken_rule(start, other, it => it.drop_needless_notes()) is none
+  expect broken_rule(start, other, it => it.notes.put("c", "Later")) == rule
 }
 
 test "any change to a route clears its mark" {
