@@ -28,6 +28,14 @@ pub data Group {
   may_start_within: Window?,  // Only a director, who can release it, is sent this.
 }
 
+spec fn Group.has(self, route_id: Str) -> Bool {
+  any it in @routes { it.route.id == route_id }
+}
+
+spec fn Group.has_just(self, route_ids: Set<Text>) -> Bool {
+  every id: Text { @has(id) == route_ids.has(id) }
+}
+
 // A planner who has sheets to mark ready. `since` is for the one that has waited longest.
 pub data Holdup {
   planner: PersonLabel,
@@ -40,6 +48,22 @@ pub data Holdup {
 pub data Board { groups: List<Group>, holdups: List<Holdup>, has_routes: Bool }
 
 export query board(user: User, db: State, now: Now, local: ServerZone) -> Board {
+  spec seen = db.seen_by(user)
+  spec pending = seen.pending.all().to_map()
+
+  // Each of its groups is exactly one group, and no pending change is left off.
+  claim if succeeds {
+    every group in result.groups {
+      any ids: Set<Text> { groups.is_group(ids, pending) and group.has_just(ids) }
+    }
+  }
+
+  claim if succeeds {
+    every _, change in pending {
+      any group in result.groups { group.has(change.effect.route_ids().0) }
+    }
+  }
+
   district = db.seen_by(user)
   outlook = outlook_on(district, local.to_local(now).date)
   var shown = groups.all_groups(outlook.pending).map(ids => describe(district, user, outlook, ids))
@@ -55,6 +79,14 @@ export query group_with(
   local: ServerZone,
   route_id: Text,
 ) -> Group? {
+  spec seen = db.seen_by(user)
+  claim if succeeds { (result is none) == not seen.has_pending(route_id) }
+  claim if succeeds and result is some(group) {
+    group.has(route_id) and any ids: Set<Text> {
+      groups.is_group(ids, seen.pending.all().to_map()) and group.has_just(ids)
+    }
+  }
+
   district = db.seen_by(user)
   if district.pending_on(route_id).is_empty() { return none }
   outlook = outlook_on(district, local.to_local(now).date)
@@ -73,6 +105,8 @@ fn outlook_on(district: District, today: Date) -> Outlook {
 }
 
 fn describe(district: District, user: User, outlook: Outlook, route_ids: Set<Text>) -> Group {
+  claim if succeeds { result.has_just(route_ids) }
+
   by_stop = groups.changes_on(outlook.pending, route_ids)
   changes = by_stop.values()
   routes = labels.routes(district, route_ids.keys()).map(route => GroupRoute {

@@ -9,12 +9,31 @@ pub spec fn is_whole(route_ids: Set<Text>, pending: Map<Text, Change>) -> Bool {
   }
 }
 
+// Whether the set can't be split: one that cuts no change in two has all of its routes, or none.
+pub spec fn hangs_together(route_ids: Set<Text>, pending: Map<Text, Change>) -> Bool {
+  every other: Set<Text> {
+    if is_whole(other, pending) {
+      every a in route_ids {
+        every b in route_ids { other.has(a) == other.has(b) }
+      }
+    }
+  }
+}
+
+// Whether these are the routes of exactly one group: no less, no more, and not of nothing.
+pub spec fn is_group(route_ids: Set<Text>, pending: Map<Text, Change>) -> Bool {
+  is_whole(route_ids, pending)
+    and hangs_together(route_ids, pending)
+    and any _, change in pending { route_ids.has(change.effect.route_ids().0) }
+}
+
 // A route, and all those that are tied to it by pending changes, directly or through others.
 pub fn linked_routes(pending: Map<Text, Change>, route_id: Str) -> Set<Text> {
   // No change is cut in two.
   claim result.has(route_id) and is_whole(result, pending)
 
-  // It can't be split: a set that cuts no change in two has all of these routes, or none of them.
+  // It can't be split.
+  claim hangs_together(result, pending)
   claim every other: Set<Text> {
     if is_whole(other, pending) {
       every id in result { other.has(id) == other.has(route_id) }
@@ -66,7 +85,7 @@ pub fn all_groups(pending: Map<Text, Change>) -> List<Set<Text>> {
     any group in result { group.has(change.effect.route_ids().0) }
   }
 
-  claim every group in result { is_whole(group, pending) }
+  claim every group in result { is_group(group, pending) }
 
   // No route is in two groups.
   claim every i in 0..result.size {
@@ -77,7 +96,7 @@ pub fn all_groups(pending: Map<Text, Change>) -> List<Set<Text>> {
 
   var groups = List<Set<Text>>()
   for _, change in pending {
-    invariant every group in groups { is_whole(group, pending) }
+    invariant every group in groups { is_group(group, pending) }
     invariant every i in 0..groups.size {
       every j in 0..i {
         every id in groups[i] { not groups[j].has(id) }

@@ -35,6 +35,12 @@ pub fn route(district: District, id: Str) -> RouteLabel {
 
 // They're in the order of their numbers.
 pub fn routes(district: District, ids: [Text]) -> List<RouteLabel> {
+  claim every id in ids {
+    any label in result { label.id == id }
+  }
+
+  claim every label in result { ids.has(label.id) }
+
   ids.map(id => route(district, id)).sorted_by(it => it.order())
 }
 

@@ -2,6 +2,7 @@
 // with how it is `now`.
 import time { Date }
 import ./district { Change, District, Release }
+import ./groups
 
 // A person may be added, since the first director is added when nobody is signed in.
 pub fn only_renames(was: District, now: District, user_id: Str) -> Bool {
@@ -129,6 +130,28 @@ pub fn releases_whole_groups(was: District, now: District) -> Bool {
       release.changes.has(stop_id) == (release.marks.has(from) or release.marks.has(to))
     })
   })
+}
+
+// Any one of a release's changes has to be tied to all of its routes.
+pub fn releases_single_groups(was: District, now: District) -> Bool {
+  all_new_releases(was, now, release => is_one_group(release, was.pending.all().to_map()))
+}
+
+// This shares `linked_routes` with the code that it checks, so its claim says what it has to mean.
+fn is_one_group(release: Release, pending: Map<Text, Change>) -> Bool {
+  claim if result {
+    not release.changes.is_empty() and groups.hangs_together(release.route_ids(), pending)
+  }
+
+  claim if not release.changes.is_empty()
+      and groups.hangs_together(release.route_ids(), pending)
+      and (every _, change in release.changes { release.marks.has(change.effect.route_ids().0) }) {
+    result
+  }
+
+  first = release.changes.values().first() else return false
+  linked = groups.linked_routes(pending, first.effect.route_ids().0)
+  release.marks.all((route_id, _) => linked.has(route_id))
 }
 
 pub fn releases_ready_routes(was: District, now: District) -> Bool {

@@ -124,6 +124,10 @@ pub State is saved_state.Stored {
     )
     proved require kept_readiness
 
+    kept_separation =
+      tx.keeps_rule("a release takes exactly one group", rules.releases_single_groups(was, now))
+    proved require kept_separation
+
     kept_effects = tx.keeps_rule(
       "a release carries out each of its changes as it was recorded",
       rules.carries_out_releases(was, now),

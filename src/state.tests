@@ -212,6 +212,24 @@ test "a group is released whole or not at all" {
     == "a group is released whole or not at all"
 }
 
+test "a release takes exactly one group" {
+  rule = "a release takes exactly one group"
+  var start = ready_chain()
+  start.pending.put("a", Change { ..move("a", "b", "ann"), effect: :close(stop_on("a")) })
+  for one in [release_of(start, ["a"], ["a"]), release_of(start, ["b"], ["b", "c"])] {
+    expect broken_rule(start, "di", it => it.add_release(one)) is none
+  }
+
+  both = release_of(start, ["a", "b"], ["a", "b", "c"])
+  expect broken_rule(start, "di", it => it.add_release(both)) == rule
+  expect broken_rule(start, "di", it => it.add_release(release_of(start, [], []))) == rule
+
+  // Nor may it bring along a route that has no changes.
+  start.pending.remove("a")
+  padded = release_of(start, ["b"], ["a", "b", "c"])
+  expect broken_rule(start, "di", it => it.add_release(padded)) == rule
+}
+
 test "a group is released only when every route in it is ready" {
   var start = ready_chain()
   start.marks.remove("c")
