@@ -5,8 +5,9 @@ part rows
 import calls
 import time { Date, TimeOfDay }
 import unicode
-import server/backend { Tx }
+import server/backend { ServerZone, Tx }
 import server/store
+import ./calendar { Today }
 
 pub data District {
   people: store.Table<Text, Person> = store.Table(),  // by account id
@@ -19,9 +20,18 @@ pub data District {
   notes: store.Table<Text, Reason> = store.Table(),  // why a sheet isn't ready yet, by route id
   reminded: store.Table<Text, Moment> = store.Table(),  // by planner id
   releases: store.Table<Int, Release, store.InMemory, ReleaseIndexes> = store.Table(),  // from 1
+
+  // One row, from the last mutation that depended on the date. It's only for the rules.
+  today: store.Table<Int, Today, store.Unsaved> = store.Table(),
 }
 
 pub District is store.Tables
+
+// The date that was recorded at this very moment, if one was.
+pub fn District.date_at(self, now: Moment) -> Date? {
+  today = try @today.get(0)
+  if today.at == now { today.date } else { none }
+}
 
 pub fn District.person(self, id: Str) -> Person {
   @people.get(id) else panic("every account has a person")

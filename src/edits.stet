@@ -1,6 +1,13 @@
 // Edits that have to change several of the district's rows together.
 part of district
 
+// Returns the district's date. The rules refuse an edit that depends on it, unless it's recorded.
+pub fn District.record_today(edit self, local: ServerZone, now: Moment) -> Date {
+  today = Today(local, now)
+  @today.put(0, today)
+  today.date
+}
+
 pub fn District.add_stops(edit self, edit tx: Tx, route_id: Str, stops: [Stop]) {
   proved require every stop in stops { stop.route_id == route_id }
 

@@ -2,7 +2,7 @@
 import calls { Edit, Seen }
 import time { Date }
 import zone
-import server/backend { Now, ServerZone, Staff, Tx }
+import server/backend { ServerZone, Staff, Tx }
 import ./district { Change, District, Mark, Release }
 import ./groups
 import ./state { State }
@@ -37,7 +37,8 @@ export mutation release(
   marks = marks_of(district, route_ids)
   released = Release { starts, changes, marks, director_id: director.id, at: tx.now }
   number = district.next_release_number()
-  check_start(district, number, released.route_ids(), starts, local.to_local(tx.now).date)
+  today = district.record_today(local, tx.now)
+  check_start(district, number, released.route_ids(), starts, today)
   district.add_release(released)
   number
 }
@@ -45,14 +46,14 @@ export mutation release(
 export mutation move_date(
   director: Staff,
   edit db: State,
-  now: Now,
+  edit tx: Tx,
   local: ServerZone,
   number: Int,
   change: Edit<Date>,
 ) -> Date {
   edit district = db.managed_by(director)
   saved = district.releases.get(number) else fail calls.not_found("There's no such release.")
-  today = local.to_local(now).date
+  today = district.record_today(local, tx.now)
   if saved.starts <= today {
     fail calls.invalid("That release has already started, so its date can't be moved.")
   }
@@ -87,7 +88,10 @@ fn marks_of(district: District, route_ids: Set<Text>) -> Map<Text, Mark> {
 }
 
 fn check_start(district: District, number: Int, route_ids: Set<Text>, starts: Date, today: Date) {
-  claim if succeeds { starts > today }
+  claim if succeeds {
+    starts > today and starts.day_number() <= today.day_number() + 365
+  }
+
   claim if succeeds {
     every other_number: Int {
       if district.releases.row(other_number) is some(other) and other.touches(route_ids) {

@@ -203,7 +203,22 @@ pub fn starts_releases_in_order(was: District, now: District) -> Bool {
   })
 }
 
-// Rules don't know the district's time zone, but its tomorrow is never before today in UTC.
+// `today` is the district's date, or none if the mutation didn't record it.
+pub fn leaves_started_releases_alone(was: District, now: District, today: Date?) -> Bool {
+  now.releases.all_old_rows(was.releases, release => today is some(day) and release.starts > day)
+}
+
+pub fn starts_releases_within_a_year(was: District, now: District, today: Date?) -> Bool {
+  now.releases.all_new_values(
+    was.releases,
+    it => it.starts,
+    starts => {
+      today is some(day) and starts > day and starts.day_number() <= day.day_number() + 365
+    },
+  )
+}
+
+// This holds even if the wrong date was recorded, since no district's tomorrow is over in UTC.
 pub fn leaves_the_past_alone(was: District, now: District, utc_today: Date) -> Bool {
   now.releases.all_old_rows(was.releases, release => release.starts >= utc_today)
     and now.releases.all_new_values(was.releases, it => it.starts, starts => starts >= utc_today)

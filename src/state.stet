@@ -38,6 +38,7 @@ pub State is saved_state.Stored {
   fn rules(before: State, after: State, edit tx: saved_state.Tx) {
     (was, now) = (before.district, after.district)
     is_director = tx.role >= Role.director.rank()
+    today = now.date_at(tx.now)
 
     kept_people = tx.keeps_rule(
       "only a director changes someone else's details",
@@ -152,6 +153,18 @@ pub State is saved_state.Stored {
       "no starting date is set or moved in the past",
       rules.leaves_the_past_alone(was, now, time.date(tx.now)),
     )
+
+    kept_started = tx.keeps_rule(
+      "a release's date stays put once it has come",
+      rules.leaves_started_releases_alone(was, now, today),
+    )
+    proved require kept_started
+
+    kept_notice = tx.keeps_rule(
+      "a starting date is from tomorrow to a year ahead",
+      rules.starts_releases_within_a_year(was, now, today),
+    )
+    proved require kept_notice
   }
 }
 

@@ -1,6 +1,7 @@
 // These tests break each rule in `State.rules` on purpose. The mutations never do, so nothing else
 // would notice if a rule were weakened or removed.
 import time { Date, TimeOfDay }
+import zone
 import ./district { Change, Mark, Release, Route, Stop }
 
 fn stop_on(route_id: Str) -> Stop {
@@ -16,6 +17,7 @@ fn move(from: Str, to: Str, author_id: Str) -> Change {
 // whose id is the same as the route's.
 fn sample() -> District {
   var district = District {}
+  _ = district.record_today(zone.Zone.new_utc(), Moment.epoch())
   for id in ["ann", "bo", "di"] { district.people.insert(id, Person { name: "Someone" }) }
   for (id, planner_id) in [("a", "ann"), ("b", "bo"), ("c", "bo")] {
     district.routes.insert(id, Route { number: id, name: "Somewhere", seats: 50, planner_id })
@@ -281,4 +283,32 @@ test "a route's releases start in order" {
 test "no starting date is set or moved in the past" {
   rule = "no starting date is set or moved in the past"
   expect broken_by_moving([5], 1, to: -1) == rule and broken_by_moving([-1], 1, to: 5) == rule
+}
+
+test "a release's date stays put once it has come" {
+  expect broken_by_moving([1], 1, to: 5) is none
+  expect broken_by_moving([0], 1, to: 5) == "a release's date stays put once it has come"
+}
+
+test "a starting date is from tomorrow to a year ahead" {
+  rule = "a starting date is from tomorrow to a year ahead"
+  (allowed, refused) = (each(1, 365), each(0, 366))
+  expect broken_by_moving([5], 1, to: allowed) is none
+  expect broken_by_moving([5], 1, to: refused) == rule
+  expect broken_rule(ready_chain(), "di", it => it.add_release(whole_chain(starts: allowed)))
+    is none
+  expect broken_rule(ready_chain(), "di", it => it.add_release(whole_chain(starts: refused)))
+    == rule
+}
+
+test "the rules go by the district's date, which has to be recorded in the same mutation" {
+  // At the rules' time, it's still day -1 in California.
+  california = zone.parse_posix("PST8") else panic("that's a zone")
+  var start = with_releases([0])
+  _ = start.record_today(california, Moment.epoch())
+  expect broken_rule(start, "di", it => it.releases.put(1, whole_chain())) is none
+
+  _ = start.record_today(california, Moment.epoch() - 1s)
+  expect broken_rule(start, "di", it => it.releases.put(1, whole_chain()))
+    == "a release's date stays put once it has come"
 }

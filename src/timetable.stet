@@ -18,7 +18,7 @@ pub fn start_window(
   route_ids: Set<Text>,
   today: Date,
 ) -> Window {
-  claim result.first > today
+  claim result.first > today and result.last.day_number() <= today.day_number() + 365
   claim every other_number, other in releases {
     if other.touches(route_ids) {
       (if other_number < number { other.starts <= result.first })
