@@ -84,7 +84,7 @@ export mutation update(
   edited
 }
 
-export mutation retire(director: Staff, edit db: State, now: Now, local: ServerZone, id: Text) {
+export mutation retire(director: Staff, edit db: State, edit tx: Tx, local: ServerZone, id: Text) {
   edit district = db.managed_by(director)
   saved = running_route(district, id)
   if not district.is_empty_route(id) {
@@ -93,7 +93,8 @@ export mutation retire(director: Staff, edit db: State, now: Now, local: ServerZ
     )
   }
 
-  if district.releases_after(local.to_local(now).date).any((_, it) => it.marks.has(id)) {
+  today = district.record_today(local, tx.now)
+  if district.releases_after(today).any((_, it) => it.marks.has(id)) {
     fail calls.invalid("Route {saved.number} has to keep running until its last release starts.")
   }
 

@@ -5,7 +5,7 @@ import ./helpers {
   add_stop, is_ready, march, mark_all_ready, mark_ready, move_stop, open, open_office, open_sheet,
   route_id,
 }
-import ./main { play }
+import ./main { play, play_in }
 import ./people { id_of, invited }
 
 fn route_for(planner_id: Str, number: RouteNumber) -> RouteDetails {
@@ -85,6 +85,25 @@ test "a route is retired only once its last stop has gone to another" with scena
     expect helpers.move_stop_to_id(office.ann, helpers.line_of(office.ann, "1", "Gum"), id) fails e
       and e.message == "Choose a route that's still running."
     office.add_route("4", id_of(office.bo), "")  // Its number is free again.
+  })
+}
+
+test "a route runs until midnight in the district, and then can't be brought back" with scenarios {
+  play_in("PST8", () => {
+    office = open_office()
+    id = route_id(office.ann, "4")
+    move_stop(office.ann, "Gum", from: "4", to: "1")
+    mark_all_ready(office)
+    helpers.release(office.director, "4", march(2))
+    scenarios.move_clock(22h)  // It's March 2 in UTC, and 11 p.m. on March 1 in the district.
+    expect office.director.send(Server.bus_routes.retire(id)) fails e
+      and e.message == "Route 4 has to keep running until its last release starts."
+
+    scenarios.move_clock(1h)
+    office.director.send(Server.bus_routes.retire(id))
+    details = office.director.send(Server.bus_routes.to_edit(id))
+    editing = Server.bus_routes.update(id, Edit.of(details, RouteDetails { ..details, seats: 9 }))
+    expect office.director.send(editing) fails e and e.message == "Route 4 has been retired."
   })
 }
 

@@ -52,10 +52,7 @@ pub fn District.running_route_ids(self) -> List<Text> {
 // Whether the route has no stops once every release has started, and no pending changes.
 pub fn District.is_empty_route(self, route_id: Str) -> Bool {
   claim if result {
-    every stop_id: Text {
-      @stops.row(stop_id)?.route_id != route_id
-        and @pending.row(stop_id)?.effect.after()?.route_id != route_id
-    }
+    not @has_pending(route_id) and every stop_id: Text { @stops.row(stop_id)?.route_id != route_id }
   }
 
   @stops.count_by(it => it.route, route_id) == 0 and @pending_on(route_id).is_empty()
@@ -116,7 +113,15 @@ pub fn District.plans_part_of(self, person_id: Str, effect: Effect) -> Bool {
 
 // The releases that start after this day, by number. The soonest comes first.
 pub fn District.releases_after(self, day: Date) -> Map<Int, Release> {
-  @releases.all_by(it => it.starts).after(day).to_map()
+  claim every number: Int {
+    if @releases.row(number) is some(release) and release.starts > day {
+      result.get(number) == release
+    } else {
+      not result.has(number)
+    }
+  }
+
+  @releases.all_by(it => it.starts).after(Int(day.day_number())).to_map()
 }
 
 pub fn District.next_release_number(self) -> Int { @releases.size() + 1 }

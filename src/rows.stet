@@ -115,8 +115,11 @@ pub fn Release.touches(self, route_ids: Set<Text>) -> Bool {
   @marks.any((route_id, _) => route_ids.has(route_id))
 }
 
-pub data ReleaseIndexes { starts: store.Index<Date> }
+// The key is a day's number, since a proof knows how a table orders numbers, but not dates.
+pub data ReleaseIndexes { starts: store.Index<Int> }
 
 pub ReleaseIndexes is store.Indexes<Int, Release> {
-  fn add_keys(edit self, _number: Int, release: Release) { @starts.add(release.starts) }
+  fn add_keys(edit self, _number: Int, release: Release) {
+    @starts.add(release.starts.day_number())
+  }
 }

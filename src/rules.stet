@@ -21,6 +21,21 @@ pub fn retires_only_empty_routes(was: District, now: District) -> Bool {
   })
 }
 
+// A route that a release has emptied still picks children up until that release starts.
+pub fn retires_only_idle_routes(was: District, now: District, today: Date?) -> Bool {
+  now.routes.all_changes(was.routes, (id, _, new_route) => {
+    if new_route?.is_retired != true { return true }
+    day = today else return false
+    now.releases.all()
+      .to_map()
+      .all((_, release) => release.starts <= day or not release.marks.has(id))
+  })
+}
+
+pub fn leaves_retired_routes_alone(was: District, now: District) -> Bool {
+  now.routes.all_old_rows(was.routes, route => not route.is_retired)
+}
+
 pub fn changes_stops_by_release(was: District, now: District) -> Bool {
   now.stops.all_changes(was.stops, (stop_id, old_stop, new_stop) => {
     is_being_released(was, now, release => release.changes.has(stop_id))

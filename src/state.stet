@@ -58,6 +58,18 @@ pub State is saved_state.Stored {
     )
     proved require kept_retirements
 
+    kept_running = tx.keeps_rule(
+      "a route runs until its last release has started",
+      rules.retires_only_idle_routes(was, now, today),
+    )
+    proved require kept_running
+
+    kept_retired = tx.keeps_rule(
+      "a retired route is never edited or brought back",
+      rules.leaves_retired_routes_alone(was, now),
+    )
+    proved require kept_retired
+
     kept_stops = tx.keeps_rule(
       "a stop on a route's sheet changes only by a release",
       rules.changes_stops_by_release(was, now),

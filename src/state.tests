@@ -64,6 +64,29 @@ test "a route is never removed, and is only retired once it's empty" {
   expect broken_rule(start, "di", it => it.routes.put("a", retired)) == rule
 }
 
+test "a route runs until its last release has started" {
+  rule = "a route runs until its last release has started"
+  starts = each(-1, 0, 1)
+  var start = with_releases([starts])
+  start.stops.remove("a")
+  retired = Route { ..start.route("a"), is_retired: true }
+  expect broken_rule(start, "di", it => it.routes.put("a", retired))
+    == if starts > 0 { some(rule) } else { none }
+
+  start.today.clear()
+  expect broken_rule(start, "di", it => it.routes.put("a", retired)) == rule
+}
+
+test "a retired route is never edited or brought back" {
+  var start = sample()
+  start.stops.remove("a")
+  start.routes.put("a", Route { ..start.route("a"), is_retired: true })
+  edited =
+    each(Route { ..start.route("a"), is_retired: false }, Route { ..start.route("a"), seats: 9 })
+  expect broken_rule(start, "di", it => it.routes.put("a", edited))
+    == "a retired route is never edited or brought back"
+}
+
 test "a stop on a route's sheet changes only by a release" {
   rule = "a stop on a route's sheet changes only by a release"
   expect broken_rule(sample(), "di", it => it.stops.put(each("a", "new"), stop_on("b"))) == rule
