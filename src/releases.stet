@@ -35,7 +35,7 @@ export mutation release(
   seen.check_unchanged(version_of(seen.value.route_id, changes))
 
   marks = marks_of(district, route_ids)
-  released = Release { starts, changes, marks, director_id: director.id, at: tx.now }
+  released = Release { starts, changes, marks, director_id: tx.user_id, at: tx.now }
   number = district.next_release_number()
   today = district.record_today(local, tx.now)
   check_start(district, number, released.route_ids(), starts, today)

@@ -207,10 +207,18 @@ pub fn keeps_history(was: District, now: District) -> Bool {
   })
 }
 
+// A release's number says which others it builds on, so it can't be slipped in among them.
+pub fn appends_releases(was: District, now: District, user_id: Str) -> Bool {
+  now.releases.all_changes(was.releases, (number, old_release, new_release) => {
+    old_release is not none
+      or (number == was.releases.size() + 1 and new_release?.director_id == user_id)
+  })
+}
+
 pub fn starts_releases_in_order(was: District, now: District) -> Bool {
   now.releases.all_changes(was.releases, (number, _, new_release) => {
     release = new_release else return true
-    was.releases.all().to_map().all((other_number, other) => {
+    now.releases.all().to_map().all((other_number, other) => {
       if not other.marks.any((route_id, _) => release.marks.has(route_id)) { return true }
       if other_number < number { return other.starts <= release.starts }
       other_number == number or release.starts <= other.starts

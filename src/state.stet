@@ -157,6 +157,12 @@ pub State is saved_state.Stored {
       tx.keeps_rule("what has been released is never rewritten", rules.keeps_history(was, now))
     proved require kept_history
 
+    kept_numbers = tx.keeps_rule(
+      "a release gets the next number, and names its director",
+      rules.appends_releases(was, now, tx.user_id),
+    )
+    proved require kept_numbers
+
     kept_order =
       tx.keeps_rule("a route's releases start in order", rules.starts_releases_in_order(was, now))
     proved require kept_order

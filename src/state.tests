@@ -298,6 +298,28 @@ test "what has been released is never rewritten" {
   expect broken_rule(with_releases([5]), "di", it => it.releases.remove(1)) == rule
 }
 
+test "a release gets the next number, and names its director" {
+  rule = "a release gets the next number, and names its director"
+  forged = Release { ..whole_chain(), director_id: "ann" }
+  expect broken_rule(ready_chain(), "di", it => it.add_release(forged)) == rule
+
+  // The rules before this one already refuse stops that change under any other number.
+  was = with_releases([5])
+  var now = copy was
+  number = each(0, 2, 3)
+  now.releases.insert(number, whole_chain())
+  expect rules.appends_releases(was, now, "di") == (number == 2)
+}
+
+test "two dates that move at once can't pass each other" {
+  broken = broken_rule(with_releases([3, 7]), "di", it => {
+    it.releases.put(1, whole_chain(starts: 6))
+    it.releases.put(2, whole_chain(starts: 4))
+  })
+
+  expect broken == "a route's releases start in order"
+}
+
 test "a route's releases start in order" {
   expect broken_by_moving([3, 5, 7], 2, to: each(3, 7)) is none
   expect broken_by_moving([3, 5, 7], 2, to: each(2, 8)) == "a route's releases start in order"
