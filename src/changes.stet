@@ -38,8 +38,9 @@ export mutation add_stop(
   details: StopDetails,
   reason: Reason,
 ) {
-  stop_id = tx.new_id()
-  record(edit db.edited_by(user), user, edit tx, stop_id, details.to_stop(), reason)
+  edit district = db.edited_by(user)
+  stop_id = district.new_stop_id(edit tx)
+  record(edit district, user, edit tx, stop_id, details.to_stop(), reason)
 }
 
 // Moves a stop, or adjusts it on its route. If it has a pending change, this takes its place.

@@ -1,4 +1,5 @@
 // What's saved about the district and its buses. rules.stet says how it may change.
+part continuity
 part edits
 part rows
 

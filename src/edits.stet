@@ -3,9 +3,24 @@ part of district
 
 // Returns the district's date. The rules refuse an edit that depends on it, unless it's recorded.
 pub fn District.record_today(edit self, local: ServerZone, now: Moment) -> Date {
+  claim if (old self).is_valid() { @is_valid() }
+
   today = Today(local, now)
   @today.put(0, today)
   today.date
+}
+
+// A new stop mustn't take on the past of another, such as one that has closed.
+pub fn District.new_stop_id(self, edit tx: Tx) -> Text {
+  claim @pending.row(result) is none and @was_never_released(result)
+
+  id = tx.new_id()
+  if @pending.has(id) { panic("an id is never used twice") }
+  for row in @releases.all() {
+    if row.value().changes.has(id) { panic("an id is never used twice") }
+  }
+
+  id
 }
 
 pub fn District.add_stops(edit self, edit tx: Tx, route_id: Str, stops: [Stop]) {
@@ -14,10 +29,13 @@ pub fn District.add_stops(edit self, edit tx: Tx, route_id: Str, stops: [Stop]) 
   for stop in stops {
     invariant every id: Text {
       @stops.row(id) == old @stops.row(id)
-        or (old @stops.row(id) is none and @stops.row(id)?.route_id == route_id)
+        or (old @stops.row(id) is none
+          and @stops.row(id)?.route_id == route_id
+          and @pending.row(id) is none
+          and @was_never_released(id))
     }
 
-    @stops.insert(tx.new_id(), stop)
+    @stops.insert(@new_stop_id(edit tx), stop)
   }
 }
 
@@ -55,8 +73,28 @@ pub fn District.drop_needless_notes(edit self) {
 pub fn District.add_release(edit self, take release: Release) {
   proved require every stop_id, change in release.changes { @pending.row(stop_id) == change }
 
+  spec number = old @next_release_number()
+  claim @releases.row(number) is some(added) and identical(added, release)
+  claim @releases.differs_only_at(old @releases, number)
+  claim if (old self).is_valid() and release.is_signed() and (old self).may_follow(release) {
+    @is_valid()
+  }
+
   @carry_out(release.changes)
   @releases.insert(@next_release_number(), release)
+  prove every n: Int, stop_id: Text {
+    @effect_of(n, stop_id)
+      == if n == number {
+        (old release).changes.get(stop_id)?.effect
+      } else {
+        (old self).effect_of(n, stop_id)
+      }
+  }
+
+  prove if (old self).is_valid() { @has_latest_stops() }
+  prove if (old self).is_valid() { @has_unbroken_chains() }
+  prove if (old self).is_valid() { @has_possible_changes() }
+  prove if (old self).is_valid() { @has_running_stops() }
 }
 
 // Puts these pending changes into effect, which uses up their routes' marks.

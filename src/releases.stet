@@ -39,6 +39,8 @@ export mutation release(
   number = district.next_release_number()
   today = district.record_today(local, tx.now)
   check_start(district, number, released.route_ids(), starts, today)
+  prove released.is_signed()
+  prove if district.is_valid() { district.may_follow(released) }
   district.add_release(released)
   number
 }

@@ -183,6 +183,10 @@ pub State is saved_state.Stored {
       rules.starts_releases_within_a_year(was, now, today),
     )
     proved require kept_notice
+
+    if not tx.skips_proof {
+      proved require if was.is_valid() { now.is_valid() }
+    }
   }
 }
 
