@@ -1,4 +1,5 @@
 // What's saved about the district and its buses. rules.stet says how it may change.
+part audit
 part continuity
 part edits
 part rows
@@ -123,6 +124,17 @@ pub fn District.releases_after(self, day: Date) -> Map<Int, Release> {
   }
 
   @releases.all_by(it => it.starts).after(Int(day.day_number())).to_map()
+}
+
+// Whether any release has changed this stop.
+fn District.was_released(self, stop_id: Str) -> Bool {
+  claim result == not @was_never_released(stop_id)
+
+  for row in @releases.all() {
+    if row.value().changes.has(stop_id) { return true }
+  }
+
+  false
 }
 
 pub fn District.next_release_number(self) -> Int { @releases.size() + 1 }

@@ -15,11 +15,7 @@ pub fn District.new_stop_id(self, edit tx: Tx) -> Text {
   claim @pending.row(result) is none and @was_never_released(result)
 
   id = tx.new_id()
-  if @pending.has(id) { panic("an id is never used twice") }
-  for row in @releases.all() {
-    if row.value().changes.has(id) { panic("an id is never used twice") }
-  }
-
+  if @pending.has(id) or @was_released(id) { panic("an id is never used twice") }
   id
 }
 

@@ -183,10 +183,18 @@ pub State is saved_state.Stored {
       rules.starts_releases_within_a_year(was, now, today),
     )
     proved require kept_notice
+  }
 
-    if not tx.skips_proof {
-      proved require if was.is_valid() { now.is_valid() }
+  // A start passes an empty `before`, and has all of its rows audited. From then on, it's proved
+  // that each change keeps the district valid.
+  fn invariants(before: State, after: State, edit checks: saved_state.Checks) {
+    (was, now) = (before.district, after.district)
+    if was.people.size() == 0 {
+      checks.guard_rule("each stop's changes form one chain", now.passes_audit())
+      return
     }
+
+    proved require if was.is_valid() and checks.have_passed() { now.is_valid() }
   }
 }
 

@@ -357,3 +357,62 @@ test "the rules go by the district's date, which has to be recorded in the same 
   expect broken_rule(start, "di", it => it.releases.put(1, whole_chain()))
     == "a release's date stays put once it has come"
 }
+
+// ## The audit at a start
+
+// Stop a went to Route b on day 3 and to Route c on day 5, and is waiting to go back.
+fn with_a_history() -> District {
+  var district = sample()
+  for (from, to, starts) in [("a", "b", 3), ("b", "c", 5)] {
+    district.pending.put("a", move(from, to, "bo"))
+    for id in [from, to] { district.marks.put(id, mark_by("someone")) }
+    district.add_release(release_of(district, ["a"], [from, to], starts: starts))
+  }
+
+  district.pending.put("a", move("c", "a", "bo"))
+  district
+}
+
+type Damage =
+  | renumbered
+  | out_of_order
+  | unsigned
+  | broken_chain
+  | reopened
+  | lost_stop
+  | stale_change
+  | change_to_nowhere
+  | retired_route
+
+fn damage(edit district: District, kind: Damage) {
+  var first = district.releases.get(1) else panic("there are two")
+  var second = district.releases.get(2) else panic("there are two")
+  match kind {
+    :renumbered => district.releases.insert(4, Release { ..second, changes: Map() })
+    :out_of_order => first.starts = day(6)
+    :unsigned => _ = first.marks.swap_remove("a")
+    :broken_chain => first.changes["a"] = move("b", "a", "bo")
+    :reopened => {
+      first.changes["a"] = Change { ..move("a", "b", "bo"), effect: :close(stop_on("a")) }
+      second.changes["a"] = Change { ..move("b", "c", "bo"), effect: :add(stop_on("c")) }
+    }
+    :lost_stop => {
+      district.stops.remove("a")
+      district.pending.remove("a")
+    }
+    :stale_change => district.pending.put("a", move("b", "a", "bo"))
+    :change_to_nowhere => district.pending.put("a", move("c", "z", "bo"))
+    :retired_route => _ = district.routes.update("b", route => { route.is_retired = true })
+  }
+
+  district.releases.put(1, first)
+  district.releases.put(2, second)
+}
+
+test "a server doesn't start on rows that could leave a stop unserved" {
+  var stored = with_a_history()
+  stored.people.clear()  // as in the `before` of a start
+  expect broken_rule(stored, "di", _ => {}) is none
+  damage(edit stored, Damage.all[each(0..Damage.all.size)])
+  expect broken_rule(stored, "di", _ => {}) == "each stop's changes form one chain"
+}
