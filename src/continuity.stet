@@ -20,7 +20,7 @@ pub spec fn District.effect_of(self, number: Int, stop_id: Str) -> Effect? {
   @releases.row(number)?.changes.get(stop_id)?.effect
 }
 
-spec fn District.was_never_released(self, stop_id: Str) -> Bool {
+pub spec fn District.was_never_released(self, stop_id: Str) -> Bool {
   every number: Int { @effect_of(number, stop_id) is none }
 }
 

@@ -14,6 +14,7 @@ import server/saved_state
 import ./people
 import ./reminders
 import ./routes
+import ./service
 import ./state { database }
 
 // Any other code needs a signed-in user to read the district.
