@@ -22,14 +22,61 @@ pub fn Line.is_served(self) -> Bool { @difference is not :closed | :left(_) }
 
 pub data Edition { period: Period, lines: List<Line>, stops: Int, riders: Int }
 
+spec fn Edition.serves(self, stop_id: Str) -> Bool {
+  any line in @lines { line.stop_id == stop_id and line.is_served() }
+}
+
+// Whether the edition serves just those stops that are on the route on its first day.
+spec fn Edition.is_right(self, district: District, route_id: Str, today: Date) -> Bool {
+  if @period is :revised { return true }
+  day = if @period is :from(starts) { starts } else { today }
+  every id: Text {
+    @serves(id) == (timetable.scheduled(district, id, day)?.route_id == route_id)
+  }
+}
+
 pub fn editions_of(district: District, route_id: Str, today: Date) -> List<Edition> {
+  claim result.size > 0 and result[0].period is :today
+
+  claim if district.is_valid() {
+    every it in result { it.is_right(district, route_id, today) }
+  }
+
+  // Each starting date to come has an edition. service.stet proves that none is needed in between.
+  claim every n: Int {
+    if district.releases.row(n) is some(release)
+        and release.starts > today
+        and release.marks.has(route_id) {
+      any it in result { it.period == :from(release.starts) }
+    }
+  }
+
   upcoming = district.releases_after(today)
   own_releases = upcoming.values().filter(release => release.marks.has(route_id))
   stop_ids = stops_concerned(district, route_id, own_releases)
+  prove every n: Int {
+    if district.releases.row(n) is some(release)
+        and release.starts > today
+        and release.marks.has(route_id) {
+      any own in own_releases { own == release }
+    }
+  }
+
+  prove if district.is_valid() { covers(stop_ids, district, route_id, today) }
 
   var before = timetable.stops_on(district, upcoming, stop_ids, today)
   var editions: List<Edition> = [edition(district, route_id, :today, before, before)]
-  for day in Set.of(own_releases.map(release => release.starts).sorted()) {
+  days = starting_dates(own_releases)
+  for day in days {
+    invariant editions.size > 0 and editions[0].period is :today
+    invariant if district.is_valid() {
+      every it in editions { it.is_right(district, route_id, today) }
+    }
+
+    invariant every own in own_releases {
+      _rest.has(own.starts) or any it in editions { it.period == :from(own.starts) }
+    }
+
     after = timetable.stops_on(district, upcoming, stop_ids, day)
     editions.push(edition(district, route_id, :from(day), before, after))
     before = after
@@ -39,17 +86,67 @@ pub fn editions_of(district: District, route_id: Str, today: Date) -> List<Editi
   editions
 }
 
+fn starting_dates(releases: [Release]) -> Set<Date> {
+  claim every day: Date {
+    result.has(day) == (any release in releases { release.starts == day })
+  }
+
+  Set.of(releases.map(release => release.starts).sorted())
+}
+
+// Whether these include every stop that's on the route today, or will be.
+spec fn covers(stop_ids: Set<Text>, district: District, route_id: Str, today: Date) -> Bool {
+  every id: Text, day: Date {
+    if day >= today and timetable.scheduled(district, id, day)?.route_id == route_id {
+      stop_ids.has(id)
+    }
+  }
+}
+
 // Every stop that's on this route today, or will be.
 fn stops_concerned(district: District, route_id: Str, own_releases: [Release]) -> Set<Text> {
+  claim every id: Text {
+    if district.stops.row(id)?.route_id == route_id { result.has(id) }
+  }
+
+  claim every release in own_releases {
+    every id, _ in release.changes { result.has(id) }
+  }
+
   var stop_ids = Set.of(district.stops_of(route_id).keys())
   for release in own_releases { stop_ids.extend(release.changes.keys()) }
   stop_ids
 }
 
+spec fn once_released(district: District, stop_id: Str) -> Stop? {
+  if district.pending.row(stop_id) is some(change) {
+    change.effect.after()
+  } else {
+    district.stops.row(stop_id)
+  }
+}
+
 // The sheet as it would be if its pending changes were released.
 pub fn revised(district: District, route_id: Str) -> Edition {
+  claim result.period is :revised
+  claim if district.is_valid() {
+    every id: Text {
+      result.serves(id) == (once_released(district, id)?.route_id == route_id)
+    }
+  }
+
   var before = district.stops_of(route_id), after = copy before
-  for stop_id, change in district.pending_on(route_id) {
+  pending = district.pending_on(route_id)
+  for stop_id, change in pending {
+    invariant every id: Text {
+      (after.get(id)?.route_id == route_id)
+        == if pending.get(id) is some(done) and not _rest.has(id) {
+          done.effect.after()?.route_id == route_id
+        } else {
+          district.stops.row(id)?.route_id == route_id
+        }
+    }
+
     if change.effect.before() is some(stop) { before[stop_id] = stop }
     if change.effect.after() is some(stop) {
       after[stop_id] = stop
@@ -68,6 +165,9 @@ fn edition(
   before: Map<Text, Stop>,
   after: Map<Text, Stop>,
 ) -> Edition {
+  claim result.period == period
+  claim every id: Text { result.serves(id) == (after.get(id)?.route_id == route_id) }
+
   var lines = List<Line>()
   for stop_id in Set.of(before.keys() + after.keys()) {
     (stop, difference) =
@@ -83,6 +183,9 @@ fn edition(
 // The stop as this route's sheet lists it, and what's different about it. That's none if it isn't
 // on this route either before or after.
 fn compare(district: District, route_id: Str, before: Stop?, after: Stop?) -> (Stop, Difference)? {
+  claim (result is some((_, difference)) and difference is not :closed | :left(_))
+    == (after?.route_id == route_id)
+
   if after is some(stop) and stop.route_id == route_id {
     was = before else return (stop, :added)
     if was == stop { return (stop, :same) }

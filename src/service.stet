@@ -72,6 +72,73 @@ pub proof fn is_never_unserved(district: District, stop_id: Str, day: Date) {
   }
 }
 
+// A route keeps the same stops until one of its own releases starts. So each edition of its sheet
+// stays right until the next.
+pub proof fn keeps_its_stops_between_releases(
+  district: District,
+  route_id: Str,
+  stop_id: Str,
+  from: Date,
+  to: Date,
+) {
+  require district.is_valid(), from <= to
+  require has_no_release_between(district, route_id, from, to)
+
+  claim (scheduled(district, stop_id, from)?.route_id == route_id)
+    == (scheduled(district, stop_id, to)?.route_id == route_id)
+
+  spec size = district.releases.size()
+  spec first = timetable.first_to_come(district, stop_id, from, size)
+  spec next = timetable.first_to_come(district, stop_id, to, size)
+  prove if next is some(n) { is_to_come(district, n, stop_id, from) }
+
+  // If the stop changes between the two days, it's by releases that leave this route alone.
+  if first is some(n) and not is_to_come(district, n, stop_id, to) {
+    prove scheduled(district, stop_id, from)?.route_id != route_id
+    stays_off(district, route_id, stop_id, n, from, to)
+  } else {
+    prove first == next
+  }
+}
+
+proof fn stays_off(
+  district: District,
+  route_id: Str,
+  stop_id: Str,
+  number: Int,
+  from: Date,
+  to: Date,
+) {
+  require district.is_valid(), has_no_release_between(district, route_id, from, to)
+  require is_to_come(district, number, stop_id, from), has_come(district, number, stop_id, to)
+  claim scheduled(district, stop_id, to)?.route_id != route_id
+  decreases district.releases.size() - number
+
+  if next_change(district, stop_id, number) is some(next)
+      and has_come(district, next, stop_id, to) {
+    starts_in_order(district, stop_id, number, next)
+    stays_off(district, route_id, stop_id, next, from, to)
+  } else {
+    prove every k: Int {
+      if k > number { not has_come(district, k, stop_id, to) }
+    } by {
+      if next_change(district, stop_id, number) is some(next) and next < k {
+        starts_in_order(district, stop_id, next, k)
+      }
+    }
+
+    changes_on_its_starting_date(district, number, stop_id, to)
+  }
+}
+
+spec fn has_no_release_between(district: District, route_id: Str, from: Date, to: Date) -> Bool {
+  every n: Int {
+    if district.releases.row(n) is some(release) and release.marks.has(route_id) {
+      release.starts <= from or release.starts > to
+    }
+  }
+}
+
 // If a route meets the rules for being retired today, no stop is on it today or on any later day.
 pub proof fn retiring_strands_nobody(
   district: District,
@@ -130,6 +197,7 @@ spec fn next_change(district: District, stop_id: Str, number: Int) -> Int? {
 // The number of the last release, up to this one, that changes the stop.
 spec fn last_change(district: District, stop_id: Str, number: Int) -> Int? {
   claim if result is some(last) { district.effect_of(last, stop_id) is not none }
+
   claim every k: Int {
     if 1 <= k <= number and district.effect_of(k, stop_id) is not none {
       result is some(last) and last >= k

@@ -103,7 +103,7 @@ pub spec fn scheduled(district: District, stop_id: Str, day: Date) -> Stop? {
 // The number of the first release, up to this one, that changes the stop after `day`.
 pub spec fn first_to_come(district: District, stop_id: Str, day: Date, number: Int) -> Int? {
   claim if result is some(first) {
-    first <= number and is_to_come(district, first, stop_id, day)
+    1 <= first <= number and is_to_come(district, first, stop_id, day)
   }
 
   claim every k: Int {
