@@ -3,7 +3,7 @@ import calls { Edit, Seen }
 import time { Date }
 import zone
 import server/backend { ServerZone, Staff, Tx }
-import ./district { Change, District, Mark, Release }
+import ./district { Change, District, Mark, Release, lists_just }
 import ./groups
 import ./state { State }
 import ./timetable { Window }
@@ -12,6 +12,8 @@ import ./timetable { Window }
 pub data GroupVersion { route_id: Text, change_ids: List<Text> }
 
 pub fn version_of(route_id: Str, changes: Map<Text, Change>) -> GroupVersion {
+  claim lists_just(result.change_ids, changes)
+
   GroupVersion { route_id, change_ids: changes.map((_, change) => change.id) }
 }
 
@@ -24,6 +26,13 @@ export mutation release(
   seen: Seen<GroupVersion>,
   starts: Date,
 ) -> Int {
+  // What's released is just what the director saw, and it starts on the day that they chose.
+  claim if succeeds {
+    db.seen_by_director(director).releases.row(result) is some(saved)
+      and saved.starts == starts
+      and lists_just(seen.value.change_ids, saved.changes)
+  }
+
   edit district = db.managed_by(director)
   pending = district.pending.all().to_map()
   route_ids = groups.linked_routes(pending, seen.value.route_id)

@@ -1,7 +1,7 @@
 // A planner's review of their revised sheet, which ends when they mark it ready.
 import calls { Edit, Seen }
 import server/backend { Tx, User }
-import ./district { Change, District, Mark, Reason }
+import ./district { Change, District, Mark, Reason, lists_just }
 import ./labels { RouteLabel }
 import ./state { State, check_may_review }
 
@@ -21,7 +21,18 @@ pub fn status_among(district: District, changes: [Change], route_id: Str) -> Sta
 // A revised sheet as its planner saw it. A change is never edited, so its id stands for it.
 pub data SheetVersion { route: RouteLabel, seats: Int, change_ids: List<Text> }
 
+// Whether it has the route's details as they are, and just those changes that are pending on it.
+spec fn SheetVersion.is_current(self, district: District, route_id: Str) -> Bool {
+  district.routes.row(route_id) is some(route)
+    and @route.number == route.number
+    and @route.name == route.name
+    and @seats == route.seats
+    and lists_just(@change_ids, district.pending_on(route_id))
+}
+
 pub fn version_of(district: District, route_id: Str) -> SheetVersion {
+  claim if succeeds { result.is_current(district, route_id) }
+
   SheetVersion {
     seats: district.route(route_id).seats,
     route: labels.route(district, route_id),
@@ -30,6 +41,13 @@ pub fn version_of(district: District, route_id: Str) -> SheetVersion {
 }
 
 export mutation mark_ready(user: User, edit db: State, edit tx: Tx, seen: Seen<SheetVersion>) {
+  // Only the sheet that its planner saw is marked, and only if it's still as they saw it.
+  spec was = (old db).seen_by(user)
+  claim if succeeds { seen.value.is_current(was, seen.value.route.id) }
+  claim if succeeds {
+    db.seen_by(user).marks.differs_only_at(was.marks, seen.value.route.id)
+  }
+
   edit district = db.edited_by(user)
   route_id = seen.value.route.id
   check_may_review(district, user, route_id)

@@ -91,6 +91,12 @@ pub fn Effect.touches(self, route_id: Str) -> Bool {
 // A change is never edited. An amended one gets a new id.
 pub data Change { id: Text, effect: Effect, reason: Reason, author_id: Text, recorded_at: Moment }
 
+pub spec fn lists_just(ids: [Text], changes: Map<Text, Change>) -> Bool {
+  (every _, change in changes { ids.has(change.id) }) and every id in ids {
+    any _, change in changes { change.id == id }
+  }
+}
+
 // A planner's word that their route's revised sheet is ready.
 pub data Mark { planner_id: Text, at: Moment }
 
