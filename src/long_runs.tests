@@ -1,0 +1,364 @@
+// Long random runs of every kind of work, by people who may do it and people who may not. After
+// each step, the server's answer and all that it shows are compared with the plain model's.
+import calls { Edit, Seen }
+import random
+import time { TimeOfDay }
+import server/scenarios { TestClient, kill, move_clock, start }
+import ./account { signed_in }
+import ./board
+import ./bus_routes { RouteDetails }
+import ./changes { StopDetails, StopVersion }
+import ./district { PlaceName, Reason, Riders, RouteNumber }
+import ./editions { Edition }
+import ./helpers { Office, march, open_office }
+import ./labels { StopLabel }
+import ./main { play }
+import ./model { Model, Place, Who, routes_in }
+import ./people { id_of }
+import ./releases
+import ./reviews
+import ./sheets { Sheet }
+import ./stops
+
+type Work =
+  | add
+  | move
+  | adjust
+  | close
+  | withdraw
+  | mark
+  | take_back
+  | note
+  | release
+  | move_date
+  | hand_over
+  | retire
+
+data Run {
+  office: Office,
+  model: Model,
+  rng: random.Rng,
+  route_ids: List<Text>,
+  outcomes: Set<(Work, Bool)> = Set(),  // what has been tried, and whether it was allowed
+}
+
+fn new_run(seed: Int) -> Run {
+  office = open_office()
+  var plain = Model {}
+  plain.add_route(:ann, [("Alder", 0, 3), ("Birch", 20, 5), ("Beech", 30, 1)])
+  plain.add_route(:bo, [("Cedar", 5, 8), ("Dogwood", 25, 9)])
+  plain.add_route(:cy, [("Elm", 10, 2), ("Fir", 15, 4)])
+  plain.add_route(:ann, [("Gum", 35, 6)])
+  plain.add_route(:cy, [("Hazel", 40, 7)])
+  route_ids = office.director.send(Server.bus_routes.list()).map(it => it.route.id)
+  Run { office, model: plain, rng: random.new(seed), route_ids }
+}
+
+fn Run.client(self, who: Who) -> TestClient {
+  match who {
+    :director => @office.director
+    :ann => @office.ann
+    :bo => @office.bo
+    :cy => @office.cy
+  }
+}
+
+fn Run.id(self, route: Int) -> Text { @route_ids[route - 1] }
+
+fn Run.sheet(self, route: Int) -> Sheet { @office.director.send(Server.sheets.sheet(@id(route))) }
+
+// A crash, or a broken rule, isn't a refusal.
+fn Run.compare(edit self, work: Work, is_allowed: Bool, call: fn() fails calls.CallError) {
+  @outcomes.add((work, is_allowed))
+  call() catch e {
+    expect not is_allowed and e.kind is :invalid | :forbidden
+    return
+  }
+
+  expect is_allowed
+}
+
+fn Run.untried(self) -> List<(Work, Bool)> {
+  Work.all.flat_map(work => [(work, true), (work, false)]).filter(it => not @outcomes.has(it))
+}
+
+// ## Steps
+
+fn Run.anyone(edit self) -> Who { Who.all[@rng.below(Who.all.size)] }
+
+// Mostly the right person, so that work gets done.
+fn Run.usually(edit self, who: Who) -> Who {
+  if @rng.below(4) == 0 { @anyone() } else { who }
+}
+
+fn Run.details(self, place: Place) -> StopDetails {
+  StopDetails {
+    route_id: @id(place.route),
+    name: PlaceName(place.name),
+    time: TimeOfDay.of(7, place.minute, 0) else panic("that's a time"),
+    riders: Riders(place.riders),
+  }
+}
+
+// The stops that are on the route's revised sheet, or are leaving it.
+fn Run.stops_listed(self, route: Int) -> List<Text> {
+  @model.first_places.keys().filter(stop => {
+    @model.released_place(stop)?.route == route or @model.revised_place(stop)?.route == route
+  })
+}
+
+fn Run.seen(self, route: Int, stop: Str) -> Seen<StopVersion> {
+  line = @sheet(route).working_lines.first_where(it => it.line.stop.name.cut(' ').0 == stop)
+  Seen.of(line?.version else panic("it isn't on that sheet"))
+}
+
+fn Run.add(edit self, who: Who, route: Int) {
+  name = "New{@model.first_places.size}"
+  place = Place { route, name, minute: @rng.below(60), riders: 2 }
+  (client, details) = (@client(who), @details(place))
+  @compare(
+    :add,
+    @model.record(who, name, place),
+    () => client.send(Server.changes.add_stop(details, "")),
+  )
+}
+
+fn Run.alter(edit self, work: Work, who: Who, route: Int, stop: Str, wanted: Place?) {
+  (client, seen, details) = (@client(who), @seen(route, stop), wanted.map(it => @details(it)))
+  @compare(work, @model.record(who, stop, wanted), () => {
+    if details is some(it) {
+      client.send(Server.changes.alter_stop(seen, it, ""))
+    } else {
+      client.send(Server.changes.close_stop(seen, ""))
+    }
+  })
+}
+
+fn Run.change_a_stop(edit self, work: Work, who: Who, route: Int) {
+  stops = @stops_listed(route)
+  if stops.is_empty() { return }
+  stop = stops[@rng.below(stops.size)]
+  place = @model.revised_place(stop) else @model.released_place(stop) else panic("it's listed")
+  match work {
+    :move =>
+      @alter(work, who, route, stop, Place { ..place, route: 1 + @rng.below(@route_ids.size) })
+    :adjust => {
+      name = if @rng.below(2) == 0 { stop } else { "{stop} East" }
+      @alter(work, who, route, stop, Place {
+        ..place,
+        name,
+        minute: @rng.below(60),
+        riders: @rng.below(9),
+      })
+    }
+    :close => @alter(work, who, route, stop, none)
+    else => {
+      (client, seen) = (@client(who), @seen(route, stop))
+      @compare(work, @model.withdraw(who, stop), () => client.send(Server.changes.withdraw(seen)))
+    }
+  }
+}
+
+// Moves every stop off the oldest route that runs, which would seldom happen by chance.
+fn Run.empty_a_route(edit self, to: Int) {
+  route = @model.buses.keys().first_where(it => not @model.bus(it).is_retired) else return
+  for stop in @stops_listed(route) {
+    place = @model.revised_place(stop) else continue
+    if place.route != route { continue }
+    @alter(:move, @model.bus(route).planner, route, stop, Place { ..place, route: to })
+  }
+}
+
+fn Run.review(edit self, work: Work, who: Who, route: Int) {
+  (client, sheet) = (@client(who), @sheet(route))
+  match work {
+    :mark => {
+      @compare(
+        work,
+        @model.mark(who, route),
+        () => client.send(Server.reviews.mark_ready(Seen.of(sheet.version))),
+      )
+    }
+    :take_back => {
+      @compare(
+        work,
+        @model.take_back(who, route),
+        () => client.send(Server.reviews.take_back(sheet.route.id)),
+      )
+    }
+    else => {
+      note = Reason("Wait {@rng.below(100)}")
+      writing = Server.reviews.set_note(sheet.route.id, Edit.of(sheet.note, note))
+      @compare(work, @model.set_note(who, route, note), () => _ = client.send(writing))
+    }
+  }
+}
+
+fn Run.mark_all(edit self) {
+  for route in routes_in(@model.pending) { @review(:mark, @model.bus(route).planner, route) }
+}
+
+// A day near the last one is sometimes too early, and sometimes makes a tie.
+fn Run.some_day(edit self) -> Int { @model.last_day() - 1 + @rng.below(4) }
+
+fn Run.release(edit self, who: Who, route: Int) {
+  if not @model.has_pending(route) { return }
+  (client, day) = (@client(who), @some_day())
+  @compare(
+    :release,
+    @model.release(who, route, day),
+    () => helpers.release(client, "{route}", march(day)),
+  )
+}
+
+fn Run.move_date(edit self, who: Who) {
+  at = @model.diary.size - 1 - @rng.below(3)
+  if at < 0 { return }
+  (client, day) = (@client(who), @some_day())
+  moving = Server.releases.move_date(at + 1, Edit.of(march(@model.diary[at].day), march(day)))
+  @compare(:move_date, @model.move_date(who, at, day), () => _ = client.send(moving))
+}
+
+fn Run.hand_over(edit self, who: Who, route: Int) {
+  (client, planner) = (@client(who), @anyone())
+  saved = @office.director.send(Server.bus_routes.to_edit(@id(route)))
+  edited = RouteDetails { ..saved, planner_id: id_of(@client(planner)) }
+  handing = Server.bus_routes.update(@id(route), Edit.of(saved, edited))
+  @compare(:hand_over, @model.hand_over(who, route, planner), () => _ = client.send(handing))
+}
+
+// A route that's retired is replaced, so that the district never runs out of them.
+fn Run.retire(edit self, who: Who, route: Int) {
+  (client, retiring) = (@client(who), Server.bus_routes.retire(@id(route)))
+  is_allowed = @model.retire(who, route)
+  @compare(:retire, is_allowed, () => client.send(retiring))
+  if not is_allowed { return }
+  (number, planner) = (@route_ids.size + 1, @anyone())
+  @office.add_route(RouteNumber("{number}"), id_of(@client(planner)), "7:50, First{number}, 4")
+  @route_ids.push(helpers.route_id(@office.director, "{number}"))
+  @model.add_route(planner, [("First{number}", 50, 4)])
+}
+
+// A session lasts 30 days, so everyone signs in again each week.
+fn Run.next_day(edit self) {
+  move_clock(24h)
+  @model.today += 1
+  if @model.today % 7 != 0 { return }
+  @office = Office {
+    director: signed_in("director"),
+    ann: signed_in("Ann"),
+    bo: signed_in("Bo"),
+    cy: signed_in("Cy"),
+  }
+}
+
+fn Run.step(edit self) {
+  route = 1 + @rng.below(@route_ids.size)
+  (planner, director) = (@usually(@model.bus(route).planner), @usually(:director))
+  match @rng.below(40) {
+    0..=1 => @add(planner, route)
+    2..=6 => @change_a_stop(:move, planner, route)
+    7 => @empty_a_route(route)
+    8..=9 => @change_a_stop(:adjust, planner, route)
+    10..=11 => @change_a_stop(:close, planner, route)
+    12..=14 => @change_a_stop(:withdraw, planner, route)
+    15..=17 => @review(:mark, planner, route)
+    18..=19 => @mark_all()
+    20 => @review(:take_back, planner, route)
+    21..=22 => @review(:note, planner, route)
+    23..=25 => @release(director, route)
+    26..=30 => {
+      @mark_all()
+      @release(director, route)
+    }
+    31..=32 => @move_date(director)
+    33 => @hand_over(director, route)
+    34..=35 => for it in 1..=@route_ids.size { @retire(director, it) }
+    36..=38 => @next_day()
+    else => {
+      kill()
+      start([])
+    }
+  }
+}
+
+// ## What's shown
+
+fn place_of(stop: StopLabel) -> Place {
+  route = stop.route.number.to_int() else panic("routes are numbered")
+  Place { route, name: stop.name, minute: stop.time.minute, riders: stop.riders }
+}
+
+fn by_name(places: [Place]) -> List<Place> { places.sorted_by(it => it.name[..]) }
+
+fn served(edition: Edition?) -> List<Place> {
+  lines = edition?.lines else panic("there's always today's")
+  by_name(lines.filter(it => it.is_served()).map(it => place_of(it.stop)))
+}
+
+fn Run.places_on(self, day: Int) -> List<Place> {
+  by_name(@model.first_places.keys().filter_map(stop => @model.place_on(stop, day)))
+}
+
+// On each day to come, each stop has to be on the sheet of just one route, and that's the model's.
+fn Run.check_sheets(self) {
+  days = List
+    .filled_by(@model.last_day() - @model.today + 1, i => @model.today + i)
+    .map(day => (day, @places_on(day)))
+  revised = by_name(@model.first_places.keys().filter_map(stop => @model.revised_place(stop)))
+  for route, bus in @model.buses {
+    sheet = @sheet(route)
+    expect (sheet.status is :ready(_)) == bus.is_ready
+    expect (sheet.status is :unchanged) == not @model.has_pending(route)
+    expect sheet.note == bus.note and sheet.is_retired == bus.is_retired
+    expect sheet.planner.name.lower_ascii() == bus.planner.name
+    expect served(sheet.editions.last()) == revised.filter(it => it.route == route)
+    for (day, places) in days {
+      running = sheet.editions.last_where(
+        it => it.period is :today or (it.period is :from(starts) and starts <= march(day))
+      )
+      expect served(running) == places.filter(it => it.route == route)
+      expect not bus.is_retired or served(running).is_empty()
+    }
+  }
+}
+
+fn Run.check_lists(self) {
+  (director, today) = (@office.director, @places_on(@model.today))
+  expect by_name(director.send(Server.stops.list()).filter_map(it => it.today.map(place_of)))
+    == today
+
+  running = @model.buses.keys().filter(route => not @model.bus(route).is_retired)
+  expect director.send(Server.bus_routes.list()).map(it => (it.route.number, it.stops))
+    == running.map(route => ("{route}", today.count(it => it.route == route)))
+
+  shown = director.send(Server.board.board()).groups.map(group => {
+    (group.routes.map(it => it.route.number), group.changes.size, group.is_ready)
+  })
+
+  expected = Set.of(routes_in(@model.pending).map(route => {
+    group = @model.group_with(route)
+    routes = routes_in(group)
+    (routes.map(it => "{it}"), group.size, routes.all(it => @model.bus(it).is_ready))
+  }))
+
+  expect shown.sorted() == expected.keys().sorted()
+}
+
+test "whatever people do, each stop is on exactly one sheet on every day" with scenarios {
+  set_time_limit(5m)
+  seed = each(1, 2, 3, 4)
+  play(() => {
+    var run = new_run(seed)
+
+    // It goes on until each kind of work has been both allowed and refused.
+    for steps in 1..=1200 {
+      run.step()
+      run.check_sheets()
+      run.check_lists()
+      if steps >= 500 and run.untried().is_empty() { break }
+    }
+
+    expect run.untried() == [] and run.model.diary.size >= 10
+  })
+}

@@ -1,0 +1,179 @@
+// A plain model of the district, written from SPEC.md and NOTES.md. It imports nothing, so that it
+// can't share a mistake with the code. Where the server works back from how stops end up, this
+// plays a diary forward. Each action returns whether it's allowed, and changes nothing if it isn't.
+
+pub type Who = director | ann | bo | cy
+
+// Routes are numbered from 1, and days as `march` does. A stop is known by its first name.
+pub data Place { route: Int, name: Text, minute: Int, riders: Int }
+pub data Revision { stop: Text, before: Place?, after: Place? }
+pub data Entry { revisions: List<Revision>, day: Int }
+pub data Bus { planner: Who, is_ready: Bool = false, note: Text = "", is_retired: Bool = false }
+
+pub data Model {
+  today: Int = 1,
+  buses: Map<Int, Bus> = Map(),
+  first_places: Map<Text, Place?> = Map(),  // none for a stop that didn't come with its route
+  pending: List<Revision> = [],
+  diary: List<Entry> = [],
+}
+
+pub fn Revision.routes(self) -> List<Int> { [@before, @after].filter_map(it => it?.route) }
+
+pub fn routes_in(revisions: [Revision]) -> List<Int> {
+  Set.of(revisions.flat_map(it => it.routes())).keys().sorted()
+}
+
+pub fn Model.bus(self, route: Int) -> Bus { @buses.get(route) else panic("there's no such route") }
+
+// Plays the diary forward to this day.
+pub fn Model.place_on(self, stop: Str, day: Int) -> Place? {
+  var place = @first_places.get(stop) else panic("there's no such stop")
+  for entry in @diary.sorted_by(it => it.day).filter(it => it.day <= day) {
+    for revision in entry.revisions.filter(it => it.stop == stop) {
+      if revision.before != place { panic("a stop has left a place that it wasn't in") }
+      place = revision.after
+    }
+  }
+
+  place
+}
+
+pub fn Model.last_day(self) -> Int { max(@today, @diary.map(it => it.day).max() else @today) }
+
+pub fn Model.released_place(self, stop: Str) -> Place? { @place_on(stop, @last_day()) }
+
+pub fn Model.pending_for(self, stop: Str) -> Revision? {
+  @pending.first_where(it => it.stop == stop)
+}
+
+pub fn Model.revised_place(self, stop: Str) -> Place? {
+  if @pending_for(stop) is some(revision) { revision.after } else { @released_place(stop) }
+}
+
+pub fn Model.has_pending(self, route: Int) -> Bool { routes_in(@pending).has(route) }
+
+pub fn Model.group_with(self, route: Int) -> List<Revision> {
+  var group = @pending.filter(it => it.routes().has(route))
+  for _ in @pending { group = @pending.filter(it => share_a_route([it], group)) }
+  group
+}
+
+fn share_a_route(some_revisions: [Revision], others: [Revision]) -> Bool {
+  routes_in(some_revisions).any(route => routes_in(others).has(route))
+}
+
+// ## Changes
+
+fn Model.plans_part_of(self, who: Who, revision: Revision) -> Bool {
+  revision.routes().any(route => @bus(route).planner == who)
+}
+
+fn Model.may_withdraw(self, who: Who, revision: Revision) -> Bool {
+  who is :director or @plans_part_of(who, revision)
+}
+
+// Adds, moves, adjusts or closes a stop, or amends its pending change.
+pub fn Model.record(edit self, who: Who, stop: Str, wanted: Place?) -> Bool {
+  before = if @first_places.has(stop) { @released_place(stop) } else { none }
+  revision = Revision { stop, before, after: wanted }
+  if before == wanted or not @plans_part_of(who, revision) { return false }
+  if wanted is some(place) and @bus(place.route).is_retired { return false }
+  if @pending_for(stop) is some(replaced) and not @may_withdraw(who, replaced) { return false }
+  if not @first_places.has(stop) { @first_places[stop] = none }
+  @replace_pending(stop, [revision])
+  true
+}
+
+pub fn Model.withdraw(edit self, who: Who, stop: Str) -> Bool {
+  if not @may_withdraw(who, @pending_for(stop) else return false) { return false }
+  @replace_pending(stop, [])
+  true
+}
+
+fn Model.replace_pending(edit self, stop: Str, revisions: [Revision]) {
+  touched = routes_in(@pending.filter(it => it.stop == stop)) + routes_in(revisions)
+  @pending.retain(it => it.stop != stop)
+  @pending.extend(revisions)
+  for route in touched {
+    note = if @has_pending(route) { @bus(route).note } else { "" }
+    @buses[route] = Bus { ..@bus(route), is_ready: false, note }
+  }
+}
+
+// ## Reviews
+
+fn Model.may_review(self, who: Who, route: Int) -> Bool {
+  @bus(route).planner == who and @has_pending(route)
+}
+
+pub fn Model.mark(edit self, who: Who, route: Int) -> Bool {
+  if not @may_review(who, route) { return false }
+  @buses[route] = Bus { ..@bus(route), is_ready: true, note: "" }
+  true
+}
+
+pub fn Model.take_back(edit self, who: Who, route: Int) -> Bool {
+  if not @may_review(who, route) { return false }
+  @buses[route] = Bus { ..@bus(route), is_ready: false }
+  true
+}
+
+pub fn Model.set_note(edit self, who: Who, route: Int, note: Str) -> Bool {
+  if not @may_review(who, route) or @bus(route).is_ready { return false }
+  @buses[route] = Bus { ..@bus(route), note }
+  true
+}
+
+// ## Releases
+
+// Whether entry number `at` may start on this day.
+fn Model.allows(self, at: Int, revisions: [Revision], day: Int) -> Bool {
+  for i, entry in @diary {
+    if not share_a_route(entry.revisions, revisions) { continue }
+    if (i < at and entry.day > day) or (i > at and entry.day < day) { return false }
+  }
+
+  @today < day <= @today + 365
+}
+
+pub fn Model.release(edit self, who: Who, route: Int, day: Int) -> Bool {
+  revisions = @group_with(route)
+  if who is not :director or revisions.is_empty() { return false }
+  if routes_in(revisions).any(it => not @bus(it).is_ready) { return false }
+  if not @allows(@diary.size, revisions, day) { return false }
+  for revision in revisions { @replace_pending(revision.stop, []) }
+  @diary.push(Entry { revisions, day })
+  true
+}
+
+pub fn Model.move_date(edit self, who: Who, at: Int, day: Int) -> Bool {
+  if who is not :director or @diary[at].day <= @today { return false }
+  if not @allows(at, @diary[at].revisions, day) { return false }
+  @diary[at].day = day
+  true
+}
+
+// ## Routes
+
+pub fn Model.add_route(edit self, planner: Who, stops: [(Text, Int, Int)]) {
+  route = @buses.size + 1
+  @buses[route] = Bus { planner }
+  for (name, minute, riders) in stops {
+    @first_places[name] = Place { route, name, minute, riders }
+  }
+}
+
+pub fn Model.hand_over(edit self, who: Who, route: Int, planner: Who) -> Bool {
+  if who is not :director or @bus(route).is_retired { return false }
+  if planner != @bus(route).planner { @buses[route] = Bus { planner } }
+  true
+}
+
+pub fn Model.retire(edit self, who: Who, route: Int) -> Bool {
+  if who is not :director or @bus(route).is_retired or @has_pending(route) { return false }
+  if @first_places.keys().any(stop => @released_place(stop)?.route == route) { return false }
+  if @diary.any(it => it.day > @today and routes_in(it.revisions).has(route)) { return false }
+  @buses[route] = Bus { ..@bus(route), is_retired: true }
+  true
+}
