@@ -265,7 +265,15 @@ fn Run.step(edit self) {
     15..=17 => @review(:mark, planner, route)
     18..=19 => @mark_all()
     20 => @review(:take_back, planner, route)
-    21..=22 => @review(:note, planner, route)
+    21..=22 => {
+      // A note seldom lasts until one of the other ways of losing it comes up by chance.
+      @review(:note, planner, route)
+      match @rng.below(3) {
+        0 => @hand_over(director, route)
+        1 => for _ in 0..8 { @change_a_stop(:withdraw, :director, route) }
+        else => {}
+      }
+    }
     23..=25 => @release(director, route)
     26..=30 => {
       @mark_all()

@@ -5,6 +5,8 @@ import ./helpers {
   withdraw,
 }
 import ./main { play }
+import ./bus_routes { RouteDetails }
+import ./people { id_of }
 
 test "only a route's planner can mark it ready, or take the mark back" with scenarios {
   play(() => {
@@ -156,6 +158,19 @@ test "a note goes with its route's last pending change" with scenarios {
 
     add_stop(office.bo, "2", "Ivy")
     expect sheet_of(office.bo, "2").note == ""
+  })
+}
+
+test "a note goes when its route is handed to another planner" with scenarios {
+  play(() => {
+    office = open_office()
+    add_stop(office.ann, "1", "Ivy")
+    id = route_id(office.ann, "1")
+    _ = office.ann.send(Server.reviews.set_note(id, Edit.of("", "Asking the driver")))
+    saved = office.director.send(Server.bus_routes.to_edit(id))
+    edited = RouteDetails { ..saved, planner_id: id_of(office.bo) }
+    _ = office.director.send(Server.bus_routes.update(id, Edit.of(saved, edited)))
+    expect sheet_of(office.bo, "1").note == ""
   })
 }
 
