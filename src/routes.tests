@@ -1,12 +1,18 @@
 // What happens between people: calls at the same moment.
 import calls { Seen }
 import tasks
-import server/scenarios
+import server/scenarios { Reply, TestClient }
+import ./account { signed_in }
+import ./board
+import ./bus_routes { RouteDetails }
 import ./changes
+import ./district { RouteNumber }
 import ./helpers {
   group_of, line_of, march, mark_all_ready, move_stop, open_office, sheet_of, stop_at, summaries,
 }
+import ./history
 import ./main { play }
+import ./people { id_of }
 import ./releases
 import ./reviews
 
@@ -52,4 +58,60 @@ test "when two planners take over one stop at once, just one of them gets it" wi
     winner = if bos.status() == 200 { "2" } else { "3" }
     expect group_of(office.ann, "1").routes.map(it => it.route.number) == ["1", winner]
   }))
+}
+
+// The director plans both routes, which is quicker to set up. Route 2 has no stops.
+fn small_office() -> TestClient {
+  director = signed_in("director")
+  for (number, stops) in [("1", "7:00, Alder, 3"), ("2", "")] {
+    details = RouteDetails {
+      number: RouteNumber(number),
+      name: "Hillside",
+      seats: 20,
+      planner_id: id_of(director),
+    }
+
+    _ = director.send(Server.bus_routes.add(details, stops))
+  }
+
+  director
+}
+
+test "a mark that's taken back stops a release, or its planner hears that it's too late"
+    with scenarios {
+  simulate(only: [], () => play(() => {
+    client = small_office()
+    move_stop(client, "Alder", from: "1", to: "2")
+    for number in ["1", "2"] { helpers.mark_ready(client, number) }
+    releasing = Server.releases.release(Seen.of(group_of(client, "1").version), march(8))
+    taking_back = Server.reviews.take_back(helpers.route_id(client, "2"))
+    (was_released, was_taken_back) = tasks.all(
+      () => is_done(client.post_call(releasing)),
+      () => is_done(client.post_call(taking_back)),
+    )
+
+    expect was_released != was_taken_back
+    expect client.send(Server.history.upcoming()).size == if was_released { 1 } else { 0 }
+  }))
+}
+
+test "a stop is never sent to a route that's being retired" with scenarios {
+  simulate(only: [], () => play(() => {
+    client = small_office()
+    seen = Seen.of(line_of(client, "1", "Alder").version)
+    moving = Server.changes.alter_stop(seen, stop_at(client, "2", "Alder"), "")
+    retiring = Server.bus_routes.retire(helpers.route_id(client, "2"))
+    (was_moved, was_retired) =
+      tasks.all(() => is_done(client.post_call(moving)), () => is_done(client.post_call(retiring)))
+
+    expect was_moved != was_retired
+    expect client.send(Server.board.board()).groups.size == if was_moved { 1 } else { 0 }
+    expect client.send(Server.bus_routes.list()).size == if was_retired { 1 } else { 2 }
+  }))
+}
+
+// A crash, or a broken rule, isn't a refusal.
+fn is_done(reply: Reply) -> Bool {
+  expect reply.status() < 500
+  reply.status() < 300
 }
