@@ -16,14 +16,31 @@ import ./people { id_of }
 import ./releases
 import ./reviews
 
+// The first call has a head start of `lead`. In the few orders that a simulation has time for, the
+// same call would otherwise always win.
+fn race<A: Owned, B: Owned>(lead: Duration, first: fn() -> A, second: fn() -> B) -> (A, B) {
+  tasks.all(
+    () => {
+      if lead < 0ms { _ = tasks.sleep(-lead) }
+      first()
+    },
+    () => {
+      if lead > 0ms { _ = tasks.sleep(lead) }
+      second()
+    },
+  )
+}
+
 test "of a release and a new change to its group, whichever comes first wins" with scenarios {
+  lead = each(-50ms, 0ms, 50ms)
   simulate(only: [], () => play(() => {
     office = open_office()
     move_stop(office.ann, "Birch", from: "1", to: "2")
     mark_all_ready(office)
     releasing = Server.releases.release(Seen.of(group_of(office.bo, "1").version), march(8))
     adding = Server.changes.add_stop(stop_at(office.bo, "2", "Ivy"), "")
-    (was_released, _) = tasks.all(
+    (was_released, _) = race(
+      lead,
       () => office.director.post_call(releasing).status() == 200,
       () => office.bo.post_call(adding),
     )
@@ -36,24 +53,26 @@ test "of a release and a new change to its group, whichever comes first wins" wi
 }
 
 test "a mark never covers a change that was recorded at the same moment" with scenarios {
+  lead = each(-50ms, 0ms, 50ms)
   simulate(only: [], () => play(() => {
     office = open_office()
     move_stop(office.ann, "Birch", from: "1", to: "2")
     marking = Server.reviews.mark_ready(Seen.of(sheet_of(office.bo, "2").version))
     seen = Seen.of(line_of(office.cy, "3", "Elm").version)
     moving = Server.changes.alter_stop(seen, stop_at(office.cy, "2", "Elm"), "")
-    _ = tasks.all(() => office.bo.post_call(marking), () => office.cy.post_call(moving))
+    _ = race(lead, () => office.bo.post_call(marking), () => office.cy.post_call(moving))
     expect not helpers.is_ready(office.bo, "2") and group_of(office.bo, "2").changes.size == 2
   }))
 }
 
 test "when two planners take over one stop at once, just one of them gets it" with scenarios {
+  lead = each(-50ms, 0ms, 50ms)
   simulate(only: [], () => play(() => {
     office = open_office()
     seen = Seen.of(line_of(office.bo, "1", "Birch").version)
     to_bo = Server.changes.alter_stop(seen, stop_at(office.bo, "2", "Birch"), "")
     to_cy = Server.changes.alter_stop(seen, stop_at(office.cy, "3", "Birch"), "")
-    (bos, cys) = tasks.all(() => office.bo.post_call(to_bo), () => office.cy.post_call(to_cy))
+    (bos, cys) = race(lead, () => office.bo.post_call(to_bo), () => office.cy.post_call(to_cy))
     expect (bos.status() == 200) != (cys.status() == 200)
     winner = if bos.status() == 200 { "2" } else { "3" }
     expect group_of(office.ann, "1").routes.map(it => it.route.number) == ["1", winner]
@@ -79,13 +98,15 @@ fn small_office() -> TestClient {
 
 test "a mark that's taken back stops a release, or its planner hears that it's too late"
     with scenarios {
+  lead = each(-50ms, 0ms, 50ms)
   simulate(only: [], () => play(() => {
     client = small_office()
     move_stop(client, "Alder", from: "1", to: "2")
     for number in ["1", "2"] { helpers.mark_ready(client, number) }
     releasing = Server.releases.release(Seen.of(group_of(client, "1").version), march(8))
     taking_back = Server.reviews.take_back(helpers.route_id(client, "2"))
-    (was_released, was_taken_back) = tasks.all(
+    (was_released, was_taken_back) = race(
+      lead,
       () => is_done(client.post_call(releasing)),
       () => is_done(client.post_call(taking_back)),
     )
@@ -96,13 +117,14 @@ test "a mark that's taken back stops a release, or its planner hears that it's t
 }
 
 test "a stop is never sent to a route that's being retired" with scenarios {
+  lead = each(-50ms, 0ms, 50ms)
   simulate(only: [], () => play(() => {
     client = small_office()
     seen = Seen.of(line_of(client, "1", "Alder").version)
     moving = Server.changes.alter_stop(seen, stop_at(client, "2", "Alder"), "")
     retiring = Server.bus_routes.retire(helpers.route_id(client, "2"))
     (was_moved, was_retired) =
-      tasks.all(() => is_done(client.post_call(moving)), () => is_done(client.post_call(retiring)))
+      race(lead, () => is_done(client.post_call(moving)), () => is_done(client.post_call(retiring)))
 
     expect was_moved != was_retired
     expect client.send(Server.board.board()).groups.size == if was_moved { 1 } else { 0 }
