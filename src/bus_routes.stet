@@ -1,5 +1,6 @@
 // The list of bus routes, which directors keep.
 import calls { Edit }
+import time { Date }
 import unicode
 import server/backend { Now, ServerZone, Staff, Tx, User }
 import ./district { District, PlaceName, Route, RouteNumber, Seats }
@@ -94,11 +95,19 @@ export mutation retire(director: Staff, edit db: State, edit tx: Tx, local: Serv
   }
 
   today = district.record_today(local, tx.now)
-  if district.releases_after(today).any((_, it) => it.marks.has(id)) {
+  if has_release_to_come(district, id, today) {
     fail calls.invalid("Route {saved.number} has to keep running until its last release starts.")
   }
 
   district.put_route(id, Route { ..saved, is_retired: true })
+}
+
+fn has_release_to_come(district: District, route_id: Str, today: Date) -> Bool {
+  claim result == (any number: Int {
+    district.releases.row(number) is some(it) and it.starts > today and it.marks.has(route_id)
+  })
+
+  district.releases_after(today).any((_, it) => it.marks.has(route_id))
 }
 
 fn running_route(district: District, id: Str) -> Route {

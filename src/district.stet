@@ -117,7 +117,7 @@ pub fn District.plans_part_of(self, person_id: Str, effect: Effect) -> Bool {
 pub fn District.releases_after(self, day: Date) -> Map<Int, Release> {
   claim every number: Int {
     if @releases.row(number) is some(release) and release.starts > day {
-      result.get(number) == release
+      result.get(number) is some(found) and identical(found, release)
     } else {
       not result.has(number)
     }

@@ -3,6 +3,7 @@
 import time { Date }
 import ./district { District, Release, Stop }
 import ./labels { StopLabel }
+import ./service
 import ./timetable
 
 pub type Period = today | from(Date) | revised
@@ -62,7 +63,15 @@ pub fn editions_of(district: District, route_id: Str, today: Date) -> List<Editi
     }
   }
 
-  prove if district.is_valid() { covers(stop_ids, district, route_id, today) }
+  prove every id: Text, day: Date {
+    if district.is_valid()
+        and day >= today
+        and timetable.scheduled(district, id, day)?.route_id == route_id {
+      stop_ids.has(id)
+    }
+  } by {
+    service.stays_until_its_route_releases_it(district, route_id, id, day)
+  }
 
   var before = timetable.stops_on(district, upcoming, stop_ids, today)
   var editions: List<Edition> = [edition(district, route_id, :today, before, before)]
@@ -92,15 +101,6 @@ fn starting_dates(releases: [Release]) -> Set<Date> {
   }
 
   Set.of(releases.map(release => release.starts).sorted())
-}
-
-// Whether these include every stop that's on the route today, or will be.
-spec fn covers(stop_ids: Set<Text>, district: District, route_id: Str, today: Date) -> Bool {
-  every id: Text, day: Date {
-    if day >= today and timetable.scheduled(district, id, day)?.route_id == route_id {
-      stop_ids.has(id)
-    }
-  }
 }
 
 // Every stop that's on this route today, or will be.

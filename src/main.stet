@@ -14,7 +14,7 @@ import server/saved_state
 import ./people
 import ./reminders
 import ./routes
-import ./service
+import ./service  // so that its lemmas are always proved
 import ./state { database }
 
 // Any other code needs a signed-in user to read the district.

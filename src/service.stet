@@ -1,4 +1,4 @@
-// The proof that a moved stop is never left unserved. Nothing calls this. Each lemma is about
+// The proof that a moved stop is never left unserved. None of this is ever run. Each lemma is about
 // `scheduled`, which the screens' functions are proved to follow, and takes any district that the
 // server could have saved (continuity.stet).
 import time { Date }
@@ -136,6 +136,20 @@ spec fn has_no_release_between(district: District, route_id: Str, from: Date, to
     if district.releases.row(n) is some(release) and release.marks.has(route_id) {
       release.starts <= from or release.starts > to
     }
+  }
+}
+
+// A stop that's on a route ends up there, unless a release of that route has yet to change it.
+pub proof fn stays_until_its_route_releases_it(
+  district: District,
+  route_id: Str,
+  stop_id: Str,
+  day: Date,
+) {
+  require district.is_valid(), scheduled(district, stop_id, day)?.route_id == route_id
+
+  claim district.stops.row(stop_id)?.route_id == route_id or any n: Int {
+    is_to_come(district, n, stop_id, day) and district.releases.row(n)?.marks.has(route_id) == true
   }
 }
 
