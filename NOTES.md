@@ -13,9 +13,9 @@ The brief is silent on these. Each says what the app does today.
 
 ## Rules that must always hold
 1. Pending changes that share a route, directly or through other changes, are one group. A group is
-   released whole, with one starting date, or not at all.
+   released whole and by itself, with one starting date, or not at all.
 2. A group is released only by a director, and only when every route in it is marked ready.
-3. Only a route's planner can mark it ready.
+3. Only a route's planner can mark it ready, take that mark back, or write its note.
 4. Any new change to a route clears its mark. So does withdrawing one, or editing the route.
 5. A moved stop is never left unserved: it's on its old route until the starting date, and on its
    new route from that date.
@@ -25,6 +25,8 @@ The brief is silent on these. Each says what the app does today.
 8. What has been released is never rewritten, and nor is the date of a release that has started.
 9. Nobody marks a sheet ready, or releases a group, that has changed since they saw it.
 10. Only people whom a director has invited can see where children wait for a bus.
+11. A route is retired only once it has no stops, no pending changes and no release yet to start.
+    That can't be undone.
 
 ## Other rules
 Who may do what:
@@ -50,8 +52,7 @@ Changes and sheets:
 
 Routes and people:
 - No two running routes have the same number, whatever its case.
-- A route can be retired once it has no stops, no pending changes and no release yet to start. That
-  frees its number, and can't be undone.
+- Retiring a route frees its number.
 - A disabled planner keeps their routes and marks until a director hands the routes on. An
   invitation can't be withdrawn while its planner has routes.
 - A planner can be reminded once an hour. The mail names their waiting routes, and no stops.
@@ -59,3 +60,7 @@ Routes and people:
 Dates:
 - A starting date is from tomorrow to a year ahead. Days follow the server's time zone.
 - The date that's suggested is the first Monday that's allowed.
+
+Saved data:
+- A new build won't start on data in which a stop's releases don't follow on from each other, or
+  end on a route that doesn't run. Its log names the rule, and the data is left as it was.
