@@ -37,6 +37,20 @@ test "two releases that start on one day make one edition" with scenarios {
   })
 }
 
+test "a stop arrives from the route that has it the day before" with scenarios {
+  play(() => {
+    office = open_office()
+    move_stop(office.bo, "Birch", from: "1", to: "2")
+    add_stop(office.bo, "2", "Ivy")
+    mark_all_ready(office)
+    release(office.director, "2", march(8))
+    for name in ["Birch", "Ivy"] { move_stop(office.bo, name, from: "2", to: "3") }
+    mark_all_ready(office)
+    release(office.director, "3", march(15))
+    expect summaries(office.cy, "3")[1..] == ["Elm, Fir, Birch from 2, Ivy from 2: 13 riders"]
+  })
+}
+
 test "each edition has a tab, and only the last can be changed" with scenarios, test_tabs {
   play(() => {
     office = open_office()
