@@ -9,7 +9,7 @@ import ./board
 import ./bus_routes { RouteDetails }
 import ./changes { StopDetails, StopVersion }
 import ./district { PlaceName, Reason, Riders, RouteNumber }
-import ./editions { Edition }
+import ./editions { Edition, Line }
 import ./helpers { Office, march, open_office }
 import ./labels { StopLabel }
 import ./main { play }
@@ -308,6 +308,34 @@ fn Run.places_on(self, day: Int) -> List<Place> {
   by_name(@model.first_places.keys().filter_map(stop => @model.place_on(stop, day)))
 }
 
+// Where a line says that its stop was, and where it is in this edition.
+fn step_shown(line: Line) -> (Place?, Place?) {
+  here = place_of(line.stop)
+  match line.difference {
+    :same => (here, here)
+    :added => (none, here)
+    :closed => (here, none)
+    :adjusted(was) | :arrived(was) => (place_of(was), here)
+    :left(to) => (here, place_of(to))
+  }
+}
+
+// An edition marks what happens to the route's stops overnight, or by the pending changes.
+fn Run.check_differences(self, route: Int, edition: Edition) {
+  steps = @model.first_places.keys().map(stop => match edition.period {
+    :today => (@model.place_on(stop, @model.today), @model.place_on(stop, @model.today))
+    :from(starts) => {
+      day = starts.day_number() - march(0).day_number()
+      (@model.place_on(stop, day - 1), @model.place_on(stop, day))
+    }
+    :revised => (@model.released_place(stop), @model.revised_place(stop))
+  })
+
+  expected = steps.filter(((was, now)) => was?.route == route or now?.route == route)
+  expect edition.lines.size == expected.size
+  expect Set.of(edition.lines.map(step_shown)) == Set.of(expected)
+}
+
 // On each day to come, each stop has to be on the sheet of just one route, and that's the model's.
 fn Run.check_sheets(self) {
   days = List
@@ -321,6 +349,7 @@ fn Run.check_sheets(self) {
     expect sheet.note == bus.note and sheet.is_retired == bus.is_retired
     expect sheet.planner.name.lower_ascii() == bus.planner.name
     expect served(sheet.editions.last()) == revised.filter(it => it.route == route)
+    for edition in sheet.editions { @check_differences(route, edition) }
     for (day, places) in days {
       running = sheet.editions.last_where(
         it => it.period is :today or (it.period is :from(starts) and starts <= march(day))
