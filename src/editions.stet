@@ -1,5 +1,5 @@
 // The editions of a route's sheet: the one that runs today, one for each starting date to come, and
-// the revised one that has the pending changes. Each marks how it differs from the one before.
+// the revised one that has the pending changes. Each marks what changes as it takes effect.
 import time { Date }
 import ./district { District, Release, Stop }
 import ./labels { StopLabel }
@@ -73,8 +73,8 @@ pub fn editions_of(district: District, route_id: Str, today: Date) -> List<Editi
     service.stays_until_its_route_releases_it(district, route_id, id, day)
   }
 
-  var before = timetable.stops_on(district, upcoming, stop_ids, today)
-  var editions: List<Edition> = [edition(district, route_id, :today, before, before)]
+  running = timetable.stops_on(district, upcoming, stop_ids, today)
+  var editions: List<Edition> = [edition(district, route_id, :today, running, running)]
   days = starting_dates(own_releases)
   for day in days {
     invariant editions.size > 0 and editions[0].period is :today
@@ -86,9 +86,12 @@ pub fn editions_of(district: District, route_id: Str, today: Date) -> List<Editi
       _rest.has(own.starts) or any it in editions { it.period == :from(own.starts) }
     }
 
+    prove day > today
+
+    // Since the last edition, other routes' releases may have moved a stop that's coming here.
+    before = timetable.stops_on(district, upcoming, stop_ids, timetable.day_before(day))
     after = timetable.stops_on(district, upcoming, stop_ids, day)
     editions.push(edition(district, route_id, :from(day), before, after))
-    before = after
   }
 
   if not district.pending_on(route_id).is_empty() { editions.push(revised(district, route_id)) }

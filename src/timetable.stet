@@ -36,6 +36,12 @@ pub fn start_window(
   Window { first, last }
 }
 
+pub fn day_before(day: Date) -> Date {
+  claim every other: Date { (other < day) == (other <= result) }
+
+  days_after(day, -1)
+}
+
 fn days_after(day: Date, count: Int) -> Date {
   day.plus_days(count) else panic("the calendar goes on for thousands of years")
 }
