@@ -27,6 +27,12 @@ test "a line that can't be read is named" {
   expect read_stops("7:00, Oak, 1\n\n{line}", "a") fails UnreadableLine { number: 3 }
 }
 
+test "a spreadsheet's fourth column isn't taken for the riders" {
+  expect read_stops(each("7:05\tElm St\t4\t12", "7:05\tElm St\t\t12"), "a") fails UnreadableLine {
+    number: 1,
+  }
+}
+
 test "any text is either read or refused" (text: Text) {
   _ = read_stops(text, "a") catch _ { return }
 }
