@@ -33,6 +33,25 @@ test "a spreadsheet's fourth column isn't taken for the riders" {
   }
 }
 
+table Cell | typed: Str {
+  time     | "7:05"
+  words    | "Elm St, north side"
+  number   | "4"
+  blank    | ""
+}
+
+// This tries every row of up to five cells. Blank columns at either side are just left out.
+test "a spreadsheet's row is read only if its cells are a time, a name and a number" {
+  cells = List.filled_by(each(1..=5), _ => Cell.all[each(0..Cell.all.size)])
+  if cells.first() is some(:blank) or cells.last() is some(:blank) { return }
+  row = cells.map(it => Text(it.typed)).join("\t")
+  if cells is [:time, name, :number] and name is not :blank {
+    expect read_back(row) == ["7h5 {name.typed} (4)"]
+  } else {
+    expect read_back(row) fails UnreadableLine { number: 1 }
+  }
+}
+
 test "any text is either read or refused" (text: Text) {
   _ = read_stops(text, "a") catch _ { return }
 }
