@@ -59,7 +59,7 @@ export mutation add(
   district.routes.insert(id, checked_route(district, id, details))
   first_stops = pasted_stops.read_stops(stops, id) catch line {
     fail calls.invalid(
-      "Line {line.number} needs a time, a name and a number of riders, as in “7:05, Elm St, 4”.",
+      "Line {line.number} needs a time, a name and a number of riders, and no more, as in “7:05, Elm St, 4”.",
       field: "stops",
     )
   }

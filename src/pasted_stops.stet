@@ -27,6 +27,9 @@ fn read_stop(line: Str, route_id: Str) -> Stop? {
   separator: u8 = if line.trim().has('\t') { '\t' } else { ',' }
   (pickup, some(rest)) = line.trim().cut(separator) else return none
   (name, some(riders)) = rest.cut_last(separator) else return none
+
+  // There's a fourth column, and no telling which has the riders.
+  if name.has('\t') { return none }
   Stop {
     route_id,
     name: try PlaceName.of(unicode.trim(name)),
