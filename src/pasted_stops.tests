@@ -13,6 +13,11 @@ test "a time may say AM or PM" {
     == ["0h5 A (1)", "7h5 B (1)", "12h5 C (1)", "14h45 D (1)"]
 }
 
+test "a no-break space counts as a space" {
+  space = each("\u{a0}", "\u{202f}")
+  expect read_back("{space}2:45{space}PM{space}\tElm{space}\t{space}4{space}") == ["14h45 Elm (4)"]
+}
+
 test "a line that can't be read is named" {
   line = each(
     "7:05, Elm",
