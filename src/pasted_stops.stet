@@ -16,7 +16,8 @@ pub fn read_stops(text: Str, route_id: Str) -> List<Stop> {
     invariant every stop in stops { stop.route_id == route_id }
 
     if line.is_blank() { continue }
-    stops.push(read_stop(line, route_id) else fail UnreadableLine { number: index + 1 })
+    stop = read_stop(unicode.trim(line), route_id) else fail UnreadableLine { number: index + 1 }
+    stops.push(stop)
   }
 
   stops
@@ -24,8 +25,8 @@ pub fn read_stops(text: Str, route_id: Str) -> List<Stop> {
 
 // The name is whatever lies between the first separator and the last, so it may have commas.
 fn read_stop(line: Str, route_id: Str) -> Stop? {
-  separator: u8 = if line.trim().has('\t') { '\t' } else { ',' }
-  (pickup, some(rest)) = line.trim().cut(separator) else return none
+  separator: u8 = if line.has('\t') { '\t' } else { ',' }
+  (pickup, some(rest)) = line.cut(separator) else return none
   (name, some(riders)) = rest.cut_last(separator) else return none
 
   // There's a fourth column, and no telling which has the riders.
@@ -34,15 +35,15 @@ fn read_stop(line: Str, route_id: Str) -> Stop? {
     route_id,
     name: try PlaceName.of(unicode.trim(name)),
     time: try read_time(pickup),
-    riders: try Riders.of(try riders.trim().parse_digits(10)),
+    riders: try Riders.of(try unicode.trim(riders).parse_digits(10)),
   }
 }
 
 // Reads "7:05", "14:45" or "2:45 PM".
 fn read_time(text: Str) -> TimeOfDay? {
-  typed = text.trim().lower_ascii()
+  typed = unicode.trim(text).lower_ascii()
   (morning, afternoon) = (typed.strip_suffix("am"), typed.strip_suffix("pm"))
-  (hours, some(minutes)) = (morning else afternoon else typed).trim().cut(':') else return none
+  (hours, some(minutes)) = unicode.trim(morning else afternoon else typed).cut(':') else return none
   if minutes.size != 2 { return none }
   (hour, minute) = (try hours.parse_digits(10), try minutes.parse_digits(10))
   if morning is none and afternoon is none { return TimeOfDay.of(hour, minute, 0) }
