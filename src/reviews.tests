@@ -122,6 +122,23 @@ test "Mark ready is refused once if a change has just appeared" with scenarios, 
   })
 }
 
+test "a planner hears that it's too late to take a mark back, even if there's new work"
+    with scenarios, test_tabs {
+  play(() => {
+    office = open_office()
+    move_stop(office.ann, "Birch", from: "1", to: "2")
+    helpers.mark_all_ready(office)
+    tab = open_sheet(office.bo, "2")
+    tab.set_network(:late_request(20s))
+    tab.click("Take back my mark")
+    helpers.release(office.director, "2", helpers.march(8))
+    move_stop(office.ann, "Alder", from: "1", to: "2")
+    tab.set_network(:ok)
+    wait(25s)
+    expect tab.has_text(css("body"), "has changed since")
+  })
+}
+
 fn leave_note(client: TestClient, number: Str) {
   sheet = sheet_of(client, number)
   _ = client.send(Server.reviews.set_note(sheet.route.id, Edit.of(sheet.note, "Timing the turn")))
