@@ -1,5 +1,5 @@
 // The district that most scenes start from, and the calls that they make in it.
-import calls { Seen }
+import calls { Edit, Seen }
 import test_tabs { BrowserTab }
 import time { Date, TimeOfDay }
 import server/scenarios { TestClient }
@@ -31,6 +31,12 @@ pub fn open_office() -> Office {
 pub fn Office.add_route(self, number: RouteNumber, planner_id: Str, stops: Str) {
   details = RouteDetails { number, name: "Hillside", seats: 20, planner_id }
   _ = @director.send(Server.bus_routes.add(details, stops))
+}
+
+pub fn Office.edit_route(self, number: Str, change: fn(RouteDetails) -> RouteDetails) {
+  id = route_id(@director, number)
+  saved = @director.send(Server.bus_routes.to_edit(id))
+  _ = @director.send(Server.bus_routes.update(id, Edit.of(saved, change(saved))))
 }
 
 pub fn route_id(client: TestClient, number: Str) -> Text {

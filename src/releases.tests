@@ -6,6 +6,7 @@ import ./helpers {
 }
 import ./main { play, play_in }
 import ./board
+import ./bus_routes { RouteDetails }
 import ./reviews
 
 // Routes 1, 2 and 3 are chained by two moves, and Route 5 is a group of its own.
@@ -64,6 +65,19 @@ test "a group isn't released if it has grown since the director saw it" with sce
     mark_all_ready(office)
     expect office.director.send(Server.releases.release(seen, march(8))) fails e
       and e.message.contains("changed since you saw it")
+  })
+}
+
+test "a group isn't released if one of its buses has shrunk since the director saw it"
+    with scenarios {
+  play(() => {
+    office = office_with_chain()
+    mark_all_ready(office)
+    seen = Seen.of(group_of(office.director, "1").version)
+    office.edit_route("2", it => RouteDetails { ..it, seats: 5 })
+    mark_all_ready(office)
+    expect office.director.send(Server.releases.release(seen, march(8))) fails e
+      and e.message.contains("has changed since")
   })
 }
 
