@@ -1,0 +1,65 @@
+// Rule 9, for each button that decides on a sheet or a group, and each way that those can change.
+import test_tabs { BrowserTab, css, wait }
+import server/scenarios
+import ./bus_routes { RouteDetails }
+import ./helpers {
+  Office, march, mark_all_ready, move_stop, open, open_office, open_sheet, release, summaries,
+  withdraw,
+}
+import ./main { play }
+import ./board
+
+type Press = mark_ready | take_back | release
+
+// What happens to Route 2 while a press is on its way.
+type Meanwhile = added | amended | withdrawn | replaced | renumbered | renamed | resized
+
+fn press_slowly(office: Office, press: Press) -> BrowserTab {
+  if press is not :mark_ready { mark_all_ready(office) }
+  tab = if press is :release { open(office.director, "/") } else { open_sheet(office.bo, "2") }
+  if press is :release { tab.click("Release Routes 1 and 2") }
+  tab.set_network(:late_request(20s))
+  tab.click(match press {
+    :mark_ready => "Mark ready"
+    :take_back => "Take back my mark"
+    :release => "Release group"
+  })
+
+  tab
+}
+
+fn change_route_2(office: Office, meanwhile: Meanwhile) {
+  match meanwhile {
+    :added => move_stop(office.ann, "Beech", from: "1", to: "2")
+    :amended => move_stop(office.ann, "Alder", from: "1", to: "3")
+    :withdrawn => withdraw(office.ann, "1", "Alder")
+    :replaced => {
+      mark_all_ready(office)
+      release(office.director, "2", march(2))
+      move_stop(office.ann, "Beech", from: "1", to: "2")
+    }
+    :renumbered => office.edit_route("2", it => RouteDetails { ..it, number: "2A" })
+    :renamed => office.edit_route("2", it => RouteDetails { ..it, name: "Lakeside" })
+    :resized => office.edit_route("2", it => RouteDetails { ..it, seats: 5 })
+  }
+}
+
+test "a press that arrives after its subject has changed does nothing, and says so"
+    with scenarios, test_tabs {
+  set_time_limit(2m)
+  (press, meanwhile) = (each(Press.all), each(Meanwhile.all))
+  play(() => {
+    office = open_office()
+    for name in ["Alder", "Birch"] { move_stop(office.ann, name, from: "1", to: "2") }
+    tab = press_slowly(office, press)
+    change_route_2(office, meanwhile)
+
+    // A missing mark mustn't be what stops it.
+    if press is not :mark_ready { mark_all_ready(office) }
+    board = office.cy.send(Server.board.board())
+    tab.set_network(:ok)
+    wait(25s)
+    expect office.cy.send(Server.board.board()) == board
+    expect tab.has_text(css("body"), "has changed since")
+  })
+}
