@@ -80,6 +80,7 @@ fn try_writes(outsider: TestClient) {
   _ = outsider.post_call(Server.changes.add_stop(stop, ""))
   _ = outsider.post_call(Server.changes.alter_stop(Seen.of(stop_version), stop, ""))
   _ = outsider.post_call(Server.reviews.mark_ready(Seen.of(sheet_version)))
+  _ = outsider.post_call(Server.reviews.take_back(Seen.of(sheet_version)))
   _ = outsider.post_call(Server.reviews.set_note(route_id, Edit.of("", "Soon")))
   _ = outsider.post_call(Server.releases.release(Seen.of(group_version), march(8)))
   _ = outsider.post_call(Server.releases.move_date(1, Edit.of(march(8), march(9))))

@@ -112,6 +112,10 @@ pub fn mark_ready(client: TestClient, number: Str) {
   client.send(Server.reviews.mark_ready(Seen.of(sheet_of(client, number).version)))
 }
 
+pub fn take_back(client: TestClient, number: Str) {
+  client.send(Server.reviews.take_back(Seen.of(sheet_of(client, number).version)))
+}
+
 pub fn is_ready(client: TestClient, number: Str) -> Bool {
   sheet_of(client, number).status is :ready(_)
 }

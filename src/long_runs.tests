@@ -183,7 +183,7 @@ fn Run.review(edit self, work: Work, who: Who, route: Int) {
       @compare(
         work,
         @model.take_back(who, route),
-        () => client.send(Server.reviews.take_back(sheet.route.id)),
+        () => client.send(Server.reviews.take_back(Seen.of(sheet.version))),
       )
     }
     else => {

@@ -7,7 +7,6 @@ import ./helpers {
 import ./main { play, play_in }
 import ./board
 import ./bus_routes { RouteDetails }
-import ./reviews
 
 // Routes 1, 2 and 3 are chained by two moves, and Route 5 is a group of its own.
 fn office_with_chain() -> Office {
@@ -90,8 +89,7 @@ test "a group is released only once, and its marks are then used up" with scenar
     expect office.director.send(Server.releases.release(seen, march(9))) fails e
       and e.message == "That group has already been released or withdrawn."
 
-    route_id = helpers.route_id(office.ann, "1")
-    expect office.ann.send(Server.reviews.take_back(route_id)) fails e
+    expect helpers.take_back(office.ann, "1") fails e
       and e.message == "This sheet's changes have been released or withdrawn."
     add_stop(office.ann, "1", "Juniper")
     expect not group_of(office.director, "1").is_ready
@@ -169,7 +167,7 @@ test "a mark that's taken back stops a release whose dialog is open" with scenar
     mark_all_ready(office)
     tab = open(office.director, "/")
     tab.click("Release Routes 1, 2, and 3")
-    office.bo.send(Server.reviews.take_back(helpers.route_id(office.bo, "2")))
+    helpers.take_back(office.bo, "2")
     tab.click("Release group")
     expect tab.has_text(css("dialog"), "Route 2 is still waiting for Bo to mark it ready.")
     expect pending_groups(office.ann).size == 2

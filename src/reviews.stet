@@ -49,22 +49,30 @@ export mutation mark_ready(user: User, edit db: State, edit tx: Tx, seen: Seen<S
   }
 
   edit district = db.edited_by(user)
+  route_id = unchanged_sheet(district, user, seen)
+  district.marks.put(route_id, Mark { planner_id: user.id, at: tx.now })
+  district.notes.remove(route_id)
+}
+
+export mutation take_back(user: User, edit db: State, seen: Seen<SheetVersion>) {
+  // Its planner mustn't be left thinking that they've stopped a release that has already happened.
+  spec was = (old db).seen_by(user)
+  claim if succeeds { seen.value.is_current(was, seen.value.route.id) }
+  claim if succeeds { db.seen_by(user).marks.row(seen.value.route.id) is none }
+
+  edit district = db.edited_by(user)
+  route_id = unchanged_sheet(district, user, seen)
+  district.marks.remove(route_id)
+}
+
+// Returns the route's id, if the user may review its sheet, and that's still as they saw it.
+fn unchanged_sheet(district: District, user: User, seen: Seen<SheetVersion>) -> Text {
   route_id = seen.value.route.id
   check_may_review(district, user, route_id)
   current = version_of(district, route_id)
   if current.change_ids.is_empty() { fail calls.invalid(nothing_pending) }
   seen.check_unchanged(current)
-  district.marks.put(route_id, Mark { planner_id: user.id, at: tx.now })
-  district.notes.remove(route_id)
-}
-
-export mutation take_back(user: User, edit db: State, route_id: Text) {
-  edit district = db.edited_by(user)
-  check_may_review(district, user, route_id)
-
-  // Its planner mustn't be left thinking that they've stopped a release that has already happened.
-  if district.pending_on(route_id).is_empty() { fail calls.invalid(nothing_pending) }
-  district.marks.remove(route_id)
+  route_id
 }
 
 // Tells the director, and the other planners, what a sheet is waiting for. A blank note is none.

@@ -16,8 +16,7 @@ test "only a route's planner can mark it ready, or take the mark back" with scen
     expect helpers.mark_ready(other, "1") fails e
       and e.message == "Only Ann can do that for Route 1."
     helpers.mark_ready(office.ann, "1")
-    expect other.send(Server.reviews.take_back(route_id(other, "1"))) fails e
-      and e.kind is :forbidden
+    expect helpers.take_back(other, "1") fails e and e.kind is :forbidden
     expect is_ready(other, "1") and not is_ready(other, "2")
   })
 }

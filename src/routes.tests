@@ -104,7 +104,7 @@ test "a mark that's taken back stops a release, or its planner hears that it's t
     move_stop(client, "Alder", from: "1", to: "2")
     for number in ["1", "2"] { helpers.mark_ready(client, number) }
     releasing = Server.releases.release(Seen.of(group_of(client, "1").version), march(8))
-    taking_back = Server.reviews.take_back(helpers.route_id(client, "2"))
+    taking_back = Server.reviews.take_back(Seen.of(sheet_of(client, "2").version))
     (was_released, was_taken_back) = race(
       lead,
       () => is_done(client.post_call(releasing)),

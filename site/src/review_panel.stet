@@ -49,7 +49,7 @@ pub view ReviewPanel(sheet: Sheet) {
           ". Any new change to it will clear the mark."
         </p>
         if sheet.is_mine {
-          <button on.click={await Server.reviews.take_back(sheet.route.id)}>
+          <button on.click={await Server.reviews.take_back(@decision.seen)}>
             "Take back my mark"
           </button>
         }
