@@ -7,12 +7,11 @@ import ./account { signed_in }
 import ./bus_routes { RouteDetails }
 import ./changes { StopDetails, StopVersion }
 import ./helpers { march }
-import ./labels { RouteLabel }
 import ./main { play }
 import ./people { invited }
 import ./releases { GroupVersion }
 import ./reminders
-import ./reviews { SheetVersion }
+import ./reviews { RouteVersion, SheetVersion }
 
 // Everyone who is signed in shares the district, so this looks for an export that lets in a
 // visitor or someone who has left, or that lets a planner do a director's job. It finds each export
@@ -71,9 +70,9 @@ fn try_writes(outsider: TestClient) {
   }
 
   stop_version = StopVersion { stop_id: "none", released: none, change_id: none }
-  label = RouteLabel { id: route_id, number: "1", name: "Hillside" }
-  sheet_version = SheetVersion { route: label, seats: 20, change_ids: [] }
-  group_version = GroupVersion { route_id, change_ids: [] }
+  route_version = RouteVersion { id: route_id, number: "1", name: "Hillside", seats: 20 }
+  sheet_version = SheetVersion { route: route_version, change_ids: [] }
+  group_version = GroupVersion { route_id, routes: [route_version], change_ids: [] }
 
   _ = outsider.post_call(Server.bus_routes.add(route, ""))
   _ = outsider.post_call(Server.bus_routes.update(route_id, Edit.of(route, route)))

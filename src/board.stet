@@ -128,7 +128,7 @@ fn describe(district: District, user: User, outlook: Outlook, route_ids: Set<Tex
     id: routes[0].route.id,
     changes: labels.changes(district, changes),
     is_ready: routes.all(it => it.status is :ready(_)),
-    version: releases.version_of(routes[0].route.id, by_stop),
+    version: releases.version_of(district, routes[0].route.id, route_ids, by_stop),
     may_start_within: if state.is_director(user) { window } else { none },
     routes,
   }

@@ -5,16 +5,34 @@ import zone
 import server/backend { ServerZone, Staff, Tx }
 import ./district { Change, District, Mark, Release, lists_just }
 import ./groups
+import ./reviews { RouteVersion }
 import ./state { State }
 import ./timetable { Window }
 
 // A group as the director saw it. `route_id` is any one of its routes.
-pub data GroupVersion { route_id: Text, change_ids: List<Text> }
+pub data GroupVersion { route_id: Text, routes: List<RouteVersion>, change_ids: List<Text> }
 
-pub fn version_of(route_id: Str, changes: Map<Text, Change>) -> GroupVersion {
-  claim lists_just(result.change_ids, changes)
+// Whether it has this route, with its details as they are.
+spec fn GroupVersion.shows(self, district: District, route_id: Str) -> Bool {
+  any route in @routes { route.id == route_id and route.is_current(district) }
+}
 
-  GroupVersion { route_id, change_ids: changes.map((_, change) => change.id) }
+pub fn version_of(
+  district: District,
+  route_id: Str,
+  route_ids: Set<Text>,
+  changes: Map<Text, Change>,
+) -> GroupVersion {
+  claim if succeeds { lists_just(result.change_ids, changes) }
+  claim if succeeds {
+    every id in route_ids { result.shows(district, id) }
+  }
+
+  GroupVersion {
+    route_id,
+    routes: route_ids.keys().sorted().map(id => reviews.route_version(district, id)),
+    change_ids: changes.map((_, change) => change.id),
+  }
 }
 
 // The page says which group it means, but the server works out what's in it.
@@ -31,6 +49,7 @@ export mutation release(
     db.seen_by_director(director).releases.row(result) is some(saved)
       and saved.starts == starts
       and lists_just(seen.value.change_ids, saved.changes)
+      and every id, _ in saved.marks { seen.value.shows((old db).seen_by_director(director), id) }
   }
 
   edit district = db.managed_by(director)
@@ -41,7 +60,7 @@ export mutation release(
     fail calls.invalid("That group has already been released or withdrawn.")
   }
 
-  seen.check_unchanged(version_of(seen.value.route_id, changes))
+  seen.check_unchanged(version_of(district, seen.value.route_id, route_ids, changes))
 
   marks = marks_of(district, route_ids)
   released = Release { starts, changes, marks, director_id: tx.user_id, at: tx.now }

@@ -2,7 +2,6 @@
 import calls { Edit, Seen }
 import server/backend { Tx, User }
 import ./district { Change, District, Mark, Reason, lists_just }
-import ./labels { RouteLabel }
 import ./state { State, check_may_review }
 
 pub type Status = unchanged | waiting(since: Moment) | ready(since: Moment)
@@ -18,24 +17,36 @@ pub fn status_among(district: District, changes: [Change], route_id: Str) -> Sta
   if district.marks.get(route_id) is some(mark) { :ready(mark.at) } else { :waiting(newest) }
 }
 
+// A route as someone saw it when they decided on its sheet or its group.
+pub data RouteVersion { id: Text, number: Text, name: Text, seats: Int }
+
+pub spec fn RouteVersion.is_current(self, district: District) -> Bool {
+  district.routes.row(@id) is some(route)
+    and @number == route.number
+    and @name == route.name
+    and @seats == route.seats
+}
+
+pub fn route_version(district: District, id: Str) -> RouteVersion {
+  claim if succeeds { result.id == id and result.is_current(district) }
+
+  route = district.route(id)
+  RouteVersion { id, number: route.number, name: route.name, seats: route.seats }
+}
+
 // A revised sheet as its planner saw it. A change is never edited, so its id stands for it.
-pub data SheetVersion { route: RouteLabel, seats: Int, change_ids: List<Text> }
+pub data SheetVersion { route: RouteVersion, change_ids: List<Text> }
 
 // Whether it has the route's details as they are, and just those changes that are pending on it.
-spec fn SheetVersion.is_current(self, district: District, route_id: Str) -> Bool {
-  district.routes.row(route_id) is some(route)
-    and @route.number == route.number
-    and @route.name == route.name
-    and @seats == route.seats
-    and lists_just(@change_ids, district.pending_on(route_id))
+spec fn SheetVersion.is_current(self, district: District) -> Bool {
+  @route.is_current(district) and lists_just(@change_ids, district.pending_on(@route.id))
 }
 
 pub fn version_of(district: District, route_id: Str) -> SheetVersion {
-  claim if succeeds { result.is_current(district, route_id) }
+  claim if succeeds { result.route.id == route_id and result.is_current(district) }
 
   SheetVersion {
-    seats: district.route(route_id).seats,
-    route: labels.route(district, route_id),
+    route: route_version(district, route_id),
     change_ids: district.pending_on(route_id).map((_, change) => change.id),
   }
 }
@@ -43,7 +54,7 @@ pub fn version_of(district: District, route_id: Str) -> SheetVersion {
 export mutation mark_ready(user: User, edit db: State, edit tx: Tx, seen: Seen<SheetVersion>) {
   // Only the sheet that its planner saw is marked, and only if it's still as they saw it.
   spec was = (old db).seen_by(user)
-  claim if succeeds { seen.value.is_current(was, seen.value.route.id) }
+  claim if succeeds { seen.value.is_current(was) }
   claim if succeeds {
     db.seen_by(user).marks.differs_only_at(was.marks, seen.value.route.id)
   }
@@ -57,7 +68,7 @@ export mutation mark_ready(user: User, edit db: State, edit tx: Tx, seen: Seen<S
 export mutation take_back(user: User, edit db: State, seen: Seen<SheetVersion>) {
   // Its planner mustn't be left thinking that they've stopped a release that has already happened.
   spec was = (old db).seen_by(user)
-  claim if succeeds { seen.value.is_current(was, seen.value.route.id) }
+  claim if succeeds { seen.value.is_current(was) }
   claim if succeeds { db.seen_by(user).marks.row(seen.value.route.id) is none }
 
   edit district = db.edited_by(user)
