@@ -1,4 +1,4 @@
-import test_tabs { css, wait }
+import test_tabs { BrowserTab, css, wait }
 import server/scenarios { TestClient, kill, start }
 import ./helpers { line_of, move_stop, open_office, open_sheet, route_id, stop_at, summary }
 import ./main { play }
@@ -181,4 +181,28 @@ test "an open dialog shows a change that has just been made to its stop" with sc
     expect tab.has_text(css("dialog"), "has changed since")
     expect summary(office.ann, "1") == "Alder, Birch to 2, Beech: 4 riders"
   })
+}
+
+test "an open dialog doesn't put back riders that another planner has corrected"
+    with scenarios, test_tabs {
+  play(() => {
+    office = open_office()
+    move_stop(office.ann, "Birch", from: "1", to: "2")
+    tab = open_sheet(office.ann, "1")
+    tab.click("Change Birch")
+    tab.click("Amend this change…")
+    tab.type("Reason (optional)", "Bridge works")
+    seen = Seen.of(line_of(office.bo, "2", "Birch").version)
+    office.bo.send(Server.changes.alter_stop(seen, stop_at(office.bo, "2", "Birch"), ""))
+    record_despite_warning(tab)
+    expect line_of(office.bo, "2", "Birch").line.stop.riders == 2
+  })
+}
+
+fn record_despite_warning(tab: BrowserTab) {
+  wait(3s)
+  tab.click("Record change")
+  expect tab.has_text(css("dialog"), "has changed since")
+  wait(1s)
+  tab.click("Record change")
 }
