@@ -206,3 +206,51 @@ fn record_despite_warning(tab: BrowserTab) {
   wait(1s)
   tab.click("Record change")
 }
+
+test "an amendment differs from the latest change only in what its planner typed"
+    with scenarios, test_tabs {
+  field = each("To route", "Stop name", "Pickup time", "Riders", "Reason (optional)")
+  play(() => {
+    office = open_office()
+    move_stop(office.ann, "Birch", from: "1", to: "3")
+    tab = open_sheet(office.ann, "1")
+    tab.click("Change Birch")
+    tab.click("Amend this change…")
+    (typed, amended) = match field {
+      "To route" => (route_id(office.ann, "2"), "2, Birch Road, 8h, 2, Low bridge")
+      "Stop name" => ("Birch Lane", "5, Birch Lane, 8h, 2, Low bridge")
+      "Pickup time" => ("09:00", "5, Birch Road, 9h, 2, Low bridge")
+      "Riders" => ("7", "5, Birch Road, 8h, 7, Low bridge")
+      else => ("Icy hill", "5, Birch Road, 8h, 2, Icy hill")
+    }
+
+    tab.type(field, typed)
+    seen = Seen.of(line_of(office.cy, "3", "Birch").version)
+    details = stop_at(office.cy, "5", "Birch Road")
+    office.cy.send(Server.changes.alter_stop(seen, details, "Low bridge"))
+    record_despite_warning(tab)
+    expect pending_birch(office.ann) == amended
+  })
+}
+
+test "an adjustment that replaces another planner's move takes nothing from it"
+    with scenarios, test_tabs {
+  play(() => {
+    office = open_office()
+    tab = open_sheet(office.ann, "1")
+    tab.click("Change Birch")
+    tab.click("Adjust time, name or riders…")
+    tab.type("Riders", "6")
+    seen = Seen.of(line_of(office.cy, "1", "Birch").version)
+    office.cy.send(Server.changes.alter_stop(seen, stop_at(office.cy, "5", "Birch Road"), "Closer"))
+    record_despite_warning(tab)
+    expect pending_birch(office.ann) == "1, Birch, 7h, 6, "
+  })
+}
+
+// Its route, name, hour, riders and reason.
+fn pending_birch(client: TestClient) -> Text {
+  change = helpers.group_of(client, "1").changes.first() else panic("a group has a change")
+  :alter(_, stop) = change.effect else panic("it's only moved or adjusted")
+  "{stop.route.number}, {stop.name}, {stop.time.hour}h, {stop.riders}, {change.reason}"
+}
