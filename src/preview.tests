@@ -23,6 +23,8 @@ test "a planner sees which groups a move joins, and whose marks it clears"
     tab.type("Riders", "1")
     expect tab.is_visible("The bus will have 20 riders for 20 seats.")
     expect tab.count(css(".preview .danger")) == 0
+    tab.type("Riders", "")
+    expect tab.count(css(".preview li")) == 2 and tab.value("Riders") == ""
   })
 }
 

@@ -29,7 +29,7 @@ pub view NewStopDialog(route: RouteLabel, on.close) {
     >
       <h2>"New stop on Route {route.number}"</h2>
       <input type="hidden" name="route_id" value={route.id}/>
-      <StopFields stop={none} riders={edit @riders}/>
+      <StopFields stop={none} on.riders={@riders = value}/>
       <ReasonField reason=""/>
       <ChangePreview stop_id={none} route_id={route.id} riders={@riders}/>
       <Buttons on.cancel={on.close()}/>
@@ -39,9 +39,14 @@ pub view NewStopDialog(route: RouteLabel, on.close) {
 
 pub view ChangeDialog(working: WorkingLine, intent: Intent, on.close) {
   live decision = calls.deciding_on(working.version)
-  live stop = as_proposed(working)
-  var route_id: Text = if intent is :move { "" } else { as_proposed(working).route.id }
-  var riders: Int? = if intent is :close { none } else { as_proposed(working).riders }
+
+  // Someone else may change the stop meanwhile, so each field follows it until it's been entered.
+  live stop = if intent is :amend { as_proposed(working) } else { working.line.stop }
+  live reason = if intent is :amend { working.pending?.reason else "" } else { "" }
+  var chosen_route_id: Text? = if intent is :move { "" } else { none }
+  var typed_riders: Int?? = none  // some(none) if what's typed isn't a number
+  live route_id = @chosen_route_id else @stop.route.id
+  live riders: Int? = if intent is :close { none } else { @typed_riders else some(@stop.riders) }
 
   <Dialog aria-label="{intent.verb} a stop" on.close={on.close()}>
     <form
@@ -67,12 +72,18 @@ pub view ChangeDialog(working: WorkingLine, intent: Intent, on.close) {
         </div>
       }
       match intent {
-        :move | :amend => <RouteChoice working={working} route_id={edit @route_id}/>
+        :move | :amend => <RouteChoice
+          working={working}
+          route_id={@route_id}
+          on.choose={@chosen_route_id = value}
+        />
         :adjust => <input type="hidden" name="route_id" value={@route_id}/>
         :close => <p class="alert warning">"No bus will stop here once this takes effect."</p>
       }
-      if intent is not :close { <StopFields stop={@stop} riders={edit @riders}/> }
-      <ReasonField reason={working.pending?.reason else ""}/>
+      if intent is not :close {
+        <StopFields stop={@stop} on.riders={@typed_riders = some(value)}/>
+      }
+      <ReasonField reason={@reason}/>
       if not @route_id.is_empty() {
         <ChangePreview stop_id={working.line.stop_id} route_id={@route_id} riders={@riders}/>
       }
@@ -91,7 +102,7 @@ fn whereabouts(stop: StopLabel) -> Text {
   "Route {stop.route.number} picks up {riders} here at {locale.time(stop.time)}."
 }
 
-view RouteChoice(working: WorkingLine, edit route_id: Text) {
+view RouteChoice(working: WorkingLine, route_id: Text, on.choose: Text) {
   live destinations = Server.changes.destinations(working.line.stop_id)
 
   routes = @destinations else return
@@ -99,7 +110,7 @@ view RouteChoice(working: WorkingLine, edit route_id: Text) {
   <div>
     <label>
       "To route"
-      <select name="route_id" value={edit @route_id} required>
+      <select name="route_id" value={route_id} on.change={on.choose(value)} required>
         <option value="">"Choose a route"</option>
         // An amendment may leave the stop on its route, but a move has to take it somewhere.
         for route in routes
@@ -111,11 +122,18 @@ view RouteChoice(working: WorkingLine, edit route_id: Text) {
   </div>
 }
 
-view StopFields(stop: StopLabel?, edit riders: Int?) {
+view StopFields(stop: StopLabel?, on.riders: Int?) {
   <Field label="Stop name" name="name" value={stop?.name} required autocomplete="off"/>
   <div class="fields">
     <Field label="Pickup time" name="time" type="time" value={stop?.time} required/>
-    <Field label="Riders" name="riders" inputmode="numeric" value={edit @riders} required/>
+    <Field
+      label="Riders"
+      name="riders"
+      inputmode="numeric"
+      value={stop.map(it => "{it.riders}") else ""}
+      on.input={on.riders(value.trim().to_int())}
+      required
+    />
   </div>
 }
 
