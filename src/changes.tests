@@ -254,3 +254,19 @@ fn pending_birch(client: TestClient) -> Text {
   :alter(_, stop) = change.effect else panic("it's only moved or adjusted")
   "{stop.route.number}, {stop.name}, {stop.time.hour}h, {stop.riders}, {change.reason}"
 }
+
+test "a dialog that went with its stop doesn't come back by itself" with scenarios, test_tabs {
+  play(() => {
+    office = open_office()
+    move_stop(office.ann, "Birch", from: "1", to: "2")
+    tab = open_sheet(office.bo, "2")
+    tab.click("Change Birch")
+    tab.click("Amend this change…")
+    helpers.withdraw(office.ann, "1", "Birch")
+    wait(3s)
+    expect tab.count(css("dialog")) == 0
+    move_stop(office.ann, "Birch", from: "1", to: "2")
+    wait(3s)
+    expect tab.is_visible("Change Birch") and tab.count(css("dialog")) == 0
+  })
+}
