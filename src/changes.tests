@@ -1,6 +1,8 @@
 import test_tabs { BrowserTab, css, wait }
 import server/scenarios { TestClient, kill, start }
-import ./helpers { line_of, move_stop, open_office, open_sheet, route_id, stop_at, summary }
+import ./helpers {
+  line_of, march, mark_all_ready, move_stop, open_office, open_sheet, route_id, stop_at, summary,
+}
 import ./main { play }
 
 const not_yours = "A change has to touch one of your own routes."
@@ -255,14 +257,27 @@ fn pending_birch(client: TestClient) -> Text {
   "{stop.route.number}, {stop.name}, {stop.time.hour}h, {stop.riders}, {change.reason}"
 }
 
-test "a dialog that went with its stop doesn't come back by itself" with scenarios, test_tabs {
+test "however a stop leaves a sheet and returns, its dialog stays closed"
+    with scenarios, test_tabs {
+  way = each("withdrawn", "sent elsewhere", "released and moved on")
   play(() => {
     office = open_office()
     move_stop(office.ann, "Birch", from: "1", to: "2")
     tab = open_sheet(office.bo, "2")
     tab.click("Change Birch")
     tab.click("Amend this change…")
-    helpers.withdraw(office.ann, "1", "Birch")
+    match way {
+      "withdrawn" => helpers.withdraw(office.ann, "1", "Birch")
+      "sent elsewhere" => move_stop(office.ann, "Birch", from: "1", to: "3")
+      else => {
+        mark_all_ready(office)
+        helpers.release(office.director, "2", march(8))
+        move_stop(office.ann, "Birch", from: "2", to: "1")
+        mark_all_ready(office)
+        helpers.release(office.director, "2", march(9))
+      }
+    }
+
     wait(3s)
     expect tab.count(css("dialog")) == 0
     move_stop(office.ann, "Birch", from: "1", to: "2")
