@@ -21,6 +21,13 @@ pub view SheetCard(sheet: Sheet) {
   live is_last = @shown.period == @last.period
   live working = Map.of(sheet.working_lines.filter(_ => @is_last), it => (it.line.stop_id, it))
 
+  // A dialog goes when its stop leaves the sheet, and mustn't come back if the stop does.
+  task forget_dialog {
+    run while @open is some(:change(stop_id, _)) and not @working.has(stop_id)
+
+    @open = none
+  }
+
   <article class="card sheet">
     <tabs.Tabs
       id="editions"
