@@ -1,6 +1,6 @@
 import calls { Seen }
 import test_tabs { css, wait }
-import server/scenarios
+import server/scenarios { TestClient }
 import ./changes
 import ./helpers { add_stop, line_of, march, mark_all_ready, move_stop, open, open_office, release }
 import ./main { play }
@@ -43,5 +43,25 @@ test "a stop is listed before it opens, and until it closes" with scenarios, tes
     expect tab.texts(css("tbody strong"))
       == ["Alder", "Beech", "Birch", "Cedar", "Dogwood", "Elm", "Fir", "Hazel", "Ivy"]
     expect tab.count(css(".coming li")) == 0 and not tab.is_visible("Not open yet")
+  })
+}
+
+fn filtered_by(client: TestClient, choice: Str) -> List<Text> {
+  tab = open(client, "/stops")
+  tab.click("Filter by What's coming")
+  tab.click(choice)
+  wait(1s)
+  tab.texts(css("tbody strong"))
+}
+
+test "a stop's pending change doesn't hide its released one from the filter"
+    with scenarios, test_tabs {
+  play(() => {
+    office = open_office()
+    for name in ["Alder", "Birch"] { move_stop(office.ann, name, from: "1", to: "2") }
+    mark_all_ready(office)
+    release(office.director, "1", march(8))
+    move_stop(office.bo, "Birch", from: "2", to: "3")
+    expect filtered_by(office.cy, "Released change") == ["Alder", "Birch"]
   })
 }
