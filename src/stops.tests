@@ -65,3 +65,25 @@ test "a stop's pending change doesn't hide its released one from the filter"
     expect filtered_by(office.cy, "Released change") == ["Alder", "Birch"]
   })
 }
+
+test "each choice of the filter finds a stop just when it has that kind of change"
+    with scenarios, test_tabs {
+  (is_released, is_pending) = (each(false, true), each(false, true))
+  play(() => {
+    office = open_office()
+
+    // Ivy and Juniper are so that the filter always has each choice.
+    add_stop(office.cy, "3", "Ivy")
+    if is_released { move_stop(office.ann, "Birch", from: "1", to: "3") }
+    mark_all_ready(office)
+    release(office.director, "3", march(8))
+    add_stop(office.cy, "5", "Juniper")
+    if is_pending {
+      move_stop(office.ann, "Birch", from: if is_released { "3" } else { "1" }, to: "4")
+    }
+
+    expect filtered_by(office.ann, "Released change").has("Birch") == is_released
+    expect filtered_by(office.bo, "Pending change").has("Birch") == is_pending
+    expect filtered_by(office.cy, "No change").has("Birch") == not (is_released or is_pending)
+  })
+}
