@@ -44,7 +44,7 @@ view StopsScreen() at "/stops" in Shell {
 }
 
 // What the table sorts, searches and filters by.
-data Row { id: Text, name: Text, route: Text?, pickup: Text?, riders: Int?, outlook: Text }
+data Row { id: Text, name: Text, route: Text?, pickup: Text?, riders: Int?, outlook: List<Text> }
 
 Row is fields.Fields
 
@@ -55,11 +55,16 @@ fn row_for(stop: ListedStop) -> Row {
     route: stop.today.map(it => "{it.route.number} {it.route.name}"),
     pickup: stop.today.map(it => "{it.time}"),
     riders: stop.today?.riders,
-    outlook: match stop.coming.last() {
-      some(last) => if last.starts is none { "Pending change" } else { "Released change" }
-      none => "No change"
-    },
+    outlook: outlook_of(stop.coming),
   }
+}
+
+// A stop may have both kinds of change, and the filter has to find it by either.
+fn outlook_of(coming: [Coming]) -> List<Text> {
+  var kinds = List<Text>()
+  if coming.any(it => it.starts is not none) { kinds.push("Released change") }
+  if coming.any(it => it.starts is none) { kinds.push("Pending change") }
+  if kinds.is_empty() { ["No change"] } else { kinds }
 }
 
 view ComingList(coming: List<Coming>) {
