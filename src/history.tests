@@ -95,6 +95,20 @@ test "the date that's suggested waits for an earlier release of the same route"
   })
 }
 
+test "the date that's suggested is allowed, even if no Monday is" with scenarios, test_tabs {
+  play(() => {
+    office = open_office()
+    add_stop(office.cy, "3", "Ivy")
+    mark_all_ready(office)
+    release(office.director, "3", march(366))
+    add_stop(office.cy, "3", "Juniper")
+    mark_all_ready(office)
+    tab = open(office.director, "/")
+    tab.click("Release Route 3")
+    expect tab.value("Starting date") == "2028-02-29"
+  })
+}
+
 test "the second page starts where the first one ends" with scenarios {
   play(() => {
     office = open_office()
