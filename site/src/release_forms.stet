@@ -42,7 +42,7 @@ pub view ReleaseButton(group: Group, window: Window) {
 }
 
 view ReleaseDialog(group: Group, window: Window, on.release: Date, on.close) {
-  var starts = Draft<Date>.blank().preset((edit day) => day.set(first_monday(window)))
+  var starts = Draft<Date>.blank().preset((edit day) => day.set(suggested_start(window)))
 
   <Dialog aria-label="Release a group" on.close={on.close()}>
     <form edits={edit @starts} key={group.id} on.submit={await on.release(form)}>
@@ -63,7 +63,11 @@ view ReleaseDialog(group: Group, window: Window, on.release: Date, on.close) {
 }
 
 // New sheets usually start with the week.
-fn first_monday(window: Window) -> Date { window.first.plus_days(6)?.monday() else window.first }
+fn suggested_start(window: Window) -> Date {
+  claim if window.first <= window.last { window.first <= result <= window.last }
+
+  window.first.plus_days(6)?.monday() else window.first
+}
 
 pub view MoveDateDialog(release: ShownRelease, window: Window, on.close) {
   var starts = Draft.of(release.starts)
