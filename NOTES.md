@@ -59,7 +59,7 @@ Routes and people:
 
 Dates:
 - A starting date is from tomorrow to a year ahead. Days follow the server's time zone.
-- The date that's suggested is the first Monday that's allowed.
+- The date that's suggested is the first Monday that's allowed, or the first day if no Monday is.
 
 Saved data:
 - A new build won't start on data in which a stop's releases don't follow on from each other, or

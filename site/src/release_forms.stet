@@ -66,7 +66,8 @@ view ReleaseDialog(group: Group, window: Window, on.release: Date, on.close) {
 fn suggested_start(window: Window) -> Date {
   claim if window.first <= window.last { window.first <= result <= window.last }
 
-  window.first.plus_days(6)?.monday() else window.first
+  monday = window.first.plus_days(6)?.monday() else return window.first
+  if monday <= window.last { monday } else { window.first }
 }
 
 pub view MoveDateDialog(release: ShownRelease, window: Window, on.close) {
