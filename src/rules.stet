@@ -217,12 +217,24 @@ pub fn appends_releases(was: District, now: District, user_id: Str) -> Bool {
 
 pub fn starts_releases_in_order(was: District, now: District) -> Bool {
   now.releases.all_changes(was.releases, (number, _, new_release) => {
-    release = new_release else return true
-    now.releases.all().to_map().all((other_number, other) => {
-      if not other.marks.any((route_id, _) => release.marks.has(route_id)) { return true }
-      if other_number < number { return other.starts <= release.starts }
-      other_number == number or release.starts <= other.starts
-    })
+    is_in_order(now, number, new_release else return true)
+  })
+}
+
+fn is_in_order(district: District, number: Int, release: Release) -> Bool {
+  claim result == (every other_number: Int, route_id: Text {
+    if district.releases.row(other_number) is some(other)
+        and other.marks.has(route_id)
+        and release.marks.has(route_id) {
+      (if other_number < number { other.starts <= release.starts })
+        and (if other_number > number { release.starts <= other.starts })
+    }
+  })
+
+  district.releases.all().to_map().all((other_number, other) => {
+    if not other.marks.any((route_id, _) => release.marks.has(route_id)) { return true }
+    if other_number < number { return other.starts <= release.starts }
+    other_number == number or release.starts <= other.starts
   })
 }
 
