@@ -10,6 +10,16 @@ The brief is silent on these. Each says what the app does today.
 - **Which days are school days?** The app has no calendar, so a group may start on any day.
 - **May a release be undone?** No. Its date can move until it starts, and after that it takes new
   changes to put things back.
+- **Is closing a stop on one route, and adding it to another, a move?** No. Those are two stops and
+  may be two groups, so one can be released without the other. Only a move is kept together.
+- **Should disabling someone undo what they did?** It doesn't. Their marks still count, and the
+  invitations that they sent still work.
+- **When does a wait begin?** At the sheet's newest pending change, even if its mark was cleared
+  later by a withdrawal or an edit, or taken back.
+- **Should a past release show the names of its day?** It shows each route's number and each person's
+  name as they are now.
+- **Which pasted lines should be read?** Between tabs, there have to be just three columns. Between
+  commas, all but the first part and the last are the name. A time can't have seconds.
 
 ## Rules that must always hold
 1. Pending changes that share a route, directly or through other changes, are one group. A group is
@@ -23,7 +33,8 @@ The brief is silent on these. Each says what the app does today.
    already serves, which count from that moment.
 7. A release never starts in the past, or before an earlier release of one of its routes.
 8. What has been released is never rewritten, and nor is the date of a release that has started.
-9. Nobody marks a sheet ready, or releases a group, that has changed since they saw it.
+9. Nobody marks a sheet ready, takes its mark back or releases a group if that has changed since they
+   saw it. A new number, name or count of seats for one of its routes is such a change.
 10. Only people whom a director has invited can see where children wait for a bus.
 11. A route is retired only once it has no stops, no pending changes and no release yet to start.
     That can't be undone.
@@ -46,7 +57,10 @@ Changes and sheets:
 - A planner can leave a note on a sheet that isn't ready. It goes when they mark the sheet ready,
   when its last change is withdrawn, or when the route is edited.
 - A sheet has a tab for today, for each starting date to come, and for its pending changes. Past
-  sheets aren't shown, but the list of releases has every change.
+  sheets aren't shown, but the list of releases has every change. A starting date's tab marks what
+  differs from the day before.
+- If someone changes a stop while your Amend dialog is open, the fields that you haven't touched take
+  their values.
 - The board puts groups that wait for you first, and then those that are ready. A group of more
   than ten routes has no diagram.
 
