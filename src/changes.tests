@@ -1,7 +1,9 @@
 import test_tabs { BrowserTab, css, wait }
 import server/scenarios { TestClient, kill, start }
+import ./board
 import ./helpers {
-  line_of, march, mark_all_ready, move_stop, open_office, open_sheet, route_id, stop_at, summary,
+  line_of, march, mark_all_ready, move_stop, open_office, open_sheet, open_two_routes, Office,
+  route_id, stop_at, summary,
 }
 import ./main { play }
 
@@ -95,6 +97,90 @@ test "a stop is added once, even if it's sent again after the server is killed" 
     start([])
     ann.with_header("idempotency-key", "k1").send(adding)
     expect summary(ann, "4") == "Gum, Aspen added: 8 riders"
+  })
+}
+
+// ## A closing and an addition that should be a move
+
+const ann_is_closing =
+  "Route 1, which Ann plans, is closing “Birch”. Have that withdrawn, and record a move instead."
+
+const bo_is_adding =
+  "Route 2, which Bo plans, is adding “Birch”. Have that withdrawn, and record a move instead."
+
+fn amend(client: TestClient, number: Str, name: Str, details: StopDetails) {
+  client.send(
+    Server.changes.alter_stop(Seen.of(line_of(client, number, name).version), details, "")
+  )
+}
+
+test "a stop that's closing on one route can't be added to another" with scenarios {
+  play(() => {
+    Office { ann, bo, .. } = open_two_routes()
+    close(ann, "1", "Birch")
+    helpers.mark_ready(ann, "1")
+    expect helpers.add_stop(bo, "2", " birch ") fails e and e.message == ann_is_closing
+    expect helpers.is_ready(ann, "1")
+
+    helpers.withdraw(ann, "1", "Birch")
+    move_stop(ann, "Birch", from: "1", to: "2")
+    groups = ann.send(Server.board.board()).groups
+    expect groups.map(group => group.routes.map(it => it.route.number)) == [["1", "2"]]
+  })
+}
+
+test "a stop that's being added to one route can't be closed on another" with scenarios {
+  play(() => {
+    Office { ann, bo, .. } = open_two_routes()
+    helpers.add_stop(bo, "2", "Birch")
+    expect close(ann, "1", "Birch") fails e and e.message == bo_is_adding
+    amend(bo, "2", "Birch", stop_at(bo, "2", "Birch North"))
+    close(ann, "1", "Birch")
+    expect amend(bo, "2", "Birch North", stop_at(bo, "2", "Birch")) fails e
+      and e.message == ann_is_closing
+    expect summary(bo, "2") == "Dogwood, Birch North added: 11 riders"
+  })
+}
+
+test "a name may be closed and added on one route, or added once its closing is released"
+    with scenarios {
+  play(() => {
+    Office { director, ann, bo, .. } = open_two_routes()
+    close(ann, "1", "Birch")
+    helpers.add_stop(ann, "1", "Birch")
+    expect summary(ann, "1") == "Alder, Birch closed, Cedar, Birch added: 13 riders"
+
+    addition = Seen.of(helpers.sheet_of(ann, "1").working_lines[3].version)
+    expect ann.send(Server.changes.alter_stop(addition, stop_at(ann, "2", "Birch"), "")) fails e
+      and e.message == not_yours
+    ann.send(Server.changes.withdraw(addition))
+    helpers.mark_ready(ann, "1")
+    helpers.release(director, "1", march(8))
+    helpers.add_stop(bo, "2", "Birch")
+    expect summary(bo, "2") == "Dogwood, Birch added: 11 riders"
+  })
+}
+
+test "a planner of both routes can't amend an addition away from its closing" with scenarios {
+  play(() => {
+    ann = open_office().ann
+    close(ann, "1", "Birch")
+    helpers.add_stop(ann, "1", "birch")
+    expect amend(ann, "1", "birch", stop_at(ann, "4", "birch")) fails e
+      and e.message == ann_is_closing
+  })
+}
+
+test "a closing and an addition are refused even within one group" with scenarios, test_tabs {
+  play(() => {
+    Office { ann, bo, .. } = open_two_routes()
+    move_stop(ann, "Alder", from: "1", to: "2")
+    helpers.add_stop(bo, "2", "Birch")
+    tab = open_sheet(ann, "1")
+    tab.click("Change Birch")
+    tab.click("Close this stop…")
+    tab.click("Record change")
+    expect tab.has_text(css("dialog"), bo_is_adding)
   })
 }
 

@@ -16,6 +16,15 @@ import ./releases
 
 pub data Office { director: TestClient, ann: TestClient, bo: TestClient, cy: TestClient }
 
+// Ann plans Route 1, Bo plans Route 2, and Cy has no routes.
+pub fn open_two_routes() -> Office {
+  ((ann, ann_id), (bo, bo_id), (cy, _)) = (invited("Ann"), invited("Bo"), invited("Cy"))
+  office = Office { director: signed_in("director"), ann, bo, cy }
+  office.add_route("1", ann_id, "7:00, Alder, 3\n7:10, Birch, 5\n7:20, Cedar, 8")
+  office.add_route("2", bo_id, "7:25, Dogwood, 9")
+  office
+}
+
 // Ann plans Routes 1 and 4, Bo plans Route 2, and Cy plans Routes 3 and 5. Each bus has 20 seats.
 pub fn open_office() -> Office {
   ((ann, ann_id), (bo, bo_id), (cy, cy_id)) = (invited("Ann"), invited("Bo"), invited("Cy"))
