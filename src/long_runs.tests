@@ -25,6 +25,7 @@ type Work =
   | move
   | adjust
   | close
+  | close_and_add
   | withdraw
   | mark
   | take_back
@@ -39,6 +40,7 @@ data Run {
   model: Model,
   rng: random.Rng,
   route_ids: List<Text>,
+  added_ids: Map<Text, Text> = Map(),   // by the model's name, for stops that may share another's
   outcomes: Set<(Work, Bool)> = Set(),  // what has been tried, and whether it was allowed
 }
 
@@ -108,19 +110,23 @@ fn Run.stops_listed(self, route: Int) -> List<Text> {
 }
 
 fn Run.seen(self, route: Int, stop: Str) -> Seen<StopVersion> {
-  line = @sheet(route).working_lines.first_where(it => it.line.stop.name.cut(' ').0 == stop)
+  line = @sheet(route).working_lines.first_where(it => {
+    if @added_ids.get(stop) is some(id) { return it.line.stop_id == id }
+    it.line.stop.name.cut(' ').0 == stop
+  })
+
   Seen.of(line?.version else panic("it isn't on that sheet"))
 }
 
-fn Run.add(edit self, who: Who, route: Int) {
-  name = "New{@model.first_places.size}"
-  place = Place { route, name, minute: @rng.below(60), riders: 2 }
+fn Run.add(edit self, work: Work, who: Who, route: Int, name: Text? = none) {
+  stop = "New{@model.first_places.size}"
+  place = Place { route, name: name else stop, minute: @rng.below(60), riders: 2 }
   (client, details) = (@client(who), @details(place))
-  @compare(
-    :add,
-    @model.record(who, name, place),
-    () => client.send(Server.changes.add_stop(details, "")),
-  )
+  is_allowed = @model.record(who, stop, place)
+  @compare(work, is_allowed, () => client.send(Server.changes.add_stop(details, "")))
+  if not is_allowed { return }
+  newest_id = @sheet(route).working_lines.map(it => it.line.stop_id).max()
+  @added_ids[stop] = newest_id else panic("it was added")
 }
 
 fn Run.alter(edit self, work: Work, who: Who, route: Int, stop: Str, wanted: Place?) {
@@ -156,6 +162,23 @@ fn Run.change_a_stop(edit self, work: Work, who: Who, route: Int) {
       (client, seen) = (@client(who), @seen(route, stop))
       @compare(work, @model.withdraw(who, stop), () => client.send(Server.changes.withdraw(seen)))
     }
+  }
+}
+
+// Closes a stop and adds one of its name, in either order, on its own route or on another.
+fn Run.close_and_add(edit self, route: Int) {
+  stop =
+    @stops_listed(route).first_where(it => @model.released_place(it)?.route == route) else return
+  place = @model.released_place(stop) else panic("it's on that route")
+  to = if @rng.below(3) == 0 { route } else { 1 + @rng.below(@route_ids.size) }
+  name = " {place.name.upper_ascii().words().list().join("  ")}"
+  (closer, adder) = (@model.bus(route).planner, @model.bus(to).planner)
+  if @rng.below(2) == 0 {
+    @alter(:close, closer, route, stop, none)
+    @add(:close_and_add, adder, to, name: name)
+  } else {
+    @add(:add, adder, to, name: name)
+    @alter(:close_and_add, closer, route, stop, none)
   }
 }
 
@@ -255,8 +278,8 @@ fn Run.next_day(edit self) {
 fn Run.step(edit self) {
   route = 1 + @rng.below(@route_ids.size)
   (planner, director) = (@usually(@model.bus(route).planner), @usually(:director))
-  match @rng.below(40) {
-    0..=1 => @add(planner, route)
+  match @rng.below(42) {
+    0..=1 => @add(:add, planner, route)
     2..=6 => @change_a_stop(:move, planner, route)
     7 => @empty_a_route(route)
     8..=9 => @change_a_stop(:adjust, planner, route)
@@ -283,6 +306,7 @@ fn Run.step(edit self) {
     33 => @hand_over(director, route)
     34..=35 => for it in 1..=@route_ids.size { @retire(director, it) }
     36..=38 => @next_day()
+    39..=40 => @close_and_add(route)
     else => {
       kill()
       start([])
@@ -297,7 +321,9 @@ fn place_of(stop: StopLabel) -> Place {
   Place { route, name: stop.name, minute: stop.time.minute, riders: stop.riders }
 }
 
-fn by_name(places: [Place]) -> List<Place> { places.sorted_by(it => it.name[..]) }
+fn by_name(places: [Place]) -> List<Place> {
+  places.sorted_by(it => (it.name[..], it.route, it.minute, it.riders))
+}
 
 fn served(edition: Edition?) -> List<Place> {
   lines = edition?.lines else panic("there's always today's")

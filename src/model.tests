@@ -73,6 +73,15 @@ fn Model.may_withdraw(self, who: Who, revision: Revision) -> Bool {
   who is :director or @plans_part_of(who, revision)
 }
 
+fn letters(name: Str) -> Text { name.lower_ascii().words().list().join(" ") }
+
+// Whether these close a stop on one route, and add one of its name to another.
+fn has_split_move(revisions: [Revision]) -> Bool {
+  closed = revisions.filter(it => it.after is none).filter_map(it => it.before)
+  added = revisions.filter(it => it.before is none).filter_map(it => it.after)
+  closed.any(a => added.any(b => a.route != b.route and letters(a.name) == letters(b.name)))
+}
+
 // Adds, moves, adjusts or closes a stop, or amends its pending change.
 pub fn Model.record(edit self, who: Who, stop: Str, wanted: Place?) -> Bool {
   before = if @first_places.has(stop) { @released_place(stop) } else { none }
@@ -80,6 +89,7 @@ pub fn Model.record(edit self, who: Who, stop: Str, wanted: Place?) -> Bool {
   if before == wanted or not @plans_part_of(who, revision) { return false }
   if wanted is some(place) and @bus(place.route).is_retired { return false }
   if @pending_for(stop) is some(replaced) and not @may_withdraw(who, replaced) { return false }
+  if has_split_move(@pending.filter(it => it.stop != stop) + [revision]) { return false }
   if not @first_places.has(stop) { @first_places[stop] = none }
   @replace_pending(stop, [revision])
   true

@@ -88,6 +88,19 @@ pub fn Effect.touches(self, route_id: Str) -> Bool {
   route_id == from or route_id == to
 }
 
+// Whether one closes a stop and the other adds one of that name to another route. That's a move in
+// two halves, and either could be released without the other.
+pub fn Effect.splits_a_move(self, other: Effect) -> Bool {
+  match (self, other) {
+    (:close(closed), :add(added)) | (:add(added), :close(closed)) =>
+      closed.route_id != added.route_id and place_key(closed.name) == place_key(added.name)
+    else => false
+  }
+}
+
+// Names that differ only in case or in extra spaces have the same key.
+fn place_key(name: Str) -> Text { unicode.name_key(unicode.words(name).join(" ")) }
+
 // A change is never edited. An amended one gets a new id.
 pub data Change { id: Text, effect: Effect, reason: Reason, author_id: Text, recorded_at: Moment }
 

@@ -79,6 +79,14 @@ pub fn records_possible_changes(was: District, now: District) -> Bool {
   })
 }
 
+// Pairs that were pending before this rule was made may stay, so only new changes are tested.
+pub fn keeps_moves_whole(was: District, now: District) -> Bool {
+  now.pending.all_changes(was.pending, (_, _, new_change) => {
+    effect = new_change?.effect else return true
+    now.pending.all().to_map().all((_, other) => not effect.splits_a_move(other.effect))
+  })
+}
+
 pub fn marks_own_routes(was: District, now: District, user_id: Str) -> Bool {
   now.marks.all_changes(was.marks, (route_id, _, new_mark) => {
     mark = new_mark else return true

@@ -97,6 +97,12 @@ pub State is saved_state.Stored {
     )
     proved require kept_ends
 
+    kept_moves = tx.keeps_rule(
+      "a move isn't recorded as a closing and an addition",
+      rules.keeps_moves_whole(was, now),
+    )
+    proved require kept_moves
+
     kept_marks = tx.keeps_rule(
       "only a route's planner can mark it ready",
       rules.marks_own_routes(was, now, tx.user_id),

@@ -2,7 +2,7 @@
 // would notice if a rule were weakened or removed.
 import time { Date, TimeOfDay }
 import zone
-import ./district { Change, Mark, Release, Route, Stop }
+import ./district { Change, Mark, PlaceName, Release, Route, Stop }
 
 fn stop_on(route_id: Str) -> Stop {
   Stop { route_id, name: "Corner", time: TimeOfDay.from_ms_since_midnight(0), riders: 1 }
@@ -124,6 +124,37 @@ test "a change leads from where its stop is to a route that runs" {
   rule = "a change leads from where its stop is to a route that runs"
   expect broken_rule(sample(), "ann", it => it.pending.put("a", move("a", "z", "ann"))) == rule
   expect broken_rule(sample(), "ann", it => it.pending.put("c", move("a", "b", "ann"))) == rule
+}
+
+fn by_bo(effect: Effect) -> Change { Change { ..move("b", "c", "bo"), effect } }
+
+test "a move isn't recorded as a closing and an addition" {
+  (name, is_same) = each(
+    ("Café Corner", true),
+    (" CAFÉ  corner ", true),
+    ("Cafe\u{301}\u{a0}\tCorner", true),
+    ("CaféCorner", false),
+    ("Café Corner North", false),
+  )
+  (closed, route_id) = (Stop { ..stop_on("b"), name: "Café Corner" }, each("b", "c"))
+  added = Stop { ..stop_on(route_id), name: PlaceName(name) }
+  closing = ("b", by_bo(:close(closed)))
+  addition = ("new", by_bo(:add(added)))
+  (first, second) = each((closing, addition), (addition, closing))
+  var start = sample()
+  start.stops.put("b", closed)
+  start.pending.put(first.0, first.1)
+  expect broken_rule(start, "bo", it => it.pending.put(second.0, second.1))
+    == if is_same and route_id != "b" {
+      some("a move isn't recorded as a closing and an addition")
+    } else {
+      none
+    }
+
+  // A pair that an earlier build saved stops no other work, and can be withdrawn.
+  start.pending.put(second.0, second.1)
+  expect broken_rule(start, "ann", it => it.pending.put("a", move("a", "b", "ann"))) is none
+  expect broken_rule(start, "bo", it => it.pending.remove(first.0)) is none
 }
 
 fn mark_by(planner_id: Str) -> Mark { Mark { planner_id, at: Moment.epoch() } }
