@@ -10,8 +10,6 @@ The brief is silent on these. Each says what the app does today.
 - **Which days are school days?** The app has no calendar, so a group may start on any day.
 - **May a release be undone?** No. Its date can move until it starts, and after that it takes new
   changes to put things back.
-- **Is closing a stop on one route, and adding it to another, a move?** No. Those are two stops and
-  may be two groups, so one can be released without the other. Only a move is kept together.
 - **Should disabling someone undo what they did?** It doesn't. Their marks still count, and the
   invitations that they sent still work.
 - **When does a wait begin?** At the sheet's newest pending change, even if its mark was cleared
@@ -38,6 +36,8 @@ The brief is silent on these. Each says what the app does today.
 10. Only people whom a director has invited can see where children wait for a bus.
 11. A route is retired only once it has no stops, no pending changes and no release yet to start.
     That can't be undone.
+12. Nobody can record a move as a pending closing on one route and a pending addition of the same
+    name on another. Case and extra spaces don't make a name different.
 
 ## Other rules
 Who may do what:
@@ -50,6 +50,8 @@ Who may do what:
 Changes and sheets:
 - A change adds a stop, closes one, moves one to another route, or adjusts its name, time or riders.
 - A stop has at most one pending change. Amending it replaces it, and counts as a new change.
+- A closing and an addition of one name are refused even if other changes join their routes. The
+  message names the other route and its planner. Such a pair is allowed on one route.
 - A sheet lists its stops in order of pickup time.
 - More riders than seats is a warning, and stops nothing.
 - A planner can take back their mark until the group is released. Only a sheet that has pending
@@ -78,3 +80,5 @@ Dates:
 Saved data:
 - A new build won't start on data in which a stop's releases don't follow on from each other, or
   end on a route that doesn't run. Its log names the rule, and the data is left as it was.
+- A closing and an addition that were both pending before rule 12 may stay, and be released. An
+  amendment that would keep them a pair is refused.

@@ -103,9 +103,27 @@ fn record(
     check_may_withdraw(district, user, replaced.effect)
   }
 
+  check_is_whole(district, effect)
   change = Change { id: tx.new_id(), effect, reason, author_id: user.id, recorded_at: tx.now }
   district.put_change(stop_id, change)
   district.drop_needless_notes()
+}
+
+// Fails if this and a pending change would be a move in two halves.
+fn check_is_whole(district: District, effect: Effect) {
+  pending = district.pending.all().values()
+  other = pending.first_where(it => effect.splits_a_move(it.effect))?.effect else return
+  (doing, stop) = match other {
+    :add(added) => ("adding", added)
+    :close(closed) => ("closing", closed)
+    :alter(_, _) => panic("a move is already whole")
+  }
+
+  route = district.route(stop.route_id)
+  planner = district.person(route.planner_id)
+  fail calls.invalid(
+    "Route {route.number}, which {planner.name} plans, is {doing} “{stop.name}”. Have that withdrawn, and record a move instead."
+  )
 }
 
 fn effect_to_reach(district: District, stop_id: Str, wanted: Stop?) -> Effect {

@@ -132,6 +132,20 @@ test "a stop is never sent to a route that's being retired" with scenarios {
   }))
 }
 
+test "of a closing and an addition of one name at once, just one is recorded" with scenarios {
+  lead = each(-50ms, 0ms, 50ms)
+  simulate(only: [], () => play(() => {
+    client = small_office()
+    closing = Server.changes.close_stop(Seen.of(line_of(client, "1", "Alder").version), "")
+    adding = Server.changes.add_stop(stop_at(client, "2", "Alder"), "")
+    (was_closed, was_added) =
+      race(lead, () => is_done(client.post_call(closing)), () => is_done(client.post_call(adding)))
+
+    expect was_closed != was_added
+    expect client.send(Server.board.board()).groups.size == 1
+  }))
+}
+
 // A crash, or a broken rule, isn't a refusal.
 fn is_done(reply: Reply) -> Bool {
   expect reply.status() < 500
