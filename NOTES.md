@@ -10,8 +10,7 @@ The brief is silent on these. Each says what the app does today.
 - **Which days are school days?** The app has no calendar, so a group may start on any day.
 - **May a release be undone?** No. Its date can move until it starts, and after that it takes new
   changes to put things back.
-- **Should disabling someone undo what they did?** It doesn't. Their marks still count, and the
-  invitations that they sent still work.
+- **Should disabling someone undo their marks?** It doesn't. They still count.
 - **When does a wait begin?** At the sheet's newest pending change, even if its mark was cleared
   later by a withdrawal or an edit, or taken back.
 - **Should a past release show the names of its day?** It shows each route's number and each person's
@@ -38,6 +37,7 @@ The brief is silent on these. Each says what the app does today.
     That can't be undone.
 12. Nobody can record a move as a pending closing on one route and a pending addition of the same
     name on another. Case and extra spaces don't make a name different.
+13. Nobody joins by an invitation from someone who's no longer an active director.
 
 ## Other rules
 Who may do what:
@@ -71,6 +71,9 @@ Routes and people:
 - Retiring a route frees its number.
 - A disabled planner keeps their routes and marks until a director hands the routes on. An
   invitation can't be withdrawn while its planner has routes.
+- Disabling a director, or making them a planner, also disables everyone whose latest invitation
+  they sent and who hasn't accepted it. Such a person keeps any routes. To let them in, a director
+  enables them and invites them again. Enabling the sender enables nobody else.
 - A planner can be reminded once an hour. The mail names their waiting routes, and no stops.
 
 Dates:
@@ -82,3 +85,4 @@ Saved data:
   end on a route that doesn't run. Its log names the rule, and the data is left as it was.
 - A closing and an addition that were both pending before rule 12 may stay, and be released. An
   amendment that would keep them a pair is refused.
+- An invitation from before rule 13 has no recorded sender, so it works until it expires.

@@ -12,7 +12,8 @@ import server/store
 import ./calendar { Today }
 
 pub data District {
-  people: store.Table<Text, Person> = store.Table(),  // by account id
+  people: store.Table<Text, Person> = store.Table(),     // by account id
+  invitations: store.Table<Text, Text> = store.Table(),  // the sender's id, until it's accepted
   routes: store.Table<Text, Route, store.InMemory, RouteIndexes> = store.Table(),
 
   // Each stop as it will be once every release has started.
@@ -37,6 +38,11 @@ pub fn District.date_at(self, now: Moment) -> Date? {
 
 pub fn District.person(self, id: Str) -> Person {
   @people.get(id) else panic("every account has a person")
+}
+
+// Those whose latest invitation this person sent, and who haven't accepted it.
+pub fn District.invitees_of(self, sender_id: Str) -> List<Text> {
+  @invitations.all().keys().filter(id => @invitations.get(id) == sender_id)
 }
 
 pub fn District.route(self, id: Str) -> Route {

@@ -2,7 +2,9 @@
 // sometimes held up. A plain record of each account says who should be able to join.
 import random
 import test_tabs { wait }
-import server/scenarios { anonymous, checkpoint, kill, last_as_reply, set_peer, start }
+import server/scenarios {
+  Checkpoint, TestClient, anonymous, checkpoint, kill, last_as_reply, set_peer, start,
+}
 import ./account { signed_in }
 import ./bus_routes
 import ./main { play }
@@ -19,8 +21,9 @@ data Expected {
 type Event = joined | kept_out | disabled_with_sender
 
 data Run {
+  first: TestClient,  // the first director, who is never changed
   rng: random.Rng,
-  since: scenarios.Checkpoint,
+  since: Checkpoint,
   accounts: Map<Text, Expected>,  // by name, oldest first
   is_mail_down: Bool = false,
   invited: Int = 0,
@@ -44,8 +47,8 @@ fn Run.invitees(self) -> List<Text> {
   @accounts.keys().filter(name => @account(name).sender is not none)
 }
 
-fn id_of(name: Str) -> Text {
-  listed = signed_in("director").send(Server.people.list()).first_where(it => it.name == name)
+fn Run.id_of(self, name: Str) -> Text {
+  listed = @first.send(Server.people.list()).first_where(it => it.name == name)
   listed?.id else panic("they're listed")
 }
 
@@ -55,25 +58,27 @@ fn Run.invite(edit self, name: Str) {
   if @accounts.get(name)?.is_disabled == true { return }
   sender = @pick(@accounts.keys().filter(it => @is_active_director(it))) else panic("one is left")
   is_director = @rng.below(4) > 0
-  signed_in(sender).send(
+  client = if sender == "director" { @first } else { signed_in(sender) }
+  client.send(
     Server.people.invite(name, "{name}@example.com", if is_director { :director } else { :planner })
   )
   @accounts[name] = Expected { is_director, sender, has_fresh_link: not @is_mail_down }
 }
 
-// The first director does this, and is never the one who is changed.
 fn Run.change(edit self, name: Str, changed: Expected) {
   if name == "director" { return }
-  (first, id) = (signed_in("director"), id_of(name))
+  id = @id_of(name)
   if changed.is_disabled != @account(name).is_disabled {
-    first.send(Server.people.set_disabled(id, changed.is_disabled))
+    @first.send(Server.people.set_disabled(id, changed.is_disabled))
   } else {
-    first.send(Server.people.set_role(id, if changed.is_director { :director } else { :planner }))
+    @first.send(Server.people.set_role(id, if changed.is_director { :director } else { :planner }))
   }
 
-  was_active = @is_active_director(name)
+  was = @account(name)
+  is_ousted =
+    was.is_director and (not changed.is_director or (changed.is_disabled and not was.is_disabled))
   @accounts[name] = changed
-  if not was_active or @is_active_director(name) { return }
+  if not is_ousted { return }
   for _, edit invitee in @accounts {
     if invitee.sender != name { continue }
     invitee = Expected { ..invitee, is_disabled: true, has_fresh_link: false }
@@ -110,13 +115,14 @@ fn Run.step_for_invitee(edit self, name: Str) {
     7 => @disable(name)
     8..=9 => @invite(name)
     10 => {
+      wait(11m)  // since it's too soon to ask for ten minutes
       anonymous().send(Server.reset.send_link("{name}@example.com"))
       if @is_mail_down {
         @accounts[name] = Expected { ..@account(name), has_fresh_link: false }
       }
     }
     else => {
-      signed_in("director").send(Server.people.withdraw(id_of(name)))
+      @first.send(Server.people.withdraw(@id_of(name)))
       @accounts.retain((other, _) => other != name)
     }
   }
@@ -143,12 +149,11 @@ fn Run.step(edit self) {
     }
   }
 
-  wait(11m)  // for the mail, and so that a new link may be asked for
+  wait(20s)  // for the mail
 }
 
 fn Run.check_people(self) {
-  first = signed_in("director")
-  shown = first.send(Server.people.list()).map(it => {
+  shown = @first.send(Server.people.list()).map(it => {
     (it.name.lower_ascii(), it.role is :director, it.is_disabled, it.is_invited)
   })
 
@@ -157,7 +162,7 @@ fn Run.check_people(self) {
   })
 
   expect shown.sorted() == expected.sorted()
-  expect first.send(Server.bus_routes.planners()).map(it => it.name.lower_ascii()).sorted()
+  expect @first.send(Server.bus_routes.planners()).map(it => it.name.lower_ascii()).sorted()
     == @accounts.keys().filter(name => not @account(name).is_disabled).sorted()
 }
 
@@ -167,7 +172,13 @@ test "whatever directors do, people join only by an invitation from an active on
   seed = each(1, 2, 3)
   play(() => {
     accounts = Map.of(["director"], name => (Text(name), Expected { is_director: true }))
-    var run = Run { rng: random.new(seed), since: checkpoint(), accounts }
+    var run = Run {
+      first: signed_in("director"),
+      rng: random.new(seed),
+      since: checkpoint(),
+      accounts,
+    }
+
     for _ in 0..400 {
       run.step()
       run.check_people()

@@ -8,7 +8,7 @@ import server/backend { After, Staff, Tx }
 import server/members
 import server/password_reset
 import ./account_mail
-import ./district { Person, PersonName }
+import ./district { District, Person, PersonName }
 import ./labels { RouteLabel }
 import ./roles { Role }
 import ./state { database, State }
@@ -70,7 +70,9 @@ Invitation is backend.Change {
   fn save(self, director: Staff, edit db: State, edit tx: Tx) {
     member = password_reset.invite(edit tx, @email, members.as_staff(director), database)
     members.set_role(edit tx, member.id, @role.rank(), members.as_staff(director), database)
-    db.managed_by(director).people.put(member.id, Person { name: @name })
+    edit district = db.managed_by(director)
+    district.people.put(member.id, Person { name: @name })
+    district.invitations.put(member.id, tx.user_id)
   }
 }
 
@@ -83,9 +85,14 @@ export mutation withdraw(director: Staff, edit db: State, edit tx: Tx, id: Text)
 
   members.withdraw_invitation(edit tx, id, members.as_staff(director), database)
   _ = district.people.update(id, person => { person.is_active = false })
+  district.invitations.remove(id)
 }
 
-export mutation set_role(director: Staff, edit _db: State, edit tx: Tx, id: Text, role: Role) {
+export mutation set_role(director: Staff, edit db: State, edit tx: Tx, id: Text, role: Role) {
+  if role is not :director {
+    disable_invitees(director, edit db.managed_by(director), edit tx, id)
+  }
+
   members.set_role(edit tx, id, role.rank(), members.as_staff(director), database)
 }
 
@@ -97,11 +104,23 @@ export mutation set_disabled(
   id: Text,
   is_disabled: Bool,
 ) {
+  edit district = db.managed_by(director)
   if is_disabled {
-    members.disable(edit tx, id, members.as_staff(director), database)
+    disable(director, edit district, edit tx, id)
+    disable_invitees(director, edit district, edit tx, id)
   } else {
     members.enable(edit tx, id, members.as_staff(director), database)
+    _ = district.people.update(id, person => { person.is_active = true })
   }
+}
 
-  _ = db.managed_by(director).people.update(id, person => { person.is_active = not is_disabled })
+// Ends the links that a director sent. An invitee has never signed in, so has sent none in turn.
+fn disable_invitees(director: Staff, edit district: District, edit tx: Tx, sender_id: Str) {
+  if tx.members.get(sender_id)?.role != Role.director.rank() { return }
+  for id in district.invitees_of(sender_id) { disable(director, edit district, edit tx, id) }
+}
+
+fn disable(director: Staff, edit district: District, edit tx: Tx, id: Str) {
+  members.disable(edit tx, id, members.as_staff(director), database)
+  _ = district.people.update(id, person => { person.is_active = false })
 }

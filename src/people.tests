@@ -171,7 +171,7 @@ test "being enabled doesn't revive an invitation from an ousted director"
     oust(first, di_id, how)
     first.send(Server.people.set_disabled(eve_id, false))
     expect join(old_code) fails _
-    if ask_for_link("Eve") is some(code) { expect join(code) fails _ }
+    expect ask_for_link("Eve") is none
     expect account_of(first, "Eve").is_invited
   })
 }
@@ -193,5 +193,16 @@ test "an invitation whose mail was held up doesn't outlast its director" with sc
       and e.message == "Whoever invited you is no longer a director. Ask to be invited again."
     expect account_of(first, "Eve").is_invited
     join(send_invitation(first, "Eve"))
+  })
+}
+
+test "disabling a planner who was once a director disables nobody else" with scenarios {
+  play(() => {
+    (first, (di, di_id)) = (signed_in("director"), invited("Di", :director))
+    _ = send_invitation(di, "Eve")
+    oust(first, di_id, :demote)
+    first.send(Server.people.set_disabled(account_of(first, "Eve").id, false))
+    oust(first, di_id, :disable)
+    expect not account_of(first, "Eve").is_disabled
   })
 }

@@ -1,7 +1,7 @@
 // What happens between people: calls at the same moment.
 import calls { Seen }
 import tasks
-import server/scenarios { Reply, TestClient }
+import server/scenarios { Reply, TestClient, anonymous }
 import ./account { signed_in }
 import ./board
 import ./bus_routes { RouteDetails }
@@ -12,8 +12,9 @@ import ./helpers {
 }
 import ./history
 import ./main { play }
-import ./people { id_of }
+import ./people { id_of, invited, send_invitation }
 import ./releases
+import ./reset
 import ./reviews
 
 // The first call has a head start of `lead`. In the few orders that a simulation has time for, the
@@ -143,6 +144,43 @@ test "of a closing and an addition of one name at once, just one is recorded" wi
 
     expect was_closed != was_added
     expect client.send(Server.board.board()).groups.size == 1
+  }))
+}
+
+test "an invitee either joins before their director is disabled, or is disabled too"
+    with scenarios {
+  lead = each(-50ms, 0ms, 50ms)
+  simulate(only: [], () => play(() => {
+    (first, (di, di_id)) = (signed_in("director"), invited("Di", :director))
+    joining = Server.reset.set_password(send_invitation(di, "Eve"), "a-password")
+    disabling = Server.people.set_disabled(di_id, true)
+    (has_joined, is_out) = race(
+      lead,
+      () => is_done(anonymous().post_call(joining)),
+      () => is_done(first.post_call(disabling)),
+    )
+
+    eve = first.send(Server.people.list()).first_where(it => it.name == "Eve")
+    expect is_out and eve?.is_invited == not has_joined and eve?.is_disabled == not has_joined
+  }))
+}
+
+test "an invitation that's sent as its director is ousted is refused, or disabled" with scenarios {
+  (lead, is_demoted) = (each(-50ms, 0ms, 50ms), each(false, true))
+  simulate(only: [], () => play(() => {
+    (first, (di, di_id)) = (signed_in("director"), invited("Di", :director))
+    inviting = Server.people.invite("Eve", "eve@example.com", :director)
+    ousting = if is_demoted {
+      Server.people.set_role(di_id, :planner)
+    } else {
+      Server.people.set_disabled(di_id, true)
+    }
+
+    (was_invited, is_out) =
+      race(lead, () => is_done(di.post_call(inviting)), () => is_done(first.post_call(ousting)))
+
+    eve = first.send(Server.people.list()).first_where(it => it.name == "Eve")
+    expect is_out and eve?.is_disabled == if was_invited { some(true) } else { none }
   }))
 }
 

@@ -1,14 +1,23 @@
 // The conditions behind `State.rules`. Each compares the district as it `was` before a mutation
 // with how it is `now`.
 import time { Date }
+import server/members { Members }
 import ./district { Change, District, Release }
 import ./groups
+import ./roles
 
 // A person may be added, since the first director is added when nobody is signed in.
 pub fn only_renames(was: District, now: District, user_id: Str) -> Bool {
   now.people.all_changes(was.people, (id, old_person, new_person) => {
     old_person is none or (id == user_id and old_person?.is_active == new_person?.is_active)
   })
+}
+
+// An invitee can't sign in, so the only change that's made for them is the one by which they join.
+pub fn admits_directors_invitees(was: District, accounts: Members, user_id: Str) -> Bool {
+  sender_id = was.invitations.get(user_id) else return true
+  sender = accounts.get(sender_id) else return false
+  not sender.disabled and roles.with_rank(sender.role) is :director
 }
 
 pub fn leaves_routes_alone(was: District, now: District) -> Bool {

@@ -46,6 +46,13 @@ pub State is saved_state.Stored {
     )
     proved require kept_people
 
+    // A link can outlast its invitee's being disabled, as when its mail was held up meanwhile.
+    tx.guard_rule(
+      "nobody joins by an invitation from someone who's no longer an active director",
+      rules.admits_directors_invitees(was, tx.members, tx.user_id),
+      message: "Whoever invited you is no longer a director. Ask to be invited again.",
+    )
+
     kept_routes = tx.keeps_rule(
       "only a director adds or edits a route",
       is_director or rules.leaves_routes_alone(was, now),
@@ -203,6 +210,9 @@ pub State is saved_state.Stored {
     proved require if was.is_valid() and checks.have_passed() { now.is_valid() }
   }
 }
+
+// This does nothing for someone who is only replacing their password.
+pub fn State.accept_invitation(edit self, id: Str) { @district.invitations.remove(id) }
 
 pub fn State.add_first_director(edit self, id: Str) {
   @district.people.insert(id, Person { name: "Director" })

@@ -45,6 +45,15 @@ test "only a director changes someone else's details" {
   expect broken_rule(sample(), "ann", it => it.people.put("ann", disabled)) == rule
 }
 
+// These tests' Tx has no accounts, so people.tests tries the senders who do have one.
+test "nobody joins by an invitation from someone who's no longer an active director" {
+  var start = sample()
+  start.invitations.put("ann", "gone")
+  expect broken_rule(start, "ann", it => it.invitations.remove("ann"))
+    == "Whoever invited you is no longer a director. Ask to be invited again."
+  expect broken_rule(start, "di", it => it.invitations.remove("ann")) is none
+}
+
 test "only a director adds or edits a route" {
   rule = "only a director adds or edits a route"
   (id, route) = (each("b", "new"), Route { number: "9", name: "Hill", seats: 9, planner_id: "ann" })
