@@ -6,7 +6,7 @@ import server/scenarios { TestClient }
 import ./account { signed_in }
 import ./board { Group }
 import ./bus_routes { RouteDetails }
-import ./district { PlaceName, RouteNumber }
+import ./district { PersonName, PlaceName, RouteNumber }
 import ./people { invited }
 import ./editions { Line }
 import ./sheets { Sheet, WorkingLine }
@@ -46,6 +46,10 @@ pub fn Office.edit_route(self, number: Str, change: fn(RouteDetails) -> RouteDet
   id = route_id(@director, number)
   saved = @director.send(Server.bus_routes.to_edit(id))
   _ = @director.send(Server.bus_routes.update(id, Edit.of(saved, change(saved))))
+}
+
+pub fn rename(client: TestClient, name: PersonName) {
+  _ = client.send(Server.account.rename(Edit.of(client.send(Server.account.me()).name, name)))
 }
 
 pub fn route_id(client: TestClient, number: Str) -> Text {

@@ -1,8 +1,11 @@
 import calls { Edit }
 import test_tabs { css, wait }
-import server/scenarios { TestClient }
+import server/scenarios { TestClient, kill, start }
 import ./bus_routes { RouteDetails }
-import ./helpers { Office, add_stop, march, mark_all_ready, move_stop, open, open_office, release }
+import ./helpers {
+  Office, add_stop, march, mark_all_ready, move_stop, open, open_office, open_two_routes, release,
+  rename,
+}
 import ./main { play }
 import ./people { id_of }
 import ./releases
@@ -79,6 +82,39 @@ test "a release still names whoever signed it, after a route changes hands" with
     _ = office.director.send(Server.bus_routes.update(id, Edit.of(saved, handed_over)))
     newest = copy office.ann.send(Server.history.list(none)).releases[0]
     expect newest.sign_offs.map(it => it.planner) == ["Bo", "Cy"]
+  })
+}
+
+test "a release keeps the names of its day, and says what a route's number is now"
+    with scenarios, test_tabs {
+  play(() => {
+    office = open_two_routes()
+    move_stop(office.bo, "Birch", from: "1", to: "2")
+    mark_all_ready(office)
+    release(office.director, "1", march(8))
+    office.edit_route("2", it => RouteDetails { ..it, number: "9", name: "Lakeside" })
+    office.edit_route("1", it => RouteDetails { ..it, name: "Uplands" })
+    rename(office.bo, "Cy")
+    rename(office.director, "Dana")
+    move_date(office.director, 1, from: 8, to: 9)
+    kill()
+    start([])
+
+    tab = open(office.ann, "/releases")
+    expect tab.texts(css(".sentence")) == ["Birch moves from Route 1 to Route 2"]
+    expect tab.texts(css(".group h2")) == ["Routes 1 and 2"]
+    expect tab.has_text(css(".attribution"), "Bo, ")
+    expect tab.is_visible(
+      "Marked ready by Ann (1) and Bo (2). Released by Director on Mar 1, 2027."
+    )
+    expect tab.count(css(".group .route-name"), showing: "Hillside") == 2
+    expect tab.texts(css(".renumbered")) == ["Route 2 is now Route 9"]
+
+    tab.click("Board")
+    expect tab.texts(css(".upcoming .route-number")) == ["1", "9"]
+    tab.click("Routes")
+    expect tab.texts(css("tbody .route-number")) == ["1", "9"]
+    expect tab.texts(css("tbody .person-name")) == ["Ann", "Cy"]
   })
 }
 
