@@ -8,12 +8,13 @@ import ./account { signed_in }
 import ./board
 import ./bus_routes { RouteDetails }
 import ./changes { StopDetails, StopVersion }
-import ./district { PlaceName, Reason, Riders, RouteNumber }
+import ./district { PersonName, PlaceName, Reason, Riders, RouteNumber }
 import ./editions { Edition, Line }
 import ./helpers { Office, march, open_office }
-import ./labels { StopLabel }
+import ./history { ShownRelease }
+import ./labels { EffectLabel, RouteLabel, StopLabel }
 import ./main { play }
-import ./model { Model, Place, Who, routes_in }
+import ./model { Bus, Model, Place, Who, routes_in }
 import ./people { id_of }
 import ./releases
 import ./reviews
@@ -33,6 +34,7 @@ type Work =
   | release
   | move_date
   | hand_over
+  | retitle
   | retire
 
 data Run {
@@ -47,6 +49,7 @@ data Run {
 fn new_run(seed: Int) -> Run {
   office = open_office()
   var plain = Model {}
+  for who, name in ["Director", "Ann", "Bo", "Cy"] { plain.names[Who.all[who]] = name }
   plain.add_route(:ann, [("Alder", 0, 3), ("Birch", 20, 5), ("Beech", 30, 1)])
   plain.add_route(:bo, [("Cedar", 5, 8), ("Dogwood", 25, 9)])
   plain.add_route(:cy, [("Elm", 10, 2), ("Fir", 15, 4)])
@@ -226,11 +229,11 @@ fn Run.some_day(edit self) -> Int { @model.last_day() - 1 + @rng.below(4) }
 
 fn Run.release(edit self, who: Who, route: Int) {
   if not @model.has_pending(route) { return }
-  (client, day) = (@client(who), @some_day())
+  (client, day, number) = (@client(who), @some_day(), @model.bus(route).number)
   @compare(
     :release,
     @model.release(who, route, day),
-    () => helpers.release(client, "{route}", march(day)),
+    () => helpers.release(client, number, march(day)),
   )
 }
 
@@ -243,11 +246,34 @@ fn Run.move_date(edit self, who: Who) {
 }
 
 fn Run.hand_over(edit self, who: Who, route: Int) {
-  (client, planner) = (@client(who), @anyone())
-  saved = @office.director.send(Server.bus_routes.to_edit(@id(route)))
-  edited = RouteDetails { ..saved, planner_id: id_of(@client(planner)) }
-  handing = Server.bus_routes.update(@id(route), Edit.of(saved, edited))
-  @compare(:hand_over, @model.hand_over(who, route, planner), () => _ = client.send(handing))
+  planner = @anyone()
+  @edit_route(:hand_over, who, route, Bus { ..@model.bus(route), planner })
+}
+
+// Its number keeps its digits, by which the model knows it.
+fn Run.retitle(edit self, who: Who, route: Int) {
+  number = "{route}{["", "A", "a"][@rng.below(3)]}"
+  name = ["Hillside", "Lakeside"][@rng.below(2)]
+  @edit_route(:retitle, who, route, Bus { ..@model.bus(route), number, name })
+}
+
+fn Run.edit_route(edit self, work: Work, who: Who, route: Int, bus: Bus) {
+  (client, saved) = (@client(who), @office.director.send(Server.bus_routes.to_edit(@id(route))))
+  edited = RouteDetails {
+    ..saved,
+    number: RouteNumber(bus.number),
+    name: PlaceName(bus.name),
+    planner_id: id_of(@client(bus.planner)),
+  }
+
+  editing = Server.bus_routes.update(@id(route), Edit.of(saved, edited))
+  @compare(work, @model.edit_route(who, route, bus), () => _ = client.send(editing))
+}
+
+fn Run.rename(edit self, who: Who) {
+  name = PersonName("Person {@rng.below(100)}")
+  helpers.rename(@client(who), name)
+  @model.names[who] = name
 }
 
 // A route that's retired is replaced, so that the district never runs out of them.
@@ -278,7 +304,7 @@ fn Run.next_day(edit self) {
 fn Run.step(edit self) {
   route = 1 + @rng.below(@route_ids.size)
   (planner, director) = (@usually(@model.bus(route).planner), @usually(:director))
-  match @rng.below(42) {
+  match @rng.below(45) {
     0..=1 => @add(:add, planner, route)
     2..=6 => @change_a_stop(:move, planner, route)
     7 => @empty_a_route(route)
@@ -307,6 +333,8 @@ fn Run.step(edit self) {
     34..=35 => for it in 1..=@route_ids.size { @retire(director, it) }
     36..=38 => @next_day()
     39..=40 => @close_and_add(route)
+    41..=42 => @retitle(director, route)
+    43 => @rename(planner)
     else => {
       kill()
       start([])
@@ -317,9 +345,11 @@ fn Run.step(edit self) {
 // ## What's shown
 
 fn place_of(stop: StopLabel) -> Place {
-  route = stop.route.number.to_int() else panic("routes are numbered")
+  route = stop.route.order().0
   Place { route, name: stop.name, minute: stop.time.minute, riders: stop.riders }
 }
+
+fn title_of(route: RouteLabel) -> Text { "{route.number} {route.name}" }
 
 fn by_name(places: [Place]) -> List<Place> {
   places.sorted_by(it => (it.name[..], it.route, it.minute, it.riders))
@@ -373,7 +403,8 @@ fn Run.check_sheets(self) {
     expect (sheet.status is :ready(_)) == bus.is_ready
     expect (sheet.status is :unchanged) == not @model.has_pending(route)
     expect sheet.note == bus.note and sheet.is_retired == bus.is_retired
-    expect sheet.planner.name.lower_ascii() == bus.planner.name
+    expect sheet.planner.name == @model.name_of(bus.planner)
+    expect title_of(sheet.route) == @model.title(route)
     expect served(sheet.editions.last()) == revised.filter(it => it.route == route)
     for edition in sheet.editions { @check_differences(route, edition) }
     for (day, places) in days {
@@ -393,7 +424,7 @@ fn Run.check_lists(self) {
 
   running = @model.buses.keys().filter(route => not @model.bus(route).is_retired)
   expect director.send(Server.bus_routes.list()).map(it => (it.route.number, it.stops))
-    == running.map(route => ("{route}", today.count(it => it.route == route)))
+    == running.map(route => (@model.bus(route).number, today.count(it => it.route == route)))
 
   shown = director.send(Server.board.board()).groups.map(group => {
     (group.routes.map(it => it.route.number), group.changes.size, group.is_ready)
@@ -402,10 +433,32 @@ fn Run.check_lists(self) {
   expected = Set.of(routes_in(@model.pending).map(route => {
     group = @model.group_with(route)
     routes = routes_in(group)
-    (routes.map(it => "{it}"), group.size, routes.all(it => @model.bus(it).is_ready))
+    (routes.map(it => @model.bus(it).number), group.size, routes.all(it => @model.bus(it).is_ready))
   }))
 
   expect shown.sorted() == expected.keys().sorted()
+}
+
+fn titles_in(effect: EffectLabel) -> Text {
+  match effect {
+    :add(stop) | :close(stop) => title_of(stop.route)
+    :alter(before, after) => "{title_of(before.route)} to {title_of(after.route)}"
+  }
+}
+
+fn record_shown(release: ShownRelease) -> List<Text> {
+  marks = release.sign_offs.map(it => "{title_of(it.route)} marked by {it.planner}")
+  changes = release.changes.map(it => "{titles_in(it.effect)} changed by {it.author}")
+  marks + changes.sorted() + ["released by {release.director}"]
+}
+
+fn Run.check_releases(self) {
+  shown = @office.director.send(Server.history.list(none)).releases
+  expect shown.size == min(@model.diary.size, 20)
+  for release in shown {
+    entry = @model.diary[release.number - 1]
+    expect release.starts == march(entry.day) and record_shown(release) == entry.record
+  }
 }
 
 test "whatever people do, each stop is on exactly one sheet on every day" with scenarios {
@@ -419,6 +472,7 @@ test "whatever people do, each stop is on exactly one sheet on every day" with s
       run.step()
       run.check_sheets()
       run.check_lists()
+      run.check_releases()
       if steps >= 500 and run.untried().is_empty() { break }
     }
 

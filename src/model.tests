@@ -6,12 +6,23 @@ pub type Who = director | ann | bo | cy
 
 // Routes are numbered from 1, and days as `march` does. A stop is known by its first name.
 pub data Place { route: Int, name: Text, minute: Int, riders: Int }
-pub data Revision { stop: Text, before: Place?, after: Place? }
-pub data Entry { revisions: List<Revision>, day: Int }
-pub data Bus { planner: Who, is_ready: Bool = false, note: Text = "", is_retired: Bool = false }
+pub data Revision { stop: Text, before: Place?, after: Place?, author: Who }
+
+// `record` is written once, and has each name that the list of releases should show.
+pub data Entry { revisions: List<Revision>, day: Int, record: List<Text> }
+
+pub data Bus {
+  number: Text,
+  name: Text = "Hillside",
+  planner: Who,
+  is_ready: Bool = false,
+  note: Text = "",
+  is_retired: Bool = false,
+}
 
 pub data Model {
   today: Int = 1,
+  names: Map<Who, Text> = Map(),
   buses: Map<Int, Bus> = Map(),
   first_places: Map<Text, Place?> = Map(),  // none for a stop that didn't come with its route
   pending: List<Revision> = [],
@@ -25,6 +36,8 @@ pub fn routes_in(revisions: [Revision]) -> List<Int> {
 }
 
 pub fn Model.bus(self, route: Int) -> Bus { @buses.get(route) else panic("there's no such route") }
+
+pub fn Model.name_of(self, who: Who) -> Text { @names.get(who) else panic("everyone has a name") }
 
 // Plays the diary forward to this day.
 pub fn Model.place_on(self, stop: Str, day: Int) -> Place? {
@@ -85,7 +98,7 @@ fn has_split_move(revisions: [Revision]) -> Bool {
 // Adds, moves, adjusts or closes a stop, or amends its pending change.
 pub fn Model.record(edit self, who: Who, stop: Str, wanted: Place?) -> Bool {
   before = if @first_places.has(stop) { @released_place(stop) } else { none }
-  revision = Revision { stop, before, after: wanted }
+  revision = Revision { stop, before, after: wanted, author: who }
   if before == wanted or not @plans_part_of(who, revision) { return false }
   if wanted is some(place) and @bus(place.route).is_retired { return false }
   if @pending_for(stop) is some(replaced) and not @may_withdraw(who, replaced) { return false }
@@ -153,9 +166,20 @@ pub fn Model.release(edit self, who: Who, route: Int, day: Int) -> Bool {
   if routes_in(revisions).any(it => not @bus(it).is_ready) { return false }
   if not @allows(@diary.size, revisions, day) { return false }
   for revision in revisions { @replace_pending(revision.stop, []) }
-  @diary.push(Entry { revisions, day })
+  @diary.push(Entry { revisions, day, record: @record_of(revisions, who) })
   true
 }
+
+fn Model.record_of(self, revisions: [Revision], director: Who) -> List<Text> {
+  marks = routes_in(revisions).map(it => "{@title(it)} marked by {@name_of(@bus(it).planner)}")
+  changes = revisions.map(revision => {
+    "{revision.routes().map(it => @title(it)).join(" to ")} changed by {@name_of(revision.author)}"
+  })
+
+  marks + changes.sorted() + ["released by {@name_of(director)}"]
+}
+
+pub fn Model.title(self, route: Int) -> Text { "{@bus(route).number} {@bus(route).name}" }
 
 pub fn Model.move_date(edit self, who: Who, at: Int, day: Int) -> Bool {
   if who is not :director or @diary[at].day <= @today { return false }
@@ -168,15 +192,16 @@ pub fn Model.move_date(edit self, who: Who, at: Int, day: Int) -> Bool {
 
 pub fn Model.add_route(edit self, planner: Who, stops: [(Text, Int, Int)]) {
   route = @buses.size + 1
-  @buses[route] = Bus { planner }
+  @buses[route] = Bus { number: "{route}", planner }
   for (name, minute, riders) in stops {
     @first_places[name] = Place { route, name, minute, riders }
   }
 }
 
-pub fn Model.hand_over(edit self, who: Who, route: Int, planner: Who) -> Bool {
+// `edited` may have another number, name or planner.
+pub fn Model.edit_route(edit self, who: Who, route: Int, edited: Bus) -> Bool {
   if who is not :director or @bus(route).is_retired { return false }
-  if planner != @bus(route).planner { @buses[route] = Bus { planner } }
+  if edited != @bus(route) { @buses[route] = Bus { ..edited, is_ready: false, note: "" } }
   true
 }
 
