@@ -13,8 +13,6 @@ The brief is silent on these. Each says what the app does today.
 - **Should disabling someone undo their marks?** It doesn't. They still count.
 - **When does a wait begin?** At the sheet's newest pending change, even if its mark was cleared
   later by a withdrawal or an edit, or taken back.
-- **Should a past release show the names of its day?** It shows each route's number and each person's
-  name as they are now.
 - **Which pasted lines should be read?** Between tabs, there have to be just three columns. Between
   commas, all but the first part and the last are the name. A time can't have seconds.
 
@@ -38,6 +36,7 @@ The brief is silent on these. Each says what the app does today.
 12. Nobody can record a move as a pending closing on one route and a pending addition of the same
     name on another. Case and extra spaces don't make a name different.
 13. Nobody joins by an invitation from someone who's no longer an active director.
+14. A release always names its routes and people as they were when it was made.
 
 ## Other rules
 Who may do what:
@@ -61,6 +60,9 @@ Changes and sheets:
 - A sheet has a tab for today, for each starting date to come, and for its pending changes. Past
   sheets aren't shown, but the list of releases has every change. A starting date's tab marks what
   differs from the day before.
+- The list of releases shows each route's number and name, and each person's name, as they were at
+  the moment of release. Where a route's number has changed since, it also says what that is now.
+  Every other screen uses today's names, including the board's "Coming up".
 - If someone changes a stop while your Amend dialog is open, the fields that you haven't touched take
   their values.
 - The board puts groups that wait for you first, and then those that are ready. A group of more
@@ -86,3 +88,4 @@ Saved data:
 - A closing and an addition that were both pending before rule 12 may stay, and be released. An
   amendment that would keep them a pair is refused.
 - An invitation from before rule 13 has no recorded sender, so it works until it expires.
+- A release from before rule 14 shows today's names.

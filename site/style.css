@@ -51,6 +51,8 @@ a.route-name:hover { text-decoration: underline }
 .group { padding: 0; overflow: hidden }
 .group > header { display: flex; flex-wrap: wrap; align-items: center; justify-content: space-between; gap: 0.5rem 1rem; margin: 0; padding: 1rem 1.25rem 0.85rem }
 .group > .tiles { margin: 0 1.25rem 1rem }
+.released-routes { display: flex; flex-wrap: wrap; gap: 0.4rem 1.25rem; margin: 0 1.25rem 1rem; padding: 0; list-style: none; overflow-wrap: anywhere }
+.released-routes li { display: flex; flex-wrap: wrap; align-items: center; gap: 0.25rem 0.5rem; margin: 0 }
 .group > header > hgroup h2 { font-size: 1.15rem }
 .group.is-ready { border-color: var(--success-mark) }
 .group.is-ready .verdict { color: var(--success); font-weight: 600 }

@@ -132,6 +132,32 @@ pub fn District.releases_after(self, day: Date) -> Map<Int, Release> {
   @releases.all_by(it => it.starts).after(Int(day.day_number())).to_map()
 }
 
+// What this release's routes and people are called today.
+pub fn District.names_in(self, release: Release) -> Names {
+  claim every id, _ in release.marks { result.has_route(self, id) }
+  claim every _, mark in release.marks { result.has_person(self, mark.planner_id) }
+  claim every _, change in release.changes { result.has_person(self, change.author_id) }
+  claim result.has_person(self, release.director_id)
+
+  var names = Names {}
+  names.people[release.director_id] = @person(release.director_id).name
+  for _, change in release.changes {
+    names.people[change.author_id] = @person(change.author_id).name
+  }
+
+  for route_id, mark in release.marks {
+    names.routes[route_id] = @route_name(route_id)
+    names.people[mark.planner_id] = @person(mark.planner_id).name
+  }
+
+  names
+}
+
+pub fn District.route_name(self, id: Str) -> RouteName {
+  route = @routes.get(id) else panic("a route is never removed")
+  RouteName { number: route.number, name: route.name }
+}
+
 // Whether any release has changed this stop.
 fn District.was_released(self, stop_id: Str) -> Bool {
   claim result == not @was_never_released(stop_id)

@@ -1,13 +1,15 @@
 // The groups that have been released.
 import time { Date }
 import server/backend { Now, ServerZone, User }
-import ./district { District, Release }
-import ./labels { ChangeLabel, RouteLabel }
+import ./district { District, Names, Release }
+import ./labels { ChangeLabel, Naming, RouteLabel }
 import ./state { State }
 import ./timetable { Window }
 
-pub data SignOff { route: RouteLabel, planner: Text }
+// `new_number` is the route's number today, if that has changed since the release.
+pub data SignOff { route: RouteLabel, planner: Text, new_number: Text? }
 
+// Its routes and people have the names that they had when it was made.
 pub data ShownRelease {
   key number: Int,
   starts: Date,
@@ -36,13 +38,14 @@ export query list(
   upcoming = district.releases_after(today)
   page = district.releases.all().reversed().page(before else "", page_size, (number, release) => {
     may_move = state.is_director(user) and release.starts > today
+    names = release.names else district.names_in(release)
     ShownRelease {
       number,
       starts: release.starts,
       has_started: release.starts <= today,
-      sign_offs: sign_offs(district, release),
-      changes: labels.changes(district, release.changes.values()),
-      director: district.person(release.director_id).name,
+      sign_offs: sign_offs(district, names, release),
+      changes: labels.changes(names, release.changes.values()),
+      director: names.person_name(release.director_id),
       at: release.at,
       may_move_within: if may_move {
         timetable.start_window(upcoming, number, release.route_ids(), today)
@@ -56,10 +59,14 @@ export query list(
 }
 
 // These name whoever marked each route ready, who may no longer be its planner.
-fn sign_offs(district: District, release: Release) -> List<SignOff> {
-  unsorted = release.marks.map((route_id, mark) => SignOff {
-    route: labels.route(district, route_id),
-    planner: district.person(mark.planner_id).name,
+fn sign_offs(district: District, names: Names, release: Release) -> List<SignOff> {
+  unsorted = release.marks.map((route_id, mark) => {
+    (route, number) = (names.route_label(route_id), district.route_name(route_id).number)
+    SignOff {
+      route,
+      planner: names.person_name(mark.planner_id),
+      new_number: if number != route.number { number } else { none },
+    }
   })
 
   unsorted.sorted_by(it => it.route.order())

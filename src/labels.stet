@@ -1,6 +1,6 @@
 // How the page is told about a person, a route, a stop or a change, wherever one is named.
 import time { TimeOfDay }
-import ./district { Change, District, Effect, Stop }
+import ./district { Change, District, Effect, Names, Stop }
 
 pub data PersonLabel { key id: Text, name: Text, is_active: Bool }
 pub data RouteLabel { key id: Text, number: Text, name: Text }
@@ -19,6 +19,28 @@ pub data ChangeLabel {
   recorded_at: Moment,
 }
 
+// Where a label's names come from. The District has today's, and a release has those of its day.
+pub trait Naming {
+  route_label(self, id: Str) -> RouteLabel
+  person_name(self, id: Str) -> Text
+}
+
+pub District is Naming {
+  fn route_label(self, id: Str) -> RouteLabel { route(self, id) }
+  fn person_name(self, id: Str) -> Text { @person(id).name }
+}
+
+pub Names is Naming {
+  fn route_label(self, id: Str) -> RouteLabel {
+    saved = @routes.get(id) else panic("a release names each of its routes")
+    RouteLabel { id, number: saved.number, name: saved.name }
+  }
+
+  fn person_name(self, id: Str) -> Text {
+    @people.get(id) else panic("a release names each of its people")
+  }
+}
+
 pub fn person(district: District, id: Str) -> PersonLabel {
   saved = district.person(id)
   PersonLabel { id, name: saved.name, is_active: saved.is_active }
@@ -29,7 +51,7 @@ pub fn planner_of(district: District, route_id: Str) -> PersonLabel {
 }
 
 pub fn route(district: District, id: Str) -> RouteLabel {
-  saved = district.routes.get(id) else panic("a route is never removed")
+  saved = district.route_name(id)
   RouteLabel { id, number: saved.number, name: saved.name }
 }
 
@@ -44,30 +66,30 @@ pub fn routes(district: District, ids: [Text]) -> List<RouteLabel> {
   ids.map(id => route(district, id)).sorted_by(it => it.order())
 }
 
-pub fn stop(district: District, saved: Stop) -> StopLabel {
+pub fn stop<N: Naming>(names: N, saved: Stop) -> StopLabel {
   Stop { route_id, name, time, riders } = saved
-  StopLabel { route: route(district, route_id), name, time, riders }
+  StopLabel { route: names.route_label(route_id), name, time, riders }
 }
 
-pub fn effect(district: District, saved: Effect) -> EffectLabel {
+pub fn effect<N: Naming>(names: N, saved: Effect) -> EffectLabel {
   match saved {
-    :add(added) => :add(stop(district, added))
-    :alter(before, after) => :alter(stop(district, before), stop(district, after))
-    :close(closed) => :close(stop(district, closed))
+    :add(added) => :add(stop(names, added))
+    :alter(before, after) => :alter(stop(names, before), stop(names, after))
+    :close(closed) => :close(stop(names, closed))
   }
 }
 
 // The oldest comes first.
-pub fn changes(district: District, saved: [Change]) -> List<ChangeLabel> {
-  saved.map(it => change(district, it)).sorted_by(it => it.recorded_at)
+pub fn changes<N: Naming>(names: N, saved: [Change]) -> List<ChangeLabel> {
+  saved.map(it => change(names, it)).sorted_by(it => it.recorded_at)
 }
 
-pub fn change(district: District, saved: Change) -> ChangeLabel {
+pub fn change<N: Naming>(names: N, saved: Change) -> ChangeLabel {
   ChangeLabel {
     id: saved.id,
-    effect: effect(district, saved.effect),
+    effect: effect(names, saved.effect),
     reason: saved.reason,
-    author: district.person(saved.author_id).name,
+    author: names.person_name(saved.author_id),
     recorded_at: saved.recorded_at,
   }
 }

@@ -458,6 +458,10 @@ fn Run.check_releases(self) {
   for release in shown {
     entry = @model.diary[release.number - 1]
     expect release.starts == march(entry.day) and record_shown(release) == entry.record
+    for it in release.sign_offs {
+      number = @model.bus(it.route.order().0).number
+      expect it.new_number == if number == it.route.number { none } else { some(number) }
+    }
   }
 }
 

@@ -63,11 +63,13 @@ export mutation release(
   seen.check_unchanged(version_of(district, seen.value.route_id, route_ids, changes))
 
   marks = marks_of(district, route_ids)
-  released = Release { starts, changes, marks, director_id: tx.user_id, at: tx.now }
+  var released = Release { starts, changes, marks, director_id: tx.user_id, at: tx.now }
+  released.names = district.names_in(released)
   number = district.next_release_number()
   today = district.record_today(local, tx.now)
   check_start(district, number, released.route_ids(), starts, today)
   prove released.is_signed()
+  prove groups.hangs_together(released.route_ids(), pending)
   prove if district.is_valid() { district.may_follow(released) }
   district.add_release(released)
   number

@@ -113,6 +113,21 @@ pub spec fn lists_just(ids: [Text], changes: Map<Text, Change>) -> Bool {
 // A planner's word that their route's revised sheet is ready.
 pub data Mark { planner_id: Text, at: Moment }
 
+pub data RouteName { number: RouteNumber, name: PlaceName }
+
+// What some routes and people were called at one moment, by their ids.
+pub data Names { routes: Map<Text, RouteName> = Map(), people: Map<Text, PersonName> = Map() }
+
+// Whether it has this route's number and name as the district does.
+pub fn Names.has_route(self, district: District, id: Str) -> Bool {
+  district.routes.get(id) is some(route)
+    and @routes.get(id) == RouteName { number: route.number, name: route.name }
+}
+
+pub fn Names.has_person(self, district: District, id: Str) -> Bool {
+  district.people.get(id) is some(person) and @people.get(id) == person.name
+}
+
 // A group that has been released. It keeps the mark that each of its routes had.
 pub data Release {
   starts: Date,
@@ -120,6 +135,7 @@ pub data Release {
   marks: Map<Text, Mark>,      // by route id
   director_id: Text,
   at: Moment,
+  names: Names? = none,  // none if it was made before releases kept them
 }
 
 pub fn Release.route_ids(self) -> Set<Text> {

@@ -206,6 +206,17 @@ pub fn carries_out_releases(was: District, now: District) -> Bool {
   })
 }
 
+pub fn records_names(was: District, now: District) -> Bool {
+  all_new_releases(was, now, release => {
+    names = release.names else return false
+    names.has_person(was, release.director_id)
+      and release.changes.all((_, change) => names.has_person(was, change.author_id))
+      and release.marks.all((route_id, mark) => {
+        names.has_route(was, route_id) and names.has_person(was, mark.planner_id)
+      })
+  })
+}
+
 pub fn loses_only_closed_stops(was: District, now: District) -> Bool {
   now.stops.all_changes(was.stops, (stop_id, _, new_stop) => {
     new_stop is not none or was.pending.get(stop_id)?.effect is some(:close(_))

@@ -176,6 +176,12 @@ pub State is saved_state.Stored {
     )
     proved require kept_numbers
 
+    kept_names = tx.keeps_rule(
+      "a release keeps the names that its routes and people have as it's made",
+      rules.records_names(was, now),
+    )
+    proved require kept_names
+
     kept_order =
       tx.keeps_rule("a route's releases start in order", rules.starts_releases_in_order(was, now))
     proved require kept_order

@@ -252,13 +252,15 @@ fn day(number: Int) -> Date {
 }
 
 fn release_of(district: District, stop_ids: [Str], route_ids: [Str], starts: Int = 5) -> Release {
-  Release {
+  release = Release {
     starts: day(starts),
     changes: district.pending.all().to_map().filter((id, _) => stop_ids.has(id)),
     marks: district.marks.all().to_map().filter((id, _) => route_ids.has(id)),
     director_id: "di",
     at: Moment.epoch(),
   }
+
+  Release { ..release, names: district.names_in(release) }
 }
 
 fn whole_chain(starts: Int = 5) -> Release {
@@ -334,7 +336,9 @@ fn broken_by_moving(days: [Int], number: Int, to: Int) -> Text? {
 test "what has been released is never rewritten" {
   rule = "what has been released is never rewritten"
   emptied = Release { ..whole_chain(), changes: Map() }
-  expect broken_rule(with_releases([5]), "di", it => it.releases.put(1, emptied)) == rule
+  unnamed = Release { ..whole_chain(), names: none }
+  expect broken_rule(with_releases([5]), "di", it => it.releases.put(1, each(emptied, unnamed)))
+    == rule
   expect broken_rule(with_releases([5]), "di", it => it.releases.remove(1)) == rule
 }
 
@@ -349,6 +353,25 @@ test "a release gets the next number, and names its director" {
   number = each(0, 2, 3)
   now.releases.insert(number, whole_chain())
   expect rules.appends_releases(was, now, "di") == (number == 2)
+}
+
+test "a release keeps the names that its routes and people have as it's made" {
+  rule = "a release keeps the names that its routes and people have as it's made"
+  unnamed = Release { ..whole_chain(), names: none }
+  expect broken_rule(ready_chain(), "di", it => it.add_release(unnamed)) == rule
+
+  // Cy has recorded a change, but marked nothing, and Ann has done the opposite.
+  var start = ready_chain()
+  start.people.insert("cy", Person { name: "Someone" })
+  start.pending.put("a", move("a", "b", "cy"))
+  stale = release_of(start, ["a", "b"], ["a", "b", "c"])
+  match each("ann", "cy", "di", "number", "name") {
+    "number" => start.routes.put("c", Route { ..start.route("c"), number: "9" })
+    "name" => start.routes.put("c", Route { ..start.route("c"), name: "Elsewhere" })
+    id => start.people.put(id, Person { name: "Someone else" })
+  }
+
+  expect broken_rule(start, "di", it => it.add_release(stale)) == rule
 }
 
 test "two dates that move at once can't pass each other" {
@@ -405,7 +428,7 @@ fn with_a_history() -> District {
   var district = sample()
   for (from, to, starts) in [("a", "b", 3), ("b", "c", 5)] {
     district.pending.put("a", move(from, to, "bo"))
-    for id in [from, to] { district.marks.put(id, mark_by("someone")) }
+    for id in [from, to] { district.marks.put(id, mark_by("bo")) }
     district.add_release(release_of(district, ["a"], [from, to], starts: starts))
   }
 

@@ -1,7 +1,8 @@
 // The groups that have been released, newest first.
 import icons { Icon }
 import locale
-import ../../src/history { ShownRelease }
+import ../../src/history { ShownRelease, SignOff }
+import ./badges { RouteLink }
 import ./change_map { ChangeMap }
 import ./change_text { route_list }
 import ./dates { long_day }
@@ -55,9 +56,25 @@ view ReleaseCard(release: ShownRelease) {
         }
       }
     </header>
+    <ReleasedRoutes sign_offs={release.sign_offs}/>
     <ChangeMap routes={@routes} changes={release.changes}/>
     <footer>
       "Marked ready by {locale.list(@planners)}. Released by {release.director} on {locale.moment_date(release.at)}."
     </footer>
   </article>
+}
+
+view ReleasedRoutes(sign_offs: List<SignOff>) {
+  <ul class="released-routes">
+    for sign_off in sign_offs key sign_off.route.id {
+      <li>
+        <RouteLink route={sign_off.route}/>
+        if sign_off.new_number is some(number) {
+          <span class="badge renumbered">
+            "Route {sign_off.route.number} is now Route {number}"
+          </span>
+        }
+      </li>
+    }
+  </ul>
 }
