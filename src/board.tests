@@ -1,13 +1,17 @@
 import calls { Seen }
 import test_tabs { css, wait }
-import server/scenarios
+import time
+import server/scenarios { TestClient, move_clock }
 import ./account { signed_in }
+import ./bus_routes { RouteDetails }
 import ./changes
 import ./helpers {
   line_of, stop_at, Office, add_stop, mark_ready, move_stop, open, open_office, open_sheet,
-  withdraw,
+  withdraw, open_two_routes,
 }
 import ./main { play }
+import ./people { id_of }
+import ./reminders
 
 test "the board starts empty" with scenarios, test_tabs {
   play(() => {
@@ -57,6 +61,39 @@ test "the board says who is holding up each group, and since when" with scenario
     expect tab.texts(css(".holdups .route-number")) == ["3", "5", "1", "4"]
     expect tab.texts(css(".holdups small"))
       == ["Holds up 1 group · changed 3 hours ago", "Holds up 2 groups · changed 1 hour ago"]
+  })
+}
+
+// Each planner who is waited on, with their routes, the day that their wait began, and whether a
+// reminder is shown.
+fn waits(client: TestClient) -> List<Text> {
+  client.send(Server.board.board()).holdups.map(it => {
+    numbers = it.routes.map(route => route.number).join(" and ")
+    reminder = if it.reminded is none { "" } else { ", reminded" }
+    "{it.planner.name}: {numbers} since {time.date(it.since)}{reminder}"
+  })
+}
+
+test "a wait begins when a mark is cleared, and again only for a new planner" with scenarios {
+  play(() => {
+    office = open_two_routes()
+    Office { director, ann, bo, .. } = office
+    for stop in ["Alder", "Birch"] { move_stop(ann, stop, from: "1", to: "2") }
+    director.send(Server.reminders.remind(id_of(bo)))
+    expect waits(director) == ["Ann: 1 since 2027-03-01", "Bo: 2 since 2027-03-01, reminded"]
+    mark_ready(bo, "2")
+
+    move_clock(9 * 24h)
+    withdraw(ann, "1", "Birch")
+    expect waits(director) == ["Ann: 1 since 2027-03-01", "Bo: 2 since 2027-03-10"]
+
+    move_clock(2 * 24h)
+    move_stop(ann, "Cedar", from: "1", to: "2")
+    expect waits(director) == ["Ann: 1 since 2027-03-01", "Bo: 2 since 2027-03-10"]
+
+    move_clock(24h)
+    office.edit_route("1", it => RouteDetails { ..it, planner_id: id_of(bo) })
+    expect waits(director) == ["Bo: 1 and 2 since 2027-03-10"]
   })
 }
 
