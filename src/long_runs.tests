@@ -5,7 +5,7 @@ import random
 import time { TimeOfDay }
 import server/scenarios { TestClient, kill, move_clock, start }
 import ./account { signed_in }
-import ./board
+import ./board { Holdup }
 import ./bus_routes { RouteDetails }
 import ./changes { StopDetails, StopVersion }
 import ./district { PersonName, PlaceName, Reason, Riders, RouteNumber }
@@ -17,6 +17,7 @@ import ./main { play }
 import ./model { Bus, Model, Place, Who, routes_in }
 import ./people { id_of }
 import ./releases
+import ./reminders
 import ./reviews
 import ./sheets { Sheet }
 import ./stops
@@ -31,6 +32,7 @@ type Work =
   | mark
   | take_back
   | note
+  | remind
   | release
   | move_date
   | hand_over
@@ -224,6 +226,11 @@ fn Run.mark_all(edit self) {
   for route in routes_in(@model.pending) { @review(:mark, @model.bus(route).planner, route) }
 }
 
+fn Run.remind(edit self, who: Who, planner: Who) {
+  (client, reminding) = (@client(who), Server.reminders.remind(id_of(@client(planner))))
+  @compare(:remind, @model.remind(who, planner), () => client.send(reminding))
+}
+
 // A day near the last one is sometimes too early, and sometimes makes a tie.
 fn Run.some_day(edit self) -> Int { @model.last_day() - 1 + @rng.below(4) }
 
@@ -302,9 +309,10 @@ fn Run.next_day(edit self) {
 }
 
 fn Run.step(edit self) {
+  @model.step += 1
   route = 1 + @rng.below(@route_ids.size)
   (planner, director) = (@usually(@model.bus(route).planner), @usually(:director))
-  match @rng.below(45) {
+  match @rng.below(47) {
     0..=1 => @add(:add, planner, route)
     2..=6 => @change_a_stop(:move, planner, route)
     7 => @empty_a_route(route)
@@ -335,6 +343,7 @@ fn Run.step(edit self) {
     39..=40 => @close_and_add(route)
     41..=42 => @retitle(director, route)
     43 => @rename(planner)
+    44..=45 => @remind(director, planner)
     else => {
       kill()
       start([])
@@ -426,7 +435,9 @@ fn Run.check_lists(self) {
   expect director.send(Server.bus_routes.list()).map(it => (it.route.number, it.stops))
     == running.map(route => (@model.bus(route).number, today.count(it => it.route == route)))
 
-  shown = director.send(Server.board.board()).groups.map(group => {
+  whole_board = director.send(Server.board.board())
+  @check_waits(whole_board.holdups)
+  shown = whole_board.groups.map(group => {
     (group.routes.map(it => it.route.number), group.changes.size, group.is_ready)
   })
 
@@ -437,6 +448,19 @@ fn Run.check_lists(self) {
   }))
 
   expect shown.sorted() == expected.keys().sorted()
+}
+
+fn Run.check_waits(self, holdups: [Holdup]) {
+  expect holdups.size == Who.all.count(who => @model.longest_wait(who) is not none)
+  var last_step = 0
+  for holdup in holdups {
+    planner = @model.bus(holdup.routes[0].order().0).planner
+    since = @model.longest_wait(planner) else panic("nothing is waiting for them")
+    expect time.date(holdup.since) == march(since.day) and since.step >= last_step
+    expect (holdup.reminded is not none)
+      == (@model.reminded.get(planner) is some(sent) and sent.step > since.step)
+    last_step = since.step
+  }
 }
 
 fn titles_in(effect: EffectLabel) -> Text {

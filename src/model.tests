@@ -11,22 +11,28 @@ pub data Revision { stop: Text, before: Place?, after: Place?, author: Who }
 // `record` is written once, and has each name that the list of releases should show.
 pub data Entry { revisions: List<Revision>, day: Int, record: List<Text> }
 
+// Steps are counted through the whole run, so they order what happens within a day.
+pub data Time { day: Int, step: Int }
+
 pub data Bus {
   number: Text,
   name: Text = "Hillside",
   planner: Who,
   is_ready: Bool = false,
+  waiting_since: Time? = none,
   note: Text = "",
   is_retired: Bool = false,
 }
 
 pub data Model {
   today: Int = 1,
+  step: Int = 0,
   names: Map<Who, Text> = Map(),
   buses: Map<Int, Bus> = Map(),
   first_places: Map<Text, Place?> = Map(),  // none for a stop that didn't come with its route
   pending: List<Revision> = [],
   diary: List<Entry> = [],
+  reminded: Map<Who, Time> = Map(),
 }
 
 pub fn Revision.routes(self) -> List<Int> { [@before, @after].filter_map(it => it?.route) }
@@ -36,6 +42,8 @@ pub fn routes_in(revisions: [Revision]) -> List<Int> {
 }
 
 pub fn Model.bus(self, route: Int) -> Bus { @buses.get(route) else panic("there's no such route") }
+
+fn Model.now(self) -> Time { Time { day: @today, step: @step } }
 
 pub fn Model.name_of(self, who: Who) -> Text { @names.get(who) else panic("everyone has a name") }
 
@@ -120,8 +128,15 @@ fn Model.replace_pending(edit self, stop: Str, revisions: [Revision]) {
   @pending.extend(revisions)
   for route in touched {
     note = if @has_pending(route) { @bus(route).note } else { "" }
-    @buses[route] = Bus { ..@bus(route), is_ready: false, note }
+    @buses[route] = Bus { ..@bus(route), note }
+    @clear_mark(route)
   }
+}
+
+// A sheet that was already waiting goes on with that wait.
+fn Model.clear_mark(edit self, route: Int) {
+  waiting_since = if @has_pending(route) { some(@bus(route).waiting_since else @now()) } else { none }
+  @buses[route] = Bus { ..@bus(route), is_ready: false, waiting_since }
 }
 
 // ## Reviews
@@ -132,19 +147,33 @@ fn Model.may_review(self, who: Who, route: Int) -> Bool {
 
 pub fn Model.mark(edit self, who: Who, route: Int) -> Bool {
   if not @may_review(who, route) { return false }
-  @buses[route] = Bus { ..@bus(route), is_ready: true, note: "" }
+  @buses[route] = Bus { ..@bus(route), is_ready: true, waiting_since: none, note: "" }
   true
 }
 
 pub fn Model.take_back(edit self, who: Who, route: Int) -> Bool {
   if not @may_review(who, route) { return false }
-  @buses[route] = Bus { ..@bus(route), is_ready: false }
+  @clear_mark(route)
   true
 }
 
 pub fn Model.set_note(edit self, who: Who, route: Int, note: Str) -> Bool {
   if not @may_review(who, route) or @bus(route).is_ready { return false }
   @buses[route] = Bus { ..@bus(route), note }
+  true
+}
+
+// When the longest of this planner's waits began, if they have any.
+pub fn Model.longest_wait(self, planner: Who) -> Time? {
+  waits = @buses.values().filter(it => it.planner == planner).filter_map(it => it.waiting_since)
+  waits.min_by(it => it.step)
+}
+
+// Less than an hour passes in each day of a run.
+pub fn Model.remind(edit self, who: Who, planner: Who) -> Bool {
+  if who is not :director or @longest_wait(planner) is none { return false }
+  if @reminded.get(planner)?.day == @today { return false }
+  @reminded[planner] = @now()
   true
 }
 
@@ -201,7 +230,10 @@ pub fn Model.add_route(edit self, planner: Who, stops: [(Text, Int, Int)]) {
 // `edited` may have another number, name or planner.
 pub fn Model.edit_route(edit self, who: Who, route: Int, edited: Bus) -> Bool {
   if who is not :director or @bus(route).is_retired { return false }
-  if edited != @bus(route) { @buses[route] = Bus { ..edited, is_ready: false, note: "" } }
+  if edited == @bus(route) { return true }
+  waiting_since = if edited.planner == @bus(route).planner { edited.waiting_since } else { none }
+  @buses[route] = Bus { ..edited, waiting_since, note: "" }
+  @clear_mark(route)
   true
 }
 
