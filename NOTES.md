@@ -11,8 +11,6 @@ The brief is silent on these. Each says what the app does today.
 - **May a release be undone?** No. Its date can move until it starts, and after that it takes new
   changes to put things back.
 - **Should disabling someone undo their marks?** It doesn't. They still count.
-- **When does a wait begin?** At the sheet's newest pending change, even if its mark was cleared
-  later by a withdrawal or an edit, or taken back.
 - **Which pasted lines should be read?** Between tabs, there have to be just three columns. Between
   commas, all but the first part and the last are the name. A time can't have seconds.
 
@@ -65,6 +63,11 @@ Changes and sheets:
   Every other screen uses today's names, including the board's "Coming up".
 - If someone changes a stop while your Amend dialog is open, the fields that you haven't touched take
   their values.
+- A sheet's wait begins when it goes from ready, or from having no changes, to waiting, whatever the
+  cause. It begins again when the route gets another planner, and nothing else restarts it. The sheet
+  itself says when its latest change was recorded.
+- "Waiting on" says when each planner's longest wait began and how long ago that was, and puts the
+  longest first. It shows a reminder only if it was sent since then.
 - The board puts groups that wait for you first, and then those that are ready. A group of more
   than ten routes has no diagram.
 
@@ -89,3 +92,4 @@ Saved data:
   amendment that would keep them a pair is refused.
 - An invitation from before rule 13 has no recorded sender, so it works until it expires.
 - A release from before rule 14 shows today's names.
+- A sheet that was waiting before waits were saved counts from the newest change that it had then.

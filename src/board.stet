@@ -158,7 +158,8 @@ fn holdups(district: District, shown: [Group]) -> List<Holdup> {
   for group in shown {
     var counted = Set<Text>()
     for GroupRoute { route, planner, status, .. } in group.routes {
-      :waiting(since) = status else continue
+      if status is not :waiting(_) { continue }
+      since = district.wait_began(route.id)
       edit holdup =
         by_planner.get_or_insert(planner.id, Holdup { planner, routes: [], groups: 0, since })
       holdup.routes.push(route)

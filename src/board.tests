@@ -59,8 +59,12 @@ test "the board says who is holding up each group, and since when" with scenario
     expect tab.texts(css(".tile.is-ready .route-number")) == ["2"]
     expect tab.texts(css(".holdups .person-name")) == ["Cy", "Ann"]
     expect tab.texts(css(".holdups .route-number")) == ["3", "5", "1", "4"]
-    expect tab.texts(css(".holdups small"))
-      == ["Holds up 1 group · changed 3 hours ago", "Holds up 2 groups · changed 1 hour ago"]
+    expect tab.texts(css(".holdups small")) == [
+      "Holds up 1 group",
+      "Waiting since Mar 1, 2027 · 3 hours ago",
+      "Holds up 2 groups",
+      "Waiting since Mar 1, 2027 · 1 hour ago",
+    ]
   })
 }
 
@@ -94,6 +98,22 @@ test "a wait begins when a mark is cleared, and again only for a new planner" wi
     move_clock(24h)
     office.edit_route("1", it => RouteDetails { ..it, planner_id: id_of(bo) })
     expect waits(director) == ["Bo: 1 and 2 since 2027-03-10"]
+  })
+}
+
+test "the board gives a sheet's whole wait, and the sheet its latest change"
+    with scenarios, test_tabs {
+  play(() => {
+    office = open_two_routes()
+    move_stop(office.ann, "Birch", from: "1", to: "2")
+    mark_ready(office.ann, "1")
+    move_clock(3 * 24h)
+    move_stop(office.bo, "Birch", from: "1", to: "2")  // an amendment of its only change
+    mark_ready(office.ann, "1")
+    move_clock(2h)
+    expect open(office.director, "/").is_visible("Waiting since Mar 1, 2027 · 3 days ago")
+    expect open_sheet(office.bo, "2")
+      .is_visible("This sheet has 1 pending change, the latest from 2 hours ago.")
   })
 }
 

@@ -3,6 +3,7 @@ part audit
 part continuity
 part edits
 part rows
+part waits
 
 import calls
 import time { Date, TimeOfDay }
@@ -21,6 +22,7 @@ pub data District {
   pending: store.Table<Text, Change> = store.Table(),  // by stop id, so a stop has at most one
   marks: store.Table<Text, Mark> = store.Table(),  // by route id
   notes: store.Table<Text, Reason> = store.Table(),  // why a sheet isn't ready yet, by route id
+  waits: store.Table<Text, Moment> = store.Table(),  // when each began, by route id
   reminded: store.Table<Text, Moment> = store.Table(),  // by planner id
   releases: store.Table<Int, Release, store.InMemory, ReleaseIndexes> = store.Table(),  // from 1
 

@@ -312,7 +312,7 @@ fn Run.step(edit self) {
   @model.step += 1
   route = 1 + @rng.below(@route_ids.size)
   (planner, director) = (@usually(@model.bus(route).planner), @usually(:director))
-  match @rng.below(47) {
+  match @rng.below(50) {
     0..=1 => @add(:add, planner, route)
     2..=6 => @change_a_stop(:move, planner, route)
     7 => @empty_a_route(route)
@@ -339,11 +339,11 @@ fn Run.step(edit self) {
     31..=32 => @move_date(director)
     33 => @hand_over(director, route)
     34..=35 => for it in 1..=@route_ids.size { @retire(director, it) }
-    36..=38 => @next_day()
-    39..=40 => @close_and_add(route)
-    41..=42 => @retitle(director, route)
-    43 => @rename(planner)
-    44..=45 => @remind(director, planner)
+    36..=37 => @close_and_add(route)
+    38..=39 => @retitle(director, route)
+    40 => @rename(planner)
+    41..=42 => @remind(director, planner)
+    43..=48 => @next_day()
     else => {
       kill()
       start([])

@@ -135,7 +135,12 @@ fn Model.replace_pending(edit self, stop: Str, revisions: [Revision]) {
 
 // A sheet that was already waiting goes on with that wait.
 fn Model.clear_mark(edit self, route: Int) {
-  waiting_since = if @has_pending(route) { some(@bus(route).waiting_since else @now()) } else { none }
+  waiting_since = if @has_pending(route) {
+    some(@bus(route).waiting_since else @now())
+  } else {
+    none
+  }
+
   @buses[route] = Bus { ..@bus(route), is_ready: false, waiting_since }
 }
 

@@ -4,13 +4,12 @@ import server/backend { Tx, User }
 import ./district { Change, District, Mark, Reason, lists_just }
 import ./state { State, check_may_review }
 
-pub type Status = unchanged | waiting(since: Moment) | ready(since: Moment)
+pub type Status = unchanged | waiting(latest_change: Moment) | ready(since: Moment)
 
 pub fn status_of(district: District, route_id: Str) -> Status {
   status_among(district, district.pending.all().values(), route_id)
 }
 
-// A sheet that isn't ready counts as waiting from when its newest change was recorded.
 pub fn status_among(district: District, changes: [Change], route_id: Str) -> Status {
   on_route = changes.filter(change => change.effect.touches(route_id))
   newest = on_route.map(change => change.recorded_at).max() else return :unchanged

@@ -33,6 +33,10 @@ pub State is saved_state.Stored {
   keeps_jobs = true
   staff_role = Role.director.rank()
 
+  fn add_to_change(before: State, edit after: State, edit tx: saved_state.Tx) {
+    after.district.time_waits(before.district, tx.now)
+  }
+
   // This runs after every change, whichever mutation made it. If a rule is broken, nothing is
   // saved. `stet prove` shows that no mutation can break one that has a `proved require`.
   fn rules(before: State, after: State, edit tx: saved_state.Tx) {

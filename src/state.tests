@@ -232,6 +232,24 @@ test "editing a route clears its mark" {
     == "any change to a route clears its mark"
 }
 
+test "a wait from before they were saved counts from its newest change, and then stays put" {
+  (monday, tuesday, today) = (Moment.epoch(), Moment.epoch() + 24h, Moment.epoch() + 48h)
+  var was = sample()
+  was.pending.put("a", Change { ..move("a", "b", "ann"), recorded_at: monday })
+  was.pending.put("c", Change { ..move("c", "b", "bo"), recorded_at: tuesday })
+  expect was.wait_began("a") == monday and was.wait_began("b") == tuesday
+
+  var now = copy was
+  if each(true, false) {
+    now.remove_change("c")
+  } else {
+    now.put_change("b", Change { ..move("b", "a", "bo"), recorded_at: today })
+  }
+
+  now.time_waits(was, today)
+  expect now.wait_began("a") == monday and now.wait_began("b") == tuesday
+}
+
 // ## Releases
 
 // Routes a, b and c are chained by two moves, and all three are ready.

@@ -1,5 +1,6 @@
 // The first screen, which has every group that's waiting to be released.
 import icons { Icon }
+import locale
 import widgets/relative_time { RelativeTime }
 import ../../src/account { Me }
 import ../../src/board { Board, Holdup }
@@ -72,8 +73,9 @@ view Holdups(holdups: List<Holdup>, me: Me) {
           <span class="chips">
             for route in holdup.routes { <RouteChip route={route}/> }
           </span>
+          <small>"Holds up {holdup.groups.with_noun("group", "groups")}"</small>
           <small>
-            "Holds up {holdup.groups.with_noun("group", "groups")} · changed "
+            "Waiting since {locale.moment_date(holdup.since)} · "
             <RelativeTime at={holdup.since} is_past={true}/>
           </small>
           <Reminding holdup={holdup} me={me}/>

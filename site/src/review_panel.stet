@@ -22,14 +22,14 @@ pub view ReviewPanel(sheet: Sheet) {
         <h2>"No pending changes"</h2>
         <p>"There's nothing on this sheet to review."</p>
       }
-      :waiting(since) => {
+      :waiting(latest_change) => {
         <h2>
           <Icon name={icons.hourglass}/>
           if sheet.is_mine { "Waiting for you" } else { "Waiting for {sheet.planner.name}" }
         </h2>
         <p>
           "This sheet has {@changes}, the latest from "
-          <RelativeTime at={since} is_past={true}/> "."
+          <RelativeTime at={latest_change} is_past={true}/> "."
         </p>
         if sheet.is_mine {
           <button class="primary" on.click={await Server.reviews.mark_ready(@decision.seen)}>
