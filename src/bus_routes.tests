@@ -45,6 +45,21 @@ test "a route needs a number of its own, and a planner who can sign in" with sce
   })
 }
 
+test "a route is added only if each pasted line can be read" with scenarios {
+  unreadable = each("7:05:30, Elm, 4", "7:05, Elm, 4, 12")
+  play(() => {
+    director = signed_in("director")
+    route = route_for(id_of(director), "1")
+    lines = "7:05:00 AM, Elm, 4\n14:45:00, Oak, 2\n7:10, Elm St, Apt 4, 12"
+    expect director.send(Server.bus_routes.add(route, "{lines}\n{unreadable}")) fails e
+      and e.message.starts_with("Line 4 needs")
+    expect director.send(Server.bus_routes.list()).is_empty()
+
+    _ = director.send(Server.bus_routes.add(route, lines))
+    expect helpers.summary(director, "1") == "Elm, Elm St, Apt 4, Oak: 18 riders"
+  })
+}
+
 test "a route's new planner has to mark it ready themselves" with scenarios, test_tabs {
   play(() => {
     office = open_office()

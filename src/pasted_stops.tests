@@ -32,6 +32,16 @@ test "a line that can't be read is named" {
   expect read_stops("7:00, Oak, 1\n\n{line}", "a") fails UnreadableLine { number: 3 }
 }
 
+test "a time may have seconds, if they're 00" {
+  expect read_back("7:05:00 AM, Elm, 4\n14:45:00, Oak, 2") == ["7h5 Elm (4)", "14h45 Oak (2)"]
+  expect read_back("7:05:30, Elm, 4") fails UnreadableLine { number: 1 }
+}
+
+test "with commas, a second number isn't taken for part of the name" {
+  expect read_back("7:10, Elm St, Apt 4, 12") == ["7h10 Elm St, Apt 4 (12)"]
+  expect read_back("7:05, Elm, 4, 12") fails UnreadableLine { number: 1 }
+}
+
 test "a spreadsheet's fourth column isn't taken for the riders" {
   expect read_stops(each("7:05\tElm St\t4\t12", "7:05\tElm St\t\t12"), "a") fails UnreadableLine {
     number: 1,
