@@ -67,6 +67,39 @@ test "a spreadsheet's row is read only if its cells are a time, a name and a num
   }
 }
 
+table Part | typed: Str               | is_whole_number: Bool {
+  words    | "Elm St"                 | false
+  mixed    | "Apt 4"                  | false
+  number   | "4"                      | true
+  padded   | "\u{a0}007"              | true
+  huge     | "9999999999999999999999" | true
+}
+
+// This tries every line that has up to three parts between its time and its riders.
+test "between commas, all the middle parts are the name, unless several end with a number" {
+  middle = List.filled_by(each(1..=3), _ => Part.all[each(0..Part.all.size)])
+  name = middle.map(it => Text(it.typed)).join(", ")
+  if middle is [_, .., last] and last.is_whole_number {
+    expect read_back("7:05, {name}, 12") fails UnreadableLine { number: 1 }
+  } else {
+    expect read_back("7:05, {name}, 12") == ["7h5 {unicode.trim(name)} (12)"]
+  }
+}
+
+test "a time on either clock is read if it has no seconds, or they're 00" {
+  (hour, minute) = (each(0..24), each(0, 5, 59))
+  seconds = each("", ":00", ":", ":0", ":01", ":30", ":000", ":00:00", ":00.5")
+  rest = "{minute.zero_pad(2)}{seconds}"
+  typed =
+    each("{hour}:{rest}", "{(hour + 11) % 12 + 1}:{rest} {if hour < 12 { "AM" } else { "PM" }}")
+  line = [typed, "Elm", "4"].join(each(", ", "\t"))
+  if seconds is "" | ":00" {
+    expect read_back(line) == ["{hour}h{minute} Elm (4)"]
+  } else {
+    expect read_back(line) fails UnreadableLine { number: 1 }
+  }
+}
+
 test "any text is either read or refused" (text: Text) {
   _ = read_stops(text, "a") catch _ { return }
 }
