@@ -11,8 +11,6 @@ The brief is silent on these. Each says what the app does today.
 - **May a release be undone?** No. Its date can move until it starts, and after that it takes new
   changes to put things back.
 - **Should disabling someone undo their marks?** It doesn't. They still count.
-- **Which pasted lines should be read?** Between tabs, there have to be just three columns. Between
-  commas, all but the first part and the last are the name. A time can't have seconds.
 
 ## Rules that must always hold
 1. Pending changes that share a route, directly or through other changes, are one group. A group is
@@ -80,6 +78,11 @@ Routes and people:
   they sent and who hasn't accepted it. Such a person keeps any routes. To let them in, a director
   enables them and invites them again. Enabling the sender enables nobody else.
 - A planner can be reminded once an hour. The mail names their waiting routes, and no stops.
+
+Pasted stops:
+- Between tabs, there have to be just three columns. Between commas, all but the first part and the
+  last are the name, but a line of four or more parts is refused if its last two are whole numbers.
+- A time may have seconds only if they're 00.
 
 Dates:
 - A starting date is from tomorrow to a year ahead. Days follow the server's time zone.

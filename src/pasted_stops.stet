@@ -31,6 +31,10 @@ fn read_stop(line: Str, route_id: Str) -> Stop? {
 
   // There's a fourth column, and no telling which has the riders.
   if name.has('\t') { return none }
+  if separator == ',' and name.cut_last(',').1 is some(part) and is_whole_number(part) {
+    return none
+  }
+
   Stop {
     route_id,
     name: try PlaceName.of(unicode.trim(name)),
@@ -39,11 +43,17 @@ fn read_stop(line: Str, route_id: Str) -> Stop? {
   }
 }
 
-// Reads "7:05", "14:45" or "2:45 PM".
+fn is_whole_number(text: Str) -> Bool {
+  digits = unicode.trim(text)
+  not digits.is_empty() and digits.bytes.all(c => c.is_digit())
+}
+
+// Reads "7:05", "14:45", "2:45 PM" or "2:45:00 PM".
 fn read_time(text: Str) -> TimeOfDay? {
   typed = unicode.trim(text).lower_ascii()
   (morning, afternoon) = (typed.strip_suffix("am"), typed.strip_suffix("pm"))
-  (hours, some(minutes)) = unicode.trim(morning else afternoon else typed).cut(':') else return none
+  (hours, some(rest)) = unicode.trim(morning else afternoon else typed).cut(':') else return none
+  minutes = rest.strip_suffix(":00") else rest
   if minutes.size != 2 { return none }
   (hour, minute) = (try hours.parse_digits(10), try minutes.parse_digits(10))
   if morning is none and afternoon is none { return TimeOfDay.of(hour, minute, 0) }
