@@ -1,16 +1,7 @@
 # Notes
 
 ## Open questions
-The brief is silent on these. Each says what the app does today.
-
-- **May a director also plan routes?** Yes. So a director can give a route to themselves and then
-  mark it ready, which is the way past a planner who is away. The release records who marked it.
-- **Does a route have an afternoon run?** A sheet has one run, with one pickup time for each stop.
-  An afternoon run that differs has to be a route of its own.
-- **Which days are school days?** The app has no calendar, so a group may start on any day.
-- **May a release be undone?** No. Its date can move until it starts, and after that it takes new
-  changes to put things back.
-- **Should disabling someone undo their marks?** It doesn't. They still count.
+None.
 
 ## Rules that must always hold
 1. Pending changes that share a route, directly or through other changes, are one group. A group is
@@ -41,13 +32,16 @@ Who may do what:
   if it touches a route of theirs, so either planner can propose a move, and either can refuse it.
 - A **director** also adds, edits and retires routes, chooses their planners, withdraws any change,
   releases groups, sends reminders, and invites and disables people. Only directors see email addresses.
+- A director may plan routes. So they can give a route to themselves and then mark it ready, which
+  is the way past a planner who is away. The release records who marked it.
 
 Changes and sheets:
 - A change adds a stop, closes one, moves one to another route, or adjusts its name, time or riders.
 - A stop has at most one pending change. Amending it replaces it, and counts as a new change.
 - A closing and an addition of one name are refused even if other changes join their routes. The
   message names the other route and its planner. Such a pair is allowed on one route.
-- A sheet lists its stops in order of pickup time.
+- A sheet has one run, and lists its stops in order of pickup time. An afternoon run that differs
+  has to be a route of its own.
 - More riders than seats is a warning, and stops nothing.
 - A planner can take back their mark until the group is released. Only a sheet that has pending
   changes can be marked, and a release uses the mark up.
@@ -72,8 +66,8 @@ Changes and sheets:
 Routes and people:
 - No two running routes have the same number, whatever its case.
 - Retiring a route frees its number.
-- A disabled planner keeps their routes and marks until a director hands the routes on. An
-  invitation can't be withdrawn while its planner has routes.
+- A disabled planner keeps their routes until a director hands them on, and their marks still count.
+- An invitation can't be withdrawn while its planner has routes.
 - Disabling a director, or making them a planner, also disables everyone whose latest invitation
   they sent and who hasn't accepted it. Such a person keeps any routes. To let them in, a director
   enables them and invites them again. Enabling the sender enables nobody else.
@@ -86,6 +80,9 @@ Pasted stops:
 
 Dates:
 - A starting date is from tomorrow to a year ahead. Days follow the server's time zone.
+- A group may start on any day of the week or year. The app has no school calendar.
+- A release can't be undone. Its date can move until it starts, and it takes new changes to put
+  things back.
 - The date that's suggested is the first Monday that's allowed, or the first day if no Monday is.
 
 Saved data:

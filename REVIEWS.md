@@ -31,7 +31,8 @@ The worst comes first.
 | A route's last release starts on the last day allowed | That day is suggested | It suggested the Monday after, and then refused it |
 
 ### For the owner to decide
-Each of these was tried, and is as it was. NOTES.md has them as open questions.
+The review left each of these as it was. The owner has since decided them all, and NOTES.md has the
+rules that now hold.
 
 1. **A stop can still lose its bus if it's closed on one route and added to another.** Ann closed
    Birch and Bo added a Birch. Those were two groups, and hers was released without his. The app
