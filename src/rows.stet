@@ -91,6 +91,14 @@ pub fn Effect.touches(self, route_id: Str) -> Bool {
 // Whether one closes a stop and the other adds one of that name to another route. That's a move in
 // two halves, and either could be released without the other.
 pub fn Effect.splits_a_move(self, other: Effect) -> Bool {
+  claim if self is :close(closed) and other is :add(added) and closed.name == added.name {
+    result == (closed.route_id != added.route_id)
+  }
+
+  claim if self is :add(added) and other is :close(closed) and closed.name == added.name {
+    result == (closed.route_id != added.route_id)
+  }
+
   match (self, other) {
     (:close(closed), :add(added)) | (:add(added), :close(closed)) =>
       closed.route_id != added.route_id and place_key(closed.name) == place_key(added.name)
