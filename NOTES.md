@@ -56,8 +56,8 @@ Changes and sheets:
 - If someone changes a stop while your Amend dialog is open, the fields that you haven't touched take
   their values.
 - A sheet's wait begins when it goes from ready, or from having no changes, to waiting, whatever the
-  cause. It begins again when the route gets another planner, and nothing else restarts it. The sheet
-  itself says when its latest change was recorded.
+  cause. It begins again when the route gets another planner, and nothing else restarts it. The
+  sheet itself says when its latest change was recorded.
 - "Waiting on" says when each planner's longest wait began and how long ago that was, and puts the
   longest first. It shows a reminder only if it was sent since then.
 - The board puts groups that wait for you first, and then those that are ready. A group of more
@@ -70,7 +70,8 @@ Routes and people:
 - An invitation can't be withdrawn while its planner has routes.
 - Disabling a director, or making them a planner, also disables everyone whose latest invitation
   they sent and who hasn't accepted it. Such a person keeps any routes. To let them in, a director
-  enables them and invites them again. Enabling the sender enables nobody else.
+  enables them and invites them again. Enabling the sender enables nobody else. A link that still
+  reaches them from the old invitation is refused, and says to ask to be invited again.
 - A planner can be reminded once an hour. The mail names their waiting routes, and no stops.
 
 Pasted stops:
