@@ -1,22 +1,27 @@
 # Notes
 
 ## Open questions
-None.
+- Should a planner who agrees also be shown the sheet between two releases that start on one day?
+  It only runs if a director later moves those dates apart. For now they're shown one sheet for each
+  date, and their agreement holds however the dates move.
 
 ## Rules that must always hold
 1. Pending changes that share a route, directly or through other changes, are one group. A group is
    released whole and by itself, with one starting date, or not at all.
 2. A group is released only by a director, and only when every route in it is marked ready.
-3. Only a route's planner can mark it ready, take that mark back, or write its note.
+3. Only a route's planner can mark it ready, take that mark back, give or drop its agreement, or
+   write its note.
 4. Any new change to a route clears its mark. So does withdrawing one, or editing the route.
 5. A moved stop is never left unserved: it's on its old route until the starting date, and on its
-   new route from that date.
+   new route from that date. Whichever release goes first, it's never on two routes.
 6. A stop on a route's sheet changes only by a release. A new route comes with the stops that it
    already serves, which count from that moment.
-7. A release never starts in the past, or before an earlier release of one of its routes.
+7. A release never starts in the past. A group starts ahead of one released before it only if they
+   change no stop in common, and the planner of every route that they share agreed.
 8. What has been released is never rewritten, and nor is the date of a release that has started.
 9. Nobody marks a sheet ready, takes its mark back or releases a group if that has changed since they
-   saw it. A new number, name or count of seats for one of its routes is such a change.
+   saw it. A new number, name or count of seats for one of its routes is such a change. An
+   agreement is also refused if the route's coming dates have changed.
 10. Only people whom a director has invited can see where children wait for a bus.
 11. A route is retired only once it has no stops, no pending changes and no release yet to start.
     That can't be undone.
@@ -24,6 +29,8 @@ None.
     name on another. Case and extra spaces don't make a name different.
 13. Nobody joins by an invitation from someone who's no longer an active director.
 14. A release always names its routes and people as they were when it was made.
+15. Moving a date never changes the order of two releases that share a route. One may reach the
+    other's date, and go back, but not pass it.
 
 ## Other rules
 Who may do what:
@@ -63,6 +70,29 @@ Changes and sheets:
 - The board puts groups that wait for you first, and then those that are ready. A group of more
   than ten routes has no diagram.
 
+Going ahead of a coming release:
+- With their mark, a planner may choose one of the route's coming starting dates, and agree to start
+  before it. A plain mark agrees to nothing.
+- A date is offered only if no release of the route, on or after it, changes a stop that the sheet's
+  pending changes do. Otherwise the sheet names that stop to its planner.
+- Before agreeing, they're shown the sheet that would run before each date from the chosen one on,
+  and the revised sheet, each with the pending changes marked, its riders and any seat warning.
+- An agreement covers the route's releases on that date and later, even if their dates move. It's
+  shown with the date of the first of them that has yet to start, and not at all once they all have.
+  If a release that it doesn't cover has moved to that date, it says that it covers only part of it.
+- Whatever clears or uses up the mark ends the agreement. Changing or dropping it leaves the sheet
+  ready, since the same moment.
+- A group that's given the same date as a release of one of its routes follows it, and needs no
+  agreement.
+- Everyone sees which marks agree. If a release after tomorrow holds a group back, its card gives
+  the earliest date and the reason for that date: the stops in common, or else the routes and
+  planners that haven't agreed, whether or not they're ready. Refusing an earlier date says the same.
+- For a date that's allowed, the release dialog lists the releases that the group would go ahead of.
+  It warns of each sheet of the group's routes that would be overfull from then on, with its dates.
+- A release that was passed keeps its date, its changes and its record, and needs no new marks.
+- What's coming is listed in order of date, and the list of releases is newest first. It says which
+  releases a group went ahead of, by the dates that they have now, and whose agreement that took.
+
 Routes and people:
 - No two running routes have the same number, whatever its case.
 - Retiring a route frees its number.
@@ -92,5 +122,6 @@ Saved data:
 - A closing and an addition that were both pending before rule 12 may stay, and be released. An
   amendment that would keep them a pair is refused.
 - An invitation from before rule 13 has no recorded sender, so it works until it expires.
+- A mark from before there were agreements agrees to nothing.
 - A release from before rule 14 shows today's names.
 - A sheet that was waiting before waits were saved counts from the newest change that it had then.
