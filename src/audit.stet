@@ -24,12 +24,20 @@ fn District.dates_pass(self) -> Bool {
 
   releases = @releases.all().to_map()
   releases.all((n, earlier) => {
-    releases.all(
-      (m, later) => m <= n
-        or earlier.starts <= later.starts
-        or not earlier.touches(later.route_ids())
-    )
+    releases.all((m, later) => m <= n or is_in_place(later, n, earlier))
   })
+}
+
+fn is_in_place(later: Release, number: Int, earlier: Release) -> Bool {
+  claim result == later.fits_with(number, earlier)
+
+  if not later.passed.has(number) {
+    return earlier.starts <= later.starts or not earlier.touches(later.route_ids())
+  }
+
+  later.starts <= earlier.starts
+    and later.changes.all((stop_id, _) => not earlier.changes.has(stop_id))
+    and later.marks.all((id, mark) => not earlier.marks.has(id) or mark.agrees_to_pass.has(number))
 }
 
 fn District.marks_pass(self) -> Bool {

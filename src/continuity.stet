@@ -30,26 +30,39 @@ spec fn District.has_numbered_releases(self) -> Bool {
   }
 }
 
-// Releases that share a route start in the order of their numbers.
+// Releases that share a route start in the order of their numbers, unless one has passed the other.
 spec fn District.has_ordered_releases(self) -> Bool {
-  every n: Int, m: Int, route_id: Text {
+  every n: Int, m: Int {
     if n < m and @releases.row(n) is some(earlier) and @releases.row(m) is some(later) {
-      if earlier.marks.has(route_id) and later.marks.has(route_id) {
-        earlier.starts <= later.starts
-      }
+      later.fits_with(n, earlier)
     }
   }
 }
 
-// Whether the release starts no sooner than any other of its routes.
-pub spec fn District.may_follow(self, release: Release) -> Bool {
-  every number: Int, route_id: Text {
-    if @releases.row(number) is some(other)
-        and other.marks.has(route_id)
-        and release.marks.has(route_id) {
-      other.starts <= release.starts
+// Whether the release fits in with all of those before it.
+pub spec fn District.may_add(self, release: Release) -> Bool {
+  every number: Int {
+    if @releases.row(number) is some(earlier) { release.fits_with(number, earlier) }
+  }
+}
+
+// Whether it keeps its place beside the earlier release that has this number.
+pub spec fn Release.fits_with(self, number: Int, earlier: Release) -> Bool {
+  if @passed.has(number) {
+    @starts <= earlier.starts and @may_pass(number, earlier)
+  } else {
+    every route_id: Text {
+      if earlier.marks.has(route_id) and @marks.has(route_id) { earlier.starts <= @starts }
     }
   }
+}
+
+// Whether the two change no stop in common, and its mark on every route that they share agrees.
+pub spec fn Release.may_pass(self, number: Int, earlier: Release) -> Bool {
+  (every stop_id, _ in @changes { not earlier.changes.has(stop_id) })
+    and every route_id, mark in @marks {
+      if earlier.marks.has(route_id) { mark.agrees_to_pass.has(number) }
+    }
 }
 
 spec fn District.has_signed_releases(self) -> Bool {

@@ -72,7 +72,7 @@ pub fn District.add_release(edit self, take release: Release) {
   spec number = old @next_release_number()
   claim @releases.row(number) is some(added) and identical(added, release)
   claim @releases.differs_only_at(old @releases, number)
-  claim if (old self).is_valid() and release.is_signed() and (old self).may_follow(release) {
+  claim if (old self).is_valid() and release.is_signed() and (old self).may_add(release) {
     @is_valid()
   }
 

@@ -70,7 +70,7 @@ export mutation release(
   check_start(district, number, released.route_ids(), starts, today)
   prove released.is_signed()
   prove groups.hangs_together(released.route_ids(), pending)
-  prove if district.is_valid() { district.may_follow(released) }
+  prove if district.is_valid() { district.may_add(released) }
   district.add_release(released)
   number
 }

@@ -118,8 +118,9 @@ pub spec fn lists_just(ids: [Text], changes: Map<Text, Change>) -> Bool {
   }
 }
 
-// A planner's word that their route's revised sheet is ready.
-pub data Mark { planner_id: Text, at: Moment }
+// A planner's word that their route's revised sheet is ready. Their agreement to start early is
+// part of it, and goes by the releases' numbers, since their dates may move.
+pub data Mark { planner_id: Text, at: Moment, agrees_to_pass: Set<Int> = Set() }
 
 pub data RouteName { number: RouteNumber, name: PlaceName }
 
@@ -144,6 +145,10 @@ pub data Release {
   director_id: Text,
   at: Moment,
   names: Names? = none,  // none if it was made before releases kept them
+
+  // The earlier releases of its routes that it went ahead of, by number. It follows all the others.
+  // The dates can't say which, since one may be moved to the other's.
+  passed: Set<Int> = Set(),
 }
 
 pub fn Release.route_ids(self) -> Set<Text> {

@@ -243,6 +243,22 @@ pub fn appends_releases(was: District, now: District, user_id: Str) -> Bool {
   })
 }
 
+// A group that's given the same date as an earlier release follows it, so it can't have passed it.
+pub fn passes_by_agreement(was: District, now: District) -> Bool {
+  all_new_releases(was, now, release => {
+    release.passed.all(number => {
+      other = was.releases.get(number) else return false
+      release.starts < other.starts
+        and release.marks.any((route_id, _) => other.marks.has(route_id))
+        and release.changes.all((stop_id, _) => not other.changes.has(stop_id))
+        and release.marks.all(
+          (route_id, mark) => not other.marks.has(route_id) or mark.agrees_to_pass.has(number)
+        )
+    })
+  })
+}
+
+// `passed` is never rewritten, so two releases keep the order that the later one was made with.
 pub fn starts_releases_in_order(was: District, now: District) -> Bool {
   now.releases.all_changes(was.releases, (number, _, new_release) => {
     is_in_order(now, number, new_release else return true)
@@ -254,16 +270,20 @@ fn is_in_order(district: District, number: Int, release: Release) -> Bool {
     if district.releases.row(other_number) is some(other)
         and other.marks.has(route_id)
         and release.marks.has(route_id) {
-      (if other_number < number { other.starts <= release.starts })
-        and (if other_number > number { release.starts <= other.starts })
+      (if other_number < number { keeps_its_side(release, other_number, other) })
+        and (if other_number > number { keeps_its_side(other, number, release) })
     }
   })
 
   district.releases.all().to_map().all((other_number, other) => {
     if not other.marks.any((route_id, _) => release.marks.has(route_id)) { return true }
-    if other_number < number { return other.starts <= release.starts }
-    other_number == number or release.starts <= other.starts
+    if other_number < number { return keeps_its_side(release, other_number, other) }
+    other_number == number or keeps_its_side(other, number, release)
   })
+}
+
+fn keeps_its_side(later: Release, number: Int, earlier: Release) -> Bool {
+  if later.passed.has(number) { later.starts <= earlier.starts } else { earlier.starts <= later.starts }
 }
 
 // `today` is the district's date, or none if the mutation didn't record it.

@@ -186,6 +186,12 @@ pub State is saved_state.Stored {
     )
     proved require kept_names
 
+    kept_agreements = tx.keeps_rule(
+      "a group goes ahead of a release only by agreement, and with no stop in common",
+      rules.passes_by_agreement(was, now),
+    )
+    proved require kept_agreements
+
     kept_order =
       tx.keeps_rule("a route's releases start in order", rules.starts_releases_in_order(was, now))
     proved require kept_order

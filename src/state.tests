@@ -406,6 +406,53 @@ test "a route's releases start in order" {
   expect broken_by_moving([3, 5, 7], 2, to: each(2, 8)) == "a route's releases start in order"
 }
 
+// Release 1 moves this stop from Route b to Route c on day 7. Stop a is then ready to go from Route
+// a to Route b, and these routes' marks agree to pass that release.
+fn behind_a_release(stop_id: Str, agreeing: [Str]) -> District {
+  var district = sample()
+  district.pending.put(stop_id, move("b", "c", "bo"))
+  for id in ["b", "c"] { district.marks.put(id, mark_by("bo")) }
+  district.add_release(release_of(district, [stop_id], ["b", "c"], starts: 7))
+  district.pending.put("a", move("a", "b", "ann"))
+  for id in ["a", "b"] {
+    agrees_to_pass = if agreeing.has(id) { Set.of([1]) } else { Set() }
+    district.marks.put(id, Mark { ..mark_by(district.route(id).planner_id), agrees_to_pass })
+  }
+
+  district
+}
+
+fn add_second_release(edit district: District, starts: Int, passed: [Int]) {
+  release = release_of(district, ["a"], ["a", "b"], starts: starts)
+  district.add_release(Release { ..release, passed: Set.of(passed) })
+}
+
+test "a group goes ahead of a release only by agreement, and with no stop in common" {
+  rule = "a group goes ahead of a release only by agreement, and with no stop in common"
+  agreed = behind_a_release("b", ["b"])
+  expect broken_rule(agreed, "di", it => add_second_release(edit it, 6, [1])) is none
+  for refused in [behind_a_release("b", ["a"]), behind_a_release("a", ["a", "b"])] {
+    expect broken_rule(refused, "di", it => add_second_release(edit it, 6, [1])) == rule
+  }
+
+  // It has to say just which releases it passed.
+  expect broken_rule(agreed, "di", it => add_second_release(edit it, 7, [1])) == rule
+  expect broken_rule(agreed, "di", it => add_second_release(edit it, 6, [1, 3])) == rule
+  expect broken_rule(agreed, "di", it => add_second_release(edit it, 6, []))
+    == "a route's releases start in order"
+}
+
+test "a release that went ahead stays ahead" {
+  var start = behind_a_release("b", ["b"])
+  add_second_release(edit start, 5, [1])
+  (number, to, is_allowed) = each((2, 7, true), (2, 8, false), (1, 5, true), (1, 4, false))
+  expect broken_rule(start, "di", it => _ =
+      it.releases.update(number, row => { row.starts = day(to) }))
+    == if is_allowed { none } else { some("a route's releases start in order") }
+  expect broken_rule(start, "di", it => _ = it.releases.update(2, row => row.passed.clear()))
+    == "what has been released is never rewritten"
+}
+
 test "no starting date is set or moved in the past" {
   rule = "no starting date is set or moved in the past"
   expect broken_by_moving([5], 1, to: -1) == rule and broken_by_moving([-1], 1, to: 5) == rule
@@ -457,6 +504,7 @@ fn with_a_history() -> District {
 type Damage =
   | renumbered
   | out_of_order
+  | overtaken
   | unsigned
   | broken_chain
   | reopened
@@ -471,6 +519,10 @@ fn damage(edit district: District, kind: Damage) {
   match kind {
     :renumbered => district.releases.insert(4, Release { ..second, changes: Map() })
     :out_of_order => first.starts = day(6)
+    :overtaken => {
+      (second.starts, second.passed) = (day(2), Set.of([1]))
+      second.marks["b"] = Mark { ..mark_by("bo"), agrees_to_pass: Set.of([1]) }
+    }
     :unsigned => _ = first.marks.swap_remove("a")
     :broken_chain => first.changes["a"] = move("b", "a", "bo")
     :reopened => {
@@ -496,4 +548,11 @@ test "a server doesn't start on rows that could leave a stop unserved" {
   expect broken_rule(stored, "di", _ => {}) is none
   damage(edit stored, Damage.all[each(0..Damage.all.size)])
   expect broken_rule(stored, "di", _ => {}) == "each stop's changes form one chain"
+}
+
+test "a server starts on a release that went ahead only if that was agreed" {
+  agreeing = each("a", "b")
+  var stored = behind_a_release("b", [agreeing])
+  add_second_release(edit stored, 5, [1])
+  expect stored.passes_audit() == (agreeing == "b")
 }
