@@ -4,6 +4,7 @@ import server/access_test { Customer }
 import server/scenarios { TestClient, anonymous }
 import server/two_worlds
 import ./account { signed_in }
+import ./agreements { AgreementVersion }
 import ./bus_routes { RouteDetails }
 import ./changes { StopDetails, StopVersion }
 import ./helpers { march }
@@ -36,6 +37,12 @@ test "only a director can tell what someone's email address is" with scenarios {
       () => director.post_call(Server.people.invite("Ann", "amy@example.com", :planner)),
     )
     for outsider in [bo, anonymous()] { try_writes(outsider) }
+
+    // An agreement gets no further than its first check unless a release is coming.
+    helpers.mark_ready(bo, "1")
+    helpers.release(director, "1", march(8))
+    helpers.add_stop(bo, "1", "Birch")
+    helpers.agree(bo, "1", march(8))
   })
 }
 
@@ -72,6 +79,7 @@ fn try_writes(outsider: TestClient) {
   stop_version = StopVersion { stop_id: "none", released: none, change_id: none }
   route_version = RouteVersion { id: route_id, number: "1", name: "Hillside", seats: 20 }
   sheet_version = SheetVersion { route: route_version, change_ids: [] }
+  agreement_version = AgreementVersion { sheet: sheet_version, coming: [] }
   group_version = GroupVersion { route_id, routes: [route_version], change_ids: [] }
 
   _ = outsider.post_call(Server.bus_routes.add(route, ""))
@@ -79,6 +87,8 @@ fn try_writes(outsider: TestClient) {
   _ = outsider.post_call(Server.changes.add_stop(stop, ""))
   _ = outsider.post_call(Server.changes.alter_stop(Seen.of(stop_version), stop, ""))
   _ = outsider.post_call(Server.reviews.mark_ready(Seen.of(sheet_version)))
+  _ = outsider.post_call(Server.reviews.agree(Seen.of(agreement_version), march(8)))
+  _ = outsider.post_call(Server.reviews.drop_agreement(Seen.of(sheet_version)))
   _ = outsider.post_call(Server.reviews.take_back(Seen.of(sheet_version)))
   _ = outsider.post_call(Server.reviews.set_note(route_id, Edit.of("", "Soon")))
   _ = outsider.post_call(Server.releases.release(Seen.of(group_version), march(8)))

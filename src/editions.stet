@@ -36,7 +36,13 @@ spec fn Edition.is_right(self, district: District, route_id: Str, today: Date) -
   }
 }
 
-pub fn editions_of(district: District, route_id: Str, today: Date) -> List<Edition> {
+pub fn editions_of(
+  district: District,
+  upcoming: Map<Int, Release>,
+  route_id: Str,
+  today: Date,
+) -> List<Edition> {
+  proved require timetable.are_just_those_after(district, upcoming, today)
   claim result.size > 0 and result[0].period is :today
 
   claim if district.is_valid() {
@@ -52,7 +58,6 @@ pub fn editions_of(district: District, route_id: Str, today: Date) -> List<Editi
     }
   }
 
-  upcoming = district.releases_after(today)
   own_releases = upcoming.values().filter(release => release.marks.has(route_id))
   stop_ids = stops_concerned(district, route_id, own_releases)
   prove every n: Int {
@@ -98,7 +103,7 @@ pub fn editions_of(district: District, route_id: Str, today: Date) -> List<Editi
   editions
 }
 
-fn starting_dates(releases: [Release]) -> Set<Date> {
+pub fn starting_dates(releases: [Release]) -> Set<Date> {
   claim every day: Date {
     result.has(day) == (any release in releases { release.starts == day })
   }
@@ -138,7 +143,25 @@ pub fn revised(district: District, route_id: Str) -> Edition {
     }
   }
 
-  var before = district.stops_of(route_id), after = copy before
+  with_pending(district, route_id, district.stops_of(route_id))
+}
+
+// The sheet that would run on `day`, if its pending changes had gone ahead of all later releases.
+pub fn revised_on(
+  district: District,
+  upcoming: Map<Int, Release>,
+  route_id: Str,
+  day: Date,
+) -> Edition {
+  proved require timetable.has_all_after(district, upcoming, day)
+
+  own_releases = upcoming.filter((_, release) => release.marks.has(route_id)).values()
+  stop_ids = stops_concerned(district, route_id, own_releases)
+  with_pending(district, route_id, timetable.stops_on(district, upcoming, stop_ids, day))
+}
+
+fn with_pending(district: District, route_id: Str, stops: Map<Text, Stop>) -> Edition {
+  var before = copy stops, after = copy stops
   pending = district.pending_on(route_id)
   for stop_id, change in pending {
     invariant every id: Text {
@@ -146,7 +169,7 @@ pub fn revised(district: District, route_id: Str) -> Edition {
         == if pending.get(id) is some(done) and not _rest.has(id) {
           done.effect.after()?.route_id == route_id
         } else {
-          district.stops.row(id)?.route_id == route_id
+          stops.get(id)?.route_id == route_id
         }
     }
 

@@ -4,11 +4,13 @@ import test_tabs { BrowserTab }
 import time { Date, TimeOfDay }
 import server/scenarios { TestClient }
 import ./account { signed_in }
+import ./agreements { Choices }
 import ./board { Group }
 import ./bus_routes { RouteDetails }
-import ./district { PersonName, PlaceName, RouteNumber }
+import ./district { PersonName, PlaceName, RouteNumber, Seats }
 import ./people { invited }
-import ./editions { Line }
+import ./editions { Edition, Line }
+import ./history
 import ./sheets { Sheet, WorkingLine }
 import ./changes { StopDetails }
 import ./reviews
@@ -37,8 +39,21 @@ pub fn open_office() -> Office {
   office
 }
 
-pub fn Office.add_route(self, number: RouteNumber, planner_id: Str, stops: Str) {
-  details = RouteDetails { number, name: "Hillside", seats: 20, planner_id }
+// Ann, Bo and Cy plan Routes 1, 2 and 3. Release 1 moves Birch from Route 1 to Route 2 on April 5.
+pub fn open_with_birch_released() -> Office {
+  ((ann, ann_id), (bo, bo_id), (cy, cy_id)) = (invited("Ann"), invited("Bo"), invited("Cy"))
+  office = Office { director: signed_in("director"), ann, bo, cy }
+  office.add_route("1", ann_id, "7:00, Alder, 3\n7:10, Birch, 4\n7:20, Cedar, 2", seats: 10)
+  office.add_route("2", bo_id, "7:05, Dogwood, 8")
+  office.add_route("3", cy_id, "7:15, Elm, 5\n7:25, Fir, 1")
+  move_stop(ann, "Birch", from: "1", to: "2")
+  mark_all_ready(office)
+  release(office.director, "1", april(5))
+  office
+}
+
+pub fn Office.add_route(self, number: RouteNumber, planner_id: Str, stops: Str, seats: Seats = 20) {
+  details = RouteDetails { number, name: "Hillside", seats, planner_id }
   _ = @director.send(Server.bus_routes.add(details, stops))
 }
 
@@ -77,8 +92,11 @@ pub fn line_of(client: TestClient, number: Str, name: Str) -> WorkingLine {
 
 // Each edition of a sheet in a few words, such as "Alder, Birch to 2: 3 riders".
 pub fn summaries(client: TestClient, number: Str) -> List<Text> {
-  sheet_of(client, number).editions
-    .map(it => "{it.lines.map(describe).join(", ")}: {it.riders} riders")
+  sheet_of(client, number).editions.map(summary_of)
+}
+
+pub fn summary_of(edition: Edition) -> Text {
+  "{edition.lines.map(describe).join(", ")}: {edition.riders} riders"
 }
 
 pub fn summary(client: TestClient, number: Str) -> Text {
@@ -106,6 +124,25 @@ pub fn add_stop(client: TestClient, number: Str, name: PlaceName) {
   client.send(Server.changes.add_stop(stop_at(client, number, name), ""))
 }
 
+fn past_seven(minute: Int) -> TimeOfDay { TimeOfDay.of(7, minute, 0) else panic("that's a time") }
+
+pub fn add_gum(ann: TestClient) {
+  details = StopDetails { ..stop_at(ann, "1", "Gum"), time: past_seven(15), riders: 3 }
+  ann.send(Server.changes.add_stop(details, ""))
+}
+
+// Gives the stop a time that's this many minutes past seven.
+pub fn retime(client: TestClient, number: Str, name: PlaceName, minute: Int) {
+  working = line_of(client, number, name)
+  details = StopDetails {
+    ..stop_at(client, number, name),
+    time: past_seven(minute),
+    riders: working.line.stop.riders,
+  }
+
+  client.send(Server.changes.alter_stop(Seen.of(working.version), details, ""))
+}
+
 // The stop keeps its time and its riders.
 pub fn move_stop(client: TestClient, name: Str, from: Str, to: Str) {
   move_stop_to_id(client, line_of(client, from, name), route_id(client, to))
@@ -123,6 +160,18 @@ pub fn withdraw(client: TestClient, number: Str, name: Str) {
 
 pub fn mark_ready(client: TestClient, number: Str) {
   client.send(Server.reviews.mark_ready(Seen.of(sheet_of(client, number).version)))
+}
+
+pub fn choices_of(planner: TestClient, number: Str) -> Choices {
+  sheet_of(planner, number).choices else panic("they have no such sheet to review")
+}
+
+pub fn agree(planner: TestClient, number: Str, before: Date) {
+  planner.send(Server.reviews.agree(Seen.of(choices_of(planner, number).version), before))
+}
+
+pub fn drop_agreement(client: TestClient, number: Str) {
+  client.send(Server.reviews.drop_agreement(Seen.of(sheet_of(client, number).version)))
 }
 
 pub fn take_back(client: TestClient, number: Str) {
@@ -152,7 +201,17 @@ pub fn release(client: TestClient, number: Str, starts: Date) {
   _ = client.send(Server.releases.release(Seen.of(group_of(client, number).version), starts))
 }
 
+pub fn move_date(client: TestClient, number: Int, to: Date) {
+  shown = client.send(Server.history.list(none)).releases.first_where(it => it.number == number)
+  from = shown?.starts else panic("there's no such release")
+  _ = client.send(Server.releases.move_date(number, Edit.of(from, to)))
+}
+
 // A scene starts on Monday, March 1, 2027. Days past the 31st run on into later months.
 pub fn march(day: Int) -> Date {
   Date.of(2027, 3, 1)?.plus_days(day - 1) else panic("that's a date")
 }
+
+pub fn april(day: Int) -> Date { march(31 + day) }
+
+pub fn may(day: Int) -> Date { april(30 + day) }

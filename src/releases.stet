@@ -1,13 +1,13 @@
 // Releasing a group, which gives all of its changes one starting date.
 import calls { Edit, Seen }
 import time { Date }
-import zone
 import server/backend { ServerZone, Staff, Tx }
 import ./district { Change, District, Mark, Release, lists_just }
 import ./groups
 import ./reviews { RouteVersion }
 import ./state { State }
 import ./timetable { Window }
+import ./words
 
 // A group as the director saw it. `route_id` is any one of its routes.
 pub data GroupVersion { route_id: Text, routes: List<RouteVersion>, change_ids: List<Text> }
@@ -141,12 +141,10 @@ fn why_not(window: Window, starts: Date, today: Date) -> Text {
   if starts <= today {
     "Choose a day after today, so that drivers and families can be told."
   } else if starts < window.first {
-    "Choose {in_words(window.first)} or later. An earlier release of these routes starts then."
+    "Choose {words.date(window.first)} or later. An earlier release of these routes starts then."
   } else if window.last == timetable.furthest_start(today) {
-    "Choose {in_words(window.last)} or earlier."
+    "Choose {words.date(window.last)} or earlier."
   } else {
-    "Choose {in_words(window.last)} or earlier. A later release of these routes starts then."
+    "Choose {words.date(window.last)} or earlier. A later release of these routes starts then."
   }
 }
-
-fn in_words(day: Date) -> Text { zone.format("%B %-d, %Y", day.start_of_day()) }

@@ -1,6 +1,8 @@
 // A planner's review of their revised sheet, which ends when they mark it ready.
 import calls { Edit, Seen }
-import server/backend { Tx, User }
+import time { Date }
+import server/backend { ServerZone, Tx, User }
+import ./agreements { AgreementVersion }
 import ./district { Change, District, Mark, Reason, lists_just }
 import ./state { State, check_may_review }
 
@@ -64,6 +66,34 @@ export mutation mark_ready(user: User, edit db: State, edit tx: Tx, seen: Seen<S
   district.notes.remove(route_id)
 }
 
+// Marks the sheet ready, if it isn't yet, and agrees that it may start before this coming date.
+export mutation agree(
+  user: User,
+  edit db: State,
+  edit tx: Tx,
+  local: ServerZone,
+  seen: Seen<AgreementVersion>,
+  before: Date,
+) {
+  edit district = db.edited_by(user)
+  route_id = seen.value.sheet.route.id
+  sheet = sheet_to_review(district, user, route_id)
+  own = agreements.releases_of(district.releases_after(local.to_local(tx.now).date), route_id)
+  seen.check_unchanged(agreements.version_of(sheet, own))
+  agrees_to_pass = agreements.releases_to_pass(own, district.pending_on(route_id), before)
+  at = district.marks.get(route_id)?.at else tx.now
+  district.marks.put(route_id, Mark { planner_id: user.id, at, agrees_to_pass })
+  district.notes.remove(route_id)
+}
+
+// The sheet stays ready, if it is.
+export mutation drop_agreement(user: User, edit db: State, seen: Seen<SheetVersion>) {
+  edit district = db.edited_by(user)
+  route_id = unchanged_sheet(district, user, seen)
+  mark = district.marks.get(route_id) else return
+  district.marks.put(route_id, Mark { ..mark, planner_id: user.id, agrees_to_pass: Set() })
+}
+
 export mutation take_back(user: User, edit db: State, seen: Seen<SheetVersion>) {
   // Its planner mustn't be left thinking that they've stopped a release that has already happened.
   spec was = (old db).seen_by(user)
@@ -78,11 +108,15 @@ export mutation take_back(user: User, edit db: State, seen: Seen<SheetVersion>) 
 // Returns the route's id, if the user may review its sheet, and that's still as they saw it.
 fn unchanged_sheet(district: District, user: User, seen: Seen<SheetVersion>) -> Text {
   route_id = seen.value.route.id
+  seen.check_unchanged(sheet_to_review(district, user, route_id))
+  route_id
+}
+
+fn sheet_to_review(district: District, user: User, route_id: Str) -> SheetVersion {
   check_may_review(district, user, route_id)
   current = version_of(district, route_id)
   if current.change_ids.is_empty() { fail calls.invalid(nothing_pending) }
-  seen.check_unchanged(current)
-  route_id
+  current
 }
 
 // Tells the director, and the other planners, what a sheet is waiting for. A blank note is none.

@@ -83,6 +83,13 @@ pub fn Effect.route_ids(self) -> (Str, Str) {
   }
 }
 
+// The stop's name before the change, or the one that it's added with.
+pub fn Effect.stop_name(self) -> Text {
+  match self {
+    :add(stop) | :alter(stop, _) | :close(stop) => stop.name
+  }
+}
+
 pub fn Effect.touches(self, route_id: Str) -> Bool {
   (from, to) = @route_ids()
   route_id == from or route_id == to

@@ -283,7 +283,11 @@ fn is_in_order(district: District, number: Int, release: Release) -> Bool {
 }
 
 fn keeps_its_side(later: Release, number: Int, earlier: Release) -> Bool {
-  if later.passed.has(number) { later.starts <= earlier.starts } else { earlier.starts <= later.starts }
+  if later.passed.has(number) {
+    later.starts <= earlier.starts
+  } else {
+    earlier.starts <= later.starts
+  }
 }
 
 // `today` is the district's date, or none if the mutation didn't record it.

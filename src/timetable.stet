@@ -138,6 +138,15 @@ pub spec fn has_all_after(district: District, releases: Map<Int, Release>, day: 
   }
 }
 
+// Whether these are the district's releases that start after `day`, and no others.
+pub spec fn are_just_those_after(
+  district: District,
+  releases: Map<Int, Release>,
+  day: Date,
+) -> Bool {
+  has_all_after(district, releases, day) and every _, release in releases { release.starts > day }
+}
+
 // Those of these stops that are served on `day`, by id.
 pub fn stops_on(
   district: District,
