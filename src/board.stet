@@ -3,6 +3,7 @@ import time { Date }
 import server/backend { Now, ServerZone, User }
 import ./district { Change, District, Release, Stop }
 import ./groups
+import ./holds { Hold, Leeway }
 import ./labels { ChangeLabel, PersonLabel, RouteLabel }
 import ./releases { GroupVersion }
 import ./reviews { Status }
@@ -25,6 +26,7 @@ pub data Group {
   changes: List<ChangeLabel>,
   is_ready: Bool,
   version: GroupVersion,
+  hold: Hold?,
   may_start_within: Window?,  // Only a director, who can release it, is sent this.
 }
 
@@ -118,17 +120,14 @@ fn describe(district: District, user: User, outlook: Outlook, route_ids: Set<Tex
     seats_short: seats_short(district, changes, route.id),
   })
 
-  window = timetable.start_window(
-    outlook.upcoming,
-    district.next_release_number(),
-    route_ids,
-    outlook.today,
-  )
+  Leeway { window, hold } =
+    holds.leeway_of(district, outlook.upcoming, by_stop, route_ids, outlook.today)
   Group {
     id: routes[0].route.id,
     changes: labels.changes(district, changes),
     is_ready: routes.all(it => it.status is :ready(_)),
     version: releases.version_of(district, routes[0].route.id, route_ids, by_stop),
+    hold,
     may_start_within: if state.is_director(user) { window } else { none },
     routes,
   }

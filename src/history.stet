@@ -48,7 +48,7 @@ export query list(
       director: names.person_name(release.director_id),
       at: release.at,
       may_move_within: if may_move {
-        timetable.start_window(upcoming, number, release.route_ids(), today)
+        timetable.move_window(upcoming, number, release, today)
       } else {
         none
       },

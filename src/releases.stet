@@ -4,6 +4,7 @@ import time { Date }
 import server/backend { ServerZone, Staff, Tx }
 import ./district { Change, District, Mark, Release, lists_just }
 import ./groups
+import ./holds { Hold, Leeway }
 import ./reviews { RouteVersion }
 import ./state { State }
 import ./timetable { Window }
@@ -63,11 +64,11 @@ export mutation release(
   seen.check_unchanged(version_of(district, seen.value.route_id, route_ids, changes))
 
   marks = marks_of(district, route_ids)
-  var released = Release { starts, changes, marks, director_id: tx.user_id, at: tx.now }
+  today = district.record_today(local, tx.now)
+  passed = check_start(district, changes, route_ids, starts, today)
+  var released = Release { starts, changes, marks, director_id: tx.user_id, at: tx.now, passed }
   released.names = district.names_in(released)
   number = district.next_release_number()
-  today = district.record_today(local, tx.now)
-  check_start(district, number, released.route_ids(), starts, today)
   prove released.is_signed()
   prove groups.hangs_together(released.route_ids(), pending)
   prove if district.is_valid() { district.may_add(released) }
@@ -91,7 +92,8 @@ export mutation move_date(
   }
 
   starts = change.over(saved.starts)
-  check_start(district, number, saved.route_ids(), starts, today)
+  window = timetable.move_window(district.releases.all().to_map(), number, saved, today)
+  if not window.has(starts) { fail calls.invalid(why_not(window, starts, today)) }
   district.releases.put(number, Release { ..saved, starts })
   starts
 }
@@ -119,29 +121,33 @@ fn marks_of(district: District, route_ids: Set<Text>) -> Map<Text, Mark> {
   marks
 }
 
-fn check_start(district: District, number: Int, route_ids: Set<Text>, starts: Date, today: Date) {
+// Fails unless the group may start on this day. Returns the releases that it then goes ahead of.
+fn check_start(
+  district: District,
+  changes: Map<Text, Change>,
+  route_ids: Set<Text>,
+  starts: Date,
+  today: Date,
+) -> Set<Int> {
   claim if succeeds {
     starts > today and starts.day_number() <= today.day_number() + 365
   }
 
-  claim if succeeds {
-    every other_number: Int {
-      if district.releases.row(other_number) is some(other) and other.touches(route_ids) {
-        (if other_number < number { other.starts <= starts })
-          and (if other_number > number { starts <= other.starts })
-      }
-    }
+  upcoming = district.releases_after(today)
+  Leeway { window, hold } = holds.leeway_of(district, upcoming, changes, route_ids, today)
+  if not window.has(starts) {
+    fail calls.invalid(why_not(window, starts, today, hold: hold))
   }
 
-  window = timetable.start_window(district.releases.all().to_map(), number, route_ids, today)
-  if not window.has(starts) { fail calls.invalid(why_not(window, starts, today)) }
+  Set.of(holds.passed_by(upcoming, route_ids, starts).keys())
 }
 
-fn why_not(window: Window, starts: Date, today: Date) -> Text {
+fn why_not(window: Window, starts: Date, today: Date, hold: Hold? = none) -> Text {
   if starts <= today {
     "Choose a day after today, so that drivers and families can be told."
   } else if starts < window.first {
-    "Choose {words.date(window.first)} or later. An earlier release of these routes starts then."
+    reason = hold?.reason else "An earlier release of these routes starts then."
+    "Choose {words.date(window.first)} or later. {reason}"
   } else if window.last == timetable.furthest_start(today) {
     "Choose {words.date(window.last)} or earlier."
   } else {

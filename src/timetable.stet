@@ -6,34 +6,54 @@ pub data Window { first: Date, last: Date }
 
 pub fn Window.has(self, day: Date) -> Bool { @first <= day <= @last }
 
-// A mistyped year would hold up every later release of the same routes.
+// A mistyped year could hold up every later release of the same routes.
 pub fn furthest_start(today: Date) -> Date { days_after(today, 365) }
 
-// The days on which the release that has this number and these routes may start. Each sheet builds
-// on the one that was released before it, so a route's releases have to start in order. Otherwise
-// a stop could leave a route before it had arrived there.
-pub fn start_window(
+pub fn year_ahead(today: Date) -> Window {
+  Window { first: days_after(today, 1), last: furthest_start(today) }
+}
+
+// The days to which this release may move. Releases that share a route stay in the order that they
+// were given. Otherwise a stop could leave a route before it had arrived there, or a bus could run
+// a sheet that its planner never agreed to.
+pub fn move_window(
   releases: Map<Int, Release>,
   number: Int,
-  route_ids: Set<Text>,
+  release: Release,
   today: Date,
 ) -> Window {
   claim result.first > today and result.last.day_number() <= today.day_number() + 365
   claim every other_number, other in releases {
-    if other.touches(route_ids) {
-      (if other_number < number { other.starts <= result.first })
-        and (if other_number > number { result.last <= other.starts })
+    if other_number != number and other.touches(release.route_ids()) {
+      if comes_first(other_number, other, number, release) {
+        other.starts <= result.first
+      } else {
+        result.last <= other.starts
+      }
     }
   }
 
-  var first = days_after(today, 1), last = furthest_start(today)
+  route_ids = release.route_ids()
+  var window = year_ahead(today)
   for other_number, other in releases {
-    if not other.touches(route_ids) { continue }
-    if other_number < number and other.starts > first { first = other.starts }
-    if other_number > number and other.starts < last { last = other.starts }
+    if other_number == number or not other.touches(route_ids) { continue }
+    if comes_first(other_number, other, number, release) {
+      if other.starts > window.first { window.first = other.starts }
+    } else if other.starts < window.last {
+      window.last = other.starts
+    }
   }
 
-  Window { first, last }
+  window
+}
+
+// Of two releases that share a route, the older comes first unless the newer has passed it.
+fn comes_first(number: Int, release: Release, other_number: Int, other: Release) -> Bool {
+  if number < other_number {
+    not other.passed.has(number)
+  } else {
+    release.passed.has(other_number)
+  }
 }
 
 pub fn day_before(day: Date) -> Date {
