@@ -2,10 +2,11 @@
 // each step, the server's answer and all that it shows are compared with the plain model's.
 import calls { Edit, Seen }
 import random
-import time { TimeOfDay }
+import time { Date, TimeOfDay }
 import server/scenarios { TestClient, kill, move_clock, start }
 import ./account { signed_in }
-import ./board { Holdup }
+import ./agreements { AgreementVersion }
+import ./board { Group, Holdup }
 import ./bus_routes { RouteDetails }
 import ./changes { StopDetails, StopVersion }
 import ./district { PersonName, PlaceName, Reason, Riders, RouteNumber }
@@ -14,13 +15,14 @@ import ./helpers { Office, march, open_office }
 import ./history { ShownRelease }
 import ./labels { EffectLabel, RouteLabel, StopLabel }
 import ./main { play }
-import ./model { Bus, Model, Place, Who, routes_in }
+import ./model { Bus, Model, Place, Revision, Who, routes_in }
 import ./people { id_of }
 import ./releases
 import ./reminders
 import ./reviews
 import ./sheets { Sheet }
 import ./stops
+import ./words
 
 type Work =
   | add
@@ -30,10 +32,13 @@ type Work =
   | close_and_add
   | withdraw
   | mark
+  | agree
+  | drop_agreement
   | take_back
   | note
   | remind
   | release
+  | go_ahead
   | move_date
   | hand_over
   | retitle
@@ -74,6 +79,10 @@ fn Run.id(self, route: Int) -> Text { @route_ids[route - 1] }
 
 fn Run.sheet(self, route: Int) -> Sheet { @office.director.send(Server.sheets.sheet(@id(route))) }
 
+fn Run.planners_sheet(self, route: Int) -> Sheet {
+  @client(@model.bus(route).planner).send(Server.sheets.sheet(@id(route)))
+}
+
 // A crash, or a broken rule, isn't a refusal.
 fn Run.compare(edit self, work: Work, is_allowed: Bool, call: fn() fails calls.CallError) {
   @outcomes.add((work, is_allowed))
@@ -96,6 +105,14 @@ fn Run.anyone(edit self) -> Who { Who.all[@rng.below(Who.all.size)] }
 // Mostly the right person, so that work gets done.
 fn Run.usually(edit self, who: Who) -> Who {
   if @rng.below(4) == 0 { @anyone() } else { who }
+}
+
+// Mostly one that runs, since more and more of them are retired.
+fn Run.some_route(edit self) -> Int {
+  routes = @model.buses.keys()
+  running = routes.filter(it => not @model.bus(it).is_retired)
+  choices = if @rng.below(4) == 0 { routes } else { running }
+  choices[@rng.below(choices.size)]
 }
 
 fn Run.details(self, place: Place) -> StopDetails {
@@ -207,6 +224,10 @@ fn Run.review(edit self, work: Work, who: Who, route: Int) {
         () => client.send(Server.reviews.mark_ready(Seen.of(sheet.version))),
       )
     }
+    :drop_agreement => {
+      dropping = Server.reviews.drop_agreement(Seen.of(sheet.version))
+      @compare(work, @model.drop_agreement(who, route), () => client.send(dropping))
+    }
     :take_back => {
       @compare(
         work,
@@ -226,6 +247,42 @@ fn Run.mark_all(edit self) {
   for route in routes_in(@model.pending) { @review(:mark, @model.bus(route).planner, route) }
 }
 
+// Anyone may send what the route's planner was shown. The day is mostly one of its coming ones.
+fn Run.agree(edit self, who: Who, route: Int) {
+  sheet = @planners_sheet(route)
+  seen = sheet.choices?.version else AgreementVersion { sheet: sheet.version, coming: [] }
+  days = @model.coming_days(route)
+  day = if @rng.below(8) == 0 or days.is_empty() {
+    @some_day()
+  } else {
+    days[@rng.below(days.size)]
+  }
+
+  (client, agreeing) = (@client(who), Server.reviews.agree(Seen.of(seen), march(day)))
+  @compare(:agree, @model.agree(who, route, day), () => client.send(agreeing))
+}
+
+// Releases some of the route's work for a few days on, and tries to start more of it before that.
+fn Run.go_ahead(edit self, route: Int) {
+  @mark_all()
+  @release_on(:release, :director, route, @model.today + 3 + @rng.below(5))
+  last = @model.coming_days(route).last() else return
+  match @rng.below(4) {
+    0 => @add(:add, @model.bus(route).planner, route)
+    1 => @change_a_stop(:adjust, @model.bus(route).planner, route)
+    else => @change_a_stop(:move, @model.bus(route).planner, route)
+  }
+
+  for it in routes_in(@model.group_with(route)) {
+    @review(:mark, @model.bus(it).planner, it)
+    if @rng.below(8) > 0 { @agree(@model.bus(it).planner, it) }
+  }
+
+  @check_sheets()
+  @check_lists()
+  @release_on(:go_ahead, :director, route, @model.today + 1 + @rng.below(last - @model.today))
+}
+
 fn Run.remind(edit self, who: Who, planner: Who) {
   (client, reminding) = (@client(who), Server.reminders.remind(id_of(@client(planner))))
   @compare(:remind, @model.remind(who, planner), () => client.send(reminding))
@@ -234,20 +291,19 @@ fn Run.remind(edit self, who: Who, planner: Who) {
 // A day near the last one is sometimes too early, and sometimes makes a tie.
 fn Run.some_day(edit self) -> Int { @model.last_day() - 1 + @rng.below(4) }
 
-fn Run.release(edit self, who: Who, route: Int) {
+fn Run.release(edit self, who: Who, route: Int) { @release_on(:release, who, route, @some_day()) }
+
+fn Run.release_on(edit self, work: Work, who: Who, route: Int, day: Int) {
   if not @model.has_pending(route) { return }
-  (client, day, number) = (@client(who), @some_day(), @model.bus(route).number)
-  @compare(
-    :release,
-    @model.release(who, route, day),
-    () => helpers.release(client, number, march(day)),
-  )
+  (client, number) = (@client(who), @model.bus(route).number)
+  @compare(work, @model.release(who, route, day), () => helpers.release(client, number, march(day)))
 }
 
 fn Run.move_date(edit self, who: Who) {
   at = @model.diary.size - 1 - @rng.below(3)
   if at < 0 { return }
-  (client, day) = (@client(who), @some_day())
+  nearby = @model.diary[at].day - 2 + @rng.below(5)
+  (client, day) = (@client(who), if @rng.below(2) == 0 { nearby } else { @some_day() })
   moving = Server.releases.move_date(at + 1, Edit.of(march(@model.diary[at].day), march(day)))
   @compare(:move_date, @model.move_date(who, at, day), () => _ = client.send(moving))
 }
@@ -310,9 +366,9 @@ fn Run.next_day(edit self) {
 
 fn Run.step(edit self) {
   @model.step += 1
-  route = 1 + @rng.below(@route_ids.size)
+  route = @some_route()
   (planner, director) = (@usually(@model.bus(route).planner), @usually(:director))
-  match @rng.below(50) {
+  match @rng.below(58) {
     0..=1 => @add(:add, planner, route)
     2..=6 => @change_a_stop(:move, planner, route)
     7 => @empty_a_route(route)
@@ -343,7 +399,11 @@ fn Run.step(edit self) {
     38..=39 => @retitle(director, route)
     40 => @rename(planner)
     41..=42 => @remind(director, planner)
-    43..=48 => @next_day()
+    43..=49 => @next_day()
+    50..=51 => @agree(planner, route)
+    52 => @review(:drop_agreement, planner, route)
+    53..=55 => @go_ahead(route)
+    56 => @move_date(director)
     else => {
       kill()
       start([])
@@ -389,16 +449,43 @@ fn step_shown(line: Line) -> (Place?, Place?) {
 fn Run.check_differences(self, route: Int, edition: Edition) {
   steps = @model.first_places.keys().map(stop => match edition.period {
     :today => (@model.place_on(stop, @model.today), @model.place_on(stop, @model.today))
-    :from(starts) => {
-      day = starts.day_number() - march(0).day_number()
-      (@model.place_on(stop, day - 1), @model.place_on(stop, day))
-    }
+    :from(starts) =>
+      (@model.place_on(stop, day_of(starts) - 1), @model.place_on(stop, day_of(starts)))
     :revised => (@model.released_place(stop), @model.revised_place(stop))
   })
 
+  check_steps(route, edition, steps)
+}
+
+fn day_of(date: Date) -> Int { date.day_number() - march(0).day_number() }
+
+fn check_steps(route: Int, edition: Edition, steps: [(Place?, Place?)]) {
   expected = steps.filter(((was, now)) => was?.route == route or now?.route == route)
   expect edition.lines.size == expected.size
   expect Set.of(edition.lines.map(step_shown)) == Set.of(expected)
+}
+
+fn Run.check_choices(self, route: Int, sheet: Sheet) {
+  expect sheet.agreement?.before == @model.agreed_day(route).map(march)
+  expect (sheet.choices is not none) == @model.has_pending(route)
+  choices = sheet.choices else return
+  expect choices.offered.map(it => day_of(it.before)) == @model.offered_days(route)
+  expect choices.clashes.flat_map(it => it.stops).sorted()
+    == names_before(@model.clashing(route, @model.today + 1))
+  for choice in choices.offered {
+    day = day_of(choice.before) - 1
+    steps = @model.first_places.keys().map(stop => {
+      revision = @model.pending_for(stop)
+      if revision is some(it) and it.routes().has(route) { return (it.before, it.after) }
+      (@model.place_on(stop, day), @model.place_on(stop, day))
+    })
+
+    check_steps(route, choice.sheet, steps)
+  }
+}
+
+fn names_before(revisions: [Revision]) -> List<Text> {
+  revisions.filter_map(it => it.before?.name).sorted()
 }
 
 // On each day to come, each stop has to be on the sheet of just one route, and that's the model's.
@@ -408,7 +495,8 @@ fn Run.check_sheets(self) {
     .map(day => (day, @places_on(day)))
   revised = by_name(@model.first_places.keys().filter_map(stop => @model.revised_place(stop)))
   for route, bus in @model.buses {
-    sheet = @sheet(route)
+    sheet = @planners_sheet(route)
+    @check_choices(route, sheet)
     expect (sheet.status is :ready(_)) == bus.is_ready
     expect (sheet.status is :unchanged) == not @model.has_pending(route)
     expect sheet.note == bus.note and sheet.is_retired == bus.is_retired
@@ -437,6 +525,9 @@ fn Run.check_lists(self) {
 
   whole_board = director.send(Server.board.board())
   @check_waits(whole_board.holdups)
+  for group in whole_board.groups { @check_hold(group) }
+  expect director.send(Server.history.upcoming()).map(it => day_of(it.starts))
+    == @model.diary.map(it => it.day).filter(day => day > @model.today).sorted()
   shown = whole_board.groups.map(group => {
     (group.routes.map(it => it.route.number), group.changes.size, group.is_ready)
   })
@@ -448,6 +539,29 @@ fn Run.check_lists(self) {
   }))
 
   expect shown.sorted() == expected.keys().sorted()
+}
+
+fn Run.check_hold(self, group: Group) {
+  revisions = @model.group_with(group.routes[0].route.order().0)
+  earliest = @model.earliest_day(revisions)
+  expect group.may_start_within?.first == march(earliest)
+  expect (group.hold is none) == (earliest == @model.today + 1)
+  hold = group.hold else return
+  expect hold.until == march(earliest)
+
+  that_day = @model.entries().filter(at => @model.diary[at].day == earliest)
+  common =
+    revisions.filter(it => that_day.any(at => not @model.stops_in_common([it], at).is_empty()))
+  if not common.is_empty() {
+    expect hold.reason.ends_with(" also changes {words.list(names_before(common))}.")
+    return
+  }
+
+  unagreed = Set.of(that_day.flat_map(at => @model.unagreed(revisions, at))).keys().sorted()
+  who = unagreed.map(
+    it => "{@model.name_of(@model.bus(it).planner)} (Route {@model.bus(it).number})"
+  )
+  expect hold.reason.starts_with("{words.list(who)} ha")
 }
 
 fn Run.check_waits(self, holdups: [Holdup]) {

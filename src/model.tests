@@ -19,6 +19,8 @@ pub data Bus {
   name: Text = "Hillside",
   planner: Who,
   is_ready: Bool = false,
+  agreed: List<Int> = [],   // the entries that its mark agrees to start before
+  line_up: List<Int> = [],  // all of its entries, in the order that they run
   waiting_since: Time? = none,
   note: Text = "",
   is_retired: Bool = false,
@@ -141,7 +143,7 @@ fn Model.clear_mark(edit self, route: Int) {
     none
   }
 
-  @buses[route] = Bus { ..@bus(route), is_ready: false, waiting_since }
+  @buses[route] = Bus { ..@bus(route), is_ready: false, agreed: [], waiting_since }
 }
 
 // ## Reviews
@@ -152,8 +154,52 @@ fn Model.may_review(self, who: Who, route: Int) -> Bool {
 
 pub fn Model.mark(edit self, who: Who, route: Int) -> Bool {
   if not @may_review(who, route) { return false }
-  @buses[route] = Bus { ..@bus(route), is_ready: true, waiting_since: none, note: "" }
+  @buses[route] = Bus { ..@bus(route), is_ready: true, agreed: [], waiting_since: none, note: "" }
   true
+}
+
+// The route's entries that start on this day or later.
+fn Model.entries_from(self, route: Int, day: Int) -> List<Int> {
+  @bus(route).line_up.filter(at => @diary[at].day >= day)
+}
+
+pub fn Model.coming_days(self, route: Int) -> List<Int> {
+  Set.of(@entries_from(route, @today + 1).map(at => @diary[at].day)).keys()
+}
+
+// The sheet's pending revisions whose stop one of its entries changes too, on this day or later.
+pub fn Model.clashing(self, route: Int, day: Int) -> List<Revision> {
+  later = @entries_from(route, day).flat_map(at => @diary[at].revisions)
+  in_common(@pending.filter(it => it.routes().has(route)), later)
+}
+
+fn in_common(revisions: [Revision], others: [Revision]) -> List<Revision> {
+  revisions.filter(revision => others.any(it => it.stop == revision.stop))
+}
+
+pub fn Model.offered_days(self, route: Int) -> List<Int> {
+  @coming_days(route).filter(day => @clashing(route, day).is_empty())
+}
+
+pub fn Model.agree(edit self, who: Who, route: Int, day: Int) -> Bool {
+  if not @offered_days(route).has(day) or not @mark(who, route) { return false }
+  @buses[route] = Bus { ..@bus(route), agreed: @entries_from(route, day) }
+  true
+}
+
+pub fn Model.drop_agreement(edit self, who: Who, route: Int) -> Bool {
+  if not @may_review(who, route) { return false }
+  @buses[route] = Bus { ..@bus(route), agreed: [] }
+  true
+}
+
+pub fn Model.agreed_day(self, route: Int) -> Int? {
+  @bus(route).agreed.map(at => @diary[at].day).filter(day => day > @today).min()
+}
+
+// Where a stop would be on this day, if its pending revision had started by then.
+pub fn Model.early_place(self, stop: Str, day: Int) -> Place? {
+  if @pending_for(stop) is some(revision) { revision.after } else { @place_on(stop, day) }
 }
 
 pub fn Model.take_back(edit self, who: Who, route: Int) -> Bool {
@@ -184,21 +230,39 @@ pub fn Model.remind(edit self, who: Who, planner: Who) -> Bool {
 
 // ## Releases
 
-// Whether entry number `at` may start on this day.
-fn Model.allows(self, at: Int, revisions: [Revision], day: Int) -> Bool {
-  for i, entry in @diary {
-    if not share_a_route(entry.revisions, revisions) { continue }
-    if (i < at and entry.day > day) or (i > at and entry.day < day) { return false }
+// The routes that these revisions share with the entry, and whose marks don't agree to pass it.
+pub fn Model.unagreed(self, revisions: [Revision], at: Int) -> List<Int> {
+  routes_in(revisions).filter(it => @bus(it).line_up.has(at) and not @bus(it).agreed.has(at))
+}
+
+pub fn Model.stops_in_common(self, revisions: [Revision], at: Int) -> List<Revision> {
+  in_common(revisions, @diary[at].revisions)
+}
+
+pub fn Model.entries(self) -> List<Int> { List.filled_by(@diary.size, at => at) }
+
+pub fn Model.earliest_day(self, revisions: [Revision]) -> Int {
+  var day = @today + 1
+  for at, entry in @diary {
+    if entry.day <= day { continue }
+    may_pass = @stops_in_common(revisions, at).is_empty() and @unagreed(revisions, at).is_empty()
+    if not may_pass { day = entry.day }
   }
 
-  @today < day <= @today + 365
+  day
 }
 
 pub fn Model.release(edit self, who: Who, route: Int, day: Int) -> Bool {
   revisions = @group_with(route)
   if who is not :director or revisions.is_empty() { return false }
   if routes_in(revisions).any(it => not @bus(it).is_ready) { return false }
-  if not @allows(@diary.size, revisions, day) { return false }
+  if day < @earliest_day(revisions) or day > @today + 365 { return false }
+  for it in routes_in(revisions) {
+    var bus = @bus(it)
+    bus.line_up.insert(bus.line_up.count(at => @diary[at].day <= day), @diary.size)
+    @buses[it] = bus
+  }
+
   for revision in revisions { @replace_pending(revision.stop, []) }
   @diary.push(Entry { revisions, day, record: @record_of(revisions, who) })
   true
@@ -217,7 +281,12 @@ pub fn Model.title(self, route: Int) -> Text { "{@bus(route).number} {@bus(route
 
 pub fn Model.move_date(edit self, who: Who, at: Int, day: Int) -> Bool {
   if who is not :director or @diary[at].day <= @today { return false }
-  if not @allows(at, @diary[at].revisions, day) { return false }
+  if day <= @today or day > @today + 365 { return false }
+  for route in routes_in(@diary[at].revisions) {
+    days = @bus(route).line_up.map(it => if it == at { day } else { @diary[it].day })
+    if days != days.sorted() { return false }
+  }
+
   @diary[at].day = day
   true
 }
