@@ -88,6 +88,12 @@ a.route-name:hover { text-decoration: underline }
 .review.is-waiting h2 { color: var(--warning) }
 .review.is-ready { background: var(--success-soft); border-color: color-mix(in oklab, var(--success-mark) 40%, transparent) }
 .review.is-ready h2 { color: var(--success) }
+.review .agreement { color: var(--foreground); font-weight: 550 }
+.early-start { --gap: 0.75rem; overflow-wrap: anywhere }
+.early-start p { color: var(--muted-foreground) }
+dialog.agreeing { width: 40rem }
+.possible-sheet { display: block; margin: 0; padding: 0; overflow: hidden; border: 1px solid var(--border); border-radius: var(--radius) }
+.possible-sheet > header { display: flex; flex-wrap: wrap; align-items: center; justify-content: space-between; gap: 0.25rem 1rem; padding: 0.6rem 1rem; background: var(--muted) }
 .preview { display: grid; gap: 0.4rem; margin: 0; padding: 0.75rem 1rem; border-radius: var(--radius); background: var(--muted); list-style: none }
 .preview li { display: flex; gap: 0.6rem }
 .preview svg { flex: none; margin-top: 0.15em }

@@ -1,10 +1,11 @@
 import calls { Seen }
+import test_tabs { css, wait }
 import server/scenarios { TestClient, kill, move_clock, start }
 import ./bus_routes { RouteDetails }
 import ./helpers {
   Office, add_gum, agree, april, choices_of, drop_agreement, is_ready, march, mark_all_ready,
-  mark_ready, may, move_date, move_stop, open_with_birch_released, release, retime, sheet_of,
-  summary_of,
+  mark_ready, may, move_date, move_stop, open_sheet, open_with_birch_released, release, retime,
+  sheet_of, summary_of,
 }
 import ./main { play }
 
@@ -143,5 +144,108 @@ test "a date that moves refuses an agreement that was made without it, but not a
     expect office.ann.send(Server.reviews.agree(Seen.of(seen), may(3))) fails e
       and e.message.contains("changed since you saw it")
     office.ann.send(Server.reviews.mark_ready(Seen.of(seen.sheet)))
+  })
+}
+
+// ## Through the page
+
+test "a planner sees the sheets that could run, agrees, and drops that" with scenarios, test_tabs {
+  play(() => {
+    office = open_with_birch_released()
+    add_gum(office.ann)
+    tab = open_sheet(office.ann, "1")
+    tab.click("Mark ready")
+    expect is_ready(office.bo, "1") and agreed_date(office.bo, "1") is none
+    expect tab.is_visible("8 riders, 10 seats")
+
+    tab.click("Agree to start early…")
+    expect tab.texts(css("dialog h3")) == ["Before Mon, Apr 5", "From Mon, Apr 5"]
+    expect tab.texts(css("dialog .stops strong"))
+      == ["Alder", "Birch", "Gum", "Cedar", "Alder", "Gum", "Cedar"]
+    expect tab.texts(css("dialog .gained strong")) == ["Gum", "Gum"]
+    expect tab.texts(css("dialog .badge")) == ["2 over", "New stop", "New stop"]
+    expect tab.is_visible("12 riders, 10 seats")
+    tab.click("Agree")
+    expect tab.count(css("dialog")) == 0 and tab.texts(css(".review h2")) == ["Marked ready"]
+
+    bos = open_sheet(office.bo, "1")
+    expect bos.is_visible("Ann agrees to start before Mon, Apr 5.")
+    expect not bos.is_visible("Starting early")
+    tab.click("Drop my agreement")
+    expect tab.count(css(".agreement")) == 0 and tab.texts(css(".review h2")) == ["Marked ready"]
+  })
+}
+
+test "a planner chooses among the dates, and changes their mind" with scenarios, test_tabs {
+  play(() => {
+    office = with_cedar_released()
+    retime(office.ann, "1", "Alder", 2)
+    tab = open_sheet(office.ann, "1")
+    tab.click("Agree to start early…")
+    expect tab.texts(css("dialog label")) == ["Monday, April 5, 2027", "Monday, May 3, 2027"]
+    expect tab.texts(css("dialog h3"))
+      == ["Before Mon, Apr 5", "Before Mon, May 3", "From Mon, May 3"]
+    tab.click("Monday, May 3, 2027")
+    expect tab.texts(css("dialog h3")) == ["Before Mon, May 3", "From Mon, May 3"]
+    expect tab.texts(css("dialog .time")) == ["7:02 AM", "7:20 AM", "7:02 AM", "7:22 AM"]
+    tab.click("Agree and mark ready")
+    expect agreed_date(office.bo, "1") == may(3) and is_ready(office.bo, "1")
+
+    tab.click("Change my agreement…")
+    expect tab.is_checked("Monday, May 3, 2027")
+    tab.click("Monday, April 5, 2027")
+    tab.click("Agree")
+    expect agreed_date(office.bo, "1") == april(5)
+  })
+}
+
+test "a sheet names the stop that keeps a date from being offered" with scenarios, test_tabs {
+  play(() => {
+    office = open_with_birch_released()
+    retime(office.bo, "2", "Dogwood", 6)
+    tab = open_sheet(office.bo, "2")
+    tab.click("Agree to start early…")
+    retime(office.bo, "2", "Birch", 12)
+    wait(2s)
+    expect tab.count(css("dialog")) == 0 and not tab.is_visible("Agree to start early…")
+    expect tab.texts(css(".clash")) == [
+      "The release on Monday, April 5, 2027 also changes Birch, so this sheet can't start before it.",
+    ]
+
+    helpers.withdraw(office.bo, "2", "Birch")
+    wait(2s)
+    expect tab.count(css("dialog")) == 0 and tab.count(css(".clash")) == 0
+    retime(office.cy, "3", "Elm", 16)
+    expect not open_sheet(office.cy, "3").is_visible("Starting early")
+  })
+}
+
+type Opened = before_the_move | after_the_move | press_is_late
+
+test "an agreement from before a date moved is refused, and the plain mark stays"
+    with scenarios, test_tabs {
+  opened = each(Opened.all)
+  play(() => {
+    office = open_with_birch_released()
+    add_gum(office.ann)
+    mark_ready(office.ann, "1")
+    tab = open_sheet(office.ann, "1")
+    if opened is not :after_the_move { tab.click("Agree to start early…") }
+    if opened is :press_is_late {
+      tab.set_network(:late_request(20s))
+      tab.click("Agree")
+    }
+
+    move_date(office.director, 1, april(12))
+    tab.set_network(:ok)
+    wait(25s)
+    if opened is :after_the_move { tab.click("Agree to start early…") }
+    if opened is not :press_is_late { tab.click("Agree") }
+    expect tab.has_text(css("dialog"), "has changed since")
+    expect is_ready(office.bo, "1") and agreed_date(office.bo, "1") is none
+
+    expect tab.is_checked("Monday, April 12, 2027")
+    tab.click("Agree")
+    expect agreed_date(office.bo, "1") == april(12)
   })
 }

@@ -6,6 +6,7 @@ import widgets/relative_time { RelativeTime }
 import widgets/toasts
 import ../../src/reviews
 import ../../src/sheets { Sheet }
+import ./early_start { agreement_text }
 
 pub view ReviewPanel(sheet: Sheet) {
   live decision = calls.deciding_on(sheet.version)
@@ -48,6 +49,9 @@ pub view ReviewPanel(sheet: Sheet) {
           <RelativeTime at={since} is_past={true}/>
           ". Any new change to it will clear the mark."
         </p>
+        if sheet.agreement is some(agreement) {
+          <p class="agreement">"{sheet.planner.name} {agreement_text(agreement)}."</p>
+        }
         if sheet.is_mine {
           <button on.click={await Server.reviews.take_back(@decision.seen)}>
             "Take back my mark"

@@ -3,6 +3,7 @@ import icons { Icon }
 import ../../src/board
 import ../../src/sheets
 import ./badges { PersonName, RouteNumber }
+import ./early_start { EarlyStartPanel }
 import ./layout { Shell }
 import ./review_panel { ReviewPanel }
 import ./route_forms { EditRouteDialog }
@@ -37,6 +38,7 @@ view SheetScreen(id: Text) at "/routes/{id}" in Shell {
     <div><SheetCard sheet={@sheet}/></div>
     <aside class="stack">
       <ReviewPanel sheet={@sheet}/>
+      if @sheet.choices is some(choices) { <EarlyStartPanel sheet={@sheet} choices={choices}/> }
       if @group is some(group) and group.routes.size > 1 {
         <section class="card stack" aria-label="Changes together with">
           <h2>"Changes together with"</h2>
