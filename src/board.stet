@@ -1,6 +1,7 @@
 // The board, which shows each group of pending changes and who is holding it up.
 import time { Date }
 import server/backend { Now, ServerZone, User }
+import ./agreements { Agreement }
 import ./district { Change, District, Release, Stop }
 import ./groups
 import ./holds { Hold, Leeway }
@@ -14,6 +15,7 @@ pub data GroupRoute {
   route: RouteLabel,
   planner: PersonLabel,
   status: Status,
+  agreement: Agreement?,
   note: Text,
   is_mine: Bool,
   seats_short: Int,
@@ -115,6 +117,7 @@ fn describe(district: District, user: User, outlook: Outlook, route_ids: Set<Tex
     route,
     planner: labels.planner_of(district, route.id),
     status: reviews.status_among(district, changes, route.id),
+    agreement: agreements.agreement_of(district, outlook.upcoming, route.id),
     note: reviews.note_on(district, route.id),
     is_mine: state.may_plan(district, user, route.id),
     seats_short: seats_short(district, changes, route.id),

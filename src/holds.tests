@@ -1,9 +1,11 @@
 import calls { Seen }
+import test_tabs { css, wait }
 import server/scenarios { TestClient, kill, move_clock, start }
 import ./agreements { with_cedar_released }
 import ./helpers {
   Office, add_gum, agree, april, choices_of, group_of, march, mark_all_ready, mark_ready, may,
-  move_date, move_stop, open_with_birch_released, release, retime, sheet_of, summaries, withdraw,
+  move_date, move_stop, drop_agreement, open, open_with_birch_released, release, retime, sheet_of,
+  summaries, withdraw,
 }
 import ./main { play }
 import ./history
@@ -196,5 +198,68 @@ test "a release that starts tomorrow holds nothing back" with scenarios {
     mark_ready(office.bo, "2")
     expect group_of(office.bo, "2").hold is none
     release(office.director, "2", march(2))
+  })
+}
+
+// ## Through the page
+
+test "everyone sees what holds a group back, and which marks agree" with scenarios, test_tabs {
+  play(() => {
+    office = open_with_birch_released()
+    add_gum(office.ann)
+    mark_ready(office.ann, "1")
+    tab = open(each(office.cy, office.director), "/")
+    expect tab.texts(css(".hold"))
+      == ["The earliest date is Monday, April 5, 2027. {ann_hasnt_agreed}"]
+    expect tab.count(css(".agreement")) == 0
+
+    agree(office.ann, "1", april(5))
+    wait(2s)
+    expect tab.count(css(".hold")) == 0
+    expect tab.texts(css(".agreement")) == ["Ann agrees to start before Mon, Apr 5"]
+  })
+}
+
+test "the dialog refuses an earlier date with the reason, until the planner agrees"
+    with scenarios, test_tabs {
+  play(() => {
+    office = open_with_birch_released()
+    add_gum(office.ann)
+    mark_ready(office.ann, "1")
+    tab = open(office.director, "/")
+    tab.click("Release Route 1")
+    expect tab.value("Starting date") == "2027-04-05"
+    tab.type("Starting date", "2027-03-03")
+    tab.click("Release group")
+    expect tab.has_text(css("dialog"), "Choose April 5, 2027 or later. {ann_hasnt_agreed}")
+
+    agree(office.ann, "1", april(5))
+    wait(2s)
+    tab.click("Release group")
+    expect tab.texts(css(".upcoming strong")) == ["Wed, Mar 3", "Mon, Apr 5"]
+  })
+}
+
+test "an agreement that's dropped stops a release whose dialog is open" with scenarios, test_tabs {
+  play(() => {
+    office = open_with_birch_released()
+    add_gum(office.ann)
+    agree(office.ann, "1", april(5))
+    tab = open(office.director, "/")
+    tab.click("Release Route 1")
+    expect tab.value("Starting date") == "2027-03-08"
+    expect tab.has_text(css("dialog"), "The earliest possible is Tue, Mar 2.")
+    tab.type("Starting date", "2027-03-03")
+    drop_agreement(office.ann, "1")
+    wait(each(0s, 2s))
+    tab.click("Release group")
+    expect tab.has_text(css("dialog"), "Choose April 5, 2027 or later. {ann_hasnt_agreed}")
+    expect coming_dates(office.bo) == [(1, april(5))] and group_of(office.bo, "1").is_ready
+
+    agree(office.ann, "1", april(5))
+    move_stop(office.cy, "Elm", from: "3", to: "1")
+    expect not helpers.is_ready(office.bo, "1")
+    mark_all_ready(office)
+    expect_held(office, "1", april(5), ann_hasnt_agreed)
   })
 }

@@ -542,6 +542,10 @@ fn Run.check_lists(self) {
 }
 
 fn Run.check_hold(self, group: Group) {
+  for it in group.routes {
+    expect it.agreement?.before == @model.agreed_day(it.route.order().0).map(march)
+  }
+
   revisions = @model.group_with(group.routes[0].route.order().0)
   earliest = @model.earliest_day(revisions)
   expect group.may_start_within?.first == march(earliest)

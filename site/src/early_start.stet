@@ -39,7 +39,9 @@ pub view EarlyStartPanel(sheet: Sheet, choices: Choices) {
     }
     if not choices.offered.is_empty() {
       if sheet.agreement is none {
-        <p>"These changes will wait for this route's coming releases, unless you agree otherwise."</p>
+        <p>
+          "These changes will wait for this route's coming releases, unless you agree otherwise."
+        </p>
       }
       <button on.click={@is_open = true}>
         <Icon name={icons.fast_forward}/>
@@ -67,6 +69,7 @@ view AgreeDialog(sheet: Sheet, offered: List<Choice>, on.agree: Date, on.close) 
   live chosen = offered.first_where(it => it.before == @picked)?.before else offered.first()?.before
 
   before = @chosen else return
+
   <Dialog class="agreeing" aria-label="Agree to start early" on.close={on.close()}>
     <form on.submit={await on.agree(before)}>
       <hgroup>
@@ -88,7 +91,11 @@ view AgreeDialog(sheet: Sheet, offered: List<Choice>, on.agree: Date, on.close) 
         }
       </fieldset>
       for choice in offered if choice.before >= before {
-        <PossibleSheet title="Before {short_day(choice.before)}" edition={choice.sheet} seats={sheet.seats}/>
+        <PossibleSheet
+          title="Before {short_day(choice.before)}"
+          edition={choice.sheet}
+          seats={sheet.seats}
+        />
       }
       <PossibleSheet
         title="From {short_day(offered[offered.size - 1].before)}"

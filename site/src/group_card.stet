@@ -3,7 +3,7 @@ import locale
 import ../../src/board { Group, GroupRoute }
 import ./change_map { ChangeMap }
 import ./change_text { route_list }
-import ./release_forms { ReleaseButton }
+import ./release_forms { HoldNotice, ReleaseButton }
 import ./route_tiles { RouteTiles }
 
 pub view GroupCard(group: Group) {
@@ -17,6 +17,7 @@ pub view GroupCard(group: Group) {
       </hgroup>
       if group.may_start_within is some(window) { <ReleaseButton group={group} window={window}/> }
     </header>
+    if group.hold is some(hold) { <HoldNotice hold={hold}/> }
     <RouteTiles members={group.routes}/>
     <ChangeMap routes={@routes} changes={group.changes}/>
   </article>

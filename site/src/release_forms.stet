@@ -7,6 +7,7 @@ import widgets/dialog { Dialog }
 import widgets/toasts
 import ../../src/board { Group }
 import ../../src/history { ShownRelease }
+import ../../src/holds { Hold }
 import ../../src/releases
 import ../../src/timetable { Window }
 import ./change_text { ChangeSentence, route_list }
@@ -50,7 +51,8 @@ view ReleaseDialog(group: Group, window: Window, on.release: Date, on.close) {
         <h2>"Release {route_list(group.routes.map(it => it.route))}"</h2>
         <p>"Everything below takes effect on the same day."</p>
       </hgroup>
-      <StartField starts={edit @starts} window={window}/>
+      <StartField starts={edit @starts} window={window} is_held={group.hold is not none}/>
+      if group.hold is some(hold) { <HoldNotice hold={hold}/> }
       <ul class="recap">
         for change in group.changes { <li><ChangeSentence effect={change.effect}/></li> }
       </ul>
@@ -60,6 +62,13 @@ view ReleaseDialog(group: Group, window: Window, on.release: Date, on.close) {
       </footer>
     </form>
   </Dialog>
+}
+
+pub view HoldNotice(hold: Hold) {
+  <p class="hold">
+    <Icon name={icons.calendar_clock}/>
+    <span>"The earliest date is {long_day(hold.until)}. {hold.reason}"</span>
+  </p>
 }
 
 // New sheets usually start with the week.
@@ -95,11 +104,19 @@ pub view MoveDateDialog(release: ShownRelease, window: Window, on.close) {
   </Dialog>
 }
 
-view StartField(edit starts: Draft<Date>, window: Window) {
+// If a release holds the group back, the server refuses an earlier day. The browser wouldn't say
+// why.
+view StartField(edit starts: Draft<Date>, window: Window, is_held: Bool = false) {
   <div>
     <label>
       "Starting date"
-      <input type="date" value={edit @starts} min={window.first} max={window.last} required/>
+      <input
+        type="date"
+        value={edit @starts}
+        min={if not is_held { window.first }}
+        max={window.last}
+        required
+      />
     </label>
     if @starts.value() is some(day) {
       <small class="muted">

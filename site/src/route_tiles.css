@@ -3,6 +3,7 @@
 .tile:hover { border-color: var(--input) }
 .tile strong { font-weight: 600; overflow-wrap: anywhere }
 .tile small { display: flex; grid-column: 1 / -1; align-items: center; gap: 0.35rem; color: var(--warning) }
+.tile small svg { flex: none }
 .tile.is-ready { background: var(--success-soft) }
 .tile.is-ready small { color: var(--success) }
 .tile.is-mine:not(.is-ready) { border-color: var(--warning-mark) }

@@ -2,6 +2,7 @@
 import icons { Icon }
 import ../../src/board { GroupRoute }
 import ./badges { RouteNumber }
+import ./early_start { agreement_text }
 
 pub view RouteTiles(members: List<GroupRoute>) {
   <ul class="tiles">
@@ -33,6 +34,11 @@ view RouteTile(member: GroupRoute) {
           "Waiting · {member.planner.name}"
         }
       </small>
+      if member.agreement is some(agreement) {
+        <small class="agreement">
+          <Icon name={icons.fast_forward}/>"{member.planner.name} {agreement_text(agreement)}"
+        </small>
+      }
       if not member.note.is_blank() { <q>{member.note}</q> }
       if member.seats_short > 0 {
         <small class="overfull">
