@@ -77,7 +77,11 @@ pub data Upcoming { key number: Int, starts: Date, routes: List<RouteLabel>, cha
 // The releases that haven't started, soonest first.
 export query upcoming(user: User, db: State, now: Now, local: ServerZone) -> List<Upcoming> {
   district = db.seen_by(user)
-  district.releases_after(local.to_local(now).date).map((number, release) => Upcoming {
+  in_brief(district, district.releases_after(local.to_local(now).date))
+}
+
+pub fn in_brief(district: District, releases: Map<Int, Release>) -> List<Upcoming> {
+  releases.map((number, release) => Upcoming {
     number,
     starts: release.starts,
     routes: labels.routes(district, release.marks.keys()),

@@ -17,6 +17,7 @@ import ./labels { EffectLabel, RouteLabel, StopLabel }
 import ./main { play }
 import ./model { Bus, Model, Place, Revision, Who, routes_in }
 import ./people { id_of }
+import ./release_preview
 import ./releases
 import ./reminders
 import ./reviews
@@ -295,6 +296,7 @@ fn Run.release(edit self, who: Who, route: Int) { @release_on(:release, who, rou
 
 fn Run.release_on(edit self, work: Work, who: Who, route: Int, day: Int) {
   if not @model.has_pending(route) { return }
+  @check_preview(route, day)
   (client, number) = (@client(who), @model.bus(route).number)
   @compare(work, @model.release(who, route, day), () => helpers.release(client, number, march(day)))
 }
@@ -566,6 +568,29 @@ fn Run.check_hold(self, group: Group) {
     it => "{@model.name_of(@model.bus(it).planner)} (Route {@model.bus(it).number})"
   )
   expect hold.reason.starts_with("{words.list(who)} ha")
+}
+
+// Each bus has 20 seats.
+fn Run.check_preview(self, route: Int, day: Int) {
+  preview = @office.director.send(Server.release_preview.of_release(@id(route), march(day)))
+  revisions = @model.group_with(route)
+  if day < @model.earliest_day(revisions) {
+    expect preview.passed == [] and preview.overfull == []
+    return
+  }
+
+  expect preview.passed.map(it => it.number - 1).sorted() == @model.passed_on(revisions, day)
+  expect preview.overfull.all(it => it.from >= march(day))
+  for later in day..=max(day, @model.last_day()) {
+    places = @model.first_places.keys().filter_map(stop => @model.early_place(stop, later))
+    expected = routes_in(revisions).map(bus => {
+      (bus, places.filter(it => it.route == bus).sum(it => it.riders) - 20)
+    })
+
+    warned =
+      preview.overfull.filter(it => it.from <= march(later) <= (it.through else march(later)))
+    expect warned.map(it => (it.route.order().0, it.seats_short)) == expected.filter(it => it.1 > 0)
+  }
 }
 
 fn Run.check_waits(self, holdups: [Holdup]) {

@@ -252,6 +252,11 @@ pub fn Model.earliest_day(self, revisions: [Revision]) -> Int {
   day
 }
 
+// The entries that these revisions would go ahead of, if they started on this day.
+pub fn Model.passed_on(self, revisions: [Revision], day: Int) -> List<Int> {
+  @entries().filter(at => @diary[at].day > day and share_a_route(@diary[at].revisions, revisions))
+}
+
 pub fn Model.release(edit self, who: Who, route: Int, day: Int) -> Bool {
   revisions = @group_with(route)
   if who is not :director or revisions.is_empty() { return false }

@@ -12,6 +12,7 @@ import ../../src/releases
 import ../../src/timetable { Window }
 import ./change_text { ChangeSentence, route_list }
 import ./dates { long_day, short_day }
+import ./start_preview { StartPreview }
 
 pub view ReleaseButton(group: Group, window: Window) {
   live decision = calls.deciding_on(group.version)
@@ -53,6 +54,7 @@ view ReleaseDialog(group: Group, window: Window, on.release: Date, on.close) {
       </hgroup>
       <StartField starts={edit @starts} window={window} is_held={group.hold is not none}/>
       if group.hold is some(hold) { <HoldNotice hold={hold}/> }
+      if @starts.value() is some(day) { <StartPreview route_id={group.id} starts={day}/> }
       <ul class="recap">
         for change in group.changes { <li><ChangeSentence effect={change.effect}/></li> }
       </ul>

@@ -1,0 +1,35 @@
+// What a group's starting date would lead to, as the director chooses it.
+import icons { Icon }
+import time { Date }
+import ../../src/release_preview { Overfull }
+import ./change_text { route_list }
+import ./dates { short_day }
+
+pub view StartPreview(route_id: Text, starts: Date) {
+  live found = Server.release_preview.of_release(route_id, starts)
+
+  preview = @found else return
+
+  if preview.passed.is_empty() and preview.overfull.is_empty() { return }
+
+  <ul class="preview" aria-live="polite">
+    for release in preview.passed {
+      <li class="passed">
+        <Icon name={icons.fast_forward}/>
+        "This goes ahead of the release of {route_list(release.routes)} on {short_day(release.starts)}."
+      </li>
+    }
+    for i, sheet in preview.overfull key i {
+      <li class="danger">
+        <Icon name={icons.triangle_alert}/>
+        "Route {sheet.route.number} will be {sheet.seats_short} over its seats {days_of(sheet)}."
+      </li>
+    }
+  </ul>
+}
+
+fn days_of(sheet: Overfull) -> Text {
+  from = short_day(sheet.from)
+  through = sheet.through else return "from {from} on"
+  if through == sheet.from { "on {from}" } else { "from {from} to {short_day(through)}" }
+}

@@ -1,0 +1,77 @@
+// What releasing a group on some day would lead to, which the director is shown as they choose it.
+import time { Date }
+import server/backend { Now, ServerZone, Staff }
+import ./district { Change, District }
+import ./groups
+import ./history { Upcoming }
+import ./holds
+import ./labels { RouteLabel }
+import ./state { State }
+import ./timetable
+
+// A sheet that has more riders than seats. `through` is none if no release is going to replace it.
+pub data Overfull { route: RouteLabel, from: Date, through: Date?, seats_short: Int }
+
+pub data ReleasePreview { passed: List<Upcoming> = [], overfull: List<Overfull> = [] }
+
+// `route_id` is any one of the group's routes. There's nothing to show for a day that isn't
+// allowed.
+export query of_release(
+  director: Staff,
+  db: State,
+  now: Now,
+  local: ServerZone,
+  route_id: Text,
+  starts: Date,
+) -> ReleasePreview {
+  district = db.seen_by_director(director)
+  today = local.to_local(now).date
+  (pending, upcoming) = (district.pending.all().to_map(), district.releases_after(today))
+  route_ids = groups.linked_routes(pending, route_id)
+  changes = groups.changes_on(pending, route_ids)
+  window = holds.leeway_of(district, upcoming, changes, route_ids, today).window
+  if changes.is_empty() or not window.has(starts) { return ReleasePreview {} }
+
+  passed = holds.passed_by(upcoming, route_ids, starts)
+  var gains = Map<Text, Gains>()
+  add_gains(edit gains, starts, changes)
+  for _, release in passed { add_gains(edit gains, release.starts, release.changes) }
+  ReleasePreview {
+    passed: history.in_brief(district, passed),
+    overfull: labels.routes(district, route_ids.keys()).flat_map(route => {
+      overfull_sheets(district, route, gains.get(route.id) else panic("it has a change"))
+    }),
+  }
+}
+
+// How many riders a route gains on each day that its sheet changes, from the group's own day on.
+type Gains = Map<Date, Int>
+
+fn add_gains(edit by_route: Map<Text, Gains>, day: Date, changes: Map<Text, Change>) {
+  for _, change in changes {
+    if change.effect.before() is some(stop) {
+      by_route.get_or_insert(stop.route_id, Map()).get_or_insert(day, 0) -= stop.riders
+    }
+
+    if change.effect.after() is some(stop) {
+      by_route.get_or_insert(stop.route_id, Map()).get_or_insert(day, 0) += stop.riders
+    }
+  }
+}
+
+fn overfull_sheets(district: District, route: RouteLabel, gains: Gains) -> List<Overfull> {
+  days = gains.keys().sorted()
+
+  // The saved stops already have what the passed releases do, but not what the group does.
+  saved = district.stops_of(route.id).values().sum(stop => stop.riders)
+  var riders = saved - gains.filter((day, _) => day != days[0]).values().sum()
+  var found = List<Overfull>()
+  for i, from in days {
+    riders += gains.get(from) else panic("it's one of the keys")
+    seats_short = riders - district.route(route.id).seats
+    through = days.get(i + 1).map(timetable.day_before)
+    if seats_short > 0 { found.push(Overfull { route, from, through, seats_short }) }
+  }
+
+  found
+}
