@@ -51,9 +51,9 @@ a.route-name:hover { text-decoration: underline }
 .group { padding: 0; overflow: hidden }
 .group > header { display: flex; flex-wrap: wrap; align-items: center; justify-content: space-between; gap: 0.5rem 1rem; margin: 0; padding: 1rem 1.25rem 0.85rem }
 .group > .tiles { margin: 0 1.25rem 1rem }
-.hold { display: flex; gap: 0.6rem; margin: 0; color: var(--muted-foreground); overflow-wrap: anywhere }
-.hold svg { flex: none; margin-top: 0.15em }
-.group > .hold { margin: 0 1.25rem 0.85rem }
+.remark { display: flex; gap: 0.6rem; margin: 0; color: var(--muted-foreground); overflow-wrap: anywhere }
+.remark svg { flex: none; margin-top: 0.15em }
+.group > .remark { margin: 0 1.25rem 0.85rem }
 .released-routes { display: flex; flex-wrap: wrap; gap: 0.4rem 1.25rem; margin: 0 1.25rem 1rem; padding: 0; list-style: none; overflow-wrap: anywhere }
 .released-routes li { display: flex; flex-wrap: wrap; align-items: center; gap: 0.25rem 0.5rem; margin: 0 }
 .group > header > hgroup h2 { font-size: 1.15rem }

@@ -6,14 +6,19 @@ import ./labels { ChangeLabel, Naming, RouteLabel }
 import ./state { State }
 import ./timetable { Window }
 
-// `new_number` is the route's number today, if that has changed since the release.
-pub data SignOff { route: RouteLabel, planner: Text, new_number: Text? }
+pub data SignOff {
+  route: RouteLabel,
+  planner: Text,
+  new_number: Text?,  // the route's number today, if that has changed since the release
+  agreed: Bool,       // whether the release went ahead by this mark's agreement
+}
 
 // Its routes and people have the names that they had when it was made.
 pub data ShownRelease {
   key number: Int,
   starts: Date,
   has_started: Bool,
+  passed: List<Date>,  // when each release that it went ahead of starts, soonest first
   sign_offs: List<SignOff>,
   changes: List<ChangeLabel>,
   director: Text,
@@ -43,6 +48,7 @@ export query list(
       number,
       starts: release.starts,
       has_started: release.starts <= today,
+      passed: release.passed.map(other => start_of(district, other)).sorted(),
       sign_offs: sign_offs(district, names, release),
       changes: labels.changes(names, release.changes.values()),
       director: names.person_name(release.director_id),
@@ -58,6 +64,10 @@ export query list(
   ReleasePage { releases: page.items, next: page.next }
 }
 
+fn start_of(district: District, number: Int) -> Date {
+  district.releases.read(number, it => it.starts) else panic("a release is never removed")
+}
+
 // These name whoever marked each route ready, who may no longer be its planner.
 fn sign_offs(district: District, names: Names, release: Release) -> List<SignOff> {
   unsorted = release.marks.map((route_id, mark) => {
@@ -66,6 +76,7 @@ fn sign_offs(district: District, names: Names, release: Release) -> List<SignOff
       route,
       planner: names.person_name(mark.planner_id),
       new_number: if number != route.number { number } else { none },
+      agreed: mark.agrees_to_pass.has_any(release.passed),
     }
   })
 

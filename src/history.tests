@@ -6,6 +6,7 @@ import ./helpers {
   Office, add_stop, march, mark_all_ready, move_stop, open, open_office, open_two_routes, release,
   rename,
 }
+import ./holds { with_gum_ahead }
 import ./main { play }
 import ./people { id_of }
 import ./releases
@@ -115,6 +116,39 @@ test "a release keeps the names of its day, and says what a route's number is no
     tab.click("Routes")
     expect tab.texts(css("tbody .route-number")) == ["1", "9"]
     expect tab.texts(css("tbody .person-name")) == ["Ann", "Cy"]
+  })
+}
+
+test "a release that went ahead says so, and who agreed" with scenarios, test_tabs {
+  play(() => {
+    office = with_gum_ahead()
+    rename(office.ann, "Annie")
+    tab = open(office.cy, "/releases")
+    expect tab.texts(css(".status"))
+      == ["Starts Wednesday, March 3, 2027", "Starts Monday, April 5, 2027"]
+    expect tab.texts(css(".went-ahead"))
+      == ["Went ahead of the release for Apr 5, 2027, as Ann (1) agreed."]
+    expect tab.is_visible(
+      "Marked ready by Ann (1) and Bo (2). Released by Director on Mar 1, 2027."
+    )
+  })
+}
+
+test "a release names just those whose agreement it took" with scenarios {
+  play(() => {
+    office = with_gum_ahead()
+    move_stop(office.bo, "Alder", from: "1", to: "2")
+    move_stop(office.bo, "Elm", from: "3", to: "2")
+    mark_all_ready(office)
+    for (planner, number) in [(office.ann, "1"), (office.bo, "2")] {
+      helpers.agree(planner, number, helpers.april(5))
+    }
+
+    (day, agreed) = each((march(8), "Ann, Bo"), (helpers.april(5), ""))
+    release(office.director, "2", day)
+    newest = copy office.cy.send(Server.history.list(none)).releases[0]
+    expect newest.sign_offs.filter(it => it.agreed).map(it => it.planner).join(", ") == agreed
+    expect newest.passed.is_empty() == agreed.is_empty()
   })
 }
 

@@ -281,7 +281,7 @@ fn Run.go_ahead(edit self, route: Int) {
 
   @check_sheets()
   @check_lists()
-  @release_on(:go_ahead, :director, route, @model.today + 1 + @rng.below(last - @model.today))
+  @release_on(:go_ahead, :director, route, @model.today + @rng.below(last - @model.today))
 }
 
 fn Run.remind(edit self, who: Who, planner: Who) {
@@ -616,7 +616,8 @@ fn titles_in(effect: EffectLabel) -> Text {
 fn record_shown(release: ShownRelease) -> List<Text> {
   marks = release.sign_offs.map(it => "{title_of(it.route)} marked by {it.planner}")
   changes = release.changes.map(it => "{titles_in(it.effect)} changed by {it.author}")
-  marks + changes.sorted() + ["released by {release.director}"]
+  agreements = release.sign_offs.filter(it => it.agreed).map(it => "agreed to by {it.planner}")
+  marks + changes.sorted() + agreements + ["released by {release.director}"]
 }
 
 fn Run.check_releases(self) {
@@ -625,6 +626,7 @@ fn Run.check_releases(self) {
   for release in shown {
     entry = @model.diary[release.number - 1]
     expect release.starts == march(entry.day) and record_shown(release) == entry.record
+    expect release.passed.map(day_of) == entry.passed.map(at => @model.diary[at].day).sorted()
     for it in release.sign_offs {
       number = @model.bus(it.route.order().0).number
       expect it.new_number == if number == it.route.number { none } else { some(number) }

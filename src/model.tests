@@ -9,7 +9,7 @@ pub data Place { route: Int, name: Text, minute: Int, riders: Int }
 pub data Revision { stop: Text, before: Place?, after: Place?, author: Who }
 
 // `record` is written once, and has each name that the list of releases should show.
-pub data Entry { revisions: List<Revision>, day: Int, record: List<Text> }
+pub data Entry { revisions: List<Revision>, day: Int, record: List<Text>, passed: List<Int> }
 
 // Steps are counted through the whole run, so they order what happens within a day.
 pub data Time { day: Int, step: Int }
@@ -269,17 +269,20 @@ pub fn Model.release(edit self, who: Who, route: Int, day: Int) -> Bool {
   }
 
   for revision in revisions { @replace_pending(revision.stop, []) }
-  @diary.push(Entry { revisions, day, record: @record_of(revisions, who) })
+  passed = @passed_on(revisions, day)
+  @diary.push(Entry { revisions, day, record: @record_of(revisions, who, passed), passed })
   true
 }
 
-fn Model.record_of(self, revisions: [Revision], director: Who) -> List<Text> {
+fn Model.record_of(self, revisions: [Revision], director: Who, passed: [Int]) -> List<Text> {
   marks = routes_in(revisions).map(it => "{@title(it)} marked by {@name_of(@bus(it).planner)}")
   changes = revisions.map(revision => {
     "{revision.routes().map(it => @title(it)).join(" to ")} changed by {@name_of(revision.author)}"
   })
 
-  marks + changes.sorted() + ["released by {@name_of(director)}"]
+  shared = routes_in(revisions).filter(route => passed.any(at => @bus(route).line_up.has(at)))
+  agreements = shared.map(it => "agreed to by {@name_of(@bus(it).planner)}")
+  marks + changes.sorted() + agreements + ["released by {@name_of(director)}"]
 }
 
 pub fn Model.title(self, route: Int) -> Text { "{@bus(route).number} {@bus(route).name}" }

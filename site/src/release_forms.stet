@@ -67,7 +67,7 @@ view ReleaseDialog(group: Group, window: Window, on.release: Date, on.close) {
 }
 
 pub view HoldNotice(hold: Hold) {
-  <p class="hold">
+  <p class="remark hold">
     <Icon name={icons.calendar_clock}/>
     <span>"The earliest date is {long_day(hold.until)}. {hold.reason}"</span>
   </p>

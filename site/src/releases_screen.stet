@@ -31,7 +31,6 @@ view ReleasesScreen(before: Text? = none) at "/releases" in Shell {
 
 view ReleaseCard(release: ShownRelease) {
   live routes = release.sign_offs.map(it => it.route)
-  live planners = release.sign_offs.map(it => "{it.planner} ({it.route.number})")
   var is_moving = false
 
   <article class="card group">
@@ -56,12 +55,28 @@ view ReleaseCard(release: ShownRelease) {
         }
       }
     </header>
+    if not release.passed.is_empty() { <WentAhead release={release}/> }
     <ReleasedRoutes sign_offs={release.sign_offs}/>
     <ChangeMap routes={@routes} changes={release.changes}/>
     <footer>
-      "Marked ready by {locale.list(@planners)}. Released by {release.director} on {locale.moment_date(release.at)}."
+      "Marked ready by {planners(release.sign_offs)}. Released by {release.director} on {locale.moment_date(release.at)}."
     </footer>
   </article>
+}
+
+fn planners(sign_offs: [SignOff]) -> Text {
+  locale.list(sign_offs.map(it => "{it.planner} ({it.route.number})"))
+}
+
+view WentAhead(release: ShownRelease) {
+  others = if release.passed.size == 1 { "release" } else { "releases" }
+  days = locale.list(Set.of(release.passed).map(day => locale.date(day)))
+  who = planners(release.sign_offs.filter(it => it.agreed))
+
+  <p class="remark went-ahead">
+    <Icon name={icons.fast_forward}/>
+    <span>"Went ahead of the {others} for {days}, as {who} agreed."</span>
+  </p>
 }
 
 view ReleasedRoutes(sign_offs: List<SignOff>) {
