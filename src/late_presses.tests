@@ -9,18 +9,22 @@ import ./helpers {
 import ./main { play }
 import ./board
 
-type Press = mark_ready | take_back | release
+type Press = mark_ready | agree | drop_agreement | take_back | release
 
 // What happens to Route 2 while a press is on its way.
 type Meanwhile = added | amended | withdrawn | replaced | renumbered | renamed | resized
 
 fn press_slowly(office: Office, press: Press) -> BrowserTab {
   if press is not :mark_ready { mark_all_ready(office) }
+  if press is :drop_agreement { helpers.agree(office.bo, "2", march(2)) }
   tab = if press is :release { open(office.director, "/") } else { open_sheet(office.bo, "2") }
   if press is :release { tab.click("Release Routes 1 and 2") }
+  if press is :agree { tab.click("Agree to start early…") }
   tab.set_network(:late_request(20s))
   tab.click(match press {
     :mark_ready => "Mark ready"
+    :agree => "Agree"
+    :drop_agreement => "Drop my agreement"
     :take_back => "Take back my mark"
     :release => "Release group"
   })
@@ -50,12 +54,20 @@ test "a press that arrives after its subject has changed does nothing, and says 
   (press, meanwhile) = (each(Press.all), each(Meanwhile.all))
   play(() => {
     office = open_office()
+    if press is :agree | :drop_agreement {
+      helpers.add_stop(office.bo, "2", "Ivy")
+      mark_all_ready(office)
+      release(office.director, "2", march(2))
+    }
+
     for name in ["Alder", "Birch"] { move_stop(office.ann, name, from: "1", to: "2") }
     tab = press_slowly(office, press)
     change_route_2(office, meanwhile)
 
     // A missing mark mustn't be what stops it.
     if press is not :mark_ready { mark_all_ready(office) }
+    number = if meanwhile is :renumbered { "2A" } else { "2" }
+    if press is :drop_agreement { helpers.agree(office.bo, number, march(2)) }
     board = office.cy.send(Server.board.board())
     tab.set_network(:ok)
     wait(25s)

@@ -1,5 +1,5 @@
 // What happens between people: calls at the same moment.
-import calls { Seen }
+import calls { Edit, Seen }
 import tasks
 import server/scenarios { Reply, TestClient, anonymous }
 import ./account { signed_in }
@@ -114,6 +114,51 @@ test "a mark that's taken back stops a release, or its planner hears that it's t
 
     expect was_released != was_taken_back
     expect client.send(Server.history.upcoming()).size == if was_released { 1 } else { 0 }
+  }))
+}
+
+// Release 1 adds a stop to Route 1 on March 15, and another is ready to be added.
+fn behind_a_release() -> TestClient {
+  client = small_office()
+  helpers.add_stop(client, "1", "Birch")
+  helpers.mark_ready(client, "1")
+  helpers.release(client, "1", march(15))
+  helpers.add_stop(client, "1", "Gum")
+  helpers.mark_ready(client, "1")
+  client
+}
+
+test "an agreement that's dropped stops an early start, or its planner hears that it's too late"
+    with scenarios {
+  lead = each(-50ms, 0ms, 50ms)
+  simulate(only: [], () => play(() => {
+    client = behind_a_release()
+    helpers.agree(client, "1", march(15))
+    releasing = Server.releases.release(Seen.of(group_of(client, "1").version), march(8))
+    dropping = Server.reviews.drop_agreement(Seen.of(sheet_of(client, "1").version))
+    (was_released, was_dropped) = race(
+      lead,
+      () => is_done(client.post_call(releasing)),
+      () => is_done(client.post_call(dropping)),
+    )
+
+    expect was_released != was_dropped
+    expect client.send(Server.history.upcoming()).size == if was_released { 2 } else { 1 }
+  }))
+}
+
+test "an agreement follows a date that moves at the same moment, or is refused" with scenarios {
+  lead = each(-50ms, 0ms, 50ms)
+  simulate(only: [], () => play(() => {
+    client = behind_a_release()
+    agreeing = Server.reviews.agree(Seen.of(helpers.choices_of(client, "1").version), march(15))
+    moving = Server.releases.move_date(1, Edit.of(march(15), march(10)))
+    (has_agreed, was_moved) =
+      race(lead, () => is_done(client.post_call(agreeing)), () => is_done(client.post_call(moving)))
+
+    sheet = sheet_of(client, "1")
+    expect was_moved and sheet.status is :ready(_)
+    expect sheet.agreement?.before == if has_agreed { some(march(10)) } else { none }
   }))
 }
 

@@ -1,6 +1,7 @@
 #!/usr/bin/env python3
 """Runs a large district through the built server: 150 routes of 20 stops, which 745 moves tie into
-one group. It's released, and then read back after a restart. Each call's slowest time is printed."""
+one group. It's released, and a second such group then goes ahead of it. Both are read back after a
+restart. Each call's slowest time is printed."""
 import datetime
 import http.client
 import json
@@ -11,6 +12,7 @@ import uuid
 
 ROUTES, STOPS, MOVES = 150, 20, 5
 EMAIL, PASSWORD = "director@example.com", "a-long-test-password"
+SOONER, LATER = [(datetime.date.today() + datetime.timedelta(days=days)).isoformat() for days in (7, 200)]
 cookie, slowest = "", {}
 
 
@@ -51,36 +53,50 @@ def add_route(number, planner_id):
     return call("bus_routes/add", details=details, stops=stops)
 
 
-def move_stops(from_id, to_id):
+def move_stops(number, from_id, to_id):
     lines = call("sheets/sheet", route_id=from_id)["working_lines"]
-    for working in [it for it in lines if it["line"]["difference"] == "same"][:MOVES]:
+    for working in [it for it in lines if it["line"]["stop"]["name"].startswith(f"Stop {number}-")][:MOVES]:
         stop = working["line"]["stop"]
         details = {"route_id": to_id, "name": stop["name"], "time": stop["time"], "riders": 2}
         call("changes/alter_stop", seen=working["version"], details=details, reason="")
 
 
-def plan_and_release():
-    call("account/sign_in", email=EMAIL, password=PASSWORD)
-    me = call("account/me")["id"]
-    route_ids = [add_route(number, me) for number in range(1, ROUTES + 1)]
-    for from_id, to_id in zip(route_ids, route_ids[1:]):
-        move_stops(from_id, to_id)
+def plan(route_ids):
+    for number, (from_id, to_id) in enumerate(zip(route_ids, route_ids[1:]), start=1):
+        move_stops(number, from_id, to_id)
     for route_id in route_ids:
         call("reviews/mark_ready", seen=call("sheets/sheet", route_id=route_id)["version"])
 
     call("preview/of_change", stop_id=None, route_id=route_ids[0])
     [group] = call("board/board")["groups"]
     assert len(group["routes"]) == ROUTES and len(group["changes"]) == (ROUTES - 1) * MOVES
-    starts = datetime.date.today() + datetime.timedelta(days=7)
-    call("releases/release", seen=group["version"], starts=starts.isoformat())
+    return group
+
+
+def plan_and_release():
+    call("account/sign_in", email=EMAIL, password=PASSWORD)
+    me = call("account/me")["id"]
+    route_ids = [add_route(number, me) for number in range(1, ROUTES + 1)]
+    call("releases/release", seen=plan(route_ids)["version"], starts=LATER)
+
+    group = plan(route_ids)
+    assert group["hold"]["until"] == LATER
+    for route_id in route_ids:
+        call("reviews/agree", seen=call("sheets/sheet", route_id=route_id)["choices"]["version"], before=LATER)
+
+    # The last route gains five stops from each release, which leaves it 6 seats short after both.
+    preview = call("release_preview/of_release", route_id=group["id"], starts=SOONER)
+    assert [(it["route"]["id"], it["from"], it["seats_short"]) for it in preview["overfull"]] == [(route_ids[-1], LATER, 6)]
+    call("releases/release", seen=group["version"], starts=SOONER)
 
 
 def check_released():
     assert call("board/board")["groups"] == []
     assert [route["stops"] for route in call("bus_routes/list")] == [STOPS] * ROUTES
+    assert [it["passed"] for it in call("history/list", before=None)["releases"]] == [[LATER], []]
     stops = call("stops/list")
     assert len(stops) == ROUTES * STOPS
-    assert sum(len(stop["coming"]) for stop in stops) == (ROUTES - 1) * MOVES
+    assert sum(len(stop["coming"]) for stop in stops) == 2 * (ROUTES - 1) * MOVES
 
 
 for step in (plan_and_release, check_released):
