@@ -67,6 +67,16 @@ pub fn releases_to_pass(
   pending: Map<Text, Change>,
   before: Date,
 ) -> Set<Int> {
+  claim if succeeds {
+    any _, release in own { release.starts == before }
+  }
+
+  claim if succeeds {
+    every number: Int {
+      result.has(number) == (own.get(number) is some(it) and it.starts >= before)
+    }
+  }
+
   if not own.any((_, release) => release.starts == before) {
     fail calls.invalid("Choose one of this route's coming starting dates.")
   }

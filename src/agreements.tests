@@ -113,7 +113,7 @@ test "whatever clears or uses up a mark ends its agreement" with scenarios {
   })
 }
 
-test "an agreement follows its releases as their dates move and pass" with scenarios {
+test "an agreement follows its releases as their dates move and pass" with scenarios, test_tabs {
   play(() => {
     office = with_cedar_released()
     add_gum(office.ann)
@@ -121,6 +121,8 @@ test "an agreement follows its releases as their dates move and pass" with scena
     move_date(office.director, 1, march(2))
     move_date(office.director, 2, march(2))
     expect sheet_of(office.bo, "1").agreement == Agreement { before: march(2), is_partial: true }
+    expect open_sheet(office.bo, "1").texts(css(".agreement"))
+      == ["Ann agrees to start before only some of the releases on Tue, Mar 2."]
     move_date(office.director, 2, march(3))
     expect sheet_of(office.bo, "1").agreement == Agreement { before: march(3), is_partial: false }
     move_clock(48h)

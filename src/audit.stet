@@ -31,11 +31,11 @@ fn District.dates_pass(self) -> Bool {
 fn is_in_place(later: Release, number: Int, earlier: Release) -> Bool {
   claim result == later.fits_with(number, earlier)
 
-  if not later.passed.has(number) {
-    return earlier.starts <= later.starts or not earlier.touches(later.route_ids())
-  }
-
-  later.starts <= earlier.starts
+  has_passed = later.passed.has(number)
+  if not has_passed and earlier.starts <= later.starts { return true }
+  if not earlier.touches(later.route_ids()) { return true }
+  has_passed
+    and later.starts <= earlier.starts
     and later.changes.all((stop_id, _) => not earlier.changes.has(stop_id))
     and later.marks.all((id, mark) => not earlier.marks.has(id) or mark.agrees_to_pass.has(number))
 }

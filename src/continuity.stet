@@ -48,11 +48,13 @@ pub spec fn District.may_add(self, release: Release) -> Bool {
 
 // Whether it keeps its place beside the earlier release that has this number.
 pub spec fn Release.fits_with(self, number: Int, earlier: Release) -> Bool {
-  if @passed.has(number) {
-    @starts <= earlier.starts and @may_pass(number, earlier)
-  } else {
-    every route_id: Text {
-      if earlier.marks.has(route_id) and @marks.has(route_id) { earlier.starts <= @starts }
+  every route_id: Text {
+    if earlier.marks.has(route_id) and @marks.has(route_id) {
+      if @passed.has(number) {
+        @starts <= earlier.starts and @may_pass(number, earlier)
+      } else {
+        earlier.starts <= @starts
+      }
     }
   }
 }

@@ -154,13 +154,50 @@ pub fn revised_on(
   day: Date,
 ) -> Edition {
   proved require timetable.has_all_after(district, upcoming, day)
+  claim if district.is_valid() {
+    every id: Text {
+      result.serves(id)
+        == (or_pending(district, route_id, id, timetable.scheduled(district, id, day))?.route_id
+          == route_id)
+    }
+  }
 
   own_releases = upcoming.filter((_, release) => release.marks.has(route_id)).values()
   stop_ids = stops_concerned(district, route_id, own_releases)
+  prove every n: Int, id: Text {
+    if timetable.is_to_come(district, n, id, day)
+        and district.releases.row(n)?.marks.has(route_id) == true {
+      stop_ids.has(id)
+    }
+  }
+
+  prove every id: Text {
+    if district.is_valid() and timetable.scheduled(district, id, day)?.route_id == route_id {
+      stop_ids.has(id)
+    }
+  } by {
+    service.stays_until_its_route_releases_it(district, route_id, id, day)
+  }
+
   with_pending(district, route_id, timetable.stops_on(district, upcoming, stop_ids, day))
 }
 
+// What a pending change on this route would make of the stop. With no such change, it's
+// `unchanged`.
+spec fn or_pending(district: District, route_id: Str, stop_id: Str, unchanged: Stop?) -> Stop? {
+  if district.pending.row(stop_id) is some(change) and change.effect.touches(route_id) {
+    change.effect.after()
+  } else {
+    unchanged
+  }
+}
+
 fn with_pending(district: District, route_id: Str, stops: Map<Text, Stop>) -> Edition {
+  claim result.period is :revised
+  claim every id: Text {
+    result.serves(id) == (or_pending(district, route_id, id, stops.get(id))?.route_id == route_id)
+  }
+
   var before = copy stops, after = copy stops
   pending = district.pending_on(route_id)
   for stop_id, change in pending {

@@ -19,6 +19,21 @@ pub fn District.new_stop_id(self, edit tx: Tx) -> Text {
   id
 }
 
+// A new release's place is decided only against those that have lower numbers.
+pub fn District.new_release_number(self) -> Int {
+  claim result == @next_release_number()
+  claim every other: Int {
+    if @releases.row(other) is not none { other < result }
+  }
+
+  number = @next_release_number()
+  if not @releases.all().from(number).to_map().is_empty() {
+    panic("releases are numbered in order")
+  }
+
+  number
+}
+
 pub fn District.add_stops(edit self, edit tx: Tx, route_id: Str, stops: [Stop]) {
   proved require every stop in stops { stop.route_id == route_id }
 

@@ -19,6 +19,18 @@ pub fn leeway_of(
   route_ids: Set<Text>,
   today: Date,
 ) -> Leeway {
+  claim if succeeds {
+    result.window.first > today and result.window.last.day_number() <= today.day_number() + 365
+  }
+
+  claim if succeeds {
+    every number, other in upcoming {
+      if other.starts > result.window.first and other.touches(route_ids) {
+        may_pass(district, changes, route_ids, number, other)
+      }
+    }
+  }
+
   whole_year = timetable.year_ahead(today)
   var first = whole_year.first
   for number, other in upcoming {
@@ -31,13 +43,20 @@ pub fn leeway_of(
   Leeway { window: Window { ..whole_year, first }, hold: Hold { until: first, reason } }
 }
 
-fn may_pass(
+pub fn may_pass(
   district: District,
   changes: Map<Text, Change>,
   route_ids: Set<Text>,
   number: Int,
   other: Release,
 ) -> Bool {
+  claim result
+    == ((every stop_id, _ in changes { not other.changes.has(stop_id) }) and every id in route_ids {
+      if other.marks.has(id) {
+        district.marks.row(id) is some(mark) and mark.agrees_to_pass.has(number)
+      }
+    })
+
   other.changes.all((stop_id, _) => not changes.has(stop_id))
     and other.marks.all((id, _) => not route_ids.has(id) or has_agreed(district, id, number))
 }

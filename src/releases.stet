@@ -65,13 +65,13 @@ export mutation release(
 
   marks = marks_of(district, route_ids)
   today = district.record_today(local, tx.now)
-  passed = check_start(district, changes, route_ids, starts, today)
-  var released = Release { starts, changes, marks, director_id: tx.user_id, at: tx.now, passed }
+  var released = Release { starts, changes, marks, director_id: tx.user_id, at: tx.now }
+  released.passed = check_start(district, released, today)
   released.names = district.names_in(released)
-  number = district.next_release_number()
+  number = district.new_release_number()
   prove released.is_signed()
   prove groups.hangs_together(released.route_ids(), pending)
-  prove if district.is_valid() { district.may_add(released) }
+  prove district.may_add(released)
   district.add_release(released)
   number
 }
@@ -103,7 +103,7 @@ fn marks_of(district: District, route_ids: Set<Text>) -> Map<Text, Mark> {
   claim if succeeds {
     every id: Text {
       result.has(id) == route_ids.has(id)
-        and (if result.has(id) { result.get(id) == district.marks.row(id) })
+        and (if result.has(id) { identical(result.get(id), district.marks.row(id)) })
     }
   }
 
@@ -121,25 +121,35 @@ fn marks_of(district: District, route_ids: Set<Text>) -> Map<Text, Mark> {
   marks
 }
 
-// Fails unless the group may start on this day. Returns the releases that it then goes ahead of.
-fn check_start(
-  district: District,
-  changes: Map<Text, Change>,
-  route_ids: Set<Text>,
-  starts: Date,
-  today: Date,
-) -> Set<Int> {
+// Fails unless a new release may start on its date. Returns the releases that it goes ahead of.
+fn check_start(district: District, release: Release, today: Date) -> Set<Int> {
+  proved require every id, mark in release.marks { identical(district.marks.row(id), some(mark)) }
   claim if succeeds {
-    starts > today and starts.day_number() <= today.day_number() + 365
+    release.starts > today and release.starts.day_number() <= today.day_number() + 365
   }
 
-  upcoming = district.releases_after(today)
-  Leeway { window, hold } = holds.leeway_of(district, upcoming, changes, route_ids, today)
-  if not window.has(starts) {
-    fail calls.invalid(why_not(window, starts, today, hold: hold))
+  claim if succeeds {
+    every number: Int {
+      result.has(number)
+        == (district.releases.row(number) is some(other)
+          and other.starts > release.starts
+          and any id: Text { other.marks.has(id) and release.marks.has(id) })
+    }
   }
 
-  Set.of(holds.passed_by(upcoming, route_ids, starts).keys())
+  claim if succeeds {
+    every number in result {
+      district.releases.row(number) is some(other) and release.may_pass(number, other)
+    }
+  }
+
+  (upcoming, route_ids) = (district.releases_after(today), release.route_ids())
+  Leeway { window, hold } = holds.leeway_of(district, upcoming, release.changes, route_ids, today)
+  if not window.has(release.starts) {
+    fail calls.invalid(why_not(window, release.starts, today, hold: hold))
+  }
+
+  Set.of(holds.passed_by(upcoming, route_ids, release.starts).keys())
 }
 
 fn why_not(window: Window, starts: Date, today: Date, hold: Hold? = none) -> Text {

@@ -52,6 +52,10 @@ pub fn version_of(district: District, route_id: Str) -> SheetVersion {
   }
 }
 
+spec fn is_plain(mark: Mark?) -> Bool {
+  every number: Int { mark?.agrees_to_pass.has(number) != true }
+}
+
 export mutation mark_ready(user: User, edit db: State, edit tx: Tx, seen: Seen<SheetVersion>) {
   // Only the sheet that its planner saw is marked, and only if it's still as they saw it.
   spec was = (old db).seen_by(user)
@@ -59,6 +63,8 @@ export mutation mark_ready(user: User, edit db: State, edit tx: Tx, seen: Seen<S
   claim if succeeds {
     db.seen_by(user).marks.differs_only_at(was.marks, seen.value.route.id)
   }
+
+  claim if succeeds { is_plain(db.seen_by(user).marks.row(seen.value.route.id)) }
 
   edit district = db.edited_by(user)
   route_id = unchanged_sheet(district, user, seen)
@@ -75,6 +81,22 @@ export mutation agree(
   seen: Seen<AgreementVersion>,
   before: Date,
 ) {
+  spec was = (old db).seen_by(user)
+  spec id = seen.value.sheet.route.id
+  claim if succeeds { seen.value.sheet.is_current(was) }
+  claim if succeeds { db.seen_by(user).marks.differs_only_at(was.marks, id) }
+
+  // It covers just the route's releases from that date on, and its planner saw each one's date.
+  claim if succeeds {
+    db.seen_by(user).marks.row(id) is some(mark) and every number: Int {
+      if was.releases.row(number) is some(it) and it.marks.has(id) and it.starts >= before {
+        mark.agrees_to_pass.has(number) and seen.value.coming.has((number, it.starts))
+      } else {
+        not mark.agrees_to_pass.has(number)
+      }
+    }
+  }
+
   edit district = db.edited_by(user)
   route_id = seen.value.sheet.route.id
   sheet = sheet_to_review(district, user, route_id)
@@ -88,6 +110,13 @@ export mutation agree(
 
 // The sheet stays ready, if it is.
 export mutation drop_agreement(user: User, edit db: State, seen: Seen<SheetVersion>) {
+  spec was = (old db).seen_by(user)
+  spec id = seen.value.route.id
+  claim if succeeds { seen.value.is_current(was) }
+  claim if succeeds {
+    is_plain(db.seen_by(user).marks.row(id)) and db.seen_by(user).marks.has(id) == was.marks.has(id)
+  }
+
   edit district = db.edited_by(user)
   route_id = unchanged_sheet(district, user, seen)
   mark = district.marks.get(route_id) else return

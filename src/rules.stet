@@ -243,19 +243,25 @@ pub fn appends_releases(was: District, now: District, user_id: Str) -> Bool {
   })
 }
 
-// A group that's given the same date as an earlier release follows it, so it can't have passed it.
 pub fn passes_by_agreement(was: District, now: District) -> Bool {
   all_new_releases(was, now, release => {
-    release.passed.all(number => {
-      other = was.releases.get(number) else return false
-      release.starts < other.starts
-        and release.marks.any((route_id, _) => other.marks.has(route_id))
-        and release.changes.all((stop_id, _) => not other.changes.has(stop_id))
-        and release.marks.all(
-          (route_id, mark) => not other.marks.has(route_id) or mark.agrees_to_pass.has(number)
-        )
-    })
+    release.passed.all(
+      number => was.releases.get(number) is some(it) and has_passed(release, number, it)
+    )
   })
+}
+
+// A group that's given the same date as an earlier release follows it, so it can't have passed it.
+fn has_passed(release: Release, number: Int, other: Release) -> Bool {
+  claim result
+    == (release.starts < other.starts
+      and release.may_pass(number, other)
+      and any id: Text { other.marks.has(id) and release.marks.has(id) })
+
+  release.starts < other.starts
+    and release.marks.any((route_id, _) => other.marks.has(route_id))
+    and release.changes.all((stop_id, _) => not other.changes.has(stop_id))
+    and release.marks.all((id, mark) => not other.marks.has(id) or mark.agrees_to_pass.has(number))
 }
 
 // `passed` is never rewritten, so two releases keep the order that the later one was made with.

@@ -172,6 +172,23 @@ pub proof fn retiring_strands_nobody(
   claim scheduled(district, stop_id, day)?.route_id != route_id
 }
 
+// A release starts ahead of an older one only if they change no stop in common, and its mark on
+// every route that they share agreed. That stays true however their dates are moved.
+pub proof fn goes_ahead_only_by_agreement(district: District, n: Int, m: Int, id: Str) {
+  require district.is_valid(), n < m
+
+  claim if district.releases.row(n) is some(older)
+      and district.releases.row(m) is some(newer)
+      and newer.starts < older.starts {
+    not (older.changes.has(id) and newer.changes.has(id))
+      and (if older.marks.has(id) and newer.marks.get(id) is some(mark) {
+        mark.agrees_to_pass.has(n)
+      })
+  }
+
+  starts_in_order(district, id, n, m)
+}
+
 // A stop's releases start in order, even two that share no route.
 proof fn starts_in_order(district: District, stop_id: Str, n: Int, m: Int) {
   require district.is_valid(), n < m
