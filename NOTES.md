@@ -1,9 +1,9 @@
 # Notes
 
 ## Open questions
-- Should a planner who agrees also be shown the sheet between two releases that start on one day?
-  It only runs if a director later moves those dates apart. For now they're shown one sheet for each
-  date, and their agreement holds however the dates move.
+- Should a whole day's releases be able to pass another day's release of one of their routes? The
+  ticket allows any date in the year ahead, but rule 15 forbids that one, and other days have to keep
+  their dates. For now it's refused, and the director moves the other release first.
 
 ## Rules that must always hold
 1. Pending changes that share a route, directly or through other changes, are one group. A group is
@@ -30,7 +30,10 @@
 13. Nobody joins by an invitation from someone who's no longer an active director.
 14. A release always names its routes and people as they were when it was made.
 15. Moving a date never changes the order of two releases that share a route. One may reach the
-    other's date, and go back, but not pass it.
+    other's date, and go back, but not pass it. That holds when a whole day's releases move too.
+16. When a director moves a day's releases together, they all move, or none does.
+17. What moves then is just what the director was shown. It's refused if the day has gained or lost a
+    release since.
 
 ## Other rules
 Who may do what:
@@ -77,6 +80,7 @@ Going ahead of a coming release:
   pending changes do. Otherwise the sheet names that stop to its planner.
 - Before agreeing, they're shown the sheet that would run before each date from the chosen one on,
   and the revised sheet, each with the pending changes marked, its riders and any seat warning.
+- One sheet for each coming date is enough, even if several of the route's releases share that date.
 - An agreement covers the route's releases on that date and later, even if their dates move. It's
   shown with the date of the first of them that has yet to start, and not at all once they all have.
   If a release that it doesn't cover has moved to that date, it says that it covers only part of it.
@@ -115,6 +119,19 @@ Dates:
 - A release can't be undone. Its date can move until it starts, and it takes new changes to put
   things back.
 - The date that's suggested is the first Monday that's allowed, or the first day if no Monday is.
+
+Moving a day's releases together:
+- If other releases start on the same day, the dialog that moves a date offers to move them all, and
+  says how many the day has. That starts switched off. Only a director may, and only before that day.
+- Choosing it lists each of them by its routes, oldest first, named as in the list of releases.
+- Once it's chosen, the dialog stays with that day, even if someone moves the release that it was
+  opened from. It never falls back to moving that one alone.
+- They may join a day that has other releases, and each is still a release of its own. Other days
+  keep their dates, and marks and agreements stay.
+- A message says how many moved, and to when. Saving the date that they have changes nothing, and
+  says so.
+- The date picker greys out no days, so that a refusal can give the reason. If another release is in
+  the way, that gives its date and the routes that they share, by today's numbers.
 
 Saved data:
 - A new build won't start on data in which a stop's releases don't follow on from each other, or
