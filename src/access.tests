@@ -10,6 +10,7 @@ import ./changes { StopDetails, StopVersion }
 import ./helpers { march }
 import ./main { play }
 import ./people { invited }
+import ./release_days { DayVersion }
 import ./releases { GroupVersion }
 import ./reminders
 import ./reviews { RouteVersion, SheetVersion }
@@ -81,6 +82,7 @@ fn try_writes(outsider: TestClient) {
   sheet_version = SheetVersion { route: route_version, change_ids: [] }
   agreement_version = AgreementVersion { sheet: sheet_version, coming: [] }
   group_version = GroupVersion { route_id, routes: [route_version], change_ids: [] }
+  day_version = DayVersion { starts: march(8), numbers: [1] }
 
   _ = outsider.post_call(Server.bus_routes.add(route, ""))
   _ = outsider.post_call(Server.bus_routes.update(route_id, Edit.of(route, route)))
@@ -93,6 +95,7 @@ fn try_writes(outsider: TestClient) {
   _ = outsider.post_call(Server.reviews.set_note(route_id, Edit.of("", "Soon")))
   _ = outsider.post_call(Server.releases.release(Seen.of(group_version), march(8)))
   _ = outsider.post_call(Server.releases.move_date(1, Edit.of(march(8), march(9))))
+  _ = outsider.post_call(Server.release_days.move_all(Seen.of(day_version), march(9)))
   _ = outsider.post_call(Server.reminders.remind(planner_id))
 }
 

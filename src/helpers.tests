@@ -14,6 +14,7 @@ import ./history
 import ./sheets { Sheet, WorkingLine }
 import ./changes { StopDetails }
 import ./reviews
+import ./release_days { DayVersion }
 import ./releases
 
 pub data Office { director: TestClient, ann: TestClient, bo: TestClient, cy: TestClient }
@@ -205,6 +206,11 @@ pub fn move_date(client: TestClient, number: Int, to: Date) {
   shown = client.send(Server.history.list(none)).releases.first_where(it => it.number == number)
   from = shown?.starts else panic("there's no such release")
   _ = client.send(Server.releases.move_date(number, Edit.of(from, to)))
+}
+
+pub fn seen_day(director: TestClient, starts: Date) -> Seen<DayVersion> {
+  shown = director.send(Server.release_days.of_day(starts)).releases
+  Seen.of(DayVersion { starts, numbers: shown.map(it => it.number) })
 }
 
 // A scene starts on Monday, March 1, 2027. Days past the 31st run on into later months.

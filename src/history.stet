@@ -69,7 +69,7 @@ fn start_of(district: District, number: Int) -> Date {
 }
 
 // These name whoever marked each route ready, who may no longer be its planner.
-fn sign_offs(district: District, names: Names, release: Release) -> List<SignOff> {
+pub fn sign_offs(district: District, names: Names, release: Release) -> List<SignOff> {
   unsorted = release.marks.map((route_id, mark) => {
     (route, number) = (names.route_label(route_id), district.route_name(route_id).number)
     SignOff {

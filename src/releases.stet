@@ -152,15 +152,21 @@ fn check_start(district: District, release: Release, today: Date) -> Set<Int> {
   Set.of(holds.passed_by(upcoming, route_ids, release.starts).keys())
 }
 
-fn why_not(window: Window, starts: Date, today: Date, hold: Hold? = none) -> Text {
+pub fn why_not(
+  window: Window,
+  starts: Date,
+  today: Date,
+  hold: Hold? = none,
+  routes: Str = "these routes",
+) -> Text {
   if starts <= today {
     "Choose a day after today, so that drivers and families can be told."
   } else if starts < window.first {
-    reason = hold?.reason else "An earlier release of these routes starts then."
+    reason = hold?.reason else "An earlier release of {routes} starts then."
     "Choose {words.date(window.first)} or later. {reason}"
   } else if window.last == timetable.furthest_start(today) {
     "Choose {words.date(window.last)} or earlier."
   } else {
-    "Choose {words.date(window.last)} or earlier. A later release of these routes starts then."
+    "Choose {words.date(window.last)} or earlier. A later release of {routes} starts then."
   }
 }

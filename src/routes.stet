@@ -9,6 +9,7 @@ import ./changes
 import ./history
 import ./people
 import ./preview
+import ./release_days
 import ./release_preview
 import ./releases
 import ./reminders
@@ -34,6 +35,7 @@ pub fn add(edit router: backend.Router) {
   history.add_routes(edit router)
   people.add_routes(edit router)
   preview.add_routes(edit router)
+  release_days.add_routes(edit router)
   release_preview.add_routes(edit router)
   releases.add_routes(edit router)
   reminders.add_routes(edit router)

@@ -47,6 +47,20 @@ pub fn move_window(
   window
 }
 
+// The days to which these releases may move together. They'll share a date, so only the releases
+// that stay can be in their way.
+pub fn joint_window(releases: Map<Int, Release>, moving: Map<Int, Release>, today: Date) -> Window {
+  staying = releases.filter((number, _) => not moving.has(number))
+  var window = year_ahead(today)
+  for number, release in moving {
+    own = move_window(staying, number, release, today)
+    if own.first > window.first { window.first = own.first }
+    if own.last < window.last { window.last = own.last }
+  }
+
+  window
+}
+
 // Of two releases that share a route, the older comes first unless the newer has passed it.
 fn comes_first(number: Int, release: Release, other_number: Int, other: Release) -> Bool {
   if number < other_number {

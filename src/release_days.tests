@@ -1,0 +1,172 @@
+import server/scenarios { TestClient, kill, move_clock, start }
+import ./account { signed_in }
+import ./helpers {
+  Office, add_gum, agree, april, is_ready, march, mark_all_ready, move_date, move_stop, release,
+  retime, seen_day, sheet_of,
+}
+import ./main { play }
+import ./people { invited }
+import ./stops
+
+// Releases 1 to 3 start on April 5: Birch's move to Route 2, and new times for Elm and for Alder.
+// Release 4 gives Hazel a new time on April 12.
+fn open_term() -> Office {
+  ((ann, ann_id), (bo, bo_id), (cy, cy_id)) = (invited("Ann"), invited("Bo"), invited("Cy"))
+  office = Office { director: signed_in("director"), ann, bo, cy }
+  office.add_route("1", ann_id, "7:00, Alder, 3\n7:10, Birch, 4\n7:20, Cedar, 2")
+  office.add_route("2", bo_id, "7:05, Dogwood, 8")
+  office.add_route("3", cy_id, "7:15, Elm, 5\n7:25, Fir, 1")
+  office.add_route("4", cy_id, "7:40, Hazel, 7")
+  move_stop(ann, "Birch", from: "1", to: "2")
+  release_ready(office, "1", april(5))
+  retime(cy, "3", "Elm", 17)
+  release_ready(office, "3", april(5))
+  retime(ann, "1", "Alder", 2)
+  release_ready(office, "1", april(5))
+  retime(cy, "4", "Hazel", 45)
+  release_ready(office, "4", april(12))
+  office
+}
+
+fn release_ready(office: Office, number: Str, starts: Date) {
+  mark_all_ready(office)
+  release(office.director, number, starts)
+}
+
+fn release_fir(office: Office, starts: Date) {
+  retime(office.cy, "3", "Fir", 27)
+  release_ready(office, "3", starts)
+}
+
+fn move_day(director: TestClient, from: Date, to: Date) -> Int {
+  director.send(Server.release_days.move_all(seen_day(director, from), to))
+}
+
+// The date of each release on the list's first page, oldest first.
+fn dates(client: TestClient) -> List<Date> {
+  client.send(Server.history.list(none)).releases.map(it => it.starts).reversed()
+}
+
+// The ticket's three releases on this day, and Hazel's on its own.
+fn three_on(day: Date) -> List<Date> { [day, day, day, april(12)] }
+
+// Each stop's name, route and minute past seven.
+fn served_today() -> List<Text> {
+  served = signed_in("Bo").send(Server.stops.list()).filter_map(it => it.today)
+  served.map(it => "{it.name} {it.route.number} {it.time.minute}").sorted()
+}
+
+test "a day's releases all start on their new date, even after a restart" with scenarios {
+  play(() => {
+    expect move_day(open_term().director, april(5), april(19)) == 3
+    move_clock(24h * 48)  // to April 18
+    kill()
+    start([])
+    expect served_today() == [
+      "Alder 1 0", "Birch 1 10", "Cedar 1 20", "Dogwood 2 5", "Elm 3 15", "Fir 3 25", "Hazel 4 45",
+    ]
+    move_clock(24h)
+    expect served_today() == [
+      "Alder 1 2", "Birch 2 10", "Cedar 1 20", "Dogwood 2 5", "Elm 3 17", "Fir 3 25", "Hazel 4 45",
+    ]
+  })
+}
+
+test "a day moves to any date from tomorrow to a year ahead" with scenarios {
+  play(() => {
+    director = open_term().director
+    expect move_day(director, april(5), march(1)) fails e
+      and e.message == "Choose a day after today, so that drivers and families can be told."
+    expect move_day(director, april(5), march(367)) fails e
+      and e.message == "Choose February 29, 2028 or earlier."
+    expect dates(director) == three_on(april(5))
+    expect move_day(director, april(5), april(5)) == 0 and dates(director) == three_on(april(5))
+    expect move_day(director, april(5), march(2)) == 3 and dates(director) == three_on(march(2))
+    expect move_day(director, march(2), march(366)) == 3 and dates(director) == three_on(march(366))
+  })
+}
+
+test "a day isn't moved if it has gained or lost a release since it was shown" with scenarios {
+  play(() => {
+    office = open_term()
+    (director, (di, _)) = (office.director, invited("Di", :director))
+    three = seen_day(director, april(5))
+    release_fir(office, april(5))
+    expect director.send(Server.release_days.move_all(three, april(19))) fails e
+      and e.message == "That day's releases have changed since you saw them, so none was moved."
+    expect dates(director) == three_on(april(5)) + [april(5)]
+
+    // The day then has three releases again, but not the first three.
+    four = seen_day(director, april(5))
+    move_date(di, 2, april(2))
+    expect director.send(Server.release_days.move_all(each(four, three), april(19))) fails e
+      and e.message.contains("changed since you saw")
+    expect dates(director) == [april(5), april(2), april(5), april(12), april(5)]
+  })
+}
+
+test "a day that has no releases can't be moved" with scenarios {
+  play(() => {
+    expect move_day(open_term().director, april(6), april(19)) fails e
+      and e.message == "No release starts on April 6, 2027."
+  })
+}
+
+test "a mark and its agreement follow a day that moves" with scenarios {
+  play(() => {
+    office = open_term()
+    add_gum(office.ann)
+    agree(office.ann, "1", april(5))
+    expect move_day(office.director, april(5), april(19)) == 3
+    agreement = sheet_of(office.ann, "1").agreement
+    expect is_ready(office.ann, "1") and agreement?.before == april(19)
+    expect agreement?.is_partial == false
+    release(office.director, "1", march(3))
+    expect dates(office.ann) == three_on(april(19)) + [march(3)]
+  })
+}
+
+test "only a director moves a day, and only until it has come" with scenarios {
+  play(() => {
+    office = open_term()
+    moving = Server.release_days.move_all(seen_day(office.director, april(5)), april(19))
+    expect office.ann.send(moving) fails e and e.kind is :forbidden
+    move_clock(24h * 35)  // to April 5
+    director = signed_in("director")
+    expect director.send(moving) fails e
+      and e.message == "That day has come, so its releases can't be moved."
+    expect dates(director) == three_on(april(5))
+  })
+}
+
+test "a day may reach a later release of one of its routes, but not pass it" with scenarios {
+  play(() => {
+    office = open_term()
+    release_fir(office, april(12))
+    expect move_day(office.director, april(5), april(13)) fails e
+      and e.message == "Choose April 12, 2027 or earlier. A later release of Route 3 starts then."
+    expect move_day(office.director, april(12), april(4)) fails e
+      and e.message == "Choose April 5, 2027 or later. An earlier release of Route 3 starts then."
+    expect dates(office.ann) == three_on(april(5)) + [april(12)]
+    expect move_day(office.director, april(5), april(12)) == 3
+    expect move_day(office.director, april(12), april(19)) == 5
+  })
+}
+
+test "a release that went ahead of a day stays ahead, even once they've moved together"
+    with scenarios {
+  play(() => {
+    office = open_term()
+    add_gum(office.ann)
+    agree(office.ann, "1", april(5))
+    release(office.director, "1", march(8))
+    expect move_day(office.director, april(5), march(7)) fails e
+      and e.message == "Choose March 8, 2027 or later. An earlier release of Route 1 starts then."
+    expect move_day(office.director, april(5), march(8)) == 3
+    expect move_day(office.director, march(8), april(19)) == 4
+    expect move_date(office.director, 5, april(20)) fails e
+      and e.message.starts_with("Choose April 19, 2027 or earlier.")
+    move_date(office.director, 5, march(8))
+    expect dates(office.ann) == three_on(april(19)) + [march(8)]
+  })
+}
