@@ -62,6 +62,7 @@ a.route-name:hover { text-decoration: underline }
 .group > footer { display: block; margin: 0; padding: 0.7rem 1.25rem; border-top: 1px solid var(--border); background: var(--muted); color: var(--muted-foreground); font-size: 0.875rem }
 .stack > .empty { border: 1px dashed var(--border); border-radius: var(--radius) }
 .recap { display: grid; gap: 0.5rem; margin: 0; padding: 0.75rem 1rem; border-radius: var(--radius); background: var(--muted); list-style: none }
+@media screen { .day-list { max-height: 35dvh; overflow-y: auto } }
 .side-list ul { margin: 0.5rem 0 0; padding: 0; list-style: none }
 .side-list li { display: flex; flex-wrap: wrap; align-items: center; justify-content: space-between; gap: 0.3rem 0.5rem; padding-block: 0.7rem }
 .side-list li:last-child { padding-bottom: 0 }

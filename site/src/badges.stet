@@ -1,5 +1,6 @@
 // The small pieces that name a route or a person, so that each looks the same everywhere.
 import avatar { Avatar }
+import ../../src/history { SignOff }
 import ../../src/labels { PersonLabel, RouteLabel }
 
 // A route's number, as it's shown on the front of the bus.
@@ -26,6 +27,13 @@ pub view RouteChip(route: RouteLabel) {
 
 pub view RouteLink(route: RouteLabel) {
   <a class="route-name" href="/routes/{route.id}"><RouteNumber route={route}/>{route.name}</a>
+}
+
+// It's only drawn if the route has had a new number since the release.
+pub view Renumbered(sign_off: SignOff) {
+  if sign_off.new_number is some(number) {
+    <span class="badge renumbered">"Route {sign_off.route.number} is now Route {number}"</span>
+  }
 }
 
 // How full a bus is.

@@ -8,8 +8,10 @@ import widgets/toasts
 import ../../src/board { Group }
 import ../../src/history { ShownRelease }
 import ../../src/holds { Hold }
+import ../../src/release_days { DayVersion, ListedRelease }
 import ../../src/releases
 import ../../src/timetable { Window }
+import ./badges { Renumbered }
 import ./change_text { ChangeSentence, route_list }
 import ./dates { long_day, short_day }
 import ./start_preview { StartPreview }
@@ -84,20 +86,61 @@ fn suggested_start(window: Window) -> Date {
 pub view MoveDateDialog(release: ShownRelease, window: Window, on.close) {
   var starts = Draft.of(release.starts)
 
+  // The day whose releases are all to move. It stays put if someone else moves this release.
+  var whole_day: Date? = none
+  live day = @whole_day else release.starts
+  live found = Server.release_days.of_day(@day)
+  live listed = if @whole_day is none { [] } else { @found?.releases else [] }
+  live decision =
+    calls.deciding_on(DayVersion { starts: @day, numbers: @listed.map(it => it.number) })
+
+  fn move_all(to: Date) {
+    moved = await Server.release_days.move_all(@decision.seen, to)
+    if moved == 0 {
+      toasts.show("Nothing moved. They already start on {long_day(to)}.")
+    } else {
+      toasts.show("{moved.with_noun("release", "releases")} moved to {long_day(to)}.", kind: :success)
+    }
+  }
+
   <Dialog aria-label="Move a starting date" on.close={on.close()}>
     <form
       edits={edit @starts}
       key={release.number}
       on.submit={
-        await Server.releases.move_date(release.number, form)
+        if @whole_day is none {
+          await Server.releases.move_date(release.number, form)
+        } else {
+          await move_all(form)
+        }
         on.close()
       }
     >
       <hgroup>
         <h2>"Move the starting date"</h2>
-        <p>"The new date applies to {route_list(release.sign_offs.map(it => it.route))}."</p>
+        if @whole_day is none {
+          <p>"The new date applies to {route_list(release.sign_offs.map(it => it.route))}."</p>
+        } else {
+          <p>"The new date applies to every release that's listed below."</p>
+        }
       </hgroup>
-      <StartField starts={edit @starts} window={window}/>
+      <StartField
+        starts={edit @starts}
+        window={if @whole_day is none { window } else { @found?.may_move_within else window }}
+        is_whole_day={@whole_day is not none}
+      />
+      if @found?.releases.size is some(count) and (count > 1 or @whole_day is not none) {
+        <label>
+          <input
+            type="checkbox"
+            data-never-store=""
+            checked={@whole_day is not none}
+            on.change={@whole_day = if checked { release.starts } else { none }}
+          />
+          {whole_day_label(count, @day)}
+        </label>
+      }
+      if not @listed.is_empty() { <DayList releases={@listed}/> }
       <footer>
         <button type="button" on.click={on.close()}>"Cancel"</button>
         <button class="primary">"Save date"</button>
@@ -106,17 +149,45 @@ pub view MoveDateDialog(release: ShownRelease, window: Window, on.close) {
   </Dialog>
 }
 
-// If a release holds the group back, the server refuses an earlier day. The browser wouldn't say
-// why.
-view StartField(edit starts: Draft<Date>, window: Window, is_held: Bool = false) {
+// A day can be left with one release, or none, after it was chosen.
+fn whole_day_label(count: Int, day: Date) -> Text {
+  match count {
+    0 => "No release is left to move from {short_day(day)}"
+    1 => "Move the one release that starts on {short_day(day)}"
+    else => "Move all {count} releases that start on {short_day(day)}"
+  }
+}
+
+view DayList(releases: List<ListedRelease>) {
+  <ul class="recap day-list" aria-label="Releases to move" tabindex="0">
+    for release in releases {
+      <li>
+        {route_list(release.sign_offs.map(it => it.route))}
+        for sign_off in release.sign_offs if sign_off.new_number is not none key sign_off.route.id {
+          " "
+          <Renumbered sign_off={sign_off}/>
+        }
+      </li>
+    }
+  </ul>
+}
+
+// If a release holds the group back, the server refuses an earlier day, and it refuses any date
+// that a whole day can't move to. The browser wouldn't say why.
+view StartField(
+  edit starts: Draft<Date>,
+  window: Window,
+  is_held: Bool = false,
+  is_whole_day: Bool = false,
+) {
   <div>
     <label>
       "Starting date"
       <input
         type="date"
         value={edit @starts}
-        min={if not is_held { window.first }}
-        max={window.last}
+        min={if not is_held and not is_whole_day { window.first }}
+        max={if not is_whole_day { window.last }}
         required
       />
     </label>

@@ -2,7 +2,7 @@
 import icons { Icon }
 import locale
 import ../../src/history { ShownRelease, SignOff }
-import ./badges { RouteLink }
+import ./badges { Renumbered, RouteLink }
 import ./change_map { ChangeMap }
 import ./change_text { route_list }
 import ./dates { long_day }
@@ -84,11 +84,7 @@ view ReleasedRoutes(sign_offs: List<SignOff>) {
     for sign_off in sign_offs key sign_off.route.id {
       <li>
         <RouteLink route={sign_off.route}/>
-        if sign_off.new_number is some(number) {
-          <span class="badge renumbered">
-            "Route {sign_off.route.number} is now Route {number}"
-          </span>
-        }
+        <Renumbered sign_off={sign_off}/>
       </li>
     }
   </ul>
