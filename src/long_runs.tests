@@ -17,6 +17,7 @@ import ./labels { EffectLabel, RouteLabel, StopLabel }
 import ./main { play }
 import ./model { Bus, Model, Place, Revision, Who, routes_in }
 import ./people { id_of }
+import ./release_days
 import ./release_preview
 import ./releases
 import ./reminders
@@ -41,6 +42,8 @@ type Work =
   | release
   | go_ahead
   | move_date
+  | move_day
+  | move_busy_day
   | hand_over
   | retitle
   | retire
@@ -310,6 +313,33 @@ fn Run.move_date(edit self, who: Who) {
   @compare(:move_date, @model.move_date(who, at, day), () => _ = client.send(moving))
 }
 
+// Two releases on one day, with one of their routes' on the next, would seldom happen by chance.
+fn Run.crowd_a_day(edit self, route: Int) {
+  day = @model.last_day() + 1
+  for (it, starts) in [(route, day), (@some_route(), day), (route, day + 1)] {
+    @change_a_stop(:adjust, @model.bus(it).planner, it)
+    @mark_all()
+    @release_on(:release, :director, it, starts)
+  }
+}
+
+// Anyone may send what the director was shown. It's mostly the day that has the most releases.
+fn Run.move_day(edit self, who: Who) {
+  coming = @model.diary.map(it => it.day).filter(day => day > @model.today)
+  busiest = coming.max_by(day => @model.entries_on(day).size) else @model.today
+  from = if @rng.below(4) == 0 { @model.today + @rng.below(4) } else { busiest }
+  to = from - 3 + @rng.below(7)
+  (entries, seen) = (@model.entries_on(from), helpers.seen_day(@office.director, march(from)))
+  expect seen.value.numbers == if from > @model.today { entries.map(at => at + 1) } else { [] }
+
+  (client, moving) = (@client(who), Server.release_days.move_all(seen, march(to)))
+  work = if entries.size > 1 and who is :director { Work.move_busy_day } else { Work.move_day }
+  @compare(work, @model.move_day(who, from, to), () => {
+    moved = client.send(moving)
+    expect moved == if to == from { 0 } else { entries.size }
+  })
+}
+
 fn Run.hand_over(edit self, who: Who, route: Int) {
   planner = @anyone()
   @edit_route(:hand_over, who, route, Bus { ..@model.bus(route), planner })
@@ -370,7 +400,7 @@ fn Run.step(edit self) {
   @model.step += 1
   route = @some_route()
   (planner, director) = (@usually(@model.bus(route).planner), @usually(:director))
-  match @rng.below(58) {
+  match @rng.below(61) {
     0..=1 => @add(:add, planner, route)
     2..=6 => @change_a_stop(:move, planner, route)
     7 => @empty_a_route(route)
@@ -406,6 +436,11 @@ fn Run.step(edit self) {
     52 => @review(:drop_agreement, planner, route)
     53..=55 => @go_ahead(route)
     56 => @move_date(director)
+    57..=58 => @move_day(director)
+    59 => {
+      @crowd_a_day(route)
+      for _ in 0..3 { @move_day(director) }
+    }
     else => {
       kill()
       start([])

@@ -299,6 +299,23 @@ pub fn Model.move_date(edit self, who: Who, at: Int, day: Int) -> Bool {
   true
 }
 
+pub fn Model.entries_on(self, day: Int) -> List<Int> {
+  @entries().filter(at => @diary[at].day == day)
+}
+
+pub fn Model.move_day(edit self, who: Who, from: Int, to: Int) -> Bool {
+  moving = @entries_on(from)
+  if who is not :director or from <= @today or moving.is_empty() { return false }
+  if to <= @today or to > @today + 365 { return false }
+  for _, bus in @buses {
+    days = bus.line_up.map(at => if moving.has(at) { to } else { @diary[at].day })
+    if days != days.sorted() { return false }
+  }
+
+  for at in moving { @diary[at].day = to }
+  true
+}
+
 // ## Routes
 
 pub fn Model.add_route(edit self, planner: Who, stops: [(Text, Int, Int)]) {

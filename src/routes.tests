@@ -1,6 +1,7 @@
 // What happens between people: calls at the same moment.
 import calls { Edit, Seen }
 import tasks
+import time { Date }
 import server/scenarios { Reply, TestClient, anonymous }
 import ./account { signed_in }
 import ./board
@@ -13,6 +14,7 @@ import ./helpers {
 import ./history
 import ./main { play }
 import ./people { id_of, invited, send_invitation }
+import ./release_days
 import ./releases
 import ./reset
 import ./reviews
@@ -159,6 +161,51 @@ test "an agreement follows a date that moves at the same moment, or is refused" 
     sheet = sheet_of(client, "1")
     expect was_moved and sheet.status is :ready(_)
     expect sheet.agreement?.before == if has_agreed { some(march(10)) } else { none }
+  }))
+}
+
+// Releases 1 and 2 start on March 15, and a third is ready.
+fn with_a_busy_day() -> TestClient {
+  client = behind_a_release()
+  helpers.release(client, "1", march(15))
+  helpers.add_stop(client, "2", "Ivy")
+  helpers.mark_ready(client, "2")
+  client
+}
+
+fn coming_dates(client: TestClient) -> List<Date> {
+  client.send(Server.history.upcoming()).sorted_by(it => it.number).map(it => it.starts)
+}
+
+test "a release that's made as its day moves is never moved with it" with scenarios {
+  lead = each(-50ms, 0ms, 50ms)
+  simulate(only: [], () => play(() => {
+    client = with_a_busy_day()
+    moving = Server.release_days.move_all(helpers.seen_day(client, march(15)), march(22))
+    releasing = Server.releases.release(Seen.of(group_of(client, "2").version), march(15))
+    (was_moved, was_released) = race(
+      lead,
+      () => is_done(client.post_call(moving)),
+      () => is_done(client.post_call(releasing)),
+    )
+
+    day = if was_moved { march(22) } else { march(15) }
+    expect was_released and coming_dates(client) == [day, day, march(15)]
+  }))
+}
+
+test "when a day and one of its releases are moved at once, just one move is made" with scenarios {
+  lead = each(-50ms, 0ms, 50ms)
+  simulate(only: [], () => play(() => {
+    client = with_a_busy_day()
+    all = Server.release_days.move_all(helpers.seen_day(client, march(15)), march(22))
+    one = Server.releases.move_date(1, Edit.of(march(15), march(8)))
+    (moved_all, moved_one) =
+      race(lead, () => is_done(client.post_call(all)), () => is_done(client.post_call(one)))
+
+    expect moved_all != moved_one
+    expect coming_dates(client)
+      == if moved_all { [march(22), march(22)] } else { [march(8), march(15)] }
   }))
 }
 
