@@ -266,14 +266,16 @@ fn has_passed(release: Release, number: Int, other: Release) -> Bool {
 
 // `passed` is never rewritten, so two releases keep the order that the later one was made with.
 pub fn starts_releases_in_order(was: District, now: District) -> Bool {
+  if leaves_releases_alone(was, now) { return true }
+  releases = now.releases.all().to_map()  // just once, since a whole day's may have moved
   now.releases.all_changes(was.releases, (number, _, new_release) => {
-    is_in_order(now, number, new_release else return true)
+    is_in_order(releases, number, new_release else return true)
   })
 }
 
-fn is_in_order(district: District, number: Int, release: Release) -> Bool {
+fn is_in_order(releases: Map<Int, Release>, number: Int, release: Release) -> Bool {
   claim result == (every other_number: Int, route_id: Text {
-    if district.releases.row(other_number) is some(other)
+    if releases.get(other_number) is some(other)
         and other.marks.has(route_id)
         and release.marks.has(route_id) {
       (if other_number < number { keeps_its_side(release, other_number, other) })
@@ -281,7 +283,8 @@ fn is_in_order(district: District, number: Int, release: Release) -> Bool {
     }
   })
 
-  district.releases.all().to_map().all((other_number, other) => {
+  releases.all((other_number, other) => {
+    if other.starts == release.starts { return true }
     if not other.marks.any((route_id, _) => release.marks.has(route_id)) { return true }
     if other_number < number { return keeps_its_side(release, other_number, other) }
     other_number == number or keeps_its_side(other, number, release)

@@ -1,7 +1,8 @@
 #!/usr/bin/env python3
 """Runs a large district through the built server: 150 routes of 20 stops, which 745 moves tie into
 one group. It's released, and a second such group then goes ahead of it. Both are read back after a
-restart. Each call's slowest time is printed."""
+restart. Then each route gets a release of its own on the first one's day, and that whole day moves.
+Each call's slowest time is printed."""
 import datetime
 import http.client
 import json
@@ -12,7 +13,7 @@ import uuid
 
 ROUTES, STOPS, MOVES = 150, 20, 5
 EMAIL, PASSWORD = "director@example.com", "a-long-test-password"
-SOONER, LATER = [(datetime.date.today() + datetime.timedelta(days=days)).isoformat() for days in (7, 200)]
+SOONER, LATER, LAST = [(datetime.date.today() + datetime.timedelta(days=days)).isoformat() for days in (7, 200, 207)]
 cookie, slowest = "", {}
 
 
@@ -99,7 +100,22 @@ def check_released():
     assert sum(len(stop["coming"]) for stop in stops) == 2 * (ROUTES - 1) * MOVES
 
 
-for step in (plan_and_release, check_released):
+def move_a_day():
+    for route_id in [it["route"]["id"] for it in call("bus_routes/list")]:
+        call("changes/add_stop", details={"route_id": route_id, "name": "Extra", "time": "07:45:00", "riders": 1}, reason="")
+        call("reviews/mark_ready", seen=call("sheets/sheet", route_id=route_id)["version"])
+    for group in call("board/board")["groups"]:
+        call("releases/release", seen=group["version"], starts=LATER)
+
+    numbers = [it["number"] for it in call("release_days/of_day", starts=LATER)["releases"]]
+    assert call("release_days/move_all", seen={"starts": LATER, "numbers": numbers}, starts=LAST) == ROUTES + 1
+
+
+def check_moved():
+    assert [it["starts"] for it in call("history/upcoming")] == [SOONER] + [LAST] * (ROUTES + 1)
+
+
+for step in (plan_and_release, check_released, move_a_day, check_moved):
     server = start()
     try:
         step()
