@@ -108,6 +108,35 @@ pub fn District.add_release(edit self, take release: Release) {
   prove if (old self).is_valid() { @has_running_stops() }
 }
 
+pub fn District.redate(edit self, moving: Map<Int, Release>, starts: Date) {
+  proved require every number, release in moving { identical(@releases.row(number), some(release)) }
+  claim every number: Int {
+    if moving.get(number) is some(release) {
+      identical(@releases.row(number), some(Release { ..release, starts }))
+    } else {
+      identical(@releases.row(number), old @releases.row(number))
+    }
+  }
+
+  claim @releases.size() == old @releases.size()
+  claim if (old self).is_valid() and @has_ordered_releases() { @is_valid() }
+
+  for number, release in moving {
+    invariant @releases.size() == old @releases.size()
+    invariant every n: Int {
+      if moving.get(n) is some(done) and not _rest.has(n) {
+        identical(@releases.row(n), some(Release { ..done, starts }))
+      } else {
+        identical(@releases.row(n), old @releases.row(n))
+      }
+    }
+
+    @releases.put(number, Release { ..release, starts })
+  }
+
+  prove every n: Int, stop_id: Text { @effect_of(n, stop_id) == (old self).effect_of(n, stop_id) }
+}
+
 // Puts these pending changes into effect, which uses up their routes' marks.
 fn District.carry_out(edit self, changes: Map<Text, Change>) {
   proved require every stop_id, change in changes { @pending.row(stop_id) == change }

@@ -49,6 +49,64 @@ export mutation move_all(
   seen: Seen<DayVersion>,
   starts: Date,
 ) -> Int {
+  spec was = (old db).seen_by_director(director)
+
+  // The day's releases all get the new date, and the others are left as they were.
+  claim if succeeds {
+    every number: Int {
+      if was.releases.row(number) is some(it) and it.starts == seen.value.starts {
+        identical(
+          db.seen_by_director(director).releases.row(number),
+          some(Release { ..it, starts }),
+        )
+      } else {
+        identical(db.seen_by_director(director).releases.row(number), was.releases.row(number))
+      }
+    }
+  }
+
+  // They're just the ones that the director saw.
+  claim if succeeds {
+    every number: Int {
+      seen.value.numbers.has(number) == (was.releases.row(number)?.starts == seen.value.starts)
+    }
+  }
+
+  claim if succeeds {
+    result == if starts == seen.value.starts { 0 } else { seen.value.numbers.size }
+  }
+
+  claim if fails {
+    every number: Int {
+      identical(db.seen_by_director(director).releases.row(number), was.releases.row(number))
+    }
+  }
+
+  // None passes another day's release of one of its routes, which could leave a stop unserved.
+  claim if succeeds and starts != seen.value.starts {
+    every number: Int, other_number: Int, route_id: Text {
+      if was.releases.row(number) is some(it)
+          and was.releases.row(other_number) is some(other)
+          and it.starts == seen.value.starts
+          and other.starts != it.starts
+          and it.marks.has(route_id)
+          and other.marks.has(route_id) {
+        if timetable.comes_first(other_number, other, number, it) {
+          other.starts <= starts
+        } else {
+          starts <= other.starts
+        }
+      }
+    }
+  }
+
+  claim if succeeds and was.is_valid() { db.seen_by_director(director).is_valid() }
+
+  // Nobody has to review a sheet again.
+  claim every id: Text {
+    identical(db.seen_by_director(director).marks.row(id), was.marks.row(id))
+  }
+
   edit district = db.managed_by(director)
   (day, today) = (seen.value.starts, district.record_today(local, tx.now))
   if day <= today {
@@ -74,7 +132,7 @@ export mutation move_all(
     fail calls.invalid(releases.why_not(window, starts, today, routes: routes))
   }
 
-  for number, release in moving { district.releases.put(number, Release { ..release, starts }) }
+  district.redate(moving, starts)
   moving.size
 }
 

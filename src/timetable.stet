@@ -50,6 +50,19 @@ pub fn move_window(
 // The days to which these releases may move together. They'll share a date, so only the releases
 // that stay can be in their way.
 pub fn joint_window(releases: Map<Int, Release>, moving: Map<Int, Release>, today: Date) -> Window {
+  claim result.first > today and result.last.day_number() <= today.day_number() + 365
+  claim every number, release in moving {
+    every other_number, other in releases {
+      if not moving.has(other_number) and other.touches(release.route_ids()) {
+        if comes_first(other_number, other, number, release) {
+          other.starts <= result.first
+        } else {
+          result.last <= other.starts
+        }
+      }
+    }
+  }
+
   staying = releases.filter((number, _) => not moving.has(number))
   var window = year_ahead(today)
   for number, release in moving {
@@ -62,7 +75,7 @@ pub fn joint_window(releases: Map<Int, Release>, moving: Map<Int, Release>, toda
 }
 
 // Of two releases that share a route, the older comes first unless the newer has passed it.
-fn comes_first(number: Int, release: Release, other_number: Int, other: Release) -> Bool {
+pub fn comes_first(number: Int, release: Release, other_number: Int, other: Release) -> Bool {
   if number < other_number {
     not other.passed.has(number)
   } else {

@@ -99,7 +99,10 @@ pub view MoveDateDialog(release: ShownRelease, window: Window, on.close) {
     if moved == 0 {
       toasts.show("Nothing moved. They already start on {long_day(to)}.")
     } else {
-      toasts.show("{moved.with_noun("release", "releases")} moved to {long_day(to)}.", kind: :success)
+      toasts.show(
+        "{moved.with_noun("release", "releases")} moved to {long_day(to)}.",
+        kind: :success,
+      )
     }
   }
 
@@ -111,6 +114,7 @@ pub view MoveDateDialog(release: ShownRelease, window: Window, on.close) {
         if @whole_day is none {
           await Server.releases.move_date(release.number, form)
         } else {
+          // allow(unchecked-edit): the decision refuses it if any of the day's dates has changed
           await move_all(form)
         }
         on.close()
