@@ -1,13 +1,15 @@
-// Rule 9, for each button that decides on a sheet or a group, and each way that those can change.
+// Rules 9 and 17, for each button that decides on a sheet, a group or a day's releases, and each
+// way that those can change.
 import test_tabs { BrowserTab, css, wait }
 import server/scenarios
 import ./bus_routes { RouteDetails }
 import ./helpers {
-  Office, march, mark_all_ready, move_stop, open, open_office, open_sheet, release, summaries,
-  withdraw,
+  Office, april, march, mark_all_ready, move_stop, open, open_office, open_sheet, release,
+  summaries, withdraw,
 }
 import ./main { play }
 import ./board
+import ./release_days { about_to_move, dates, move_day, open_term, release_fir }
 
 type Press = mark_ready | agree | drop_agreement | take_back | release
 
@@ -73,5 +75,29 @@ test "a press that arrives after its subject has changed does nothing, and says 
     wait(25s)
     expect office.cy.send(Server.board.board()) == board
     expect tab.has_text(css("body"), "has changed since")
+  })
+}
+
+// What happens to April 5 while the press that moves its releases is on its way.
+type DayChange = released | joined | left | swapped | moved
+
+test "a press that arrives after its day's releases have changed moves none, and says so"
+    with scenarios, test_tabs {
+  change = each(DayChange.all)
+  play(() => {
+    office = open_term()
+    tab = about_to_move(office.director)
+    tab.set_network(:late_request(20s))
+    tab.click("Save date")
+    if change is :released { release_fir(office, april(5)) }
+    if change is :joined | :swapped { helpers.move_date(office.director, 4, april(5)) }
+    if change is :left | :swapped { helpers.move_date(office.director, 1, april(2)) }
+    if change is :moved { _ = move_day(office.director, april(5), april(6)) }
+
+    expected = dates(office.cy)
+    tab.set_network(:ok)
+    wait(25s)
+    expect dates(office.cy) == expected
+    expect tab.has_text(css("dialog"), "That day's releases have changed since you saw them")
   })
 }

@@ -13,7 +13,7 @@ import ./stops
 
 // Releases 1 to 3 start on April 5: Birch's move to Route 2, and new times for Elm and for Alder.
 // Release 4 gives Hazel a new time on April 12.
-fn open_term() -> Office {
+pub fn open_term() -> Office {
   ((ann, ann_id), (bo, bo_id), (cy, cy_id)) = (invited("Ann"), invited("Bo"), invited("Cy"))
   office = Office { director: signed_in("director"), ann, bo, cy }
   office.add_route("1", ann_id, "7:00, Alder, 3\n7:10, Birch, 4\n7:20, Cedar, 2")
@@ -36,17 +36,17 @@ fn release_ready(office: Office, number: Str, starts: Date) {
   release(office.director, number, starts)
 }
 
-fn release_fir(office: Office, starts: Date) {
+pub fn release_fir(office: Office, starts: Date) {
   retime(office.cy, "3", "Fir", 27)
   release_ready(office, "3", starts)
 }
 
-fn move_day(director: TestClient, from: Date, to: Date) -> Int {
+pub fn move_day(director: TestClient, from: Date, to: Date) -> Int {
   director.send(Server.release_days.move_all(seen_day(director, from), to))
 }
 
 // The date of each release on the list's first page, oldest first.
-fn dates(client: TestClient) -> List<Date> {
+pub fn dates(client: TestClient) -> List<Date> {
   client.send(Server.history.list(none)).releases.map(it => it.starts).reversed()
 }
 
@@ -185,7 +185,7 @@ fn open_dialog(director: TestClient, number: Int) -> BrowserTab {
 }
 
 // The dialog of Elm's release, with all three chosen and April 19 picked.
-fn about_to_move(director: TestClient) -> BrowserTab {
+pub fn about_to_move(director: TestClient) -> BrowserTab {
   tab = open_dialog(director, 2)
   tab.click(all_three)
   tab.type("Starting date", "2027-04-19")
