@@ -50,3 +50,56 @@ rules that now hold.
 6. **A group may start on a Sunday,** with only a warning, and on a holiday with none.
 7. **Some pasted lines are still awkward.** With commas, "7:05, Elm, 4, 12" is a stop called "Elm, 4",
    since a name may have a comma. "7:05:00 AM" is refused.
+
+## January 9, 2027: second review, after going ahead and moving a day
+
+### What was tried
+- The code against SPEC.md, TICKET.md and NOTES.md, and each claim against README.md.
+- Moving a day: twice, back again, to blank and absurd dates, offline, with a late press or a lost
+  reply, after another director moved the dialog's own release, and onto a day with an agreement.
+- Other scenes: a sheet left open over midnight, typing left in another stop's dialog, odd route
+  numbers and pasted lines, sorting the tables, a browser in another time zone, a phone's width, and
+  random presses in Chromium as a director and as a planner.
+- The built server with 150 routes, 3,000 stops and 3,000 coming releases, 1,500 of them on one day.
+  Moving that day took 0.1 s, the slowest call 0.3 s, and each of four screens under a second in
+  Chromium. Of four moves at once, one was made. Killed 26 times around a move, it always kept the
+  day together. It refused a stranger, and a list of releases that was short or had a repeat.
+- Data saved by the build from before agreements and rule 12: it was read, and its releases were
+  moved and passed. A second server on the same data, and a data file cut short, both refuse to start.
+
+### Bugs
+None was found.
+
+### For the owner to decide
+Each of these was seen, and breaks no rule in NOTES.md. The one that could hurt most comes first.
+Unless it says otherwise, Ann's Route 1 has 10 seats, and Birch leaves it for Route 2 on April 5.
+
+1. **A stop can still lose its bus, with no warning, if it's closed and added in place of moved.**
+   Ann's closing of Birch was released for April 5. Bo then added Birch to Route 2, which was released
+   for April 12, so it had no bus for a week. A pending "Birch St" didn't hold up the closing of
+   "Birch" either. README.md names both gaps. Should a released closing that has yet to start warn?
+2. **Moving one release off a shared day can overfill a bus, and nobody is told.** Route 1 gains Ivy
+   (2 riders) and loses Cedar (2) by two releases on April 12. Ann agreed to add Gum (5) before
+   that, and was shown 10 riders on both sheets. Cedar's release then moved to April 19, which left
+   12 riders for a week. The owner accepted the unseen sheet, but should the dialog that moves a date
+   warn of seats, as the one that releases does?
+3. **A director can release a group ahead of another without being shown that.** Ann added Gum (3)
+   and agreed. The director picked April 12, which passed nothing. Another director moved Birch's
+   release to April 19 just before the press. It was accepted, went ahead, and left 12 riders for a
+   week. Rule 9 covers the group, and not the dialog's list and warnings.
+4. **A stop can't be changed urgently while it has a coming release.** If Birch's road closes today,
+   Ann can't change Birch, and Bo's change waits for April 5. The only way out is to bring that
+   whole release forward. README.md names this limit.
+5. **The agreement dialog widens a planner's choice if its date moves.** Ann chose May 3 over April 5,
+   and that release moved to May 10. The dialog switched to April 5. Her first press was stopped, as
+   "this has changed", and her second agreed to April 5. Should her choice follow its release?
+6. **One release can keep a whole term from being put back.** With a release of Route 3 on April 7,
+   April 5's releases couldn't move to April 19. The refusal says why. This is the open question in
+   NOTES.md.
+7. **The dialog that moves a day closes if its release drops off the page.** It was opened from the
+   20th release, and another was made. The page said only "This page has changed", and quoted the
+   date. Nothing moved, and a press that was already on its way still got its answer.
+8. **Two people can have one name.** Cy renamed himself Ann, and a route's choice of planner listed
+   "Ann" twice, with nothing to tell them apart.
+9. **Some pasted lines are read wrongly, and it takes a release to mend them.** An afternoon's "2:45"
+   is 2:45 AM, a name in CSV quotes keeps them, and "7:06, Oak, 4, 7:10, Fir, 5" is one stop.
