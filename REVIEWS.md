@@ -103,3 +103,60 @@ Unless it says otherwise, Ann's Route 1 has 10 seats, and Birch leaves it for Ro
    "Ann" twice, with nothing to tell them apart.
 9. **Some pasted lines are read wrongly, and it takes a release to mend them.** An afternoon's "2:45"
    is 2:45 AM, a name in CSV quotes keeps them, and "7:06, Oak, 4, 7:10, Fir, 5" is one stop.
+
+## January 9, 2027: third review, where the second didn't look
+
+### What was tried
+- Scenes in which something changes under an open dialog, menu or question: releasing with the
+  suggested date, agreeing, withdrawing, writing a note, editing a route and managing a person. Also
+  reloading a half-filled dialog, odd riders, stops with one time, and a session that ends.
+- Accounts and mail, in scenes and on the built server with a relay on loopback: odd addresses, an
+  expired invitation, refused mail among good mail, a relay that's down across a restart, a changed
+  ADMIN_EMAIL, and two directors demoting each other at once. In 60 tries, one was always left.
+- Its data folder reached through a link, missing, replaced while in use, and out of room. Every
+  save that it had confirmed was kept. It refused a wrong host name, and calls from another site.
+- One group of 150 routes and 3,000 changes. The slowest call took 0.05 s, and Chromium drew the
+  board in about 4 s and released the group. A sheet of 61 stops printed whole, in dark mode too.
+- Backups weren't tried, since this copy of Stet lacks the tool that `stet deploy` needs.
+
+### Bugs
+One was found, and hasn't been fixed.
+
+**A group can be released for another date than the one that the director read, and that can't always
+be put right.**
+- **Input.** It's March 1, and Birch's move from Route 1 to Route 2 has been released for April 5. Ann
+  adds Gum to Route 1, and agrees to start before April 5. The director opens "Release…", which
+  suggests March 8, and leaves that as it is. Just before they press "Release group", Ann drops her
+  agreement.
+- **Right answer.** Nothing is released, and the director is told why. They decided on March 8, and a
+  release can't be undone. That's what happens if they typed March 8 themselves, or if the press beats
+  the news of Ann's change to their page. Rule 9 doesn't name the date, but no owner would want a
+  release on a day that nobody chose.
+- **What it did.** The date in the dialog turned into April 5, and the first press released the group
+  for that day. Moving it to March 8 was then refused, since it now follows Birch's release. So Gum
+  waits four weeks for a bus, unless Birch's move is brought forward too. In Chromium, on the built
+  server, a click or Enter went through even at the instant that the date changed.
+- **The date was also swapped, and the first press accepted,** in these cases:
+
+| While the dialog is open | The director read | It was released for |
+|-|-|-|
+| Ann takes back her mark, and marks the sheet ready without agreeing | March 8 | April 5 |
+| Ann, who had only marked it ready, agrees. Only a click in about the next second was stopped | April 5 | March 8, ahead of Birch's move, with 12 riders for 10 seats |
+| Ann hasn't agreed, and Birch's release is moved to May 3 | April 5 | May 3 |
+| With no coming release, midnight passes on Sunday, March 7 | March 8 | March 15 |
+
+### For the owner to decide
+Each of these was seen, and breaks no rule in NOTES.md. The one that could hurt most comes first.
+
+1. **A planner can mark ready a change that was never on their screen.** Ann had Route 1 open at its
+   "Today" tab when Cy moved Fir onto it. She was told of "1 pending change", and her first press
+   marked it ready, though Fir wasn't shown. Should "Mark ready" be only on the "Revised" tab?
+2. **A director isn't told when mail can't help.** The relay refused a reminder and an invitation for
+   good, but both calls succeeded, and the planner counted as reminded. A planner whose invitation had
+   expired was still just "Invited", and was reminded of a sheet that they couldn't sign in to see.
+3. **A new ADMIN_EMAIL adds a director even while others can sign in.** README.md gives that only as
+   the way back in. The old account stays a director, and both are called "Director".
+4. **A route can't be edited while its planner is disabled,** unless it's handed on too. Changing
+   only its seats gets "Choose one of the options" under a blank choice of planner.
+5. **Typing 9223372036854775807 as a new stop's riders makes the page panic.** No real count comes
+   near that, so it isn't listed as a bug.
