@@ -3,8 +3,8 @@ import test_tabs { BrowserTab, css, wait }
 import time { Date }
 import server/scenarios { move_clock }
 import ./helpers {
-  Office, add_gum, agree, april, drop_agreement, mark_ready, may, move_date, open,
-  open_with_birch_released, retime,
+  Office, add_gum, agree, april, drop_agreement, group_of, march, mark_ready, may, move_date, open,
+  open_with_birch_released, retime, take_back,
 }
 import ./main { play }
 import ./release_days { dates }
@@ -21,6 +21,9 @@ fn with_gum_ready(is_agreed: Bool) -> Office {
   if is_agreed { agree(office.ann, "1", april(5)) } else { mark_ready(office.ann, "1") }
   office
 }
+
+// A scene starts at 9 on the Monday before.
+fn go_to_five_before_march_8() { move_clock(24h * 6 + 14h + 55m) }
 
 // ## Its date
 
@@ -66,7 +69,7 @@ test "a suggested date stays at midnight, and is then refused" with scenarios, t
     office = open_with_birch_released()
     retime(office.cy, "3", "Fir", 27)
     mark_ready(office.cy, "3")
-    move_clock(24h * 6 + 14h + 55m)  // to 11:55 PM on Sunday, March 7
+    go_to_five_before_march_8()
     tab = open_dialog(office, "3")
     expect tab.value("Starting date") == "2027-03-08"
     wait(10m)
@@ -75,5 +78,51 @@ test "a suggested date stays at midnight, and is then refused" with scenarios, t
     tab.click("Release group")
     expect tab.has_text(css("dialog"), "Choose a day after today")
     expect dates(office.bo) == [april(5)]
+  })
+}
+
+// Each way in which the earliest date of Gum's group can change.
+type Shift = agreed | dropped | marked_again | birch_sooner | birch_later | midnight
+
+fn shift_earliest_date(office: Office, shift: Shift) {
+  match shift {
+    :agreed => agree(office.ann, "1", april(5))
+    :dropped => drop_agreement(office.ann, "1")
+    :marked_again => {
+      take_back(office.ann, "1")
+      mark_ready(office.ann, "1")
+    }
+    :birch_sooner => move_date(office.director, 1, march(22))
+    :birch_later => move_date(office.director, 1, may(3))
+    :midnight => move_clock(10m)
+  }
+}
+
+test "a group is released for the date that the director read, or they're told why it can't be"
+    with scenarios, test_tabs {
+  set_time_limit(2m)
+  (is_agreed, is_typed, shift) = (each(false, true), each(false, true), each(Shift.all))
+  play(() => {
+    office = with_gum_ready(is_agreed)
+    go_to_five_before_march_8()
+    tab = open_dialog(office, "1")
+    if is_typed { tab.type("Starting date", "2027-04-12") }
+    chosen = Date.parse(tab.value("Starting date")) else panic("a date is suggested")
+    shift_earliest_date(office, shift)
+    wait(1m)
+    window = group_of(office.director, "1").may_start_within else panic("they're a director")
+
+    // The first press may be stopped, if the dialog has something new to show.
+    for _ in 0..2 {
+      if tab.count(css("dialog")) == 0 { break }
+      expect tab.value("Starting date") == "{chosen}"
+      tab.click("Release group")
+    }
+
+    if window.has(chosen) {
+      expect dates(office.bo)[1..] == [chosen]
+    } else {
+      expect dates(office.bo).size == 1 and tab.has_text(css(".form-error"), "Choose ")
+    }
   })
 }
