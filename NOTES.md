@@ -34,6 +34,7 @@
 16. When a director moves a day's releases together, they all move, or none does.
 17. What moves then is just what the director was shown. It's refused if the day has gained or lost a
     release since.
+18. A group is released only for the date that the director read.
 
 ## Other rules
 Who may do what:
@@ -119,6 +120,8 @@ Dates:
 - A release can't be undone. Its date can move until it starts, and it takes new changes to put
   things back.
 - The date that's suggested is the first Monday that's allowed, or the first day if no Monday is.
+- Once the release dialog is open, only the director changes its date. If that's no longer allowed,
+  nothing is released, and they're told why. Opening the dialog again suggests a date afresh.
 
 Moving a day's releases together:
 - If other releases start on the same day, the dialog that moves a date offers to move them all, and

@@ -46,7 +46,10 @@ pub view ReleaseButton(group: Group, window: Window) {
 }
 
 view ReleaseDialog(group: Group, window: Window, on.release: Date, on.close) {
-  var starts = Draft<Date>.blank().preset((edit day) => day.set(suggested_start(window)))
+  // These are fixed as the dialog opens. A preset that read `window` would go on following it.
+  var suggested = suggested_start(window)
+  var first_offered: Date? = if group.hold is none { window.first } else { none }
+  var starts = Draft<Date>.blank().preset((edit day) => day.set(@suggested))
 
   <Dialog aria-label="Release a group" on.close={on.close()}>
     <form edits={edit @starts} key={group.id} on.submit={await on.release(form)}>
@@ -54,7 +57,7 @@ view ReleaseDialog(group: Group, window: Window, on.release: Date, on.close) {
         <h2>"Release {route_list(group.routes.map(it => it.route))}"</h2>
         <p>"Everything below takes effect on the same day."</p>
       </hgroup>
-      <StartField starts={edit @starts} window={window} is_held={group.hold is not none}/>
+      <StartField starts={edit @starts} window={window} min={@first_offered} max={window.last}/>
       if group.hold is some(hold) { <HoldNotice hold={hold}/> }
       if @starts.value() is some(day) { <StartPreview route_id={group.id} starts={day}/> }
       <ul class="recap">
@@ -131,7 +134,8 @@ pub view MoveDateDialog(release: ShownRelease, window: Window, on.close) {
       <StartField
         starts={edit @starts}
         window={if @whole_day is none { window } else { @found?.may_move_within else window }}
-        is_whole_day={@whole_day is not none}
+        min={if @whole_day is none { window.first }}
+        max={if @whole_day is none { window.last }}
       />
       if @found?.releases.size is some(count) and (count > 1 or @whole_day is not none) {
         <label>
@@ -176,24 +180,14 @@ view DayList(releases: List<ListedRelease>) {
   </ul>
 }
 
-// If a release holds the group back, the server refuses an earlier day, and it refuses any date
-// that a whole day can't move to. The browser wouldn't say why.
-view StartField(
-  edit starts: Draft<Date>,
-  window: Window,
-  is_held: Bool = false,
-  is_whole_day: Bool = false,
-) {
+// The browser refuses a day outside `min` and `max` without saying why. So they leave it to the
+// server to refuse a day that a release holds a group back from, one that has come since the
+// release dialog opened, and any that a whole day can't move to.
+view StartField(edit starts: Draft<Date>, window: Window, ...input) {
   <div>
     <label>
       "Starting date"
-      <input
-        type="date"
-        value={edit @starts}
-        min={if not is_held and not is_whole_day { window.first }}
-        max={if not is_whole_day { window.last }}
-        required
-      />
+      <input type="date" value={edit @starts} required .../>
     </label>
     if @starts.value() is some(day) {
       <small class="muted">
