@@ -1,8 +1,8 @@
 import test_tabs { css, wait }
 import server/scenarios { TestClient }
 import ./helpers {
-  Office, add_stop, is_ready, move_stop, open, open_office, open_sheet, route_id, sheet_of,
-  withdraw,
+  Office, add_stop, is_ready, move_stop, open, open_office, open_sheet, open_with_birch_released,
+  route_id, sheet_of, withdraw,
 }
 import ./main { play }
 import ./bus_routes { RouteDetails }
@@ -118,6 +118,35 @@ test "Mark ready is refused once if a change has just appeared" with scenarios, 
     expect tab.has_text(css("body"), "has changed since") and not is_ready(office.ann, "1")
     tab.click("Mark ready")
     expect is_ready(office.ann, "1")
+  })
+}
+
+test "from another tab, one press shows the revised sheet, and another marks it ready"
+    with scenarios, test_tabs {
+  play(() => {
+    office = open_with_birch_released()
+    tab = open_sheet(office.ann, "1")
+    tab.click("Today")
+    move_stop(office.cy, "Fir", from: "3", to: "1")
+    wait(2s)
+    expect tab.texts(css(".review h2")) == ["Waiting for you"] and not tab.is_visible("Mark ready")
+    tab.click("From Mon, Apr 5")
+    expect tab.texts(css(".review h2")) == ["Waiting for you"] and not tab.is_visible("Mark ready")
+
+    if each(false, true) {
+      tab.double_click("Show the revised sheet")
+    } else {
+      tab.click("Show the revised sheet")
+    }
+
+    expect tab.texts(css(".stops strong")) == ["Alder", "Cedar", "Fir"]
+    expect not is_ready(office.cy, "1")
+    tab.click("Mark ready")
+    expect is_ready(office.cy, "1")
+
+    tab.click("Today")
+    tab.click("Take back my mark")
+    expect not is_ready(office.cy, "1") and not tab.is_visible("Mark ready")
   })
 }
 
