@@ -1,4 +1,4 @@
-import test_tabs { css, wait }
+import test_tabs { BrowserTab, css, wait }
 import server/scenarios { TestClient }
 import ./helpers {
   Office, add_stop, is_ready, move_stop, open, open_office, open_sheet, open_with_birch_released,
@@ -147,6 +147,59 @@ test "from another tab, one press shows the revised sheet, and another marks it 
     tab.click("Today")
     tab.click("Take back my mark")
     expect not is_ready(office.cy, "1") and not tab.is_visible("Mark ready")
+  })
+}
+
+type NewWork = added | arrived | left | adjusted
+
+// A stop's line says who recorded its change only while that's pending.
+fn pending_shown(tab: BrowserTab) -> Int { tab.count(css(".stops .attribution")) }
+
+test "Mark ready is offered just while all of the pending changes are on the page"
+    with scenarios, test_tabs {
+  set_time_limit(2m)
+  (earlier_changes, opened_at, work) = (each(0, 1), each(0..3), each(NewWork.all))
+  play(() => {
+    office = open_with_birch_released()
+    if earlier_changes > 0 { helpers.add_gum(office.ann) }
+    tab = open_sheet(office.ann, "1")
+    tab.click(tab.texts(css("[role=tab]")).get(opened_at) else return)
+    match work {
+      :added => add_stop(office.ann, "1", "Ivy")
+      :arrived => move_stop(office.cy, "Fir", from: "3", to: "1")
+      :left => move_stop(office.cy, "Cedar", from: "1", to: "3")
+      :adjusted => helpers.retime(office.ann, "1", "Alder", 2)
+    }
+
+    wait(2s)
+    for next in ["Today", "From Mon, Apr 5", "Revised", "Today"] {
+      is_all_shown = pending_shown(tab) == earlier_changes + 1
+      expect tab.is_visible("Mark ready") == is_all_shown
+      expect tab.is_visible("Show the revised sheet") == not is_all_shown
+      tab.click(next)
+    }
+
+    tab.click("Show the revised sheet")
+    expect pending_shown(tab) == earlier_changes + 1
+  })
+}
+
+test "a planner writes a note, agrees and drops that from any tab" with scenarios, test_tabs {
+  play(() => {
+    office = open_with_birch_released()
+    helpers.add_gum(office.ann)
+    tab = open_sheet(office.ann, "1")
+    tab.click(each("Today", "From Mon, Apr 5"))
+    tab.type(css("textarea"), "Timing the turn")
+    tab.click("Save note")
+    expect sheet_of(office.bo, "1").note == "Timing the turn"
+
+    tab.click("Agree to start early…")
+    expect tab.texts(css("dialog .gained strong")) == ["Gum", "Gum"]
+    tab.click("Agree and mark ready")
+    expect sheet_of(office.bo, "1").agreement is not none
+    tab.click("Drop my agreement")
+    expect sheet_of(office.bo, "1").agreement is none and is_ready(office.bo, "1")
   })
 }
 
