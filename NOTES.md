@@ -35,6 +35,7 @@
 17. What moves then is just what the director was shown. It's refused if the day has gained or lost a
     release since.
 18. A group is released only for the date that the director read.
+19. A planner marks a sheet ready only while its pending changes are on their page.
 
 ## Other rules
 Who may do what:
@@ -56,6 +57,9 @@ Changes and sheets:
 - More riders than seats is a warning, and stops nothing.
 - A planner can take back their mark until the group is released. Only a sheet that has pending
   changes can be marked, and a release uses the mark up.
+- "Mark ready" is offered only while the revised sheet is showing. On another tab, the planner is
+  told that the sheet is waiting, and one press shows it. Taking a mark back and writing a note work
+  from any tab. So does agreeing, since its dialog shows the pending changes.
 - A planner can leave a note on a sheet that isn't ready. It goes when they mark the sheet ready,
   when its last change is withdrawn, or when the route is edited.
 - A sheet has a tab for today, for each starting date to come, and for its pending changes. Past

@@ -121,6 +121,19 @@ test "Mark ready is refused once if a change has just appeared" with scenarios, 
   })
 }
 
+test "Mark ready is refused once if a change has just cleared the mark" with scenarios, test_tabs {
+  play(() => {
+    office = open_office()
+    add_stop(office.ann, "1", "Aspen")
+    tab = open_sheet(office.ann, "1")
+    tab.click("Mark ready")
+    move_stop(office.bo, "Cedar", from: "2", to: "1")
+    wait(2s)
+    tab.click("Mark ready")
+    expect tab.has_text(css("body"), "has changed since") and not is_ready(office.ann, "1")
+  })
+}
+
 test "from another tab, one press shows the revised sheet, and another marks it ready"
     with scenarios, test_tabs {
   play(() => {
@@ -137,9 +150,11 @@ test "from another tab, one press shows the revised sheet, and another marks it 
       tab.double_click("Show the revised sheet")
     } else {
       tab.click("Show the revised sheet")
+      expect tab.is_focused("Revised")
     }
 
     expect tab.texts(css(".stops strong")) == ["Alder", "Cedar", "Fir"]
+    wait(1s)
     expect not is_ready(office.cy, "1")
     tab.click("Mark ready")
     expect is_ready(office.cy, "1")
@@ -181,6 +196,8 @@ test "Mark ready is offered just while all of the pending changes are on the pag
 
     tab.click("Show the revised sheet")
     expect pending_shown(tab) == earlier_changes + 1
+    tab.click("Mark ready")
+    expect is_ready(office.cy, "1")
   })
 }
 

@@ -12,13 +12,9 @@ import ./stop_menu { StopMenu }
 
 type OpenDialog = new_stop | change(stop_id: Text, intent: Intent)
 
-pub view SheetCard(sheet: Sheet) {
-  // With no choice, the card shows the last edition, and so follows each change as it's recorded.
-  var chosen: Period? = none
+pub view SheetCard(sheet: Sheet, shown: Edition, on.choose: Period) {
   var open: OpenDialog? = none
-  live last = sheet.editions[sheet.editions.size - 1]
-  live shown = sheet.editions.first_where(it => it.period == @chosen) else @last
-  live is_last = @shown.period == @last.period
+  live is_last = shown.period == sheet.editions.last()?.period
   live working = Map.of(sheet.working_lines.filter(_ => @is_last), it => (it.line.stop_id, it))
 
   // A dialog goes when its stop leaves the sheet, and mustn't come back if the stop does.
@@ -33,25 +29,25 @@ pub view SheetCard(sheet: Sheet) {
       id="editions"
       aria-label="Editions"
       items={sheet.editions.map(it => it.period)}
-      selected={@shown.period}
-      on.select={@chosen = if value == @last.period { none } else { value }}
+      selected={shown.period}
+      on.select={on.choose(value)}
     >
       view label(period) { {tab_label(period)} }
     </tabs.Tabs>
     <tabs.Panel id="editions">
       <header>
         <div>
-          <h2>{heading(@shown.period)}</h2>
+          <h2>{heading(shown.period)}</h2>
           <p class="totals">
-            <span>{@shown.stops.with_noun("stop", "stops")}</span>
-            <Load riders={@shown.riders} seats={sheet.seats}/>
+            <span>{shown.stops.with_noun("stop", "stops")}</span>
+            <Load riders={shown.riders} seats={sheet.seats}/>
           </p>
         </div>
         if sheet.is_mine and @is_last {
           <button on.click={@open = :new_stop}><Icon name={icons.plus}/>"Add a stop"</button>
         }
       </header>
-      <StopList lines={@shown.lines}>
+      <StopList lines={shown.lines}>
         view note(line) {
           if @working.get(line.stop_id)?.pending is some(change) { <Attribution change={change}/> }
         }

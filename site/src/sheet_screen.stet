@@ -1,6 +1,7 @@
 // One route's sheet.
 import icons { Icon }
 import ../../src/board
+import ../../src/editions { Period }
 import ../../src/sheets
 import ./badges { PersonName, RouteNumber }
 import ./early_start { EarlyStartPanel }
@@ -14,6 +15,17 @@ view SheetScreen(id: Text) at "/routes/{id}" in Shell {
   live sheet = await Server.sheets.sheet(id)
   live group = await Server.board.group_with(id)
   var is_editing = false
+
+  // With no choice, the last edition is shown, which follows each change as it's recorded.
+  var chosen: Period? = none
+  live last = @sheet.editions[@sheet.editions.size - 1]
+  live shown = @sheet.editions.first_where(it => it.period == @chosen) else @last
+
+  // On a phone the sheet is above the button, and may be out of sight.
+  fn show_revised() {
+    @chosen = none
+    Window.focus_match(".sheet [role=tab]", @sheet.editions.size - 1)
+  }
 
   <title>"Route {@sheet.route.number}"</title>
   <header>
@@ -35,9 +47,15 @@ view SheetScreen(id: Text) at "/routes/{id}" in Shell {
     <EditRouteDialog id={id} on.close={@is_editing = false}/>
   }
   <div class="with-aside">
-    <div><SheetCard sheet={@sheet}/></div>
+    <div>
+      <SheetCard
+        sheet={@sheet}
+        shown={@shown}
+        on.choose={@chosen = if value == @last.period { none } else { value }}
+      />
+    </div>
     <aside class="stack">
-      <ReviewPanel sheet={@sheet}/>
+      <ReviewPanel sheet={@sheet} is_last_shown={@shown.period == @last.period} on.show_revised={show_revised()}/>
       if @sheet.choices is some(choices) { <EarlyStartPanel sheet={@sheet} choices={choices}/> }
       if @group is some(group) and group.routes.size > 1 {
         <section class="card stack" aria-label="Changes together with">
