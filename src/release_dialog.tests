@@ -7,6 +7,7 @@ import ./helpers {
   open_with_birch_released, retime, take_back,
 }
 import ./main { play }
+import ./people { invited }
 import ./release_days { dates }
 
 fn open_dialog(office: Office, number: Str) -> BrowserTab {
@@ -124,5 +125,37 @@ test "a group is released for the date that the director read, or they're told w
     } else {
       expect dates(office.bo).size == 1 and tab.has_text(css(".form-error"), "Choose ")
     }
+  })
+}
+
+// ## What it goes ahead of, and its warnings
+
+fn preview_lines(tab: BrowserTab) -> List<Text> { tab.texts(css(".preview li")) }
+
+test "a late press is refused if the group would now go ahead of a release that wasn't shown"
+    with scenarios, test_tabs {
+  moved_to = each(april(19), april(6))
+  play(() => {
+    office = with_gum_ready(true)
+    (di, _) = invited("Di", :director)
+    tab = open_dialog(office, "1")
+    tab.type("Starting date", "2027-04-12")
+    expect preview_lines(tab) == []
+    tab.set_network(:late_request(20s))
+    tab.click("Release group")
+    move_date(di, 1, moved_to)
+    tab.set_network(:ok)
+    wait(25s)
+    if moved_to == april(19) {
+      expect dates(di) == [april(19)] and tab.has_text(css(".form-error"), "changed since")
+      expect tab.value("Starting date") == "2027-04-12"
+      expect preview_lines(tab) == [
+        "This goes ahead of the release of Routes 1 and 2 on Mon, Apr 19.",
+        "Route 1 will be 2 over its seats from Mon, Apr 12 to Sun, Apr 18.",
+      ]
+      tab.click("Release group")
+    }
+
+    expect dates(di) == [moved_to, april(12)]
   })
 }
