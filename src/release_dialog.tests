@@ -2,6 +2,7 @@
 import test_tabs { BrowserTab, css, wait }
 import time { Date }
 import server/scenarios { move_clock }
+import ./bus_routes { RouteDetails }
 import ./helpers {
   Office, add_gum, agree, april, drop_agreement, group_of, march, mark_ready, may, move_date, open,
   open_with_birch_released, retime, take_back,
@@ -157,5 +158,45 @@ test "a late press is refused if the group would now go ahead of a release that 
     }
 
     expect dates(di) == [moved_to, april(12)]
+  })
+}
+
+// When the page hears of a change: after its press was sent, or just before.
+type Heard = too_late | just_before
+
+test "the first press releases a group just if a new dialog would show the same for that day"
+    with scenarios, test_tabs {
+  set_time_limit(2m)
+  (chosen, moved_to) = (each(march(29), april(5), april(12)), each(march(22), april(5), april(19)))
+  heard = each(Heard.all)
+  play(() => {
+    office = with_gum_ready(true)
+    (di, _) = invited("Di", :director)
+    tab = open_dialog(office, "1")
+    tab.type("Starting date", "{chosen}")
+    shown = preview_lines(tab)
+    if heard is :too_late {
+      tab.set_network(:late_request(20s))
+      tab.click("Release group")
+    }
+
+    // A new name for a route outside the group changes neither the releases nor the warnings.
+    move_date(di, 1, moved_to)
+    office.edit_route("2", it => RouteDetails { ..it, name: "Lakeside" })
+    other_tab = open(di, "/")
+    other_tab.click("Release Route 1")
+    other_tab.type("Starting date", "{chosen}")
+    current = preview_lines(other_tab)
+    tab.set_network(:ok)
+    wait(25s)
+    if heard is :just_before { tab.click("Release group") }
+
+    if current != shown {
+      expect dates(di) == [moved_to] and tab.has_text(css("dialog"), "changed since")
+      expect tab.value("Starting date") == "{chosen}" and preview_lines(tab) == current
+      tab.click("Release group")
+    }
+
+    expect dates(di) == [moved_to, chosen]
   })
 }
