@@ -34,7 +34,8 @@
 16. When a director moves a day's releases together, they all move, or none does.
 17. What moves then is just what the director was shown. It's refused if the day has gained or lost a
     release since.
-18. A group is released only for the date that the director read.
+18. A group is released only for the date that the director read, and only ahead of the releases
+    that they were shown.
 19. A planner marks a sheet ready only while its pending changes are on their page.
 
 ## Other rules
@@ -98,6 +99,9 @@ Going ahead of a coming release:
   planners that haven't agreed, whether or not they're ready. Refusing an earlier date says the same.
 - For a date that's allowed, the release dialog lists the releases that the group would go ahead of.
   It warns of each sheet of the group's routes that would be overfull from then on, with its dates.
+- Releasing is refused unless that list and those warnings, with their dates, are the ones that the
+  dialog showed for that day. If they change while they're on show, the next press is refused too.
+  The dialog stays open with the new ones, and the director may press again.
 - A release that was passed keeps its date, its changes and its record, and needs no new marks.
 - What's coming is listed in order of date, and the list of releases is newest first. It says which
   releases a group went ahead of, by the dates that they have now, and whose agreement that took.

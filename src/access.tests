@@ -11,6 +11,7 @@ import ./helpers { march }
 import ./main { play }
 import ./people { invited }
 import ./release_days { DayVersion }
+import ./release_preview { PreviewVersion }
 import ./releases { GroupVersion }
 import ./reminders
 import ./reviews { RouteVersion, SheetVersion }
@@ -82,6 +83,7 @@ fn try_writes(outsider: TestClient) {
   sheet_version = SheetVersion { route: route_version, change_ids: [] }
   agreement_version = AgreementVersion { sheet: sheet_version, coming: [] }
   group_version = GroupVersion { route_id, routes: [route_version], change_ids: [] }
+  preview = Seen.of(PreviewVersion {})
   day_version = DayVersion { starts: march(8), numbers: [1] }
 
   _ = outsider.post_call(Server.bus_routes.add(route, ""))
@@ -93,7 +95,7 @@ fn try_writes(outsider: TestClient) {
   _ = outsider.post_call(Server.reviews.drop_agreement(Seen.of(sheet_version)))
   _ = outsider.post_call(Server.reviews.take_back(Seen.of(sheet_version)))
   _ = outsider.post_call(Server.reviews.set_note(route_id, Edit.of("", "Soon")))
-  _ = outsider.post_call(Server.releases.release(Seen.of(group_version), march(8)))
+  _ = outsider.post_call(Server.releases.release(Seen.of(group_version), preview, march(8)))
   _ = outsider.post_call(Server.releases.move_date(1, Edit.of(march(8), march(9))))
   _ = outsider.post_call(Server.release_days.move_all(Seen.of(day_version), march(9)))
   _ = outsider.post_call(Server.reminders.remind(planner_id))

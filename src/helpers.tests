@@ -1,5 +1,5 @@
 // The district that most scenes start from, and the calls that they make in it.
-import calls { Edit, Seen }
+import calls { Edit, ExportCall, Seen }
 import test_tabs { BrowserTab }
 import time { Date, TimeOfDay }
 import server/scenarios { TestClient }
@@ -15,6 +15,7 @@ import ./sheets { Sheet, WorkingLine }
 import ./changes { StopDetails }
 import ./reviews
 import ./release_days { DayVersion }
+import ./release_preview
 import ./releases
 
 pub data Office { director: TestClient, ann: TestClient, bo: TestClient, cy: TestClient }
@@ -198,8 +199,15 @@ pub fn group_of(client: TestClient, number: Str) -> Group {
     else panic("that route has no pending changes")
 }
 
-pub fn release(client: TestClient, number: Str, starts: Date) {
-  _ = client.send(Server.releases.release(Seen.of(group_of(client, number).version), starts))
+pub fn release(director: TestClient, number: Str, starts: Date) {
+  _ = director.send(release_call(director, number, starts))
+}
+
+// What the director's dialog would send now.
+pub fn release_call(director: TestClient, number: Str, starts: Date) -> ExportCall<Int> {
+  group = group_of(director, number)
+  preview = director.send(Server.release_preview.of_release(group.id, starts))
+  Server.releases.release(Seen.of(group.version), Seen.of(preview.version), starts)
 }
 
 pub fn move_date(client: TestClient, number: Int, to: Date) {

@@ -300,8 +300,9 @@ fn Run.release(edit self, who: Who, route: Int) { @release_on(:release, who, rou
 fn Run.release_on(edit self, work: Work, who: Who, route: Int, day: Int) {
   if not @model.has_pending(route) { return }
   @check_preview(route, day)
-  (client, number) = (@client(who), @model.bus(route).number)
-  @compare(work, @model.release(who, route, day), () => helpers.release(client, number, march(day)))
+  releasing = helpers.release_call(@office.director, @model.bus(route).number, march(day))
+  client = @client(who)
+  @compare(work, @model.release(who, route, day), () => _ = client.send(releasing))
 }
 
 fn Run.move_date(edit self, who: Who) {

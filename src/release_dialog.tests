@@ -200,3 +200,57 @@ test "the first press releases a group just if a new dialog would show the same 
     expect dates(di) == [moved_to, chosen]
   })
 }
+
+test "a date that's only allowed by the time that its press arrives isn't released unseen"
+    with scenarios, test_tabs {
+  play(() => {
+    office = with_gum_ready(each(false, true))
+    tab = open_dialog(office, "1")
+    tab.type("Starting date", "2027-03-08")
+    drop_agreement(office.ann, "1")
+    wait(5s)
+    expect preview_lines(tab) == []
+    tab.set_network(:late_request(20s))
+    tab.click("Release group")
+    agree(office.ann, "1", april(5))
+    tab.set_network(:ok)
+    wait(25s)
+    expect dates(office.bo) == [april(5)] and tab.has_text(css(".form-error"), "changed since")
+    expect preview_lines(tab).size == 2
+    tab.click("Release group")
+    expect dates(office.bo) == [april(5), march(8)]
+  })
+}
+
+test "a change to one date's preview doesn't stop a press for another" with scenarios, test_tabs {
+  play(() => {
+    office = with_gum_ready(true)
+    tab = open_dialog(office, "1")
+    if each(true, false) {
+      drop_agreement(office.ann, "1")
+    } else {
+      move_date(office.director, 1, april(6))
+    }
+
+    wait(1m)
+    tab.type("Starting date", "2027-04-12")
+    tab.click("Release group")
+    expect dates(office.bo)[1..] == [april(12)]
+  })
+}
+
+test "a change to both the group and its warnings stops only one press" with scenarios, test_tabs {
+  play(() => {
+    office = with_gum_ready(true)
+    tab = open_dialog(office, "1")
+    office.edit_route("1", it => RouteDetails { ..it, seats: 9 })
+    agree(office.ann, "1", april(5))
+    move_date(office.director, 1, april(6))
+    wait(each(0s, 2s))
+    tab.click("Release group")
+    expect dates(office.bo) == [april(6)] and tab.has_text(css("dialog"), "changed since")
+    wait(2s)
+    tab.click("Release group")
+    expect dates(office.bo) == [april(6), march(8)]
+  })
+}

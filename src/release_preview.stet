@@ -1,7 +1,7 @@
 // What releasing a group on some day would lead to, which the director is shown as they choose it.
 import time { Date }
 import server/backend { Now, ServerZone, Staff }
-import ./district { Change, District }
+import ./district { Change, District, Release }
 import ./groups
 import ./history { Upcoming }
 import ./holds
@@ -12,7 +12,14 @@ import ./timetable
 // A sheet that has more riders than seats. `through` is none if no release is going to replace it.
 pub data Overfull { route: RouteLabel, from: Date, through: Date?, seats_short: Int }
 
-pub data ReleasePreview { passed: List<Upcoming> = [], overfull: List<Overfull> = [] }
+// A preview as the director saw it, with the date of each release to go ahead of, by number.
+pub data PreviewVersion { passed: List<(Int, Date)> = [], overfull: List<Overfull> = [] }
+
+pub data ReleasePreview {
+  passed: List<Upcoming> = [],
+  overfull: List<Overfull> = [],
+  version: PreviewVersion = PreviewVersion {},
+}
 
 // `route_id` is any one of the group's routes. There's nothing to show for a day that isn't
 // allowed.
@@ -33,11 +40,23 @@ export query of_release(
   if changes.is_empty() or not window.has(starts) { return ReleasePreview {} }
 
   passed = holds.passed_by(upcoming, route_ids, starts)
+  version = version_of(district, passed, changes, route_ids, starts)
+  ReleasePreview { passed: history.in_brief(district, passed), overfull: version.overfull, version }
+}
+
+// `changes` and `route_ids` are the group's, and `passed` is what it would go ahead of.
+pub fn version_of(
+  district: District,
+  passed: Map<Int, Release>,
+  changes: Map<Text, Change>,
+  route_ids: Set<Text>,
+  starts: Date,
+) -> PreviewVersion {
   var gains = Map<Text, Gains>()
   add_gains(edit gains, starts, changes)
   for _, release in passed { add_gains(edit gains, release.starts, release.changes) }
-  ReleasePreview {
-    passed: history.in_brief(district, passed),
+  PreviewVersion {
+    passed: passed.map((number, release) => (number, release.starts)),
     overfull: labels.routes(district, route_ids.keys()).flat_map(route => {
       overfull_sheets(district, route, gains.get(route.id) else panic("it has a change"))
     }),

@@ -5,6 +5,7 @@ import server/backend { ServerZone, Staff, Tx }
 import ./district { Change, District, Mark, Release, lists_just }
 import ./groups
 import ./holds { Hold, Leeway }
+import ./release_preview { PreviewVersion }
 import ./reviews { RouteVersion }
 import ./state { State }
 import ./timetable { Window }
@@ -43,6 +44,7 @@ export mutation release(
   edit tx: Tx,
   local: ServerZone,
   seen: Seen<GroupVersion>,
+  preview: Seen<PreviewVersion>,
   starts: Date,
 ) -> Int {
   // What's released is just what the director saw, and it starts on the day that they chose.
@@ -67,6 +69,7 @@ export mutation release(
   today = district.record_today(local, tx.now)
   var released = Release { starts, changes, marks, director_id: tx.user_id, at: tx.now }
   released.passed = check_start(district, released, today)
+  check_preview(district, released, today, preview)
   released.names = district.names_in(released)
   number = district.new_release_number()
   prove released.is_signed()
@@ -150,6 +153,16 @@ fn check_start(district: District, release: Release, today: Date) -> Set<Int> {
   }
 
   Set.of(holds.passed_by(upcoming, route_ids, release.starts).keys())
+}
+
+// Fails unless the director was shown what a new release goes ahead of, and each of its warnings.
+fn check_preview(district: District, release: Release, today: Date, seen: Seen<PreviewVersion>) {
+  route_ids = release.route_ids()
+  passed = holds.passed_by(district.releases_after(today), route_ids, release.starts)
+  seen.check_unchanged(
+    release_preview.version_of(district, passed, release.changes, route_ids, release.starts),
+    message: "The releases that this goes ahead of, or its seat warnings, have changed since you saw them, so it wasn't released.",
+  )
 }
 
 pub fn why_not(

@@ -2,7 +2,7 @@ import test_tabs { css, wait }
 import server/scenarios { TestClient, kill, start }
 import ./helpers {
   Office, add_stop, group_of, march, mark_all_ready, mark_ready, move_stop, open, open_office,
-  summary,
+  release_call, summary,
 }
 import ./main { play, play_in }
 import ./board
@@ -51,7 +51,8 @@ test "a planner can't release a group" with scenarios {
   play(() => {
     office = office_with_chain()
     mark_all_ready(office)
-    expect helpers.release(office.cy, "5", march(8)) fails e and e.kind is :forbidden
+    expect office.cy.send(release_call(office.director, "5", march(8))) fails e
+      and e.kind is :forbidden
   })
 }
 
@@ -59,10 +60,10 @@ test "a group isn't released if it has grown since the director saw it" with sce
   play(() => {
     office = office_with_chain()
     mark_all_ready(office)
-    seen = Seen.of(group_of(office.director, "1").version)
+    releasing = release_call(office.director, "1", march(8))
     move_stop(office.cy, "Elm", from: "3", to: "5")
     mark_all_ready(office)
-    expect office.director.send(Server.releases.release(seen, march(8))) fails e
+    expect office.director.send(releasing) fails e
       and e.message.contains("changed since you saw it")
   })
 }
@@ -72,11 +73,10 @@ test "a group isn't released if one of its buses has shrunk since the director s
   play(() => {
     office = office_with_chain()
     mark_all_ready(office)
-    seen = Seen.of(group_of(office.director, "1").version)
+    releasing = release_call(office.director, "1", march(8))
     office.edit_route("2", it => RouteDetails { ..it, seats: 5 })
     mark_all_ready(office)
-    expect office.director.send(Server.releases.release(seen, march(8))) fails e
-      and e.message.contains("has changed since")
+    expect office.director.send(releasing) fails e and e.message.contains("has changed since")
   })
 }
 
@@ -84,9 +84,10 @@ test "a group is released only once, and its marks are then used up" with scenar
   play(() => {
     office = office_with_chain()
     mark_all_ready(office)
-    seen = Seen.of(group_of(office.director, "1").version)
-    expect office.director.send(Server.releases.release(seen, march(8))) == 1
-    expect office.director.send(Server.releases.release(seen, march(9))) fails e
+    releasing = release_call(office.director, "1", march(8))
+    again = release_call(office.director, "1", march(9))
+    expect office.director.send(releasing) == 1
+    expect office.director.send(again) fails e
       and e.message == "That group has already been released or withdrawn."
 
     expect helpers.take_back(office.ann, "1") fails e

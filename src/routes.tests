@@ -9,7 +9,8 @@ import ./bus_routes { RouteDetails }
 import ./changes
 import ./district { RouteNumber }
 import ./helpers {
-  group_of, line_of, march, mark_all_ready, move_stop, open_office, sheet_of, stop_at, summaries,
+  group_of, line_of, march, mark_all_ready, move_stop, open_office, release_call, sheet_of, stop_at,
+  summaries,
 }
 import ./history
 import ./main { play }
@@ -40,7 +41,7 @@ test "of a release and a new change to its group, whichever comes first wins" wi
     office = open_office()
     move_stop(office.ann, "Birch", from: "1", to: "2")
     mark_all_ready(office)
-    releasing = Server.releases.release(Seen.of(group_of(office.bo, "1").version), march(8))
+    releasing = release_call(office.director, "1", march(8))
     adding = Server.changes.add_stop(stop_at(office.bo, "2", "Ivy"), "")
     (was_released, _) = race(
       lead,
@@ -106,7 +107,7 @@ test "a mark that's taken back stops a release, or its planner hears that it's t
     client = small_office()
     move_stop(client, "Alder", from: "1", to: "2")
     for number in ["1", "2"] { helpers.mark_ready(client, number) }
-    releasing = Server.releases.release(Seen.of(group_of(client, "1").version), march(8))
+    releasing = release_call(client, "1", march(8))
     taking_back = Server.reviews.take_back(Seen.of(sheet_of(client, "2").version))
     (was_released, was_taken_back) = race(
       lead,
@@ -136,7 +137,7 @@ test "an agreement that's dropped stops an early start, or its planner hears tha
   simulate(only: [], () => play(() => {
     client = behind_a_release()
     helpers.agree(client, "1", march(15))
-    releasing = Server.releases.release(Seen.of(group_of(client, "1").version), march(8))
+    releasing = release_call(client, "1", march(8))
     dropping = Server.reviews.drop_agreement(Seen.of(sheet_of(client, "1").version))
     (was_released, was_dropped) = race(
       lead,
@@ -164,6 +165,25 @@ test "an agreement follows a date that moves at the same moment, or is refused" 
   }))
 }
 
+test "a group never goes ahead of a release that's moved past it at the same moment"
+    with scenarios {
+  lead = each(-50ms, 0ms, 50ms)
+  simulate(only: [], () => play(() => {
+    client = behind_a_release()
+    helpers.agree(client, "1", march(15))
+    releasing = release_call(client, "1", march(22))
+    moving = Server.releases.move_date(1, Edit.of(march(15), march(29)))
+    (was_released, was_moved) = race(
+      lead,
+      () => is_done(client.post_call(releasing)),
+      () => is_done(client.post_call(moving)),
+    )
+
+    expect was_released != was_moved
+    expect coming_dates(client) == if was_moved { [march(29)] } else { [march(15), march(22)] }
+  }))
+}
+
 // Releases 1 and 2 start on March 15, and a third is ready.
 fn with_a_busy_day() -> TestClient {
   client = behind_a_release()
@@ -182,7 +202,7 @@ test "a release that's made as its day moves is never moved with it" with scenar
   simulate(only: [], () => play(() => {
     client = with_a_busy_day()
     moving = Server.release_days.move_all(helpers.seen_day(client, march(15)), march(22))
-    releasing = Server.releases.release(Seen.of(group_of(client, "2").version), march(15))
+    releasing = release_call(client, "2", march(15))
     (was_moved, was_released) = race(
       lead,
       () => is_done(client.post_call(moving)),

@@ -74,11 +74,17 @@ def plan(route_ids):
     return group
 
 
+def release(group, starts):
+    preview = call("release_preview/of_release", route_id=group["id"], starts=starts)
+    call("releases/release", seen=group["version"], preview=preview["version"], starts=starts)
+    return preview
+
+
 def plan_and_release():
     call("account/sign_in", email=EMAIL, password=PASSWORD)
     me = call("account/me")["id"]
     route_ids = [add_route(number, me) for number in range(1, ROUTES + 1)]
-    call("releases/release", seen=plan(route_ids)["version"], starts=LATER)
+    release(plan(route_ids), LATER)
 
     group = plan(route_ids)
     assert group["hold"]["until"] == LATER
@@ -86,9 +92,8 @@ def plan_and_release():
         call("reviews/agree", seen=call("sheets/sheet", route_id=route_id)["choices"]["version"], before=LATER)
 
     # The last route gains five stops from each release, which leaves it 6 seats short after both.
-    preview = call("release_preview/of_release", route_id=group["id"], starts=SOONER)
+    preview = release(group, SOONER)
     assert [(it["route"]["id"], it["from"], it["seats_short"]) for it in preview["overfull"]] == [(route_ids[-1], LATER, 6)]
-    call("releases/release", seen=group["version"], starts=SOONER)
 
 
 def check_released():
@@ -105,7 +110,7 @@ def move_a_day():
         call("changes/add_stop", details={"route_id": route_id, "name": "Extra", "time": "07:45:00", "riders": 1}, reason="")
         call("reviews/mark_ready", seen=call("sheets/sheet", route_id=route_id)["version"])
     for group in call("board/board")["groups"]:
-        call("releases/release", seen=group["version"], starts=LATER)
+        release(group, LATER)
 
     numbers = [it["number"] for it in call("release_days/of_day", starts=LATER)["releases"]]
     assert call("release_days/move_all", seen={"starts": LATER, "numbers": numbers}, starts=LAST) == ROUTES + 1

@@ -1,5 +1,5 @@
 // The director's dialogs, which release a group and move its starting date.
-import calls
+import calls { Seen }
 import editing { Draft }
 import icons { Icon }
 import time { Date }
@@ -9,6 +9,7 @@ import ../../src/board { Group }
 import ../../src/history { ShownRelease }
 import ../../src/holds { Hold }
 import ../../src/release_days { DayVersion, ListedRelease }
+import ../../src/release_preview { PreviewVersion }
 import ../../src/releases
 import ../../src/timetable { Window }
 import ./badges { Renumbered }
@@ -22,9 +23,9 @@ pub view ReleaseButton(group: Group, window: Window) {
   var is_open = false
 
   // The group leaves the board as it's released, and this view goes with it.
-  fn release(starts: Date) {
+  fn release(preview: Seen<PreviewVersion>, starts: Date) {
     released = copy @title
-    _ = await Server.releases.release(@decision.seen, starts)
+    _ = await Server.releases.release(@decision.seen, preview, starts)
     @is_open = false
     toasts.show("{released} will change on {long_day(starts)}.", kind: :success)
   }
@@ -39,27 +40,44 @@ pub view ReleaseButton(group: Group, window: Window) {
     <ReleaseDialog
       group={group}
       window={window}
-      on.release={await release(value)}
+      on.release={await release(value.0, value.1)}
       on.close={@is_open = false}
     />
   }
 }
 
-view ReleaseDialog(group: Group, window: Window, on.release: Date, on.close) {
+view ReleaseDialog(
+  group: Group,
+  window: Window,
+  on.release: (Seen<PreviewVersion>, Date),
+  on.close,
+) {
   // These are fixed as the dialog opens. A preset that read `window` would go on following it.
   var suggested = suggested_start(window)
   var first_offered: Date? = if group.hold is none { window.first } else { none }
   var starts = Draft<Date>.blank().preset((edit day) => day.set(@suggested))
 
+  var preview: Seen<PreviewVersion>? = none
+  live is_allowed = @starts.value() is some(day) and window.first <= day <= window.last
+
+  // A day that isn't allowed has no preview. It's sent anyway, for the server to say why.
+  fn release(day: Date) {
+    // allow(unchecked-edit): it says that nothing was shown, so the server refuses anything more
+    seen = if @is_allowed and @preview is some(shown) { shown } else { Seen.of(PreviewVersion {}) }
+    await on.release((seen, day))
+  }
+
   <Dialog aria-label="Release a group" on.close={on.close()}>
-    <form edits={edit @starts} key={group.id} on.submit={await on.release(form)}>
+    <form edits={edit @starts} key={group.id} on.submit={await release(form)}>
       <hgroup>
         <h2>"Release {route_list(group.routes.map(it => it.route))}"</h2>
         <p>"Everything below takes effect on the same day."</p>
       </hgroup>
       <StartField starts={edit @starts} window={window} min={@first_offered} max={window.last}/>
       if group.hold is some(hold) { <HoldNotice hold={hold}/> }
-      if @starts.value() is some(day) { <StartPreview route_id={group.id} starts={day}/> }
+      if @is_allowed and @starts.value() is some(day) {
+        <StartPreview key={day} route_id={group.id} starts={day} seen={edit @preview}/>
+      }
       <ul class="recap">
         for change in group.changes { <li><ChangeSentence effect={change.effect}/></li> }
       </ul>

@@ -55,7 +55,11 @@ view SheetScreen(id: Text) at "/routes/{id}" in Shell {
       />
     </div>
     <aside class="stack">
-      <ReviewPanel sheet={@sheet} is_last_shown={@shown.period == @last.period} on.show_revised={show_revised()}/>
+      <ReviewPanel
+        sheet={@sheet}
+        is_last_shown={@shown.period == @last.period}
+        on.show_revised={show_revised()}
+      />
       if @sheet.choices is some(choices) { <EarlyStartPanel sheet={@sheet} choices={choices}/> }
       if @group is some(group) and group.routes.size > 1 {
         <section class="card stack" aria-label="Changes together with">

@@ -1,12 +1,22 @@
 // What a group's starting date would lead to, as the director chooses it.
+import calls { Seen }
 import icons { Icon }
 import time { Date }
-import ../../src/release_preview { Overfull }
+import ../../src/release_preview { Overfull, PreviewVersion }
 import ./change_text { route_list }
 import ./dates { short_day }
 
-pub view StartPreview(route_id: Text, starts: Date) {
+// It keeps `seen` at what it shows, for the press that releases the group. Give each day its own
+// view, so that a press is stopped only by someone else's change to that day's preview.
+pub view StartPreview(route_id: Text, starts: Date, edit seen: Seen<PreviewVersion>?) {
   live found = Server.release_preview.of_release(route_id, starts)
+  live decision = calls.deciding_on(@found?.version else PreviewVersion {})
+
+  task report {
+    restart on @decision.seen
+
+    @seen = @decision.seen
+  }
 
   preview = @found else return
 
