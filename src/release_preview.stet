@@ -52,6 +52,12 @@ pub fn version_of(
   route_ids: Set<Text>,
   starts: Date,
 ) -> PreviewVersion {
+  claim if succeeds {
+    every number: Int, day: Date {
+      result.passed.has((number, day)) == (passed.get(number)?.starts == day)
+    }
+  }
+
   var gains = Map<Text, Gains>()
   add_gains(edit gains, starts, changes)
   for _, release in passed { add_gains(edit gains, release.starts, release.changes) }

@@ -55,6 +55,26 @@ export mutation release(
       and every id, _ in saved.marks { seen.value.shows((old db).seen_by_director(director), id) }
   }
 
+  // Whatever release of its routes starts after it, the director was shown that, with its date.
+  spec was = (old db).seen_by_director(director)
+  claim if succeeds {
+    db.seen_by_director(director).releases.row(result) is some(saved) and every number: Int {
+      if was.releases.row(number) is some(other)
+          and other.starts > saved.starts
+          and other.touches(saved.route_ids()) {
+        preview.value.passed.has((number, other.starts))
+      }
+    }
+  }
+
+  // It goes ahead of each one that they were shown, which still has the date that they saw.
+  claim if succeeds {
+    db.seen_by_director(director).releases.row(result) is some(saved)
+      and every (number, day) in preview.value.passed {
+        saved.passed.has(number) and was.releases.row(number)?.starts == day
+      }
+  }
+
   edit district = db.managed_by(director)
   pending = district.pending.all().to_map()
   route_ids = groups.linked_routes(pending, seen.value.route_id)
@@ -157,6 +177,17 @@ fn check_start(district: District, release: Release, today: Date) -> Set<Int> {
 
 // Fails unless the director was shown what a new release goes ahead of, and each of its warnings.
 fn check_preview(district: District, release: Release, today: Date, seen: Seen<PreviewVersion>) {
+  proved require release.starts > today
+  claim if succeeds {
+    every number: Int, day: Date {
+      seen.value.passed.has((number, day))
+        == (district.releases.row(number) is some(other)
+          and other.starts == day
+          and day > release.starts
+          and any id: Text { other.marks.has(id) and release.marks.has(id) })
+    }
+  }
+
   route_ids = release.route_ids()
   passed = holds.passed_by(district.releases_after(today), route_ids, release.starts)
   seen.check_unchanged(
