@@ -1,9 +1,16 @@
-import test_tabs { css }
+import calls { Seen }
+import test_tabs { BrowserTab, css }
 import server/scenarios
 import ./agreements { with_cedar_released }
 import ./bus_routes { RouteDetails }
-import ./helpers { add_gum, agree, april, move_stop, open, open_with_birch_released }
+import ./changes { StopDetails }
+import ./helpers {
+  Office, add_gum, add_stop, agree, april, line_of, march, mark_ready, move_stop, open,
+  open_with_birch_released, release, stop_at,
+}
 import ./main { play }
+import ./people { id_of }
+import ./release_days { dates, release_fir }
 
 test "the dialog lists what a date goes ahead of, and warns of an overfull bus"
     with scenarios, test_tabs {
@@ -35,7 +42,7 @@ test "each overfull sheet of the group's routes has its own warning" with scenar
     office.edit_route("2", it => RouteDetails { ..it, seats: 1 })  // It isn't in the group.
     office.edit_route("3", it => RouteDetails { ..it, seats: 1 })  // It will be just full.
     move_stop(office.cy, "Elm", from: "3", to: "1")
-    helpers.mark_ready(office.cy, "3")
+    mark_ready(office.cy, "3")
     agree(office.ann, "1", april(5))
     tab = open(office.director, "/")
     tab.click("Release Routes 1 and 3")
@@ -49,5 +56,73 @@ test "each overfull sheet of the group's routes has its own warning" with scenar
 
     tab.type("Starting date", "2027-05-03")
     expect tab.texts(css(".preview li")) == ["Route 1 will be 1 over its seats from Mon, May 3 on."]
+  })
+}
+
+// ## Moving a date
+
+// Route 4 has 10 seats. Kale fills them on March 8. On April 12, release 2 adds Ivy, and release 3
+// closes Juniper, which each have two riders.
+fn with_a_full_bus() -> Office {
+  office = open_with_birch_released()
+  (director, cy) = (office.director, office.cy)
+  office.add_route("4", id_of(cy), "7:30, Hazel, 3\n7:40, Juniper, 2", seats: 10)
+  add_stop(cy, "4", "Ivy")
+  mark_ready(cy, "4")
+  release(director, "4", april(12))
+  cy.send(Server.changes.close_stop(Seen.of(line_of(cy, "4", "Juniper").version), ""))
+  mark_ready(cy, "4")
+  release(director, "4", april(12))
+  cy.send(Server.changes.add_stop(StopDetails { ..stop_at(cy, "4", "Kale"), riders: 5 }, ""))
+  agree(cy, "4", april(12))
+  release(director, "4", march(8))
+  office
+}
+
+fn choose_date(tab: BrowserTab, number: Int, day: Date, is_whole_day: Bool = false) {
+  if tab.count(css("dialog")) > 0 { tab.click("Cancel") }
+  tab.click("Move the date of release {number}")
+  if is_whole_day { tab.click(css("dialog [type=checkbox]")) }
+  tab.type("Starting date", "{day}")
+}
+
+fn warnings(tab: BrowserTab) -> List<Text> { tab.texts(css("dialog .preview li")) }
+
+test "moving two releases of one day apart warns of the bus that it overfills, and stops nothing"
+    with scenarios, test_tabs {
+  play(() => {
+    office = with_a_full_bus()
+    tab = open(office.director, "/releases")
+    choose_date(tab, 2, april(5))
+    expect warnings(tab) == ["Route 4 will be 2 over its seats from Mon, Apr 5 to Sun, Apr 11."]
+    choose_date(tab, 3, april(19), is_whole_day: true)
+    expect warnings(tab) == []
+    choose_date(tab, 3, april(19))
+    expect warnings(tab) == ["Route 4 will be 2 over its seats from Mon, Apr 12 to Sun, Apr 18."]
+    tab.click("Save date")
+    expect dates(office.cy) == [april(5), april(12), april(19), march(8)]
+  })
+}
+
+test "putting a release back warns of a bus that stays overfull for longer"
+    with scenarios, test_tabs {
+  play(() => {
+    office = open_with_birch_released()
+    add_gum(office.ann)
+    agree(office.ann, "1", april(5))
+    release(office.director, "1", march(8))
+    release_fir(office, april(5))
+    tab = open(office.director, "/releases")
+    for is_whole_day in [false, true] {
+      choose_date(tab, 1, april(19), is_whole_day: is_whole_day)
+      expect warnings(tab) == ["Route 1 will be 2 over its seats from Mon, Apr 5 to Sun, Apr 18."]
+      for day in [march(22), april(5)] {
+        tab.type("Starting date", "{day}")
+        expect warnings(tab) == []
+      }
+    }
+
+    choose_date(tab, 3, april(19))
+    expect warnings(tab) == []
   })
 }
