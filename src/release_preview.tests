@@ -1,16 +1,19 @@
 import calls { Seen }
 import test_tabs { BrowserTab, css }
+import zone
 import server/scenarios
 import ./agreements { with_cedar_released }
 import ./bus_routes { RouteDetails }
 import ./changes { StopDetails }
+import ./district { Seats }
 import ./helpers {
   Office, add_gum, add_stop, agree, april, line_of, march, mark_ready, move_stop, open,
-  open_with_birch_released, release, stop_at,
+  open_with_birch_released, release, sheet_of, stop_at,
 }
 import ./main { play }
 import ./people { id_of }
 import ./release_days { dates, release_fir }
+import ./sheets { Sheet }
 
 test "the dialog lists what a date goes ahead of, and warns of an overfull bus"
     with scenarios, test_tabs {
@@ -124,5 +127,45 @@ test "putting a release back warns of a bus that stays overfull for longer"
 
     choose_date(tab, 3, april(19))
     expect warnings(tab) == []
+  })
+}
+
+// How many riders have no seat that day, going by the route's own sheet.
+fn unseated(sheet: Sheet, day: Date) -> Int {
+  running = sheet.editions.last_where(
+    it => it.period is :today or (it.period is :from(starts) and starts <= day)
+  )
+  max(0, (running?.riders else panic("there's always today's")) - sheet.seats)
+}
+
+fn short_day(day: Date) -> Text { zone.format("%a, %b %-d", day.start_of_day()) }
+
+test "the dialog warns of just the overfull days that the sheets have once the date is saved"
+    with scenarios, test_tabs {
+  set_time_limit(3m)
+  (number, is_whole_day) = each((2, false), (3, false), (4, false), (3, true))
+  seats = each(Seats(9), Seats(10))
+  play(() => {
+    office = with_a_full_bus()
+    office.edit_route("4", it => RouteDetails { ..it, seats })
+    tab = open(office.director, "/releases")
+    for to in [march(2), march(22), april(5), april(12), april(19), april(26), april(12)] {
+      from = dates(office.cy)[number - 1]
+      choose_date(tab, number, to, is_whole_day: is_whole_day)
+      warned = warnings(tab)
+      tab.click("Save date")
+
+      // There are no such days if the date was refused.
+      saved = dates(office.cy)[number - 1]
+      (first, last) = (min(from, saved), timetable.day_before(max(from, saved)))
+      sheet = sheet_of(office.cy, "4")
+      if first > last or unseated(sheet, first) == 0 {
+        expect warned == []
+      } else {
+        expect warned == [
+          "Route 4 will be {unseated(sheet, last)} over its seats from {short_day(first)} to {short_day(last)}.",
+        ]
+      }
+    }
   })
 }
