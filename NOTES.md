@@ -1,9 +1,7 @@
 # Notes
 
 ## Open questions
-- Should a whole day's releases be able to pass another day's release of one of their routes? The
-  ticket allows any date in the year ahead, but rule 15 forbids that one, and other days have to keep
-  their dates. For now it's refused, and the director moves the other release first.
+None.
 
 ## Rules that must always hold
 1. Pending changes that share a route, directly or through other changes, are one group. A group is
@@ -130,6 +128,10 @@ Dates:
 - The date that's suggested is the first Monday that's allowed, or the first day if no Monday is.
 - Once the release dialog is open, only the director changes its date. If that's no longer allowed,
   nothing is released, and they're told why. Opening the dialog again suggests a date afresh.
+- The dialog that moves a date warns of seats, for one release or a whole day. It names each of their
+  routes that would be overfull from the earlier of the two dates through the day before the later,
+  with those days and how many riders too many, even if it would be overfull without the move. It
+  warns of nothing for a date that isn't allowed, and a warning stops nothing.
 
 Moving a day's releases together:
 - If other releases start on the same day, the dialog that moves a date offers to move them all, and

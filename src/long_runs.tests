@@ -18,7 +18,7 @@ import ./main { play }
 import ./model { Bus, Model, Place, Revision, Who, routes_in }
 import ./people { id_of }
 import ./release_days
-import ./release_preview
+import ./release_preview { Moving }
 import ./releases
 import ./reminders
 import ./reviews
@@ -55,6 +55,7 @@ data Run {
   route_ids: List<Text>,
   added_ids: Map<Text, Text> = Map(),   // by the model's name, for stops that may share another's
   outcomes: Set<(Work, Bool)> = Set(),  // what has been tried, and whether it was allowed
+  move_warnings: Int = 0,
 }
 
 fn new_run(seed: Int) -> Run {
@@ -311,6 +312,7 @@ fn Run.move_date(edit self, who: Who) {
   nearby = @model.diary[at].day - 2 + @rng.below(5)
   (client, day) = (@client(who), if @rng.below(2) == 0 { nearby } else { @some_day() })
   moving = Server.releases.move_date(at + 1, Edit.of(march(@model.diary[at].day), march(day)))
+  @check_move_preview(:one(at + 1), [at], @model.diary[at].day, day)
   @compare(:move_date, @model.move_date(who, at, day), () => _ = client.send(moving))
 }
 
@@ -333,6 +335,7 @@ fn Run.move_day(edit self, who: Who) {
   (entries, seen) = (@model.entries_on(from), helpers.seen_day(@office.director, march(from)))
   expect seen.value.numbers == if from > @model.today { entries.map(at => at + 1) } else { [] }
 
+  @check_move_preview(:whole_day(march(from)), entries, from, to)
   (client, moving) = (@client(who), Server.release_days.move_all(seen, march(to)))
   work = if entries.size > 1 and who is :director { Work.move_busy_day } else { Work.move_day }
   @compare(work, @model.move_day(who, from, to), () => {
@@ -629,6 +632,31 @@ fn Run.check_preview(self, route: Int, day: Int) {
   }
 }
 
+// The move is tried in a copy of the model, which then counts each bus's riders day by day.
+fn Run.check_move_preview(edit self, what: Moving, entries: [Int], from: Int, to: Int) {
+  var moved = copy @model
+  is_allowed = match what {
+    :one(_) => moved.move_date(:director, entries[0], to)
+    :whole_day(_) => moved.move_day(:director, from, to)
+  }
+
+  var expected = List<(Int, Int, Int)>()
+  for route in routes_in(entries.flat_map(at => @model.diary[at].revisions)) {
+    for day in min(from, to)..max(from, to) {
+      riders = moved.riders_on(route, day)
+      if is_allowed and riders > 20 { expected.push((route, day, riders - 20)) }
+    }
+  }
+
+  warned = @office.director.send(Server.release_preview.of_move(what, march(to)))
+  expect expected == warned.flat_map(it => {
+    (first, last) = (day_of(it.from), day_of(it.through else panic("a move has two dates")))
+    List.filled_by(last - first + 1, i => (it.route.order().0, first + i, it.seats_short))
+  })
+
+  @move_warnings += warned.size
+}
+
 fn Run.check_waits(self, holdups: [Holdup]) {
   expect holdups.size == Who.all.count(who => @model.longest_wait(who) is not none)
   var last_step = 0
@@ -685,6 +713,6 @@ test "whatever people do, each stop is on exactly one sheet on every day" with s
       if steps >= 500 and run.untried().is_empty() { break }
     }
 
-    expect run.untried() == [] and run.model.diary.size >= 10
+    expect run.untried() == [] and run.model.diary.size >= 10 and run.move_warnings > 0
   })
 }

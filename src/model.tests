@@ -62,6 +62,11 @@ pub fn Model.place_on(self, stop: Str, day: Int) -> Place? {
   place
 }
 
+pub fn Model.riders_on(self, route: Int, day: Int) -> Int {
+  places = @first_places.keys().filter_map(stop => @place_on(stop, day))
+  places.filter(it => it.route == route).sum(it => it.riders)
+}
+
 pub fn Model.last_day(self) -> Int { max(@today, @diary.map(it => it.day).max() else @today) }
 
 pub fn Model.released_place(self, stop: Str) -> Place? { @place_on(stop, @last_day()) }

@@ -1,4 +1,5 @@
-// What releasing a group on some day would lead to, which the director is shown as they choose it.
+// What releasing a group on some day, or moving a release there, would lead to. The director is
+// shown that as they choose the day.
 import time { Date }
 import server/backend { Now, ServerZone, Staff }
 import ./district { Change, District, Release }
@@ -69,7 +70,51 @@ pub fn version_of(
   }
 }
 
-// How many riders a route gains on each day that its sheet changes, from the group's own day on.
+pub type Moving = one(number: Int) | whole_day(starts: Date)
+
+// The moving releases' routes that would be overfull between the old date and the new. There's
+// nothing to show for a day that isn't allowed.
+export query of_move(
+  director: Staff,
+  db: State,
+  now: Now,
+  local: ServerZone,
+  what: Moving,
+  to: Date,
+) -> List<Overfull> {
+  district = db.seen_by_director(director)
+  today = local.to_local(now).date
+  upcoming = district.releases_after(today)
+  moving = upcoming.filter((number, release) => match what {
+    :one(wanted) => number == wanted
+    :whole_day(day) => release.starts == day
+  })
+
+  was = moving.map((_, release) => release.starts).first() else return []
+  if to == was or not timetable.joint_window(upcoming, moving, today).has(to) { return [] }
+
+  // A move passes no release of these routes, so each runs one sheet for all of those days.
+  (from, through) = (min(was, to), timetable.day_before(max(was, to)))
+  var later = Map<Text, Gains>()
+  for number, release in upcoming {
+    starts = if moving.has(number) { to } else { release.starts }
+    if starts > from { add_gains(edit later, starts, release.changes) }
+  }
+
+  route_ids = Set.of(moving.values().flat_map(release => release.marks.keys()))
+  labels.routes(district, route_ids.keys()).filter_map(route => {
+    riders = final_riders(district, route.id) - (later.get(route.id)?.values().sum() else 0)
+    seats_short = riders - district.route(route.id).seats
+    if seats_short > 0 { Overfull { route, from, through, seats_short } } else { none }
+  })
+}
+
+// How many riders a route has once every release has started.
+fn final_riders(district: District, route_id: Str) -> Int {
+  district.stops_of(route_id).values().sum(stop => stop.riders)
+}
+
+// How many riders a route gains on each day that its sheet changes.
 type Gains = Map<Date, Int>
 
 fn add_gains(edit by_route: Map<Text, Gains>, day: Date, changes: Map<Text, Change>) {
@@ -84,11 +129,12 @@ fn add_gains(edit by_route: Map<Text, Gains>, day: Date, changes: Map<Text, Chan
   }
 }
 
+// The first of the days in `gains` is the group's own.
 fn overfull_sheets(district: District, route: RouteLabel, gains: Gains) -> List<Overfull> {
   days = gains.keys().sorted()
 
   // The saved stops already have what the passed releases do, but not what the group does.
-  saved = district.stops_of(route.id).values().sum(stop => stop.riders)
+  saved = final_riders(district, route.id)
   var riders = saved - gains.filter((day, _) => day != days[0]).values().sum()
   var found = List<Overfull>()
   for i, from in days {

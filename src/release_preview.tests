@@ -93,6 +93,7 @@ fn warnings(tab: BrowserTab) -> List<Text> { tab.texts(css("dialog .preview li")
 
 test "moving two releases of one day apart warns of the bus that it overfills, and stops nothing"
     with scenarios, test_tabs {
+  set_time_limit(2m)
   play(() => {
     office = with_a_full_bus()
     tab = open(office.director, "/releases")

@@ -15,7 +15,7 @@ import ../../src/timetable { Window }
 import ./badges { Renumbered }
 import ./change_text { ChangeSentence, route_list }
 import ./dates { long_day, short_day }
-import ./start_preview { StartPreview }
+import ./start_preview { MovePreview, StartPreview }
 
 pub view ReleaseButton(group: Group, window: Window) {
   live decision = calls.deciding_on(group.version)
@@ -167,6 +167,9 @@ pub view MoveDateDialog(release: ShownRelease, window: Window, on.close) {
         </label>
       }
       if not @listed.is_empty() { <DayList releases={@listed}/> }
+      if @starts.value() is some(to) {
+        <MovePreview what={if @whole_day is none { :one(release.number) } else { :whole_day(@day) }} to={to}/>
+      }
       <footer>
         <button type="button" on.click={on.close()}>"Cancel"</button>
         <button class="primary">"Save date"</button>

@@ -1,8 +1,8 @@
-// What a group's starting date would lead to, as the director chooses it.
+// What a starting date would lead to, as the director chooses it.
 import calls { Seen }
 import icons { Icon }
 import time { Date }
-import ../../src/release_preview { Overfull, PreviewVersion }
+import ../../src/release_preview { Moving, Overfull, PreviewVersion }
 import ./change_text { route_list }
 import ./dates { short_day }
 
@@ -29,13 +29,25 @@ pub view StartPreview(route_id: Text, starts: Date, edit seen: Seen<PreviewVersi
         "This goes ahead of the release of {route_list(release.routes)} on {short_day(release.starts)}."
       </li>
     }
-    for i, sheet in preview.overfull key i {
-      <li class="danger">
-        <Icon name={icons.triangle_alert}/>
-        "Route {sheet.route.number} will be {sheet.seats_short} over its seats {days_of(sheet)}."
-      </li>
-    }
+    <SeatWarnings sheets={preview.overfull}/>
   </ul>
+}
+
+pub view MovePreview(what: Moving, to: Date) {
+  live found = Server.release_preview.of_move(what, to)
+
+  if @found is some(sheets) and not sheets.is_empty() {
+    <ul class="preview" aria-live="polite"><SeatWarnings sheets={sheets}/></ul>
+  }
+}
+
+view SeatWarnings(sheets: List<Overfull>) {
+  for i, sheet in sheets key i {
+    <li class="danger">
+      <Icon name={icons.triangle_alert}/>
+      "Route {sheet.route.number} will be {sheet.seats_short} over its seats {days_of(sheet)}."
+    </li>
+  }
 }
 
 fn days_of(sheet: Overfull) -> Text {
