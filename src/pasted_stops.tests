@@ -48,6 +48,30 @@ test "a spreadsheet's fourth column isn't taken for the riders" {
   }
 }
 
+test "a column that's wholly in quotes loses them" {
+  (line, stop) = each(
+    (`7:05,"Elm, north",4`, "7h5 Elm, north (4)"),
+    (`"7:10","The ""Y""","2"`, `7h10 The "Y" (2)`),
+    (`7:15, The "Y" lot, 1`, `7h15 The "Y" lot (1)`),
+    (`7:20, "Lot, 4", 12`, "7h20 Lot, 4 (12)"),
+    ("7:25\t\"Oak, south\"\t3", "7h25 Oak, south (3)"),
+    ("2:45, Pine, 1", "2h45 Pine (1)"),
+  )
+  expect read_back(line) == [Text(stop)]
+}
+
+test "quotes don't make a blank name or a fourth column readable" {
+  line = each(
+    `7:05,"",4`,
+    "7:05, Elm, 4, 12",
+    `7:05,"Elm",4,12`,
+    `7:05,"Elm","4","12"`,
+    `7:05," ",4`,
+    "7:05\t\"Elm\t4\"\t12",
+  )
+  expect read_stops("7:00, Oak, 1\n{line}", "a") fails UnreadableLine { number: 2 }
+}
+
 table Cell | typed: Str {
   time     | "7:05"
   words    | "Elm St, north side"
