@@ -1,3 +1,5 @@
+import csv
+
 fn read_back(text: Str) -> List<Text> {
   read_stops(text, "a").map(it => "{it.time.hour}h{it.time.minute} {it.name} ({it.riders})")
 }
@@ -108,6 +110,42 @@ test "between commas, all the middle parts are the name, unless several end with
   } else {
     expect read_back("7:05, {name}, 12") == ["7h5 {unicode.trim(name)} (12)"]
   }
+}
+
+// This tries every name of up to four of these pieces, quoted where it has to be or everywhere.
+test "a row that a spreadsheet saves is read back as it was" {
+  name = List.filled_by(each(1..=4), _ => Text(each("Elm", "4", " ", ",", `"`))).join("")
+  (cells, separator) =
+    ([Text("7:05"), name, Text("12")], each(csv.Separator(','), csv.Separator('\t')))
+  var row = ""
+  if each(false, true) {
+    row = cells.map(it => `"` + it.replace(`"`, `""`) + `"`).join("{Char(separator)}")
+  } else {
+    csv.add_exact_row(edit row, cells, separator)
+  }
+
+  if name.is_blank() {
+    expect read_back(row) fails UnreadableLine { number: 1 }
+  } else {
+    expect read_back(row) == ["7h5 {name.trim()} (12)"]
+  }
+}
+
+test "quotes stay unless they're around a whole column" {
+  name = each(
+    `"Y" lot`,
+    `The "Y"`,
+    `"A" and "B"`,
+    `"Elm`,
+    `Elm"`,
+    `"`,
+    `"Elm""`,
+    `6"" pipe`,
+    `The "Y, Z" lot`,
+    `"Y, Z" lot`,
+    `"Elm, north`,
+  )
+  expect read_back(["7:05", name, "4"].join(each(",", ", ", "\t"))) == ["7h5 {name} (4)"]
 }
 
 test "a time on either clock is read if it has no seconds, or they're 00" {
