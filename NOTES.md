@@ -118,6 +118,9 @@ Routes and people:
 Pasted stops:
 - Between tabs, there have to be just three columns. Between commas, all but the first part and the
   last are the name, but a line of four or more parts is refused if its last two are whole numbers.
+- A column that's wholly in double quotes loses them, between commas or tabs, with or without spaces
+  around it. Inside it, a comma is only text, and a doubled quote is one quote. Other quotes stay, and
+  so do names that are already saved.
 - A time may have seconds only if they're 00.
 
 Dates:

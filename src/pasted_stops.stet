@@ -23,23 +23,52 @@ pub fn read_stops(text: Str, route_id: Str) -> List<Stop> {
   stops
 }
 
-// The name is whatever lies between the first separator and the last, so it may have commas.
+// The name is whatever lies between the first column and the last, so it may have commas.
 fn read_stop(line: Str, route_id: Str) -> Stop? {
-  separator: u8 = if line.has('\t') { '\t' } else { ',' }
-  (pickup, some(rest)) = line.cut(separator) else return none
-  (name, some(riders)) = rest.cut_last(separator) else return none
+  separator: Str = if line.has('\t') { "\t" } else { "," }
+  columns = columns_of(line, separator[0])
+  [pickup, _, .., riders] = columns else return none
+  middle = columns[1..columns.size - 1]
+  name = middle.join(separator)
 
   // There's a fourth column, and no telling which has the riders.
-  if name.has('\t') { return none }
-  if separator == ',' and name.cut_last(',').1 is some(part) and is_whole_number(part) {
-    return none
-  }
+  if name.has('\t') or (middle is [_, .., last] and is_whole_number(last)) { return none }
 
   Stop {
     route_id,
     name: try PlaceName.of(unicode.trim(name)),
     time: try read_time(pickup),
     riders: try Riders.of(try unicode.trim(riders).parse_digits(10)),
+  }
+}
+
+// The csv library can't leave every other quote as it is, such as one that's never closed.
+fn columns_of(line: Str, separator: u8) -> List<Text> {
+  var columns = List<Text>(), rest: Str? = line
+  while rest is some(text) {
+    (plain, after_plain) = text.cut(separator)
+    (column, after) = cut_quoted(text, separator) else (Text(plain), after_plain)
+    columns.push(column)
+    rest = after
+  }
+
+  columns
+}
+
+// Cuts off the first column and unquotes it, if it's wholly in quotes. Spaces around those stay.
+fn cut_quoted(text: Str, separator: u8) -> (Text, Str?)? {
+  (leading, some(_)) = text.cut(separator).0.cut('"') else return none
+  if not unicode.trim(leading).is_empty() { return none }
+  var column = Text(leading), rest = text[leading.size + 1..]
+  loop {
+    (inside, some(after_quote)) = rest.cut('"') else return none
+    column.add(inside)
+    rest = after_quote.strip_prefix(`"`) else {
+      (trailing, after) = after_quote.cut(separator)
+      return if unicode.trim(trailing).is_empty() { (column + trailing, after) } else { none }
+    }
+
+    column.push('"')
   }
 }
 

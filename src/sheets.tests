@@ -23,6 +23,7 @@ test "a pasted line that can't be read is named, and then mended" with scenarios
     tab.type("Name", "Lakeside")
     tab.type("Seats", "10")
     tab.type("Planner", id_of(office.bo))
+    expect tab.has_text(css("dialog"), "A time without AM or PM is on the 24-hour clock")
     tab.type(css("textarea"), "7:00, Ivy, 5\n7:10 Juniper 6")
     tab.click("Add route")
     expect tab.has_text(css("dialog"), "Line 2 needs a time, a name and a number of riders")

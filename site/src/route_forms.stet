@@ -25,7 +25,10 @@ pub view NewRouteDialog(on.close) {
         <label>
           "Stops that it serves today"
           <textarea name="stops" rows="5" placeholder="7:05, Elm St & 3rd Ave, 4"></textarea>
-          <small>"One to a line: time, name, riders. You can paste from a spreadsheet."</small>
+          <small>
+            "One to a line: time, name, riders. You can paste from a spreadsheet. "
+            "A time without AM or PM is on the 24-hour clock, so 2:45 is 2:45 AM."
+          </small>
         </label>
       </div>
       <footer>
