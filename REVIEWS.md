@@ -71,7 +71,9 @@ rules that now hold.
 None was found.
 
 ### For the owner to decide
-Each of these was seen, and breaks no rule in NOTES.md. The one that could hurt most comes first.
+The owner has since had 2, 3 and the quotes in 9 mended, and kept the rest as they are.
+
+Each of these was seen, and broke no rule in NOTES.md. The one that could hurt most comes first.
 Unless it says otherwise, Ann's Route 1 has 10 seats, and Birch leaves it for Route 2 on April 5.
 
 1. **A stop can still lose its bus, with no warning, if it's closed and added in place of moved.**
@@ -120,7 +122,7 @@ Unless it says otherwise, Ann's Route 1 has 10 seats, and Birch leaves it for Ro
 - Backups weren't tried, since this copy of Stet lacks the tool that `stet deploy` needs.
 
 ### Bugs
-One was found, and hasn't been fixed.
+One was found, and has since been fixed.
 
 **A group can be released for another date than the one that the director read, and that can't always
 be put right.**
@@ -146,7 +148,9 @@ be put right.**
 | With no coming release, midnight passes on Sunday, March 7 | March 8 | March 15 |
 
 ### For the owner to decide
-Each of these was seen, and breaks no rule in NOTES.md. The one that could hurt most comes first.
+The owner has since had 1 mended, and kept the rest as they are.
+
+Each of these was seen, and broke no rule in NOTES.md. The one that could hurt most comes first.
 
 1. **A planner can mark ready a change that was never on their screen.** Ann had Route 1 open at its
    "Today" tab when Cy moved Fir onto it. She was told of "1 pending change", and her first press
