@@ -113,7 +113,7 @@ def move_a_day():
         release(group, LATER)
 
     # Putting the day back fills no bus. Bringing it forward overfills the last route for longer.
-    day = {"whole_day": [LATER]}
+    day = {"whole_day": LATER}
     assert call("release_preview/of_move", what=day, to=LAST) == []
     assert [(it["route"]["number"], it["from"], it["seats_short"]) for it in call("release_preview/of_move", what=day, to=SOONER)] == [(str(ROUTES), SOONER, 7)]
 
