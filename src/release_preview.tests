@@ -14,6 +14,7 @@ import ./main { play }
 import ./people { id_of }
 import ./release_days { dates, release_fir }
 import ./sheets { Sheet }
+import ./releases
 
 test "the dialog lists what a date goes ahead of, and warns of an overfull bus"
     with scenarios, test_tabs {
@@ -59,6 +60,30 @@ test "each overfull sheet of the group's routes has its own warning" with scenar
 
     tab.type("Starting date", "2027-05-03")
     expect tab.texts(css(".preview li")) == ["Route 1 will be 1 over its seats from Mon, May 3 on."]
+  })
+}
+
+test "a group isn't released if only its warnings differ from those that were shown"
+    with scenarios {
+  play(() => {
+    office = open_with_birch_released()
+    add_gum(office.ann)
+    agree(office.ann, "1", april(5))
+    group = helpers.group_of(office.director, "1")
+    right = office.director.send(Server.release_preview.of_release(group.id, march(8))).version
+    warning = right.overfull[0]
+    overfull: List<Overfull> = match each(0..5) {
+      0 => []
+      1 => [warning, warning]
+      2 => [Overfull { ..warning, from: march(9) }]
+      3 => [Overfull { ..warning, through: none }]
+      else => [Overfull { ..warning, seats_short: 1 }]
+    }
+
+    (seen, shown) = (Seen.of(group.version), Seen.of(PreviewVersion { ..right, overfull }))
+    expect office.director.send(Server.releases.release(seen, shown, march(8))) fails e
+      and e.message.contains("or its seat warnings, have changed")
+    expect office.director.send(Server.releases.release(seen, Seen.of(right), march(8))) == 2
   })
 }
 
