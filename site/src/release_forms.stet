@@ -9,7 +9,7 @@ import ../../src/board { Group }
 import ../../src/history { ShownRelease }
 import ../../src/holds { Hold }
 import ../../src/release_days { DayVersion, ListedRelease }
-import ../../src/release_preview { PreviewVersion }
+import ../../src/release_preview { Moving, PreviewVersion }
 import ../../src/releases
 import ../../src/timetable { Window }
 import ./badges { Renumbered }
@@ -110,6 +110,7 @@ pub view MoveDateDialog(release: ShownRelease, window: Window, on.close) {
   // The day whose releases are all to move. It stays put if someone else moves this release.
   var whole_day: Date? = none
   live day = @whole_day else release.starts
+  live moving: Moving = if @whole_day is none { :one(release.number) } else { :whole_day(@day) }
   live found = Server.release_days.of_day(@day)
   live listed = if @whole_day is none { [] } else { @found?.releases else [] }
   live decision =
@@ -167,9 +168,7 @@ pub view MoveDateDialog(release: ShownRelease, window: Window, on.close) {
         </label>
       }
       if not @listed.is_empty() { <DayList releases={@listed}/> }
-      if @starts.value() is some(to) {
-        <MovePreview what={if @whole_day is none { :one(release.number) } else { :whole_day(@day) }} to={to}/>
-      }
+      if @starts.value() is some(to) { <MovePreview what={@moving} to={to}/> }
       <footer>
         <button type="button" on.click={on.close()}>"Cancel"</button>
         <button class="primary">"Save date"</button>
@@ -201,9 +200,9 @@ view DayList(releases: List<ListedRelease>) {
   </ul>
 }
 
-// The browser refuses a day outside `min` and `max` without saying why. So they leave it to the
-// server to refuse a day that a release holds a group back from, one that has come since the
-// release dialog opened, and any that a whole day can't move to.
+// The browser refuses a day outside `min` and `max` without saying why. So it's left to the server
+// to refuse a day that a group is held back from, one that has come since the release dialog
+// opened, and any that a whole day can't move to.
 view StartField(edit starts: Draft<Date>, window: Window, ...input) {
   <div>
     <label>
