@@ -1,5 +1,5 @@
-// Rules 9 and 17, for each button that decides on a sheet, a group or a day's releases, and each
-// way that those can change.
+// People decide only on what they were shown. This tries each button that decides on a sheet, a
+// group or a day's releases, with each way that those can change.
 import test_tabs { BrowserTab, css, wait }
 import server/scenarios
 import ./bus_routes { RouteDetails }
