@@ -3,11 +3,11 @@ import test_tabs { css, wait }
 import server/scenarios { TestClient, kill, move_clock, start }
 import ./bus_routes { RouteDetails }
 import ./helpers {
-  Office, add_gum, agree, april, choices_of, drop_agreement, is_ready, march, mark_all_ready,
-  mark_ready, may, move_date, move_stop, open_sheet, open_with_birch_released, release, retime,
-  sheet_of, summary_of,
+  agree, april, choices_of, drop_agreement, is_ready, march, mark_ready, may, move_date, move_stop,
+  open_sheet, release, retime, sheet_of, summary_of,
 }
 import ./main { play }
+import ./offices { add_gum, open_with_birch_released, with_cedar_released }
 
 fn offered(client: TestClient, number: Str) -> List<Date> {
   choices_of(client, number).offered.map(it => it.before)
@@ -15,15 +15,6 @@ fn offered(client: TestClient, number: Str) -> List<Date> {
 
 fn agreed_date(client: TestClient, number: Str) -> Date? {
   sheet_of(client, number).agreement?.before
-}
-
-// Birch leaves Route 1 on April 5, and Cedar has a new time from May 3.
-pub fn with_cedar_released() -> Office {
-  office = open_with_birch_released()
-  retime(office.ann, "1", "Cedar", 22)
-  mark_all_ready(office)
-  release(office.director, "1", may(3))
-  office
 }
 
 test "each date comes with the sheet that would run before it" with scenarios {

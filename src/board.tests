@@ -6,10 +6,10 @@ import ./account { signed_in }
 import ./bus_routes { RouteDetails }
 import ./changes
 import ./helpers {
-  line_of, stop_at, Office, add_stop, mark_ready, move_stop, open, open_office, open_sheet,
-  withdraw, open_two_routes,
+  Office, add_stop, line_of, mark_ready, move_stop, open, open_sheet, stop_at, withdraw,
 }
 import ./main { play }
+import ./offices { open_office, open_two_routes }
 import ./people { id_of }
 import ./reminders
 

@@ -2,10 +2,10 @@ import test_tabs { css, wait }
 import server/scenarios
 import ./account { signed_in }
 import ./helpers {
-  add_stop, is_ready, march, mark_all_ready, mark_ready, move_stop, open, open_office, open_sheet,
-  route_id,
+  add_stop, is_ready, march, mark_all_ready, mark_ready, move_stop, open, open_sheet, route_id,
 }
 import ./main { play, play_in }
+import ./offices { open_office }
 import ./people { id_of, invited }
 
 fn route_for(planner_id: Str, number: RouteNumber) -> RouteDetails {

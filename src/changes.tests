@@ -2,10 +2,10 @@ import test_tabs { BrowserTab, css, wait }
 import server/scenarios { TestClient, kill, start }
 import ./board
 import ./helpers {
-  line_of, march, mark_all_ready, move_stop, open_office, open_sheet, open_two_routes, Office,
-  route_id, stop_at, summary,
+  Office, line_of, march, mark_all_ready, move_stop, open_sheet, route_id, stop_at, summary,
 }
 import ./main { play }
+import ./offices { open_office, open_two_routes }
 
 const not_yours = "A change has to touch one of your own routes."
 

@@ -1,9 +1,8 @@
 import test_tabs { css, wait }
 import server/scenarios
-import ./helpers {
-  add_stop, march, mark_all_ready, move_stop, open_office, open_sheet, release, summaries,
-}
+import ./helpers { add_stop, march, mark_all_ready, move_stop, open_sheet, release, summaries }
 import ./main { play }
+import ./offices { open_office }
 
 test "a moved stop changes buses on the starting date, and not before" with scenarios, test_tabs {
   play(() => {

@@ -1,14 +1,13 @@
-// The district that most scenes start from, and the calls that they make in it.
+// The calls that scenes make. offices.tests has the districts that they start from.
 import calls { Edit, ExportCall, Seen }
 import test_tabs { BrowserTab }
 import time { Date, TimeOfDay }
 import server/scenarios { TestClient }
-import ./account { signed_in }
+import ./account
 import ./agreements { Choices }
 import ./board { Group }
 import ./bus_routes { RouteDetails }
 import ./district { PersonName, PlaceName, RouteNumber, Seats }
-import ./people { invited }
 import ./editions { Edition, Line }
 import ./history
 import ./sheets { Sheet, WorkingLine }
@@ -19,40 +18,6 @@ import ./release_preview
 import ./releases
 
 pub data Office { director: TestClient, ann: TestClient, bo: TestClient, cy: TestClient }
-
-// Ann plans Route 1, Bo plans Route 2, and Cy has no routes.
-pub fn open_two_routes() -> Office {
-  ((ann, ann_id), (bo, bo_id), (cy, _)) = (invited("Ann"), invited("Bo"), invited("Cy"))
-  office = Office { director: signed_in("director"), ann, bo, cy }
-  office.add_route("1", ann_id, "7:00, Alder, 3\n7:10, Birch, 5\n7:20, Cedar, 8")
-  office.add_route("2", bo_id, "7:25, Dogwood, 9")
-  office
-}
-
-// Ann plans Routes 1 and 4, Bo plans Route 2, and Cy plans Routes 3 and 5. Each bus has 20 seats.
-pub fn open_office() -> Office {
-  ((ann, ann_id), (bo, bo_id), (cy, cy_id)) = (invited("Ann"), invited("Bo"), invited("Cy"))
-  office = Office { director: signed_in("director"), ann, bo, cy }
-  office.add_route("1", ann_id, "7:20, Birch, 5\n7:00, Alder, 3\n7:30, Beech, 1")
-  office.add_route("2", bo_id, "7:05, Cedar, 8\n7:25, Dogwood, 9")
-  office.add_route("3", cy_id, "7:10, Elm, 2\n7:15, Fir, 4")
-  office.add_route("4", ann_id, "7:35, Gum, 6")
-  office.add_route("5", cy_id, "7:40, Hazel, 7")
-  office
-}
-
-// Ann, Bo and Cy plan Routes 1, 2 and 3. Release 1 moves Birch from Route 1 to Route 2 on April 5.
-pub fn open_with_birch_released() -> Office {
-  ((ann, ann_id), (bo, bo_id), (cy, cy_id)) = (invited("Ann"), invited("Bo"), invited("Cy"))
-  office = Office { director: signed_in("director"), ann, bo, cy }
-  office.add_route("1", ann_id, "7:00, Alder, 3\n7:10, Birch, 4\n7:20, Cedar, 2", seats: 10)
-  office.add_route("2", bo_id, "7:05, Dogwood, 8")
-  office.add_route("3", cy_id, "7:15, Elm, 5\n7:25, Fir, 1")
-  move_stop(ann, "Birch", from: "1", to: "2")
-  mark_all_ready(office)
-  release(office.director, "1", april(5))
-  office
-}
 
 pub fn Office.add_route(self, number: RouteNumber, planner_id: Str, stops: Str, seats: Seats = 20) {
   details = RouteDetails { number, name: "Hillside", seats, planner_id }
@@ -126,11 +91,8 @@ pub fn add_stop(client: TestClient, number: Str, name: PlaceName) {
   client.send(Server.changes.add_stop(stop_at(client, number, name), ""))
 }
 
-fn past_seven(minute: Int) -> TimeOfDay { TimeOfDay.of(7, minute, 0) else panic("that's a time") }
-
-pub fn add_gum(ann: TestClient) {
-  details = StopDetails { ..stop_at(ann, "1", "Gum"), time: past_seven(15), riders: 3 }
-  ann.send(Server.changes.add_stop(details, ""))
+pub fn past_seven(minute: Int) -> TimeOfDay {
+  TimeOfDay.of(7, minute, 0) else panic("that's a time")
 }
 
 // Gives the stop a time that's this many minutes past seven.
@@ -201,6 +163,12 @@ pub fn group_of(client: TestClient, number: Str) -> Group {
 
 pub fn release(director: TestClient, number: Str, starts: Date) {
   _ = director.send(release_call(director, number, starts))
+}
+
+// Marks every sheet ready, and releases the group that has this route in it.
+pub fn mark_and_release(office: Office, number: Str, starts: Date) {
+  mark_all_ready(office)
+  release(office.director, number, starts)
 }
 
 // What the director's dialog would send now.

@@ -2,26 +2,11 @@ import calls { Edit }
 import test_tabs { css, wait }
 import server/scenarios { TestClient, kill, start }
 import ./bus_routes { RouteDetails }
-import ./helpers {
-  Office, add_stop, march, mark_all_ready, move_stop, open, open_office, open_two_routes, release,
-  rename,
-}
-import ./holds { with_gum_ahead }
+import ./helpers { add_stop, march, mark_all_ready, move_stop, open, release, rename }
 import ./main { play }
+import ./offices { open_office, open_two_routes, with_birch_moving_twice, with_gum_ahead }
 import ./people { id_of }
 import ./releases
-
-// Birch goes from Route 1 to Route 2 on March 8, and on to Route 3 on March 15.
-fn office_with_two_releases() -> Office {
-  office = open_office()
-  for (from, to, day) in [("1", "2", 8), ("2", "3", 15)] {
-    move_stop(office.bo, "Birch", from: from, to: to)
-    mark_all_ready(office)
-    release(office.director, to, march(day))
-  }
-
-  office
-}
 
 fn move_date(client: TestClient, number: Int, from: Int, to: Int) {
   _ = client.send(Server.releases.move_date(number, Edit.of(march(from), march(to))))
@@ -29,7 +14,7 @@ fn move_date(client: TestClient, number: Int, from: Int, to: Int) {
 
 test "a date can't be moved past another release of the same route" with scenarios {
   play(() => {
-    director = office_with_two_releases().director
+    director = with_birch_moving_twice().director
     expect move_date(director, 1, from: 8, to: 16) fails e
       and e.message
         == "Choose March 15, 2027 or earlier. A later release of these routes starts then."
@@ -43,7 +28,7 @@ test "a date can't be moved past another release of the same route" with scenari
 
 test "only a director moves a date, and only until it has come" with scenarios, test_tabs {
   play(() => {
-    office = office_with_two_releases()
+    office = with_birch_moving_twice()
     expect move_date(office.bo, 1, from: 8, to: 9) fails e and e.kind is :forbidden
     expect not open(office.bo, "/releases").is_visible("Move the date of release 1")
     move_date(office.director, 1, from: 8, to: 2)
@@ -61,7 +46,7 @@ test "only a director moves a date, and only until it has come" with scenarios, 
 
 test "the releases screen says who signed, and moves a date" with scenarios, test_tabs {
   play(() => {
-    tab = open(office_with_two_releases().director, "/releases")
+    tab = open(with_birch_moving_twice().director, "/releases")
     expect tab.texts(css(".group h2")) == ["Routes 2 and 3", "Routes 1 and 2"]
     expect tab.is_visible("Marked ready by Bo (2) and Cy (3). Released by Director on Mar 1, 2027.")
     tab.click("Move the date of release 2")
@@ -76,7 +61,7 @@ test "the releases screen says who signed, and moves a date" with scenarios, tes
 
 test "a release still names whoever signed it, after a route changes hands" with scenarios {
   play(() => {
-    office = office_with_two_releases()
+    office = with_birch_moving_twice()
     id = helpers.route_id(office.ann, "3")
     saved = office.director.send(Server.bus_routes.to_edit(id))
     handed_over = RouteDetails { ..saved, planner_id: id_of(office.ann) }
@@ -155,7 +140,7 @@ test "a release names just those whose agreement it took" with scenarios {
 test "the date that's suggested waits for an earlier release of the same route"
     with scenarios, test_tabs {
   play(() => {
-    office = office_with_two_releases()
+    office = with_birch_moving_twice()
     add_stop(office.cy, "3", "Ivy")
     mark_all_ready(office)
     tab = open(office.director, "/")

@@ -1,15 +1,14 @@
 import calls { Seen }
 import test_tabs { css, wait }
 import server/scenarios { TestClient, kill, move_clock, start }
-import ./agreements { with_cedar_released }
 import ./helpers {
-  Office, add_gum, agree, april, choices_of, group_of, march, mark_all_ready, mark_ready, may,
-  move_date, move_stop, drop_agreement, open, open_with_birch_released, release, retime, sheet_of,
-  summaries, withdraw,
+  Office, agree, april, choices_of, drop_agreement, group_of, march, mark_all_ready, mark_ready,
+  may, move_date, move_stop, open, release, retime, sheet_of, summaries, withdraw,
 }
 import ./main { play }
 import ./history
 import ./bus_routes
+import ./offices { add_gum, open_with_birch_released, with_cedar_released, with_gum_ahead }
 import ./stops
 import ./reviews
 
@@ -25,15 +24,6 @@ fn expect_held(office: Office, number: Str, until: Date, reason: Str) {
 
 const ann_hasnt_agreed = "Ann (Route 1) hasn't agreed to go ahead of a release that starts then."
 const birch_is_changed = "A release that starts then also changes Birch."
-
-// Release 2 adds Gum to Route 1 on March 3, ahead of Birch's move.
-pub fn with_gum_ahead() -> Office {
-  office = open_with_birch_released()
-  add_gum(office.ann)
-  agree(office.ann, "1", april(5))
-  release(office.director, "1", march(3))
-  office
-}
 
 fn coming_dates(client: TestClient) -> List<(Int, Date)> {
   client.send(Server.history.upcoming()).map(it => (it.number, it.starts))

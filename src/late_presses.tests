@@ -4,12 +4,12 @@ import test_tabs { BrowserTab, css, wait }
 import server/scenarios
 import ./bus_routes { RouteDetails }
 import ./helpers {
-  Office, april, march, mark_all_ready, move_stop, open, open_office, open_sheet, release,
-  summaries, withdraw,
+  Office, april, march, mark_all_ready, move_stop, open, open_sheet, release, withdraw,
 }
 import ./main { play }
 import ./board
-import ./release_days { about_to_move, dates, move_day, open_term, release_fir }
+import ./offices { open_office, open_term, release_fir }
+import ./release_days { about_to_move, dates, move_day }
 
 type Press = mark_ready | agree | drop_agreement | take_back | release
 

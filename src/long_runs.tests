@@ -11,11 +11,12 @@ import ./bus_routes { RouteDetails }
 import ./changes { StopDetails, StopVersion }
 import ./district { PersonName, PlaceName, Reason, Riders, RouteNumber }
 import ./editions { Edition, Line }
-import ./helpers { Office, march, open_office }
+import ./helpers { Office, agree, march, move_date, release, rename }
 import ./history { ShownRelease }
 import ./labels { EffectLabel, RouteLabel, StopLabel }
 import ./main { play }
 import ./model { Bus, Model, Place, Revision, Who, routes_in }
+import ./offices { open_office }
 import ./people { id_of }
 import ./release_days
 import ./release_preview { Moving }

@@ -1,8 +1,9 @@
 import test_tabs { css, wait }
 import server/scenarios { TestClient, anonymous, checkpoint, set_peer }
 import ./account { mailed_code, signed_in }
-import ./helpers { add_stop, open, open_office }
+import ./helpers { add_stop, open }
 import ./main { play }
+import ./offices { open_office }
 import ./reset
 import ./bus_routes
 

@@ -1,7 +1,8 @@
 import test_tabs { css }
 import server/scenarios
-import ./helpers { add_stop, mark_all_ready, move_stop, open_office, open_sheet, route_id }
+import ./helpers { add_stop, mark_all_ready, move_stop, open_sheet, route_id }
 import ./main { play }
+import ./offices { open_office }
 
 test "a planner sees which groups a move joins, and whose marks it clears"
     with scenarios, test_tabs {

@@ -4,42 +4,13 @@ import ./account { signed_in }
 import ./bus_routes { RouteDetails }
 import ./district { RouteNumber }
 import ./helpers {
-  Office, add_gum, agree, april, is_ready, march, mark_all_ready, move_date, move_stop, open,
-  open_sheet, release, retime, seen_day, sheet_of,
+  agree, april, is_ready, march, mark_and_release, move_date, open, open_sheet, release, retime,
+  seen_day, sheet_of,
 }
 import ./main { play }
+import ./offices { add_gum, open_term, release_fir }
 import ./people { id_of, invited }
 import ./stops
-
-// Releases 1 to 3 start on April 5: Birch's move to Route 2, and new times for Elm and for Alder.
-// Release 4 gives Hazel a new time on April 12.
-pub fn open_term() -> Office {
-  ((ann, ann_id), (bo, bo_id), (cy, cy_id)) = (invited("Ann"), invited("Bo"), invited("Cy"))
-  office = Office { director: signed_in("director"), ann, bo, cy }
-  office.add_route("1", ann_id, "7:00, Alder, 3\n7:10, Birch, 4\n7:20, Cedar, 2")
-  office.add_route("2", bo_id, "7:05, Dogwood, 8")
-  office.add_route("3", cy_id, "7:15, Elm, 5\n7:25, Fir, 1")
-  office.add_route("4", cy_id, "7:40, Hazel, 7")
-  move_stop(ann, "Birch", from: "1", to: "2")
-  release_ready(office, "1", april(5))
-  retime(cy, "3", "Elm", 17)
-  release_ready(office, "3", april(5))
-  retime(ann, "1", "Alder", 2)
-  release_ready(office, "1", april(5))
-  retime(cy, "4", "Hazel", 45)
-  release_ready(office, "4", april(12))
-  office
-}
-
-fn release_ready(office: Office, number: Str, starts: Date) {
-  mark_all_ready(office)
-  release(office.director, number, starts)
-}
-
-pub fn release_fir(office: Office, starts: Date) {
-  retime(office.cy, "3", "Fir", 27)
-  release_ready(office, "3", starts)
-}
 
 pub fn move_day(director: TestClient, from: Date, to: Date) -> Int {
   director.send(Server.release_days.move_all(seen_day(director, from), to))
@@ -50,7 +21,7 @@ pub fn dates(client: TestClient) -> List<Date> {
   client.send(Server.history.list(none)).releases.map(it => it.starts).reversed()
 }
 
-// The ticket's three releases on this day, and Hazel's on its own.
+// The dates of `open_term`, with its first three releases on this day.
 fn three_on(day: Date) -> List<Date> { [day, day, day, april(12)] }
 
 // Each stop's name, route and minute past seven.
@@ -367,7 +338,7 @@ test "the dialog lists and moves the releases on every page" with scenarios, tes
     for number in more {
       office.add_route(RouteNumber(number), id_of(office.bo), "7:00, Ivy, 1")
       retime(office.bo, number, "Ivy", 1)
-      release_ready(office, number, april(5))
+      mark_and_release(office, number, april(5))
     }
 
     tab = open_dialog(office.director, 26)

@@ -4,10 +4,11 @@ import time { Date }
 import server/scenarios { move_clock }
 import ./bus_routes { RouteDetails }
 import ./helpers {
-  Office, add_gum, agree, april, drop_agreement, group_of, march, mark_ready, may, move_date, open,
-  open_with_birch_released, retime, take_back,
+  Office, agree, april, drop_agreement, group_of, march, mark_ready, may, move_date, open, retime,
+  take_back,
 }
 import ./main { play }
+import ./offices { add_gum, open_with_birch_released }
 import ./people { invited }
 import ./release_days { dates }
 

@@ -2,17 +2,17 @@ import calls { Seen }
 import test_tabs { BrowserTab, css }
 import zone
 import server/scenarios
-import ./agreements { with_cedar_released }
 import ./bus_routes { RouteDetails }
 import ./changes { StopDetails }
 import ./district { Seats }
 import ./helpers {
-  Office, add_gum, add_stop, agree, april, line_of, march, mark_ready, move_stop, open,
-  open_with_birch_released, release, sheet_of, stop_at,
+  Office, add_stop, agree, april, line_of, march, mark_ready, move_stop, open, release, sheet_of,
+  stop_at,
 }
 import ./main { play }
+import ./offices { add_gum, open_with_birch_released, release_fir, with_cedar_released }
 import ./people { id_of }
-import ./release_days { dates, release_fir }
+import ./release_days { dates }
 import ./sheets { Sheet }
 import ./releases
 

@@ -1,12 +1,13 @@
 import test_tabs { css, wait }
 import server/scenarios { TestClient, kill, start }
 import ./helpers {
-  Office, add_stop, group_of, march, mark_all_ready, mark_ready, move_stop, open, open_office,
-  release_call, summary,
+  Office, add_stop, group_of, march, mark_all_ready, mark_ready, move_stop, open, release_call,
+  summary,
 }
 import ./main { play, play_in }
 import ./board
 import ./bus_routes { RouteDetails }
+import ./offices { open_office }
 
 // Routes 1, 2 and 3 are chained by two moves, and Route 5 is a group of its own.
 fn office_with_chain() -> Office {

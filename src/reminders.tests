@@ -1,7 +1,8 @@
 import test_tabs { css, wait }
 import server/scenarios { checkpoint, last_as_reply }
-import ./helpers { add_stop, mark_ready, move_stop, open, open_office, route_id }
+import ./helpers { add_stop, mark_ready, move_stop, open, route_id }
 import ./main { play }
+import ./offices { open_office }
 import ./people { id_of }
 
 test "a reminder lists just the sheets that are waiting for its planner" with scenarios, test_tabs {

@@ -1,11 +1,11 @@
 import test_tabs { BrowserTab, css, wait }
 import server/scenarios { TestClient }
 import ./helpers {
-  Office, add_stop, is_ready, move_stop, open, open_office, open_sheet, open_with_birch_released,
-  route_id, sheet_of, withdraw,
+  Office, add_stop, is_ready, move_stop, open, open_sheet, route_id, sheet_of, withdraw,
 }
 import ./main { play }
 import ./bus_routes { RouteDetails }
+import ./offices { add_gum, open_office, open_with_birch_released }
 import ./people { id_of }
 
 test "only a route's planner can mark it ready, or take the mark back" with scenarios {
@@ -176,7 +176,7 @@ test "Mark ready is offered just while all of the pending changes are on the pag
   (earlier_changes, opened_at, work) = (each(0, 1), each(0..3), each(NewWork.all))
   play(() => {
     office = open_with_birch_released()
-    if earlier_changes > 0 { helpers.add_gum(office.ann) }
+    if earlier_changes > 0 { add_gum(office.ann) }
     tab = open_sheet(office.ann, "1")
     tab.click(tab.texts(css("[role=tab]")).get(opened_at) else return)
     match work {
@@ -204,7 +204,7 @@ test "Mark ready is offered just while all of the pending changes are on the pag
 test "a planner writes a note, agrees and drops that from any tab" with scenarios, test_tabs {
   play(() => {
     office = open_with_birch_released()
-    helpers.add_gum(office.ann)
+    add_gum(office.ann)
     tab = open_sheet(office.ann, "1")
     tab.click(each("Today", "From Mon, Apr 5"))
     tab.type(css("textarea"), "Timing the turn")

@@ -9,11 +9,11 @@ import ./bus_routes { RouteDetails }
 import ./changes
 import ./district { RouteNumber }
 import ./helpers {
-  group_of, line_of, march, mark_all_ready, move_stop, open_office, release_call, sheet_of, stop_at,
-  summaries,
+  group_of, line_of, march, mark_all_ready, move_stop, release_call, sheet_of, stop_at, summaries,
 }
 import ./history
 import ./main { play }
+import ./offices { open_office }
 import ./people { id_of, invited, send_invitation }
 import ./release_days
 import ./releases

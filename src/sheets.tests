@@ -1,7 +1,8 @@
 import test_tabs { css }
 import server/scenarios { anonymous }
-import ./helpers { open, open_office, open_sheet, route_id }
+import ./helpers { open, open_sheet, route_id }
 import ./main { play }
+import ./offices { open_office }
 import ./people { id_of }
 
 test "a sheet lists its stops by time, and adds up their riders" with scenarios, test_tabs {

@@ -2,8 +2,9 @@ import calls { Seen }
 import test_tabs { css, wait }
 import server/scenarios { TestClient }
 import ./changes
-import ./helpers { add_stop, line_of, march, mark_all_ready, move_stop, open, open_office, release }
+import ./helpers { add_stop, line_of, march, mark_all_ready, move_stop, open, release }
 import ./main { play }
+import ./offices { open_office }
 
 test "a stop is found with today's route, and each change to come" with scenarios, test_tabs {
   play(() => {
