@@ -1,12 +1,10 @@
-import calls { Seen }
 import test_tabs { css, wait }
 import time
 import server/scenarios { TestClient, move_clock }
 import ./account { signed_in }
 import ./bus_routes { RouteDetails }
-import ./changes
 import ./helpers {
-  Office, add_stop, line_of, mark_ready, move_stop, open, open_sheet, stop_at, withdraw,
+  Office, add_stop, alter, close, mark_ready, move_stop, open, open_sheet, stop_at, withdraw,
 }
 import ./main { play }
 import ./offices { open_office, open_two_routes }
@@ -137,9 +135,8 @@ test "each change is put in words, and drawn between its routes" with scenarios,
     move_stop(ann, "Birch", from: "1", to: "3")
     move_stop(bo, "Fir", from: "3", to: "2")
     add_stop(bo, "2", "Ivy")
-    bo.send(Server.changes.close_stop(Seen.of(line_of(bo, "2", "Cedar").version), ""))
-    renamed = stop_at(ann, "1", "Aspen")
-    ann.send(Server.changes.alter_stop(Seen.of(line_of(ann, "1", "Alder").version), renamed, ""))
+    close(bo, "2", "Cedar")
+    alter(ann, "1", "Alder", stop_at(ann, "1", "Aspen"))
     tab = open(director, "/")
     expect tab.texts(css(".sentence")) == [
       "Birch moves from Route 1 to Route 3",

@@ -2,7 +2,7 @@ import test_tabs { css, wait }
 import server/scenarios
 import ./account { signed_in }
 import ./helpers {
-  add_stop, is_ready, march, mark_all_ready, mark_ready, move_stop, open, open_sheet, route_id,
+  add_stop, is_ready, march, mark_and_release, mark_ready, move_stop, open, open_sheet, route_id,
 }
 import ./main { play, play_in }
 import ./offices { open_office }
@@ -87,8 +87,7 @@ test "a route is retired only once its last stop has gone to another" with scena
     retiring = Server.bus_routes.retire(id)
     move_stop(office.ann, "Gum", from: "4", to: "1")
     expect office.director.send(retiring) fails e and e.message.contains("still has stops")
-    mark_all_ready(office)
-    helpers.release(office.director, "4", march(2))
+    mark_and_release(office, "4", march(2))
     expect office.director.send(retiring) fails e and e.message.contains("has to keep running")
 
     wait(24h)
@@ -108,8 +107,7 @@ test "a route runs until midnight in the district, and then can't be brought bac
     office = open_office()
     id = route_id(office.ann, "4")
     move_stop(office.ann, "Gum", from: "4", to: "1")
-    mark_all_ready(office)
-    helpers.release(office.director, "4", march(2))
+    mark_and_release(office, "4", march(2))
     scenarios.move_clock(22h)  // It's March 2 in UTC, and 11 p.m. on March 1 in the district.
     expect office.director.send(Server.bus_routes.retire(id)) fails e
       and e.message == "Route 4 has to keep running until its last release starts."
@@ -126,8 +124,7 @@ test "the list has today's figures, and where each revised sheet stands" with sc
   play(() => {
     office = open_office()
     move_stop(office.ann, "Birch", from: "1", to: "2")
-    mark_all_ready(office)
-    helpers.release(office.director, "1", march(8))
+    mark_and_release(office, "1", march(8))
     move_stop(office.ann, "Gum", from: "4", to: "5")
     mark_ready(office.ann, "4")
     tab = open(office.ann, "/routes")

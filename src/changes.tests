@@ -2,16 +2,13 @@ import test_tabs { BrowserTab, css, wait }
 import server/scenarios { TestClient, kill, start }
 import ./board
 import ./helpers {
-  Office, line_of, march, mark_all_ready, move_stop, open_sheet, route_id, stop_at, summary,
+  Office, alter, close, line_of, march, mark_and_release, move_stop, open_sheet, route_id, stop_at,
+  summary,
 }
 import ./main { play }
 import ./offices { open_office, open_two_routes }
 
 const not_yours = "A change has to touch one of your own routes."
-
-fn close(client: TestClient, number: Str, name: Str) {
-  client.send(Server.changes.close_stop(Seen.of(line_of(client, number, name).version), ""))
-}
 
 test "a move shows on the sheets of both its routes" with scenarios {
   play(() => {
@@ -27,8 +24,7 @@ test "a planner adds, adjusts and closes stops, and withdraws a change" with sce
     ann = open_office().ann
     helpers.add_stop(ann, "1", "Aspen")
     close(ann, "1", "Beech")
-    seen = Seen.of(line_of(ann, "1", "Alder").version)
-    ann.send(Server.changes.alter_stop(seen, stop_at(ann, "1", "Alder", hour: 9), ""))
+    alter(ann, "1", "Alder", stop_at(ann, "1", "Alder", hour: 9))
     expect summary(ann, "1") == "Birch, Beech closed, Aspen added, Alder adjusted: 9 riders"
 
     helpers.withdraw(ann, "1", "Beech")
@@ -108,12 +104,6 @@ const ann_is_closing =
 const bo_is_adding =
   "Route 2, which Bo plans, is adding “Birch”. Have that withdrawn, and record a move instead."
 
-fn amend(client: TestClient, number: Str, name: Str, details: StopDetails) {
-  client.send(
-    Server.changes.alter_stop(Seen.of(line_of(client, number, name).version), details, "")
-  )
-}
-
 test "a stop that's closing on one route can't be added to another" with scenarios {
   play(() => {
     Office { ann, bo, .. } = open_two_routes()
@@ -134,9 +124,9 @@ test "a stop that's being added to one route can't be closed on another" with sc
     Office { ann, bo, .. } = open_two_routes()
     helpers.add_stop(bo, "2", "Birch")
     expect close(ann, "1", "Birch") fails e and e.message == bo_is_adding
-    amend(bo, "2", "Birch", stop_at(bo, "2", "Birch North"))
+    alter(bo, "2", "Birch", stop_at(bo, "2", "Birch North"))
     close(ann, "1", "Birch")
-    expect amend(bo, "2", "Birch North", stop_at(bo, "2", "Birch")) fails e
+    expect alter(bo, "2", "Birch North", stop_at(bo, "2", "Birch")) fails e
       and e.message == ann_is_closing
     expect summary(bo, "2") == "Dogwood, Birch North added: 11 riders"
   })
@@ -166,7 +156,7 @@ test "a planner of both routes can't amend an addition away from its closing" wi
     ann = open_office().ann
     close(ann, "1", "Birch")
     helpers.add_stop(ann, "1", "birch")
-    expect amend(ann, "1", "birch", stop_at(ann, "4", "birch")) fails e
+    expect alter(ann, "1", "birch", stop_at(ann, "4", "birch")) fails e
       and e.message == ann_is_closing
   })
 }
@@ -280,8 +270,7 @@ test "an open dialog doesn't put back riders that another planner has corrected"
     tab.click("Change Birch")
     tab.click("Amend this change…")
     tab.type("Reason (optional)", "Bridge works")
-    seen = Seen.of(line_of(office.bo, "2", "Birch").version)
-    office.bo.send(Server.changes.alter_stop(seen, stop_at(office.bo, "2", "Birch"), ""))
+    alter(office.bo, "2", "Birch", stop_at(office.bo, "2", "Birch"))
     record_despite_warning(tab)
     expect line_of(office.bo, "2", "Birch").line.stop.riders == 2
   })
@@ -356,11 +345,9 @@ test "however a stop leaves a sheet and returns, its dialog stays closed"
       "withdrawn" => helpers.withdraw(office.ann, "1", "Birch")
       "sent elsewhere" => move_stop(office.ann, "Birch", from: "1", to: "3")
       else => {
-        mark_all_ready(office)
-        helpers.release(office.director, "2", march(8))
+        mark_and_release(office, "2", march(8))
         move_stop(office.ann, "Birch", from: "2", to: "1")
-        mark_all_ready(office)
-        helpers.release(office.director, "2", march(9))
+        mark_and_release(office, "2", march(9))
       }
     }
 

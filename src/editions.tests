@@ -1,6 +1,6 @@
 import test_tabs { css, wait }
 import server/scenarios
-import ./helpers { add_stop, march, mark_all_ready, move_stop, open_sheet, release, summaries }
+import ./helpers { add_stop, march, mark_and_release, move_stop, open_sheet, summaries }
 import ./main { play }
 import ./offices { open_office }
 
@@ -8,8 +8,7 @@ test "a moved stop changes buses on the starting date, and not before" with scen
   play(() => {
     office = open_office()
     move_stop(office.ann, "Birch", from: "1", to: "2")
-    mark_all_ready(office)
-    release(office.director, "1", march(3))
+    mark_and_release(office, "1", march(3))
     wait(38h)  // It's 11 p.m. on March 2.
     expect summaries(office.cy, "1")
       == ["Alder, Birch, Beech: 9 riders", "Alder, Birch to 2, Beech: 4 riders"]
@@ -26,8 +25,7 @@ test "two releases that start on one day make one edition" with scenarios {
     office = open_office()
     for (from, to) in [("1", "2"), ("2", "4")] {
       move_stop(office.ann, "Birch", from: from, to: to)
-      mark_all_ready(office)
-      release(office.director, to, march(8))
+      mark_and_release(office, to, march(8))
     }
 
     expect summaries(office.cy, "1")[1..] == ["Alder, Birch to 4, Beech: 4 riders"]
@@ -41,11 +39,9 @@ test "a stop arrives from the route that has it the day before" with scenarios {
     office = open_office()
     move_stop(office.bo, "Birch", from: "1", to: "2")
     add_stop(office.bo, "2", "Ivy")
-    mark_all_ready(office)
-    release(office.director, "2", march(8))
+    mark_and_release(office, "2", march(8))
     for name in ["Birch", "Ivy"] { move_stop(office.bo, name, from: "2", to: "3") }
-    mark_all_ready(office)
-    release(office.director, "3", march(15))
+    mark_and_release(office, "3", march(15))
     expect summaries(office.cy, "3")[1..] == ["Elm, Fir, Birch from 2, Ivy from 2: 13 riders"]
   })
 }
@@ -54,11 +50,9 @@ test "each edition has a tab, and only the last can be changed" with scenarios, 
   play(() => {
     office = open_office()
     move_stop(office.bo, "Birch", from: "1", to: "2")
-    mark_all_ready(office)
-    release(office.director, "1", march(8))
+    mark_and_release(office, "1", march(8))
     move_stop(office.bo, "Birch", from: "2", to: "3")
-    mark_all_ready(office)
-    release(office.director, "2", march(15))
+    mark_and_release(office, "2", march(15))
     tab = open_sheet(office.bo, "2")
     expect tab.is_visible("Change Cedar") and not tab.is_visible("Change Birch")
 

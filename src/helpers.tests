@@ -1,6 +1,6 @@
 // The calls that scenes make. offices.tests has the districts that they start from.
 import calls { Edit, ExportCall, Seen }
-import test_tabs { BrowserTab }
+import test_tabs { BrowserTab, css }
 import time { Date, TimeOfDay }
 import server/scenarios { TestClient }
 import ./account
@@ -33,6 +33,8 @@ pub fn Office.edit_route(self, number: Str, change: fn(RouteDetails) -> RouteDet
 pub fn rename(client: TestClient, name: PersonName) {
   _ = client.send(Server.account.rename(Edit.of(client.send(Server.account.me()).name, name)))
 }
+
+// ## Sheets
 
 pub fn route_id(client: TestClient, number: Str) -> Text {
   listed = client.send(Server.bus_routes.list()).first_where(it => it.route.number == number)
@@ -81,6 +83,8 @@ fn describe(line: Line) -> Text {
   }
 }
 
+// ## Changes
+
 // A stop that has two riders.
 pub fn stop_at(client: TestClient, number: Str, name: PlaceName, hour: Int = 8) -> StopDetails {
   pickup = TimeOfDay.of(hour, 0, 0) else panic("that isn't an hour")
@@ -89,6 +93,12 @@ pub fn stop_at(client: TestClient, number: Str, name: PlaceName, hour: Int = 8) 
 
 pub fn add_stop(client: TestClient, number: Str, name: PlaceName) {
   client.send(Server.changes.add_stop(stop_at(client, number, name), ""))
+}
+
+// Gives the stop these details, in place of any pending change that it has.
+pub fn alter(client: TestClient, number: Str, name: Str, details: StopDetails) {
+  seen = Seen.of(line_of(client, number, name).version)
+  client.send(Server.changes.alter_stop(seen, details, ""))
 }
 
 pub fn past_seven(minute: Int) -> TimeOfDay {
@@ -118,9 +128,19 @@ pub fn move_stop_to_id(client: TestClient, working: WorkingLine, to_id: Str) {
   client.send(Server.changes.alter_stop(Seen.of(working.version), details, ""))
 }
 
+pub fn close(client: TestClient, number: Str, name: Str) {
+  client.send(close_call(client, number, name))
+}
+
+pub fn close_call(client: TestClient, number: Str, name: Str) -> ExportCall<()> {
+  Server.changes.close_stop(Seen.of(line_of(client, number, name).version), "")
+}
+
 pub fn withdraw(client: TestClient, number: Str, name: Str) {
   client.send(Server.changes.withdraw(Seen.of(line_of(client, number, name).version)))
 }
+
+// ## Reviews
 
 pub fn mark_ready(client: TestClient, number: Str) {
   client.send(Server.reviews.mark_ready(Seen.of(sheet_of(client, number).version)))
@@ -153,6 +173,8 @@ pub fn mark_all_ready(office: Office) {
     }
   }
 }
+
+// ## Releases
 
 // The group that has this route in it.
 pub fn group_of(client: TestClient, number: Str) -> Group {
@@ -188,6 +210,47 @@ pub fn seen_day(director: TestClient, starts: Date) -> Seen<DayVersion> {
   shown = director.send(Server.release_days.of_day(starts)).releases
   Seen.of(DayVersion { starts, numbers: shown.map(it => it.number) })
 }
+
+pub fn move_day(director: TestClient, from: Date, to: Date) -> Int {
+  director.send(Server.release_days.move_all(seen_day(director, from), to))
+}
+
+// Each release's date, in the order that they were made, for a scene whose releases fit on one
+// page. What's coming has to give the same dates, with the soonest first.
+pub fn dates(client: TestClient) -> List<Date> {
+  listed = client.send(Server.history.list(none)).releases.reversed()
+  coming = listed.filter(it => not it.has_started).sorted_by(it => it.starts)
+  expect client.send(Server.history.upcoming()).map(it => (it.number, it.starts))
+    == coming.map(it => (it.number, it.starts))
+  listed.map(it => it.starts)
+}
+
+// ## The director's dialogs
+
+// `routes` is the group's title, such as "Routes 1 and 2".
+pub fn open_release_dialog(director: TestClient, routes: Str) -> BrowserTab {
+  tab = open(director, "/")
+  tab.click("Release {routes}")
+  tab
+}
+
+// The tab has to show the list of releases. If a dialog is open there, it's canceled first.
+pub fn open_move_dialog(tab: BrowserTab, number: Int) {
+  if tab.count(css("dialog")) > 0 { tab.click("Cancel") }
+  tab.click("Move the date of release {number}")
+}
+
+// Fills in the dialog that moves a date, and leaves it unsaved.
+pub fn choose_move(tab: BrowserTab, number: Int, to: Date, is_whole_day: Bool = false) {
+  open_move_dialog(tab, number)
+  if is_whole_day { tab.click(css("dialog [type=checkbox]")) }
+  tab.type("Starting date", "{to}")
+}
+
+// What the open dialog says that its choice would lead to.
+pub fn preview_lines(tab: BrowserTab) -> List<Text> { tab.texts(css("dialog .preview li")) }
+
+// ## Dates
 
 // A scene starts on Monday, March 1, 2027. Days past the 31st run on into later months.
 pub fn march(day: Int) -> Date {

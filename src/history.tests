@@ -1,40 +1,40 @@
 import calls { Edit }
 import test_tabs { css, wait }
-import server/scenarios { TestClient, kill, start }
+import server/scenarios { kill, start }
 import ./bus_routes { RouteDetails }
-import ./helpers { add_stop, march, mark_all_ready, move_stop, open, release, rename }
+import ./helpers {
+  add_stop, agree, april, choose_move, dates, march, mark_all_ready, mark_and_release, mark_ready,
+  move_date, move_stop, open, open_release_dialog, release, rename, route_id,
+}
 import ./main { play }
 import ./offices { open_office, open_two_routes, with_birch_moving_twice, with_gum_ahead }
 import ./people { id_of }
 import ./releases
 
-fn move_date(client: TestClient, number: Int, from: Int, to: Int) {
-  _ = client.send(Server.releases.move_date(number, Edit.of(march(from), march(to))))
-}
-
 test "a date can't be moved past another release of the same route" with scenarios {
   play(() => {
     director = with_birch_moving_twice().director
-    expect move_date(director, 1, from: 8, to: 16) fails e
+    expect move_date(director, 1, march(16)) fails e
       and e.message
         == "Choose March 15, 2027 or earlier. A later release of these routes starts then."
-    expect move_date(director, 2, from: 15, to: 7) fails e
+    expect move_date(director, 2, march(7)) fails e
       and e.message.starts_with("Choose March 8, 2027 or later.")
-    move_date(director, 2, from: 15, to: 22)
-    move_date(director, 1, from: 8, to: 16)
-    expect director.send(Server.history.upcoming()).map(it => it.starts) == [march(16), march(22)]
+    move_date(director, 2, march(22))
+    move_date(director, 1, march(16))
+    expect dates(director) == [march(16), march(22)]
   })
 }
 
 test "only a director moves a date, and only until it has come" with scenarios, test_tabs {
   play(() => {
     office = with_birch_moving_twice()
-    expect move_date(office.bo, 1, from: 8, to: 9) fails e and e.kind is :forbidden
+    expect move_date(office.bo, 1, march(9)) fails e and e.kind is :forbidden
     expect not open(office.bo, "/releases").is_visible("Move the date of release 1")
-    move_date(office.director, 1, from: 8, to: 2)
-    expect move_date(office.director, 1, from: 8, to: 9) fails _  // That screen is out of date.
+    move_date(office.director, 1, march(2))
+    out_of_date = Server.releases.move_date(1, Edit.of(march(8), march(9)))
+    expect office.director.send(out_of_date) fails _
     wait(15h)
-    expect move_date(office.director, 1, from: 2, to: 9) fails e
+    expect move_date(office.director, 1, march(9)) fails e
       and e.message == "That release has already started, so its date can't be moved."
 
     tab = open(office.director, "/releases")
@@ -49,8 +49,7 @@ test "the releases screen says who signed, and moves a date" with scenarios, tes
     tab = open(with_birch_moving_twice().director, "/releases")
     expect tab.texts(css(".group h2")) == ["Routes 2 and 3", "Routes 1 and 2"]
     expect tab.is_visible("Marked ready by Bo (2) and Cy (3). Released by Director on Mar 1, 2027.")
-    tab.click("Move the date of release 2")
-    tab.type("Starting date", "2027-03-20")
+    choose_move(tab, 2, march(20))
     expect tab.has_text(css("dialog"), "Saturday, March 20, 2027, which is on a weekend")
     tab.click("Save date")
     expect tab.is_visible("Starts Saturday, March 20, 2027")
@@ -62,7 +61,7 @@ test "the releases screen says who signed, and moves a date" with scenarios, tes
 test "a release still names whoever signed it, after a route changes hands" with scenarios {
   play(() => {
     office = with_birch_moving_twice()
-    id = helpers.route_id(office.ann, "3")
+    id = route_id(office.ann, "3")
     saved = office.director.send(Server.bus_routes.to_edit(id))
     handed_over = RouteDetails { ..saved, planner_id: id_of(office.ann) }
     _ = office.director.send(Server.bus_routes.update(id, Edit.of(saved, handed_over)))
@@ -76,13 +75,12 @@ test "a release keeps the names of its day, and says what a route's number is no
   play(() => {
     office = open_two_routes()
     move_stop(office.bo, "Birch", from: "1", to: "2")
-    mark_all_ready(office)
-    release(office.director, "1", march(8))
+    mark_and_release(office, "1", march(8))
     office.edit_route("2", it => RouteDetails { ..it, number: "9", name: "Lakeside" })
     office.edit_route("1", it => RouteDetails { ..it, name: "Uplands" })
     rename(office.bo, "Cy")
     rename(office.director, "Dana")
-    move_date(office.director, 1, from: 8, to: 9)
+    move_date(office.director, 1, march(9))
     kill()
     start([])
 
@@ -126,10 +124,10 @@ test "a release names just those whose agreement it took" with scenarios {
     move_stop(office.bo, "Elm", from: "3", to: "2")
     mark_all_ready(office)
     for (planner, number) in [(office.ann, "1"), (office.bo, "2")] {
-      helpers.agree(planner, number, helpers.april(5))
+      agree(planner, number, april(5))
     }
 
-    (day, agreed) = each((march(8), "Ann, Bo"), (helpers.april(5), ""))
+    (day, agreed) = each((march(8), "Ann, Bo"), (april(5), ""))
     release(office.director, "2", day)
     newest = copy office.cy.send(Server.history.list(none)).releases[0]
     expect newest.sign_offs.filter(it => it.agreed).map(it => it.planner).join(", ") == agreed
@@ -143,8 +141,7 @@ test "the date that's suggested waits for an earlier release of the same route"
     office = with_birch_moving_twice()
     add_stop(office.cy, "3", "Ivy")
     mark_all_ready(office)
-    tab = open(office.director, "/")
-    tab.click("Release Route 3")
+    tab = open_release_dialog(office.director, "Route 3")
     expect tab.value("Starting date") == "2027-03-15"
     expect tab.has_text(css("dialog"), "The earliest possible is Mon, Mar 15.")
   })
@@ -154,12 +151,10 @@ test "the date that's suggested is allowed, even if no Monday is" with scenarios
   play(() => {
     office = open_office()
     add_stop(office.cy, "3", "Ivy")
-    mark_all_ready(office)
-    release(office.director, "3", march(366))
+    mark_and_release(office, "3", march(366))
     add_stop(office.cy, "3", "Juniper")
     mark_all_ready(office)
-    tab = open(office.director, "/")
-    tab.click("Release Route 3")
+    tab = open_release_dialog(office.director, "Route 3")
     expect tab.value("Starting date") == "2028-02-29"
   })
 }
@@ -169,7 +164,7 @@ test "the second page starts where the first one ends" with scenarios {
     office = open_office()
     for i in 0..=page_size {
       add_stop(office.ann, "1", "Ivy")
-      helpers.mark_ready(office.ann, "1")
+      mark_ready(office.ann, "1")
       release(office.director, "1", march(2 + i))
     }
 

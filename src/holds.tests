@@ -2,11 +2,11 @@ import calls { Seen }
 import test_tabs { css, wait }
 import server/scenarios { TestClient, kill, move_clock, start }
 import ./helpers {
-  Office, agree, april, choices_of, drop_agreement, group_of, march, mark_all_ready, mark_ready,
-  may, move_date, move_stop, open, release, retime, sheet_of, summaries, withdraw,
+  Office, agree, april, choices_of, dates, drop_agreement, group_of, march, mark_all_ready,
+  mark_ready, may, move_date, move_stop, open, open_release_dialog, release, retime, sheet_of,
+  summaries, withdraw,
 }
 import ./main { play }
-import ./history
 import ./bus_routes
 import ./offices { add_gum, open_with_birch_released, with_cedar_released, with_gum_ahead }
 import ./stops
@@ -25,10 +25,6 @@ fn expect_held(office: Office, number: Str, until: Date, reason: Str) {
 const ann_hasnt_agreed = "Ann (Route 1) hasn't agreed to go ahead of a release that starts then."
 const birch_is_changed = "A release that starts then also changes Birch."
 
-fn coming_dates(client: TestClient) -> List<(Int, Date)> {
-  client.send(Server.history.upcoming()).map(it => (it.number, it.starts))
-}
-
 test "a group starts ahead of a coming release once its planner agrees" with scenarios {
   play(() => {
     office = open_with_birch_released()
@@ -40,7 +36,7 @@ test "a group starts ahead of a coming release once its planner agrees" with sce
     expect group.hold is none and group.may_start_within?.first == march(2)
 
     release(office.director, "1", march(3))
-    expect coming_dates(office.bo) == [(2, march(3)), (1, april(5))]
+    expect dates(office.bo) == [april(5), march(3)]
     expect summaries(office.bo, "1") == [
       "Alder, Birch, Cedar: 9 riders",
       "Alder, Birch, Gum added, Cedar: 12 riders",
@@ -115,7 +111,7 @@ test "an agreement covers the releases that it did, wherever their dates move" w
     expect sheet_of(office.bo, "1").agreement?.before == april(26)
     expect_held(office, "1", march(22), ann_hasnt_agreed)
     release(office.director, "1", march(29))
-    expect coming_dates(office.bo) == [(1, march(22)), (3, march(29)), (2, april(26))]
+    expect dates(office.bo) == [march(22), april(26), march(29)]
   })
 }
 
@@ -216,8 +212,7 @@ test "the dialog refuses an earlier date with the reason, until the planner agre
     office = open_with_birch_released()
     add_gum(office.ann)
     mark_ready(office.ann, "1")
-    tab = open(office.director, "/")
-    tab.click("Release Route 1")
+    tab = open_release_dialog(office.director, "Route 1")
     expect tab.value("Starting date") == "2027-04-05"
     tab.type("Starting date", "2027-03-03")
     tab.click("Release group")
@@ -235,8 +230,7 @@ test "an agreement that's dropped stops a release whose dialog is open" with sce
     office = open_with_birch_released()
     add_gum(office.ann)
     agree(office.ann, "1", april(5))
-    tab = open(office.director, "/")
-    tab.click("Release Route 1")
+    tab = open_release_dialog(office.director, "Route 1")
     expect tab.value("Starting date") == "2027-03-08"
     expect tab.has_text(css("dialog"), "The earliest possible is Tue, Mar 2.")
     tab.type("Starting date", "2027-03-03")
@@ -244,7 +238,7 @@ test "an agreement that's dropped stops a release whose dialog is open" with sce
     wait(each(0s, 2s))
     tab.click("Release group")
     expect tab.has_text(css("dialog"), "Choose April 5, 2027 or later. {ann_hasnt_agreed}")
-    expect coming_dates(office.bo) == [(1, april(5))] and group_of(office.bo, "1").is_ready
+    expect dates(office.bo) == [april(5)] and group_of(office.bo, "1").is_ready
 
     agree(office.ann, "1", april(5))
     move_stop(office.cy, "Elm", from: "3", to: "1")

@@ -4,12 +4,12 @@ import test_tabs { BrowserTab, css, wait }
 import server/scenarios
 import ./bus_routes { RouteDetails }
 import ./helpers {
-  Office, april, march, mark_all_ready, move_stop, open, open_sheet, release, withdraw,
+  Office, april, choose_move, dates, march, mark_all_ready, mark_and_release, move_day, move_stop,
+  open, open_sheet, withdraw,
 }
 import ./main { play }
 import ./board
 import ./offices { open_office, open_term, release_fir }
-import ./release_days { about_to_move, dates, move_day }
 
 type Press = mark_ready | agree | drop_agreement | take_back | release
 
@@ -40,8 +40,7 @@ fn change_route_2(office: Office, meanwhile: Meanwhile) {
     :amended => move_stop(office.ann, "Alder", from: "1", to: "3")
     :withdrawn => withdraw(office.ann, "1", "Alder")
     :replaced => {
-      mark_all_ready(office)
-      release(office.director, "2", march(2))
+      mark_and_release(office, "2", march(2))
       move_stop(office.ann, "Beech", from: "1", to: "2")
     }
     :renumbered => office.edit_route("2", it => RouteDetails { ..it, number: "2A" })
@@ -58,8 +57,7 @@ test "a press that arrives after its subject has changed does nothing, and says 
     office = open_office()
     if press is :agree | :drop_agreement {
       helpers.add_stop(office.bo, "2", "Ivy")
-      mark_all_ready(office)
-      release(office.director, "2", march(2))
+      mark_and_release(office, "2", march(2))
     }
 
     for name in ["Alder", "Birch"] { move_stop(office.ann, name, from: "1", to: "2") }
@@ -86,7 +84,8 @@ test "a press that arrives after its day's releases have changed moves none, and
   change = each(DayChange.all)
   play(() => {
     office = open_term()
-    tab = about_to_move(office.director)
+    tab = open(office.director, "/releases")
+    choose_move(tab, 2, april(19), is_whole_day: true)
     tab.set_network(:late_request(20s))
     tab.click("Save date")
     if change is :released { release_fir(office, april(5)) }

@@ -11,7 +11,7 @@ import ./bus_routes { RouteDetails }
 import ./changes { StopDetails, StopVersion }
 import ./district { PersonName, PlaceName, Reason, Riders, RouteNumber }
 import ./editions { Edition, Line }
-import ./helpers { Office, agree, march, move_date, release, rename }
+import ./helpers { Office, agree, alter, march, move_date, move_day, release, rename }
 import ./history { ShownRelease }
 import ./labels { EffectLabel, RouteLabel, StopLabel }
 import ./main { play }

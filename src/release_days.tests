@@ -4,22 +4,13 @@ import ./account { signed_in }
 import ./bus_routes { RouteDetails }
 import ./district { RouteNumber }
 import ./helpers {
-  agree, april, is_ready, march, mark_and_release, move_date, open, open_sheet, release, retime,
-  seen_day, sheet_of,
+  agree, april, choose_move, dates, is_ready, march, mark_and_release, move_date, move_day, open,
+  open_move_dialog, open_sheet, release, retime, seen_day, sheet_of,
 }
 import ./main { play }
 import ./offices { add_gum, open_term, release_fir }
 import ./people { id_of, invited }
 import ./stops
-
-pub fn move_day(director: TestClient, from: Date, to: Date) -> Int {
-  director.send(Server.release_days.move_all(seen_day(director, from), to))
-}
-
-// The date of each release on the list's first page, oldest first.
-pub fn dates(client: TestClient) -> List<Date> {
-  client.send(Server.history.list(none)).releases.map(it => it.starts).reversed()
-}
 
 // The dates of `open_term`, with its first three releases on this day.
 fn three_on(day: Date) -> List<Date> { [day, day, day, april(12)] }
@@ -149,17 +140,10 @@ test "a release that went ahead of a day stays ahead, even once they've moved to
 
 const all_three = "Move all 3 releases that start on Mon, Apr 5"
 
-fn open_dialog(director: TestClient, number: Int) -> BrowserTab {
-  tab = open(director, "/releases")
-  tab.click("Move the date of release {number}")
-  tab
-}
-
 // The dialog of Elm's release, with all three chosen and April 19 picked.
-pub fn about_to_move(director: TestClient) -> BrowserTab {
-  tab = open_dialog(director, 2)
-  tab.click(all_three)
-  tab.type("Starting date", "2027-04-19")
+fn about_to_move(director: TestClient) -> BrowserTab {
+  tab = open(director, "/releases")
+  choose_move(tab, 2, april(19), is_whole_day: true)
   tab
 }
 
@@ -168,7 +152,8 @@ fn listed(tab: BrowserTab) -> List<Text> { tab.texts(css("dialog li")) }
 test "the dialog offers a day's releases, lists them and moves them" with scenarios, test_tabs {
   play(() => {
     office = open_term()
-    tab = open_dialog(office.director, 2)
+    tab = open(office.director, "/releases")
+    open_move_dialog(tab, 2)
     expect not tab.is_checked(all_three) and listed(tab) == []
     tab.click(all_three)
     expect listed(tab) == ["Routes 1 and 2", "Route 3", "Route 1"]
@@ -191,7 +176,7 @@ test "the choice starts switched off each time that the dialog opens" with scena
   play(() => {
     tab = about_to_move(open_term().director)
     if each(false, true) { tab.reload() } else { tab.click("Cancel") }
-    if tab.count(css("dialog")) == 0 { tab.click("Move the date of release 2") }
+    if tab.count(css("dialog")) == 0 { open_move_dialog(tab, 2) }
     expect not tab.is_checked(all_three) and listed(tab) == []
   })
 }
@@ -202,7 +187,8 @@ test "the dialog gives a whole day its own limits, and says why it refuses a dat
   play(() => {
     office = open_term()
     release_fir(office, april(26))
-    tab = open_dialog(office.director, 1)
+    tab = open(office.director, "/releases")
+    open_move_dialog(tab, 1)
     expect tab.attribute("Starting date", "max") == "2027-04-05"
     tab.click(all_three)
     for (typed, reason) in [
@@ -223,7 +209,8 @@ test "the dialog gives a whole day its own limits, and says why it refuses a dat
 test "saving the date that a day already has says that nothing moved" with scenarios, test_tabs {
   play(() => {
     office = open_term()
-    tab = open_dialog(office.director, 3)
+    tab = open(office.director, "/releases")
+    open_move_dialog(tab, 3)
     expect tab.has_text(css("dialog"), "The earliest possible is Mon, Apr 5.")
     tab.click(all_three)
     expect tab.has_text(css("dialog"), "The earliest possible is Tue, Mar 2.")
@@ -237,12 +224,13 @@ test "a release that's alone has no such choice, and one that isn't can still mo
     with scenarios, test_tabs {
   play(() => {
     office = open_term()
-    tab = open_dialog(office.director, 4)
+    tab = open(office.director, "/releases")
+    open_move_dialog(tab, 4)
     expect tab.count(css("dialog [type=checkbox]")) == 0
     tab.click("Cancel")
     expect move_day(office.director, april(5), april(12)) == 3
     wait(2s)
-    tab.click("Move the date of release 4")
+    open_move_dialog(tab, 4)
     for _ in 0..each(0, 2) { tab.click("Move all 4 releases that start on Mon, Apr 12") }
     expect not tab.is_checked("Move all 4 releases that start on Mon, Apr 12")
     tab.type("Starting date", "2027-04-26")
@@ -298,7 +286,8 @@ test "a release that came before the day was chosen doesn't stop the press"
     with scenarios, test_tabs {
   play(() => {
     office = open_term()
-    tab = open_dialog(office.director, 2)
+    tab = open(office.director, "/releases")
+    open_move_dialog(tab, 2)
     release_fir(office, april(5))
     wait(2s)
     tab.click("Move all 4 releases that start on Mon, Apr 5")
@@ -341,7 +330,8 @@ test "the dialog lists and moves the releases on every page" with scenarios, tes
       mark_and_release(office, number, april(5))
     }
 
-    tab = open_dialog(office.director, 26)
+    tab = open(office.director, "/releases")
+    open_move_dialog(tab, 26)
     tab.click("Move all 25 releases that start on Mon, Apr 5")
     expect listed(tab) == ["Routes 1 and 2", "Route 3", "Route 1"] + more.map(it => "Route {it}")
     tab.type("Starting date", "2027-04-19")

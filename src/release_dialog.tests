@@ -1,22 +1,15 @@
 // A group is released only on what its dialog showed, whatever happens while that's open.
-import test_tabs { BrowserTab, css, wait }
+import test_tabs { css, wait }
 import time { Date }
 import server/scenarios { move_clock }
 import ./bus_routes { RouteDetails }
 import ./helpers {
-  Office, agree, april, drop_agreement, group_of, march, mark_ready, may, move_date, open, retime,
-  take_back,
+  Office, agree, april, dates, drop_agreement, group_of, march, mark_ready, may, move_date,
+  open_release_dialog, preview_lines, retime, take_back,
 }
 import ./main { play }
 import ./offices { add_gum, open_with_birch_released }
 import ./people { invited }
-import ./release_days { dates }
-
-fn open_dialog(office: Office, number: Str) -> BrowserTab {
-  tab = open(office.director, "/")
-  tab.click("Release Route {number}")
-  tab
-}
 
 fn with_gum_ready(is_agreed: Bool) -> Office {
   office = open_with_birch_released()
@@ -34,7 +27,7 @@ test "a suggested date stays when an agreement is dropped, until the dialog is o
     with scenarios, test_tabs {
   play(() => {
     office = with_gum_ready(true)
-    tab = open_dialog(office, "1")
+    tab = open_release_dialog(office.director, "Route 1")
     expect tab.value("Starting date") == "2027-03-08"
     drop_agreement(office.ann, "1")
     wait(1m)
@@ -56,7 +49,7 @@ test "a suggested date stays when a planner agrees, or another release moves"
   agrees = each(true, false)
   play(() => {
     office = with_gum_ready(false)
-    tab = open_dialog(office, "1")
+    tab = open_release_dialog(office.director, "Route 1")
     expect tab.value("Starting date") == "2027-04-05"
     if agrees { agree(office.ann, "1", april(5)) } else { move_date(office.director, 1, may(3)) }
     wait(1m)
@@ -73,7 +66,7 @@ test "a suggested date stays at midnight, and is then refused" with scenarios, t
     retime(office.cy, "3", "Fir", 27)
     mark_ready(office.cy, "3")
     go_to_five_before_march_8()
-    tab = open_dialog(office, "3")
+    tab = open_release_dialog(office.director, "Route 3")
     expect tab.value("Starting date") == "2027-03-08"
     wait(10m)
     expect tab.has_text(css("dialog"), "The earliest possible is Tue, Mar 9.")
@@ -108,7 +101,7 @@ test "a group is released for the date that the director read, or they're told w
   play(() => {
     office = with_gum_ready(is_agreed)
     go_to_five_before_march_8()
-    tab = open_dialog(office, "1")
+    tab = open_release_dialog(office.director, "Route 1")
     if is_typed { tab.type("Starting date", "2027-04-12") }
     chosen = Date.parse(tab.value("Starting date")) else panic("a date is suggested")
     shift_earliest_date(office, shift)
@@ -132,15 +125,13 @@ test "a group is released for the date that the director read, or they're told w
 
 // ## What it goes ahead of, and its warnings
 
-fn preview_lines(tab: BrowserTab) -> List<Text> { tab.texts(css(".preview li")) }
-
 test "a late press is refused if the group would now go ahead of a release that wasn't shown"
     with scenarios, test_tabs {
   moved_to = each(april(19), april(6))
   play(() => {
     office = with_gum_ready(true)
     (di, _) = invited("Di", :director)
-    tab = open_dialog(office, "1")
+    tab = open_release_dialog(office.director, "Route 1")
     tab.type("Starting date", "2027-04-12")
     expect preview_lines(tab) == []
     tab.set_network(:late_request(20s))
@@ -173,7 +164,7 @@ test "the first press releases a group just if a new dialog would show the same 
   play(() => {
     office = with_gum_ready(true)
     (di, _) = invited("Di", :director)
-    tab = open_dialog(office, "1")
+    tab = open_release_dialog(office.director, "Route 1")
     tab.type("Starting date", "{chosen}")
     shown = preview_lines(tab)
     if heard is :too_late {
@@ -184,8 +175,7 @@ test "the first press releases a group just if a new dialog would show the same 
     // A new name for a route outside the group changes neither the releases nor the warnings.
     move_date(di, 1, moved_to)
     office.edit_route("2", it => RouteDetails { ..it, name: "Lakeside" })
-    other_tab = open(di, "/")
-    other_tab.click("Release Route 1")
+    other_tab = open_release_dialog(di, "Route 1")
     other_tab.type("Starting date", "{chosen}")
     current = preview_lines(other_tab)
     tab.set_network(:ok)
@@ -206,7 +196,7 @@ test "a date that's only allowed by the time that its press arrives isn't releas
     with scenarios, test_tabs {
   play(() => {
     office = with_gum_ready(each(false, true))
-    tab = open_dialog(office, "1")
+    tab = open_release_dialog(office.director, "Route 1")
     tab.type("Starting date", "2027-03-08")
     drop_agreement(office.ann, "1")
     wait(5s)
@@ -226,7 +216,7 @@ test "a date that's only allowed by the time that its press arrives isn't releas
 test "a change to one date's preview doesn't stop a press for another" with scenarios, test_tabs {
   play(() => {
     office = with_gum_ready(true)
-    tab = open_dialog(office, "1")
+    tab = open_release_dialog(office.director, "Route 1")
     if each(true, false) {
       drop_agreement(office.ann, "1")
     } else {
@@ -243,7 +233,7 @@ test "a change to one date's preview doesn't stop a press for another" with scen
 test "a change to both the group and its warnings stops only one press" with scenarios, test_tabs {
   play(() => {
     office = with_gum_ready(true)
-    tab = open_dialog(office, "1")
+    tab = open_release_dialog(office.director, "Route 1")
     office.edit_route("1", it => RouteDetails { ..it, seats: 9 })
     agree(office.ann, "1", april(5))
     move_date(office.director, 1, april(6))

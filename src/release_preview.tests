@@ -1,18 +1,17 @@
 import calls { Seen }
-import test_tabs { BrowserTab, css }
+import test_tabs { css }
 import zone
 import server/scenarios
 import ./bus_routes { RouteDetails }
 import ./changes { StopDetails }
 import ./district { Seats }
 import ./helpers {
-  Office, add_stop, agree, april, line_of, march, mark_ready, move_stop, open, release, sheet_of,
-  stop_at,
+  Office, add_stop, agree, april, choose_move, close, dates, march, mark_ready, move_stop, open,
+  open_release_dialog, preview_lines, release, sheet_of, stop_at,
 }
 import ./main { play }
 import ./offices { add_gum, open_with_birch_released, release_fir, with_cedar_released }
 import ./people { id_of }
-import ./release_days { dates }
 import ./sheets { Sheet }
 import ./releases
 
@@ -22,15 +21,14 @@ test "the dialog lists what a date goes ahead of, and warns of an overfull bus"
     office = open_with_birch_released()
     add_gum(office.ann)
     agree(office.ann, "1", april(5))
-    tab = open(office.director, "/")
-    tab.click("Release Route 1")
+    tab = open_release_dialog(office.director, "Route 1")
     tab.type("Starting date", "2027-04-04")
     expect tab.texts(css(".preview .danger")) == ["Route 1 will be 2 over its seats on Sun, Apr 4."]
     tab.type("Starting date", each("2027-04-05", "2027-03-01"))
     expect tab.count(css(".preview")) == 0
 
     tab.type("Starting date", "2027-03-03")
-    expect tab.texts(css(".preview li")) == [
+    expect preview_lines(tab) == [
       "This goes ahead of the release of Routes 1 and 2 on Mon, Apr 5.",
       "Route 1 will be 2 over its seats from Wed, Mar 3 to Sun, Apr 4.",
     ]
@@ -48,9 +46,8 @@ test "each overfull sheet of the group's routes has its own warning" with scenar
     move_stop(office.cy, "Elm", from: "3", to: "1")
     mark_ready(office.cy, "3")
     agree(office.ann, "1", april(5))
-    tab = open(office.director, "/")
-    tab.click("Release Routes 1 and 3")
-    expect tab.texts(css(".preview li")) == [
+    tab = open_release_dialog(office.director, "Routes 1 and 3")
+    expect preview_lines(tab) == [
       "This goes ahead of the release of Routes 1 and 2 on Mon, Apr 5.",
       "This goes ahead of the release of Route 1 on Mon, May 3.",
       "Route 1 will be 5 over its seats from Mon, Mar 8 to Sun, Apr 4.",
@@ -59,7 +56,7 @@ test "each overfull sheet of the group's routes has its own warning" with scenar
     ]
 
     tab.type("Starting date", "2027-05-03")
-    expect tab.texts(css(".preview li")) == ["Route 1 will be 1 over its seats from Mon, May 3 on."]
+    expect preview_lines(tab) == ["Route 1 will be 1 over its seats from Mon, May 3 on."]
   })
 }
 
@@ -98,7 +95,7 @@ fn with_a_full_bus() -> Office {
   add_stop(cy, "4", "Ivy")
   mark_ready(cy, "4")
   release(director, "4", april(12))
-  cy.send(Server.changes.close_stop(Seen.of(line_of(cy, "4", "Juniper").version), ""))
+  close(cy, "4", "Juniper")
   mark_ready(cy, "4")
   release(director, "4", april(12))
   cy.send(Server.changes.add_stop(StopDetails { ..stop_at(cy, "4", "Kale"), riders: 5 }, ""))
@@ -107,27 +104,20 @@ fn with_a_full_bus() -> Office {
   office
 }
 
-fn choose_date(tab: BrowserTab, number: Int, day: Date, is_whole_day: Bool = false) {
-  if tab.count(css("dialog")) > 0 { tab.click("Cancel") }
-  tab.click("Move the date of release {number}")
-  if is_whole_day { tab.click(css("dialog [type=checkbox]")) }
-  tab.type("Starting date", "{day}")
-}
-
-fn warnings(tab: BrowserTab) -> List<Text> { tab.texts(css("dialog .preview li")) }
-
 test "moving two releases of one day apart warns of the bus that it overfills, and stops nothing"
     with scenarios, test_tabs {
   set_time_limit(2m)
   play(() => {
     office = with_a_full_bus()
     tab = open(office.director, "/releases")
-    choose_date(tab, 2, april(5))
-    expect warnings(tab) == ["Route 4 will be 2 over its seats from Mon, Apr 5 to Sun, Apr 11."]
-    choose_date(tab, 3, april(19), is_whole_day: true)
-    expect warnings(tab) == []
-    choose_date(tab, 3, april(19))
-    expect warnings(tab) == ["Route 4 will be 2 over its seats from Mon, Apr 12 to Sun, Apr 18."]
+    choose_move(tab, 2, april(5))
+    expect preview_lines(tab)
+      == ["Route 4 will be 2 over its seats from Mon, Apr 5 to Sun, Apr 11."]
+    choose_move(tab, 3, april(19), is_whole_day: true)
+    expect preview_lines(tab) == []
+    choose_move(tab, 3, april(19))
+    expect preview_lines(tab)
+      == ["Route 4 will be 2 over its seats from Mon, Apr 12 to Sun, Apr 18."]
     tab.click("Save date")
     expect dates(office.cy) == [april(5), april(12), april(19), march(8)]
   })
@@ -143,16 +133,17 @@ test "putting a release back warns of a bus that stays overfull for longer"
     release_fir(office, april(5))
     tab = open(office.director, "/releases")
     for is_whole_day in [false, true] {
-      choose_date(tab, 1, april(19), is_whole_day: is_whole_day)
-      expect warnings(tab) == ["Route 1 will be 2 over its seats from Mon, Apr 5 to Sun, Apr 18."]
+      choose_move(tab, 1, april(19), is_whole_day: is_whole_day)
+      expect preview_lines(tab)
+        == ["Route 1 will be 2 over its seats from Mon, Apr 5 to Sun, Apr 18."]
       for day in [march(22), april(5)] {
         tab.type("Starting date", "{day}")
-        expect warnings(tab) == []
+        expect preview_lines(tab) == []
       }
     }
 
-    choose_date(tab, 3, april(19))
-    expect warnings(tab) == []
+    choose_move(tab, 3, april(19))
+    expect preview_lines(tab) == []
   })
 }
 
@@ -177,8 +168,8 @@ test "the dialog warns of just the overfull days that the sheets have once the d
     tab = open(office.director, "/releases")
     for to in [march(2), march(22), april(5), april(12), april(19), april(26), april(12)] {
       from = dates(office.cy)[number - 1]
-      choose_date(tab, number, to, is_whole_day: is_whole_day)
-      warned = warnings(tab)
+      choose_move(tab, number, to, is_whole_day: is_whole_day)
+      warned = preview_lines(tab)
       tab.click("Save date")
 
       // There are no such days if the date was refused.

@@ -1,8 +1,8 @@
 import test_tabs { css, wait }
 import server/scenarios { TestClient, kill, start }
 import ./helpers {
-  Office, add_stop, group_of, march, mark_all_ready, mark_ready, move_stop, open, release_call,
-  summary,
+  Office, add_stop, group_of, march, mark_all_ready, mark_and_release, mark_ready, move_stop, open,
+  open_release_dialog, release_call, summary,
 }
 import ./main { play, play_in }
 import ./board
@@ -26,8 +26,7 @@ fn pending_groups(client: TestClient) -> List<Text> {
 test "a release takes the whole group, and nothing else, and survives a restart" with scenarios {
   play(() => {
     office = office_with_chain()
-    mark_all_ready(office)
-    helpers.release(office.director, "2", march(8))
+    mark_and_release(office, "2", march(8))
     kill()
     start([])
     expect pending_groups(office.director) == ["5"]
@@ -126,8 +125,7 @@ test "days follow the server's time zone" with test_tabs, scenarios {
 test "a stop can't leave a route before it has arrived there" with scenarios {
   play(() => {
     office = office_with_chain()
-    mark_all_ready(office)
-    helpers.release(office.director, "1", march(15))
+    mark_and_release(office, "1", march(15))
     move_stop(office.bo, "Birch", from: "2", to: "4")
     mark_all_ready(office)
     expect helpers.release(office.director, "4", march(14)) fails e
@@ -167,8 +165,7 @@ test "a mark that's taken back stops a release whose dialog is open" with scenar
   play(() => {
     office = office_with_chain()
     mark_all_ready(office)
-    tab = open(office.director, "/")
-    tab.click("Release Routes 1, 2, and 3")
+    tab = open_release_dialog(office.director, "Routes 1, 2, and 3")
     helpers.take_back(office.bo, "2")
     tab.click("Release group")
     expect tab.has_text(css("dialog"), "Route 2 is still waiting for Bo to mark it ready.")

@@ -1,7 +1,6 @@
 // What happens between people: calls at the same moment.
 import calls { Edit, Seen }
 import tasks
-import time { Date }
 import server/scenarios { Reply, TestClient, anonymous }
 import ./account { signed_in }
 import ./board
@@ -9,7 +8,8 @@ import ./bus_routes { RouteDetails }
 import ./changes
 import ./district { RouteNumber }
 import ./helpers {
-  group_of, line_of, march, mark_all_ready, move_stop, release_call, sheet_of, stop_at, summaries,
+  close_call, dates, group_of, line_of, march, mark_all_ready, move_stop, release_call, sheet_of,
+  stop_at, summaries,
 }
 import ./history
 import ./main { play }
@@ -180,7 +180,7 @@ test "a group never goes ahead of a release that's moved past it at the same mom
     )
 
     expect was_released != was_moved
-    expect coming_dates(client) == if was_moved { [march(29)] } else { [march(15), march(22)] }
+    expect dates(client) == if was_moved { [march(29)] } else { [march(15), march(22)] }
   }))
 }
 
@@ -191,10 +191,6 @@ fn with_a_busy_day() -> TestClient {
   helpers.add_stop(client, "2", "Ivy")
   helpers.mark_ready(client, "2")
   client
-}
-
-fn coming_dates(client: TestClient) -> List<Date> {
-  client.send(Server.history.upcoming()).sorted_by(it => it.number).map(it => it.starts)
 }
 
 test "a release that's made as its day moves is never moved with it" with scenarios {
@@ -210,7 +206,7 @@ test "a release that's made as its day moves is never moved with it" with scenar
     )
 
     day = if was_moved { march(22) } else { march(15) }
-    expect was_released and coming_dates(client) == [day, day, march(15)]
+    expect was_released and dates(client) == [day, day, march(15)]
   }))
 }
 
@@ -224,8 +220,7 @@ test "when a day and one of its releases are moved at once, just one move is mad
       race(lead, () => is_done(client.post_call(all)), () => is_done(client.post_call(one)))
 
     expect moved_all != moved_one
-    expect coming_dates(client)
-      == if moved_all { [march(22), march(22)] } else { [march(8), march(15)] }
+    expect dates(client) == if moved_all { [march(22), march(22)] } else { [march(8), march(15)] }
   }))
 }
 
@@ -249,7 +244,7 @@ test "of a closing and an addition of one name at once, just one is recorded" wi
   lead = each(-50ms, 0ms, 50ms)
   simulate(only: [], () => play(() => {
     client = small_office()
-    closing = Server.changes.close_stop(Seen.of(line_of(client, "1", "Alder").version), "")
+    closing = close_call(client, "1", "Alder")
     adding = Server.changes.add_stop(stop_at(client, "2", "Alder"), "")
     (was_closed, was_added) =
       race(lead, () => is_done(client.post_call(closing)), () => is_done(client.post_call(adding)))

@@ -1,8 +1,6 @@
-import calls { Seen }
 import test_tabs { css, wait }
 import server/scenarios { TestClient }
-import ./changes
-import ./helpers { add_stop, line_of, march, mark_all_ready, move_stop, open, release }
+import ./helpers { add_stop, close, march, mark_and_release, move_stop, open }
 import ./main { play }
 import ./offices { open_office }
 
@@ -11,8 +9,7 @@ test "a stop is found with today's route, and each change to come" with scenario
     office = open_office()
     for (from, to) in [("1", "2"), ("2", "3")] {
       move_stop(office.bo, "Birch", from: from, to: to)
-      mark_all_ready(office)
-      release(office.director, to, march(2))
+      mark_and_release(office, to, march(2))
     }
 
     move_stop(office.cy, "Birch", from: "3", to: "5")
@@ -32,9 +29,8 @@ test "a stop is listed before it opens, and until it closes" with scenarios, tes
   play(() => {
     office = open_office()
     add_stop(office.ann, "4", "Ivy")
-    office.ann.send(Server.changes.close_stop(Seen.of(line_of(office.ann, "4", "Gum").version), ""))
-    mark_all_ready(office)
-    release(office.director, "4", march(2))
+    close(office.ann, "4", "Gum")
+    mark_and_release(office, "4", march(2))
     tab = open(office.ann, "/stops")
     expect tab.texts(css(".coming a")) == ["Closes", "Opens on Route 4"]
     expect tab.is_visible("Not open yet")
@@ -60,8 +56,7 @@ test "a stop's pending change doesn't hide its released one from the filter"
   play(() => {
     office = open_office()
     for name in ["Alder", "Birch"] { move_stop(office.ann, name, from: "1", to: "2") }
-    mark_all_ready(office)
-    release(office.director, "1", march(8))
+    mark_and_release(office, "1", march(8))
     move_stop(office.bo, "Birch", from: "2", to: "3")
     expect filtered_by(office.cy, "Released change") == ["Alder", "Birch"]
   })
@@ -76,8 +71,7 @@ test "each choice of the filter finds a stop just when it has that kind of chang
     // Ivy and Juniper are so that the filter always has each choice.
     add_stop(office.cy, "3", "Ivy")
     if is_released { move_stop(office.ann, "Birch", from: "1", to: "3") }
-    mark_all_ready(office)
-    release(office.director, "3", march(8))
+    mark_and_release(office, "3", march(8))
     add_stop(office.cy, "5", "Juniper")
     if is_pending {
       move_stop(office.ann, "Birch", from: if is_released { "3" } else { "1" }, to: "4")
