@@ -4,7 +4,7 @@ import server/scenarios { kill, start }
 import ./bus_routes { RouteDetails }
 import ./helpers {
   add_stop, agree, april, choose_move, dates, march, mark_all_ready, mark_and_release, mark_ready,
-  move_date, move_stop, open, open_release_dialog, release, rename, route_id,
+  move_date, move_stop, open, release, rename, route_id,
 }
 import ./main { play }
 import ./offices { open_office, open_two_routes, with_birch_moving_twice, with_gum_ahead }
@@ -132,30 +132,6 @@ test "a release names just those whose agreement it took" with scenarios {
     newest = copy office.cy.send(Server.history.list(none)).releases[0]
     expect newest.sign_offs.filter(it => it.agreed).map(it => it.planner).join(", ") == agreed
     expect newest.passed.is_empty() == agreed.is_empty()
-  })
-}
-
-test "the date that's suggested waits for an earlier release of the same route"
-    with scenarios, test_tabs {
-  play(() => {
-    office = with_birch_moving_twice()
-    add_stop(office.cy, "3", "Ivy")
-    mark_all_ready(office)
-    tab = open_release_dialog(office.director, "Route 3")
-    expect tab.value("Starting date") == "2027-03-15"
-    expect tab.has_text(css("dialog"), "The earliest possible is Mon, Mar 15.")
-  })
-}
-
-test "the date that's suggested is allowed, even if no Monday is" with scenarios, test_tabs {
-  play(() => {
-    office = open_office()
-    add_stop(office.cy, "3", "Ivy")
-    mark_and_release(office, "3", march(366))
-    add_stop(office.cy, "3", "Juniper")
-    mark_all_ready(office)
-    tab = open_release_dialog(office.director, "Route 3")
-    expect tab.value("Starting date") == "2028-02-29"
   })
 }
 

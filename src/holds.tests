@@ -1,6 +1,6 @@
 import calls { Seen }
 import test_tabs { css, wait }
-import server/scenarios { TestClient, kill, move_clock, start }
+import server/scenarios { kill, move_clock, start }
 import ./helpers {
   Office, agree, april, choices_of, dates, drop_agreement, group_of, march, mark_all_ready,
   mark_ready, may, move_date, move_stop, open, open_release_dialog, release, retime, sheet_of,

@@ -91,6 +91,9 @@ pub fn open_term() -> Office {
   office
 }
 
+// The dates of `open_term`, with its first three releases on this day.
+pub fn three_on(day: Date) -> List<Date> { [day, day, day, april(12)] }
+
 // Gum's three riders overfill Route 1 until Birch leaves it.
 pub fn add_gum(ann: TestClient) {
   details = StopDetails { ..stop_at(ann, "1", "Gum"), time: past_seven(15), riders: 3 }

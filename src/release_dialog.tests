@@ -4,11 +4,12 @@ import time { Date }
 import server/scenarios { move_clock }
 import ./bus_routes { RouteDetails }
 import ./helpers {
-  Office, agree, april, dates, drop_agreement, group_of, march, mark_ready, may, move_date,
-  open_release_dialog, preview_lines, retime, take_back,
+  Office, add_stop, agree, april, dates, drop_agreement, group_of, march, mark_all_ready,
+  mark_and_release, mark_ready, may, move_date, open_release_dialog, preview_lines, retime,
+  take_back,
 }
 import ./main { play }
-import ./offices { add_gum, open_with_birch_released }
+import ./offices { add_gum, open_office, open_with_birch_released, with_birch_moving_twice }
 import ./people { invited }
 
 fn with_gum_ready(is_agreed: Bool) -> Office {
@@ -22,6 +23,30 @@ fn with_gum_ready(is_agreed: Bool) -> Office {
 fn go_to_five_before_march_8() { move_clock(24h * 6 + 14h + 55m) }
 
 // ## Its date
+
+test "the date that's suggested waits for an earlier release of the same route"
+    with scenarios, test_tabs {
+  play(() => {
+    office = with_birch_moving_twice()
+    add_stop(office.cy, "3", "Ivy")
+    mark_all_ready(office)
+    tab = open_release_dialog(office.director, "Route 3")
+    expect tab.value("Starting date") == "2027-03-15"
+    expect tab.has_text(css("dialog"), "The earliest possible is Mon, Mar 15.")
+  })
+}
+
+test "the date that's suggested is allowed, even if no Monday is" with scenarios, test_tabs {
+  play(() => {
+    office = open_office()
+    add_stop(office.cy, "3", "Ivy")
+    mark_and_release(office, "3", march(366))
+    add_stop(office.cy, "3", "Juniper")
+    mark_all_ready(office)
+    tab = open_release_dialog(office.director, "Route 3")
+    expect tab.value("Starting date") == "2028-02-29"
+  })
+}
 
 test "a suggested date stays when an agreement is dropped, until the dialog is opened again"
     with scenarios, test_tabs {

@@ -1,4 +1,4 @@
-// What happens between people: calls at the same moment.
+// Races between people, whose calls arrive at the same moment.
 import calls { Edit, Seen }
 import tasks
 import server/scenarios { Reply, TestClient, anonymous }
