@@ -3,11 +3,12 @@ import time
 import server/scenarios { TestClient, move_clock }
 import ./account { signed_in }
 import ./bus_routes { RouteDetails }
+import ./district { RouteNumber }
 import ./helpers {
   Office, add_stop, alter, close, mark_ready, move_stop, open, open_sheet, stop_at, withdraw,
 }
 import ./main { play }
-import ./offices { open_office, open_two_routes }
+import ./offices { open_office, open_two_routes, open_with_birch_released }
 import ./people { id_of }
 import ./reminders
 
@@ -159,6 +160,28 @@ test "each change is put in words, and drawn between its routes" with scenarios,
         expect (tab.attribute(cell, "class") else "").contains(shape)
       }
     }
+  })
+}
+
+test "a group of more than ten routes has its changes in words, and no diagram"
+    with scenarios, test_tabs {
+  play(() => {
+    office = open_with_birch_released()
+    for n in 4..=14 {
+      office.add_route(RouteNumber("{n}"), id_of(office.cy), "7:00, Stop {n}, 1")
+    }
+
+    for n in 4..=12 { move_stop(office.cy, "Stop {n}", from: "{n}", to: "{n + 1}") }
+    sentences = List.filled_by(10, i => "Stop {i + 4} moves from Route {i + 4} to Route {i + 5}")
+    tab = open(office.director, "/")
+    expect tab.texts(css(".group h2")) == ["Routes 4, 5, 6, 7, 8, 9, 10, 11, 12, and 13"]
+    expect tab.count(css(".change-map .lane")) == 9 * 10
+    expect tab.texts(css(".sentence")) == sentences[..9]
+
+    move_stop(office.cy, "Stop 13", from: "13", to: "14")
+    wait(2s)
+    expect tab.count(css(".group")) == 1 and tab.count(css(".change-map .lanes")) == 0
+    expect tab.texts(css(".sentence")) == sentences
   })
 }
 

@@ -4,10 +4,13 @@ import server/scenarios { kill, start }
 import ./bus_routes { RouteDetails }
 import ./helpers {
   add_stop, agree, april, choose_move, dates, march, mark_all_ready, mark_and_release, mark_ready,
-  move_date, move_stop, open, release, rename, route_id,
+  may, move_date, move_stop, open, open_sheet, release, rename, route_id,
 }
 import ./main { play }
-import ./offices { open_office, open_two_routes, with_birch_moving_twice, with_gum_ahead }
+import ./offices {
+  add_gum, open_office, open_two_routes, with_birch_moving_twice, with_cedar_released,
+  with_gum_ahead,
+}
 import ./people { id_of }
 import ./releases
 
@@ -114,6 +117,26 @@ test "a release that went ahead says so, and who agreed" with scenarios, test_ta
     expect tab.is_visible(
       "Marked ready by Ann (1) and Bo (2). Released by Director on Mar 1, 2027."
     )
+  })
+}
+
+test "the releases that were passed are given by the dates that they have now, each date once"
+    with scenarios, test_tabs {
+  play(() => {
+    office = with_cedar_released()
+    add_gum(office.ann)
+    agree(office.ann, "1", april(5))
+    release(office.director, "1", march(8))
+    tab = open(office.cy, "/releases")
+    expect tab.texts(css(".went-ahead"))
+      == ["Went ahead of the releases for Apr 5, 2027 and May 3, 2027, as Ann (1) agreed."]
+
+    move_date(office.director, 1, may(3))
+    tab.reload()
+    expect tab.texts(css(".went-ahead"))
+      == ["Went ahead of the releases for May 3, 2027, as Ann (1) agreed."]
+    expect open_sheet(office.ann, "1").texts(css("[role=tab]"))
+      == ["Today", "From Mon, Mar 8", "From Mon, May 3"]
   })
 }
 

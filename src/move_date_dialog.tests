@@ -151,6 +151,25 @@ test "a press is refused if the day has changed, even if the dialog's own releas
   })
 }
 
+test "a day that's left with one release is still moved as a day" with scenarios, test_tabs {
+  play(() => {
+    office = open_with_birch_released()
+    release_fir(office, april(5))
+    tab = open(office.director, "/releases")
+    choose_move(tab, 1, april(19), is_whole_day: true)
+    move_date(invited("Di", :director).0, 2, april(12))
+    wait(1m)
+    expect tab.is_checked("Move the one release that starts on Mon, Apr 5")
+    tab.click("Save date")
+    expect tab.has_text(css("dialog"), "has changed since")
+    expect dates(office.ann) == [april(5), april(12)]
+
+    tab.click("Save date")
+    expect tab.is_visible("1 release moved to Monday, April 19, 2027.")
+    expect dates(office.ann) == [april(19), april(12)]
+  })
+}
+
 test "a day that someone else has moved isn't followed to its new date" with scenarios, test_tabs {
   play(() => {
     office = open_term()

@@ -1,10 +1,11 @@
 import server/scenarios { kill, move_clock, start }
 import ./account { signed_in }
 import ./helpers {
-  agree, april, dates, is_ready, march, move_date, move_day, release, seen_day, sheet_of,
+  agree, april, dates, is_ready, march, mark_and_release, move_date, move_day, release, retime,
+  seen_day, sheet_of,
 }
 import ./main { play }
-import ./offices { add_gum, open_term, release_fir, three_on }
+import ./offices { add_gum, open_term, open_with_birch_released, release_fir, three_on }
 import ./people { invited }
 import ./stops
 
@@ -108,6 +109,24 @@ test "a day may reach a later release of one of its routes, but not pass it" wit
     expect dates(office.ann) == three_on(april(5)) + [april(12)]
     expect move_day(office.director, april(5), april(12)) == 3
     expect move_day(office.director, april(12), april(19)) == 5
+  })
+}
+
+test "a refusal names each route that's in the way, and none if only the year is" with scenarios {
+  play(() => {
+    office = open_with_birch_released()
+    release_fir(office, april(5))
+    retime(office.ann, "1", "Alder", 2)
+    mark_and_release(office, "1", april(12))
+    retime(office.cy, "3", "Elm", 17)
+    mark_and_release(office, "3", april(12))
+    expect move_day(office.director, april(5), april(13)) fails e
+      and e.message
+        == "Choose April 12, 2027 or earlier. A later release of Route 1 and Route 3 starts then."
+    expect move_date(office.director, 3, march(367)) fails e
+      and e.message == "Choose February 29, 2028 or earlier."
+    move_date(office.director, 3, march(366))
+    expect dates(office.ann) == [april(5), april(5), march(366), april(12)]
   })
 }
 

@@ -134,6 +134,24 @@ test "Mark ready is refused once if a change has just cleared the mark" with sce
   })
 }
 
+test "Mark ready is refused once if the changes were replaced, even with none in between"
+    with scenarios, test_tabs {
+  play(() => {
+    office = open_office()
+    move_stop(office.bo, "Cedar", from: "2", to: "1")
+    tab = open_sheet(office.ann, "1")
+    withdraw(office.bo, "2", "Cedar")
+    wait(2s)
+    expect tab.texts(css(".review h2")) == ["No pending changes"]
+    move_stop(office.bo, "Dogwood", from: "2", to: "1")
+    wait(2s)
+    tab.click("Mark ready")
+    expect tab.has_text(css("body"), "has changed since") and not is_ready(office.ann, "1")
+    tab.click("Mark ready")
+    expect is_ready(office.ann, "1")
+  })
+}
+
 test "from another tab, one press shows the revised sheet, and another marks it ready"
     with scenarios, test_tabs {
   play(() => {

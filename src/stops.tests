@@ -1,8 +1,10 @@
 import test_tabs { css, wait }
 import server/scenarios { TestClient }
-import ./helpers { add_stop, close, march, mark_and_release, move_stop, open }
+import ./helpers {
+  add_stop, alter, april, close, march, mark_and_release, move_stop, open, stop_at,
+}
 import ./main { play }
-import ./offices { open_office }
+import ./offices { open_office, open_with_birch_released }
 
 test "a stop is found with today's route, and each change to come" with scenarios, test_tabs {
   play(() => {
@@ -40,6 +42,25 @@ test "a stop is listed before it opens, and until it closes" with scenarios, tes
     expect tab.texts(css("tbody strong"))
       == ["Alder", "Beech", "Birch", "Cedar", "Dogwood", "Elm", "Fir", "Hazel", "Ivy"]
     expect tab.count(css(".coming li")) == 0 and not tab.is_visible("Not open yet")
+  })
+}
+
+test "a stop that has yet to open is listed once, by the name that it will open with"
+    with scenarios, test_tabs {
+  play(() => {
+    office = open_with_birch_released()
+    add_stop(office.cy, "3", "Ivy")
+    mark_and_release(office, "3", april(5))
+    alter(office.cy, "3", "Ivy", stop_at(office.cy, "3", "Iris"))
+    tab = open(office.ann, "/stops")
+    expect tab.texts(css("tbody strong"))
+      == ["Alder", "Birch", "Cedar", "Dogwood", "Elm", "Fir", "Ivy"]
+
+    tab.type(css("input[type=search]"), "ivy")
+    wait(1s)
+    expect tab.texts(css("tbody td"))[..2] == ["Ivy", "Not open yet"]
+    expect tab.texts(css(".coming .badge")) == ["Mon, Apr 5", "Pending"]
+    expect tab.texts(css(".coming a")) == ["Opens on Route 3", "was “Ivy”"]
   })
 }
 
