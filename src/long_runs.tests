@@ -1,33 +1,28 @@
 // Long random runs of every kind of work, by people who may do it and people who may not. After
-// each step, the server's answer and all that it shows are compared with the plain model's.
+// each step, the server's answer is compared with the plain model's, and long_run_checks.tests
+// compares all that it shows.
 import calls { Edit, Seen }
 import random
-import time { Date, TimeOfDay }
+import time { TimeOfDay }
 import server/scenarios { TestClient, kill, move_clock, start }
 import ./account { signed_in }
 import ./agreements { AgreementVersion }
-import ./board { Group, Holdup }
 import ./bus_routes { RouteDetails }
 import ./changes { StopDetails, StopVersion }
 import ./district { PersonName, PlaceName, Reason, Riders, RouteNumber }
-import ./editions { Edition, Line }
-import ./helpers { Office, agree, alter, march, move_date, move_day, release, rename }
-import ./history { ShownRelease }
-import ./labels { EffectLabel, RouteLabel, StopLabel }
+import ./helpers { Office, march }
+import ./long_run_checks { check_move_preview, check_preview, check_screens }
 import ./main { play }
-import ./model { Bus, Model, Place, Revision, Who, routes_in }
+import ./model { Bus, Model, Place, Who, routes_in }
 import ./offices { open_office }
 import ./people { id_of }
 import ./release_days
-import ./release_preview { Moving }
 import ./releases
 import ./reminders
 import ./reviews
 import ./sheets { Sheet }
-import ./stops
-import ./words
 
-type Work =
+pub type Work =
   | add
   | move
   | adjust
@@ -49,7 +44,7 @@ type Work =
   | retitle
   | retire
 
-data Run {
+pub data Run {
   office: Office,
   model: Model,
   rng: random.Rng,
@@ -81,11 +76,11 @@ fn Run.client(self, who: Who) -> TestClient {
   }
 }
 
-fn Run.id(self, route: Int) -> Text { @route_ids[route - 1] }
+pub fn Run.id(self, route: Int) -> Text { @route_ids[route - 1] }
 
 fn Run.sheet(self, route: Int) -> Sheet { @office.director.send(Server.sheets.sheet(@id(route))) }
 
-fn Run.planners_sheet(self, route: Int) -> Sheet {
+pub fn Run.planners_sheet(self, route: Int) -> Sheet {
   @client(@model.bus(route).planner).send(Server.sheets.sheet(@id(route)))
 }
 
@@ -284,8 +279,7 @@ fn Run.go_ahead(edit self, route: Int) {
     if @rng.below(8) > 0 { @agree(@model.bus(it).planner, it) }
   }
 
-  @check_sheets()
-  @check_lists()
+  check_screens(self)
   @release_on(:go_ahead, :director, route, @model.today + @rng.below(last - @model.today))
 }
 
@@ -301,7 +295,7 @@ fn Run.release(edit self, who: Who, route: Int) { @release_on(:release, who, rou
 
 fn Run.release_on(edit self, work: Work, who: Who, route: Int, day: Int) {
   if not @model.has_pending(route) { return }
-  @check_preview(route, day)
+  check_preview(self, route, day)
   releasing = helpers.release_call(@office.director, @model.bus(route).number, march(day))
   client = @client(who)
   @compare(work, @model.release(who, route, day), () => _ = client.send(releasing))
@@ -313,7 +307,7 @@ fn Run.move_date(edit self, who: Who) {
   nearby = @model.diary[at].day - 2 + @rng.below(5)
   (client, day) = (@client(who), if @rng.below(2) == 0 { nearby } else { @some_day() })
   moving = Server.releases.move_date(at + 1, Edit.of(march(@model.diary[at].day), march(day)))
-  @check_move_preview(:one(at + 1), [at], @model.diary[at].day, day)
+  @move_warnings += check_move_preview(self, :one(at + 1), [at], @model.diary[at].day, day)
   @compare(:move_date, @model.move_date(who, at, day), () => _ = client.send(moving))
 }
 
@@ -336,7 +330,7 @@ fn Run.move_day(edit self, who: Who) {
   (entries, seen) = (@model.entries_on(from), helpers.seen_day(@office.director, march(from)))
   expect seen.value.numbers == if from > @model.today { entries.map(at => at + 1) } else { [] }
 
-  @check_move_preview(:whole_day(march(from)), entries, from, to)
+  @move_warnings += check_move_preview(self, :whole_day(march(from)), entries, from, to)
   (client, moving) = (@client(who), Server.release_days.move_all(seen, march(to)))
   work = if entries.size > 1 and who is :director { Work.move_busy_day } else { Work.move_day }
   @compare(work, @model.move_day(who, from, to), () => {
@@ -453,252 +447,6 @@ fn Run.step(edit self) {
   }
 }
 
-// ## What's shown
-
-fn place_of(stop: StopLabel) -> Place {
-  route = stop.route.order().0
-  Place { route, name: stop.name, minute: stop.time.minute, riders: stop.riders }
-}
-
-fn title_of(route: RouteLabel) -> Text { "{route.number} {route.name}" }
-
-fn by_name(places: [Place]) -> List<Place> {
-  places.sorted_by(it => (it.name[..], it.route, it.minute, it.riders))
-}
-
-fn served(edition: Edition?) -> List<Place> {
-  lines = edition?.lines else panic("there's always today's")
-  by_name(lines.filter(it => it.is_served()).map(it => place_of(it.stop)))
-}
-
-fn Run.places_on(self, day: Int) -> List<Place> {
-  by_name(@model.first_places.keys().filter_map(stop => @model.place_on(stop, day)))
-}
-
-// Where a line says that its stop was, and where it is in this edition.
-fn step_shown(line: Line) -> (Place?, Place?) {
-  here = place_of(line.stop)
-  match line.difference {
-    :same => (here, here)
-    :added => (none, here)
-    :closed => (here, none)
-    :adjusted(was) | :arrived(was) => (place_of(was), here)
-    :left(to) => (here, place_of(to))
-  }
-}
-
-// An edition marks what happens to the route's stops overnight, or by the pending changes.
-fn Run.check_differences(self, route: Int, edition: Edition) {
-  steps = @model.first_places.keys().map(stop => match edition.period {
-    :today => (@model.place_on(stop, @model.today), @model.place_on(stop, @model.today))
-    :from(starts) =>
-      (@model.place_on(stop, day_of(starts) - 1), @model.place_on(stop, day_of(starts)))
-    :revised => (@model.released_place(stop), @model.revised_place(stop))
-  })
-
-  check_steps(route, edition, steps)
-}
-
-fn day_of(date: Date) -> Int { date.day_number() - march(0).day_number() }
-
-fn check_steps(route: Int, edition: Edition, steps: [(Place?, Place?)]) {
-  expected = steps.filter(((was, now)) => was?.route == route or now?.route == route)
-  expect edition.lines.size == expected.size
-  expect Set.of(edition.lines.map(step_shown)) == Set.of(expected)
-}
-
-fn Run.check_choices(self, route: Int, sheet: Sheet) {
-  expect sheet.agreement?.before == @model.agreed_day(route).map(march)
-  expect (sheet.choices is not none) == @model.has_pending(route)
-  choices = sheet.choices else return
-  expect choices.offered.map(it => day_of(it.before)) == @model.offered_days(route)
-  expect choices.clashes.flat_map(it => it.stops).sorted()
-    == names_before(@model.clashing(route, @model.today + 1))
-  for choice in choices.offered {
-    day = day_of(choice.before) - 1
-    steps = @model.first_places.keys().map(stop => {
-      revision = @model.pending_for(stop)
-      if revision is some(it) and it.routes().has(route) { return (it.before, it.after) }
-      (@model.place_on(stop, day), @model.place_on(stop, day))
-    })
-
-    check_steps(route, choice.sheet, steps)
-  }
-}
-
-fn names_before(revisions: [Revision]) -> List<Text> {
-  revisions.filter_map(it => it.before?.name).sorted()
-}
-
-// On each day to come, each stop has to be on the sheet of just one route, and that's the model's.
-fn Run.check_sheets(self) {
-  days = List
-    .filled_by(@model.last_day() - @model.today + 1, i => @model.today + i)
-    .map(day => (day, @places_on(day)))
-  revised = by_name(@model.first_places.keys().filter_map(stop => @model.revised_place(stop)))
-  for route, bus in @model.buses {
-    sheet = @planners_sheet(route)
-    @check_choices(route, sheet)
-    expect (sheet.status is :ready(_)) == bus.is_ready
-    expect (sheet.status is :unchanged) == not @model.has_pending(route)
-    expect sheet.note == bus.note and sheet.is_retired == bus.is_retired
-    expect sheet.planner.name == @model.name_of(bus.planner)
-    expect title_of(sheet.route) == @model.title(route)
-    expect served(sheet.editions.last()) == revised.filter(it => it.route == route)
-    for edition in sheet.editions { @check_differences(route, edition) }
-    for (day, places) in days {
-      running = sheet.editions.last_where(
-        it => it.period is :today or (it.period is :from(starts) and starts <= march(day))
-      )
-      expect served(running) == places.filter(it => it.route == route)
-      expect not bus.is_retired or served(running).is_empty()
-    }
-  }
-}
-
-fn Run.check_lists(self) {
-  (director, today) = (@office.director, @places_on(@model.today))
-  expect by_name(director.send(Server.stops.list()).filter_map(it => it.today.map(place_of)))
-    == today
-
-  running = @model.buses.keys().filter(route => not @model.bus(route).is_retired)
-  expect director.send(Server.bus_routes.list()).map(it => (it.route.number, it.stops))
-    == running.map(route => (@model.bus(route).number, today.count(it => it.route == route)))
-
-  whole_board = director.send(Server.board.board())
-  @check_waits(whole_board.holdups)
-  for group in whole_board.groups { @check_hold(group) }
-  expect director.send(Server.history.upcoming()).map(it => day_of(it.starts))
-    == @model.diary.map(it => it.day).filter(day => day > @model.today).sorted()
-  shown = whole_board.groups.map(group => {
-    (group.routes.map(it => it.route.number), group.changes.size, group.is_ready)
-  })
-
-  expected = Set.of(routes_in(@model.pending).map(route => {
-    group = @model.group_with(route)
-    routes = routes_in(group)
-    (routes.map(it => @model.bus(it).number), group.size, routes.all(it => @model.bus(it).is_ready))
-  }))
-
-  expect shown.sorted() == expected.keys().sorted()
-}
-
-fn Run.check_hold(self, group: Group) {
-  for it in group.routes {
-    expect it.agreement?.before == @model.agreed_day(it.route.order().0).map(march)
-  }
-
-  revisions = @model.group_with(group.routes[0].route.order().0)
-  earliest = @model.earliest_day(revisions)
-  expect group.may_start_within?.first == march(earliest)
-  expect (group.hold is none) == (earliest == @model.today + 1)
-  hold = group.hold else return
-  expect hold.until == march(earliest)
-
-  that_day = @model.entries().filter(at => @model.diary[at].day == earliest)
-  common =
-    revisions.filter(it => that_day.any(at => not @model.stops_in_common([it], at).is_empty()))
-  if not common.is_empty() {
-    expect hold.reason.ends_with(" also changes {words.list(names_before(common))}.")
-    return
-  }
-
-  unagreed = Set.of(that_day.flat_map(at => @model.unagreed(revisions, at))).keys().sorted()
-  who = unagreed.map(
-    it => "{@model.name_of(@model.bus(it).planner)} (Route {@model.bus(it).number})"
-  )
-  expect hold.reason.starts_with("{words.list(who)} ha")
-}
-
-// Each bus has 20 seats.
-fn Run.check_preview(self, route: Int, day: Int) {
-  preview = @office.director.send(Server.release_preview.of_release(@id(route), march(day)))
-  revisions = @model.group_with(route)
-  if day < @model.earliest_day(revisions) {
-    expect preview.passed == [] and preview.overfull == []
-    return
-  }
-
-  expect preview.passed.map(it => it.number - 1).sorted() == @model.passed_on(revisions, day)
-  expect preview.overfull.all(it => it.from >= march(day))
-  for later in day..=max(day, @model.last_day()) {
-    places = @model.first_places.keys().filter_map(stop => @model.early_place(stop, later))
-    expected = routes_in(revisions).map(bus => {
-      (bus, places.filter(it => it.route == bus).sum(it => it.riders) - 20)
-    })
-
-    warned =
-      preview.overfull.filter(it => it.from <= march(later) <= (it.through else march(later)))
-    expect warned.map(it => (it.route.order().0, it.seats_short)) == expected.filter(it => it.1 > 0)
-  }
-}
-
-// The move is tried in a copy of the model, which then counts each bus's riders day by day.
-fn Run.check_move_preview(edit self, what: Moving, entries: [Int], from: Int, to: Int) {
-  var moved = copy @model
-  is_allowed = match what {
-    :one(_) => moved.move_date(:director, entries[0], to)
-    :whole_day(_) => moved.move_day(:director, from, to)
-  }
-
-  var expected = List<(Int, Int, Int)>()
-  for route in routes_in(entries.flat_map(at => @model.diary[at].revisions)) {
-    for day in min(from, to)..max(from, to) {
-      riders = moved.riders_on(route, day)
-      if is_allowed and riders > 20 { expected.push((route, day, riders - 20)) }
-    }
-  }
-
-  warned = @office.director.send(Server.release_preview.of_move(what, march(to)))
-  expect expected == warned.flat_map(it => {
-    (first, last) = (day_of(it.from), day_of(it.through else panic("a move has two dates")))
-    List.filled_by(last - first + 1, i => (it.route.order().0, first + i, it.seats_short))
-  })
-
-  @move_warnings += warned.size
-}
-
-fn Run.check_waits(self, holdups: [Holdup]) {
-  expect holdups.size == Who.all.count(who => @model.longest_wait(who) is not none)
-  var last_step = 0
-  for holdup in holdups {
-    planner = @model.bus(holdup.routes[0].order().0).planner
-    since = @model.longest_wait(planner) else panic("nothing is waiting for them")
-    expect time.date(holdup.since) == march(since.day) and since.step >= last_step
-    expect (holdup.reminded is not none)
-      == (@model.reminded.get(planner) is some(sent) and sent.step > since.step)
-    last_step = since.step
-  }
-}
-
-fn titles_in(effect: EffectLabel) -> Text {
-  match effect {
-    :add(stop) | :close(stop) => title_of(stop.route)
-    :alter(before, after) => "{title_of(before.route)} to {title_of(after.route)}"
-  }
-}
-
-fn record_shown(release: ShownRelease) -> List<Text> {
-  marks = release.sign_offs.map(it => "{title_of(it.route)} marked by {it.planner}")
-  changes = release.changes.map(it => "{titles_in(it.effect)} changed by {it.author}")
-  agreements = release.sign_offs.filter(it => it.agreed).map(it => "agreed to by {it.planner}")
-  marks + changes.sorted() + agreements + ["released by {release.director}"]
-}
-
-fn Run.check_releases(self) {
-  shown = @office.director.send(Server.history.list(none)).releases
-  expect shown.size == min(@model.diary.size, 20)
-  for release in shown {
-    entry = @model.diary[release.number - 1]
-    expect release.starts == march(entry.day) and record_shown(release) == entry.record
-    expect release.passed.map(day_of) == entry.passed.map(at => @model.diary[at].day).sorted()
-    for it in release.sign_offs {
-      number = @model.bus(it.route.order().0).number
-      expect it.new_number == if number == it.route.number { none } else { some(number) }
-    }
-  }
-}
-
 test "whatever people do, each stop is on exactly one sheet on every day" with scenarios {
   set_time_limit(5m)
   seed = each(1, 2, 3, 4)
@@ -708,9 +456,7 @@ test "whatever people do, each stop is on exactly one sheet on every day" with s
     // It goes on until each kind of work has been both allowed and refused.
     for steps in 1..=1200 {
       run.step()
-      run.check_sheets()
-      run.check_lists()
-      run.check_releases()
+      check_screens(run)
       if steps >= 500 and run.untried().is_empty() { break }
     }
 
