@@ -179,7 +179,6 @@ fn check_hold(run: Run, group: Group) {
   expect hold.reason.starts_with("{words.list(who)} ha")
 }
 
-// Each bus has 20 seats.
 pub fn check_preview(run: Run, route: Int, day: Int) {
   preview = run.office.director.send(Server.release_preview.of_release(run.id(route), march(day)))
   revisions = run.model.group_with(route)
@@ -193,7 +192,7 @@ pub fn check_preview(run: Run, route: Int, day: Int) {
   for later in day..=max(day, run.model.last_day()) {
     places = run.model.first_places.keys().filter_map(stop => run.model.early_place(stop, later))
     expected = routes_in(revisions).map(bus => {
-      (bus, places.filter(it => it.route == bus).sum(it => it.riders) - 20)
+      (bus, places.filter(it => it.route == bus).sum(it => it.riders) - run.model.bus(bus).seats)
     })
 
     warned =
@@ -214,8 +213,8 @@ pub fn check_move_preview(run: Run, what: Moving, entries: [Int], from: Int, to:
   var expected = List<(Int, Int, Int)>()
   for route in routes_in(entries.flat_map(at => run.model.diary[at].revisions)) {
     for day in min(from, to)..max(from, to) {
-      riders = moved.riders_on(route, day)
-      if is_allowed and riders > 20 { expected.push((route, day, riders - 20)) }
+      seats_short = moved.riders_on(route, day) - moved.bus(route).seats
+      if is_allowed and seats_short > 0 { expected.push((route, day, seats_short)) }
     }
   }
 

@@ -19,9 +19,10 @@ import ./people { id_of }
 import ./release_days
 import ./releases
 import ./reminders
-import ./reviews
+import ./reviews { SheetVersion }
 import ./sheets { Sheet }
 
+// What the server is asked to do. A run has to see each of these both allowed and refused.
 pub type Work =
   | add
   | move
@@ -99,7 +100,7 @@ fn Run.untried(self) -> List<(Work, Bool)> {
   Work.all.flat_map(work => [(work, true), (work, false)]).filter(it => not @outcomes.has(it))
 }
 
-// ## Steps
+// ## Doing the work
 
 fn Run.anyone(edit self) -> Who { Who.all[@rng.below(Who.all.size)] }
 
@@ -163,29 +164,35 @@ fn Run.alter(edit self, work: Work, who: Who, route: Int, stop: Str, wanted: Pla
   })
 }
 
-fn Run.change_a_stop(edit self, work: Work, who: Who, route: Int) {
+// One of the route's listed stops, and where it is on the revised sheet, or was before it closed.
+fn Run.some_stop(edit self, route: Int) -> (Text, Place)? {
   stops = @stops_listed(route)
-  if stops.is_empty() { return }
+  if stops.is_empty() { return none }
   stop = stops[@rng.below(stops.size)]
-  place = @model.revised_place(stop) else @model.released_place(stop) else panic("it's listed")
-  match work {
-    :move =>
-      @alter(work, who, route, stop, Place { ..place, route: 1 + @rng.below(@route_ids.size) })
-    :adjust => {
-      name = if @rng.below(2) == 0 { stop } else { "{stop} East" }
-      @alter(work, who, route, stop, Place {
-        ..place,
-        name,
-        minute: @rng.below(60),
-        riders: @rng.below(9),
-      })
-    }
-    :close => @alter(work, who, route, stop, none)
-    else => {
-      (client, seen) = (@client(who), @seen(route, stop))
-      @compare(work, @model.withdraw(who, stop), () => client.send(Server.changes.withdraw(seen)))
-    }
-  }
+  (stop, @model.revised_place(stop) else @model.released_place(stop) else panic("it's listed"))
+}
+
+fn Run.move(edit self, who: Who, route: Int) {
+  (stop, place) = @some_stop(route) else return
+  @alter(:move, who, route, stop, Place { ..place, route: 1 + @rng.below(@route_ids.size) })
+}
+
+fn Run.adjust(edit self, who: Who, route: Int) {
+  (stop, place) = @some_stop(route) else return
+  name = if @rng.below(2) == 0 { stop } else { "{stop} East" }
+  adjusted = Place { ..place, name, minute: @rng.below(60), riders: @rng.below(9) }
+  @alter(:adjust, who, route, stop, adjusted)
+}
+
+fn Run.close(edit self, who: Who, route: Int) {
+  (stop, _) = @some_stop(route) else return
+  @alter(:close, who, route, stop, none)
+}
+
+fn Run.withdraw(edit self, who: Who, route: Int) {
+  (stop, _) = @some_stop(route) else return
+  (client, withdrawing) = (@client(who), Server.changes.withdraw(@seen(route, stop)))
+  @compare(:withdraw, @model.withdraw(who, stop), () => client.send(withdrawing))
 }
 
 // Closes a stop and adds one of its name, in either order, on its own route or on another.
@@ -215,37 +222,40 @@ fn Run.empty_a_route(edit self, to: Int) {
   }
 }
 
-fn Run.review(edit self, work: Work, who: Who, route: Int) {
-  (client, sheet) = (@client(who), @sheet(route))
-  match work {
-    :mark => {
-      @compare(
-        work,
-        @model.mark(who, route),
-        () => client.send(Server.reviews.mark_ready(Seen.of(sheet.version))),
-      )
-    }
-    :drop_agreement => {
-      dropping = Server.reviews.drop_agreement(Seen.of(sheet.version))
-      @compare(work, @model.drop_agreement(who, route), () => client.send(dropping))
-    }
-    :take_back => {
-      @compare(
-        work,
-        @model.take_back(who, route),
-        () => client.send(Server.reviews.take_back(Seen.of(sheet.version))),
-      )
-    }
-    else => {
-      note = Reason("Wait {@rng.below(100)}")
-      writing = Server.reviews.set_note(sheet.route.id, Edit.of(sheet.note, note))
-      @compare(work, @model.set_note(who, route, note), () => _ = client.send(writing))
-    }
+fn Run.seen_sheet(self, route: Int) -> Seen<SheetVersion> { Seen.of(@sheet(route).version) }
+
+fn Run.mark(edit self, who: Who, route: Int) {
+  (client, marking) = (@client(who), Server.reviews.mark_ready(@seen_sheet(route)))
+  @compare(:mark, @model.mark(who, route), () => client.send(marking))
+}
+
+fn Run.take_back(edit self, who: Who, route: Int) {
+  (client, taking_back) = (@client(who), Server.reviews.take_back(@seen_sheet(route)))
+  @compare(:take_back, @model.take_back(who, route), () => client.send(taking_back))
+}
+
+fn Run.drop_agreement(edit self, who: Who, route: Int) {
+  (client, dropping) = (@client(who), Server.reviews.drop_agreement(@seen_sheet(route)))
+  @compare(:drop_agreement, @model.drop_agreement(who, route), () => client.send(dropping))
+}
+
+fn Run.write_note(edit self, who: Who, route: Int) {
+  (client, note) = (@client(who), Reason("Wait {@rng.below(100)}"))
+  writing = Server.reviews.set_note(@id(route), Edit.of(@sheet(route).note, note))
+  @compare(:note, @model.set_note(who, route, note), () => _ = client.send(writing))
+}
+
+// A note seldom lasts until one of these ways of losing it comes up by chance.
+fn Run.maybe_lose_note(edit self, who: Who, route: Int) {
+  way = @rng.below(3)
+  if way == 0 { @hand_over(who, route) }
+  if way == 1 {
+    for _ in 0..8 { @withdraw(:director, route) }
   }
 }
 
 fn Run.mark_all(edit self) {
-  for route in routes_in(@model.pending) { @review(:mark, @model.bus(route).planner, route) }
+  for route in routes_in(@model.pending) { @mark(@model.bus(route).planner, route) }
 }
 
 // Anyone may send what the route's planner was shown. The day is mostly one of its coming ones.
@@ -270,12 +280,12 @@ fn Run.go_ahead(edit self, route: Int) {
   last = @model.coming_days(route).last() else return
   match @rng.below(4) {
     0 => @add(:add, @model.bus(route).planner, route)
-    1 => @change_a_stop(:adjust, @model.bus(route).planner, route)
-    else => @change_a_stop(:move, @model.bus(route).planner, route)
+    1 => @adjust(@model.bus(route).planner, route)
+    else => @move(@model.bus(route).planner, route)
   }
 
   for it in routes_in(@model.group_with(route)) {
-    @review(:mark, @model.bus(it).planner, it)
+    @mark(@model.bus(it).planner, it)
     if @rng.below(8) > 0 { @agree(@model.bus(it).planner, it) }
   }
 
@@ -315,7 +325,7 @@ fn Run.move_date(edit self, who: Who) {
 fn Run.crowd_a_day(edit self, route: Int) {
   day = @model.last_day() + 1
   for (it, starts) in [(route, day), (@some_route(), day), (route, day + 1)] {
-    @change_a_stop(:adjust, @model.bus(it).planner, it)
+    @adjust(@model.bus(it).planner, it)
     @mark_all()
     @release_on(:release, :director, it, starts)
   }
@@ -395,52 +405,83 @@ fn Run.next_day(edit self) {
   }
 }
 
+// ## Choosing a step
+
+// A step comes up in proportion to its weight.
+table Step             | weight: Int {
+  add                  | 2
+  move                 | 5
+  empty_a_route        | 1
+  adjust               | 2
+  close                | 2
+  close_and_add        | 2
+  withdraw             | 3
+  mark                 | 3
+  mark_all             | 2
+  take_back            | 1
+  agree                | 2
+  drop_agreement       | 1
+  note                 | 2
+  remind               | 2
+  release              | 3
+  mark_all_and_release | 5
+  go_ahead             | 3
+  move_date            | 3
+  move_day             | 2
+  move_crowded_day     | 1
+  hand_over            | 1
+  retitle              | 2
+  retire               | 2
+  rename               | 1
+  next_day             | 7
+  restart              | 1
+}
+
+fn Run.some_step(edit self) -> Step {
+  lots = Step.all.flat_map(step => List.filled(step.weight, step))
+  lots[@rng.below(lots.size)]
+}
+
 fn Run.step(edit self) {
   @model.step += 1
   route = @some_route()
   (planner, director) = (@usually(@model.bus(route).planner), @usually(:director))
-  match @rng.below(61) {
-    0..=1 => @add(:add, planner, route)
-    2..=6 => @change_a_stop(:move, planner, route)
-    7 => @empty_a_route(route)
-    8..=9 => @change_a_stop(:adjust, planner, route)
-    10..=11 => @change_a_stop(:close, planner, route)
-    12..=14 => @change_a_stop(:withdraw, planner, route)
-    15..=17 => @review(:mark, planner, route)
-    18..=19 => @mark_all()
-    20 => @review(:take_back, planner, route)
-    21..=22 => {
-      // A note seldom lasts until one of the other ways of losing it comes up by chance.
-      @review(:note, planner, route)
-      match @rng.below(3) {
-        0 => @hand_over(director, route)
-        1 => for _ in 0..8 { @change_a_stop(:withdraw, :director, route) }
-        else => {}
-      }
+  match @some_step() {
+    :add => @add(:add, planner, route)
+    :move => @move(planner, route)
+    :empty_a_route => @empty_a_route(route)
+    :adjust => @adjust(planner, route)
+    :close => @close(planner, route)
+    :close_and_add => @close_and_add(route)
+    :withdraw => @withdraw(planner, route)
+    :mark => @mark(planner, route)
+    :mark_all => @mark_all()
+    :take_back => @take_back(planner, route)
+    :agree => @agree(planner, route)
+    :drop_agreement => @drop_agreement(planner, route)
+    :note => {
+      @write_note(planner, route)
+      @maybe_lose_note(director, route)
     }
-    23..=25 => @release(director, route)
-    26..=30 => {
+    :remind => @remind(director, planner)
+    :release => @release(director, route)
+    :mark_all_and_release => {
       @mark_all()
       @release(director, route)
     }
-    31..=32 => @move_date(director)
-    33 => @hand_over(director, route)
-    34..=35 => for it in 1..=@route_ids.size { @retire(director, it) }
-    36..=37 => @close_and_add(route)
-    38..=39 => @retitle(director, route)
-    40 => @rename(planner)
-    41..=42 => @remind(director, planner)
-    43..=49 => @next_day()
-    50..=51 => @agree(planner, route)
-    52 => @review(:drop_agreement, planner, route)
-    53..=55 => @go_ahead(route)
-    56 => @move_date(director)
-    57..=58 => @move_day(director)
-    59 => {
+    :go_ahead => @go_ahead(route)
+    :move_date => @move_date(director)
+    :move_day => @move_day(director)
+    :move_crowded_day => {
       @crowd_a_day(route)
       for _ in 0..3 { @move_day(director) }
     }
-    else => {
+    :hand_over => @hand_over(director, route)
+    :retitle => @retitle(director, route)
+    :retire => for it in 1..=@route_ids.size { @retire(director, it) }
+    :rename => @rename(planner)
+    :next_day => @next_day()
+    :restart => {
       kill()
       start([])
     }

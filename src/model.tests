@@ -17,6 +17,7 @@ pub data Time { day: Int, step: Int }
 pub data Bus {
   number: Text,
   name: Text = "Hillside",
+  seats: Int = 20,
   planner: Who,
   is_ready: Bool = false,
   agreed: List<Int> = [],   // the entries that its mark agrees to start before
