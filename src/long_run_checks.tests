@@ -9,6 +9,7 @@ import ./history { ShownRelease }
 import ./labels { EffectLabel, RouteLabel, StopLabel }
 import ./long_runs { Run }
 import ./model { Place, Revision, Who, routes_in }
+import ./preview
 import ./release_preview { Moving }
 import ./sheets { Sheet }
 import ./stops
@@ -132,7 +133,11 @@ fn check_lists(run: Run) {
 
   whole_board = director.send(Server.board.board())
   check_waits(run, whole_board.holdups)
-  for group in whole_board.groups { check_hold(run, group) }
+  for group in whole_board.groups {
+    check_hold(run, group)
+    check_seats(run, group)
+  }
+
   expect director.send(Server.history.upcoming()).map(it => day_of(it.starts))
     == run.model.diary.map(it => it.day).filter(day => day > run.model.today).sorted()
   shown = whole_board.groups.map(group => {
@@ -179,7 +184,23 @@ fn check_hold(run: Run, group: Group) {
   expect hold.reason.starts_with("{words.list(who)} ha")
 }
 
-pub fn check_preview(run: Run, route: Int, day: Int) {
+fn check_seats(run: Run, group: Group) {
+  for it in group.routes {
+    route = it.route.order().0
+    riders = run.model.revised_riders(route).values().sum()
+    expect it.seats_short == max(0, riders - run.model.bus(route).seats)
+  }
+}
+
+// What a planner is told before they put this stop on the route. A new stop has no id yet.
+pub fn check_change_preview(run: Run, route: Int, stop: Str, stop_id: Text?) {
+  preview = run.office.director.send(Server.preview.of_change(stop_id, run.id(route)))
+  others = run.model.revised_riders(route).filter((other, _) => other != stop)
+  expect preview.other_riders == others.values().sum()
+  expect preview.seats == run.model.bus(route).seats
+}
+
+pub fn check_release_preview(run: Run, route: Int, day: Int) {
   preview = run.office.director.send(Server.release_preview.of_release(run.id(route), march(day)))
   revisions = run.model.group_with(route)
   if day < run.model.earliest_day(revisions) {

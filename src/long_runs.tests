@@ -11,7 +11,9 @@ import ./bus_routes { RouteDetails }
 import ./changes { StopDetails, StopVersion }
 import ./district { PersonName, PlaceName, Reason, Riders, RouteNumber }
 import ./helpers { Office, march }
-import ./long_run_checks { check_move_preview, check_preview, check_screens }
+import ./long_run_checks {
+  check_change_preview, check_move_preview, check_release_preview, check_screens,
+}
 import ./main { play }
 import ./model { Bus, Model, Place, Who, routes_in }
 import ./offices { open_office }
@@ -146,6 +148,7 @@ fn Run.add(edit self, work: Work, who: Who, route: Int, name: Text? = none) {
   stop = "New{@model.first_places.size}"
   place = Place { route, name: name else stop, minute: @rng.below(60), riders: 2 }
   (client, details) = (@client(who), @details(place))
+  check_change_preview(self, route, stop, none)
   is_allowed = @model.record(who, stop, place)
   @compare(work, is_allowed, () => client.send(Server.changes.add_stop(details, "")))
   if not is_allowed { return }
@@ -155,6 +158,7 @@ fn Run.add(edit self, work: Work, who: Who, route: Int, name: Text? = none) {
 
 fn Run.alter(edit self, work: Work, who: Who, route: Int, stop: Str, wanted: Place?) {
   (client, seen, details) = (@client(who), @seen(route, stop), wanted.map(it => @details(it)))
+  check_change_preview(self, wanted?.route else route, stop, seen.value.stop_id)
   @compare(work, @model.record(who, stop, wanted), () => {
     if details is some(it) {
       client.send(Server.changes.alter_stop(seen, it, ""))
@@ -305,7 +309,7 @@ fn Run.release(edit self, who: Who, route: Int) { @release_on(:release, who, rou
 
 fn Run.release_on(edit self, work: Work, who: Who, route: Int, day: Int) {
   if not @model.has_pending(route) { return }
-  check_preview(self, route, day)
+  check_release_preview(self, route, day)
   releasing = helpers.release_call(@office.director, @model.bus(route).number, march(day))
   client = @client(who)
   @compare(work, @model.release(who, route, day), () => _ = client.send(releasing))

@@ -80,6 +80,16 @@ pub fn Model.revised_place(self, stop: Str) -> Place? {
   if @pending_for(stop) is some(revision) { revision.after } else { @released_place(stop) }
 }
 
+// The riders at each stop that's on the route's revised sheet.
+pub fn Model.revised_riders(self, route: Int) -> Map<Text, Int> {
+  var riders = Map<Text, Int>()
+  for stop, _ in @first_places {
+    if @revised_place(stop) is some(place) and place.route == route { riders[stop] = place.riders }
+  }
+
+  riders
+}
+
 pub fn Model.has_pending(self, route: Int) -> Bool { routes_in(@pending).has(route) }
 
 pub fn Model.group_with(self, route: Int) -> List<Revision> {
