@@ -2,12 +2,13 @@
 import time { Date }
 import server/backend { Now, ServerZone, User }
 import ./agreements { Agreement }
-import ./district { Change, District, Release, Stop }
+import ./district { Change, District, Release }
 import ./groups
 import ./holds { Hold, Leeway }
 import ./labels { ChangeLabel, PersonLabel, RouteLabel }
 import ./releases { GroupVersion }
 import ./reviews { Status }
+import ./riders { Forecast }
 import ./state { State }
 import ./timetable { Window }
 
@@ -113,6 +114,8 @@ fn describe(district: District, user: User, outlook: Outlook, route_ids: Set<Tex
 
   by_stop = groups.changes_on(outlook.pending, route_ids)
   changes = by_stop.values()
+  var forecast = Forecast(district, route_ids.keys())
+  for change in changes { forecast.suppose(change.effect) }
   routes = labels.routes(district, route_ids.keys()).map(route => GroupRoute {
     route,
     planner: labels.planner_of(district, route.id),
@@ -120,7 +123,7 @@ fn describe(district: District, user: User, outlook: Outlook, route_ids: Set<Tex
     agreement: agreements.agreement_of(district, outlook.upcoming, route.id),
     note: reviews.note_on(district, route.id),
     is_mine: state.may_plan(district, user, route.id),
-    seats_short: seats_short(district, changes, route.id),
+    seats_short: forecast.seats_short(route.id),
   })
 
   Leeway { window, hold } =
@@ -134,18 +137,6 @@ fn describe(district: District, user: User, outlook: Outlook, route_ids: Set<Tex
     may_start_within: if state.is_director(user) { window } else { none },
     routes,
   }
-}
-
-// How many riders would have no seat on this route once these changes were made.
-fn seats_short(district: District, changes: [Change], route_id: Str) -> Int {
-  released = district.stops_of(route_id).values().sum(stop => stop.riders)
-  gained = changes.sum(it => riders_on(it.effect.after(), route_id))
-  lost = changes.sum(it => riders_on(it.effect.before(), route_id))
-  max(0, released + gained - lost - district.route(route_id).seats)
-}
-
-fn riders_on(stop: Stop?, route_id: Str) -> Int {
-  if stop is some(found) and found.route_id == route_id { found.riders } else { 0 }
 }
 
 // Groups that wait for the user come first, and then those that can be released.

@@ -1,9 +1,8 @@
 // What a change would do to other people's work, which a planner is shown before they record it.
 import server/backend { User }
-import ./district { District }
-import ./editions
 import ./groups
 import ./labels { RouteLabel }
+import ./riders { Forecast }
 import ./state { State }
 
 pub data Preview {
@@ -26,15 +25,15 @@ export query of_change(user: User, db: State, stop_id: Text?, route_id: Text) ->
     marked == from_id or marked == route_id or replaced?.effect.touches(marked) == true
   })
 
+  // The page adds the riders that are typed, so the stop is counted as if it were closing.
+  var forecast = Forecast(district, [route_id])
+  for _, change in others { forecast.suppose(change.effect) }
+  if district.stops.get(id) is some(stop) { forecast.suppose(:close(stop)) }
+
   Preview {
     group: labels.routes(district, group.keys()),
     unmarked: labels.routes(district, unmarked),
-    other_riders: riders_without(district, route_id, id),
+    other_riders: forecast.final_riders(route_id),
     seats,
   }
-}
-
-fn riders_without(district: District, route_id: Str, stop_id: Str) -> Int {
-  lines = editions.revised(district, route_id).lines
-  lines.filter(line => line.is_served() and line.stop_id != stop_id).sum(line => line.stop.riders)
 }

@@ -6,12 +6,10 @@ import ./district { Change, District, Release }
 import ./groups
 import ./history { Upcoming }
 import ./holds
-import ./labels { RouteLabel }
+import ./labels
+import ./riders { Forecast, Overfull }
 import ./state { State }
 import ./timetable
-
-// A sheet that has more riders than seats. `through` is none if no release is going to replace it.
-pub data Overfull { route: RouteLabel, from: Date, through: Date?, seats_short: Int }
 
 // A preview as the director saw it, with the date of each release to go ahead of, by number.
 pub data PreviewVersion { passed: List<(Int, Date)> = [], overfull: List<Overfull> = [] }
@@ -59,14 +57,13 @@ pub fn version_of(
     }
   }
 
-  var gains = Map<Text, Gains>()
-  add_gains(edit gains, starts, changes)
-  for _, release in passed { add_gains(edit gains, release.starts, release.changes) }
+  var forecast = Forecast(district, route_ids.keys())
+  for _, change in changes { forecast.suppose(change.effect) }
+  for _, release in passed { forecast.defer(release.changes, release.starts) }
+  routes = labels.routes(district, route_ids.keys())
   PreviewVersion {
     passed: passed.map((number, release) => (number, release.starts)),
-    overfull: labels.routes(district, route_ids.keys()).flat_map(route => {
-      overfull_sheets(district, route, gains.get(route.id) else panic("it has a change"))
-    }),
+    overfull: routes.flat_map(route => forecast.overfull(route, starts, none)),
   }
 }
 
@@ -93,56 +90,13 @@ export query of_move(
   was = moving.map((_, release) => release.starts).first() else return []
   if to == was or not timetable.joint_window(upcoming, moving, today).has(to) { return [] }
 
-  // A move passes no release of these routes, so each runs one sheet for all of those days.
   (from, through) = (min(was, to), timetable.day_before(max(was, to)))
-  var later = Map<Text, Gains>()
+  route_ids = Set.of(moving.values().flat_map(release => release.marks.keys())).keys()
+  var forecast = Forecast(district, route_ids)
   for number, release in upcoming {
     starts = if moving.has(number) { to } else { release.starts }
-    if starts > from { add_gains(edit later, starts, release.changes) }
+    if starts > from { forecast.defer(release.changes, starts) }
   }
 
-  route_ids = Set.of(moving.values().flat_map(release => release.marks.keys()))
-  labels.routes(district, route_ids.keys()).filter_map(route => {
-    riders = final_riders(district, route.id) - (later.get(route.id)?.values().sum() else 0)
-    seats_short = riders - district.route(route.id).seats
-    if seats_short > 0 { Overfull { route, from, through, seats_short } } else { none }
-  })
-}
-
-// How many riders a route has once every release has started.
-fn final_riders(district: District, route_id: Str) -> Int {
-  district.stops_of(route_id).values().sum(stop => stop.riders)
-}
-
-// How many riders a route gains on each day that its sheet changes.
-type Gains = Map<Date, Int>
-
-fn add_gains(edit by_route: Map<Text, Gains>, day: Date, changes: Map<Text, Change>) {
-  for _, change in changes {
-    if change.effect.before() is some(stop) {
-      by_route.get_or_insert(stop.route_id, Map()).get_or_insert(day, 0) -= stop.riders
-    }
-
-    if change.effect.after() is some(stop) {
-      by_route.get_or_insert(stop.route_id, Map()).get_or_insert(day, 0) += stop.riders
-    }
-  }
-}
-
-// The first of the days in `gains` is the group's own.
-fn overfull_sheets(district: District, route: RouteLabel, gains: Gains) -> List<Overfull> {
-  days = gains.keys().sorted()
-
-  // The saved stops already have what the passed releases do, but not what the group does.
-  saved = final_riders(district, route.id)
-  var riders = saved - gains.filter((day, _) => day != days[0]).values().sum()
-  var found = List<Overfull>()
-  for i, from in days {
-    riders += gains.get(from) else panic("it's one of the keys")
-    seats_short = riders - district.route(route.id).seats
-    through = days.get(i + 1).map(timetable.day_before)
-    if seats_short > 0 { found.push(Overfull { route, from, through, seats_short }) }
-  }
-
-  found
+  labels.routes(district, route_ids).flat_map(route => forecast.overfull(route, from, through))
 }

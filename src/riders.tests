@@ -1,5 +1,4 @@
-// A planner's dialog, the board and both of the director's dialogs have to agree about a bus's
-// load.
+// A planner's dialog, the board and the director's dialogs have to agree about a bus's load.
 import test_tabs { css, wait }
 import server/scenarios
 import ./bus_routes { RouteDetails }

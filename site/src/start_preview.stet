@@ -2,7 +2,8 @@
 import calls { Seen }
 import icons { Icon }
 import time { Date }
-import ../../src/release_preview { Moving, Overfull, PreviewVersion }
+import ../../src/release_preview { Moving, PreviewVersion }
+import ../../src/riders { Overfull }
 import ./change_text { route_list }
 import ./dates { short_day }
 
