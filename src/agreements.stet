@@ -2,6 +2,7 @@
 // reviews.stet gives and drops it, and releases.stet acts on it.
 import calls
 import time { Date }
+import ./calendar
 import ./district { Change, District, Release }
 import ./editions { Edition }
 import ./reviews { SheetVersion }
@@ -42,7 +43,7 @@ pub fn choices(
   dates = editions.starting_dates(own.values()).keys()
   offered = dates.filter(day => clashes.all(it => it.starts < day)).map(before => Choice {
     before,
-    sheet: editions.revised_on(district, upcoming, route_id, timetable.day_before(before)),
+    sheet: editions.revised_on(district, upcoming, route_id, calendar.day_before(before)),
   })
 
   Choices { offered, clashes, version: version_of(reviews.version_of(district, route_id), own) }

@@ -10,7 +10,7 @@ import ./releases { GroupVersion }
 import ./reviews { Status }
 import ./riders { Forecast }
 import ./state { State }
-import ./timetable { Window }
+import ./windows { Window }
 
 pub data GroupRoute {
   route: RouteLabel,

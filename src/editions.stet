@@ -1,6 +1,7 @@
 // The editions of a route's sheet: the one that runs today, one for each starting date to come, and
 // the revised one that has the pending changes. Each marks what changes as it takes effect.
 import time { Date }
+import ./calendar
 import ./district { District, Release, Stop }
 import ./labels { StopLabel }
 import ./service
@@ -94,7 +95,7 @@ pub fn editions_of(
     prove day > today
 
     // Since the last edition, other routes' releases may have moved a stop that's coming here.
-    before = timetable.stops_on(district, upcoming, stop_ids, timetable.day_before(day))
+    before = timetable.stops_on(district, upcoming, stop_ids, calendar.day_before(day))
     after = timetable.stops_on(district, upcoming, stop_ids, day)
     editions.push(edition(district, route_id, :from(day), before, after))
   }

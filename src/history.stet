@@ -4,7 +4,8 @@ import server/backend { Now, ServerZone, User }
 import ./district { District, Names, Release }
 import ./labels { ChangeLabel, Naming, RouteLabel }
 import ./state { State }
-import ./timetable { Window }
+import ./timetable
+import ./windows { Window }
 
 pub data SignOff {
   route: RouteLabel,

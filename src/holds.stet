@@ -2,7 +2,7 @@
 import time { Date }
 import ./district { Change, District, Release }
 import ./labels
-import ./timetable { Window }
+import ./windows { Window }
 import ./words
 
 // The earliest date for a group that a coming release holds back, and the reason for that date.
@@ -31,7 +31,7 @@ pub fn leeway_of(
     }
   }
 
-  whole_year = timetable.year_ahead(today)
+  whole_year = windows.year_ahead(today)
   var first = whole_year.first
   for number, other in upcoming {
     if other.starts <= first or not other.touches(route_ids) { continue }

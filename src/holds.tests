@@ -1,6 +1,7 @@
 import calls { Seen }
 import test_tabs { css, wait }
 import server/scenarios { kill, move_clock, start }
+import ./calendar
 import ./helpers {
   Office, agree, april, choices_of, dates, drop_agreement, group_of, march, mark_all_ready,
   mark_ready, may, move_date, move_stop, open, open_release_dialog, release, retime, sheet_of,
@@ -16,7 +17,7 @@ import ./reviews
 fn expect_held(office: Office, number: Str, until: Date, reason: Str) {
   expect group_of(office.cy, number).hold == Hold { until, reason }
   expect group_of(office.director, number).may_start_within?.first == until
-  for day in [march(3), timetable.day_before(until)] {
+  for day in [march(3), calendar.day_before(until)] {
     expect release(office.director, number, day) fails e
       and e.message == "Choose {words.date(until)} or later. {reason}"
   }

@@ -5,6 +5,7 @@ import zone
 import server/scenarios { TestClient, move_clock }
 import ./account { signed_in }
 import ./bus_routes { RouteDetails }
+import ./calendar
 import ./changes { StopDetails }
 import ./district { RouteNumber, Seats }
 import ./helpers {
@@ -17,7 +18,6 @@ import ./main { play }
 import ./offices { add_gum, open_term, open_with_birch_released, release_fir, three_on }
 import ./people { id_of, invited }
 import ./sheets { Sheet }
-import ./timetable
 
 // ## A whole day
 
@@ -334,7 +334,7 @@ test "the dialog warns of just the overfull days that the sheets have once the d
 
       // There are no such days if the date was refused.
       saved = dates(office.cy)[number - 1]
-      (first, last) = (min(from, saved), timetable.day_before(max(from, saved)))
+      (first, last) = (min(from, saved), calendar.day_before(max(from, saved)))
       sheet = sheet_of(office.cy, "4")
       if first > last or unseated(sheet, first) == 0 {
         expect warned == []

@@ -5,9 +5,9 @@ import server/backend { Now, ServerZone, Staff, Tx }
 import ./district { District, Release }
 import ./history { SignOff }
 import ./labels
-import ./releases
 import ./state { State }
-import ./timetable { Window }
+import ./timetable
+import ./windows { Window }
 import ./words
 
 // Its routes are named as in the list of releases.
@@ -125,12 +125,9 @@ export mutation move_all(
   }
 
   if starts == day { return 0 }
-  window = timetable.joint_window(saved, moving, today)
-  if not window.has(starts) {
-    limit = if starts < window.first { window.first } else { window.last }
-    routes = shared_routes(district, moving, starting_on(saved, limit))
-    fail calls.invalid(releases.why_not(window, starts, today, routes: routes))
-  }
+  timetable.joint_window(saved, moving, today).check(starts, today, limit => {
+    in_the_way(shared_routes(district, moving, starting_on(saved, limit)), limit, starts)
+  })
 
   district.redate(moving, starts)
   moving.size
@@ -138,6 +135,11 @@ export mutation move_all(
 
 fn starting_on(among: Map<Int, Release>, day: Date) -> Map<Int, Release> {
   among.filter((_, release) => release.starts == day)
+}
+
+// `limit` is the date of the release of these routes that the wanted date would pass.
+pub fn in_the_way(routes: Str, limit: Date, wanted: Date) -> Text {
+  "{if wanted < limit { "An earlier" } else { "A later" }} release of {routes} starts then."
 }
 
 // A day may have dozens of releases, so a refusal says which of their routes another is holding.

@@ -2,6 +2,7 @@
 // shown that as they choose the day.
 import time { Date }
 import server/backend { Now, ServerZone, Staff }
+import ./calendar
 import ./district { Change, District, Release }
 import ./groups
 import ./history { Upcoming }
@@ -90,7 +91,7 @@ export query of_move(
   was = moving.map((_, release) => release.starts).first() else return []
   if to == was or not timetable.joint_window(upcoming, moving, today).has(to) { return [] }
 
-  (from, through) = (min(was, to), timetable.day_before(max(was, to)))
+  (from, through) = (min(was, to), calendar.day_before(max(was, to)))
   route_ids = Set.of(moving.values().flat_map(release => release.marks.keys())).keys()
   var forecast = Forecast(district, route_ids)
   for number, release in upcoming {

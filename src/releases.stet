@@ -4,12 +4,12 @@ import time { Date }
 import server/backend { ServerZone, Staff, Tx }
 import ./district { Change, District, Mark, Release, lists_just }
 import ./groups
-import ./holds { Hold, Leeway }
+import ./holds { Leeway }
+import ./release_days
 import ./release_preview { PreviewVersion }
 import ./reviews { RouteVersion }
 import ./state { State }
-import ./timetable { Window }
-import ./words
+import ./timetable
 
 // A group as the director saw it. `route_id` is any one of its routes.
 pub data GroupVersion { route_id: Text, routes: List<RouteVersion>, change_ids: List<Text> }
@@ -116,7 +116,7 @@ export mutation move_date(
 
   starts = change.over(saved.starts)
   window = timetable.move_window(district.releases.all().to_map(), number, saved, today)
-  if not window.has(starts) { fail calls.invalid(why_not(window, starts, today)) }
+  window.check(starts, today, limit => release_days.in_the_way("these routes", limit, starts))
   district.releases.put(number, Release { ..saved, starts })
   starts
 }
@@ -168,10 +168,7 @@ fn check_start(district: District, release: Release, today: Date) -> Set<Int> {
 
   (upcoming, route_ids) = (district.releases_after(today), release.route_ids())
   Leeway { window, hold } = holds.leeway_of(district, upcoming, release.changes, route_ids, today)
-  if not window.has(release.starts) {
-    fail calls.invalid(why_not(window, release.starts, today, hold: hold))
-  }
-
+  window.check(release.starts, today, _ => hold?.reason else panic("only a hold narrows it"))
   Set.of(holds.passed_by(upcoming, route_ids, release.starts).keys())
 }
 
@@ -194,23 +191,4 @@ fn check_preview(district: District, release: Release, today: Date, seen: Seen<P
     release_preview.version_of(district, passed, release.changes, route_ids, release.starts),
     message: "The releases that this goes ahead of, or its seat warnings, have changed since you saw them, so it wasn't released.",
   )
-}
-
-pub fn why_not(
-  window: Window,
-  starts: Date,
-  today: Date,
-  hold: Hold? = none,
-  routes: Str = "these routes",
-) -> Text {
-  if starts <= today {
-    "Choose a day after today, so that drivers and families can be told."
-  } else if starts < window.first {
-    reason = hold?.reason else "An earlier release of {routes} starts then."
-    "Choose {words.date(window.first)} or later. {reason}"
-  } else if window.last == timetable.furthest_start(today) {
-    "Choose {words.date(window.last)} or earlier."
-  } else {
-    "Choose {words.date(window.last)} or earlier. A later release of {routes} starts then."
-  }
 }

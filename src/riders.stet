@@ -1,9 +1,9 @@
 // How many riders a bus would have. Every warning of too few seats counts them here, apart from a
 // sheet's, which adds up the lines that it shows.
 import time { Date }
+import ./calendar
 import ./district { Change, District, Effect }
 import ./labels { RouteLabel }
-import ./timetable
 
 // A sheet that has more riders than seats. `through` is none if no release is going to replace it.
 pub data Overfull { route: RouteLabel, from: Date, through: Date?, seats_short: Int }
@@ -81,7 +81,7 @@ pub fn Forecast.overfull(self, route: RouteLabel, from: Date, through: Date?) ->
   var found = List<Overfull>()
   for i, first in first_days {
     seats_short = bus.riders_on(first) - bus.seats
-    last = if first_days.get(i + 1) is some(next) { timetable.day_before(next) } else { through }
+    last = if first_days.get(i + 1) is some(next) { calendar.day_before(next) } else { through }
     if seats_short > 0 {
       found.push(Overfull { route, from: first, through: last, seats_short })
     }

@@ -1,17 +1,7 @@
 // When a release may start, and where each stop is on a given day.
 import time { Date }
 import ./district { District, Release, Stop }
-
-pub data Window { first: Date, last: Date }
-
-pub fn Window.has(self, day: Date) -> Bool { @first <= day <= @last }
-
-// A mistyped year could hold up every later release of the same routes.
-pub fn furthest_start(today: Date) -> Date { days_after(today, 365) }
-
-pub fn year_ahead(today: Date) -> Window {
-  Window { first: days_after(today, 1), last: furthest_start(today) }
-}
+import ./windows { Window, year_ahead }
 
 // The days to which this release may move. Releases that share a route stay in the order that they
 // were given. Otherwise a stop could leave a route before it had arrived there, or a bus could run
@@ -81,16 +71,6 @@ pub fn comes_first(number: Int, release: Release, other_number: Int, other: Rele
   } else {
     release.passed.has(other_number)
   }
-}
-
-pub fn day_before(day: Date) -> Date {
-  claim every other: Date { (other < day) == (other <= result) }
-
-  days_after(day, -1)
-}
-
-fn days_after(day: Date, count: Int) -> Date {
-  day.plus_days(count) else panic("the calendar goes on for thousands of years")
 }
 
 // A stop as it is on `day`, or none if no bus serves it then. `latest` is how it ends up, and

@@ -11,7 +11,7 @@ import ../../src/holds { Hold }
 import ../../src/release_days { DayVersion, ListedRelease }
 import ../../src/release_preview { Moving, PreviewVersion }
 import ../../src/releases
-import ../../src/timetable { Window }
+import ../../src/windows { Window }
 import ./badges { Renumbered }
 import ./change_text { ChangeSentence, route_list }
 import ./dates { long_day, short_day }
