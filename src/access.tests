@@ -7,10 +7,10 @@ import ./account { signed_in }
 import ./agreements { AgreementVersion }
 import ./bus_routes { RouteDetails }
 import ./changes { StopDetails, StopVersion }
+import ./date_moves { DayVersion }
 import ./helpers { march }
 import ./main { play }
 import ./people { invited }
-import ./release_days { DayVersion }
 import ./release_preview { PreviewVersion }
 import ./releases { GroupVersion }
 import ./reminders
@@ -96,8 +96,8 @@ fn try_writes(outsider: TestClient) {
   _ = outsider.post_call(Server.reviews.take_back(Seen.of(sheet_version)))
   _ = outsider.post_call(Server.reviews.set_note(route_id, Edit.of("", "Soon")))
   _ = outsider.post_call(Server.releases.release(Seen.of(group_version), preview, march(8)))
-  _ = outsider.post_call(Server.releases.move_date(1, Edit.of(march(8), march(9))))
-  _ = outsider.post_call(Server.release_days.move_all(Seen.of(day_version), march(9)))
+  _ = outsider.post_call(Server.date_moves.move_one(1, Edit.of(march(8), march(9))))
+  _ = outsider.post_call(Server.date_moves.move_all(Seen.of(day_version), march(9)))
   _ = outsider.post_call(Server.reminders.remind(planner_id))
 }
 

@@ -7,13 +7,13 @@ import ./account
 import ./agreements { Choices }
 import ./board { Group }
 import ./bus_routes { RouteDetails }
+import ./date_moves { DayVersion }
 import ./district { PersonName, PlaceName, RouteNumber, Seats }
 import ./editions { Edition, Line }
 import ./history
 import ./sheets { Sheet, WorkingLine }
 import ./changes { StopDetails }
 import ./reviews
-import ./release_days { DayVersion }
 import ./release_preview
 import ./releases
 
@@ -203,16 +203,16 @@ pub fn release_call(director: TestClient, number: Str, starts: Date) -> ExportCa
 pub fn move_date(client: TestClient, number: Int, to: Date) {
   shown = client.send(Server.history.list(none)).releases.first_where(it => it.number == number)
   from = shown?.starts else panic("there's no such release")
-  _ = client.send(Server.releases.move_date(number, Edit.of(from, to)))
+  _ = client.send(Server.date_moves.move_one(number, Edit.of(from, to)))
 }
 
 pub fn seen_day(director: TestClient, starts: Date) -> Seen<DayVersion> {
-  shown = director.send(Server.release_days.of_day(starts)).releases
+  shown = director.send(Server.date_moves.of_day(starts)).releases
   Seen.of(DayVersion { starts, numbers: shown.map(it => it.number) })
 }
 
 pub fn move_day(director: TestClient, from: Date, to: Date) -> Int {
-  director.send(Server.release_days.move_all(seen_day(director, from), to))
+  director.send(Server.date_moves.move_all(seen_day(director, from), to))
 }
 
 // Each release's date, in the order that they were made, for a scene whose releases fit on one

@@ -1,10 +1,10 @@
 // The groups that have been released.
 import time { Date }
 import server/backend { Now, ServerZone, User }
+import ./date_moves
 import ./district { District, Names, Release }
 import ./labels { ChangeLabel, Naming, RouteLabel }
 import ./state { State }
-import ./timetable
 import ./windows { Window }
 
 pub data SignOff {
@@ -55,7 +55,7 @@ export query list(
       director: names.person_name(release.director_id),
       at: release.at,
       may_move_within: if may_move {
-        timetable.move_window(upcoming, number, release, today)
+        date_moves.move_window(upcoming, number, release, today)
       } else {
         none
       },

@@ -1,10 +1,10 @@
 import calls { Edit }
-import test_tabs { css, wait }
+import test_tabs { css }
 import server/scenarios { kill, start }
 import ./bus_routes { RouteDetails }
 import ./helpers {
-  add_stop, agree, april, choose_move, dates, march, mark_all_ready, mark_and_release, mark_ready,
-  may, move_date, move_stop, open, open_sheet, release, rename, route_id,
+  add_stop, agree, april, choose_move, march, mark_all_ready, mark_and_release, mark_ready, may,
+  move_date, move_stop, open, open_sheet, release, rename, route_id,
 }
 import ./main { play }
 import ./offices {
@@ -12,40 +12,6 @@ import ./offices {
   with_gum_ahead,
 }
 import ./people { id_of }
-import ./releases
-
-test "a date can't be moved past another release of the same route" with scenarios {
-  play(() => {
-    director = with_birch_moving_twice().director
-    expect move_date(director, 1, march(16)) fails e
-      and e.message
-        == "Choose March 15, 2027 or earlier. A later release of these routes starts then."
-    expect move_date(director, 2, march(7)) fails e
-      and e.message.starts_with("Choose March 8, 2027 or later.")
-    move_date(director, 2, march(22))
-    move_date(director, 1, march(16))
-    expect dates(director) == [march(16), march(22)]
-  })
-}
-
-test "only a director moves a date, and only until it has come" with scenarios, test_tabs {
-  play(() => {
-    office = with_birch_moving_twice()
-    expect move_date(office.bo, 1, march(9)) fails e and e.kind is :forbidden
-    expect not open(office.bo, "/releases").is_visible("Move the date of release 1")
-    move_date(office.director, 1, march(2))
-    out_of_date = Server.releases.move_date(1, Edit.of(march(8), march(9)))
-    expect office.director.send(out_of_date) fails _
-    wait(15h)
-    expect move_date(office.director, 1, march(9)) fails e
-      and e.message == "That release has already started, so its date can't be moved."
-
-    tab = open(office.director, "/releases")
-    expect tab.texts(css(".status"))
-      == ["Starts Monday, March 15, 2027", "In effect since Tuesday, March 2, 2027"]
-    expect not tab.is_visible("Move the date of release 1")
-  })
-}
 
 test "the releases screen says who signed, and moves a date" with scenarios, test_tabs {
   play(() => {

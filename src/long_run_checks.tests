@@ -3,6 +3,7 @@ import time { Date }
 import server/scenarios
 import ./board { Group, Holdup }
 import ./bus_routes
+import ./date_moves { Moving }
 import ./editions { Edition, Line }
 import ./helpers { march }
 import ./history { ShownRelease }
@@ -10,7 +11,7 @@ import ./labels { EffectLabel, RouteLabel, StopLabel }
 import ./long_runs { Run }
 import ./model { Place, Revision, Who, routes_in }
 import ./preview
-import ./release_preview { Moving }
+import ./release_preview
 import ./sheets { Sheet }
 import ./stops
 import ./words
@@ -239,7 +240,7 @@ pub fn check_move_preview(run: Run, what: Moving, entries: [Int], from: Int, to:
     }
   }
 
-  warned = run.office.director.send(Server.release_preview.of_move(what, march(to)))
+  warned = run.office.director.send(Server.date_moves.warnings(what, march(to)))
   expect expected == warned.flat_map(it => {
     (first, last) = (day_of(it.from), day_of(it.through else panic("a move has two dates")))
     List.filled_by(last - first + 1, i => (it.route.order().0, first + i, it.seats_short))

@@ -9,6 +9,7 @@ import ./account { signed_in }
 import ./agreements { AgreementVersion }
 import ./bus_routes { RouteDetails }
 import ./changes { StopDetails, StopVersion }
+import ./date_moves
 import ./district { PersonName, PlaceName, Reason, Riders, RouteNumber }
 import ./helpers { Office, march }
 import ./long_run_checks {
@@ -18,8 +19,6 @@ import ./main { play }
 import ./model { Bus, Model, Place, Who, routes_in }
 import ./offices { open_office }
 import ./people { id_of }
-import ./release_days
-import ./releases
 import ./reminders
 import ./reviews { SheetVersion }
 import ./sheets { Sheet }
@@ -320,7 +319,7 @@ fn Run.move_date(edit self, who: Who) {
   if at < 0 { return }
   nearby = @model.diary[at].day - 2 + @rng.below(5)
   (client, day) = (@client(who), if @rng.below(2) == 0 { nearby } else { @some_day() })
-  moving = Server.releases.move_date(at + 1, Edit.of(march(@model.diary[at].day), march(day)))
+  moving = Server.date_moves.move_one(at + 1, Edit.of(march(@model.diary[at].day), march(day)))
   @move_warnings += check_move_preview(self, :one(at + 1), [at], @model.diary[at].day, day)
   @compare(:move_date, @model.move_date(who, at, day), () => _ = client.send(moving))
 }
@@ -345,7 +344,7 @@ fn Run.move_day(edit self, who: Who) {
   expect seen.value.numbers == if from > @model.today { entries.map(at => at + 1) } else { [] }
 
   @move_warnings += check_move_preview(self, :whole_day(march(from)), entries, from, to)
-  (client, moving) = (@client(who), Server.release_days.move_all(seen, march(to)))
+  (client, moving) = (@client(who), Server.date_moves.move_all(seen, march(to)))
   work = if entries.size > 1 and who is :director { Work.move_busy_day } else { Work.move_day }
   @compare(work, @model.move_day(who, from, to), () => {
     moved = client.send(moving)

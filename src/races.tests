@@ -6,6 +6,7 @@ import ./account { signed_in }
 import ./board
 import ./bus_routes { RouteDetails }
 import ./changes
+import ./date_moves
 import ./district { RouteNumber }
 import ./helpers {
   close_call, dates, group_of, line_of, march, mark_all_ready, move_stop, release_call, sheet_of,
@@ -15,8 +16,6 @@ import ./history
 import ./main { play }
 import ./offices { open_office }
 import ./people { id_of, invited, send_invitation }
-import ./release_days
-import ./releases
 import ./reset
 import ./reviews
 
@@ -155,7 +154,7 @@ test "an agreement follows a date that moves at the same moment, or is refused" 
   simulate(only: [], () => play(() => {
     client = behind_a_release()
     agreeing = Server.reviews.agree(Seen.of(helpers.choices_of(client, "1").version), march(15))
-    moving = Server.releases.move_date(1, Edit.of(march(15), march(10)))
+    moving = Server.date_moves.move_one(1, Edit.of(march(15), march(10)))
     (has_agreed, was_moved) =
       race(lead, () => is_done(client.post_call(agreeing)), () => is_done(client.post_call(moving)))
 
@@ -172,7 +171,7 @@ test "a group never goes ahead of a release that's moved past it at the same mom
     client = behind_a_release()
     helpers.agree(client, "1", march(15))
     releasing = release_call(client, "1", march(22))
-    moving = Server.releases.move_date(1, Edit.of(march(15), march(29)))
+    moving = Server.date_moves.move_one(1, Edit.of(march(15), march(29)))
     (was_released, was_moved) = race(
       lead,
       () => is_done(client.post_call(releasing)),
@@ -197,7 +196,7 @@ test "a release that's made as its day moves is never moved with it" with scenar
   lead = each(-50ms, 0ms, 50ms)
   simulate(only: [], () => play(() => {
     client = with_a_busy_day()
-    moving = Server.release_days.move_all(helpers.seen_day(client, march(15)), march(22))
+    moving = Server.date_moves.move_all(helpers.seen_day(client, march(15)), march(22))
     releasing = release_call(client, "2", march(15))
     (was_moved, was_released) = race(
       lead,
@@ -214,8 +213,8 @@ test "when a day and one of its releases are moved at once, just one move is mad
   lead = each(-50ms, 0ms, 50ms)
   simulate(only: [], () => play(() => {
     client = with_a_busy_day()
-    all = Server.release_days.move_all(helpers.seen_day(client, march(15)), march(22))
-    one = Server.releases.move_date(1, Edit.of(march(15), march(8)))
+    all = Server.date_moves.move_all(helpers.seen_day(client, march(15)), march(22))
+    one = Server.date_moves.move_one(1, Edit.of(march(15), march(8)))
     (moved_all, moved_one) =
       race(lead, () => is_done(client.post_call(all)), () => is_done(client.post_call(one)))
 

@@ -1,8 +1,6 @@
-// What releasing a group on some day, or moving a release there, would lead to. The director is
-// shown that as they choose the day.
+// What releasing a group on some day would lead to. The director is shown that as they choose it.
 import time { Date }
 import server/backend { Now, ServerZone, Staff }
-import ./calendar
 import ./district { Change, District, Release }
 import ./groups
 import ./history { Upcoming }
@@ -10,7 +8,6 @@ import ./holds
 import ./labels
 import ./riders { Forecast, Overfull }
 import ./state { State }
-import ./timetable
 
 // A preview as the director saw it, with the date of each release to go ahead of, by number.
 pub data PreviewVersion { passed: List<(Int, Date)> = [], overfull: List<Overfull> = [] }
@@ -66,38 +63,4 @@ pub fn version_of(
     passed: passed.map((number, release) => (number, release.starts)),
     overfull: routes.flat_map(route => forecast.overfull(route, starts, none)),
   }
-}
-
-pub type Moving = one(number: Int) | whole_day(starts: Date)
-
-// The moving releases' routes that would be overfull between the old date and the new. There's
-// nothing to show for a day that isn't allowed.
-export query of_move(
-  director: Staff,
-  db: State,
-  now: Now,
-  local: ServerZone,
-  what: Moving,
-  to: Date,
-) -> List<Overfull> {
-  district = db.seen_by_director(director)
-  today = local.to_local(now).date
-  upcoming = district.releases_after(today)
-  moving = upcoming.filter((number, release) => match what {
-    :one(wanted) => number == wanted
-    :whole_day(day) => release.starts == day
-  })
-
-  was = moving.map((_, release) => release.starts).first() else return []
-  if to == was or not timetable.joint_window(upcoming, moving, today).has(to) { return [] }
-
-  (from, through) = (min(was, to), calendar.day_before(max(was, to)))
-  route_ids = Set.of(moving.values().flat_map(release => release.marks.keys())).keys()
-  var forecast = Forecast(district, route_ids)
-  for number, release in upcoming {
-    starts = if moving.has(number) { to } else { release.starts }
-    if starts > from { forecast.defer(release.changes, starts) }
-  }
-
-  labels.routes(district, route_ids).flat_map(route => forecast.overfull(route, from, through))
 }

@@ -1,15 +1,13 @@
 // Releasing a group, which gives all of its changes one starting date.
-import calls { Edit, Seen }
+import calls { Seen }
 import time { Date }
 import server/backend { ServerZone, Staff, Tx }
 import ./district { Change, District, Mark, Release, lists_just }
 import ./groups
 import ./holds { Leeway }
-import ./release_days
 import ./release_preview { PreviewVersion }
 import ./reviews { RouteVersion }
 import ./state { State }
-import ./timetable
 
 // A group as the director saw it. `route_id` is any one of its routes.
 pub data GroupVersion { route_id: Text, routes: List<RouteVersion>, change_ids: List<Text> }
@@ -97,28 +95,6 @@ export mutation release(
   prove district.may_add(released)
   district.add_release(released)
   number
-}
-
-export mutation move_date(
-  director: Staff,
-  edit db: State,
-  edit tx: Tx,
-  local: ServerZone,
-  number: Int,
-  change: Edit<Date>,
-) -> Date {
-  edit district = db.managed_by(director)
-  saved = district.releases.get(number) else fail calls.not_found("There's no such release.")
-  today = district.record_today(local, tx.now)
-  if saved.starts <= today {
-    fail calls.invalid("That release has already started, so its date can't be moved.")
-  }
-
-  starts = change.over(saved.starts)
-  window = timetable.move_window(district.releases.all().to_map(), number, saved, today)
-  window.check(starts, today, limit => release_days.in_the_way("these routes", limit, starts))
-  district.releases.put(number, Release { ..saved, starts })
-  starts
 }
 
 // Fails unless every one of these routes is marked ready.

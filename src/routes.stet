@@ -6,10 +6,10 @@ import ./account_mail
 import ./board
 import ./bus_routes
 import ./changes
+import ./date_moves
 import ./history
 import ./people
 import ./preview
-import ./release_days
 import ./release_preview
 import ./releases
 import ./reminders
@@ -32,10 +32,10 @@ pub fn add(edit router: backend.Router) {
   board.add_routes(edit router)
   bus_routes.add_routes(edit router)
   changes.add_routes(edit router)
+  date_moves.add_routes(edit router)
   history.add_routes(edit router)
   people.add_routes(edit router)
   preview.add_routes(edit router)
-  release_days.add_routes(edit router)
   release_preview.add_routes(edit router)
   releases.add_routes(edit router)
   reminders.add_routes(edit router)

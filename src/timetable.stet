@@ -1,77 +1,6 @@
-// When a release may start, and where each stop is on a given day.
+// Where each stop is on a given day.
 import time { Date }
 import ./district { District, Release, Stop }
-import ./windows { Window, year_ahead }
-
-// The days to which this release may move. Releases that share a route stay in the order that they
-// were given. Otherwise a stop could leave a route before it had arrived there, or a bus could run
-// a sheet that its planner never agreed to.
-pub fn move_window(
-  releases: Map<Int, Release>,
-  number: Int,
-  release: Release,
-  today: Date,
-) -> Window {
-  claim result.first > today and result.last.day_number() <= today.day_number() + 365
-  claim every other_number, other in releases {
-    if other_number != number and other.touches(release.route_ids()) {
-      if comes_first(other_number, other, number, release) {
-        other.starts <= result.first
-      } else {
-        result.last <= other.starts
-      }
-    }
-  }
-
-  route_ids = release.route_ids()
-  var window = year_ahead(today)
-  for other_number, other in releases {
-    if other_number == number or not other.touches(route_ids) { continue }
-    if comes_first(other_number, other, number, release) {
-      if other.starts > window.first { window.first = other.starts }
-    } else if other.starts < window.last {
-      window.last = other.starts
-    }
-  }
-
-  window
-}
-
-// The days to which these releases may move together. They'll share a date, so only the releases
-// that stay can be in their way.
-pub fn joint_window(releases: Map<Int, Release>, moving: Map<Int, Release>, today: Date) -> Window {
-  claim result.first > today and result.last.day_number() <= today.day_number() + 365
-  claim every number, release in moving {
-    every other_number, other in releases {
-      if not moving.has(other_number) and other.touches(release.route_ids()) {
-        if comes_first(other_number, other, number, release) {
-          other.starts <= result.first
-        } else {
-          result.last <= other.starts
-        }
-      }
-    }
-  }
-
-  staying = releases.filter((number, _) => not moving.has(number))
-  var window = year_ahead(today)
-  for number, release in moving {
-    own = move_window(staying, number, release, today)
-    if own.first > window.first { window.first = own.first }
-    if own.last < window.last { window.last = own.last }
-  }
-
-  window
-}
-
-// Of two releases that share a route, the older comes first unless the newer has passed it.
-pub fn comes_first(number: Int, release: Release, other_number: Int, other: Release) -> Bool {
-  if number < other_number {
-    not other.passed.has(number)
-  } else {
-    release.passed.has(other_number)
-  }
-}
 
 // A stop as it is on `day`, or none if no bus serves it then. `latest` is how it ends up, and
 // `releases` has to include every one that starts after `day`. Each stop has one answer for a day,

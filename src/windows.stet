@@ -1,5 +1,5 @@
 // The days on which a release may start, and what a director is told about any other. holds.stet
-// narrows them for a new release.
+// narrows them for a new release, and date_moves.stet for one that moves.
 import calls
 import time { Date }
 import ./calendar { days_after }

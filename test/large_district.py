@@ -114,11 +114,11 @@ def move_a_day():
 
     # Putting the day back fills no bus. Bringing it forward overfills the last route for longer.
     day = {"whole_day": LATER}
-    assert call("release_preview/of_move", what=day, to=LAST) == []
-    assert [(it["route"]["number"], it["from"], it["seats_short"]) for it in call("release_preview/of_move", what=day, to=SOONER)] == [(str(ROUTES), SOONER, 7)]
+    assert call("date_moves/warnings", what=day, to=LAST) == []
+    assert [(it["route"]["number"], it["from"], it["seats_short"]) for it in call("date_moves/warnings", what=day, to=SOONER)] == [(str(ROUTES), SOONER, 7)]
 
-    numbers = [it["number"] for it in call("release_days/of_day", starts=LATER)["releases"]]
-    assert call("release_days/move_all", seen={"starts": LATER, "numbers": numbers}, starts=LAST) == ROUTES + 1
+    numbers = [it["number"] for it in call("date_moves/of_day", starts=LATER)["releases"]]
+    assert call("date_moves/move_all", seen={"starts": LATER, "numbers": numbers}, starts=LAST) == ROUTES + 1
 
 
 def check_moved():

@@ -6,10 +6,10 @@ import time { Date }
 import widgets/dialog { Dialog }
 import widgets/toasts
 import ../../src/board { Group }
+import ../../src/date_moves { DayVersion, ListedRelease, Moving }
 import ../../src/history { ShownRelease }
 import ../../src/holds { Hold }
-import ../../src/release_days { DayVersion, ListedRelease }
-import ../../src/release_preview { Moving, PreviewVersion }
+import ../../src/release_preview { PreviewVersion }
 import ../../src/releases
 import ../../src/windows { Window }
 import ./badges { Renumbered }
@@ -111,13 +111,13 @@ pub view MoveDateDialog(release: ShownRelease, window: Window, on.close) {
   var whole_day: Date? = none
   live day = @whole_day else release.starts
   live moving: Moving = if @whole_day is none { :one(release.number) } else { :whole_day(@day) }
-  live found = Server.release_days.of_day(@day)
+  live found = Server.date_moves.of_day(@day)
   live listed = if @whole_day is none { [] } else { @found?.releases else [] }
   live decision =
     calls.deciding_on(DayVersion { starts: @day, numbers: @listed.map(it => it.number) })
 
   fn move_all(to: Date) {
-    moved = await Server.release_days.move_all(@decision.seen, to)
+    moved = await Server.date_moves.move_all(@decision.seen, to)
     if moved == 0 {
       toasts.show("Nothing moved. They already start on {long_day(to)}.")
     } else {
@@ -134,7 +134,7 @@ pub view MoveDateDialog(release: ShownRelease, window: Window, on.close) {
       key={release.number}
       on.submit={
         if @whole_day is none {
-          await Server.releases.move_date(release.number, form)
+          await Server.date_moves.move_one(release.number, form)
         } else {
           // allow(unchecked-edit): the decision refuses it if any of the day's dates has changed
           await move_all(form)

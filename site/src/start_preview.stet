@@ -2,7 +2,8 @@
 import calls { Seen }
 import icons { Icon }
 import time { Date }
-import ../../src/release_preview { Moving, PreviewVersion }
+import ../../src/date_moves { Moving }
+import ../../src/release_preview { PreviewVersion }
 import ../../src/riders { Overfull }
 import ./change_text { route_list }
 import ./dates { short_day }
@@ -35,7 +36,7 @@ pub view StartPreview(route_id: Text, starts: Date, edit seen: Seen<PreviewVersi
 }
 
 pub view MovePreview(what: Moving, to: Date) {
-  live found = Server.release_preview.of_move(what, to)
+  live found = Server.date_moves.warnings(what, to)
 
   if @found is some(sheets) and not sheets.is_empty() {
     <ul class="preview" aria-live="polite"><SeatWarnings sheets={sheets}/></ul>

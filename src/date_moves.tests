@@ -1,13 +1,54 @@
+// move_date_dialog.tests has the page's side of these, and the seat warnings.
+import test_tabs { css, wait }
 import server/scenarios { kill, move_clock, start }
 import ./account { signed_in }
 import ./helpers {
-  agree, april, dates, is_ready, march, mark_and_release, move_date, move_day, release, retime,
-  seen_day, sheet_of,
+  agree, april, dates, is_ready, march, mark_and_release, move_date, move_day, open, release,
+  retime, seen_day, sheet_of,
 }
 import ./main { play }
-import ./offices { add_gum, open_term, open_with_birch_released, release_fir, three_on }
+import ./offices {
+  add_gum, open_term, open_with_birch_released, release_fir, three_on, with_birch_moving_twice,
+}
 import ./people { invited }
 import ./stops
+
+// ## One release
+
+test "a date can't be moved past another release of the same route" with scenarios {
+  play(() => {
+    director = with_birch_moving_twice().director
+    expect move_date(director, 1, march(16)) fails e
+      and e.message
+        == "Choose March 15, 2027 or earlier. A later release of these routes starts then."
+    expect move_date(director, 2, march(7)) fails e
+      and e.message.starts_with("Choose March 8, 2027 or later.")
+    move_date(director, 2, march(22))
+    move_date(director, 1, march(16))
+    expect dates(director) == [march(16), march(22)]
+  })
+}
+
+test "only a director moves a date, and only until it has come" with scenarios, test_tabs {
+  play(() => {
+    office = with_birch_moving_twice()
+    expect move_date(office.bo, 1, march(9)) fails e and e.kind is :forbidden
+    expect not open(office.bo, "/releases").is_visible("Move the date of release 1")
+    move_date(office.director, 1, march(2))
+    out_of_date = Server.date_moves.move_one(1, Edit.of(march(8), march(9)))
+    expect office.director.send(out_of_date) fails _
+    wait(15h)
+    expect move_date(office.director, 1, march(9)) fails e
+      and e.message == "That release has already started, so its date can't be moved."
+
+    tab = open(office.director, "/releases")
+    expect tab.texts(css(".status"))
+      == ["Starts Monday, March 15, 2027", "In effect since Tuesday, March 2, 2027"]
+    expect not tab.is_visible("Move the date of release 1")
+  })
+}
+
+// ## A whole day
 
 // Each stop's name, route and minute past seven.
 fn served_today() -> List<Text> {
@@ -51,14 +92,14 @@ test "a day isn't moved if it has gained or lost a release since it was shown" w
     (director, (di, _)) = (office.director, invited("Di", :director))
     three = seen_day(director, april(5))
     release_fir(office, april(5))
-    expect director.send(Server.release_days.move_all(three, april(19))) fails e
+    expect director.send(Server.date_moves.move_all(three, april(19))) fails e
       and e.message == "That day's releases have changed since you saw them, so none was moved."
     expect dates(director) == three_on(april(5)) + [april(5)]
 
     // The day then has three releases again, but not the first three.
     four = seen_day(director, april(5))
     move_date(di, 2, april(2))
-    expect director.send(Server.release_days.move_all(each(four, three), april(19))) fails e
+    expect director.send(Server.date_moves.move_all(each(four, three), april(19))) fails e
       and e.message.contains("changed since you saw")
     expect dates(director) == [april(5), april(2), april(5), april(12), april(5)]
   })
@@ -88,7 +129,7 @@ test "a mark and its agreement follow a day that moves" with scenarios {
 test "only a director moves a day, and only until it has come" with scenarios {
   play(() => {
     office = open_term()
-    moving = Server.release_days.move_all(seen_day(office.director, april(5)), april(19))
+    moving = Server.date_moves.move_all(seen_day(office.director, april(5)), april(19))
     expect office.ann.send(moving) fails e and e.kind is :forbidden
     move_clock(24h * 35)  // to April 5
     director = signed_in("director")
