@@ -3,7 +3,7 @@
 import calls
 import time { Date }
 import ./calendar
-import ./district { Change, District, Release }
+import ./district { Change, District, Release, releases_of }
 import ./editions { Edition }
 import ./reviews { SheetVersion }
 import ./timetable
@@ -14,11 +14,6 @@ pub data AgreementVersion { sheet: SheetVersion, coming: List<(Int, Date)> }
 
 pub fn version_of(take sheet: SheetVersion, own: Map<Int, Release>) -> AgreementVersion {
   AgreementVersion { sheet, coming: own.map((number, release) => (number, release.starts)) }
-}
-
-// Those of these releases that change the route.
-pub fn releases_of(releases: Map<Int, Release>, route_id: Str) -> Map<Int, Release> {
-  releases.filter((_, release) => release.marks.has(route_id))
 }
 
 // A date that's offered, with the revised sheet as it would run until the day before.

@@ -3,7 +3,7 @@ import calls { Edit }
 import time { Date }
 import unicode
 import server/backend { Now, ServerZone, Staff, Tx, User }
-import ./district { District, PlaceName, Route, RouteNumber, Seats }
+import ./district { District, PlaceName, Route, RouteNumber, Seats, releases_of }
 import ./labels { PersonLabel, RouteLabel }
 import ./pasted_stops
 import ./reviews { Status }
@@ -107,7 +107,7 @@ fn has_release_to_come(district: District, route_id: Str, today: Date) -> Bool {
     district.releases.row(number) is some(it) and it.starts > today and it.marks.has(route_id)
   })
 
-  district.releases_after(today).any((_, it) => it.marks.has(route_id))
+  not releases_of(district.releases_after(today), route_id).is_empty()
 }
 
 fn running_route(district: District, id: Str) -> Route {

@@ -61,7 +61,7 @@ export query of_day(
   that_day = starting_on(upcoming, starts)
   ReleaseDay {
     releases: that_day.map((number, release) => {
-      names = release.names else district.names_in(release)
+      names = history.names_for(district, release)
       ListedRelease { number, sign_offs: history.sign_offs(district, names, release) }
     }),
     may_move_within: joint_window(upcoming, that_day, today),

@@ -2,7 +2,7 @@
 // the revised one that has the pending changes. Each marks what changes as it takes effect.
 import time { Date }
 import ./calendar
-import ./district { District, Release, Stop }
+import ./district { District, Release, Stop, releases_of }
 import ./labels { StopLabel }
 import ./service
 import ./timetable
@@ -59,7 +59,7 @@ pub fn editions_of(
     }
   }
 
-  own_releases = upcoming.values().filter(release => release.marks.has(route_id))
+  own_releases = releases_of(upcoming, route_id).values()
   stop_ids = stops_concerned(district, route_id, own_releases)
   prove every n: Int {
     if district.releases.row(n) is some(release)
@@ -163,7 +163,7 @@ pub fn revised_on(
     }
   }
 
-  own_releases = upcoming.filter((_, release) => release.marks.has(route_id)).values()
+  own_releases = releases_of(upcoming, route_id).values()
   stop_ids = stops_concerned(district, route_id, own_releases)
   prove every n: Int, id: Text {
     if timetable.is_to_come(district, n, id, day)

@@ -44,7 +44,7 @@ export query list(
   upcoming = district.releases_after(today)
   page = district.releases.all().reversed().page(before else "", page_size, (number, release) => {
     may_move = state.is_director(user) and release.starts > today
-    names = release.names else district.names_in(release)
+    names = names_for(district, release)
     ShownRelease {
       number,
       starts: release.starts,
@@ -63,6 +63,12 @@ export query list(
   })
 
   ReleasePage { releases: page.items, next: page.next }
+}
+
+// An early build saved no names with a release, so today's are the only ones that it can be shown
+// by.
+pub fn names_for(district: District, release: Release) -> Names {
+  release.names else district.names_in(release)
 }
 
 fn start_of(district: District, number: Int) -> Date {

@@ -205,12 +205,12 @@ pub fn check_release_preview(run: Run, route: Int, day: Int) {
   preview = run.office.director.send(Server.release_preview.of_release(run.id(route), march(day)))
   revisions = run.model.group_with(route)
   if day < run.model.earliest_day(revisions) {
-    expect preview.passed == [] and preview.overfull == []
+    expect preview.passed == [] and preview.version.overfull == []
     return
   }
 
   expect preview.passed.map(it => it.number - 1).sorted() == run.model.passed_on(revisions, day)
-  expect preview.overfull.all(it => it.from >= march(day))
+  expect preview.version.overfull.all(it => it.from >= march(day))
   for later in day..=max(day, run.model.last_day()) {
     places = run.model.first_places.keys().filter_map(stop => run.model.early_place(stop, later))
     expected = routes_in(revisions).map(bus => {
@@ -218,7 +218,7 @@ pub fn check_release_preview(run: Run, route: Int, day: Int) {
     })
 
     warned =
-      preview.overfull.filter(it => it.from <= march(later) <= (it.through else march(later)))
+      preview.version.overfull.filter(it => it.from <= march(later) <= (it.through else march(later)))
     expect warned.map(it => (it.route.order().0, it.seats_short)) == expected.filter(it => it.1 > 0)
   }
 }

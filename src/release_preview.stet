@@ -12,11 +12,8 @@ import ./state { State }
 // A preview as the director saw it, with the date of each release to go ahead of, by number.
 pub data PreviewVersion { passed: List<(Int, Date)> = [], overfull: List<Overfull> = [] }
 
-pub data ReleasePreview {
-  passed: List<Upcoming> = [],
-  overfull: List<Overfull> = [],
-  version: PreviewVersion = PreviewVersion {},
-}
+// The page shows the warnings that are in `version`, and so sends back just those that it showed.
+pub data ReleasePreview { passed: List<Upcoming> = [], version: PreviewVersion = PreviewVersion {} }
 
 // `route_id` is any one of the group's routes. There's nothing to show for a day that isn't
 // allowed.
@@ -38,7 +35,7 @@ export query of_release(
 
   passed = holds.passed_by(upcoming, route_ids, starts)
   version = version_of(district, passed, changes, route_ids, starts)
-  ReleasePreview { passed: history.in_brief(district, passed), overfull: version.overfull, version }
+  ReleasePreview { passed: history.in_brief(district, passed), version }
 }
 
 // `changes` and `route_ids` are the group's, and `passed` is what it would go ahead of.

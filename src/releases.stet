@@ -86,8 +86,9 @@ export mutation release(
   marks = marks_of(district, route_ids)
   today = district.record_today(local, tx.now)
   var released = Release { starts, changes, marks, director_id: tx.user_id, at: tx.now }
-  released.passed = check_start(district, released, today)
-  check_preview(district, released, today, preview)
+  passed = check_start(district, released, today)
+  check_preview(district, released, passed, preview)
+  released.passed = Set.of(passed.keys())
   released.names = district.names_in(released)
   number = district.new_release_number()
   prove released.is_signed()
@@ -121,7 +122,7 @@ fn marks_of(district: District, route_ids: Set<Text>) -> Map<Text, Mark> {
 }
 
 // Fails unless a new release may start on its date. Returns the releases that it goes ahead of.
-fn check_start(district: District, release: Release, today: Date) -> Set<Int> {
+fn check_start(district: District, release: Release, today: Date) -> Map<Int, Release> {
   proved require every id, mark in release.marks { identical(district.marks.row(id), some(mark)) }
   claim if succeeds {
     release.starts > today and release.starts.day_number() <= today.day_number() + 365
@@ -137,34 +138,38 @@ fn check_start(district: District, release: Release, today: Date) -> Set<Int> {
   }
 
   claim if succeeds {
-    every number in result {
-      district.releases.row(number) is some(other) and release.may_pass(number, other)
+    every number, other in result {
+      identical(district.releases.row(number), some(other)) and release.may_pass(number, other)
     }
   }
 
   (upcoming, route_ids) = (district.releases_after(today), release.route_ids())
   Leeway { window, hold } = holds.leeway_of(district, upcoming, release.changes, route_ids, today)
   window.check(release.starts, today, _ => hold?.reason else panic("only a hold narrows it"))
-  Set.of(holds.passed_by(upcoming, route_ids, release.starts).keys())
+  holds.passed_by(upcoming, route_ids, release.starts)
 }
 
 // Fails unless the director was shown what a new release goes ahead of, and each of its warnings.
-fn check_preview(district: District, release: Release, today: Date, seen: Seen<PreviewVersion>) {
-  proved require release.starts > today
+fn check_preview(
+  district: District,
+  release: Release,
+  passed: Map<Int, Release>,
+  seen: Seen<PreviewVersion>,
+) {
   claim if succeeds {
     every number: Int, day: Date {
-      seen.value.passed.has((number, day))
-        == (district.releases.row(number) is some(other)
-          and other.starts == day
-          and day > release.starts
-          and any id: Text { other.marks.has(id) and release.marks.has(id) })
+      seen.value.passed.has((number, day)) == (passed.get(number)?.starts == day)
     }
   }
 
-  route_ids = release.route_ids()
-  passed = holds.passed_by(district.releases_after(today), route_ids, release.starts)
   seen.check_unchanged(
-    release_preview.version_of(district, passed, release.changes, route_ids, release.starts),
+    release_preview.version_of(
+      district,
+      passed,
+      release.changes,
+      release.route_ids(),
+      release.starts,
+    ),
     message: "The releases that this goes ahead of, or its seat warnings, have changed since you saw them, so it wasn't released.",
   )
 }

@@ -3,7 +3,7 @@ import calls { Edit, Seen }
 import time { Date }
 import server/backend { ServerZone, Tx, User }
 import ./agreements { AgreementVersion }
-import ./district { Change, District, Mark, Reason, lists_just }
+import ./district { Change, District, Mark, Reason, lists_just, releases_of }
 import ./state { State, check_may_review }
 
 pub type Status = unchanged | waiting(latest_change: Moment) | ready(since: Moment)
@@ -100,7 +100,7 @@ export mutation agree(
   edit district = db.edited_by(user)
   route_id = seen.value.sheet.route.id
   sheet = sheet_to_review(district, user, route_id)
-  own = agreements.releases_of(district.releases_after(local.to_local(tx.now).date), route_id)
+  own = releases_of(district.releases_after(local.to_local(tx.now).date), route_id)
   seen.check_unchanged(agreements.version_of(sheet, own))
   agrees_to_pass = agreements.releases_to_pass(own, district.pending_on(route_id), before)
   at = district.marks.get(route_id)?.at else tx.now

@@ -170,6 +170,11 @@ pub fn Release.touches(self, route_ids: Set<Text>) -> Bool {
   @marks.any((route_id, _) => route_ids.has(route_id))
 }
 
+// Those of these releases that change the route.
+pub fn releases_of(releases: Map<Int, Release>, route_id: Str) -> Map<Int, Release> {
+  releases.filter((_, release) => release.marks.has(route_id))
+}
+
 // The key is a day's number, since a proof knows how a table orders numbers, but not dates.
 pub data ReleaseIndexes { starts: store.Index<Int> }
 

@@ -93,7 +93,7 @@ def plan_and_release():
 
     # The last route gains five stops from each release, which leaves it 6 seats short after both.
     preview = release(group, SOONER)
-    assert [(it["route"]["id"], it["from"], it["seats_short"]) for it in preview["overfull"]] == [(route_ids[-1], LATER, 6)]
+    assert [(it["route"]["id"], it["from"], it["seats_short"]) for it in preview["version"]["overfull"]] == [(route_ids[-1], LATER, 6)]
 
 
 def check_released():

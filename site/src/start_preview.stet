@@ -22,7 +22,7 @@ pub view StartPreview(route_id: Text, starts: Date, edit seen: Seen<PreviewVersi
 
   preview = @found else return
 
-  if preview.passed.is_empty() and preview.overfull.is_empty() { return }
+  if preview.passed.is_empty() and preview.version.overfull.is_empty() { return }
 
   <ul class="preview" aria-live="polite">
     for release in preview.passed {
@@ -31,7 +31,7 @@ pub view StartPreview(route_id: Text, starts: Date, edit seen: Seen<PreviewVersi
         "This goes ahead of the release of {route_list(release.routes)} on {short_day(release.starts)}."
       </li>
     }
-    <SeatWarnings sheets={preview.overfull}/>
+    <SeatWarnings sheets={preview.version.overfull}/>
   </ul>
 }
 
