@@ -3,7 +3,8 @@ import locale
 import ../../src/board { Group, GroupRoute }
 import ./change_map { ChangeMap }
 import ./change_text { route_list }
-import ./release_forms { HoldNotice, ReleaseButton }
+import ./hold_notice { HoldNotice }
+import ./release_dialog { ReleaseButton }
 import ./route_tiles { RouteTiles }
 
 pub view GroupCard(group: Group) {

@@ -7,7 +7,7 @@ import ./change_map { ChangeMap }
 import ./change_text { route_list }
 import ./dates { long_day }
 import ./layout { Shell }
-import ./release_forms { MoveDateDialog }
+import ./move_date_dialog { MoveDateDialog }
 
 view ReleasesScreen(before: Text? = none) at "/releases" in Shell {
   live page = await Server.history.list(before)
