@@ -4,7 +4,7 @@ import editing { Draft }
 import time { Date }
 import widgets/dialog { Dialog }
 import widgets/toasts
-import ../../src/date_moves { DayVersion, ListedRelease, Moving }
+import ../../src/date_moves { DayVersion, ListedRelease, Moving, ReleaseDay }
 import ../../src/history { ShownRelease }
 import ../../src/windows { Window }
 import ./badges { Renumbered }
@@ -16,14 +16,13 @@ import ./start_field { StartField }
 pub view MoveDateDialog(release: ShownRelease, window: Window, on.close) {
   var starts = Draft.of(release.starts)
 
-  // The day whose releases are all to move. It stays put if someone else moves this release.
-  var whole_day: Date? = none
-  live day = @whole_day else release.starts
-  live moving: Moving = if @whole_day is none { :one(release.number) } else { :whole_day(@day) }
+  // A day that's chosen stays put, even if someone else moves this release off it.
+  var moving = Moving.one(release.number)
+  live day = if @moving is :whole_day(chosen) { chosen } else { release.starts }
   live found = Server.date_moves.of_day(@day)
-  live listed = if @whole_day is none { [] } else { @found?.releases else [] }
+  live scope = scope_of(@moving, release, window, @found)
   live decision =
-    calls.deciding_on(DayVersion { starts: @day, numbers: @listed.map(it => it.number) })
+    calls.deciding_on(DayVersion { starts: @day, numbers: @scope.listed.map(it => it.number) })
 
   fn move_all(to: Date) {
     moved = await Server.date_moves.move_all(@decision.seen, to)
@@ -42,41 +41,28 @@ pub view MoveDateDialog(release: ShownRelease, window: Window, on.close) {
       edits={edit @starts}
       key={release.number}
       on.submit={
-        if @whole_day is none {
-          await Server.date_moves.move_one(release.number, form)
-        } else {
+        match @moving {
+          :one(number) => _ = await Server.date_moves.move_one(number, form)
           // allow(unchecked-edit): the decision refuses it if any of the day's dates has changed
-          await move_all(form)
+          :whole_day(_) => await move_all(form)
         }
         on.close()
       }
     >
       <hgroup>
         <h2>"Move the starting date"</h2>
-        if @whole_day is none {
-          <p>"The new date applies to {route_list(release.sign_offs.map(it => it.route))}."</p>
-        } else {
-          <p>"The new date applies to every release that's listed below."</p>
-        }
+        <p>"The new date applies to {@scope.applies_to}."</p>
       </hgroup>
       <StartField
         starts={edit @starts}
-        window={if @whole_day is none { window } else { @found?.may_move_within else window }}
-        min={if @whole_day is none { window.first }}
-        max={if @whole_day is none { window.last }}
+        window={@scope.window}
+        min={@scope.limits?.first}
+        max={@scope.limits?.last}
       />
-      if @found?.releases.size is some(count) and (count > 1 or @whole_day is not none) {
-        <label>
-          <input
-            type="checkbox"
-            data-never-store=""
-            checked={@whole_day is not none}
-            on.change={@whole_day = if checked { release.starts } else { none }}
-          />
-          {whole_day_label(count, @day)}
-        </label>
+      if @found?.releases.size is some(count) {
+        <WholeDayChoice moving={edit @moving} number={release.number} day={@day} count={count}/>
       }
-      if not @listed.is_empty() { <DayList releases={@listed}/> }
+      if not @scope.listed.is_empty() { <DayList releases={@scope.listed}/> }
       if @starts.value() is some(to) { <MovePreview what={@moving} to={to}/> }
       <footer>
         <button type="button" on.click={on.close()}>"Cancel"</button>
@@ -84,6 +70,44 @@ pub view MoveDateDialog(release: ShownRelease, window: Window, on.close) {
       </footer>
     </form>
   </Dialog>
+}
+
+// What the dialog shows that depends on what's moving. `limits` are for the date picker.
+data Scope { applies_to: Text, window: Window, limits: Window?, listed: List<ListedRelease> }
+
+// `day` is none until the server has sent it.
+fn scope_of(moving: Moving, release: ShownRelease, window: Window, day: ReleaseDay?) -> Scope {
+  match moving {
+    :one(_) => Scope {
+      applies_to: route_list(release.sign_offs.map(it => it.route)),
+      window,
+      limits: window,
+      listed: [],
+    }
+    :whole_day(_) => Scope {
+      applies_to: "every release that's listed below",
+      window: day?.may_move_within else window,
+      limits: none,  // The browser would refuse a date without saying which release is in the way.
+      listed: day?.releases else [],
+    }
+  }
+}
+
+// `number` is the dialog's own release, and `count` is how many start on `day`.
+view WholeDayChoice(edit moving: Moving, number: Int, day: Date, count: Int) {
+  live is_chosen = @moving is :whole_day(_)
+
+  if count > 1 or @is_chosen {
+    <label>
+      <input
+        type="checkbox"
+        data-never-store=""
+        checked={@is_chosen}
+        on.change={@moving = if checked { :whole_day(day) } else { :one(number) }}
+      />
+      {whole_day_label(count, day)}
+    </label>
+  }
 }
 
 // A day can be left with one release, or none, after it was chosen.
