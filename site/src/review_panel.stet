@@ -4,24 +4,24 @@ import editing { Draft }
 import icons { Icon }
 import widgets/relative_time { RelativeTime }
 import widgets/toasts
+import ../../src/editions { Period }
 import ../../src/reviews
 import ../../src/sheets { Sheet }
 import ./early_start { agreement_text }
 
-// While a sheet has pending changes, its last edition is the revised one.
-pub view ReviewPanel(sheet: Sheet, is_last_shown: Bool, on.show_revised) {
+pub view ReviewPanel(sheet: Sheet, shown: Period, is_last_shown: Bool, on.show_revised) {
   <section
     class="card stack review"
     class.is-waiting={sheet.status is :waiting(_)}
     class.is-ready={sheet.status is :ready(_)}
     aria-label="Review"
   >
-    // The key starts its decision afresh as the planner turns to the revised sheet. So a change
-    // only stops their press if it came while they were reading that.
+    // The key starts its decision afresh as the planner turns to the last tab. So a change only
+    // stops their press if it came while they were there, even if that had no changes at the time.
     <Standing
       key={is_last_shown}
       sheet={sheet}
-      is_last_shown={is_last_shown}
+      is_revised_shown={shown is :revised}
       on.show_revised={on.show_revised()}
     />
     if sheet.status is :waiting(_) {
@@ -34,7 +34,7 @@ pub view ReviewPanel(sheet: Sheet, is_last_shown: Bool, on.show_revised) {
   </section>
 }
 
-view Standing(sheet: Sheet, is_last_shown: Bool, on.show_revised) {
+view Standing(sheet: Sheet, is_revised_shown: Bool, on.show_revised) {
   live decision = calls.deciding_on(sheet.version)
   live changes = sheet.version.change_ids.size.with_noun("pending change", "pending changes")
 
@@ -52,7 +52,7 @@ view Standing(sheet: Sheet, is_last_shown: Bool, on.show_revised) {
         "This sheet has {@changes}, the latest from "
         <RelativeTime at={latest_change} is_past={true}/> "."
       </p>
-      if sheet.is_mine and is_last_shown {
+      if sheet.is_mine and is_revised_shown {
         <button class="primary" on.click={await Server.reviews.mark_ready(@decision.seen)}>
           <Icon name={icons.check}/>
           "Mark ready"

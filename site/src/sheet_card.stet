@@ -2,7 +2,7 @@
 import icons { Icon }
 import widgets/tabs
 import ../../src/editions { Edition, Period }
-import ../../src/sheets { Sheet, WorkingLine }
+import ../../src/sheets { Sheet }
 import ./badges { Load }
 import ./change_forms { ChangeDialog, Intent, NewStopDialog }
 import ./change_text { Attribution }
@@ -12,10 +12,10 @@ import ./stop_menu { StopMenu }
 
 type OpenDialog = new_stop | change(stop_id: Text, intent: Intent)
 
-pub view SheetCard(sheet: Sheet, shown: Edition, on.choose: Period) {
+// Changes are recorded on the last edition, even if that isn't a revised one yet.
+pub view SheetCard(sheet: Sheet, shown: Edition, is_last_shown: Bool, on.choose: Period) {
   var open: OpenDialog? = none
-  live is_last = shown.period == sheet.editions.last()?.period
-  live working = Map.of(sheet.working_lines.filter(_ => @is_last), it => (it.line.stop_id, it))
+  live working = Map.of(sheet.working_lines.filter(_ => is_last_shown), it => (it.line.stop_id, it))
 
   // A dialog goes when its stop leaves the sheet, and mustn't come back if the stop does.
   task forget_dialog {
@@ -43,7 +43,7 @@ pub view SheetCard(sheet: Sheet, shown: Edition, on.choose: Period) {
             <Load riders={shown.riders} seats={sheet.seats}/>
           </p>
         </div>
-        if sheet.is_mine and @is_last {
+        if sheet.is_mine and is_last_shown {
           <button on.click={@open = :new_stop}><Icon name={icons.plus}/>"Add a stop"</button>
         }
       </header>

@@ -20,6 +20,7 @@ view SheetScreen(id: Text) at "/routes/{id}" in Shell {
   var chosen: Period? = none
   live last = @sheet.editions[@sheet.editions.size - 1]
   live shown = @sheet.editions.first_where(it => it.period == @chosen) else @last
+  live is_last_shown = @shown.period == @last.period
 
   // On a phone the sheet is above the button, and may be out of sight.
   fn show_revised() {
@@ -51,13 +52,15 @@ view SheetScreen(id: Text) at "/routes/{id}" in Shell {
       <SheetCard
         sheet={@sheet}
         shown={@shown}
+        is_last_shown={@is_last_shown}
         on.choose={@chosen = if value == @last.period { none } else { value }}
       />
     </div>
     <aside class="stack">
       <ReviewPanel
         sheet={@sheet}
-        is_last_shown={@shown.period == @last.period}
+        shown={@shown.period}
+        is_last_shown={@is_last_shown}
         on.show_revised={show_revised()}
       />
       if @sheet.choices is some(choices) { <EarlyStartPanel sheet={@sheet} choices={choices}/> }
