@@ -126,6 +126,11 @@ fn describe(district: District, user: User, outlook: Outlook, route_ids: Set<Tex
     seats_short: forecast.seats_short(route.id),
   })
 
+  // Without this step, the claim is only proved by a long search.
+  prove every id: Text {
+    (any it in routes { it.route.id == id }) == route_ids.has(id)
+  }
+
   Leeway { window, hold } =
     holds.leeway_of(district, outlook.upcoming, by_stop, route_ids, outlook.today)
   Group {

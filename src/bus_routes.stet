@@ -100,6 +100,9 @@ export mutation retire(director: Staff, edit db: State, edit tx: Tx, local: Serv
   }
 
   district.put_route(id, Route { ..saved, is_retired: true })
+
+  // The proof that a route runs until its last release has started needs this, in the rule's words.
+  prove district.releases.all().to_map().all((_, it) => it.starts <= today or not it.marks.has(id))
 }
 
 fn has_release_to_come(district: District, route_id: Str, today: Date) -> Bool {

@@ -217,8 +217,9 @@ pub fn check_release_preview(run: Run, route: Int, day: Int) {
       (bus, places.filter(it => it.route == bus).sum(it => it.riders) - run.model.bus(bus).seats)
     })
 
-    warned =
-      preview.version.overfull.filter(it => it.from <= march(later) <= (it.through else march(later)))
+    warned = preview.version.overfull.filter(
+      it => it.from <= march(later) <= (it.through else march(later))
+    )
     expect warned.map(it => (it.route.order().0, it.seats_short)) == expected.filter(it => it.1 > 0)
   }
 }

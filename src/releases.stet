@@ -122,6 +122,8 @@ fn marks_of(district: District, route_ids: Set<Text>) -> Map<Text, Mark> {
 }
 
 // Fails unless a new release may start on its date. Returns the releases that it goes ahead of.
+// Its claims spell those out, and don't call `passed_by`, since the proof of `release` rests on
+// them.
 fn check_start(district: District, release: Release, today: Date) -> Map<Int, Release> {
   proved require every id, mark in release.marks { identical(district.marks.row(id), some(mark)) }
   claim if succeeds {

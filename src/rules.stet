@@ -1,5 +1,6 @@
 // The conditions behind `State.rules`. Each compares the district as it `was` before a mutation
-// with how it is `now`.
+// with how it is `now`. Some repeat what a mutation works out, and have to stay apart from it, so
+// that one slip can't change both.
 import time { Date }
 import server/members { Members }
 import ./district { Change, District, Release }
