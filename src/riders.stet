@@ -11,13 +11,17 @@ pub data Overfull { route: RouteLabel, from: Date, through: Date?, seats_short: 
 // `final_riders` includes all of `gains`, which has each day on which the route's sheet changes.
 data Bus { seats: Int, final_riders: Int, gains: Map<Date, Int> = Map() }
 
-fn Bus.riders_on(self, day: Date) -> Int {
-  var riders = @final_riders
-  for starts, gain in @gains {
-    if starts > day { riders -= gain }
+// The riders on this day, and from each later one on which the sheet changes, soonest first.
+fn Bus.riders_from(self, from: Date) -> List<(Date, Int)> {
+  later = @gains.map((day, gain) => (day, gain)).filter(it => it.0 > from).sorted()
+  var riders = @final_riders, counts = List<(Date, Int)>()
+  for (day, gain) in reverse later {
+    counts.push((day, riders))
+    riders -= gain
   }
 
-  riders
+  counts.push((from, riders))
+  counts.reversed()
 }
 
 // Some routes' riders. It begins with the saved stops, which are as they'll be once every release
@@ -74,17 +78,12 @@ pub fn Forecast.seats_short(self, route_id: Str) -> Int {
 // The route's overfull sheets on these days, soonest first. With no `through`, the days never end.
 pub fn Forecast.overfull(self, route: RouteLabel, from: Date, through: Date?) -> List<Overfull> {
   bus = @bus(route.id)
-  var first_days = bus.gains.keys().filter(day => from < day <= (through else day))
-  first_days.push(from)
-  first_days.sort()
-
+  counts = bus.riders_from(from).filter(((day, _)) => day <= (through else day))
   var found = List<Overfull>()
-  for i, first in first_days {
-    seats_short = bus.riders_on(first) - bus.seats
-    last = if first_days.get(i + 1) is some(next) { calendar.day_before(next) } else { through }
-    if seats_short > 0 {
-      found.push(Overfull { route, from: first, through: last, seats_short })
-    }
+  for i, (first, riders) in counts {
+    if riders <= bus.seats { continue }
+    last = if counts.get(i + 1) is some((next, _)) { calendar.day_before(next) } else { through }
+    found.push(Overfull { route, from: first, through: last, seats_short: riders - bus.seats })
   }
 
   found
